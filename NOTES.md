@@ -1,0 +1,57 @@
+# Notes
+
+## Open questions for the owner
+
+1. **What about a tray that's logged after a failure has been recorded?** The brief holds the trays
+   "filled after the measured one", and doesn't say when that ends. If such a tray just waited, a
+   pass after the tool change would release it with its bad parts. So a failure *stops* the machine:
+   trays can still be logged, but each is held, until someone records the fix.
+2. **Can a failure take back a release?** The brief holds only unreleased trays, so it can't. A
+   failure on a tray that's already released is still recorded, holds all that's unreleased, and
+   carries a warning that the measured tray has to be fetched back by hand.
+3. **What if a held tray doesn't have the number of parts that was logged?** Its counts could never
+   add up. An inspector can correct the number, with a reason, but not on a tray that they're sorting.
+
+## Rules that always hold
+
+Who may see and do what:
+
+- Only people whom a supervisor has invited can sign in. A visitor sees nothing.
+- Everyone who is signed in sees every machine, tray and check, and who did what. Only supervisors
+  see email addresses.
+- An **operator** logs trays, sorts held trays and records that a machine has been fixed. They can
+  correct or strike out a tray that they logged, while it's waiting.
+- An **inspector** can also record checks, change a machine's setup, correct or strike out anyone's
+  unreleased tray, and hand back a tray that someone else has claimed.
+- A **supervisor** can also add and retire machines, and manage people.
+- Nobody acts in someone else's name.
+
+Trays and checks:
+
+- A machine's trays are numbered 1, 2, 3 and so on. No tray is deleted, and no number is used twice.
+- A pass releases the machine's waiting trays up to the measured one, and no others. It never
+  releases a held tray.
+- A failure holds every unreleased tray from that machine, including those filled after the measured
+  one. It touches no other machine's trays.
+- From a failure until its fix, every tray that's logged on that machine is held.
+- A held tray has one sorter at a time. Nobody can take it from them, or enter their counts.
+- A held tray is released only when its good and rejected counts add up to its contents.
+- A sorter can't change the contents of the tray that they're sorting.
+- A tray that's released or struck out never changes again, and nor does a check or a fix.
+- A machine's part can't be changed while it has trays waiting, so a pass on one part never releases
+  another.
+
+## Other rules
+
+- A machine's unchecked work is its waiting trays. Held trays are counted apart.
+- A check is due once as many trays are waiting as the machine's setup allows. It's due on the first
+  tray if the machine is new, has been fixed or has changed its part.
+- Only a waiting tray can pass. Any logged tray can fail, and a failure has to say what's wrong.
+- A tray has 1 to 1,000,000 parts. The app gives it the machine's next number.
+- A sorter can save counts that don't add up yet. Handing a tray back drops them, since whoever
+  releases a tray answers for all of it.
+- A tray that was logged by mistake is struck out, with a reason. It keeps its number, and counts for
+  nothing. One that's being sorted has to be handed back first.
+- No two machines have the same name, whatever its capitals.
+- A machine can't be retired while it has trays waiting. A retired machine takes no trays, but its
+  held trays can still be sorted, and it can be brought back.
