@@ -1,0 +1,20 @@
+// The rows that the server saves. A form shows the message that follows each `where`.
+
+pub type MachineName = Text
+  where not it.is_blank() and it.char_count() <= 40, "Enter a name of up to 40 characters."
+
+pub type PartName = Text
+  where not it.is_blank() and it.char_count() <= 80, "Name the part, in up to 80 characters."
+
+pub type Contents = Int where 1 <= it <= 1_000_000, "Enter a number of parts from 1 to 1,000,000."
+pub type CheckInterval = Int where 1 <= it <= 100, "Enter a number of trays from 1 to 100."
+
+// What a machine is making, and how many of its trays may wait before a check is due.
+pub data Setup {
+  name: MachineName,
+  part: PartName,
+  tray_size: Contents,
+  check_every: CheckInterval,
+}
+
+pub data Machine { setup: Setup, is_retired: Bool = false }
