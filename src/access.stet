@@ -1,12 +1,34 @@
 // Who may do what. Queries and mutations ask these functions, and don't test the user themselves.
+import calls
 import extra/text_order
-import server/backend { User }
+import server/backend { Tx, User }
 import ./records { Machine }
+import ./roles { Role }
 import ./state { State }
 
-// Every machine and its id, in the order of their names. The whole shop may see them.
-pub fn machines(db: State, _user: User) -> List<(Text, Machine)> {
+// What takes more than an operator.
+pub table Duty | least: Role | refusal: Str {
+  change_setup | :inspector  | "Only an inspector or a supervisor can change a machine's setup."
+  manage_shop  | :supervisor | "Only a supervisor can add or retire a machine."
+}
+
+// The page asks this too, so it offers only what the server would allow.
+pub fn duties(user: User) -> List<Duty> { Duty.all.filter(duty => user.role >= duty.least.rank()) }
+
+pub fn permit(tx: Tx, duty: Duty) {
+  if tx.role < duty.least.rank() { fail calls.forbidden(duty.refusal) }
+}
+
+// ## Rows
+// Everyone who is signed in may see all of them.
+
+// Every machine and its id, in the order of their names.
+pub fn machines(db: State) -> List<(Text, Machine)> {
   var all = db.machines.all().to_list()
   text_order.sort_by(edit all, ((_, machine)) => machine.setup.name)
   all
+}
+
+pub fn machine(db: State, id: Str) -> Machine {
+  db.machines.get(id) else fail calls.not_found("There's no such machine.")
 }

@@ -38,7 +38,7 @@ const not_for_operators = """
   /_calls/floor/*
   """
 
-const not_for_inspectors = not_for_operators
+const not_for_inspectors = not_for_operators + " /_calls/machines/set_up"
 
 // This is called twice, on one server.
 fn set_up_users(name: Str) -> Customer {

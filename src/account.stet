@@ -2,6 +2,7 @@
 import calls { Edit }
 import server/backend { Password, Session, User }
 import ../share/joining { anyone_may_join }
+import ./access { Duty }
 import ./account_mail
 import ./roles { Role }
 import ./state { database, State }
@@ -14,10 +15,10 @@ fn own_name(db: State, user: User) -> UserName {
   db.names.get(user.id) else panic("every account is given a name")
 }
 
-pub data Me { name: UserName, role: Role }
+pub data Me { name: UserName, role: Role, duties: List<Duty> }
 
 export query me(user: User, db: State) -> Me {
-  Me { name: own_name(db, user), role: roles.with_rank(user.role) }
+  Me { name: own_name(db, user), role: roles.with_rank(user.role), duties: access.duties(user) }
 }
 
 export mutation rename(user: User, edit db: State, change: Edit<UserName>) -> UserName {

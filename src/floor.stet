@@ -1,14 +1,17 @@
 // Where each machine stands right now.
 import server/backend { User }
 import ./access
-import ./records { Setup }
+import ./records { Machine, Setup }
 import ./state { State }
 
-pub data Standing { key id: Text, setup: Setup }
+pub data Standing { key id: Text, setup: Setup, is_retired: Bool }
 
-// The machines that are in use.
-export query machines(user: User, db: State) -> List<Standing> {
-  access.machines(db, user)
-    .filter(((_, machine)) => not machine.is_retired)
-    .map(((id, machine)) => Standing { id, setup: machine.setup })
+export query machines(_: User, db: State) -> List<Standing> {
+  access.machines(db).map(((id, machine)) => standing(id, machine))
+}
+
+export query one(_: User, db: State, id: Text) -> Standing { standing(id, access.machine(db, id)) }
+
+fn standing(id: Str, machine: Machine) -> Standing {
+  Standing { id, setup: machine.setup, is_retired: machine.is_retired }
 }

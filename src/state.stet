@@ -1,21 +1,32 @@
 // What the server saves. Rows are held in memory, and each change is synced to a log on disk before
 // the reply is sent.
+import unicode
 import server/members
 import server/saved_state
 import server/store
 import ./records { Machine }
 import ./roles { Role }
+import ./rules
 
 pub type UserName = Text
   where not it.is_blank() and it.char_count() <= 100, "Enter a name of up to 100 characters."
 
 // Everyone who is signed in may see all of these rows. Email addresses are kept with the accounts.
 pub type State {
-  pub names: store.Table<Text, UserName> = store.Table(),    // by user id
-  pub machines: store.Table<Text, Machine> = store.Table(),  // by id
+  pub names: store.Table<Text, UserName> = store.Table(),  // by user id
+  // by id
+  pub machines: store.Table<Text, Machine, store.InMemory, MachineIndexes> = store.Table(),
 }
 
 pub State is store.Tables
+
+pub data MachineIndexes { name: store.Index<Text> }
+
+pub MachineIndexes is store.Indexes<Text, Machine> {
+  fn add_keys(edit self, _id: Text, machine: Machine) {
+    @name.add_unique(unicode.name_key(machine.setup.name))
+  }
+}
 
 pub const database = saved_state.Database<State>.new()
 
@@ -35,14 +46,20 @@ pub State is saved_state.Stored {
   staff_role = Role.supervisor.rank()  // The lowest rank for an export that takes `Staff`.
 
   // This runs after every change, whichever mutation, job or sign-up made it. If a rule is broken,
-  // nothing is saved.
+  // nothing is saved. Each `proved require` has `stet prove` show that no mutation breaks one.
   fn rules(before: State, after: State, edit tx: saved_state.Tx) {
-    State { names, machines: _ } = after
+    // A new table won't compile until it's listed here, as a reminder to give it a rule.
+    State { names: _, machines: _ } = after
 
-    only_own_name = names.all_changes(before.names, (member_id, _, _) => member_id == tx.user_id)
     tx.guard_rule(
       "only a supervisor can set someone else's name",
-      only_own_name or tx.role >= Role.supervisor.rank(),
+      rules.names_are_own(before, after, tx),
     )
+
+    kept_machines = tx.keeps_rule(
+      "a machine is changed only by those whose job it is, and is never deleted",
+      rules.machines_change_by_role(before, after, tx),
+    )
+    proved require kept_machines
   }
 }

@@ -4,6 +4,7 @@ import site
 import ./layout { Narrow }
 import ./account_screen
 import ./floor_screen
+import ./machine_screen
 import ./people_screen
 import ./reset_screens
 import ./sign_in { SignInForm }
