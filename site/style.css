@@ -18,3 +18,29 @@ fieldset[name=code] { display: contents }
 /* The floor */
 
 .machines { display: grid; gap: 1rem; grid-template-columns: repeat(auto-fill, minmax(min(20rem, 100%), 1fr)) }
+.machine { display: flex; flex-direction: column; gap: 0.9rem }
+.machine > header { display: flex; justify-content: space-between; align-items: start; gap: 0.5rem }
+.machine hgroup { min-width: 0; overflow-wrap: anywhere }
+.machine h2 { font-size: 1.3rem }
+.machine h2 a { color: inherit }
+.machine > footer { display: flex; gap: 0.5rem; margin-block-start: auto }
+.machine > footer > button { flex: 1; min-height: 2.75rem }
+
+.unchecked { display: grid; gap: 0.3rem }
+.unchecked strong { font-size: 1.5rem; font-variant-numeric: tabular-nums }
+.unchecked small { color: var(--muted-foreground) }
+.unchecked meter { width: 100% }
+
+/* What the operator copies onto the tray */
+
+.ticket { display: grid; gap: 0.2rem; padding: 1rem; text-align: center; overflow-wrap: anywhere; border: 2px dashed var(--input); border-radius: var(--radius) }
+.ticket strong { font-size: 2rem; line-height: 1.2 }
+.ticket small { color: var(--muted-foreground) }
+
+/* Trays */
+
+.is-waiting { --ink: var(--warning); --fill: var(--warning-soft) }
+
+.trays { display: flex; flex-wrap: wrap; gap: 0.25rem; margin: 0; padding: 0; list-style: none }
+.tray { display: grid; justify-items: center; gap: 0.1rem; min-width: 2.1rem; margin: 0; padding: 0.25rem 0.2rem 0.35rem; font-size: 0.85rem; font-variant-numeric: tabular-nums; color: var(--ink); background: var(--fill); border: 2px solid var(--ink); border-top: 0; border-radius: 0 0 6px 6px }
+.tray svg { width: 0.85rem; height: 0.85rem }

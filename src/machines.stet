@@ -19,6 +19,7 @@ export mutation set_up(edit db: State, edit tx: Tx, id: Text, change: Edit<Setup
   machine = access.machine(db, id)
   setup = change.over(machine.setup)
   check_name_is_free(db, id, setup.name)
+  if setup.part != machine.setup.part { check_nothing_waits(db, id, machine, "change the part") }
   db.machines.put(id, Machine { ..machine, setup })
   setup
 }
@@ -26,7 +27,15 @@ export mutation set_up(edit db: State, edit tx: Tx, id: Text, change: Edit<Setup
 export mutation set_retired(edit db: State, edit tx: Tx, id: Text, is_retired: Bool) {
   access.permit(tx, :manage_shop)
   machine = access.machine(db, id)
+  if is_retired { check_nothing_waits(db, id, machine, "retire it") }
   db.machines.put(id, Machine { ..machine, is_retired })
+}
+
+fn check_nothing_waits(db: State, id: Str, machine: Machine, step: Str) {
+  if db.has_waiting_trays(id) {
+    name = machine.setup.name
+    fail calls.invalid("{name} has unchecked trays. Have the last one checked before you {step}.")
+  }
 }
 
 fn check_name_is_free(db: State, id: Str, name: Str) {

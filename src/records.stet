@@ -18,3 +18,13 @@ pub data Setup {
 }
 
 pub data Machine { setup: Setup, is_retired: Bool = false }
+
+// Who did something, and when.
+pub data Stamp { by: Text, at: Moment }
+
+// A machine's id, and a tray's number on that machine.
+pub type TrayKey = (Text, Int)
+
+pub type Status = waiting
+
+pub data Tray { part: PartName, parts: Contents, logged: Stamp, status: Status }

@@ -1,9 +1,11 @@
 // The people and the shortcuts that the scenes share.
-import calls { CallError }
+import calls { CallError, ExportCall, Seen }
 import server/scenarios { TestClient }
 import ./account { signed_in }
 import ./people { invited }
-import ./records { Setup }
+import ./records { Contents, Setup }
+import ./floor { Standing }
+import ./trays
 import ./machines
 
 // Ann and Bo are operators, and Ida is an inspector. `lathe` is the id of the machine L20.
@@ -28,6 +30,18 @@ pub fn open_shop() -> Shop {
 }
 
 pub fn setup_of(name: Str) -> Setup { Setup { name, part: "Pin", tray_size: 100, check_every: 3 } }
+
+pub fn standing(shop: Shop) -> Standing { shop.ann.send(Server.floor.one(shop.lathe)) }
+
+// The call that logs the tray which this person now sees as the machine's next.
+pub fn logging(person: TestClient, machine_id: Str, parts: Contents) -> ExportCall<()> {
+  Server.trays.log(Seen.of(person.send(Server.floor.one(machine_id)).next), parts)
+}
+
+// Has Ann log a tray of each size on L20.
+pub fn log_trays(shop: Shop, sizes: [Contents]) {
+  for parts in sizes { shop.ann.send(logging(shop.ann, shop.lathe, parts)) }
+}
 
 // Returns what the server says to a call that it refuses, or "" if it accepts it.
 pub fn refusal(call: fn() fails CallError) -> Text {

@@ -4,7 +4,7 @@ import unicode
 import server/members
 import server/saved_state
 import server/store
-import ./records { Machine }
+import ./records { Machine, Stamp, Tray, TrayKey }
 import ./roles { Role }
 import ./rules
 
@@ -16,6 +16,7 @@ pub type State {
   pub names: store.Table<Text, UserName> = store.Table(),  // by user id
   // by id
   pub machines: store.Table<Text, Machine, store.InMemory, MachineIndexes> = store.Table(),
+  pub trays: store.Table<TrayKey, Tray, store.InMemory, TrayIndexes> = store.Table(),
 }
 
 pub State is store.Tables
@@ -27,6 +28,23 @@ pub MachineIndexes is store.Indexes<Text, Machine> {
     @name.add_unique(unicode.name_key(machine.setup.name))
   }
 }
+
+// These let a screen find the work that's open without reading the shop's whole history.
+pub data TrayIndexes {
+  waiting: store.Index<Text>,  // by machine
+}
+
+pub TrayIndexes is store.Indexes<TrayKey, Tray> {
+  fn add_keys(edit self, key: TrayKey, tray: Tray) {
+    if tray.status is :waiting { @waiting.add(key.0) }
+  }
+}
+
+pub fn State.has_waiting_trays(self, machine_id: Str) -> Bool {
+  @trays.count_by(it => it.waiting, machine_id) > 0
+}
+
+pub fn stamp(tx: saved_state.Tx) -> Stamp { Stamp { by: tx.user_id, at: tx.now } }
 
 pub const database = saved_state.Database<State>.new()
 
@@ -49,7 +67,7 @@ pub State is saved_state.Stored {
   // nothing is saved. Each `proved require` has `stet prove` show that no mutation breaks one.
   fn rules(before: State, after: State, edit tx: saved_state.Tx) {
     // A new table won't compile until it's listed here, as a reminder to give it a rule.
-    State { names: _, machines: _ } = after
+    State { names: _, machines: _, trays: _ } = after
 
     tx.guard_rule(
       "only a supervisor can set someone else's name",
@@ -61,5 +79,17 @@ pub State is saved_state.Stored {
       rules.machines_change_by_role(before, after, tx),
     )
     proved require kept_machines
+
+    kept_parts = tx.keeps_rule(
+      "a machine with trays waiting keeps its part and isn't retired",
+      rules.waiting_trays_pin_machine(before, after),
+    )
+    proved require kept_parts
+
+    kept_log = tx.keeps_rule(
+      "trays are logged in order and in one's own name, and are never deleted",
+      rules.trays_are_logged_in_order(before, after, tx),
+    )
+    proved require kept_log
   }
 }

@@ -1,7 +1,8 @@
 // The first screen, which has a card for each machine.
 import icons { Icon }
 import ../../src/account
-import ../../src/floor { Standing }
+import ../../src/floor
+import ./machine_card { MachineCard }
 import ./setup_dialogs { AddMachineDialog }
 import ./shell { Shell }
 
@@ -36,13 +37,4 @@ view FloorScreen() at "/" in Shell {
     </p>
   }
   if @is_adding { <AddMachineDialog on.close={@is_adding = false}/> }
-}
-
-view MachineCard(machine: Standing) {
-  <article class="card machine">
-    <hgroup>
-      <h2><a href="/machines/{machine.id}">{machine.setup.name}</a></h2>
-      <p>{machine.setup.part}</p>
-    </hgroup>
-  </article>
 }

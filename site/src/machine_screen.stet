@@ -4,6 +4,7 @@ import widgets/dialog
 import ../../src/account
 import ../../src/floor { Standing }
 import ../../src/machines
+import ./log_tray { LogTrayButton }
 import ./setup_dialogs { SetupDialog }
 import ./shell { Shell }
 
@@ -27,6 +28,7 @@ view MachineScreen(id: Text) at "/machines/{id}" in Shell {
         "Setup"
       </button>
     }
+    if not @machine.is_retired { <LogTrayButton machine={@machine} class="primary"/> }
   </header>
   if @is_setting_up {
     <SetupDialog machine_id={id} setup={@setup} on.close={@is_setting_up = false}/>

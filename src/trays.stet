@@ -1,0 +1,35 @@
+// Logging trays as a machine fills them.
+import calls { Seen }
+import server/backend { Tx }
+import ./access
+import ./records { Contents, Machine, Tray }
+import ./state { stamp, State }
+
+// What an operator was shown of the tray that they're about to log. If two of them log the same
+// tray at once, the second finds that its number has gone.
+pub data NextTray { machine_id: Text, number: Int, part: Text }
+
+pub fn next_tray(db: State, machine_id: Str, machine: Machine) -> NextTray {
+  NextTray { machine_id, number: db.trays.count_under(machine_id) + 1, part: machine.setup.part }
+}
+
+export mutation log(edit db: State, edit tx: Tx, seen: Seen<NextTray>, parts: Contents) {
+  machine_id = seen.value.machine_id
+  machine = access.machine(db, machine_id)
+  if machine.is_retired {
+    fail calls.invalid("{machine.setup.name} has been retired, so it takes no more trays.")
+  }
+
+  next = next_tray(db, machine_id, machine)
+  seen.check_unchanged(next, message: what_changed(seen.value, next))
+  tray = Tray { part: machine.setup.part, parts, logged: stamp(tx), status: :waiting }
+  db.trays.insert((machine_id, next.number), tray)
+}
+
+fn what_changed(seen: NextTray, next: NextTray) -> Text {
+  if seen.number < next.number {
+    "Tray {seen.number} has just been logged. If yours is another, log it as tray {next.number}."
+  } else {
+    "This machine has changed since you looked. Make sure of the tray, and then log it again."
+  }
+}
