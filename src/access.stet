@@ -2,14 +2,15 @@
 import calls
 import extra/text_order
 import server/backend { Tx, User }
-import ./records { Machine }
+import ./records { Machine, Tray }
 import ./roles { Role }
 import ./state { State }
 
 // What takes more than an operator.
-pub table Duty | least: Role | refusal: Str {
-  change_setup | :inspector  | "Only an inspector or a supervisor can change a machine's setup."
-  manage_shop  | :supervisor | "Only a supervisor can add or retire a machine."
+pub table Duty  | least: Role | refusal: Str {
+  record_checks | :inspector  | "Only an inspector or a supervisor can record a check."
+  change_setup  | :inspector  | "Only an inspector or a supervisor can change a machine's setup."
+  manage_shop   | :supervisor | "Only a supervisor can add or retire a machine."
 }
 
 // The page asks this too, so it offers only what the server would allow.
@@ -31,4 +32,8 @@ pub fn machines(db: State) -> List<(Text, Machine)> {
 
 pub fn machine(db: State, id: Str) -> Machine {
   db.machines.get(id) else fail calls.not_found("There's no such machine.")
+}
+
+pub fn tray(db: State, machine_id: Str, number: Int) -> Tray {
+  db.trays.get((machine_id, number)) else fail calls.not_found("This machine has no tray {number}.")
 }

@@ -38,7 +38,7 @@ const not_for_operators = """
   /_calls/floor/* /_calls/trays/*
   """
 
-const not_for_inspectors = not_for_operators + " /_calls/machines/set_up"
+const not_for_inspectors = not_for_operators + " /_calls/machines/set_up /_calls/checks/*"
 
 // This is called twice, on one server.
 fn set_up_users(name: Str) -> Customer {

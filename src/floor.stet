@@ -6,7 +6,7 @@ import ./state { State }
 import ./trays { NextTray }
 
 // A tray's status, without its details.
-pub type Stage = waiting
+pub type Stage = waiting | passed | held
 
 // A tray, as it's drawn in a row of them.
 pub data Tile { key number: Int, parts: Int, stage: Stage, logged_at: Moment }
@@ -53,4 +53,8 @@ pub fn tiles(rows: [(TrayKey, Tray)]) -> List<Tile> {
   })
 }
 
-pub table stage_of(status: Status) -> Stage { :waiting => :waiting }
+pub table stage_of(status: Status) -> Stage {
+  :waiting   => :waiting
+  :passed(_) => :passed
+  :held(_)   => :held
+}

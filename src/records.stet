@@ -6,6 +6,11 @@ pub type MachineName = Text
 pub type PartName = Text
   where not it.is_blank() and it.char_count() <= 80, "Name the part, in up to 80 characters."
 
+pub type Note = Text where it.char_count() <= 300, "Keep it to 300 characters."
+
+pub type Reason = Text
+  where not it.is_blank() and it.char_count() <= 300, "Write a few words, up to 300 characters."
+
 pub type Contents = Int where 1 <= it <= 1_000_000, "Enter a number of parts from 1 to 1,000,000."
 pub type CheckInterval = Int where 1 <= it <= 100, "Enter a number of trays from 1 to 100."
 
@@ -17,7 +22,8 @@ pub data Setup {
   check_every: CheckInterval,
 }
 
-pub data Machine { setup: Setup, is_retired: Bool = false }
+// `stopped_by` is the number of the machine's latest failure, until that has been fixed.
+pub data Machine { setup: Setup, stopped_by: Int? = none, is_retired: Bool = false }
 
 // Who did something, and when.
 pub data Stamp { by: Text, at: Moment }
@@ -25,6 +31,17 @@ pub data Stamp { by: Text, at: Moment }
 // A machine's id, and a tray's number on that machine.
 pub type TrayKey = (Text, Int)
 
-pub type Status = waiting
+// Each number is that of one of the machine's checks.
+pub type Status = waiting | passed(check: Int) | held(failure: Int)
+
+pub fn Status.is_released(self) -> Bool { self is :passed(_) }
 
 pub data Tray { part: PartName, parts: Contents, logged: Stamp, status: Status }
+
+// A machine's id, and a check's number on that machine.
+pub type CheckKey = (Text, Int)
+
+pub type Verdict = passed | failed
+
+// `was_released` marks a failure that came too late to hold the tray that it's about.
+pub data Check { tray: Int, verdict: Verdict, note: Note, made: Stamp, was_released: Bool = false }

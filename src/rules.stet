@@ -1,6 +1,7 @@
 // The rules that every change has to keep, whichever mutation made it. `State.rules` names each
 // one. They share no helpers with the mutations, so that one slip can't change both.
 import server/saved_state { Tx }
+import ./records { Status, TrayKey }
 import ./roles { Role }
 import ./state { State }
 
@@ -42,5 +43,53 @@ pub fn trays_are_logged_in_order(before: State, after: State, tx: Tx) -> Bool {
       and tray.logged.by == tx.user_id
       and tray.part == machine.setup.part
       and not machine.is_retired
+  })
+}
+
+pub fn trays_take_allowed_steps(before: State, after: State) -> Bool {
+  after.trays.all_changes(before.trays, (key, old_tray, new_tray) => {
+    tray = new_tray else return true  // Another rule stops a tray from being deleted.
+    was = old_tray else return may_begin_as(after, key.0, tray.status)
+    match (was.status, tray.status) {
+      (:waiting, :passed(check)) => is_covered_by_pass(after, key, check)
+      (:waiting, :held(failure)) => after.checks.get((key.0, failure))?.verdict == :failed
+      else => false
+    }
+  })
+}
+
+fn may_begin_as(after: State, machine_id: Str, status: Status) -> Bool {
+  match after.machines.get(machine_id)?.stopped_by {
+    some(failure) => status == :held(failure)
+    none => status is :waiting
+  }
+}
+
+fn is_covered_by_pass(after: State, key: TrayKey, number: Int) -> Bool {
+  after.checks.get((key.0, number)) is some(check)
+    and check.verdict is :passed
+    and key.1 <= check.tray
+}
+
+// ## Checks
+
+pub fn checks_are_signed_and_final(before: State, after: State, tx: Tx) -> Bool {
+  after.checks.all_changes(before.checks, ((machine_id, _), old_check, new_check) => {
+    (none, some(check)) = (old_check, new_check) else return false
+    is_at_least(tx, :inspector)
+      and check.made.by == tx.user_id
+      and before.trays.has((machine_id, check.tray))
+  })
+}
+
+pub fn checks_miss_no_tray(before: State, after: State) -> Bool {
+  after.checks.all_changes(before.checks, ((machine_id, number), _, new_check) => {
+    check = new_check else return true
+    match check.verdict {
+      :passed =>
+        after.trays.all_with_key(it => it.waiting, machine_id).keys().all(key => key.1 > check.tray)
+      :failed => after.trays.count_by(it => it.waiting, machine_id) == 0
+        and after.machines.get(machine_id)?.stopped_by == number
+    }
   })
 }

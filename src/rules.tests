@@ -1,7 +1,7 @@
 // These tests break each rule on purpose. The mutations never do, so nothing else would notice if a
 // rule were weakened or removed.
 import server/saved_state
-import ./records { Machine, Setup, Stamp, Status, Tray }
+import ./records { Check, Machine, Setup, Stamp, Status, Tray, Verdict }
 
 const setup = Setup { name: "L20", part: "Pin", tray_size: 100, check_every: 3 }
 
@@ -9,12 +9,23 @@ fn by(user_id: Str) -> Stamp { Stamp { by: user_id, at: Moment.epoch() } }
 
 fn anns_tray(status: Status) -> Tray { Tray { part: "Pin", parts: 100, logged: by("ann"), status } }
 
-// The machine "m" has trays 1 and 2 waiting, and "idle" has none.
+fn idas_check(tray: Int, verdict: Verdict) -> Check {
+  Check { tray, verdict, note: "", made: by("ida") }
+}
+
+// The machine "m" has trays 1 and 2 waiting, "idle" has none, and "stopped" has tray 1 held.
 fn sample_state() -> State {
   var sample = State {}
   sample.machines.insert("m", Machine { setup })
   sample.machines.insert("idle", Machine { setup: Setup { ..setup, name: "Idle" } })
   for number in 1..=2 { sample.trays.insert(("m", number), anns_tray(:waiting)) }
+  sample.machines.insert("stopped", Machine {
+    setup: Setup { ..setup, name: "Stopped" },
+    stopped_by: 1,
+  })
+
+  sample.trays.insert(("stopped", 1), anns_tray(:held(1)))
+  sample.checks.insert(("stopped", 1), idas_check(1, :failed))
   sample
 }
 
@@ -68,4 +79,65 @@ test "trays are logged in order and in one's own name, and are never deleted" {
 
   other_part = Tray { ..tray, part: "Bush" }
   expect broken_rule("ann", :operator, db => db.trays.put(("m", each(2, 3)), other_part)) == rule
+}
+
+// Records Ida's check of tray 1 on "m", and gives that machine's two trays these statuses.
+fn force_check(edit db: State, verdict: Verdict, first: Status, second: Status) {
+  db.checks.put(("m", 1), idas_check(1, verdict))
+  db.trays.put(("m", 1), anns_tray(first))
+  db.trays.put(("m", 2), anns_tray(second))
+  if verdict is :failed { db.machines.put("m", Machine { setup, stopped_by: 1 }) }
+}
+
+fn broken_by_check(verdict: Verdict, first: Status, second: Status) -> Text {
+  broken_rule("ida", :inspector, db => force_check(edit db, verdict, first, second))
+}
+
+const step_rule = "a tray is only released or held for a good reason"
+
+test "a tray is only released by a pass that covers it, and only held by a failure" {
+  expect broken_by_check(:passed, :passed(1), :waiting) == ""
+  expect broken_by_check(:failed, :held(1), :held(1)) == ""
+  expect broken_by_check(:passed, :passed(1), each(:passed(1), :held(1))) == step_rule
+  expect broken_by_check(:failed, :passed(1), :held(1)) == step_rule
+
+  unchecked = anns_tray(each(:passed(1), :held(1)))
+  expect broken_rule("ann", :supervisor, db => db.trays.put(("m", each(1, 3)), unchecked))
+    == step_rule
+}
+
+test "a pass never releases a held tray, and a stopped machine's new tray is held" {
+  expect broken_rule("ida", :inspector, db => {
+    db.checks.put(("stopped", 2), idas_check(1, :passed))
+    db.trays.put(("stopped", 1), anns_tray(:passed(2)))
+  }) == step_rule
+
+  expect broken_rule("ann", :operator, db => db.trays.put(("stopped", 2), anns_tray(:held(1))))
+    == ""
+  expect broken_rule("ann", :operator, db => db.trays.put(("stopped", 2), anns_tray(:waiting)))
+    == step_rule
+}
+
+test "only an inspector records a check, and it never changes" {
+  rule = "only an inspector records a check, and it never changes"
+  expect broken_rule("ida", :operator, db => force_check(edit db, :passed, :passed(1), :waiting))
+    == rule
+  expect broken_rule("bo", :inspector, db => force_check(edit db, :passed, :passed(1), :waiting))
+    == rule
+  expect broken_rule(
+    "ida",
+    :supervisor,
+    db => db.checks.put(("stopped", 1), idas_check(1, :passed)),
+  ) == rule
+  expect broken_rule("ida", :supervisor, db => db.checks.remove(("stopped", 1))) == rule
+}
+
+test "a check misses none of its trays" {
+  rule = "a check misses none of its trays"
+  expect broken_by_check(:passed, :waiting, :waiting) == rule
+  expect broken_by_check(:failed, :held(1), :waiting) == rule
+  expect broken_rule("ida", :inspector, db => {
+    force_check(edit db, :failed, :held(1), :held(1))
+    db.machines.put("m", Machine { setup })
+  }) == rule
 }

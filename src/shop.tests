@@ -6,6 +6,7 @@ import ./people { invited }
 import ./records { Contents, Setup }
 import ./floor { Standing }
 import ./trays
+import ./checks
 import ./machines
 
 // Ann and Bo are operators, and Ida is an inspector. `lathe` is the id of the machine L20.
@@ -41,6 +42,19 @@ pub fn logging(person: TestClient, machine_id: Str, parts: Contents) -> ExportCa
 // Has Ann log a tray of each size on L20.
 pub fn log_trays(shop: Shop, sizes: [Contents]) {
   for parts in sizes { shop.ann.send(logging(shop.ann, shop.lathe, parts)) }
+}
+
+pub fn pass_tray(shop: Shop, tray: Int) {
+  shop.ida.send(Server.checks.record_pass(shop.lathe, tray, ""))
+}
+
+pub fn fail_tray(shop: Shop, tray: Int) {
+  _ = shop.ida.send(Server.checks.record_failure(shop.lathe, tray, "Bore oversize"))
+}
+
+// The stages of L20's latest trays, as in "passed waiting".
+pub fn stages(shop: Shop) -> Text {
+  standing(shop).latest.map(tile => Text(tile.stage.name)).join(" ")
 }
 
 // Returns what the server says to a call that it refuses, or "" if it accepts it.

@@ -4,7 +4,7 @@ import unicode
 import server/members
 import server/saved_state
 import server/store
-import ./records { Machine, Stamp, Tray, TrayKey }
+import ./records { Check, CheckKey, Machine, Stamp, Tray, TrayKey }
 import ./roles { Role }
 import ./rules
 
@@ -16,7 +16,8 @@ pub type State {
   pub names: store.Table<Text, UserName> = store.Table(),  // by user id
   // by id
   pub machines: store.Table<Text, Machine, store.InMemory, MachineIndexes> = store.Table(),
-  pub trays: store.Table<TrayKey, Tray, store.InMemory, TrayIndexes> = store.Table(),
+  pub trays: Trays = store.Table(),
+  pub checks: store.Table<CheckKey, Check> = store.Table(),
 }
 
 pub State is store.Tables
@@ -28,6 +29,8 @@ pub MachineIndexes is store.Indexes<Text, Machine> {
     @name.add_unique(unicode.name_key(machine.setup.name))
   }
 }
+
+pub type Trays = store.Table<TrayKey, Tray, store.InMemory, TrayIndexes>
 
 // These let a screen find the work that's open without reading the shop's whole history.
 pub data TrayIndexes {
@@ -67,7 +70,7 @@ pub State is saved_state.Stored {
   // nothing is saved. Each `proved require` has `stet prove` show that no mutation breaks one.
   fn rules(before: State, after: State, edit tx: saved_state.Tx) {
     // A new table won't compile until it's listed here, as a reminder to give it a rule.
-    State { names: _, machines: _, trays: _ } = after
+    State { names: _, machines: _, trays: _, checks: _ } = after
 
     tx.guard_rule(
       "only a supervisor can set someone else's name",
@@ -91,5 +94,21 @@ pub State is saved_state.Stored {
       rules.trays_are_logged_in_order(before, after, tx),
     )
     proved require kept_log
+
+    kept_steps = tx.keeps_rule(
+      "a tray is only released or held for a good reason",
+      rules.trays_take_allowed_steps(before, after),
+    )
+    proved require kept_steps
+
+    kept_checks = tx.keeps_rule(
+      "only an inspector records a check, and it never changes",
+      rules.checks_are_signed_and_final(before, after, tx),
+    )
+    proved require kept_checks
+
+    kept_verdicts =
+      tx.keeps_rule("a check misses none of its trays", rules.checks_miss_no_tray(before, after))
+    proved require kept_verdicts
   }
 }

@@ -2,15 +2,20 @@
 import calls { Seen }
 import server/backend { Tx }
 import ./access
-import ./records { Contents, Machine, Tray }
+import ./records { Contents, Machine, Status, Tray }
 import ./state { stamp, State }
 
 // What an operator was shown of the tray that they're about to log. If two of them log the same
 // tray at once, the second finds that its number has gone.
-pub data NextTray { machine_id: Text, number: Int, part: Text }
+pub data NextTray { machine_id: Text, number: Int, part: Text, is_held: Bool }
 
 pub fn next_tray(db: State, machine_id: Str, machine: Machine) -> NextTray {
-  NextTray { machine_id, number: db.trays.count_under(machine_id) + 1, part: machine.setup.part }
+  NextTray {
+    machine_id,
+    number: db.trays.count_under(machine_id) + 1,
+    part: machine.setup.part,
+    is_held: machine.stopped_by is not none,
+  }
 }
 
 export mutation log(edit db: State, edit tx: Tx, seen: Seen<NextTray>, parts: Contents) {
@@ -22,7 +27,8 @@ export mutation log(edit db: State, edit tx: Tx, seen: Seen<NextTray>, parts: Co
 
   next = next_tray(db, machine_id, machine)
   seen.check_unchanged(next, message: what_changed(seen.value, next))
-  tray = Tray { part: machine.setup.part, parts, logged: stamp(tx), status: :waiting }
+  status: Status = if machine.stopped_by is some(failure) { :held(failure) } else { :waiting }
+  tray = Tray { part: machine.setup.part, parts, logged: stamp(tx), status }
   db.trays.insert((machine_id, next.number), tray)
 }
 

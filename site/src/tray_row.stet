@@ -21,5 +21,7 @@ pub view TrayRow(tiles: [Tile], ...ol) {
 pub view StageIcon(stage: Stage) {
   match stage {
     :waiting => <Icon name={icons.hourglass}/>
+    :passed => <Icon name={icons.check}/>
+    :held => <Icon name={icons.hand}/>
   }
 }

@@ -9,6 +9,10 @@ fn counted(count: Int, one: Str, many: Str) -> Text {
   "{count.with_commas()} {if count == 1 { one } else { many }}"
 }
 
-pub table stage(of: Stage) -> Str { :waiting => "Waiting" }
+pub table stage(of: Stage) -> Str {
+  :waiting => "Waiting"
+  :passed  => "Released"
+  :held    => "Held"
+}
 
 expect trays(1) == "1 tray" and parts(12_500) == "12,500 parts"

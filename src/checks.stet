@@ -1,0 +1,53 @@
+// Recording what an inspector found in the last part from a tray.
+import calls
+import server/backend { Tx }
+import ./access
+import ./records { Check, Machine, Note, Reason, Status }
+import ./state { stamp, State }
+import ./verdicts
+
+// A tray's number is never used again, and later trays aren't touched. So however old the
+// inspector's screen is, this can't release a tray that was filled after the one they measured.
+export mutation record_pass(edit db: State, edit tx: Tx, machine_id: Text, tray: Int, note: Note) {
+  access.permit(tx, :record_checks)
+  measured = access.tray(db, machine_id, tray)
+  if measured.status is not :waiting {
+    fail calls.invalid("Tray {tray} {why_it_cannot_pass(measured.status)}")
+  }
+
+  number = db.checks.count_under(machine_id) + 1
+  verdicts.release_through(edit db.trays, machine_id, tray, number)
+  db.checks.insert((machine_id, number), Check { tray, verdict: :passed, note, made: stamp(tx) })
+}
+
+table why_it_cannot_pass(status: Status) -> Str {
+  :passed(_) => "has already been released."
+  else       => "is held after a failure, so only sorting can release it."
+}
+
+// A bad part is news whatever has become of its tray, so any tray can fail. Returns the failure's
+// number.
+export mutation record_failure(
+  edit db: State,
+  edit tx: Tx,
+  machine_id: Text,
+  tray: Int,
+  note: Reason,
+) -> Int {
+  access.permit(tx, :record_checks)
+  machine = access.machine(db, machine_id)
+  was_released = access.tray(db, machine_id, tray).status.is_released()
+
+  number = db.checks.count_under(machine_id) + 1
+  verdicts.hold_all(edit db.trays, machine_id, number)
+  db.checks.insert((machine_id, number), Check {
+    tray,
+    verdict: :failed,
+    note,
+    made: stamp(tx),
+    was_released,
+  })
+
+  db.machines.put(machine_id, Machine { ..machine, stopped_by: number })
+  number
+}
