@@ -19,6 +19,9 @@ fieldset[name=code] { display: contents }
 
 .machines { display: grid; gap: 1rem; grid-template-columns: repeat(auto-fill, minmax(min(20rem, 100%), 1fr)) }
 .machine { display: flex; flex-direction: column; gap: 0.9rem }
+.machine.is-check_due, .machine.is-first_check_due { border-color: var(--warning-mark); box-shadow: inset 0 4px var(--warning-mark) }
+.machine.is-stopped { border-color: var(--destructive-fill); box-shadow: inset 0 4px var(--destructive-fill) }
+.machine > .facts { display: flex; flex-wrap: wrap; justify-content: space-between; gap: 0 1rem; font-size: 0.85rem; color: var(--muted-foreground) }
 .machine > header { display: flex; justify-content: space-between; align-items: start; gap: 0.5rem }
 .machine hgroup { min-width: 0; overflow-wrap: anywhere }
 .machine h2 { font-size: 1.3rem }
@@ -29,7 +32,10 @@ fieldset[name=code] { display: contents }
 .unchecked { display: grid; gap: 0.3rem }
 .unchecked strong { font-size: 1.5rem; font-variant-numeric: tabular-nums }
 .unchecked small { color: var(--muted-foreground) }
-.unchecked meter { width: 100% }
+.unchecked.due .gauge span { background: var(--warning-mark) }
+
+.gauge { display: flex; height: 0.5rem; overflow: hidden; background: var(--accent); border-radius: 1rem }
+.gauge span { background: var(--chart-1) }
 
 /* What the operator copies onto the tray */
 
@@ -45,4 +51,5 @@ fieldset[name=code] { display: contents }
 
 .trays { display: flex; flex-wrap: wrap; gap: 0.25rem; margin: 0; padding: 0; list-style: none }
 .tray { display: grid; justify-items: center; gap: 0.1rem; min-width: 2.1rem; margin: 0; padding: 0.25rem 0.2rem 0.35rem; font-size: 0.85rem; font-variant-numeric: tabular-nums; color: var(--ink); background: var(--fill); border: 2px solid var(--ink); border-top: 0; border-radius: 0 0 6px 6px }
+.tray.last-good { color: var(--background); background: var(--ink) }
 .tray svg { width: 0.85rem; height: 0.85rem }

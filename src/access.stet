@@ -2,7 +2,7 @@
 import calls
 import extra/text_order
 import server/backend { Tx, User }
-import ./records { Machine, Tray }
+import ./records { Check, Machine, Tray }
 import ./roles { Role }
 import ./state { State }
 
@@ -36,4 +36,8 @@ pub fn machine(db: State, id: Str) -> Machine {
 
 pub fn tray(db: State, machine_id: Str, number: Int) -> Tray {
   db.trays.get((machine_id, number)) else fail calls.not_found("This machine has no tray {number}.")
+}
+
+pub fn check(db: State, machine_id: Str, number: Int) -> Check {
+  db.checks.get((machine_id, number)) else fail calls.not_found("There's no such check.")
 }

@@ -4,12 +4,20 @@ import server/backend { Password, Session, User }
 import ../share/joining { anyone_may_join }
 import ./access { Duty }
 import ./account_mail
+import ./records { Stamp }
 import ./roles { Role }
 import ./state { database, State }
 
 pub type UserName = state.UserName
 
 pub fn name_of(db: State, user_id: Str) -> Text { db.names.get(user_id) else "" }
+
+// A Stamp as the page shows it, with a name in place of an id.
+pub data Signature { by: Text, at: Moment }
+
+pub fn signature(db: State, stamp: Stamp) -> Signature {
+  Signature { by: name_of(db, stamp.by), at: stamp.at }
+}
 
 fn own_name(db: State, user: User) -> UserName {
   db.names.get(user.id) else panic("every account is given a name")

@@ -1,7 +1,8 @@
 // Where each machine stands right now.
 import server/backend { User }
 import ./access
-import ./records { Machine, Setup, Status, Tray, TrayKey }
+import ./account { Signature }
+import ./records { Check, Machine, Setup, Status, Tray, TrayKey }
 import ./state { State }
 import ./trays { NextTray }
 
@@ -11,18 +12,26 @@ pub type Stage = waiting | passed | held
 // A tray, as it's drawn in a row of them.
 pub data Tile { key number: Int, parts: Int, stage: Stage, logged_at: Moment }
 
-// `waiting` is the machine's unchecked work, and `latest` is its last few trays. Both have the
-// oldest first.
+pub type Condition = stopped | first_check_due | check_due | running | retired
+
+// One of a machine's checks, and the tray that it measured.
+pub data Finding { number: Int, tray: Int, note: Text, made: Signature }
+
+// `waiting` is the machine's unchecked work, and `latest` is its last few trays. Each list has the
+// oldest first. `stopped_by` is a failure that hasn't been fixed.
 pub data Standing {
   key id: Text,
   setup: Setup,
-  is_retired: Bool,
+  condition: Condition,
   next: NextTray,
   waiting: List<Tile>,
+  held: List<Tile>,
   latest: List<Tile>,
+  last_good: Finding?,
+  stopped_by: Finding?,
 }
 
-const latest_count = 8
+const latest_count = 24
 
 export query machines(_: User, db: State) -> List<Standing> {
   access.machines(db).map(((id, machine)) => standing(db, id, machine))
@@ -33,18 +42,50 @@ export query one(_: User, db: State, id: Text) -> Standing {
 }
 
 fn standing(db: State, id: Str, machine: Machine) -> Standing {
+  waiting = tiles(db.trays.all_with_key(it => it.waiting, id).to_list())
   newest_first = db.trays.all().under(id).reversed().limit(latest_count).to_list()
+  next_check = db.checks.count_under(id) + 1
   Standing {
     id,
     setup: machine.setup,
-    is_retired: machine.is_retired,
+    condition: condition(machine, waiting.size, is_proven(db, id, machine)),
     next: trays.next_tray(db, id, machine),
-    waiting: tiles(db.trays.all_with_key(it => it.waiting, id).to_list()),
+    waiting,
+    held: tiles(db.trays.all_with_key(it => it.held, id).to_list()),
     latest: tiles(newest_first.reversed()),
+    last_good: last_good_before(db, id, next_check),
+    stopped_by: machine.stopped_by.map(number => finding(db, number, access.check(db, id, number))),
   }
 }
 
-pub fn tiles(rows: [(TrayKey, Tray)]) -> List<Tile> {
+fn condition(machine: Machine, waiting_count: Int, is_proven: Bool) -> Condition {
+  if machine.is_retired { return :retired }
+  if machine.stopped_by is not none { return :stopped }
+  if waiting_count > 0 and not is_proven { return :first_check_due }
+  if waiting_count >= machine.setup.check_every { :check_due } else { :running }
+}
+
+// Whether the machine has made a good part since it was added, fixed or given another part.
+fn is_proven(db: State, id: Str, machine: Machine) -> Bool {
+  latest = db.checks.get((id, db.checks.count_under(id))) else return false
+  latest.verdict is :passed and db.trays.get((id, latest.tray))?.part == machine.setup.part
+}
+
+// The machine's latest pass before the check that has this number.
+pub fn last_good_before(db: State, id: Str, number: Int) -> Finding? {
+  for earlier in reverse 1..number {
+    check = access.check(db, id, earlier)
+    if check.verdict is :passed { return finding(db, earlier, check) }
+  }
+
+  none
+}
+
+pub fn finding(db: State, number: Int, check: Check) -> Finding {
+  Finding { number, tray: check.tray, note: check.note, made: account.signature(db, check.made) }
+}
+
+fn tiles(rows: [(TrayKey, Tray)]) -> List<Tile> {
   rows.map((((_, number), tray)) => Tile {
     number,
     parts: tray.parts,

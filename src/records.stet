@@ -34,6 +34,7 @@ pub type TrayKey = (Text, Int)
 // Each number is that of one of the machine's checks.
 pub type Status = waiting | passed(check: Int) | held(failure: Int)
 
+pub fn Status.is_held(self) -> Bool { self is :held(_) }
 pub fn Status.is_released(self) -> Bool { self is :passed(_) }
 
 pub data Tray { part: PartName, parts: Contents, logged: Stamp, status: Status }

@@ -32,7 +32,7 @@ pub fn open_shop() -> Shop {
 
 pub fn setup_of(name: Str) -> Setup { Setup { name, part: "Pin", tray_size: 100, check_every: 3 } }
 
-pub fn standing(shop: Shop) -> Standing { shop.ann.send(Server.floor.one(shop.lathe)) }
+pub fn lathe_now(shop: Shop) -> Standing { shop.ann.send(Server.floor.one(shop.lathe)) }
 
 // The call that logs the tray which this person now sees as the machine's next.
 pub fn logging(person: TestClient, machine_id: Str, parts: Contents) -> ExportCall<()> {
@@ -54,7 +54,7 @@ pub fn fail_tray(shop: Shop, tray: Int) {
 
 // The stages of L20's latest trays, as in "passed waiting".
 pub fn stages(shop: Shop) -> Text {
-  standing(shop).latest.map(tile => Text(tile.stage.name)).join(" ")
+  lathe_now(shop).latest.map(tile => Text(tile.stage.name)).join(" ")
 }
 
 // Returns what the server says to a call that it refuses, or "" if it accepts it.

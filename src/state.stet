@@ -35,11 +35,13 @@ pub type Trays = store.Table<TrayKey, Tray, store.InMemory, TrayIndexes>
 // These let a screen find the work that's open without reading the shop's whole history.
 pub data TrayIndexes {
   waiting: store.Index<Text>,  // by machine
+  held: store.Index<Text>,     // by machine
 }
 
 pub TrayIndexes is store.Indexes<TrayKey, Tray> {
   fn add_keys(edit self, key: TrayKey, tray: Tray) {
     if tray.status is :waiting { @waiting.add(key.0) }
+    if tray.status.is_held() { @held.add(key.0) }
   }
 }
 

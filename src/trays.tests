@@ -4,7 +4,7 @@ import test_tabs { css }
 import server/scenarios { becomes_true, kill, start, wait }
 import ./main { play }
 import ./records { Setup }
-import ./shop { log_trays, logging, open_shop, refusal, setup_of, standing }
+import ./shop { log_trays, logging, open_shop, refusal, setup_of, lathe_now }
 import ./machines
 
 with scenarios
@@ -17,7 +17,7 @@ test "of two operators who log the same tray at once, one is told that it's been
       answers = tasks.map_index(2, i => refusal(() => operators[i].send(call)))
       expect answers.sorted()
         == ["", "Tray 1 has just been logged. If yours is another, log it as tray 2."]
-      expect standing(shop).waiting.size == 1
+      expect lathe_now(shop).waiting.size == 1
     })
   })
 }
@@ -31,7 +31,7 @@ test "a tray is logged once, even if it's sent again after the server is killed"
     kill()
     start([])
     same_key.send(call)
-    expect standing(shop).waiting.map(tile => tile.number) == [1]
+    expect lathe_now(shop).waiting.map(tile => tile.number) == [1]
   })
 }
 
@@ -85,7 +85,7 @@ test "a tray is logged once, whatever the network does" with test_tabs {
     tab.set_network(each(:lost_request(1), :lost_reply(1), :repeat(5s)))
     tab.click(css("dialog .primary"))
     wait(45s)
-    expect standing(shop).waiting.size == 1 and tab.count(css("dialog")) == 0
+    expect lathe_now(shop).waiting.size == 1 and tab.count(css("dialog")) == 0
   })
 }
 
@@ -97,8 +97,8 @@ test "an open dialog doesn't log a tray again that someone else has just logged"
     log_trays(shop, [100])
     expect becomes_true(15s, () => tab.is_visible("L20 · 2"))
     tab.click(css("dialog .primary"))
-    expect standing(shop).waiting.size == 1
+    expect lathe_now(shop).waiting.size == 1
     tab.click(css("dialog .primary"))
-    expect standing(shop).waiting.size == 2
+    expect lathe_now(shop).waiting.size == 2
   })
 }

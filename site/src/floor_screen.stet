@@ -1,16 +1,18 @@
 // The first screen, which has a card for each machine.
 import icons { Icon }
 import ../../src/account
-import ../../src/floor
+import ../../src/floor { Standing }
 import ./machine_card { MachineCard }
 import ./setup_dialogs { AddMachineDialog }
 import ./shell { Shell }
+import ./standing { is_due }
+import ./words
 
 view FloorScreen() at "/" in Shell {
   live me = await Server.account.me()
   live machines = await Server.floor.machines()
-  live in_use = @machines.filter(machine => not machine.is_retired)
-  live retired = @machines.filter(machine => machine.is_retired)
+  live in_use = @machines.filter(machine => machine.condition is not :retired)
+  live retired = @machines.filter(machine => machine.condition is :retired)
   var is_adding = false
 
   <title>"Floor"</title>
@@ -26,6 +28,8 @@ view FloorScreen() at "/" in Shell {
       <h2>"No machines yet"</h2>
       <p>"Once a supervisor has added one, its trays are logged here."</p>
     </div>
+  } else {
+    <Totals machines={@machines}/>
   }
   <div class="machines">
     for machine in @in_use { <MachineCard machine={machine}/> }
@@ -37,4 +41,38 @@ view FloorScreen() at "/" in Shell {
     </p>
   }
   if @is_adding { <AddMachineDialog on.close={@is_adding = false}/> }
+}
+
+view Totals(machines: [Standing]) {
+  live waiting = machines.flat_map(machine => machine.waiting)
+  live held = machines.flat_map(machine => machine.held)
+  live due = machines.filter(is_due)
+  live stopped = machines.filter(machine => machine.condition is :stopped)
+
+  <dl class="stats">
+    <div>
+      <dt>"Unchecked"</dt>
+      <dd>{words.parts_in(@waiting)}</dd>
+      <dd>"in {words.trays(@waiting.size)}"</dd>
+    </div>
+    <div>
+      <dt>"Checks due"</dt>
+      <dd>"{@due.size}"</dd>
+      <dd class.warning={not @due.is_empty()}>{names(@due)}</dd>
+    </div>
+    <div>
+      <dt>"Held for sorting"</dt>
+      <dd>{words.parts_in(@held)}</dd>
+      <dd>"in {words.trays(@held.size)}"</dd>
+    </div>
+    <div>
+      <dt>"Stopped"</dt>
+      <dd>"{@stopped.size}"</dd>
+      <dd class.danger={not @stopped.is_empty()}>{names(@stopped)}</dd>
+    </div>
+  </dl>
+}
+
+fn names(machines: [Standing]) -> Text {
+  if machines.is_empty() { "None" } else { machines.map(it => it.setup.name).join(", ") }
 }

@@ -36,6 +36,10 @@ view LogTrayDialog(machine: Standing, on.close) {
       <strong>"{machine.setup.name} · {machine.next.number}"</strong>
       <small>{machine.next.part}</small>
     </div>
+    if machine.next.is_held {
+      <p class="alert danger">"This machine is stopped, so the tray will be held for sorting."</p>
+    }
+
     // allow(unchecked-edit): a full tray's size is only a suggestion, and replaces nothing.
     <form on.submit={await log(form)} data-never-store="">
       <Field

@@ -1,42 +1,37 @@
 // A machine's card on the floor.
-import widgets/relative_time { RelativeTime }
 import ../../src/floor { Standing }
 import ./log_tray { LogTrayButton }
+import ./standing { ConditionBadge, LastGood, Unchecked }
 import ./tray_row { TrayRow }
 import ./words
 
+const tiles_on_a_card = 8
+
 pub view MachineCard(machine: Standing) {
-  <article class="card machine" aria-label={machine.setup.name}>
+  live latest = machine.latest[max(0, machine.latest.size - tiles_on_a_card)..]
+
+  <article class="card machine is-{machine.condition.name}" aria-label={machine.setup.name}>
     <header>
       <hgroup>
         <h2><a href="/machines/{machine.id}">{machine.setup.name}</a></h2>
         <p>{machine.setup.part}</p>
       </hgroup>
+      <ConditionBadge condition={machine.condition}/>
     </header>
-    <Unchecked machine={machine}/>
-    <TrayRow tiles={machine.latest} aria-label="Latest trays"/>
-    <footer><LogTrayButton machine={machine} class="primary"/></footer>
-  </article>
-}
-
-// How much would have to be sorted if the next check failed.
-pub view Unchecked(machine: Standing) {
-  live limit = machine.setup.check_every
-
-  <div class="unchecked">
-    <p><strong>{words.parts_in(machine.waiting)}</strong>" unchecked"</p>
-    <meter
-      aria-label="Trays since the last check"
-      min="0"
-      max={@limit}
-      value={machine.waiting.size}
-    ></meter>
-    <small>
-      "{machine.waiting.size} of {words.trays(@limit)}"
-      if machine.waiting.first() is some(oldest) {
-        ", the oldest logged "
-        <RelativeTime at={oldest.logged_at} is_past={true}/>
+    if machine.stopped_by is some(failure) {
+      <p class="alert danger">"Tray {failure.tray} failed: {failure.note}"</p>
+    } else {
+      <Unchecked machine={machine}/>
+    }
+    if not @latest.is_empty() {
+      <TrayRow tiles={@latest} last_good={machine.last_good?.tray}/>
+    }
+    <p class="facts">
+      <LastGood pass={machine.last_good}/>
+      if not machine.held.is_empty() {
+        <span class="danger">"{words.trays(machine.held.size)} held"</span>
       }
-    </small>
-  </div>
+    </p>
+    <footer><LogTrayButton machine={machine}/></footer>
+  </article>
 }

@@ -28,7 +28,7 @@ view MachineScreen(id: Text) at "/machines/{id}" in Shell {
         "Setup"
       </button>
     }
-    if not @machine.is_retired { <LogTrayButton machine={@machine} class="primary"/> }
+    if @machine.condition is not :retired { <LogTrayButton machine={@machine} class="primary"/> }
   </header>
   if @is_setting_up {
     <SetupDialog machine_id={id} setup={@setup} on.close={@is_setting_up = false}/>
@@ -44,7 +44,7 @@ view RetireButton(machine: Standing) {
     }
   }
 
-  if machine.is_retired {
+  if machine.condition is :retired {
     <button on.click={await Server.machines.set_retired(machine.id, false)}>"Bring back"</button>
   } else {
     <button class="ghost" on.click={await retire()}><Icon name={icons.archive}/>"Retire"</button>

@@ -3,11 +3,12 @@ import icons { Icon }
 import ../../src/floor { Stage, Tile }
 import ./words
 
-pub view TrayRow(tiles: [Tile], ...ol) {
+pub view TrayRow(tiles: [Tile], last_good: Int? = none, ...ol) {
   <ol class="trays" ...>
     for tile in tiles {
       <li
         class="tray is-{tile.stage.name}"
+        class.last-good={tile.number == last_good}
         aria-label="Tray {tile.number}: {words.stage(tile.stage)}"
       >
         <b>"{tile.number}"</b>

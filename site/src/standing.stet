@@ -1,0 +1,51 @@
+// The pieces that show where a machine stands, which several screens use.
+import widgets/relative_time { RelativeTime }
+import ../../src/floor { Condition, Finding, Standing }
+import ./words
+
+pub view ConditionBadge(condition: Condition) {
+  match condition {
+    :stopped => <span class="badge danger">"Stopped"</span>
+    :first_check_due => <span class="badge warning">"First check due"</span>
+    :check_due => <span class="badge warning">"Check due"</span>
+    :running => <span class="badge">"Running"</span>
+    :retired => <span class="badge">"Retired"</span>
+  }
+}
+
+pub fn is_due(machine: Standing) -> Bool { machine.condition is :first_check_due | :check_due }
+
+// How much would have to be sorted if the next check failed. The gauge is full when a check is due.
+pub view Unchecked(machine: Standing) {
+  live count = machine.waiting.size
+  live limit = machine.setup.check_every
+
+  <div class="unchecked" class.due={is_due(machine)}>
+    <p><strong>{words.parts_in(machine.waiting)}</strong>" unchecked"</p>
+    <div class="gauge" aria-hidden="true">
+      <span style.width="{min(100, @count * 100 / @limit)}%"></span>
+    </div>
+    <small>
+      if @count > @limit {
+        "{words.trays(@count)}, {@count - @limit} over the limit"
+      } else {
+        "{@count} of {words.trays(@limit)}"
+      }
+      if machine.waiting.first() is some(oldest) {
+        " · oldest "
+        <RelativeTime at={oldest.logged_at} is_past={true}/>
+      }
+    </small>
+  </div>
+}
+
+pub view LastGood(pass: Finding?) {
+  <span>
+    if pass is some(good) {
+      "Last good: tray {good.tray}, "
+      <RelativeTime at={good.made.at} is_past={true}/>
+    } else {
+      "No pass yet"
+    }
+  </span>
+}
