@@ -47,9 +47,23 @@ fieldset[name=code] { display: contents }
 
 .is-waiting { --ink: var(--warning); --fill: var(--warning-soft) }
 .is-passed { --ink: var(--success); --fill: var(--success-soft) }
-.is-held { --ink: var(--destructive); --fill: var(--destructive-soft) }
+.is-held, .is-failed { --ink: var(--destructive); --fill: var(--destructive-soft) }
 
 .trays { display: flex; flex-wrap: wrap; gap: 0.25rem; margin: 0; padding: 0; list-style: none }
 .tray { display: grid; justify-items: center; gap: 0.1rem; min-width: 2.1rem; margin: 0; padding: 0.25rem 0.2rem 0.35rem; font-size: 0.85rem; font-variant-numeric: tabular-nums; color: var(--ink); background: var(--fill); border: 2px solid var(--ink); border-top: 0; border-radius: 0 0 6px 6px }
 .tray.last-good { color: var(--background); background: var(--ink) }
 .tray svg { width: 0.85rem; height: 0.85rem }
+.trays.large { gap: 0.4rem }
+.trays.large .tray { min-width: 3.4rem; padding: 0.5rem 0.4rem; font-size: 1.1rem }
+.trays.large small { font-size: 0.75rem; color: inherit }
+.tray[aria-pressed=true] { color: var(--background); background: var(--ink) }
+
+/* Checks */
+
+.check-list > li { display: grid; grid-template-columns: 1fr 1fr auto; gap: 0.5rem 2rem; padding-block: 1rem }
+.check-list button { min-height: 2.75rem }
+
+.verdicts { display: grid; grid-template-columns: 1fr 1fr; gap: 0.6rem; padding: 0; border: 0 }
+.verdict { display: flex; align-items: start; gap: 0.6rem; height: 100%; margin: 0; padding: 0.8rem; border: 2px solid var(--border); border-radius: var(--radius); cursor: pointer }
+.verdict:has(:checked) { background: var(--fill); border-color: var(--ink) }
+.verdict strong { display: block; color: var(--ink) }

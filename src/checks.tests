@@ -1,5 +1,6 @@
 import tasks
-import server/scenarios
+import test_tabs { css }
+import server/scenarios { becomes_true }
 import ./main { play }
 import ./shop { fail_tray, log_trays, logging, open_shop, pass_tray, refusal, setup_of, stages }
 import ./floor
@@ -96,5 +97,79 @@ test "a failure is saved whole and once, even if the server crashes or its disk 
     _ = simulate(() => ida.post_call(call))
     expect stages(shop) is "waiting waiting waiting" | "held held held"
     expect ida.send(call) == 1 and stages(shop) == "held held held"
+  })
+}
+
+// ## Through the page
+
+test "an inspector sees what each verdict would do, and records a pass" with test_tabs {
+  play(() => {
+    shop = open_shop()
+    log_trays(shop, [100, 20, 3])
+    tab = shop.ida.open_tab("/")
+    tab.click("Check L20")
+    expect tab.is_disabled("Record pass")
+    tab.click("Tray 2")
+    expect tab.texts(css(".verdict small"))
+      == ["Releases trays 1–2: 120 parts", "Holds trays 1–3: 123 parts"]
+    tab.click("Pass")
+    tab.click("Record pass")
+    expect stages(shop) == "passed passed waiting" and tab.is_visible("3 parts unchecked")
+  })
+}
+
+test "a failure has to say what's wrong, and which tray was measured" with test_tabs {
+  play(() => {
+    shop = open_shop()
+    log_trays(shop, [100, 100])
+    tab = shop.ida.open_tab("/checks")
+    tab.click("Check L20")
+    tab.click("Fail")
+    tab.type("What should the sorters look for?", "Burr")
+    tab.click("Record failure")
+    tab.click("Tray 1")
+    tab.type("What should the sorters look for?", " ")
+    tab.click("Record failure")
+    expect tab.is_visible("Write a few words, up to 300 characters.")
+    expect stages(shop) == "waiting waiting"
+
+    tab.type("What should the sorters look for?", "Burr")
+    tab.click("Record failure")
+    expect stages(shop) == "held held" and tab.is_visible("Nothing to check")
+  })
+}
+
+test "an open dialog can't pass a tray that another inspector has just held" with test_tabs {
+  play(() => {
+    shop = open_shop()
+    log_trays(shop, [100, 100])
+    tab = shop.supervisor.open_tab("/checks")
+    tab.click("Check L20")
+    tab.click("Tray 2")
+    tab.click("Pass")
+    tab.set_network(:late_request(2s))
+    tab.click("Record pass")
+    fail_tray(shop, 1)
+    refused = "Tray 2 is held after a failure, so only sorting can release it."
+    expect becomes_true(15s, () => tab.is_visible(refused) and tab.is_disabled("Record pass"))
+    expect stages(shop) == "held held"
+  })
+}
+
+test "the list puts what's due first, and then the most parts" with test_tabs {
+  play(() => {
+    shop = open_shop()
+    log_trays(shop, [100, 5_000])
+    pass_tray(shop, 1)
+    for (name, parts) in [("A1", 10), ("B2", 20)] {
+      shop.bo.send(
+        logging(shop.bo, shop.supervisor.send(Server.machines.add(setup_of(name))), parts)
+      )
+    }
+
+    _ = shop.supervisor.send(Server.machines.add(setup_of("Idle")))
+    tab = shop.ann.open_tab("/checks")
+    expect tab.texts(css(".check-list a")) == ["B2", "A1", "L20"]
+    expect tab.is_visible("Pin · tray 2") and not tab.is_visible("Check L20")
   })
 }

@@ -3,6 +3,7 @@ import calls { CallError }
 import site
 import ./layout { Narrow }
 import ./account_screen
+import ./checks_screen
 import ./floor_screen
 import ./machine_screen
 import ./people_screen

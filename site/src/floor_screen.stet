@@ -32,7 +32,9 @@ view FloorScreen() at "/" in Shell {
     <Totals machines={@machines}/>
   }
   <div class="machines">
-    for machine in @in_use { <MachineCard machine={machine}/> }
+    for machine in @in_use {
+      <MachineCard machine={machine} may_check={@me.duties.has(:record_checks)}/>
+    }
   </div>
   if not @retired.is_empty() {
     <p class="row muted">

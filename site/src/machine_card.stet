@@ -1,13 +1,15 @@
 // A machine's card on the floor.
 import ../../src/floor { Standing }
 import ./log_tray { LogTrayButton }
-import ./standing { ConditionBadge, LastGood, Unchecked }
+import ./record_check { CheckButton, CheckDialog }
+import ./standing { ConditionBadge, is_due, LastGood, Unchecked }
 import ./tray_row { TrayRow }
 import ./words
 
 const tiles_on_a_card = 8
 
-pub view MachineCard(machine: Standing) {
+pub view MachineCard(machine: Standing, may_check: Bool) {
+  var is_checking = false
   live latest = machine.latest[max(0, machine.latest.size - tiles_on_a_card)..]
 
   <article class="card machine is-{machine.condition.name}" aria-label={machine.setup.name}>
@@ -32,6 +34,18 @@ pub view MachineCard(machine: Standing) {
         <span class="danger">"{words.trays(machine.held.size)} held"</span>
       }
     </p>
-    <footer><LogTrayButton machine={machine}/></footer>
+    <footer>
+      <LogTrayButton machine={machine}/>
+      if may_check and not machine.waiting.is_empty() {
+        <CheckButton
+          machine={machine}
+          class.primary={is_due(machine)}
+          on.press={@is_checking = true}
+        />
+      }
+    </footer>
+    if @is_checking {
+      <CheckDialog machine={machine} on.close={@is_checking = false}/>
+    }
   </article>
 }

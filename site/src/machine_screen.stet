@@ -5,6 +5,7 @@ import ../../src/account
 import ../../src/floor { Standing }
 import ../../src/machines
 import ./log_tray { LogTrayButton }
+import ./record_check { CheckButton, CheckDialog }
 import ./setup_dialogs { SetupDialog }
 import ./shell { Shell }
 
@@ -13,6 +14,7 @@ view MachineScreen(id: Text) at "/machines/{id}" in Shell {
   live machine = await Server.floor.one(id)
   live setup = @machine.setup
   live interval = @setup.check_every.with_noun("tray", "trays")
+  var is_checking = false
   var is_setting_up = false
 
   <title>{@setup.name}</title>
@@ -28,8 +30,14 @@ view MachineScreen(id: Text) at "/machines/{id}" in Shell {
         "Setup"
       </button>
     }
+    if @me.duties.has(:record_checks) and not @machine.latest.is_empty() {
+      <CheckButton machine={@machine} on.press={@is_checking = true}/>
+    }
     if @machine.condition is not :retired { <LogTrayButton machine={@machine} class="primary"/> }
   </header>
+  if @is_checking {
+    <CheckDialog machine={@machine} on.close={@is_checking = false}/>
+  }
   if @is_setting_up {
     <SetupDialog machine_id={id} setup={@setup} on.close={@is_setting_up = false}/>
   }

@@ -23,6 +23,7 @@ pub view Shell(children: view()) in Layout {
       <a class="brand" href="/"><Icon name={icons.undo_dot}/>"Last Good"</a>
       <nav>
         <a href="/" aria-current={current("")}><Icon name={icons.factory}/>"Floor"</a>
+        <a href="/checks" aria-current={current("checks")}><Icon name={icons.ruler}/>"Checks"</a>
         if @me.role is :supervisor {
           <a href="/people" aria-current={current("people")}><Icon name={icons.users}/>"People"</a>
         }

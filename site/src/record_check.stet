@@ -1,0 +1,133 @@
+// The button and the dialog that record a check. The dialog shows what each verdict would do before
+// it's given, since a release can't be taken back.
+import icons { Icon }
+import widgets/toasts
+import ../../src/checks
+import ../../src/floor { Standing, Tile }
+import ../../src/records { Note, Reason, Verdict }
+import ./form_dialog { FormButtons, FormDialog }
+import ./layout { Field }
+import ./words
+
+pub view CheckButton(machine: Standing, on.press, ...button) {
+  <button aria-label="Check {machine.setup.name}" on.click={on.press()} ...>
+    <Icon name={icons.ruler}/>
+    "Check"
+  </button>
+}
+
+pub view CheckDialog(machine: Standing, on.close) {
+  // The newest tray isn't chosen for them, since it may have been logged while they were measuring.
+  var measured: Int? = none
+  var verdict: Verdict? = none
+
+  live can_pass = machine.waiting.any(tile => tile.number == @measured)
+  live released = machine.waiting.filter(tile => @can_pass and tile.number <= (@measured else 0))
+
+  fn record_pass(tray: Int, note: Note) {
+    name = copy machine.setup.name
+    await Server.checks.record_pass(machine.id, tray, note)
+    toasts.show("Tray {tray} of {name} passed.", kind: :success)
+  }
+
+  fn record_failure(tray: Int, note: Reason) {
+    name = copy machine.setup.name
+    _ = await Server.checks.record_failure(machine.id, tray, note)
+    toasts.show("Tray {tray} failed, so {name} is stopped.")
+  }
+
+  <FormDialog title="Check {machine.setup.name}" on.close={on.close()}>
+    <form
+      data-never-store=""
+      on.submit={
+        match @verdict {
+          some(:passed) => await record_pass(form)
+          some(:failed) => await record_failure(form)
+          none => return
+        }
+        await on.close()
+      }
+    >
+      <TrayPicker waiting={machine.waiting} measured={edit @measured}/>
+      <fieldset class="verdicts" aria-label="Verdict">
+        <VerdictChoice verdict={:passed} chosen={edit @verdict} title="Pass">
+          if @can_pass {
+            "Releases {words.tray_list(@released)}: {words.parts_in(@released)}"
+          } else if @measured is some(number) {
+            "Tray {number} isn't waiting, so it can't pass"
+          } else {
+            "Releases the trays up to the measured one"
+          }
+        </VerdictChoice>
+        <VerdictChoice verdict={:failed} chosen={edit @verdict} title="Fail">
+          if machine.waiting.is_empty() {
+            "Stops the machine"
+          } else {
+            "Holds {words.tray_list(machine.waiting)}: {words.parts_in(machine.waiting)}"
+          }
+        </VerdictChoice>
+      </fieldset>
+      <Field
+        label={
+          if @verdict == :failed {
+            "What should the sorters look for?"
+          } else {
+            "Reading (optional)"
+          }
+        }
+        name="note"
+        autocomplete="off"
+      />
+      <FormButtons on.cancel={on.close()}>
+        if @verdict == :failed {
+          <button class="danger">"Record failure"</button>
+        } else {
+          <button class="primary" disabled={@verdict is none or not @can_pass}>
+            "Record pass"
+          </button>
+        }
+      </FormButtons>
+    </form>
+  </FormDialog>
+}
+
+// A number can also be typed, for a bad part that's found in a tray which is no longer waiting.
+view TrayPicker(waiting: [Tile], edit measured: Int?) {
+  if not waiting.is_empty() {
+    <div class="trays large" role="group" aria-label="Waiting trays">
+      for tile in waiting {
+        <button
+          type="button"
+          class="plain tray is-waiting"
+          aria-label="Tray {tile.number}"
+          aria-pressed={@measured == tile.number}
+          on.click={@measured = tile.number}
+        >
+          <b>"{tile.number}"</b>
+          <small>{tile.parts.with_commas()}</small>
+        </button>
+      }
+    </div>
+  }
+  <Field
+    label="Tray measured"
+    name="tray"
+    inputmode="numeric"
+    autocomplete="off"
+    value={edit @measured}
+    required
+  />
+}
+
+view VerdictChoice(verdict: Verdict, edit chosen: Verdict?, title: Str, children: view()) {
+  <label class="verdict is-{verdict.name}">
+    <input
+      type="radio"
+      name="verdict"
+      aria-label={title}
+      checked={@chosen == verdict}
+      on.change={@chosen = verdict}
+    />
+    <span><strong>{title}</strong><small>children()</small></span>
+  </label>
+}
