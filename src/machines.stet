@@ -1,10 +1,10 @@
-// Adding machines, changing what they make, and retiring them.
-import calls { Edit }
+// Adding machines, changing what they make, fixing them and retiring them.
+import calls { Edit, Seen }
 import unicode
 import server/backend { Tx }
 import ./access
-import ./records { Machine, Setup }
-import ./state { State }
+import ./records { Fix, Machine, Reason, Setup }
+import ./state { stamp, State }
 
 export mutation add(edit db: State, edit tx: Tx, setup: Setup) -> Text {
   access.permit(tx, :manage_shop)
@@ -29,6 +29,21 @@ export mutation set_retired(edit db: State, edit tx: Tx, id: Text, is_retired: B
   machine = access.machine(db, id)
   if is_retired { check_nothing_waits(db, id, machine, "retire it") }
   db.machines.put(id, Machine { ..machine, is_retired })
+}
+
+// Ends the stop that a failure began. Its held trays stay held.
+export mutation record_fix(
+  edit db: State,
+  edit tx: Tx,
+  id: Text,
+  seen_failure: Seen<Int>,
+  note: Reason,
+) {
+  machine = access.machine(db, id)
+  failure = machine.stopped_by else fail calls.invalid("{machine.setup.name} is already running.")
+  seen_failure.check_unchanged(failure, message: "There's been another failure since you looked.")
+  db.fixes.insert((id, failure), Fix { note, made: stamp(tx) })
+  db.machines.put(id, Machine { ..machine, stopped_by: none })
 }
 
 fn check_nothing_waits(db: State, id: Str, machine: Machine, step: Str) {

@@ -1,7 +1,10 @@
 import test_tabs { css }
 import server/scenarios
+import ./trays
 import ./main { play }
-import ./shop { open_shop, refusal, setup_of }
+import ./shop {
+  fail_tray, fix_lathe, lathe_now, log_trays, open_shop, pass_tray, refusal, setup_of, stages,
+}
 
 with scenarios
 
@@ -57,5 +60,51 @@ test "an inspector changes a setup, and an operator isn't offered that" with tes
       15s,
       () => anns.is_visible("Bush · 100 a tray · checked every 3 trays"),
     )
+  })
+}
+
+test "after a fix, a pass releases the new trays and none of the held ones" with test_tabs {
+  play(() => {
+    shop = open_shop()
+    log_trays(shop, [100])
+    fail_tray(shop, 1)
+    tab = shop.bo.open_tab("/")
+    tab.click("Log a tray on L20")
+    expect tab.is_visible("This machine is stopped, so the tray will be held for sorting.")
+    tab.click(css("dialog .primary"))
+    tab.click("Record a fix on L20")
+    tab.type("What was done?", "New insert")
+    tab.click("Restart machine")
+    expect tab.is_visible("Running")
+
+    log_trays(shop, [100])
+    expect lathe_now(shop).condition is :first_check_due
+    pass_tray(shop, 3)
+    expect stages(shop) == "held held passed"
+  })
+}
+
+test "a fix doesn't answer a failure that its author hasn't seen, or one that's been fixed" {
+  play(() => {
+    shop = open_shop()
+    log_trays(shop, [100, 100])
+    fail_tray(shop, 1)
+    fail_tray(shop, 2)
+    late_fix = Server.machines.record_fix(shop.lathe, Seen.of(1), "New insert")
+    expect refusal(() => shop.bo.send(late_fix)) == "There's been another failure since you looked."
+    fix_lathe(shop)
+    expect refusal(() => shop.bo.send(late_fix)) == "L20 is already running."
+  })
+}
+
+test "a tray that was to be held doesn't slip in as waiting because a fix overtook it" {
+  play(() => {
+    shop = open_shop()
+    log_trays(shop, [100])
+    fail_tray(shop, 1)
+    late_tray = Server.trays.log(Seen.of(lathe_now(shop).next), 100)
+    fix_lathe(shop)
+    expect refusal(() => shop.bo.send(late_tray)).starts_with("A fix has just been recorded")
+    expect stages(shop) == "held"
   })
 }

@@ -46,3 +46,6 @@ pub type Verdict = passed | failed
 
 // `was_released` marks a failure that came too late to hold the tray that it's about.
 pub data Check { tray: Int, verdict: Verdict, note: Note, made: Stamp, was_released: Bool = false }
+
+// What was done to a machine after a failure.
+pub data Fix { note: Reason, made: Stamp }

@@ -93,3 +93,16 @@ pub fn checks_miss_no_tray(before: State, after: State) -> Bool {
     }
   })
 }
+
+pub fn stops_end_with_a_fix(before: State, after: State, tx: Tx) -> Bool {
+  stops_are_kept = after.machines.all_changes(before.machines, (id, old_machine, new_machine) => {
+    match (old_machine?.stopped_by, new_machine?.stopped_by) {
+      (some(failure), none) => after.fixes.has((id, failure))
+      else => true
+    }
+  })
+
+  stops_are_kept and after.fixes.all_changes(before.fixes, (_, old_fix, new_fix) => {
+    old_fix is none and new_fix?.made.by == tx.user_id
+  })
+}

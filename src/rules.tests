@@ -1,7 +1,7 @@
 // These tests break each rule on purpose. The mutations never do, so nothing else would notice if a
 // rule were weakened or removed.
 import server/saved_state
-import ./records { Check, Machine, Setup, Stamp, Status, Tray, Verdict }
+import ./records { Check, Fix, Machine, Setup, Stamp, Status, Tray, Verdict }
 
 const setup = Setup { name: "L20", part: "Pin", tray_size: 100, check_every: 3 }
 
@@ -140,4 +140,16 @@ test "a check misses none of its trays" {
     force_check(edit db, :failed, :held(1), :held(1))
     db.machines.put("m", Machine { setup })
   }) == rule
+}
+
+test "a machine stays stopped until someone signs for its fix" {
+  rule = "a machine stays stopped until someone signs for its fix"
+  running = Machine { setup: Setup { ..setup, name: "Stopped" } }
+  expect broken_rule("bo", :supervisor, db => db.machines.put("stopped", running)) == rule
+
+  signer = each("bo", "ann")
+  expect broken_rule("bo", :operator, db => {
+    db.fixes.put(("stopped", 1), Fix { note: "New insert", made: by(signer) })
+    db.machines.put("stopped", running)
+  }) == if signer == "bo" { "" } else { rule }
 }

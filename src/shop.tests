@@ -52,6 +52,11 @@ pub fn fail_tray(shop: Shop, tray: Int) {
   _ = shop.ida.send(Server.checks.record_failure(shop.lathe, tray, "Bore oversize"))
 }
 
+pub fn fix_lathe(shop: Shop) {
+  failure = lathe_now(shop).stopped_by else panic("L20 isn't stopped")
+  shop.ann.send(Server.machines.record_fix(shop.lathe, Seen.of(failure.number), "New insert"))
+}
+
 // The stages of L20's latest trays, as in "passed waiting".
 pub fn stages(shop: Shop) -> Text {
   lathe_now(shop).latest.map(tile => Text(tile.stage.name)).join(" ")

@@ -4,7 +4,7 @@ import unicode
 import server/members
 import server/saved_state
 import server/store
-import ./records { Check, CheckKey, Machine, Stamp, Tray, TrayKey }
+import ./records { Check, CheckKey, Fix, Machine, Stamp, Tray, TrayKey }
 import ./roles { Role }
 import ./rules
 
@@ -18,6 +18,7 @@ pub type State {
   pub machines: store.Table<Text, Machine, store.InMemory, MachineIndexes> = store.Table(),
   pub trays: Trays = store.Table(),
   pub checks: store.Table<CheckKey, Check> = store.Table(),
+  pub fixes: store.Table<CheckKey, Fix> = store.Table(),  // by the failure that each one ends
 }
 
 pub State is store.Tables
@@ -72,7 +73,7 @@ pub State is saved_state.Stored {
   // nothing is saved. Each `proved require` has `stet prove` show that no mutation breaks one.
   fn rules(before: State, after: State, edit tx: saved_state.Tx) {
     // A new table won't compile until it's listed here, as a reminder to give it a rule.
-    State { names: _, machines: _, trays: _, checks: _ } = after
+    State { names: _, machines: _, trays: _, checks: _, fixes: _ } = after
 
     tx.guard_rule(
       "only a supervisor can set someone else's name",
@@ -112,5 +113,11 @@ pub State is saved_state.Stored {
     kept_verdicts =
       tx.keeps_rule("a check misses none of its trays", rules.checks_miss_no_tray(before, after))
     proved require kept_verdicts
+
+    kept_stops = tx.keeps_rule(
+      "a machine stays stopped until someone signs for its fix",
+      rules.stops_end_with_a_fix(before, after, tx),
+    )
+    proved require kept_stops
   }
 }

@@ -35,6 +35,8 @@ export mutation log(edit db: State, edit tx: Tx, seen: Seen<NextTray>, parts: Co
 fn what_changed(seen: NextTray, next: NextTray) -> Text {
   if seen.number < next.number {
     "Tray {seen.number} has just been logged. If yours is another, log it as tray {next.number}."
+  } else if seen.is_held and not next.is_held {
+    "A fix has just been recorded, so this tray won't be held. If it has older parts, tell an inspector."
   } else {
     "This machine has changed since you looked. Make sure of the tray, and then log it again."
   }

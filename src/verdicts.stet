@@ -44,6 +44,8 @@ pub fn hold_all(edit trays: Trays, machine_id: Text, failure: Int) {
 
     _ = trays.update(key, tray => { tray.status = :held(failure) })
   }
+
+  prove every key: TrayKey { not trays.rows_with(it => it.waiting, machine_id).has(key) }
 }
 
 // A waiting tray that a check covers gets the new status, and any other row stays as it is.

@@ -2,6 +2,7 @@
 import ../../src/floor { Standing }
 import ./log_tray { LogTrayButton }
 import ./record_check { CheckButton, CheckDialog }
+import ./record_fix { FixButton }
 import ./standing { ConditionBadge, is_due, LastGood, Unchecked }
 import ./tray_row { TrayRow }
 import ./words
@@ -36,6 +37,7 @@ pub view MachineCard(machine: Standing, may_check: Bool) {
     </p>
     <footer>
       <LogTrayButton machine={machine}/>
+      if machine.stopped_by is some(failure) { <FixButton machine={machine} failure={failure}/> }
       if may_check and not machine.waiting.is_empty() {
         <CheckButton
           machine={machine}

@@ -37,6 +37,7 @@ pub view CheckDialog(machine: Standing, on.close) {
   }
 
   <FormDialog title="Check {machine.setup.name}" on.close={on.close()}>
+    // allow(unchecked-edit): a check is a new record, and its fields start out blank.
     <form
       data-never-store=""
       on.submit={
