@@ -2,7 +2,7 @@
 import calls
 import extra/text_order
 import server/backend { Tx, User }
-import ./records { Check, Machine, Tray }
+import ./records { Check, Machine, Sorting, Tray }
 import ./roles { Role }
 import ./state { State }
 
@@ -10,6 +10,7 @@ import ./state { State }
 pub table Duty  | least: Role | refusal: Str {
   record_checks | :inspector  | "Only an inspector or a supervisor can record a check."
   change_setup  | :inspector  | "Only an inspector or a supervisor can change a machine's setup."
+  oversee_trays | :inspector  | "Only an inspector or a supervisor can change someone else's work."
   manage_shop   | :supervisor | "Only a supervisor can add or retire a machine."
 }
 
@@ -40,4 +41,24 @@ pub fn tray(db: State, machine_id: Str, number: Int) -> Tray {
 
 pub fn check(db: State, machine_id: Str, number: Int) -> Check {
   db.checks.get((machine_id, number)) else fail calls.not_found("There's no such check.")
+}
+
+// ## Sorting
+
+// Returns the tray's sorting if it's the caller's. No role can stand in for a sorter.
+pub fn own_sorting(tx: Tx, held: Tray) -> Sorting {
+  claim succeeds == (held.status is :claimed(it) and it.sorter.by == tx.user_id)
+
+  match held.status {
+    :claimed(sorting) if sorting.sorter.by == tx.user_id => sorting
+    :sorted(_) => fail calls.invalid("That tray has already been sorted.")
+    else => fail calls.forbidden("You aren't that tray's sorter. It may have been handed back.")
+  }
+}
+
+// An inspector can free a tray whose sorter has gone home.
+pub fn sorting_to_hand_back(tx: Tx, held: Tray) -> Sorting {
+  :claimed(sorting) = held.status else fail calls.invalid("Nobody is sorting that tray now.")
+  if sorting.sorter.by != tx.user_id { permit(tx, :oversee_trays) }
+  sorting
 }

@@ -21,8 +21,8 @@ export mutation record_pass(edit db: State, edit tx: Tx, machine_id: Text, tray:
 }
 
 table why_it_cannot_pass(status: Status) -> Str {
-  :passed(_) => "has already been released."
-  else       => "is held after a failure, so only sorting can release it."
+  :passed(_) or :sorted(_) => "has already been released."
+  else                     => "is held after a failure, so only sorting can release it."
 }
 
 // A bad part is news whatever has become of its tray, so any tray can fail. Returns the failure's

@@ -12,6 +12,7 @@ pub type Reason = Text
   where not it.is_blank() and it.char_count() <= 300, "Write a few words, up to 300 characters."
 
 pub type Contents = Int where 1 <= it <= 1_000_000, "Enter a number of parts from 1 to 1,000,000."
+pub type Count = Int where 0 <= it <= 1_000_000, "Enter a number of parts, or 0."
 pub type CheckInterval = Int where 1 <= it <= 100, "Enter a number of trays from 1 to 100."
 
 // What a machine is making, and how many of its trays may wait before a check is due.
@@ -31,13 +32,25 @@ pub data Stamp { by: Text, at: Moment }
 // A machine's id, and a tray's number on that machine.
 pub type TrayKey = (Text, Int)
 
-// Each number is that of one of the machine's checks.
-pub type Status = waiting | passed(check: Int) | held(failure: Int)
+pub data Counts { good: Count, rejected: Count }
 
-pub fn Status.is_held(self) -> Bool { self is :held(_) }
-pub fn Status.is_released(self) -> Bool { self is :passed(_) }
+// The sorter's stamp has the time of their claim, and then that of the release.
+pub data Sorting { failure: Int, sorter: Stamp, counts: Counts }
 
+// A `check` or a `failure` is the number of one of the machine's checks.
+pub type Status =
+  | waiting
+  | passed(check: Int)
+  | held(failure: Int)  // Nobody has claimed it yet.
+  | claimed(Sorting)    // It's still held, and has the counts so far.
+  | sorted(Sorting)
+
+pub fn Status.is_held(self) -> Bool { self is :held(_) | :claimed(_) }
+pub fn Status.is_released(self) -> Bool { self is :passed(_) | :sorted(_) }
+
+// No tray can be saved as sorted unless every part in it is accounted for.
 pub data Tray { part: PartName, parts: Contents, logged: Stamp, status: Status }
+  where status is not :sorted(sorting) or sorting.counts.good + sorting.counts.rejected == parts
 
 // A machine's id, and a check's number on that machine.
 pub type CheckKey = (Text, Int)

@@ -8,6 +8,7 @@ import ./floor
 import ./machines
 import ./people
 import ./reset
+import ./sorting
 import ./state { database }
 import ./trays
 
@@ -26,6 +27,7 @@ pub fn add(edit router: backend.Router) {
   machines.add_routes(edit router)
   people.add_routes(edit router)
   reset.add_routes(edit router)
+  sorting.add_routes(edit router)
   trays.add_routes(edit router)
   backend.add_sign_out(edit router, database)
   router.background(() => account_mail.send_codes(database))

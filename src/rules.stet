@@ -1,7 +1,7 @@
 // The rules that every change has to keep, whichever mutation made it. `State.rules` names each
 // one. They share no helpers with the mutations, so that one slip can't change both.
 import server/saved_state { Tx }
-import ./records { Status, TrayKey }
+import ./records { Sorting, Status, TrayKey }
 import ./roles { Role }
 import ./state { State }
 
@@ -46,16 +46,27 @@ pub fn trays_are_logged_in_order(before: State, after: State, tx: Tx) -> Bool {
   })
 }
 
-pub fn trays_take_allowed_steps(before: State, after: State) -> Bool {
+// `Tray` itself requires that a sorted tray's counts add up.
+pub fn trays_take_allowed_steps(before: State, after: State, tx: Tx) -> Bool {
   after.trays.all_changes(before.trays, (key, old_tray, new_tray) => {
     tray = new_tray else return true  // Another rule stops a tray from being deleted.
     was = old_tray else return may_begin_as(after, key.0, tray.status)
     match (was.status, tray.status) {
       (:waiting, :passed(check)) => is_covered_by_pass(after, key, check)
       (:waiting, :held(failure)) => after.checks.get((key.0, failure))?.verdict == :failed
+      (:held(failure), :claimed(sorting)) =>
+        sorting.failure == failure and sorting.sorter.by == tx.user_id
+      (:claimed(so_far), :claimed(sorting) | :sorted(sorting)) =>
+        is_same_sorter(so_far, sorting, tx)
+      (:claimed(sorting), :held(failure)) => sorting.failure == failure
+        and (sorting.sorter.by == tx.user_id or is_at_least(tx, :inspector))
       else => false
     }
   })
+}
+
+fn is_same_sorter(was: Sorting, sorting: Sorting, tx: Tx) -> Bool {
+  was.sorter.by == tx.user_id and sorting.sorter.by == tx.user_id and sorting.failure == was.failure
 }
 
 fn may_begin_as(after: State, machine_id: Str, status: Status) -> Bool {

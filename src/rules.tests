@@ -1,7 +1,7 @@
 // These tests break each rule on purpose. The mutations never do, so nothing else would notice if a
 // rule were weakened or removed.
 import server/saved_state
-import ./records { Check, Fix, Machine, Setup, Stamp, Status, Tray, Verdict }
+import ./records { Check, Counts, Fix, Machine, Setup, Sorting, Stamp, Status, Tray, Verdict }
 
 const setup = Setup { name: "L20", part: "Pin", tray_size: 100, check_every: 3 }
 
@@ -31,7 +31,10 @@ fn sample_state() -> State {
 
 // Returns the name of the rule that stops `user_id` from making this edit, or "" if none does.
 fn broken_rule(user_id: Str, role: Role, make_edit: fn(edit State)) -> Text {
-  before = sample_state()
+  broken_rule_from(sample_state(), user_id, role, make_edit)
+}
+
+fn broken_rule_from(before: State, user_id: Str, role: Role, make_edit: fn(edit State)) -> Text {
   var after = copy before, tx = saved_state.fake_tx(user_id, Moment.epoch(), role.rank())
   make_edit(edit after)
   saved_state.run_rules(before, after, edit tx)
@@ -93,7 +96,7 @@ fn broken_by_check(verdict: Verdict, first: Status, second: Status) -> Text {
   broken_rule("ida", :inspector, db => force_check(edit db, verdict, first, second))
 }
 
-const step_rule = "a tray is only released or held for a good reason"
+const step_rule = "a tray is only released by a pass, or by its one sorter"
 
 test "a tray is only released by a pass that covers it, and only held by a failure" {
   expect broken_by_check(:passed, :passed(1), :waiting) == ""
@@ -116,6 +119,41 @@ test "a pass never releases a held tray, and a stopped machine's new tray is hel
     == ""
   expect broken_rule("ann", :operator, db => db.trays.put(("stopped", 2), anns_tray(:waiting)))
     == step_rule
+}
+
+fn sorting_by(user_id: Str) -> Sorting {
+  Sorting { failure: 1, sorter: by(user_id), counts: Counts { good: 90, rejected: 10 } }
+}
+
+// Whether someone may give a tray of the stopped machine this status, when it has that one.
+fn may_step(user_id: Str, role: Role, from: Status, to: Status) -> Bool {
+  var before = sample_state()
+  before.trays.put(("stopped", 1), anns_tray(from))
+  broken_rule_from(before, user_id, role, db => db.trays.put(("stopped", 1), anns_tray(to)))
+    != step_rule
+}
+
+test "a held tray has one sorter, and only they can release it" {
+  (anns, bos) = (sorting_by("ann"), sorting_by("bo"))
+  expect may_step("ann", :operator, :held(1), :claimed(anns))
+  expect may_step("ann", :operator, :claimed(anns), :sorted(anns))
+  expect may_step("ann", :operator, :claimed(anns), :held(1))
+  expect may_step("bo", :inspector, :claimed(anns), :held(1))
+
+  expect not may_step("bo", :operator, :claimed(anns), :held(1))
+  expect not may_step("bo", :supervisor, :held(1), each(:claimed(anns), :sorted(bos), :waiting))
+  expect not may_step(
+    "bo",
+    :supervisor,
+    :claimed(anns),
+    each(:claimed(bos), :sorted(bos), :sorted(anns)),
+  )
+  expect not may_step(
+    "ann",
+    :supervisor,
+    each(:sorted(anns), :passed(1)),
+    each(:held(1), :claimed(anns)),
+  )
 }
 
 test "only an inspector records a check, and it never changes" {

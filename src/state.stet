@@ -99,8 +99,8 @@ pub State is saved_state.Stored {
     proved require kept_log
 
     kept_steps = tx.keeps_rule(
-      "a tray is only released or held for a good reason",
-      rules.trays_take_allowed_steps(before, after),
+      "a tray is only released by a pass, or by its one sorter",
+      rules.trays_take_allowed_steps(before, after, tx),
     )
     proved require kept_steps
 

@@ -24,5 +24,7 @@ pub view StageIcon(stage: Stage) {
     :waiting => <Icon name={icons.hourglass}/>
     :passed => <Icon name={icons.check}/>
     :held => <Icon name={icons.hand}/>
+    :claimed => <Icon name={icons.search}/>
+    :sorted => <Icon name={icons.check_check}/>
   }
 }

@@ -33,6 +33,8 @@ pub table stage(of: Stage) -> Str {
   :waiting => "Waiting"
   :passed  => "Released"
   :held    => "Held"
+  :claimed => "Being sorted"
+  :sorted  => "Sorted"
 }
 
 expect trays(1) == "1 tray" and parts(12_500) == "12,500 parts"

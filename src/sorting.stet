@@ -1,0 +1,81 @@
+// Claiming a held tray, counting it, and releasing it or handing it back.
+import calls { Edit, Seen }
+import server/backend { Tx }
+import ./access
+import ./account
+import ./account { Signature }
+import ./records { Counts, Sorting, Tray }
+import ./state { stamp, State }
+
+export mutation claim_tray(edit db: State, edit tx: Tx, machine_id: Text, number: Int) {
+  tray = access.tray(db, machine_id, number)
+  match tray.status {
+    :held(failure) => {
+      sorting = Sorting { failure, sorter: stamp(tx), counts: Counts { good: 0, rejected: 0 } }
+      db.trays.put((machine_id, number), Tray { ..tray, status: :claimed(sorting) })
+    }
+    :claimed(sorting) => if sorting.sorter.by != tx.user_id {
+      fail calls.invalid(
+        "{account.name_of(db, sorting.sorter.by)} is already sorting tray {number}."
+      )
+    }
+    else => fail calls.invalid("Tray {number} isn't held, so it needs no sorting.")
+  }
+}
+
+// Keeps the counts so far, as over a break. The tray stays held.
+export mutation save_counts(
+  edit db: State,
+  edit tx: Tx,
+  machine_id: Text,
+  number: Int,
+  change: Edit<Counts>,
+) -> Counts {
+  tray = access.tray(db, machine_id, number)
+  sorting = access.own_sorting(tx, tray)
+  counts = change.over(sorting.counts)
+  if counts.good + counts.rejected > tray.parts { check_adds_up(counts, tray.parts) }
+  db.trays.put((machine_id, number), Tray {
+    ..tray,
+    status: :claimed(Sorting { ..sorting, counts }),
+  })
+
+  counts
+}
+
+export mutation release(
+  edit db: State,
+  edit tx: Tx,
+  machine_id: Text,
+  number: Int,
+  counts: Counts,
+) {
+  tray = access.tray(db, machine_id, number)
+  failure = access.own_sorting(tx, tray).failure
+  check_adds_up(counts, tray.parts)
+  sorting = Sorting { failure, sorter: stamp(tx), counts }
+  db.trays.put((machine_id, number), Tray { ..tray, status: :sorted(sorting) })
+}
+
+fn check_adds_up(counts: Counts, contents: Int) {
+  claim succeeds == (counts.good + counts.rejected == contents)
+
+  counted = counts.good + counts.rejected
+  if counted != contents {
+    fail calls.invalid(
+      "That makes {counted.with_commas()}, but the tray has {contents.with_commas()}. Count again, or ask an inspector to correct its contents."
+    )
+  }
+}
+
+// Whom someone saw sorting a tray, when they chose to hand it back.
+pub data Claim { machine_id: Text, number: Int, sorter: Signature }
+
+// Its counts so far are dropped, since whoever releases a tray answers for all of it.
+export mutation hand_back(edit db: State, edit tx: Tx, seen: Seen<Claim>) {
+  Claim { machine_id, number, .. } = seen.value
+  tray = access.tray(db, machine_id, number)
+  sorting = access.sorting_to_hand_back(tx, tray)
+  seen.check_unchanged(Claim { machine_id, number, sorter: account.signature(db, sorting.sorter) })
+  db.trays.put((machine_id, number), Tray { ..tray, status: :held(sorting.failure) })
+}
