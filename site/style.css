@@ -17,7 +17,8 @@ fieldset[name=code] { display: contents }
 
 /* The floor */
 
-.machines { display: grid; gap: 1rem; grid-template-columns: repeat(auto-fill, minmax(min(20rem, 100%), 1fr)) }
+.cards:empty { display: none }
+.cards { display: grid; gap: 1rem; grid-template-columns: repeat(auto-fill, minmax(min(20rem, 100%), 1fr)) }
 .machine { display: flex; flex-direction: column; gap: 0.9rem }
 .machine.is-check_due, .machine.is-first_check_due { border-color: var(--warning-mark); box-shadow: inset 0 4px var(--warning-mark) }
 .machine.is-stopped { border-color: var(--destructive-fill); box-shadow: inset 0 4px var(--destructive-fill) }
@@ -36,6 +37,8 @@ fieldset[name=code] { display: contents }
 
 .gauge { display: flex; height: 0.5rem; overflow: hidden; background: var(--accent); border-radius: 1rem }
 .gauge span { background: var(--chart-1) }
+.gauge .good { background: var(--success-mark) }
+.gauge .rejected { background: var(--destructive-fill) }
 
 /* What the operator copies onto the tray */
 
@@ -68,3 +71,11 @@ fieldset[name=code] { display: contents }
 .verdict { display: flex; align-items: start; gap: 0.6rem; height: 100%; margin: 0; padding: 0.8rem; border: 2px solid var(--border); border-radius: var(--radius); cursor: pointer }
 .verdict:has(:checked) { background: var(--fill); border-color: var(--ink) }
 .verdict strong { display: block; color: var(--ink) }
+
+/* Sorting */
+
+.my-jobs { grid-template-columns: repeat(auto-fill, minmax(min(24rem, 100%), 1fr)); align-items: start }
+.count-card { border-color: var(--primary); box-shadow: inset 0 4px var(--primary) }
+.count-card input { font-size: 1.4rem; font-variant-numeric: tabular-nums }
+.pair { display: grid; grid-template-columns: 1fr 1fr; gap: 0.75rem }
+.hold h2 { overflow-wrap: anywhere }

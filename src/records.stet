@@ -48,6 +48,13 @@ pub type Status =
 pub fn Status.is_held(self) -> Bool { self is :held(_) | :claimed(_) }
 pub fn Status.is_released(self) -> Bool { self is :passed(_) | :sorted(_) }
 
+// The check that released the tray or held it.
+pub table Status.check_number(self) -> Int? {
+  :passed(number) or :held(number)      => number
+  :claimed(sorting) or :sorted(sorting) => sorting.failure
+  :waiting                              => none
+}
+
 // No tray can be saved as sorted unless every part in it is accounted for.
 pub data Tray { part: PartName, parts: Contents, logged: Stamp, status: Status }
   where status is not :sorted(sorting) or sorting.counts.good + sorting.counts.rejected == parts

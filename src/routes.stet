@@ -5,6 +5,7 @@ import ./account
 import ./account_mail
 import ./checks
 import ./floor
+import ./jobs
 import ./machines
 import ./people
 import ./reset
@@ -24,6 +25,7 @@ pub fn add(edit router: backend.Router) {
   account.add_routes(edit router)
   checks.add_routes(edit router)
   floor.add_routes(edit router)
+  jobs.add_routes(edit router)
   machines.add_routes(edit router)
   people.add_routes(edit router)
   reset.add_routes(edit router)

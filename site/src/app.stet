@@ -9,6 +9,7 @@ import ./machine_screen
 import ./people_screen
 import ./reset_screens
 import ./sign_in { SignInForm }
+import ./sorting_screen
 
 const config = site.Config {}
 

@@ -31,7 +31,7 @@ view FloorScreen() at "/" in Shell {
   } else {
     <Totals machines={@machines}/>
   }
-  <div class="machines">
+  <div class="cards">
     for machine in @in_use {
       <MachineCard machine={machine} may_check={@me.duties.has(:record_checks)}/>
     }

@@ -5,10 +5,13 @@ import router
 import widgets/dialog
 import widgets/toasts
 import ../../src/account
+import ../../src/floor
 import ./layout { Layout }
+import ./standing { is_due }
 
 pub view Shell(children: view()) in Layout {
   live me = await Server.account.me()
+  live machines = await Server.floor.machines()
   live section = Text(router.segments().first() else "")
 
   // Shows what the rest of the shop has done meanwhile.
@@ -23,7 +26,14 @@ pub view Shell(children: view()) in Layout {
       <a class="brand" href="/"><Icon name={icons.undo_dot}/>"Last Good"</a>
       <nav>
         <a href="/" aria-current={current("")}><Icon name={icons.factory}/>"Floor"</a>
-        <a href="/checks" aria-current={current("checks")}><Icon name={icons.ruler}/>"Checks"</a>
+        <a href="/checks" aria-current={current("checks")}>
+          <Icon name={icons.ruler}/>"Checks"<Tally count={@machines.count(is_due)} class="warning"/>
+        </a>
+        <a href="/sorting" aria-current={current("sorting")}>
+          <Icon name={icons.search}/>
+          "Sorting"
+          <Tally count={@machines.sum(machine => machine.held.size)} class="danger"/>
+        </a>
         if @me.role is :supervisor {
           <a href="/people" aria-current={current("people")}><Icon name={icons.users}/>"People"</a>
         }
@@ -41,3 +51,5 @@ pub view Shell(children: view()) in Layout {
   <dialog.ConfirmDialog/>
   <toasts.ToastList/>
 }
+
+view Tally(count: Int, ...span) {if count > 0 { <span class="badge" ...>"{count}"</span> }}

@@ -1,0 +1,88 @@
+// Where a sorter enters a tray's counts. Neither count is ever filled in from the other, since it's
+// their adding up that shows that no part was missed.
+import editing { Draft }
+import widgets/dialog
+import widgets/toasts
+import ../../src/jobs { Hold, Job }
+import ../../src/records { Counts }
+import ../../src/sorting
+import ./hand_back { HandBackButton }
+import ./layout { Field }
+import ./words
+
+pub view CountCard(hold: Hold, job: Job) {
+  var draft = Draft.of(job.counts)
+  live good: Int = @draft.good.value() else 0
+  live rejected: Int = @draft.rejected.value() else 0
+  live left = job.parts - @good - @rejected
+  live name = "tray {job.number} of {hold.machine}"
+
+  fn release(counts: Counts) {
+    summary = "{counts.good.with_commas()} good and {counts.rejected.with_commas()} rejected"
+    tray = copy @name
+    if await dialog.confirm(
+      "Release {tray}?",
+      detail: "{summary}. This is final.",
+      accept: "Release",
+    ) {
+      await Server.sorting.release(hold.machine_id, job.number, counts)
+      toasts.show("Released {tray}: {summary}.", kind: :success)
+    }
+  }
+
+  <form
+    class="card count-card"
+    aria-label="Counts for {@name}"
+    edits={edit @draft}
+    key={(hold.machine_id, job.number)}
+    on.submit={
+      if @left == 0 {
+        await release(form)
+      } else {
+        await Server.sorting.save_counts(hold.machine_id, job.number, form)
+        toasts.show("Counts saved. The tray stays held until they add up.")
+      }
+    }
+  >
+    <hgroup>
+      <h2>"{hold.machine} · tray {job.number}"</h2>
+      <p>"{words.parts(job.parts)} · {job.part}"</p>
+    </hgroup>
+    <p class="alert danger">"Look for: {hold.failure.note}"</p>
+    <div class="pair">
+      <Field
+        label="Good"
+        id="good-{hold.machine_id}-{job.number}"
+        inputmode="numeric"
+        autocomplete="off"
+        value={edit @draft.good}
+      />
+      <Field label="Rejected" inputmode="numeric" autocomplete="off" value={edit @draft.rejected}/>
+    </div>
+    <CountsGauge good={@good} rejected={@rejected} contents={job.parts}/>
+    <output class.success={@left == 0} class.danger={@left < 0}>{balance(@left)}</output>
+    <footer>
+      if job.claim is some(claim) { <HandBackButton machine={hold.machine} claim={claim}/> }
+      if @left == 0 {
+        <button class="primary">"Release tray"</button>
+      } else {
+        <button>"Save counts"</button>
+      }
+    </footer>
+  </form>
+}
+
+fn balance(left: Int) -> Text {
+  if left == 0 { return "Every part is accounted for." }
+  if left > 0 { "{words.parts(left)} still to count" } else { "{words.parts(-left)} too many" }
+}
+
+// The good parts in green, the rejected ones in red, and then those that haven't been counted.
+pub view CountsGauge(good: Int, rejected: Int, contents: Int) {
+  live whole = F64(max(1, max(contents, good + rejected)))
+
+  <div class="gauge" aria-hidden="true">
+    <span class="good" style.width="{(F64(good) * 100.0 / @whole).round_to(1)}%"></span>
+    <span class="rejected" style.width="{(F64(rejected) * 100.0 / @whole).round_to(1)}%"></span>
+  </div>
+}

@@ -1,0 +1,86 @@
+// The trays that this person is sorting, and then each failure's other held trays.
+import icons { Icon }
+import widgets/relative_time { RelativeTime }
+import ../../src/account
+import ../../src/jobs { Hold, Job }
+import ../../src/sorting
+import ./count_card { CountCard }
+import ./hand_back { HandBackButton }
+import ./shell { Shell }
+import ./words
+
+view SortingScreen() at "/sorting" in Shell {
+  live me = await Server.account.me()
+  live holds = await Server.jobs.open()
+
+  <title>"Sorting"</title>
+  <hgroup>
+    <h1>"Sorting"</h1>
+    <p>"Claim a tray, check every part by hand, and enter what you counted."</p>
+  </hgroup>
+  if @holds.is_empty() {
+    <div class="empty">
+      <Icon name={icons.circle_check}/>
+      <h2>"Nothing to sort"</h2>
+      <p>"When a check fails, the trays made since the last good one are listed here."</p>
+    </div>
+  }
+  <div class="cards my-jobs">
+    for hold in @holds key (hold.machine_id, hold.failure.number) {
+      for job in hold.jobs if job.is_mine { <CountCard hold={hold} job={job}/> }
+    }
+  </div>
+  for hold in @holds key (hold.machine_id, hold.failure.number) {
+    <HoldSection hold={hold} may_oversee={@me.duties.has(:oversee_trays)}/>
+  }
+}
+
+view HoldSection(hold: Hold, may_oversee: Bool) {
+  live failure = hold.failure
+
+  <section class="hold">
+    <header>
+      <hgroup>
+        <h2>"{hold.machine}: {@failure.note}"</h2>
+        <p>
+          "Found in tray {@failure.tray} by {@failure.made.by}, "
+          <RelativeTime at={@failure.made.at} is_past={true}/>
+          " · {words.parts(hold.jobs.sum(job => job.parts))} still held"
+        </p>
+      </hgroup>
+    </header>
+    <ul class="list">
+      for job in hold.jobs {
+        <JobRow hold={hold} job={job} may_oversee={may_oversee}/>
+      }
+    </ul>
+  </section>
+}
+
+view JobRow(hold: Hold, job: Job, may_oversee: Bool) {
+  <li tabindex="-1">
+    <div>
+      <strong>"Tray {job.number}"</strong>
+      <small>"{words.parts(job.parts)} · {job.part}"</small>
+    </div>
+    if job.is_mine {
+      <span class="badge primary">"Yours"</span>
+    } else if job.claim is some(claim) {
+      <span class="muted">
+        "{claim.sorter.by} claimed it "
+        <RelativeTime at={claim.sorter.at} is_past={true}/>
+      </span>
+      if may_oversee { <HandBackButton machine={hold.machine} claim={claim}/> }
+    } else {
+      <button
+        aria-label="Claim tray {job.number} of {hold.machine}"
+        on.click={
+          await Server.sorting.claim_tray(hold.machine_id, job.number)
+          Window.focus("good-{hold.machine_id}-{job.number}")
+        }
+      >
+        "Claim"
+      </button>
+    }
+  </li>
+}
