@@ -15,20 +15,25 @@
 .sign-in-again::backdrop { background: var(--background) }
 fieldset[name=code] { display: contents }
 
+.alert { overflow-wrap: anywhere }
+.stats { margin-block-end: 1.75rem }
+.stats dd:first-of-type { font-size: clamp(1.35rem, 3vw, 2rem) }
+
 /* The floor */
 
-.cards:empty { display: none }
 .cards { display: grid; gap: 1rem; grid-template-columns: repeat(auto-fill, minmax(min(20rem, 100%), 1fr)) }
 .machine { display: flex; flex-direction: column; gap: 0.9rem }
 .machine.is-check_due, .machine.is-first_check_due { border-color: var(--warning-mark); box-shadow: inset 0 4px var(--warning-mark) }
 .machine.is-stopped { border-color: var(--destructive-fill); box-shadow: inset 0 4px var(--destructive-fill) }
 .machine > .facts { display: flex; flex-wrap: wrap; justify-content: space-between; gap: 0 1rem; font-size: 0.85rem; color: var(--muted-foreground) }
-.machine > header { display: flex; justify-content: space-between; align-items: start; gap: 0.5rem }
-.machine hgroup { min-width: 0; overflow-wrap: anywhere }
+.machine > :not(dialog) { margin-block: 0 }
+.machine > header { display: flex; flex-wrap: nowrap; justify-content: space-between; align-items: start; gap: 0.5rem }
+.machine hgroup { flex: 1; min-width: 0; overflow-wrap: anywhere }
 .machine h2 { font-size: 1.3rem }
-.machine h2 a { color: inherit }
-.machine > footer { display: flex; gap: 0.5rem; margin-block-start: auto }
-.machine > footer > button { flex: 1; min-height: 2.75rem }
+.machine h2 a { color: inherit; text-decoration-color: var(--border) }
+.machine > footer.actions { display: flex; gap: 0.5rem; margin-block-start: auto }
+.machine > .trays { display: grid; grid-template-columns: repeat(7, 1fr) }
+.actions > button { flex: 1; min-height: 2.75rem }
 
 .unchecked { display: grid; gap: 0.3rem }
 .unchecked strong { font-size: 1.5rem; font-variant-numeric: tabular-nums }
@@ -65,17 +70,26 @@ fieldset[name=code] { display: contents }
 /* Checks */
 
 .check-list > li { display: grid; grid-template-columns: 1fr 1fr auto; gap: 0.5rem 2rem; padding-block: 1rem }
+.check-list .row { margin-block-end: 0.25rem; font-size: 1.1rem }
 .check-list button { min-height: 2.75rem }
 
-.verdicts { display: grid; grid-template-columns: 1fr 1fr; gap: 0.6rem; padding: 0; border: 0 }
-.verdict { display: flex; align-items: start; gap: 0.6rem; height: 100%; margin: 0; padding: 0.8rem; border: 2px solid var(--border); border-radius: var(--radius); cursor: pointer }
+@media (max-width: 40rem) {
+  .check-list > li { grid-template-columns: 1fr auto; column-gap: 1rem }
+  .check-list .unchecked { grid-area: 2 / 1 / 3 / 3 }
+}
+
+.verdicts { display: grid; gap: 0.6rem; padding: 0; border: 0 }
+.verdict { display: flex; align-items: start; gap: 0.6rem; margin: 0; padding: 0.8rem; border: 2px solid var(--border); border-radius: var(--radius); cursor: pointer }
 .verdict:has(:checked) { background: var(--fill); border-color: var(--ink) }
 .verdict strong { display: block; color: var(--ink) }
 
 /* Sorting */
 
-.my-jobs { grid-template-columns: repeat(auto-fill, minmax(min(24rem, 100%), 1fr)); align-items: start }
+.bench { display: grid; gap: 2rem 3rem; grid-template-columns: repeat(auto-fit, minmax(min(22rem, 100%), 1fr)); align-items: start }
+.bench > * { display: grid; gap: 1.25rem; min-width: 0 }
+.count-card > * { margin-block: 0 }
 .count-card { border-color: var(--primary); box-shadow: inset 0 4px var(--primary) }
 .count-card input { font-size: 1.4rem; font-variant-numeric: tabular-nums }
 .pair { display: grid; grid-template-columns: 1fr 1fr; gap: 0.75rem }
-.hold h2 { overflow-wrap: anywhere }
+.hold hgroup { margin-block-end: 0.75rem; overflow-wrap: anywhere }
+.hold li { align-items: center }

@@ -1,6 +1,7 @@
 // Scenes run the real main on a simulated network, disk and clock.
+import test_tabs { css }
 import server/scenarios
-import ./account { joined }  // so that stet eval has it
+import ./busy_shop { busy_shop }  // so that stet eval has it
 
 // Starts the server and runs a scene. Put any settings that the server needs here, as in "LIMIT=5".
 pub fn play(scene: fn()) {
@@ -13,4 +14,18 @@ pub fn play(scene: fn()) {
   ]
 
   scenarios.run(main, settings: settings, scene)
+}
+
+test "no screen is wider than a phone" with scenarios, test_tabs {
+  test_tabs.browser_only()
+  set_time_limit(2m)
+  play(() => {
+    shop = busy_shop()
+    tab = shop.supervisor.open_tab("/")
+    tab.resize(360, 740)
+    for address in ["/", "/checks", "/sorting", "/people", "/machines/{shop.lathe}"] {
+      tab.visit(address)
+      expect not tab.overflows_horizontally(css("html"))
+    }
+  })
 }

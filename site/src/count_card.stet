@@ -30,6 +30,7 @@ pub view CountCard(hold: Hold, job: Job) {
     }
   }
 
+  // allow(unchecked-edit): a release replaces only the sorter's own counts, with ones they've confirmed.
   <form
     class="card count-card"
     aria-label="Counts for {@name}"

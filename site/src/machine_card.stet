@@ -7,7 +7,7 @@ import ./standing { ConditionBadge, is_due, LastGood, Unchecked }
 import ./tray_row { TrayRow }
 import ./words
 
-const tiles_on_a_card = 8
+const tiles_on_a_card = 7
 
 pub view MachineCard(machine: Standing, may_check: Bool) {
   var is_checking = false
@@ -35,7 +35,7 @@ pub view MachineCard(machine: Standing, may_check: Bool) {
         <span class="danger">"{words.trays(machine.held.size)} held"</span>
       }
     </p>
-    <footer>
+    <footer class="actions">
       <LogTrayButton machine={machine}/>
       if machine.stopped_by is some(failure) { <FixButton machine={machine} failure={failure}/> }
       if may_check and not machine.waiting.is_empty() {

@@ -24,37 +24,50 @@ view SortingScreen() at "/sorting" in Shell {
       <h2>"Nothing to sort"</h2>
       <p>"When a check fails, the trays made since the last good one are listed here."</p>
     </div>
-  }
-  <div class="cards my-jobs">
-    for hold in @holds key (hold.machine_id, hold.failure.number) {
-      for job in hold.jobs if job.is_mine { <CountCard hold={hold} job={job}/> }
-    }
-  </div>
-  for hold in @holds key (hold.machine_id, hold.failure.number) {
-    <HoldSection hold={hold} may_oversee={@me.duties.has(:oversee_trays)}/>
+  } else {
+    <div class="bench">
+      <MyTrays holds={@holds}/>
+      <div>
+        for hold in @holds key (hold.machine_id, hold.failure.number) {
+          <HoldCard hold={hold} may_oversee={@me.duties.has(:oversee_trays)}/>
+        }
+      </div>
+    </div>
   }
 }
 
-view HoldSection(hold: Hold, may_oversee: Bool) {
+view MyTrays(holds: [Hold]) {
+  <div>
+    if not holds.any(hold => hold.jobs.any(job => job.is_mine)) {
+      <div class="empty card wide-only">
+        <Icon name={icons.search}/>
+        <p>"Claim a tray, and its counts go here."</p>
+      </div>
+    }
+    for hold in holds key (hold.machine_id, hold.failure.number) {
+      for job in hold.jobs if job.is_mine { <CountCard hold={hold} job={job}/> }
+    }
+  </div>
+}
+
+view HoldCard(hold: Hold, may_oversee: Bool) {
   live failure = hold.failure
 
-  <section class="hold">
-    <header>
-      <hgroup>
-        <h2>"{hold.machine}: {@failure.note}"</h2>
-        <p>
-          "Found in tray {@failure.tray} by {@failure.made.by}, "
-          <RelativeTime at={@failure.made.at} is_past={true}/>
-          " · {words.parts(hold.jobs.sum(job => job.parts))} still held"
-        </p>
-      </hgroup>
-    </header>
+  <article class="card hold">
+    <hgroup>
+      <h2>"{hold.machine}: {@failure.note}"</h2>
+      <p>
+        "Found in tray {@failure.tray} by {@failure.made.by}, "
+        <RelativeTime at={@failure.made.at} is_past={true}/>
+        " · {words.parts(hold.jobs.sum(job => job.parts))} still held"
+      </p>
+    </hgroup>
     <ul class="list">
       for job in hold.jobs {
         <JobRow hold={hold} job={job} may_oversee={may_oversee}/>
       }
     </ul>
-  </section>
+  </article>
 }
 
 view JobRow(hold: Hold, job: Job, may_oversee: Bool) {
