@@ -17,27 +17,48 @@ pub data Job {
   is_mine: Bool = false,
 }
 
-// The trays that one failure is still holding.
-pub data Hold { machine_id: Text, machine: Text, failure: Finding, jobs: List<Job> = [] }
+// The trays that one failure is still holding. `look_for` is what it found, and then what the
+// machine's later failures found, since those hold the same trays too.
+pub data Hold {
+  machine_id: Text,
+  machine: Text,
+  failure: Finding,
+  look_for: List<Text>,
+  jobs: List<Job>,
+}
 
 // The oldest failure comes first.
 export query open(user: User, db: State) -> List<Hold> {
-  var holds = Map<(Text, Int), Hold>()
-  for (id, machine) in access.machines(db) {
-    for (key, tray) in db.trays.all_with_key(it => it.held, id).to_list() {
-      number = tray.status.check_number() else panic("a held tray has a failure")
-      failure = floor.finding(db, number, access.check(db, id, number))
-      edit hold = holds.get_or_insert((id, number), Hold {
-        machine_id: id,
-        machine: machine.setup.name,
-        failure,
-      })
-
-      hold.jobs.push(job(user, db, key, tray))
+  var holds = List<Hold>()
+  for (machine_id, machine) in access.machines(db) {
+    for number, jobs in jobs_by_failure(user, db, machine_id) {
+      failure = floor.finding(db, number, access.check(db, machine_id, number))
+      look_for = faults_since(db, machine_id, number)
+      holds.push(Hold { machine_id, machine: machine.setup.name, failure, look_for, jobs })
     }
   }
 
-  holds.values().sorted_by(hold => hold.failure.made.at)
+  holds.sorted_by(hold => hold.failure.made.at)
+}
+
+fn jobs_by_failure(user: User, db: State, machine_id: Str) -> Map<Int, List<Job>> {
+  var jobs = Map<Int, List<Job>>()
+  for (key, tray) in db.trays.all_with_key(it => it.held, machine_id).to_list() {
+    failure = tray.status.check_number() else panic("a held tray has a failure")
+    jobs.get_or_insert(failure, []).push(job(user, db, key, tray))
+  }
+
+  jobs
+}
+
+fn faults_since(db: State, machine_id: Str, failure: Int) -> List<Text> {
+  var faults = List<Text>()
+  for number in failure..=db.checks.count_under(machine_id) {
+    check = access.check(db, machine_id, number)
+    if check.verdict is :failed and not faults.has(check.note) { faults.push(check.note) }
+  }
+
+  faults
 }
 
 fn job(user: User, db: State, key: TrayKey, tray: Tray) -> Job {

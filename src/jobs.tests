@@ -99,3 +99,16 @@ test "an inspector frees a tray whose sorter has gone, and the next one starts a
     expect shop.ida.send(handing_back) fails e and e.code == "changed_elsewhere"
   })
 }
+
+test "a sorter is told of a second fault that's found while their tray is held" with test_tabs {
+  play(() => {
+    shop = open_shop()
+    log_trays(shop, [100, 100])
+    fail_tray(shop, 1)
+    fail_tray(shop, 2)
+    _ = shop.ida.send(Server.checks.record_failure(shop.lathe, 2, "Burr"))
+    tab = shop.ann.open_tab("/sorting")
+    tab.click("Claim tray 1 of L20")
+    expect tab.is_visible("Look for: Bore oversize; Burr")
+  })
+}

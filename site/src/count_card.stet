@@ -49,7 +49,7 @@ pub view CountCard(hold: Hold, job: Job) {
       <h2>"{hold.machine} · tray {job.number}"</h2>
       <p>"{words.parts(job.parts)} · {job.part}"</p>
     </hgroup>
-    <p class="alert danger">"Look for: {hold.failure.note}"</p>
+    <p class="alert danger">"Look for: {hold.look_for.join("; ")}"</p>
     <div class="pair">
       <Field
         label="Good"
