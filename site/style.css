@@ -55,11 +55,13 @@ fieldset[name=code] { display: contents }
 
 .is-waiting { --ink: var(--warning); --fill: var(--warning-soft) }
 .is-passed { --ink: var(--success); --fill: var(--success-soft) }
+.is-struck_out { --ink: var(--muted-foreground); --fill: transparent }
 .is-sorted { --ink: var(--primary-text); --fill: var(--selected) }
 .is-held, .is-claimed, .is-failed { --ink: var(--destructive); --fill: var(--destructive-soft) }
 
 .trays { display: flex; flex-wrap: wrap; gap: 0.25rem; margin: 0; padding: 0; list-style: none }
 .tray { display: grid; justify-items: center; gap: 0.1rem; min-width: 2.1rem; margin: 0; padding: 0.25rem 0.2rem 0.35rem; font-size: 0.85rem; font-variant-numeric: tabular-nums; color: var(--ink); background: var(--fill); border: 2px solid var(--ink); border-top: 0; border-radius: 0 0 6px 6px }
+.tray.is-struck_out { border-style: dashed }
 .tray.last-good { color: var(--background); background: var(--ink) }
 .tray svg { width: 0.85rem; height: 0.85rem }
 .trays.large { gap: 0.4rem }

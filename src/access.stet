@@ -2,7 +2,7 @@
 import calls
 import extra/text_order
 import server/backend { Tx, User }
-import ./records { Check, Machine, Sorting, Tray }
+import ./records { Check, Machine, Sorting, Status, Tray }
 import ./roles { Role }
 import ./state { State }
 
@@ -61,4 +61,60 @@ pub fn sorting_to_hand_back(tx: Tx, held: Tray) -> Sorting {
   :claimed(sorting) = held.status else fail calls.invalid("Nobody is sorting that tray now.")
   if sorting.sorter.by != tx.user_id { permit(tx, :oversee_trays) }
   sorting
+}
+
+// ## Corrections
+
+pub type Correction = recount | strike_out
+
+pub fn tray_to_correct(
+  db: State,
+  tx: Tx,
+  machine_id: Str,
+  number: Int,
+  correction: Correction,
+) -> Tray {
+  saved = tray(db, machine_id, number)
+  if correction_refusal(tx.user_id, tx.role, saved, correction) is some(reason) {
+    fail calls.forbidden(reason)
+  }
+
+  saved
+}
+
+// The page asks this too, so it offers only what the server would allow.
+pub fn corrections(user: User, saved: Tray) -> List<Correction> {
+  Correction.all.filter(it => correction_refusal(user.id, user.role, saved, it) is none)
+}
+
+fn correction_refusal(user_id: Str, rank: Int, saved: Tray, correction: Correction) -> Str? {
+  is_own = if saved.status is :claimed(sorting) {
+    sorting.sorter.by == user_id
+  } else {
+    saved.logged.by == user_id
+  }
+
+  correction_rules(
+    saved.status,
+    correction,
+    is_own,
+    may_oversee: rank >= Duty.oversee_trays.least.rank(),
+  )
+}
+
+// `is_own` says that they're sorting the tray, or if nobody is, that they logged it. The first row
+// that matches wins.
+table correction_rules(
+  status: Status,
+  correction: Correction,
+  is_own: Bool,
+  may_oversee: Bool,
+) -> Str? {
+  :waiting                | _           | false | false => "Only an inspector, or whoever logged it, can correct a waiting tray."
+  :waiting                | _           | _     | _     => none
+  :held(_) or :claimed(_) | _           | _     | false => "Only an inspector can correct a held tray."
+  :claimed(_)             | :strike_out | _     | _     => "That tray is being sorted. Hand it back first."
+  :claimed(_)             | :recount    | true  | _     => "You're sorting that tray, so another inspector has to correct it."
+  :held(_) or :claimed(_) | _           | _     | _     => none
+  _                       | _           | _     | _     => "That tray is closed, so it can't be changed."
 }

@@ -22,6 +22,7 @@ export mutation record_pass(edit db: State, edit tx: Tx, machine_id: Text, tray:
 
 table why_it_cannot_pass(status: Status) -> Str {
   :passed(_) or :sorted(_) => "has already been released."
+  :struck_out(_)           => "was struck out."
   else                     => "is held after a failure, so only sorting can release it."
 }
 

@@ -7,7 +7,7 @@ import ./state { State }
 import ./trays { NextTray }
 
 // A tray's status, without its details.
-pub type Stage = waiting | passed | held | claimed | sorted
+pub type Stage = waiting | passed | held | claimed | sorted | struck_out
 
 // A tray, as it's drawn in a row of them.
 pub data Tile { key number: Int, parts: Int, stage: Stage, logged_at: Moment }
@@ -95,9 +95,10 @@ fn tiles(rows: [(TrayKey, Tray)]) -> List<Tile> {
 }
 
 pub table stage_of(status: Status) -> Stage {
-  :waiting    => :waiting
-  :passed(_)  => :passed
-  :held(_)    => :held
-  :claimed(_) => :claimed
-  :sorted(_)  => :sorted
+  :waiting       => :waiting
+  :passed(_)     => :passed
+  :held(_)       => :held
+  :claimed(_)    => :claimed
+  :sorted(_)     => :sorted
+  :struck_out(_) => :struck_out
 }

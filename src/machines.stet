@@ -3,7 +3,7 @@ import calls { Edit, Seen }
 import unicode
 import server/backend { Tx }
 import ./access
-import ./records { Fix, Machine, Reason, Setup }
+import ./records { Remark, Machine, Reason, Setup }
 import ./state { stamp, State }
 
 export mutation add(edit db: State, edit tx: Tx, setup: Setup) -> Text {
@@ -42,7 +42,7 @@ export mutation record_fix(
   machine = access.machine(db, id)
   failure = machine.stopped_by else fail calls.invalid("{machine.setup.name} is already running.")
   seen_failure.check_unchanged(failure, message: "There's been another failure since you looked.")
-  db.fixes.insert((id, failure), Fix { note, made: stamp(tx) })
+  db.fixes.insert((id, failure), Remark { note, made: stamp(tx) })
   db.machines.put(id, Machine { ..machine, stopped_by: none })
 }
 

@@ -29,6 +29,11 @@ pub data Machine { setup: Setup, stopped_by: Int? = none, is_retired: Bool = fal
 // Who did something, and when.
 pub data Stamp { by: Text, at: Moment }
 
+// What someone wrote to explain a fix or a correction.
+pub data Remark { note: Reason, made: Stamp }
+
+pub data Recount { was: Contents, became: Contents, remark: Remark }
+
 // A machine's id, and a tray's number on that machine.
 pub type TrayKey = (Text, Int)
 
@@ -44,6 +49,7 @@ pub type Status =
   | held(failure: Int)  // Nobody has claimed it yet.
   | claimed(Sorting)    // It's still held, and has the counts so far.
   | sorted(Sorting)
+  | struck_out(Remark)
 
 pub fn Status.is_held(self) -> Bool { self is :held(_) | :claimed(_) }
 pub fn Status.is_released(self) -> Bool { self is :passed(_) | :sorted(_) }
@@ -52,12 +58,17 @@ pub fn Status.is_released(self) -> Bool { self is :passed(_) | :sorted(_) }
 pub table Status.check_number(self) -> Int? {
   :passed(number) or :held(number)      => number
   :claimed(sorting) or :sorted(sorting) => sorting.failure
-  :waiting                              => none
+  :waiting or :struck_out(_)            => none
 }
 
 // No tray can be saved as sorted unless every part in it is accounted for.
-pub data Tray { part: PartName, parts: Contents, logged: Stamp, status: Status }
-  where status is not :sorted(sorting) or sorting.counts.good + sorting.counts.rejected == parts
+pub data Tray {
+  part: PartName,
+  parts: Contents,
+  logged: Stamp,
+  status: Status,
+  recounts: List<Recount> = [],
+} where status is not :sorted(sorting) or sorting.counts.good + sorting.counts.rejected == parts
 
 // A machine's id, and a check's number on that machine.
 pub type CheckKey = (Text, Int)
@@ -66,6 +77,3 @@ pub type Verdict = passed | failed
 
 // `was_released` marks a failure that came too late to hold the tray that it's about.
 pub data Check { tray: Int, verdict: Verdict, note: Note, made: Stamp, was_released: Bool = false }
-
-// What was done to a machine after a failure.
-pub data Fix { note: Reason, made: Stamp }

@@ -4,6 +4,7 @@ import server/http
 import ./account
 import ./account_mail
 import ./checks
+import ./corrections
 import ./floor
 import ./jobs
 import ./machines
@@ -24,6 +25,7 @@ pub fn config() -> http.Config {
 pub fn add(edit router: backend.Router) {
   account.add_routes(edit router)
   checks.add_routes(edit router)
+  corrections.add_routes(edit router)
   floor.add_routes(edit router)
   jobs.add_routes(edit router)
   machines.add_routes(edit router)

@@ -1,7 +1,7 @@
 // The rules that every change has to keep, whichever mutation made it. `State.rules` names each
 // one. They share no helpers with the mutations, so that one slip can't change both.
 import server/saved_state { Tx }
-import ./records { Sorting, Status, TrayKey }
+import ./records { Sorting, Status, Tray, TrayKey }
 import ./roles { Role }
 import ./state { State }
 
@@ -51,7 +51,10 @@ pub fn trays_take_allowed_steps(before: State, after: State, tx: Tx) -> Bool {
   after.trays.all_changes(before.trays, (key, old_tray, new_tray) => {
     tray = new_tray else return true  // Another rule stops a tray from being deleted.
     was = old_tray else return may_begin_as(after, key.0, tray.status)
+    if tray.status == was.status { return true }  // `corrections_are_signed` covers this.
     match (was.status, tray.status) {
+      (_, :struck_out(remark)) =>
+        remark.made.by == tx.user_id and was.status is not :claimed(_) and may_correct(was, tx)
       (:waiting, :passed(check)) => is_covered_by_pass(after, key, check)
       (:waiting, :held(failure)) => after.checks.get((key.0, failure))?.verdict == :failed
       (:held(failure), :claimed(sorting)) =>
@@ -63,6 +66,28 @@ pub fn trays_take_allowed_steps(before: State, after: State, tx: Tx) -> Bool {
       else => false
     }
   })
+}
+
+pub fn corrections_are_signed(before: State, after: State, tx: Tx) -> Bool {
+  after.trays.all_changes(before.trays, (_, old_tray, new_tray) => {
+    (some(was), some(tray)) = (old_tray, new_tray) else return true
+    if tray.parts == was.parts and tray.recounts == was.recounts { return true }
+    recount = tray.recounts.last() else return false
+    may_correct(was, tx)
+      and tray.status == was.status
+      and tray.recounts[..tray.recounts.size - 1] == was.recounts
+      and (recount.was, recount.became) == (was.parts, tray.parts)
+      and recount.remark.made.by == tx.user_id
+  })
+}
+
+fn may_correct(tray: Tray, tx: Tx) -> Bool {
+  match tray.status {
+    :waiting => tray.logged.by == tx.user_id or is_at_least(tx, :inspector)
+    :held(_) => is_at_least(tx, :inspector)
+    :claimed(sorting) => is_at_least(tx, :inspector) and sorting.sorter.by != tx.user_id
+    :passed(_) | :sorted(_) | :struck_out(_) => false
+  }
 }
 
 fn is_same_sorter(was: Sorting, sorting: Sorting, tx: Tx) -> Bool {

@@ -1,7 +1,9 @@
 // These tests break each rule on purpose. The mutations never do, so nothing else would notice if a
 // rule were weakened or removed.
 import server/saved_state
-import ./records { Check, Counts, Fix, Machine, Setup, Sorting, Stamp, Status, Tray, Verdict }
+import ./records {
+  Check, Counts, Machine, Recount, Remark, Setup, Sorting, Stamp, Status, Tray, Verdict,
+}
 
 const setup = Setup { name: "L20", part: "Pin", tray_size: 100, check_every: 3 }
 
@@ -156,6 +158,33 @@ test "a held tray has one sorter, and only they can release it" {
   )
 }
 
+test "only an unreleased tray that nobody is sorting can be struck out" {
+  struck: Status = :struck_out(Remark { note: "Logged twice", made: by("bo") })
+  expect may_step("bo", :inspector, each(:waiting, :held(1)), struck)
+  expect not may_step("bo", :operator, each(:waiting, :held(1)), struck)
+  expect not may_step("ida", :inspector, :waiting, struck)
+  expect not may_step("bo", :supervisor, each(:passed(1), :claimed(sorting_by("ann"))), struck)
+  expect not may_step("bo", :supervisor, struck, :waiting)
+}
+
+fn broken_by_recount(user_id: Str, role: Role, status: Status, recounts: List<Recount>) -> Text {
+  var before = sample_state()
+  before.trays.put(("stopped", 1), anns_tray(status))
+  recounted = Tray { ..anns_tray(status), parts: 98, recounts }
+  broken_rule_from(before, user_id, role, db => db.trays.put(("stopped", 1), recounted))
+}
+
+test "a tray's contents only change by a signed correction, and never by its sorter" {
+  rule = "a tray's contents only change by a signed correction, and never by its sorter"
+  bos = Recount { was: 100, became: 98, remark: Remark { note: "Weighed it", made: by("bo") } }
+  expect broken_by_recount("bo", :inspector, :claimed(sorting_by("ann")), [bos]) == ""
+  expect broken_by_recount("bo", :supervisor, each(:claimed(sorting_by("bo")), :passed(1)), [bos])
+    == rule
+  expect broken_by_recount("bo", :operator, each(:waiting, :held(1)), [bos]) == rule
+  expect broken_by_recount("ida", :inspector, :held(1), [bos]) == rule
+  expect broken_by_recount("bo", :inspector, :held(1), []) == rule
+}
+
 test "only an inspector records a check, and it never changes" {
   rule = "only an inspector records a check, and it never changes"
   expect broken_rule("ida", :operator, db => force_check(edit db, :passed, :passed(1), :waiting))
@@ -187,7 +216,7 @@ test "a machine stays stopped until someone signs for its fix" {
 
   signer = each("bo", "ann")
   expect broken_rule("bo", :operator, db => {
-    db.fixes.put(("stopped", 1), Fix { note: "New insert", made: by(signer) })
+    db.fixes.put(("stopped", 1), Remark { note: "New insert", made: by(signer) })
     db.machines.put("stopped", running)
   }) == if signer == "bo" { "" } else { rule }
 }

@@ -4,7 +4,7 @@ import unicode
 import server/members
 import server/saved_state
 import server/store
-import ./records { Check, CheckKey, Fix, Machine, Stamp, Tray, TrayKey }
+import ./records { Check, CheckKey, Remark, Machine, Stamp, Tray, TrayKey }
 import ./roles { Role }
 import ./rules
 
@@ -18,7 +18,7 @@ pub type State {
   pub machines: store.Table<Text, Machine, store.InMemory, MachineIndexes> = store.Table(),
   pub trays: Trays = store.Table(),
   pub checks: store.Table<CheckKey, Check> = store.Table(),
-  pub fixes: store.Table<CheckKey, Fix> = store.Table(),  // by the failure that each one ends
+  pub fixes: store.Table<CheckKey, Remark> = store.Table(),  // by the failure that each one ends
 }
 
 pub State is store.Tables
@@ -103,6 +103,12 @@ pub State is saved_state.Stored {
       rules.trays_take_allowed_steps(before, after, tx),
     )
     proved require kept_steps
+
+    kept_contents = tx.keeps_rule(
+      "a tray's contents only change by a signed correction, and never by its sorter",
+      rules.corrections_are_signed(before, after, tx),
+    )
+    proved require kept_contents
 
     kept_checks = tx.keeps_rule(
       "only an inspector records a check, and it never changes",

@@ -26,5 +26,6 @@ pub view StageIcon(stage: Stage) {
     :held => <Icon name={icons.hand}/>
     :claimed => <Icon name={icons.search}/>
     :sorted => <Icon name={icons.check_check}/>
+    :struck_out => <Icon name={icons.x}/>
   }
 }

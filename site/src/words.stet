@@ -30,11 +30,12 @@ fn counted(count: Int, one: Str, many: Str) -> Text {
 }
 
 pub table stage(of: Stage) -> Str {
-  :waiting => "Waiting"
-  :passed  => "Released"
-  :held    => "Held"
-  :claimed => "Being sorted"
-  :sorted  => "Sorted"
+  :waiting    => "Waiting"
+  :passed     => "Released"
+  :held       => "Held"
+  :claimed    => "Being sorted"
+  :sorted     => "Sorted"
+  :struck_out => "Struck out"
 }
 
 expect trays(1) == "1 tray" and parts(12_500) == "12,500 parts"

@@ -1,0 +1,82 @@
+import server/scenarios { TestClient }
+import ./main { play }
+import ./records { Counts }
+import ./shop { fail_tray, lathe_now, log_trays, open_shop, pass_tray, refusal, Shop, stages }
+import ./sorting
+
+with scenarios
+
+fn as_shown(shop: Shop, number: Int) -> Seen<Subject> {
+  tile = lathe_now(shop).latest[number - 1]
+  Seen.of(Subject { machine_id: shop.lathe, number, parts: tile.parts, stage: tile.stage })
+}
+
+fn try_recount(shop: Shop, person: TestClient, number: Int, parts: Contents) -> Text {
+  refusal(
+    () => person.send(Server.corrections.recount(as_shown(shop, number), parts, "Weighed it"))
+  )
+}
+
+fn try_strike(shop: Shop, person: TestClient, number: Int) -> Text {
+  refusal(() => person.send(Server.corrections.strike_out(as_shown(shop, number), "Logged twice")))
+}
+
+test "an operator corrects their own waiting tray, and nobody else's" {
+  play(() => {
+    shop = open_shop()
+    log_trays(shop, [1_000, 100])
+    refused = "Only an inspector, or whoever logged it, can correct a waiting tray."
+    expect try_recount(shop, shop.bo, 1, 100) == refused and try_strike(shop, shop.bo, 2) == refused
+    expect try_recount(shop, shop.ann, 1, 90) == "" and try_strike(shop, shop.ann, 2) == ""
+    expect lathe_now(shop).waiting.map(tile => tile.parts) == [90]
+  })
+}
+
+test "a tray that's struck out keeps its number, and no check touches it" {
+  play(() => {
+    shop = open_shop()
+    log_trays(shop, [100, 100, 100, 100])
+    expect try_strike(shop, shop.ida, 1) == "" and try_strike(shop, shop.ida, 4) == ""
+    expect refusal(() => pass_tray(shop, 4)) == "Tray 4 was struck out."
+    pass_tray(shop, 2)
+    fail_tray(shop, 3)
+    log_trays(shop, [100])
+    expect stages(shop) == "struck_out passed held struck_out held"
+    for number in [1, 2] {
+      expect try_recount(shop, shop.supervisor, number, 5)
+        == "That tray is closed, so it can't be changed."
+    }
+  })
+}
+
+test "a sorter can't make their counts fit, but an inspector can correct the tray" {
+  play(() => {
+    shop = open_shop()
+    log_trays(shop, [100])
+    fail_tray(shop, 1)
+    expect try_strike(shop, shop.ann, 1) == "Only an inspector can correct a held tray."
+    shop.supervisor.send(Server.sorting.claim_tray(shop.lathe, 1))
+    expect try_recount(shop, shop.supervisor, 1, 98)
+      == "You're sorting that tray, so another inspector has to correct it."
+    expect try_strike(shop, shop.ida, 1) == "That tray is being sorted. Hand it back first."
+    expect try_recount(shop, shop.ida, 1, 98) == ""
+
+    // The sorter's screen may still show the old contents.
+    expect shop.supervisor.send(Server.sorting.release(shop.lathe, 1, Counts {
+      good: 100,
+      rejected: 0,
+    })) fails _
+
+    shop.supervisor.send(Server.sorting.release(shop.lathe, 1, Counts { good: 98, rejected: 0 }))
+  })
+}
+
+test "a correction from a screen that's behind doesn't undo a newer one" {
+  play(() => {
+    shop = open_shop()
+    log_trays(shop, [100])
+    late = Server.corrections.recount(as_shown(shop, 1), 80, "Typo")
+    expect try_recount(shop, shop.ida, 1, 90) == ""
+    expect shop.ann.send(late) fails e and e.code == "changed_elsewhere"
+  })
+}
