@@ -55,12 +55,12 @@ fieldset[name=code] { display: contents }
 
 .is-waiting { --ink: var(--warning); --fill: var(--warning-soft) }
 .is-passed { --ink: var(--success); --fill: var(--success-soft) }
-.is-struck_out { --ink: var(--muted-foreground); --fill: transparent }
+.is-struck_out, .is-noted { --ink: var(--muted-foreground); --fill: transparent }
 .is-sorted { --ink: var(--primary-text); --fill: var(--selected) }
 .is-held, .is-claimed, .is-failed { --ink: var(--destructive); --fill: var(--destructive-soft) }
 
-.trays { display: flex; flex-wrap: wrap; gap: 0.25rem; margin: 0; padding: 0; list-style: none }
-.tray { display: grid; justify-items: center; gap: 0.1rem; min-width: 2.1rem; margin: 0; padding: 0.25rem 0.2rem 0.35rem; font-size: 0.85rem; font-variant-numeric: tabular-nums; color: var(--ink); background: var(--fill); border: 2px solid var(--ink); border-top: 0; border-radius: 0 0 6px 6px }
+.trays { display: flex; flex-wrap: wrap; gap: 0.25rem }
+.tray { display: grid; justify-items: center; gap: 0.1rem; min-width: 2.1rem; text-decoration: none; padding: 0.25rem 0.2rem 0.35rem; font-size: 0.85rem; font-variant-numeric: tabular-nums; color: var(--ink); background: var(--fill); border: 2px solid var(--ink); border-top: 0; border-radius: 0 0 6px 6px }
 .tray.is-struck_out { border-style: dashed }
 .tray.last-good { color: var(--background); background: var(--ink) }
 .tray svg { width: 0.85rem; height: 0.85rem }
@@ -68,6 +68,16 @@ fieldset[name=code] { display: contents }
 .trays.large .tray { min-width: 3.4rem; padding: 0.5rem 0.4rem; font-size: 1.1rem }
 .trays.large small { font-size: 0.75rem; color: inherit }
 .tray[aria-pressed=true] { color: var(--background); background: var(--ink) }
+
+.stage { gap: 0.3em; color: var(--ink); background: var(--fill); vertical-align: middle }
+
+/* A tray's story, as dots along a line */
+
+.story { max-width: 44rem; margin-block-start: 2rem; padding: 0 0 0 0.5rem; list-style: none; overflow-wrap: anywhere }
+.story li { position: relative; margin: 0; padding: 0 0 1.5rem 1.5rem; border-left: 2px solid var(--border) }
+.story li:last-child { border-color: transparent }
+.story li::before { content: ""; position: absolute; left: calc(-0.5rem - 1px); width: 1rem; height: 1rem; background: var(--ink); border-radius: 50% }
+.story p { margin-block-end: 0.2rem; font-weight: 500; line-height: 1.15 }
 
 /* Checks */
 

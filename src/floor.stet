@@ -15,7 +15,7 @@ pub data Tile { key number: Int, parts: Int, stage: Stage, logged_at: Moment }
 pub type Condition = stopped | first_check_due | check_due | running | retired
 
 // One of a machine's checks, and the tray that it measured.
-pub data Finding { number: Int, tray: Int, note: Text, made: Signature }
+pub data Finding { number: Int, tray: Int, note: Text, made: Signature, was_released: Bool }
 
 // `waiting` is the machine's unchecked work, and `latest` is its last few trays. Each list has the
 // oldest first. `stopped_by` is a failure that hasn't been fixed.
@@ -82,7 +82,13 @@ pub fn last_good_before(db: State, id: Str, number: Int) -> Finding? {
 }
 
 pub fn finding(db: State, number: Int, check: Check) -> Finding {
-  Finding { number, tray: check.tray, note: check.note, made: account.signature(db, check.made) }
+  Finding {
+    number,
+    tray: check.tray,
+    note: check.note,
+    made: account.signature(db, check.made),
+    was_released: check.was_released,
+  }
 }
 
 fn tiles(rows: [(TrayKey, Tray)]) -> List<Tile> {

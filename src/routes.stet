@@ -12,6 +12,7 @@ import ./people
 import ./reset
 import ./sorting
 import ./state { database }
+import ./story
 import ./trays
 
 // To keep one user from filling the server, add `calls_per_tenant` (`stet doc OVERLOAD`).
@@ -32,6 +33,7 @@ pub fn add(edit router: backend.Router) {
   people.add_routes(edit router)
   reset.add_routes(edit router)
   sorting.add_routes(edit router)
+  story.add_routes(edit router)
   trays.add_routes(edit router)
   backend.add_sign_out(edit router, database)
   router.background(() => account_mail.send_codes(database))

@@ -17,7 +17,7 @@ pub type State {
   // by id
   pub machines: store.Table<Text, Machine, store.InMemory, MachineIndexes> = store.Table(),
   pub trays: Trays = store.Table(),
-  pub checks: store.Table<CheckKey, Check> = store.Table(),
+  pub checks: store.Table<CheckKey, Check, store.InMemory, CheckIndexes> = store.Table(),
   pub fixes: store.Table<CheckKey, Remark> = store.Table(),  // by the failure that each one ends
 }
 
@@ -44,6 +44,12 @@ pub TrayIndexes is store.Indexes<TrayKey, Tray> {
     if tray.status is :waiting { @waiting.add(key.0) }
     if tray.status.is_held() { @held.add(key.0) }
   }
+}
+
+pub data CheckIndexes { measured: store.Index<TrayKey> }
+
+pub CheckIndexes is store.Indexes<CheckKey, Check> {
+  fn add_keys(edit self, key: CheckKey, check: Check) { @measured.add((key.0, check.tray)) }
 }
 
 pub fn State.has_waiting_trays(self, machine_id: Str) -> Bool {

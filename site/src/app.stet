@@ -10,6 +10,7 @@ import ./people_screen
 import ./reset_screens
 import ./sign_in { SignInForm }
 import ./sorting_screen
+import ./tray_screen
 
 const config = site.Config {}
 

@@ -18,7 +18,7 @@ pub view CountCard(hold: Hold, job: Job) {
   live name = "tray {job.number} of {hold.machine}"
 
   fn release(counts: Counts) {
-    summary = "{counts.good.with_commas()} good and {counts.rejected.with_commas()} rejected"
+    summary = words.counts(counts)
     tray = copy @name
     if await dialog.confirm(
       "Release {tray}?",

@@ -3,7 +3,7 @@ import ../../src/floor { Standing }
 import ./log_tray { LogTrayButton }
 import ./record_check { CheckButton, CheckDialog }
 import ./record_fix { FixButton }
-import ./standing { ConditionBadge, is_due, LastGood, Unchecked }
+import ./standing { ConditionBadge, FailureAlert, is_due, LastGood, Unchecked }
 import ./tray_row { TrayRow }
 import ./words
 
@@ -22,12 +22,12 @@ pub view MachineCard(machine: Standing, may_check: Bool) {
       <ConditionBadge condition={machine.condition}/>
     </header>
     if machine.stopped_by is some(failure) {
-      <p class="alert danger">"Tray {failure.tray} failed: {failure.note}"</p>
+      <FailureAlert failure={failure}/>
     } else {
       <Unchecked machine={machine}/>
     }
     if not @latest.is_empty() {
-      <TrayRow tiles={@latest} last_good={machine.last_good?.tray}/>
+      <TrayRow machine_id={machine.id} tiles={@latest} last_good={machine.last_good?.tray}/>
     }
     <p class="facts">
       <LastGood pass={machine.last_good}/>

@@ -6,6 +6,7 @@ import ../../src/floor { Finding, Standing }
 import ../../src/machines
 import ./form_dialog { FormButtons, FormDialog }
 import ./layout { Field }
+import ./standing { FailureAlert }
 
 pub view FixButton(machine: Standing, failure: Finding, ...button) {
   var is_open = false
@@ -23,7 +24,7 @@ view FixDialog(machine: Standing, failure: Finding, on.close) {
   live decision = calls.deciding_on(failure.number)
 
   <FormDialog title="Record a fix on {machine.setup.name}" on.close={on.close()}>
-    <p class="alert danger">"Tray {failure.tray} failed: {failure.note}"</p>
+    <FailureAlert failure={failure}/>
     <p>
       "If a tray under the machine has parts from before the fix, even a few, log it first so that it's held."
     </p>

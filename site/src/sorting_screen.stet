@@ -73,7 +73,9 @@ view HoldCard(hold: Hold, may_oversee: Bool) {
 view JobRow(hold: Hold, job: Job, may_oversee: Bool) {
   <li tabindex="-1">
     <div>
-      <strong>"Tray {job.number}"</strong>
+      <a href="/machines/{hold.machine_id}/trays/{job.number}">
+        <strong>"Tray {job.number}"</strong>
+      </a>
       <small>"{words.parts(job.parts)} · {job.part}"</small>
     </div>
     if job.is_mine {

@@ -49,3 +49,12 @@ pub view LastGood(pass: Finding?) {
     }
   </span>
 }
+
+pub view FailureAlert(failure: Finding) {
+  <div class="alert danger">
+    <div>
+      <p>"Tray {failure.tray} failed: {failure.note}"</p>
+      if failure.was_released { <p><strong>{words.fetch_back(failure.tray)}</strong></p> }
+    </div>
+  </div>
+}

@@ -3,23 +3,29 @@ import icons { Icon }
 import ../../src/floor { Stage, Tile }
 import ./words
 
-pub view TrayRow(tiles: [Tile], last_good: Int? = none, ...ol) {
-  <ol class="trays" ...>
+pub view TrayRow(machine_id: Str, tiles: [Tile], last_good: Int?) {
+  <div class="trays" role="group" aria-label="Latest trays">
     for tile in tiles {
-      <li
+      <a
+        href="/machines/{machine_id}/trays/{tile.number}"
         class="tray is-{tile.stage.name}"
         class.last-good={tile.number == last_good}
         aria-label="Tray {tile.number}: {words.stage(tile.stage)}"
+        data-tip="{words.stage(tile.stage)} · {words.parts(tile.parts)}"
       >
         <b>"{tile.number}"</b>
         <StageIcon stage={tile.stage}/>
-      </li>
+      </a>
     }
-  </ol>
+  </div>
+}
+
+pub view StageBadge(stage: Stage) {
+  <span class="badge stage is-{stage.name}"><StageIcon stage={stage}/>{words.stage(stage)}</span>
 }
 
 // Each stage has a shape as well as a color, for those who can't tell red from green.
-pub view StageIcon(stage: Stage) {
+view StageIcon(stage: Stage) {
   match stage {
     :waiting => <Icon name={icons.hourglass}/>
     :passed => <Icon name={icons.check}/>

@@ -1,9 +1,18 @@
 // How the screens word amounts and states.
 import ../../src/floor { Stage, Tile }
+import ../../src/records { Counts }
 
 pub fn trays(count: Int) -> Text { counted(count, "tray", "trays") }
 pub fn parts(count: Int) -> Text { counted(count, "part", "parts") }
 pub fn parts_in(tiles: [Tile]) -> Text { parts(tiles.sum(tile => Int(tile.parts))) }
+
+pub fn counts(of: Counts) -> Text {
+  "{of.good.with_commas()} good and {of.rejected.with_commas()} rejected"
+}
+
+pub fn fetch_back(tray: Int) -> Text {
+  "Tray {tray} failed after it had been released. Fetch it back by hand, with any that were released after it."
+}
 
 // Names some trays, as in "trays 4–7 and 9".
 pub fn tray_list(tiles: [Tile]) -> Text { numbered(tiles.map(tile => tile.number)) }

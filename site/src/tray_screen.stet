@@ -1,0 +1,76 @@
+// One tray: where it stands, how it got there, and the buttons that correct it.
+import icons { Icon }
+import locale
+import ../../src/access { Correction }
+import ../../src/story { Event, Happening }
+import ./correct_tray { CorrectionDialog }
+import ./shell { Shell }
+import ./tray_row { StageBadge }
+import ./words
+
+view TrayScreen(id: Text, number: Int) at "/machines/{id}/trays/{number}" in Shell {
+  live tray = await Server.story.of_tray(id, number)
+  live was_failed_late =
+    @tray.events.any(it => it.what is :failed_again(found) and found.was_released)
+  var correcting: Correction? = none
+
+  <title>"Tray {number} of {@tray.machine}"</title>
+  <header>
+    <hgroup>
+      <h1>"Tray {number} " <StageBadge stage={@tray.subject.stage}/></h1>
+      <p>
+        <a href="/machines/{id}">{@tray.machine}</a>
+        " · {@tray.part} · {words.parts(@tray.subject.parts)}"
+      </p>
+    </hgroup>
+    if @tray.corrections.has(:strike_out) {
+      <button class="ghost" on.click={@correcting = :strike_out}>
+        <Icon name={icons.x}/>"Strike out"
+      </button>
+    }
+    if @tray.corrections.has(:recount) {
+      <button on.click={@correcting = :recount}>
+        <Icon name={icons.pencil}/>"Correct contents"
+      </button>
+    }
+  </header>
+  if @was_failed_late { <p class="alert danger">{words.fetch_back(number)}</p> }
+  <ol class="story">
+    for i, happened in @tray.events key i { <EventRow happened={happened}/> }
+  </ol>
+  if @correcting is some(correction) {
+    <CorrectionDialog
+      subject={@tray.subject}
+      correction={correction}
+      on.close={@correcting = none}
+    />
+  }
+}
+
+view EventRow(happened: Event) {
+  <li class={tone(happened.what)}>
+    <p>{describe(happened.what)}</p>
+    <small class="muted">"{happened.made.by} · {locale.date_time(happened.made.at)}"</small>
+  </li>
+}
+
+fn describe(what: Happening) -> Text {
+  match what {
+    :logged(parts) => "Logged with {words.parts(parts)}"
+    :recounted(was, became, note) =>
+      "Corrected from {was.with_commas()} to {words.parts(became)}: {note}"
+    :passed(found) => "Released when tray {found.tray} passed{if found.note.is_blank() { "" } else { ": {found.note}" }}"
+    :held(found) => "Held because tray {found.tray} failed: {found.note}"
+    :failed_again(found) => "Measured, and failed: {found.note}"
+    :claimed => "Claimed for sorting"
+    :sorted(counts) => "Sorted and released: {words.counts(counts)}"
+    :struck_out(note) => "Struck out: {note}"
+  }
+}
+
+table tone(what: Happening) -> Literal {
+  :passed(_)                               => "is-passed"
+  :held(_) or :failed_again(_) or :claimed => "is-held"
+  :sorted(_)                               => "is-sorted"
+  else                                     => "is-noted"
+}

@@ -1,0 +1,88 @@
+// All that has happened to one tray.
+import server/backend { User }
+import ./access
+import ./access { Correction }
+import ./account { signature, Signature }
+import ./corrections { Subject }
+import ./floor { Finding }
+import ./records { Counts, Tray, TrayKey }
+import ./state { State }
+
+pub type Happening =
+  | logged(parts: Int)
+  | recounted(was: Int, became: Int, note: Text)
+  | passed(Finding)
+  | held(Finding)
+  | failed_again(Finding)  // This tray was measured after a check had released it or held it.
+  | claimed
+  | sorted(Counts)
+  | struck_out(note: Text)
+
+pub data Event { what: Happening, made: Signature }
+
+// `corrections` are those that the user may make.
+pub data Story {
+  subject: Subject,
+  machine: Text,
+  part: Text,
+  events: List<Event>,
+  corrections: List<Correction>,
+}
+
+export query of_tray(user: User, db: State, machine_id: Text, number: Int) -> Story {
+  machine = access.machine(db, machine_id)
+  tray = access.tray(db, machine_id, number)
+  events = logging(db, tray) + checking(db, (machine_id, number), tray) + closing(db, tray)
+  Story {
+    subject: corrections.subject(machine_id, number, tray),
+    machine: machine.setup.name,
+    part: tray.part,
+    // A tray that's logged on a stopped machine is held by a failure that's older than it is.
+    events: events.sorted_by(event => max(event.made.at, tray.logged.at)),
+    corrections: access.corrections(user, tray),
+  }
+}
+
+fn logging(db: State, tray: Tray) -> List<Event> {
+  first_count: Int = tray.recounts.first()?.was else tray.parts
+  var events: List<Event> = [Event { what: :logged(first_count), made: signature(db, tray.logged) }]
+  for recount in tray.recounts {
+    what = Happening.recounted(recount.was, recount.became, recount.remark.note)
+    events.push(Event { what, made: signature(db, recount.remark.made) })
+  }
+
+  events
+}
+
+fn checking(db: State, key: TrayKey, tray: Tray) -> List<Event> {
+  var events = List<Event>()
+  deciding = tray.status.check_number()
+  if deciding is some(number) {
+    found = floor.finding(db, number, access.check(db, key.0, number))
+    events.push(Event {
+      what: if tray.status is :passed(_) { :passed(found) } else { :held(found) },
+      made: found.made,
+    })
+  }
+
+  for ((_, number), check) in db.checks.all_with_key(it => it.measured, key).to_list() {
+    if number == deciding { continue }
+    found = floor.finding(db, number, check)
+    events.push(Event { what: :failed_again(found), made: found.made })
+  }
+
+  events
+}
+
+fn closing(db: State, tray: Tray) -> List<Event> {
+  match tray.status {
+    :claimed(sorting) => [Event { what: :claimed, made: signature(db, sorting.sorter) }]
+    :sorted(sorting) => [
+      Event { what: :sorted(sorting.counts), made: signature(db, sorting.sorter) },
+    ]
+    :struck_out(remark) => [
+      Event { what: :struck_out(remark.note), made: signature(db, remark.made) },
+    ]
+    :waiting | :passed(_) | :held(_) => []
+  }
+}

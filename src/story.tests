@@ -1,0 +1,73 @@
+import test_tabs { css }
+import server/scenarios { wait }
+import ./main { play }
+import ./shop { fail_tray, log_trays, open_shop, pass_tray, stages }
+import ./sorting
+
+with scenarios
+
+test "a tray's screen tells its story in order, with who did each thing" with test_tabs {
+  play(() => {
+    shop = open_shop()
+    log_trays(shop, [100])
+    fail_tray(shop, 1)
+    wait(1m)
+    log_trays(shop, [1_000])
+    shop.bo.send(Server.sorting.claim_tray(shop.lathe, 2))
+
+    tab = shop.ida.open_tab("/sorting")
+    tab.click("Tray 2")
+    expect not tab.is_visible("Strike out")
+    tab.click("Correct contents")
+    tab.type("Parts that it really has", "98")
+    tab.type("Reason", "Weighed it")
+    tab.click("Correct tray")
+    shop.bo.send(Server.sorting.release(shop.lathe, 2, Counts { good: 90, rejected: 8 }))
+    tab.reload()
+
+    expect tab.texts(css(".story p")) == [
+      "Logged with 1,000 parts",
+      "Held because tray 1 failed: Bore oversize",
+      "Corrected from 1,000 to 98 parts: Weighed it",
+      "Sorted and released: 90 good and 8 rejected",
+    ]
+    expect tab.texts(css(".story small")).map(line => Text(line.cut(' ').0))
+      == ["ann", "ida", "ida", "bo"]
+    expect tab.is_visible("L20 · Pin · 98 parts") and not tab.is_visible("Correct contents")
+  })
+}
+
+test "an operator strikes out a tray that they logged twice" with test_tabs {
+  play(() => {
+    shop = open_shop()
+    log_trays(shop, [100, 100])
+    expect not shop.bo.open_tab("/machines/{shop.lathe}/trays/2").is_visible("Strike out")
+    tab = shop.ann.open_tab("/")
+    tab.click("Tray 2: Waiting")
+    tab.click("Strike out")
+    tab.type("Reason", "Logged twice")
+    tab.click("Strike out tray")
+    expect tab.is_visible("Struck out: Logged twice") and stages(shop) == "waiting struck_out"
+    tab.visit("/machines/{shop.lathe}/trays/3")
+    expect tab.is_visible("This machine has no tray 3.")
+  })
+}
+
+test "a tray that fails after its release carries a warning, here and on the floor" with test_tabs {
+  play(() => {
+    shop = open_shop()
+    log_trays(shop, [100, 100])
+    pass_tray(shop, 2)
+    fail_tray(shop, 1)
+    warning = "Tray 1 failed after it had been released. Fetch it back by hand, with any that were released after it."
+    tab = shop.ann.open_tab("/")
+    expect tab.is_visible(warning)
+    tab.click("Tray 1: Released")
+    expect tab.is_visible(warning)
+    expect tab.texts(css(".story p")) == [
+      "Logged with 100 parts",
+      "Released when tray 2 passed",
+      "Measured, and failed: Bore oversize",
+    ]
+  })
+}
