@@ -32,8 +32,11 @@ fieldset[name=code] { display: contents }
 .machine h2 { font-size: 1.3rem }
 .machine h2 a { color: inherit; text-decoration-color: var(--border) }
 .machine > footer.actions { display: flex; gap: 0.5rem; margin-block-start: auto }
-.machine > .trays { display: grid; grid-template-columns: repeat(7, 1fr) }
+.machine:not(.overview) > .trays { display: grid; grid-template-columns: repeat(7, 1fr) }
 .actions > button { flex: 1; min-height: 2.75rem }
+
+.overview { margin-block: 1.5rem }
+.overview .tray { min-width: 2.4rem }
 
 .unchecked { display: grid; gap: 0.3rem }
 .unchecked strong { font-size: 1.5rem; font-variant-numeric: tabular-nums }
@@ -62,13 +65,16 @@ fieldset[name=code] { display: contents }
 .trays { display: flex; flex-wrap: wrap; gap: 0.25rem }
 .tray { display: grid; justify-items: center; gap: 0.1rem; min-width: 2.1rem; text-decoration: none; padding: 0.25rem 0.2rem 0.35rem; font-size: 0.85rem; font-variant-numeric: tabular-nums; color: var(--ink); background: var(--fill); border: 2px solid var(--ink); border-top: 0; border-radius: 0 0 6px 6px }
 .tray.is-struck_out { border-style: dashed }
-.tray.last-good { color: var(--background); background: var(--ink) }
+.last-good.is-passed { color: var(--background); background: var(--ink) }
 .tray svg { width: 0.85rem; height: 0.85rem }
 .trays.large { gap: 0.4rem }
 .trays.large .tray { min-width: 3.4rem; padding: 0.5rem 0.4rem; font-size: 1.1rem }
 .trays.large small { font-size: 0.75rem; color: inherit }
 .tray[aria-pressed=true] { color: var(--background); background: var(--ink) }
 
+.legend { display: flex; flex-wrap: wrap; gap: 0.3rem }
+.legend .badge { font-size: 0.75rem }
+h1 .badge { vertical-align: middle; letter-spacing: 0 }
 .stage { gap: 0.3em; color: var(--ink); background: var(--fill); vertical-align: middle }
 
 /* A tray's story, as dots along a line */

@@ -6,6 +6,7 @@ import ./account_mail
 import ./checks
 import ./corrections
 import ./floor
+import ./history
 import ./jobs
 import ./machines
 import ./people
@@ -28,6 +29,7 @@ pub fn add(edit router: backend.Router) {
   checks.add_routes(edit router)
   corrections.add_routes(edit router)
   floor.add_routes(edit router)
+  history.add_routes(edit router)
   jobs.add_routes(edit router)
   machines.add_routes(edit router)
   people.add_routes(edit router)

@@ -35,25 +35,35 @@ pub type Trays = store.Table<TrayKey, Tray, store.InMemory, TrayIndexes>
 
 // These let a screen find the work that's open without reading the shop's whole history.
 pub data TrayIndexes {
-  waiting: store.Index<Text>,  // by machine
-  held: store.Index<Text>,     // by machine
+  waiting: store.Index<Text>,    // by machine
+  held: store.Index<Text>,       // by machine
+  check: store.Index<CheckKey>,  // by the check that released or held it
 }
 
 pub TrayIndexes is store.Indexes<TrayKey, Tray> {
   fn add_keys(edit self, key: TrayKey, tray: Tray) {
     if tray.status is :waiting { @waiting.add(key.0) }
     if tray.status.is_held() { @held.add(key.0) }
+    if tray.status.check_number() is some(number) { @check.add((key.0, number)) }
   }
 }
 
-pub data CheckIndexes { measured: store.Index<TrayKey> }
+pub data CheckIndexes { measured: store.Index<TrayKey>, made: store.Index<Moment> }
 
 pub CheckIndexes is store.Indexes<CheckKey, Check> {
-  fn add_keys(edit self, key: CheckKey, check: Check) { @measured.add((key.0, check.tray)) }
+  fn add_keys(edit self, key: CheckKey, check: Check) {
+    @measured.add((key.0, check.tray))
+    @made.add(check.made.at)
+  }
 }
 
 pub fn State.has_waiting_trays(self, machine_id: Str) -> Bool {
   @trays.count_by(it => it.waiting, machine_id) > 0
+}
+
+// The numbers of the trays that a check released or held, in order.
+pub fn State.trays_covered_by(self, check: CheckKey) -> List<Int> {
+  @trays.all_with_key(it => it.check, check).keys().map(key => key.1)
 }
 
 pub fn stamp(tx: saved_state.Tx) -> Stamp { Stamp { by: tx.user_id, at: tx.now } }

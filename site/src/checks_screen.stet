@@ -2,6 +2,7 @@
 import icons { Icon }
 import ../../src/account
 import ../../src/floor { Standing }
+import ./history_tables { ChecksTable }
 import ./record_check { CheckButton, CheckDialog }
 import ./shell { Shell }
 import ./standing { ConditionBadge, is_due, Unchecked }
@@ -48,6 +49,10 @@ view ChecksScreen() at "/checks" in Shell {
       </li>
     }
   </ul>
+  <section>
+    <h2>"Recorded checks"</h2>
+    <ChecksTable machine_id={none}/>
+  </section>
   if @machines.first_where(machine => machine.id == @checking_id) is some(machine) {
     <CheckDialog machine={machine} key={machine.id} on.close={@checking_id = none}/>
   }

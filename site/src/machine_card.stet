@@ -3,9 +3,8 @@ import ../../src/floor { Standing }
 import ./log_tray { LogTrayButton }
 import ./record_check { CheckButton, CheckDialog }
 import ./record_fix { FixButton }
-import ./standing { ConditionBadge, FailureAlert, is_due, LastGood, Unchecked }
+import ./standing { ConditionBadge, FailureAlert, HeldLink, is_due, LastGood, Unchecked }
 import ./tray_row { TrayRow }
-import ./words
 
 const tiles_on_a_card = 7
 
@@ -31,9 +30,7 @@ pub view MachineCard(machine: Standing, may_check: Bool) {
     }
     <p class="facts">
       <LastGood pass={machine.last_good}/>
-      if not machine.held.is_empty() {
-        <span class="danger">"{words.trays(machine.held.size)} held"</span>
-      }
+      <HeldLink held={machine.held}/>
     </p>
     <footer class="actions">
       <LogTrayButton machine={machine}/>

@@ -1,6 +1,6 @@
 // The pieces that show where a machine stands, which several screens use.
 import widgets/relative_time { RelativeTime }
-import ../../src/floor { Condition, Finding, Standing }
+import ../../src/floor { Condition, Finding, Standing, Tile }
 import ./words
 
 pub view ConditionBadge(condition: Condition) {
@@ -48,6 +48,12 @@ pub view LastGood(pass: Finding?) {
       "No pass yet"
     }
   </span>
+}
+
+pub view HeldLink(held: [Tile]) {
+  if not held.is_empty() {
+    <a class="danger" href="/sorting">"{words.trays(held.size)} held"</a>
+  }
 }
 
 pub view FailureAlert(failure: Finding) {

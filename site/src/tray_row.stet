@@ -20,6 +20,13 @@ pub view TrayRow(machine_id: Str, tiles: [Tile], last_good: Int?) {
   </div>
 }
 
+pub view Legend() {
+  <p class="legend">
+    <span class="badge stage is-passed last-good"><StageIcon stage={:passed}/>"Last good"</span>
+    for stage in Stage.all { <StageBadge stage={stage}/> }
+  </p>
+}
+
 pub view StageBadge(stage: Stage) {
   <span class="badge stage is-{stage.name}"><StageIcon stage={stage}/>{words.stage(stage)}</span>
 }

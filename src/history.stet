@@ -1,0 +1,100 @@
+// The shop's trays and checks, newest first and a page at a time. Only that page's rows are read,
+// unless there's a filter.
+import fields
+import extra/data_table { Query, ServerPage }
+import server/backend { User }
+import ./access
+import ./account { signature, Signature }
+import ./floor { Stage }
+import ./records { CheckKey, Counts, Verdict }
+import ./state { State }
+
+// `counts` are there once the tray has been sorted.
+pub data TrayLine {
+  number: Int,
+  stage: Stage,
+  part: Text,
+  parts: Int,
+  counts: Counts?,
+  logged: Signature,
+}
+
+pub TrayLine is fields.Fields
+
+// The query's search is a tray's number, and its filter is on `stage`.
+export query trays(_: User, db: State, machine_id: Text, query: Query) -> ServerPage<TrayLine> {
+  _ = access.machine(db, machine_id)
+  (search, stages) = (query.search.trim(), query.filter_values("stage"))
+  var numbers = List<Int>()
+  for number in reverse 1..=db.trays.count_under(machine_id) {
+    if not search.is_empty() and search.to_int() != number { continue }
+    if stages.is_empty() or stages.has(tray_stage(db, machine_id, number).name) {
+      numbers.push(number)
+    }
+  }
+
+  page = query.page_of(numbers)
+  ServerPage {
+    rows: page.rows.map(it => tray_line(db, machine_id, it)),
+    total: page.total,
+    query: page.query,
+  }
+}
+
+fn tray_stage(db: State, machine_id: Str, number: Int) -> Stage {
+  floor.stage_of(access.tray(db, machine_id, number).status)
+}
+
+pub fn tray_line(db: State, machine_id: Str, number: Int) -> TrayLine {
+  tray = access.tray(db, machine_id, number)
+  TrayLine {
+    number,
+    stage: floor.stage_of(tray.status),
+    part: tray.part,
+    parts: tray.parts,
+    counts: if tray.status is :sorted(sorting) { sorting.counts } else { none },
+    logged: signature(db, tray.logged),
+  }
+}
+
+// `covered` has the numbers of the trays that the check released or held.
+pub data CheckLine {
+  machine_id: Text,
+  machine: Text,
+  number: Int,
+  tray: Int,
+  verdict: Verdict,
+  note: Text,
+  covered: List<Int>,
+  made: Signature,
+}
+
+pub CheckLine is fields.Fields
+
+// One machine's checks, or else the whole shop's.
+export query checks(_: User, db: State, machine_id: Text?, query: Query) -> ServerPage<CheckLine> {
+  through = query.offset() + query.limit()
+  (newest, total) = if machine_id is some(id) {
+    (db.checks.all().under(id).reversed().limit(through).keys(), db.checks.count_under(id))
+  } else {
+    (db.checks.all_by(it => it.made).reversed().limit(through).keys(), Int(db.checks.size()))
+  }
+
+  rows = newest[min(query.offset(), newest.size)..].map(key => check_line(db, key))
+  ServerPage { rows, total, query }
+}
+
+fn check_line(db: State, key: CheckKey) -> CheckLine {
+  (machine_id, number) = key
+  check = access.check(db, machine_id, number)
+  CheckLine {
+    machine_id,
+    machine: access.machine(db, machine_id).setup.name,
+    number,
+    tray: check.tray,
+    verdict: check.verdict,
+    note: check.note,
+    covered: db.trays_covered_by(key),
+    made: signature(db, check.made),
+  }
+}

@@ -1,0 +1,68 @@
+import test_tabs { css }
+import server/scenarios { wait }
+import ./checks
+import ./machines
+import ./main { play }
+import ./shop { fail_tray, log_trays, logging, open_shop, pass_tray, setup_of }
+import ./sorting
+
+with scenarios
+
+fn column(tab: test_tabs.BrowserTab, position: Int) -> List<Text> {
+  tab.texts(css("tbody tr > :nth-child({position})"))
+}
+
+test "a machine's trays are listed newest first, and can be paged, filtered and found"
+    with test_tabs {
+  play(() => {
+    shop = open_shop()
+    log_trays(shop, List.filled_by(12, i => 1_001 + i))
+    pass_tray(shop, 1)
+    fail_tray(shop, 2)
+    shop.bo.send(Server.sorting.claim_tray(shop.lathe, 2))
+    shop.bo.send(Server.sorting.release(shop.lathe, 2, Counts { good: 995, rejected: 7 }))
+
+    tab = shop.ann.open_tab("/machines/{shop.lathe}")
+    expect column(tab, 1) == List.filled_by(10, i => Text("Tray {12 - i}"))
+    tab.click("Next page")
+    expect column(tab, 1) == ["Tray 2", "Tray 1"] and column(tab, 2) == ["Sorted", "Released"]
+    expect column(tab, 4) == ["1,002", "1,001"] and column(tab, 5) == ["7", "–"]
+    expect column(tab, 7) == ["ann", "ann"]
+
+    tab.type(css("input[type=search]"), "1")
+    wait(2s)
+    expect column(tab, 1) == ["Tray 1"]
+
+    filtered =
+      shop.ann.send(Server.history.trays(shop.lathe, Query { filter: "stage:sorted,stage:passed" }))
+    expect filtered.rows.map(line => line.number) == [2, 1] and filtered.total == 2
+  })
+}
+
+test "each check is listed with the trays that it released or held" with test_tabs {
+  play(() => {
+    shop = open_shop()
+    other = shop.supervisor.send(Server.machines.add(setup_of("L32")))
+    shop.bo.send(logging(shop.bo, other, 7))
+    log_trays(shop, [100, 100, 100, 100, 100])
+    pass_tray(shop, 2)
+    wait(1m)
+    shop.supervisor.send(Server.checks.record_pass(other, 1, "2.398"))
+    wait(1m)
+    fail_tray(shop, 4)
+
+    tab = shop.ann.open_tab("/checks")
+    expect column(tab, 1) == ["L20 · tray 4", "L32 · tray 1", "L20 · tray 2"]
+    expect column(tab, 2) == ["Fail", "Pass", "Pass"]
+    expect column(tab, 3) == ["Held trays 3–5", "Released tray 1", "Released trays 1–2"]
+    expect column(tab, 6) == ["ida", "Supervisor", "ida"]
+
+    tab.visit("/machines/{shop.lathe}")
+    tab.click("All checks")
+    expect column(tab, 1) == ["Tray 4", "Tray 2"]
+
+    second = shop.ann.send(Server.history.checks(none, Query { page: 2, page_size: 2 }))
+    expect second.rows.map(line => line.tray) == [2] and second.total == 3
+    expect shop.ann.send(Server.history.checks(none, Query { page: 9 })).rows.is_empty()
+  })
+}
