@@ -111,3 +111,17 @@ h1 .badge { vertical-align: middle; letter-spacing: 0 }
 .pair { display: grid; grid-template-columns: 1fr 1fr; gap: 0.75rem }
 .hold hgroup { margin-block-end: 0.75rem; overflow-wrap: anywhere }
 .hold li { align-items: center }
+.hold h2 a { color: inherit }
+
+/* A failure's report */
+
+.report > li { display: grid; grid-template-columns: 2fr 3fr 8rem; gap: 0.4rem 2rem; align-items: center; overflow-wrap: anywhere }
+.report > li > :only-child { grid-column: 1 / -1 }
+.report .badge { justify-self: end }
+.outcome { display: grid; gap: 0.3rem }
+.outcome .gauge { height: 0.8rem; border-radius: 3px; print-color-adjust: exact }
+
+@media (max-width: 40rem) {
+  .report > li { grid-template-columns: 1fr auto }
+  .report > li > :nth-child(2) { grid-area: 2 / 1 / 3 / 3 }
+}

@@ -135,7 +135,9 @@ test "a failure has to say what's wrong, and which tray was measured" with test_
 
     tab.type("What should the sorters look for?", "Burr")
     tab.click("Record failure")
-    expect stages(shop) == "held held" and tab.is_visible("Nothing to check")
+    expect stages(shop) == "held held" and tab.is_visible("in trays 1–2")
+    tab.click("Checks")
+    expect tab.is_visible("Nothing to check")
   })
 }
 

@@ -23,7 +23,16 @@ test "no screen is wider than a phone" with scenarios, test_tabs {
     shop = busy_shop()
     tab = shop.supervisor.open_tab("/")
     tab.resize(360, 740)
-    for address in ["/", "/checks", "/sorting", "/people", "/machines/{shop.lathe}"] {
+    lathe: Text = "/machines/{shop.lathe}"
+    for address in [
+      "/",
+      "/checks",
+      "/sorting",
+      "/people",
+      lathe,
+      "{lathe}/trays/7",
+      "{lathe}/failures/2",
+    ] {
       tab.visit(address)
       expect not tab.overflows_horizontally(css("html"))
     }

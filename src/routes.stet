@@ -10,6 +10,7 @@ import ./history
 import ./jobs
 import ./machines
 import ./people
+import ./reports
 import ./reset
 import ./sorting
 import ./state { database }
@@ -33,6 +34,7 @@ pub fn add(edit router: backend.Router) {
   jobs.add_routes(edit router)
   machines.add_routes(edit router)
   people.add_routes(edit router)
+  reports.add_routes(edit router)
   reset.add_routes(edit router)
   sorting.add_routes(edit router)
   story.add_routes(edit router)

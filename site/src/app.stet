@@ -7,6 +7,7 @@ import ./checks_screen
 import ./floor_screen
 import ./machine_screen
 import ./people_screen
+import ./report_screen
 import ./reset_screens
 import ./sign_in { SignInForm }
 import ./sorting_screen

@@ -95,7 +95,7 @@ view CheckCell(line: CheckLine, field: Str, names_machine: Bool) {
   live is_pass = line.verdict is :passed
 
   match field {
-    "tray" => <a class="row-link" href="/machines/{line.machine_id}/trays/{line.tray}">
+    "tray" => <a class="row-link" href={address_of(line)}>
       if names_machine { "{line.machine} · tray {line.tray}" } else { "Tray {line.tray}" }
     </a>
     "verdict" => <span class="badge stage is-{line.verdict.name}">
@@ -105,5 +105,12 @@ view CheckCell(line: CheckLine, field: Str, names_machine: Bool) {
     "note" => "{line.note}"
     "at" => "{locale.date_time(line.made.at)}"
     else => "{line.made.by}"
+  }
+}
+
+fn address_of(line: CheckLine) -> Href {
+  match line.verdict {
+    :passed => "/machines/{line.machine_id}/trays/{line.tray}"
+    :failed => "/machines/{line.machine_id}/failures/{line.number}"
   }
 }

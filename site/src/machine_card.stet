@@ -21,7 +21,7 @@ pub view MachineCard(machine: Standing, may_check: Bool) {
       <ConditionBadge condition={machine.condition}/>
     </header>
     if machine.stopped_by is some(failure) {
-      <FailureAlert failure={failure}/>
+      <FailureAlert failure={failure} report="/machines/{machine.id}/failures/{failure.number}"/>
     } else {
       <Unchecked machine={machine}/>
     }

@@ -57,7 +57,7 @@ view MachineScreen(id: Text, edit history: History = :trays) at "/machines/{id}"
 view Overview(machine: Standing) {
   <div class="card machine overview is-{machine.condition.name}">
     if machine.stopped_by is some(failure) {
-      <FailureAlert failure={failure}/>
+      <FailureAlert failure={failure} report="/machines/{machine.id}/failures/{failure.number}"/>
     } else {
       <Unchecked machine={machine}/>
     }

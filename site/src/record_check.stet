@@ -1,6 +1,7 @@
 // The button and the dialog that record a check. The dialog shows what each verdict would do before
 // it's given, since a release can't be taken back.
 import icons { Icon }
+import router
 import widgets/toasts
 import ../../src/checks
 import ../../src/floor { Standing, Tile }
@@ -30,10 +31,10 @@ pub view CheckDialog(machine: Standing, on.close) {
     toasts.show("Tray {tray} of {name} passed.", kind: :success)
   }
 
+  // The report lists the trays that now have to be set aside.
   fn record_failure(tray: Int, note: Reason) {
-    name = copy machine.setup.name
-    _ = await Server.checks.record_failure(machine.id, tray, note)
-    toasts.show("Tray {tray} failed, so {name} is stopped.")
+    number = await Server.checks.record_failure(machine.id, tray, note)
+    router.push("/machines/{machine.id}/failures/{number}")
   }
 
   <FormDialog title="Check {machine.setup.name}" on.close={on.close()}>

@@ -55,7 +55,11 @@ view HoldCard(hold: Hold, may_oversee: Bool) {
 
   <article class="card hold">
     <hgroup>
-      <h2>"{hold.machine}: {@failure.note}"</h2>
+      <h2>
+        <a href="/machines/{hold.machine_id}/failures/{@failure.number}">
+          "{hold.machine}: {@failure.note}"
+        </a>
+      </h2>
       <p>
         "Found in tray {@failure.tray} by {@failure.made.by}, "
         <RelativeTime at={@failure.made.at} is_past={true}/>

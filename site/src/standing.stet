@@ -56,10 +56,11 @@ pub view HeldLink(held: [Tile]) {
   }
 }
 
-pub view FailureAlert(failure: Finding) {
+pub view FailureAlert(failure: Finding, report: Href? = none) {
   <div class="alert danger">
     <div>
       <p>"Tray {failure.tray} failed: {failure.note}"</p>
+      if report is some(address) { <a href={address}>"See the report"</a> }
       if failure.was_released { <p><strong>{words.fetch_back(failure.tray)}</strong></p> }
     </div>
   </div>

@@ -1,0 +1,118 @@
+// One failure: the trays that it held, and what sorting found in each. Read downward, the rejects
+// show where the fault began.
+import icons { Icon }
+import locale
+import ../../src/account { Signature }
+import ../../src/history { TrayLine }
+import ../../src/reports { Report }
+import ./count_card { CountsGauge }
+import ./shell { Shell }
+import ./standing { FailureAlert }
+import ./tray_row { StageBadge }
+import ./words
+
+view ReportScreen(id: Text, number: Int) at "/machines/{id}/failures/{number}" in Shell {
+  live report = await Server.reports.of_failure(id, number)
+
+  <title>"Failure on {@report.machine}"</title>
+  <header>
+    <hgroup>
+      <h1>"Failure on " <a href="/machines/{id}">{@report.machine}</a></h1>
+      <p>{signed(@report.failure.made)}</p>
+    </hgroup>
+    <button class="ghost" on.click={Window.print()}><Icon name={icons.printer}/>"Print"</button>
+    if @report.trays.any(tray => tray.stage is :held) {
+      <a class="button primary" href="/sorting">"Go to sorting"</a>
+    }
+  </header>
+  <FailureAlert failure={@report.failure}/>
+  <Totals trays={@report.trays}/>
+  <ul class="list report">
+    <LastGoodRow machine_id={id} report={@report}/>
+    for tray in @report.trays key tray.number {
+      <HeldRow machine_id={id} tray={tray} was_measured={tray.number == @report.failure.tray}/>
+    }
+    <li>
+      if @report.fix is some(fix) {
+        <div><strong>"Fixed: {fix.note}"</strong><small>{signed(fix.made)}</small></div>
+      } else {
+        <div>
+          <strong>"Not fixed yet"</strong><small>"Any tray that's logged now is held too."</small>
+        </div>
+      }
+    </li>
+  </ul>
+}
+
+fn signed(made: Signature) -> Text { "{made.by} · {locale.date_time(made.at)}" }
+
+view Totals(trays: [TrayLine]) {
+  live sorted = trays.filter_map(tray => tray.counts)
+  live good = @sorted.sum(counts => Int(counts.good))
+  live rejected = @sorted.sum(counts => Int(counts.rejected))
+  live unsorted = trays.filter(tray => tray.counts is none)
+
+  <dl class="stats">
+    <div>
+      <dt>"Held"</dt>
+      <dd>{words.parts(trays.sum(tray => tray.parts))}</dd>
+      <dd>"in {words.numbered(trays.map(tray => tray.number))}"</dd>
+    </div>
+    <div>
+      <dt>"Still to sort"</dt>
+      <dd>{words.parts(@unsorted.sum(tray => tray.parts))}</dd>
+      <dd>"in {words.trays(@unsorted.size)}"</dd>
+    </div>
+    <div>
+      <dt>"Good"</dt><dd>{@good.with_commas()}</dd><dd>{share(@good, @good + @rejected)}</dd>
+    </div>
+    <div>
+      <dt>"Rejected"</dt>
+      <dd>{@rejected.with_commas()}</dd>
+      <dd>{share(@rejected, @good + @rejected)}</dd>
+    </div>
+  </dl>
+}
+
+fn share(count: Int, sorted: Int) -> Text {
+  if sorted == 0 { return "Nothing sorted yet" }
+  "{(F64(count) * 100.0 / F64(sorted)).to_fixed(1)}% of those sorted"
+}
+
+view LastGoodRow(machine_id: Str, report: Report) {
+  <li>
+    if report.last_good is some(good) {
+      <div>
+        <a href="/machines/{machine_id}/trays/{good.tray}"><strong>"Tray {good.tray}"</strong></a>
+        <small>{signed(good.made)}</small>
+      </div>
+      <p class="muted">{good.note}</p>
+      <span class="badge stage is-passed last-good">"Last good"</span>
+    } else {
+      <p class="muted">"No tray had passed before this."</p>
+    }
+  </li>
+}
+
+view HeldRow(machine_id: Str, tray: TrayLine, was_measured: Bool) {
+  <li>
+    <div>
+      <a href="/machines/{machine_id}/trays/{tray.number}"><strong>"Tray {tray.number}"</strong></a>
+      <small>
+        {words.parts(tray.parts)}
+        if was_measured { " · " <b class="danger">"failed the check"</b> }
+      </small>
+    </div>
+    <div class="outcome">
+      <CountsGauge
+        good={tray.counts?.good else 0}
+        rejected={tray.counts?.rejected else 0}
+        contents={tray.parts}
+      />
+      <small>
+        if tray.counts is some(counts) { {words.counts(counts)} } else { "Not sorted yet" }
+      </small>
+    </div>
+    <StageBadge stage={tray.stage}/>
+  </li>
+}

@@ -1,0 +1,38 @@
+// What came of one failure.
+import calls
+import server/backend { User }
+import ./access
+import ./account { signature, Signature }
+import ./floor { Finding }
+import ./history { TrayLine }
+import ./state { State }
+
+pub data ShownFix { note: Text, made: Signature }
+
+// `trays` are those that the failure held, oldest first.
+pub data Report {
+  machine: Text,
+  failure: Finding,
+  last_good: Finding?,
+  fix: ShownFix?,
+  trays: List<TrayLine>,
+}
+
+export query of_failure(_: User, db: State, machine_id: Text, number: Int) -> Report {
+  machine = access.machine(db, machine_id)
+  check = access.check(db, machine_id, number)
+  if check.verdict is :passed {
+    fail calls.not_found("That check passed, so it has no report.")
+  }
+
+  // If the machine failed again before it was fixed, the fix is saved under the later failure.
+  fixes = db.fixes.all().under(machine_id).from((machine_id, number)).limit(1).values()
+  Report {
+    machine: machine.setup.name,
+    failure: floor.finding(db, number, check),
+    last_good: floor.last_good_before(db, machine_id, number),
+    fix: fixes.first().map(fix => ShownFix { note: fix.note, made: signature(db, fix.made) }),
+    trays: db.trays_covered_by((machine_id, number))
+      .map(it => history.tray_line(db, machine_id, it)),
+  }
+}
