@@ -15,6 +15,7 @@
 .sign-in-again::backdrop { background: var(--background) }
 fieldset[name=code] { display: contents }
 
+.people li { align-items: center }
 .alert { overflow-wrap: anywhere }
 .stats { margin-block-end: 1.75rem }
 .stats dd:first-of-type { font-size: clamp(1.35rem, 3vw, 2rem) }
@@ -25,7 +26,7 @@ fieldset[name=code] { display: contents }
 .machine { display: flex; flex-direction: column; gap: 0.9rem }
 .machine.is-check_due, .machine.is-first_check_due { border-color: var(--warning-mark); box-shadow: inset 0 4px var(--warning-mark) }
 .machine.is-stopped { border-color: var(--destructive-fill); box-shadow: inset 0 4px var(--destructive-fill) }
-.machine > .facts { display: flex; flex-wrap: wrap; justify-content: space-between; gap: 0 1rem; font-size: 0.85rem; color: var(--muted-foreground) }
+.machine > .facts { display: flex; max-width: none; flex-wrap: wrap; justify-content: space-between; gap: 0 1rem; font-size: 0.85rem; color: var(--muted-foreground) }
 .machine > :not(dialog) { margin-block: 0 }
 .machine > header { display: flex; flex-wrap: nowrap; justify-content: space-between; align-items: start; gap: 0.5rem }
 .machine hgroup { flex: 1; min-width: 0; overflow-wrap: anywhere }
@@ -111,6 +112,7 @@ h1 .badge { vertical-align: middle; letter-spacing: 0 }
 .pair { display: grid; grid-template-columns: 1fr 1fr; gap: 0.75rem }
 .hold hgroup { margin-block-end: 0.75rem; overflow-wrap: anywhere }
 .hold li { align-items: center }
+.hold li small { white-space: normal }
 .hold h2 a { color: inherit }
 
 /* A failure's report */

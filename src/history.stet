@@ -1,6 +1,7 @@
 // The shop's trays and checks, newest first and a page at a time. Only that page's rows are read,
 // unless there's a filter.
 import fields
+import text_search
 import extra/data_table { Query, ServerPage }
 import server/backend { User }
 import ./access
@@ -21,16 +22,13 @@ pub data TrayLine {
 
 pub TrayLine is fields.Fields
 
-// The query's search is a tray's number, and its filter is on `stage`.
+// The query's search is for a tray's number, its part or its operator, and its filter is on
+// `stage`.
 export query trays(_: User, db: State, machine_id: Text, query: Query) -> ServerPage<TrayLine> {
   _ = access.machine(db, machine_id)
-  (search, stages) = (query.search.trim(), query.filter_values("stage"))
-  var numbers = List<Int>()
-  for number in reverse 1..=db.trays.count_under(machine_id) {
-    if not search.is_empty() and search.to_int() != number { continue }
-    if stages.is_empty() or stages.has(tray_stage(db, machine_id, number).name) {
-      numbers.push(number)
-    }
+  var numbers = List.filled_by(db.trays.count_under(machine_id), i => i + 1).reversed()
+  if query.is_filtered() {
+    numbers.retain(it => is_match(tray_line(db, machine_id, it), query))
   }
 
   page = query.page_of(numbers)
@@ -41,8 +39,11 @@ export query trays(_: User, db: State, machine_id: Text, query: Query) -> Server
   }
 }
 
-fn tray_stage(db: State, machine_id: Str, number: Int) -> Stage {
-  floor.stage_of(access.tray(db, machine_id, number).status)
+fn is_match(line: TrayLine, query: Query) -> Bool {
+  stages = query.filter_values("stage")
+  if not stages.is_empty() and not stages.has(line.stage.name) { return false }
+  if query.search.trim().to_int() is some(number) { return line.number == number }
+  query.search_words().all(word => text_search.contains("{line.part} {line.logged.by}", word))
 }
 
 pub fn tray_line(db: State, machine_id: Str, number: Int) -> TrayLine {

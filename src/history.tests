@@ -33,6 +33,10 @@ test "a machine's trays are listed newest first, and can be paged, filtered and 
     wait(2s)
     expect column(tab, 1) == ["Tray 1"]
 
+    for (search, total) in [("pin ANN", 12), ("bo", 0)] {
+      expect shop.ann.send(Server.history.trays(shop.lathe, Query { search })).total == total
+    }
+
     filtered =
       shop.ann.send(Server.history.trays(shop.lathe, Query { filter: "stage:sorted,stage:passed" }))
     expect filtered.rows.map(line => line.number) == [2, 1] and filtered.total == 2

@@ -3,17 +3,17 @@ import server/backend { User }
 import ./access
 import ./account
 import ./floor { Finding }
-import ./records { Counts, Tray, TrayKey }
-import ./sorting { Claim }
+import ./records { Tray, TrayKey }
+import ./sorting { Claim, Entry, entry_of }
 import ./state { State }
 
-// A held tray. `counts` are those that its sorter has saved so far.
+// A held tray. `entry` has the counts that its sorter has saved so far.
 pub data Job {
   key number: Int,
   part: Text,
   parts: Int,
   claim: Claim? = none,
-  counts: Counts = Counts { good: 0, rejected: 0 },
+  entry: Entry = Entry {},
   is_mine: Bool = false,
 }
 
@@ -71,7 +71,7 @@ fn job(user: User, db: State, key: TrayKey, tray: Tray) -> Job {
       number: key.1,
       sorter: account.signature(db, sorting.sorter),
     },
-    counts: sorting.counts,
+    entry: entry_of(sorting.counts),
     is_mine: sorting.sorter.by == user.id,
   }
 }

@@ -39,7 +39,7 @@ test "a sorter saves some counts, comes back on another device, and releases the
     fail_tray(shop, 1)
     tab = shop.ann.open_tab("/sorting")
     tab.click("Claim tray 1 of L20")
-    expect tab.is_focused("Good")
+    expect tab.is_focused("Good") and tab.value("Good") == ""
     tab.type("Good", "60")
     tab.type("Rejected", "43")
     expect tab.is_visible("3 parts too many") and not tab.is_visible("Release tray")

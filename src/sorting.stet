@@ -4,7 +4,7 @@ import server/backend { Tx }
 import ./access
 import ./account
 import ./account { Signature }
-import ./records { Counts, Sorting, Tray }
+import ./records { Count, Counts, Sorting, Tray }
 import ./state { stamp, State }
 
 export mutation claim_tray(edit db: State, edit tx: Tx, machine_id: Text, number: Int) {
@@ -23,24 +23,35 @@ export mutation claim_tray(edit db: State, edit tx: Tx, machine_id: Text, number
   }
 }
 
+// The counts so far, as a form has them. A zero is a blank field, so it needn't be deleted first.
+pub data Entry { good: Count? = none, rejected: Count? = none }
+
+pub fn entry_of(counts: Counts) -> Entry {
+  Entry {
+    good: if counts.good == 0 { none } else { counts.good },
+    rejected: if counts.rejected == 0 { none } else { counts.rejected },
+  }
+}
+
 // Keeps the counts so far, as over a break. The tray stays held.
 export mutation save_counts(
   edit db: State,
   edit tx: Tx,
   machine_id: Text,
   number: Int,
-  change: Edit<Counts>,
-) -> Counts {
+  change: Edit<Entry>,
+) -> Entry {
   tray = access.tray(db, machine_id, number)
   sorting = access.own_sorting(tx, tray)
-  counts = change.over(sorting.counts)
+  entry = change.over(entry_of(sorting.counts))
+  counts = Counts { good: entry.good else 0, rejected: entry.rejected else 0 }
   if counts.good + counts.rejected > tray.parts { check_adds_up(counts, tray.parts) }
   db.trays.put((machine_id, number), Tray {
     ..tray,
     status: :claimed(Sorting { ..sorting, counts }),
   })
 
-  counts
+  entry_of(counts)
 }
 
 export mutation release(

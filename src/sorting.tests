@@ -52,7 +52,7 @@ test "nobody but its sorter can count a tray, not even a supervisor" {
     for other in [copy shop.bo, copy shop.supervisor] {
       expect try_claim(shop, other, 1) == "ann is already sorting tray 1."
       expect try_release(shop, other, 1, all_good) == refused
-      change = Edit.of(Counts { good: 0, rejected: 0 }, all_good)
+      change = Edit.of(Entry {}, entry_of(all_good))
       expect refusal(() => _ = other.send(Server.sorting.save_counts(shop.lathe, 1, change)))
         == refused
     }
@@ -78,14 +78,14 @@ test "saving counts never releases a tray, and they can't be more than it has" {
   play(() => {
     shop = shop_with_jobs()
     expect try_claim(shop, shop.ann, 2) == ""
-    nothing_yet = Counts { good: 0, rejected: 0 }
-    too_many = Server.sorting.save_counts(shop.lathe, 2, Edit.of(nothing_yet, Counts {
+    nothing_yet = Entry {}
+    too_many = Server.sorting.save_counts(shop.lathe, 2, Edit.of(nothing_yet, Entry {
       good: 60,
       rejected: 1,
     }))
 
     expect refusal(() => _ = shop.ann.send(too_many)).starts_with("That makes 61")
-    _ = shop.ann.send(Server.sorting.save_counts(shop.lathe, 2, Edit.of(nothing_yet, Counts {
+    _ = shop.ann.send(Server.sorting.save_counts(shop.lathe, 2, Edit.of(nothing_yet, Entry {
       good: 59,
       rejected: 1,
     })))

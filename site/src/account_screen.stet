@@ -9,7 +9,7 @@ view AccountScreen() at "/account" in Shell {
   live me = await Server.account.me()
 
   <title>"Your account"</title>
-  <hgroup><h1>"Your account"</h1><p>"You're signed in as {@me.role.name}."</p></hgroup>
+  <hgroup><h1>"Your account"</h1><p>"Your role: {@me.role.name}"</p></hgroup>
   <div class="columns">
     <section><h2>"Name"</h2><NameForm name={@me.name}/></section>
     <section><h2>"Password"</h2><PasswordForm/></section>

@@ -5,19 +5,20 @@ import widgets/dialog
 import widgets/toasts
 import ../../src/jobs { Hold, Job }
 import ../../src/records { Counts }
-import ../../src/sorting
+import ../../src/sorting { Entry }
 import ./hand_back { HandBackButton }
 import ./layout { Field }
 import ./words
 
 pub view CountCard(hold: Hold, job: Job) {
-  var draft = Draft.of(job.counts)
+  var draft = Draft.of(job.entry)
   live good: Int = @draft.good.value() else 0
   live rejected: Int = @draft.rejected.value() else 0
   live left = job.parts - @good - @rejected
   live name = "tray {job.number} of {hold.machine}"
 
-  fn release(counts: Counts) {
+  fn release(entry: Entry) {
+    counts = Counts { good: entry.good else 0, rejected: entry.rejected else 0 }
     summary = words.counts(counts)
     tray = copy @name
     if await dialog.confirm(
@@ -55,10 +56,17 @@ pub view CountCard(hold: Hold, job: Job) {
         label="Good"
         id="good-{hold.machine_id}-{job.number}"
         inputmode="numeric"
+        placeholder="0"
         autocomplete="off"
         value={edit @draft.good}
       />
-      <Field label="Rejected" inputmode="numeric" autocomplete="off" value={edit @draft.rejected}/>
+      <Field
+        label="Rejected"
+        inputmode="numeric"
+        placeholder="0"
+        autocomplete="off"
+        value={edit @draft.rejected}
+      />
     </div>
     <CountsGauge good={@good} rejected={@rejected} contents={job.parts}/>
     <output class.success={@left == 0} class.danger={@left < 0}>{balance(@left)}</output>

@@ -16,7 +16,7 @@ fn column(field: Str, label: Str, numeric: Bool = false, wraps: Bool = false) ->
 fn tray_columns() -> List<Column> {
   stages = Stage.all.map(stage => FilterOption { value: stage.name, label: words.stage(stage) })
   [
-    column("number", "Tray"),
+    column("tray", "Tray"),
     data_table.column("stage", "Status", sortable: false, options: stages),
     column("part", "Part", wraps: true),
     column("parts", "Contents", numeric: true),
@@ -47,7 +47,7 @@ pub view TraysTable(machine_id: Str) {
 
 view TrayCell(machine_id: Str, line: TrayLine, field: Str) {
   match field {
-    "number" => <a class="row-link" href="/machines/{machine_id}/trays/{line.number}">
+    "tray" => <a class="row-link" href="/machines/{machine_id}/trays/{line.number}">
       "Tray {line.number}"
     </a>
     "stage" => <StageBadge stage={line.stage}/>
@@ -61,7 +61,7 @@ view TrayCell(machine_id: Str, line: TrayLine, field: Str) {
 
 fn check_columns() -> List<Column> {
   [
-    column("tray", "Measured"),
+    column("measured", "Measured"),
     column("verdict", "Verdict"),
     column("covered", "Effect"),
     column("note", "Note", wraps: true),
@@ -95,7 +95,7 @@ view CheckCell(line: CheckLine, field: Str, names_machine: Bool) {
   live is_pass = line.verdict is :passed
 
   match field {
-    "tray" => <a class="row-link" href={address_of(line)}>
+    "measured" => <a class="row-link" href={address_of(line)}>
       if names_machine { "{line.machine} · tray {line.tray}" } else { "Tray {line.tray}" }
     </a>
     "verdict" => <span class="badge stage is-{line.verdict.name}">

@@ -16,7 +16,7 @@ view PeopleScreen() at "/people" in Shell {
   <div class="columns">
     <section class="wide">
       <h2>"In the shop"</h2>
-      <ul class="list">
+      <ul class="list people">
         for person in @everyone { <PersonRow person={person}/> }
       </ul>
     </section>
@@ -40,9 +40,9 @@ view InviteForm() {
         for role in Role.all { <option value={role}>{role.name}</option> }
       </select>
     </label>
-    <small class="muted">
+    <p class="muted">
       "Operators log and sort trays, and inspectors also record checks. A supervisor can do everything, which includes demoting or disabling you."
-    </small>
+    </p>
     <footer><button class="primary">"Invite"</button></footer>
   </form>
 }

@@ -26,7 +26,9 @@ pub view Shell(children: view()) in Layout {
     <header>
       <a class="brand" href="/"><Icon name={icons.undo_dot}/>"Last Good"</a>
       <nav>
-        <a href="/" aria-current={current("")}><Icon name={icons.factory}/>"Floor"</a>
+        <a href="/" aria-current={current("") else current("machines")}>
+          <Icon name={icons.factory}/>"Floor"
+        </a>
         <a href="/checks" aria-current={current("checks")}>
           <Icon name={icons.ruler}/>"Checks"<Tally count={@machines.count(is_due)} class="warning"/>
         </a>

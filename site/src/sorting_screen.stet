@@ -81,14 +81,16 @@ view JobRow(hold: Hold, job: Job, may_oversee: Bool) {
         <strong>"Tray {job.number}"</strong>
       </a>
       <small>"{words.parts(job.parts)} · {job.part}"</small>
+      if job.claim is some(claim) and not job.is_mine {
+        <small>
+          "{claim.sorter.by} claimed it "
+          <RelativeTime at={claim.sorter.at} is_past={true}/>
+        </small>
+      }
     </div>
     if job.is_mine {
       <span class="badge primary">"Yours"</span>
     } else if job.claim is some(claim) {
-      <span class="muted">
-        "{claim.sorter.by} claimed it "
-        <RelativeTime at={claim.sorter.at} is_past={true}/>
-      </span>
       if may_oversee { <HandBackButton machine={hold.machine} claim={claim}/> }
     } else {
       <button
