@@ -7,8 +7,8 @@
    pass after the tool change would release it with its bad parts. So a failure *stops* the machine:
    trays can still be logged, but each is held, until someone records the fix.
 2. **Can a failure take back a release?** The brief holds only unreleased trays, so it can't. A
-   failure on a tray that's already released is still recorded, holds all that's unreleased, and
-   carries a warning that the measured tray has to be fetched back by hand.
+   failure on a tray that's already released is still recorded, holds all that's unreleased, and its
+   report lists the released trays since the last good one, to be fetched back by hand.
 3. **What if a held tray doesn't have the number of parts that was logged?** Its counts could never
    add up. An inspector can correct the number, with a reason, but not on a tray that they're sorting.
 

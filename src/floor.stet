@@ -44,16 +44,16 @@ export query one(_: User, db: State, id: Text) -> Standing {
 fn standing(db: State, id: Str, machine: Machine) -> Standing {
   waiting = tiles(db.trays.all_with_key(it => it.waiting, id).to_list())
   newest_first = db.trays.all().under(id).reversed().limit(latest_count).to_list()
-  next_check = db.checks.count_under(id) + 1
+  next = trays.next_tray(db, id, machine)
   Standing {
     id,
     setup: machine.setup,
     condition: condition(machine, waiting.size, is_proven(db, id, machine)),
-    next: trays.next_tray(db, id, machine),
+    next,
     waiting,
     held: tiles(db.trays.all_with_key(it => it.held, id).to_list()),
     latest: tiles(newest_first.reversed()),
-    last_good: last_good_before(db, id, next_check),
+    last_good: last_good_before(db, id, db.checks.count_under(id) + 1, next.number),
     stopped_by: machine.stopped_by.map(number => finding(db, number, access.check(db, id, number))),
   }
 }
@@ -71,11 +71,11 @@ fn is_proven(db: State, id: Str, machine: Machine) -> Bool {
   latest.verdict is :passed and db.trays.get((id, latest.tray))?.part == machine.setup.part
 }
 
-// The machine's latest pass before the check that has this number.
-pub fn last_good_before(db: State, id: Str, number: Int) -> Finding? {
-  for earlier in reverse 1..number {
-    check = access.check(db, id, earlier)
-    if check.verdict is :passed { return finding(db, earlier, check) }
+// The latest pass that comes before both the check and the tray that have these numbers.
+pub fn last_good_before(db: State, id: Str, check: Int, tray: Int) -> Finding? {
+  for number in reverse 1..check {
+    earlier = access.check(db, id, number)
+    if earlier.verdict is :passed and earlier.tray < tray { return finding(db, number, earlier) }
   }
 
   none

@@ -59,3 +59,22 @@ test "a report has the fix that ended its own stop, even after a second failure"
     expect tab.is_visible("No tray had passed before this.") and tab.is_visible("in no trays")
   })
 }
+
+test "a failure that comes too late lists the released trays since the last good one"
+    with test_tabs {
+  play(() => {
+    shop = open_shop()
+    log_trays(shop, [100, 100, 100, 100, 100, 100])
+    for tray in [1, 4, 5] { pass_tray(shop, tray) }
+    fail_tray(shop, each(3, 4))
+    tab = shop.ann.open_tab("/")
+    tab.click("See the report")
+    expect tab.is_visible("Fetch back trays 2–5.")
+    expect tab.texts(css(".report strong")) == ["Tray 1", "Tray 6", "Not fixed yet"]
+
+    shop.bo.send(Server.sorting.claim_tray(shop.lathe, 6))
+    shop.bo.send(Server.sorting.release(shop.lathe, 6, Counts { good: 100, rejected: 0 }))
+    fail_tray(shop, 6)
+    expect shop.ann.send(Server.reports.of_failure(shop.lathe, 5)).escaped == [6]
+  })
+}

@@ -11,7 +11,7 @@ pub fn counts(of: Counts) -> Text {
 }
 
 pub fn fetch_back(tray: Int) -> Text {
-  "Tray {tray} failed after it had been released. Fetch it back by hand, with any that were released after it."
+  "Tray {tray} failed after it had been released, so it has to be fetched back by hand."
 }
 
 // Names some trays, as in "trays 4–7 and 9".
