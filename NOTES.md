@@ -53,6 +53,7 @@ Trays and checks:
   releases a tray answers for all of it.
 - A tray that was logged by mistake is struck out, with a reason. It keeps its number, and counts for
   nothing. One that's being sorted has to be handed back first.
-- No two machines have the same name, whatever its capitals.
+- No two machines have the same name, whatever its capitals, and nobody can take or be invited under
+  another person's name.
 - A machine can't be retired while it has trays waiting. A retired machine takes no trays, but its
   held trays can still be sorted, and it can be brought back.

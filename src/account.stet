@@ -1,5 +1,6 @@
 // Joining, signing in, and a user's own account.
 import calls { Edit }
+import unicode
 import server/backend { Password, Session, User }
 import ../share/joining { anyone_may_join }
 import ./access { Duty }
@@ -31,8 +32,19 @@ export query me(user: User, db: State) -> Me {
 
 export mutation rename(user: User, edit db: State, change: Edit<UserName>) -> UserName {
   name = change.over(own_name(db, user))
+  check_name_is_free(db, user.id, name)
   db.names.put(user.id, name)
   name
+}
+
+// The screens say who did what by name alone, so nobody may go by another's.
+pub fn check_name_is_free(db: State, user_id: Str, name: Str) {
+  wanted = unicode.name_key(name)
+  if db.names.all()
+      .to_list()
+      .any(((id, other)) => id != user_id and unicode.name_key(other) == wanted) {
+    fail calls.invalid("Someone else has that name. Add an initial, to tell them apart.")
+  }
 }
 
 // The page calls this twice: the first call mails a code, and the second brings it. Without that, a

@@ -81,10 +81,14 @@ test "nobody joins without the code that was mailed to their address" with scena
   })
 }
 
-test "someone changes the name that the shop knows them by" with scenarios, test_tabs {
+test "someone changes the name that the shop knows them by, but not to another's"
+    with scenarios, test_tabs {
   play(() => {
     ann = joined("ann")
     tab = ann.open_tab("/account")
+    tab.type("Your name", "supervisor ")
+    tab.click("Save name")
+    expect tab.is_visible("Someone else has that name. Add an initial, to tell them apart.")
     tab.type("Your name", "Ann Keller")
     tab.click("Save name")
     expect ann.send(Server.account.me()).name == "Ann Keller"
