@@ -1,7 +1,7 @@
 // The rules that every change has to keep, whichever mutation made it. `State.rules` names each
 // one. They share no helpers with the mutations, so that one slip can't change both.
 import server/saved_state { Tx }
-import ./records { Sorting, Status, Tray, TrayKey }
+import ./records { Check, CheckKey, Sorting, Status, Tray }
 import ./roles { Role }
 import ./state { State }
 
@@ -55,8 +55,10 @@ pub fn trays_take_allowed_steps(before: State, after: State, tx: Tx) -> Bool {
     match (was.status, tray.status) {
       (_, :struck_out(remark)) =>
         remark.made.by == tx.user_id and was.status is not :claimed(_) and may_correct(was, tx)
-      (:waiting, :passed(check)) => is_covered_by_pass(after, key, check)
-      (:waiting, :held(failure)) => after.checks.get((key.0, failure))?.verdict == :failed
+      (:waiting, :passed(check)) => new_check(before, after, (key.0, check)) is some(pass)
+        and pass.verdict is :passed
+        and key.1 <= pass.tray
+      (:waiting, :held(failure)) => new_check(before, after, (key.0, failure))?.verdict == :failed
       (:held(failure), :claimed(sorting)) =>
         sorting.failure == failure and sorting.sorter.by == tx.user_id
       (:claimed(so_far), :claimed(sorting) | :sorted(sorting)) =>
@@ -101,17 +103,16 @@ fn may_begin_as(after: State, machine_id: Str, status: Status) -> Bool {
   }
 }
 
-fn is_covered_by_pass(after: State, key: TrayKey, number: Int) -> Bool {
-  after.checks.get((key.0, number)) is some(check)
-    and check.verdict is :passed
-    and key.1 <= check.tray
+// Returns a check only if this change records it, since an older one has had its effect.
+fn new_check(before: State, after: State, key: CheckKey) -> Check? {
+  if before.checks.has(key) { none } else { after.checks.get(key) }
 }
 
 // ## Checks
 
 pub fn checks_are_signed_and_final(before: State, after: State, tx: Tx) -> Bool {
-  after.checks.all_changes(before.checks, ((machine_id, _), old_check, new_check) => {
-    (none, some(check)) = (old_check, new_check) else return false
+  after.checks.all_changes(before.checks, ((machine_id, _), old_check, saved) => {
+    (none, some(check)) = (old_check, saved) else return false
     is_at_least(tx, :inspector)
       and check.made.by == tx.user_id
       and before.trays.has((machine_id, check.tray))
@@ -119,8 +120,8 @@ pub fn checks_are_signed_and_final(before: State, after: State, tx: Tx) -> Bool 
 }
 
 pub fn checks_miss_no_tray(before: State, after: State) -> Bool {
-  after.checks.all_changes(before.checks, ((machine_id, number), _, new_check) => {
-    check = new_check else return true
+  after.checks.all_changes(before.checks, ((machine_id, number), _, saved) => {
+    check = saved else return true
     match check.verdict {
       :passed =>
         after.trays.all_with_key(it => it.waiting, machine_id).keys().all(key => key.1 > check.tray)
@@ -130,11 +131,13 @@ pub fn checks_miss_no_tray(before: State, after: State) -> Bool {
   })
 }
 
-pub fn stops_end_with_a_fix(before: State, after: State, tx: Tx) -> Bool {
+pub fn stops_run_from_failure_to_fix(before: State, after: State, tx: Tx) -> Bool {
   stops_are_kept = after.machines.all_changes(before.machines, (id, old_machine, new_machine) => {
     match (old_machine?.stopped_by, new_machine?.stopped_by) {
       (some(failure), none) => after.fixes.has((id, failure))
-      else => true
+      (was, some(failure)) =>
+        was == failure or new_check(before, after, (id, failure))?.verdict == :failed
+      (none, none) => true
     }
   })
 

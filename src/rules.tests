@@ -135,6 +135,10 @@ fn may_step(user_id: Str, role: Role, from: Status, to: Status) -> Bool {
     != step_rule
 }
 
+test "an old failure can't hold a tray that has been waiting since" {
+  expect not may_step("ida", :inspector, :waiting, :held(1))
+}
+
 test "a held tray has one sorter, and only they can release it" {
   (anns, bos) = (sorting_by("ann"), sorting_by("bo"))
   expect may_step("ann", :operator, :held(1), :claimed(anns))
@@ -209,10 +213,15 @@ test "a check misses none of its trays" {
   }) == rule
 }
 
-test "a machine stays stopped until someone signs for its fix" {
-  rule = "a machine stays stopped until someone signs for its fix"
+test "a machine is stopped from a failure until someone signs for its fix" {
+  rule = "a machine is stopped from a failure until someone signs for its fix"
   running = Machine { setup: Setup { ..setup, name: "Stopped" } }
   expect broken_rule("bo", :supervisor, db => db.machines.put("stopped", running)) == rule
+
+  expect broken_rule("bo", :supervisor, db => db.machines.put("m", Machine {
+    setup,
+    stopped_by: 1,
+  })) == rule
 
   signer = each("bo", "ann")
   expect broken_rule("bo", :operator, db => {

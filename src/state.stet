@@ -137,8 +137,8 @@ pub State is saved_state.Stored {
     proved require kept_verdicts
 
     kept_stops = tx.keeps_rule(
-      "a machine stays stopped until someone signs for its fix",
-      rules.stops_end_with_a_fix(before, after, tx),
+      "a machine is stopped from a failure until someone signs for its fix",
+      rules.stops_run_from_failure_to_fix(before, after, tx),
     )
     proved require kept_stops
   }
