@@ -1,0 +1,152 @@
+// Plays long, muddled shifts on the real server, and compares each answer with a plain model that's
+// written from the brief. Many of the steps are mistakes, which both have to refuse.
+import calls { Seen }
+import random
+import extra/data_table { Query }
+import server/scenarios { TestClient, kill, start }
+import ./checks
+import ./floor { Stage }
+import ./history
+import ./machines
+import ./main { play }
+import ./records { Counts }
+import ./shop { logging, open_shop, refusal, setup_of }
+import ./sorting
+
+type Move = log | pass | reject | fix | take_tray | count_up
+
+// `person` is a position in the crew, and `miscount` is how far a sorter's total is out.
+data Step { move: Move, person: Int, tray: Int, miscount: Int }
+
+data PlainTray { stage: Stage, sorter: Int? = none }
+data PlainMachine { trays: List<PlainTray> = [], is_stopped: Bool = false, last_good: Int? = none }
+
+// The crew is two operators and then an inspector.
+const inspector = 2
+
+// No two trays are the same size, so a total that counts the wrong one is wrong.
+fn contents(tray: Int) -> Int { 10 + tray }
+
+// Returns whether the step is allowed.
+fn PlainMachine.apply(edit self, step: Step) -> Bool {
+  stage = @trays.get(step.tray - 1)?.stage
+  match step.move {
+    :log => @trays.push(PlainTray { stage: if @is_stopped { :held } else { :waiting } })
+    :pass if step.person == inspector and stage == :waiting => {
+      for i in 0..step.tray {
+        if @trays[i].stage is :waiting { @trays[i].stage = :passed }
+      }
+
+      @last_good = step.tray
+    }
+    :reject if step.person == inspector and stage is not none => {
+      for edit tray in @trays {
+        if tray.stage is :waiting { tray.stage = :held }
+      }
+
+      @is_stopped = true
+    }
+    :fix if @is_stopped => @is_stopped = false
+    :take_tray if stage == :held => @trays[step.tray - 1] = PlainTray {
+      stage: :claimed,
+      sorter: step.person,
+    }
+    :take_tray if stage == :claimed => return @trays[step.tray - 1].sorter == step.person
+    :count_up
+      if stage == :claimed and @trays[step.tray - 1].sorter == step.person and step.miscount == 0 =>
+        @trays[step.tray - 1].stage = :sorted
+    else => return false
+  }
+
+  true
+}
+
+fn PlainMachine.parts_in(self, stages: [Stage]) -> Int {
+  var total = 0
+  for i, tray in @trays {
+    if stages.has(tray.stage) { total += contents(i + 1) }
+  }
+
+  total
+}
+
+fn send_step(person: TestClient, id: Str, step: Step) {
+  shown = person.send(Server.floor.one(id))
+  match step.move {
+    :log => person.send(logging(person, id, contents(shown.next.number)))
+    :pass => person.send(Server.checks.record_pass(id, step.tray, ""))
+    :reject => _ = person.send(Server.checks.record_failure(id, step.tray, "Burr"))
+    :fix =>
+      person.send(Server.machines.record_fix(id, Seen.of(shown.stopped_by?.number else 0), "Done"))
+    :take_tray => person.send(Server.sorting.claim_tray(id, step.tray))
+    :count_up => {
+      counts = Counts { good: contents(step.tray) - 3, rejected: 3 + step.miscount }
+      person.send(Server.sorting.release(id, step.tray, counts))
+    }
+  }
+}
+
+fn expect_agreement(person: TestClient, id: Str, model: PlainMachine) {
+  shown = person.send(Server.floor.one(id))
+  expect shown.waiting.sum(tile => tile.parts) == model.parts_in([:waiting])
+  expect shown.held.sum(tile => tile.parts) == model.parts_in([:held, :claimed])
+  expect shown.last_good?.tray == model.last_good
+  expect (shown.condition is :stopped) == model.is_stopped
+
+  listed = person.send(Server.history.trays(id, Query { page_size: 100 })).rows
+  expect listed.reversed().map(line => line.stage) == model.trays.map(tray => tray.stage)
+}
+
+const moves: List<Move> = [
+  :log, :log, :log, :pass, :pass, :reject, :fix, :fix, :take_tray, :take_tray, :count_up, :count_up,
+  :count_up,
+]
+
+// Half of the steps name one of the last few trays, or the next, which doesn't exist. The rest name
+// the oldest tray that's ready for that move, or hardly any sorting would get done.
+fn random_step(edit rng: random.Rng, model: PlainMachine) -> Step {
+  move = moves[rng.below(moves.size)]
+  ready: Stage = if move is :count_up {
+    :claimed
+  } else if move is :take_tray {
+    :held
+  } else {
+    :waiting
+  }
+
+  aimed = if rng.below(2) == 0 { model.trays.find_where(tray => tray.stage == ready) } else { none }
+  Step {
+    move,
+    person: min(inspector, rng.below(5)),
+    tray: if aimed is some(at) { at + 1 } else { max(1, model.trays.size + 1 - rng.below(5)) },
+    miscount: [0, 0, 0, -1, 1][rng.below(5)],
+  }
+}
+
+test "a muddled shift on two machines agrees with a plain model" with scenarios {
+  set_time_limit(2m)
+  play(() => {
+    shop = open_shop()
+    crew = [copy shop.ann, copy shop.bo, copy shop.ida]
+    ids = [copy shop.lathe, shop.supervisor.send(Server.machines.add(setup_of("L32")))]
+    var rng = random.new(each(1, 2, 3))
+    var models = [PlainMachine {}, PlainMachine {}]
+    var allowed = Set<Move>()
+    for turn in 0..250 {
+      if turn == 125 {
+        kill()
+        start([])
+      }
+
+      at = rng.below(2)
+      step = random_step(edit rng, models[at])
+      is_allowed = models[at].apply(step)
+      expect refusal(() => send_step(crew[step.person], ids[at], step)).is_empty() == is_allowed
+      for i, id in ids { expect_agreement(crew[step.person], id, models[i]) }
+      if is_allowed { allowed.add(step.move) }
+    }
+
+    // A shift in which some kind of step never worked would have tested little.
+    expect allowed.size == Move.all.size
+  })
+}
