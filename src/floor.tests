@@ -70,3 +70,15 @@ test "the floor adds up what's unchecked and what's held, and follows a check" w
       and tab.is_visible("4 trays held")
   })
 }
+
+test "a card has the newest trays, and an operator isn't offered what they may not do"
+    with test_tabs {
+  play(() => {
+    shop = open_shop()
+    log_trays(shop, List.filled(9, 100))
+    tab = shop.ann.open_tab("/")
+    expect tab.texts(css(".tray")) == ["3", "4", "5", "6", "7", "8", "9"]
+    expect tab.texts(css("main button")) == ["Log tray 10"]
+    expect tab.texts(css("nav a")).size == 3 and tab.texts(css("nav .badge")) == ["1"]
+  })
+}

@@ -45,6 +45,7 @@ test "a sorter saves some counts, comes back on another device, and releases the
     expect tab.is_visible("3 parts too many") and not tab.is_visible("Release tray")
     tab.type("Rejected", "3")
     expect tab.is_visible("37 parts still to count")
+    expect tab.attribute(css(".gauge .good"), "style") is some(style) and style.contains("60%")
     tab.click("Save counts")
 
     phone = shop.ann.open_tab("/sorting", browser: "phone")

@@ -19,6 +19,8 @@ test "a report goes back to the last good tray, and adds up what sorting found" 
       shop.bo.send(Server.sorting.release(shop.lathe, number, Counts { good, rejected }))
     }
 
+    shop.bo.send(Server.sorting.claim_tray(shop.lathe, 5))
+
     // What the machine makes after its fix is no part of this report.
     fix_lathe(shop)
     log_trays(shop, [100])
@@ -28,7 +30,7 @@ test "a report goes back to the last good tray, and adds up what sorting found" 
     tab.click("L20: Bore oversize")
     expect tab.texts(css(".report strong"))
       == ["Tray 2", "Tray 3", "Tray 4", "Tray 5", "Fixed: New insert"]
-    expect tab.texts(css(".report .badge")) == ["Last good", "Sorted", "Sorted", "Held"]
+    expect tab.texts(css(".report .badge")) == ["Last good", "Sorted", "Sorted", "Being sorted"]
     expect tab.texts(css(".stats dd")) == [
       "1,230 parts", "in trays 3–5", "30 parts", "in 1 tray",
       "1,040", "86.7% of those sorted", "160", "13.3% of those sorted",
