@@ -1,0 +1,73 @@
+#!/usr/bin/env python3
+"""Gives the built server a machine with thousands of trays, has one failure hold a thousand of
+them at once, kills the server, and checks that it comes back with the same figures."""
+import http.client
+import json
+import os
+import subprocess
+import tempfile
+import time
+
+PORT = int(os.environ["PORT"])
+CHECKED, UNCHECKED, PARTS = 2_000, 1_000, 1_000_000
+
+
+def start(data):
+    settings = {"DATA": data, "ADMIN_EMAIL": "admin@example.com", "ADMIN_PASSWORD": "a-password"}
+    server = subprocess.Popen(
+        [os.environ["PROGRAM"]], env=os.environ | settings, stderr=subprocess.DEVNULL,
+        stdout=subprocess.DEVNULL,
+    )
+    for _ in range(300):
+        try:
+            return server, Supervisor()
+        except ConnectionError:
+            time.sleep(0.1)
+    server.kill()
+    raise SystemExit("The server didn't start.")
+
+
+class Supervisor:
+    def __init__(self):
+        self.connection = http.client.HTTPConnection("127.0.0.1", PORT, timeout=30)
+        self.headers = {"content-type": "application/json", "origin": f"http://127.0.0.1:{PORT}"}
+        self.call("account/sign_in", email="admin@example.com", password="a-password")
+
+    def call(self, export, **arguments):
+        self.connection.request("POST", f"/_calls/{export}", json.dumps(arguments), self.headers)
+        reply = self.connection.getresponse()
+        body = reply.read()
+        assert reply.status == 200, (export, reply.status, body)
+        if cookie := reply.getheader("set-cookie"):
+            self.headers["cookie"] = cookie.split(";")[0]
+        return json.loads(body)
+
+
+def make_trays(supervisor):
+    setup = {"name": "L20", "part": "Pin", "tray_size": PARTS, "check_every": 100}
+    machine = supervisor.call("machines/add", setup=setup)
+    for number in range(1, CHECKED + UNCHECKED + 1):
+        seen = {"machine_id": machine, "number": number, "part": "Pin", "is_held": False}
+        supervisor.call("trays/log", seen=seen, parts=PARTS)
+        if number <= CHECKED and number % 100 == 0:
+            supervisor.call("checks/record_pass", machine_id=machine, tray=number, note="")
+    supervisor.call("checks/record_failure", machine_id=machine, tray=CHECKED + 1, note="Burr")
+
+
+def check_figures(supervisor):
+    [machine] = supervisor.call("floor/machines")
+    assert machine["waiting"] == [] and machine["last_good"]["tray"] == CHECKED
+    [hold] = supervisor.call("jobs/open")
+    numbers = [job["number"] for job in hold["jobs"]]
+    assert numbers == list(range(CHECKED + 1, CHECKED + UNCHECKED + 1))
+
+
+with tempfile.TemporaryDirectory() as folder:
+    for steps in [[make_trays, check_figures], [check_figures]]:
+        server, supervisor = start(f"{folder}/data")
+        try:
+            for step in steps:
+                step(supervisor)
+        finally:
+            server.kill()
+            server.wait()
