@@ -48,7 +48,7 @@ Trays and checks:
   tray if the machine is new, has been fixed or has changed its part.
 - Only a waiting tray can pass. Any logged tray can fail, and a failure has to say what's wrong.
 - A tray has 1 to 1,000,000 parts. The app gives it the machine's next number.
-- A sorter is told what each of the machine's failures has found since their tray was held.
+- A sorter is told of every fault that was unfixed when their tray was held, or has been found since.
 - A sorter can save counts that don't add up yet. Handing a tray back drops them, since whoever
   releases a tray answers for all of it.
 - A tray that was logged by mistake is struck out, with a reason. It keeps its number, and counts for

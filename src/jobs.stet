@@ -3,7 +3,7 @@ import server/backend { User }
 import ./access
 import ./account
 import ./floor { Finding }
-import ./records { Tray, TrayKey }
+import ./records { CheckKey, Tray, TrayKey }
 import ./sorting { Claim, Entry, entry_of }
 import ./state { State }
 
@@ -17,8 +17,7 @@ pub data Job {
   is_mine: Bool = false,
 }
 
-// The trays that one failure is still holding. `look_for` is what it found, and then what the
-// machine's later failures found, since those hold the same trays too.
+// The trays that one failure is still holding. `look_for` has each fault that they may have.
 pub data Hold {
   machine_id: Text,
   machine: Text,
@@ -33,7 +32,7 @@ export query open(user: User, db: State) -> List<Hold> {
   for (machine_id, machine) in access.machines(db) {
     for number, jobs in jobs_by_failure(user, db, machine_id) {
       failure = floor.finding(db, number, access.check(db, machine_id, number))
-      look_for = faults_since(db, machine_id, number)
+      look_for = faults(db, machine_id, number)
       holds.push(Hold { machine_id, machine: machine.setup.name, failure, look_for, jobs })
     }
   }
@@ -51,14 +50,21 @@ fn jobs_by_failure(user: User, db: State, machine_id: Str) -> Map<Int, List<Job>
   jobs
 }
 
-fn faults_since(db: State, machine_id: Str, failure: Int) -> List<Text> {
-  var faults = List<Text>()
-  for number in failure..=db.checks.count_under(machine_id) {
+// What this failure found, with any earlier one that hadn't been fixed by then, and any later one,
+// since that holds the same trays too.
+fn faults(db: State, machine_id: Str, failure: Int) -> List<Text> {
+  var first = failure, notes = List<Text>()
+  while is_unfixed_failure(db, (machine_id, first - 1)) { first -= 1 }
+  for number in first..=db.checks.count_under(machine_id) {
     check = access.check(db, machine_id, number)
-    if check.verdict is :failed and not faults.has(check.note) { faults.push(check.note) }
+    if check.verdict is :failed and not notes.has(check.note) { notes.push(check.note) }
   }
 
-  faults
+  notes
+}
+
+fn is_unfixed_failure(db: State, key: CheckKey) -> Bool {
+  db.checks.get(key)?.verdict == :failed and not db.fixes.has(key)
 }
 
 fn job(user: User, db: State, key: TrayKey, tray: Tray) -> Job {

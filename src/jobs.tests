@@ -4,7 +4,9 @@ import server/scenarios { becomes_true, wait }
 import ./checks
 import ./machines
 import ./main { play }
-import ./shop { fail_tray, log_trays, logging, open_shop, pass_tray, refusal, setup_of, stages }
+import ./shop {
+  fail_tray, fix_lathe, log_trays, logging, open_shop, pass_tray, refusal, setup_of, stages,
+}
 
 with scenarios
 
@@ -111,5 +113,20 @@ test "a sorter is told of a second fault that's found while their tray is held" 
     tab = shop.ann.open_tab("/sorting")
     tab.click("Claim tray 1 of L20")
     expect tab.is_visible("Look for: Bore oversize; Burr")
+  })
+}
+
+test "a tray that's logged after two failures is sorted for both, until they're fixed" {
+  play(() => {
+    shop = open_shop()
+    log_trays(shop, [100])
+    fail_tray(shop, 1)
+    _ = shop.ida.send(Server.checks.record_failure(shop.lathe, 1, "Burr"))
+    log_trays(shop, [100])
+    fix_lathe(shop)
+    log_trays(shop, [100])
+    _ = shop.ida.send(Server.checks.record_failure(shop.lathe, 3, "Chatter"))
+    look_for = shop.ann.send(Server.jobs.open()).map(hold => hold.look_for.join(", "))
+    expect look_for == ["Bore oversize, Burr, Chatter", "Bore oversize, Burr, Chatter", "Chatter"]
   })
 }
