@@ -2,7 +2,7 @@
 import calls
 import extra/text_order
 import server/backend { Tx, User }
-import ./records { Check, Machine, Sorting, Status, Tray }
+import ./records { Check, Machine, Sorting, Tray }
 import ./roles { Role }
 import ./state { State }
 
@@ -87,34 +87,17 @@ pub fn corrections(user: User, saved: Tray) -> List<Correction> {
   Correction.all.filter(it => correction_refusal(user.id, user.role, saved, it) is none)
 }
 
+// Returns why someone may not make this correction, or none if they may.
 fn correction_refusal(user_id: Str, rank: Int, saved: Tray, correction: Correction) -> Str? {
-  is_own = if saved.status is :claimed(sorting) {
-    sorting.sorter.by == user_id
-  } else {
-    saved.logged.by == user_id
+  may_oversee = rank >= Duty.oversee_trays.least.rank()
+  match saved.status {
+    :waiting if may_oversee or saved.logged.by == user_id => none
+    :waiting => "Only an inspector, or whoever logged it, can correct a waiting tray."
+    :held(_) | :claimed(_) if not may_oversee => "Only an inspector can correct a held tray."
+    :claimed(_) if correction is :strike_out => "That tray is being sorted. Hand it back first."
+    :claimed(sorting) if sorting.sorter.by == user_id =>
+      "You're sorting that tray, so another inspector has to correct it."
+    :held(_) | :claimed(_) => none
+    :passed(_) | :sorted(_) | :struck_out(_) => "That tray is closed, so it can't be changed."
   }
-
-  correction_rules(
-    saved.status,
-    correction,
-    is_own,
-    may_oversee: rank >= Duty.oversee_trays.least.rank(),
-  )
-}
-
-// `is_own` says that they're sorting the tray, or if nobody is, that they logged it. The first row
-// that matches wins.
-table correction_rules(
-  status: Status,
-  correction: Correction,
-  is_own: Bool,
-  may_oversee: Bool,
-) -> Str? {
-  :waiting                | _           | false | false => "Only an inspector, or whoever logged it, can correct a waiting tray."
-  :waiting                | _           | _     | _     => none
-  :held(_) or :claimed(_) | _           | _     | false => "Only an inspector can correct a held tray."
-  :claimed(_)             | :strike_out | _     | _     => "That tray is being sorted. Hand it back first."
-  :claimed(_)             | :recount    | true  | _     => "You're sorting that tray, so another inspector has to correct it."
-  :held(_) or :claimed(_) | _           | _     | _     => none
-  _                       | _           | _     | _     => "That tray is closed, so it can't be changed."
 }

@@ -73,9 +73,8 @@ fn check_adds_up(counts: Counts, contents: Int) {
 
   counted = counts.good + counts.rejected
   if counted != contents {
-    fail calls.invalid(
-      "That makes {counted.with_commas()}, but the tray has {contents.with_commas()}. Count again, or ask an inspector to correct its contents."
-    )
+    mismatch = "That makes {counted.with_commas()}, but the tray has {contents.with_commas()}."
+    fail calls.invalid("{mismatch} Count again, or ask an inspector to correct its contents.")
   }
 }
 

@@ -4,7 +4,7 @@ import unicode
 import server/members
 import server/saved_state
 import server/store
-import ./records { Check, CheckKey, Remark, Machine, Stamp, Tray, TrayKey }
+import ./records { Check, CheckKey, Machine, Remark, Stamp, Tray, TrayKey }
 import ./roles { Role }
 import ./rules
 
@@ -14,7 +14,6 @@ pub type UserName = Text
 // Everyone who is signed in may see all of these rows. Email addresses are kept with the accounts.
 pub type State {
   pub names: store.Table<Text, UserName> = store.Table(),  // by user id
-  // by id
   pub machines: store.Table<Text, Machine, store.InMemory, MachineIndexes> = store.Table(),
   pub trays: Trays = store.Table(),
   pub checks: store.Table<CheckKey, Check, store.InMemory, CheckIndexes> = store.Table(),

@@ -45,6 +45,7 @@ pub fn hold_all(edit trays: Trays, machine_id: Text, failure: Int) {
     _ = trays.update(key, tray => { tray.status = :held(failure) })
   }
 
+  // This takes the proof from the rows to the index that counts them.
   prove every key: TrayKey { not trays.rows_with(it => it.waiting, machine_id).has(key) }
 }
 

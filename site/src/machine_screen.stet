@@ -25,14 +25,13 @@ view MachineScreen(id: Text, edit history: History = :trays) at "/machines/{id}"
   live me = await Server.account.me()
   live machine = await Server.floor.one(id)
   live setup = @machine.setup
+  live interval = words.trays(@setup.check_every)
 
   <title>{@setup.name}</title>
   <header>
     <hgroup>
       <h1>"{@setup.name} " <ConditionBadge condition={@machine.condition}/></h1>
-      <p>
-        "{@setup.part} · {@setup.tray_size.with_commas()} a tray · checked every {words.trays(@setup.check_every)}"
-      </p>
+      <p>"{@setup.part} · {@setup.tray_size.with_commas()} a tray · checked every {@interval}"</p>
     </hgroup>
     <MachineButtons machine={@machine} duties={@me.duties}/>
   </header>
