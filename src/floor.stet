@@ -2,6 +2,7 @@
 import server/backend { User }
 import ./access
 import ./account { Signature }
+import ./passes
 import ./records { Check, Machine, Setup, Status, Tray, TrayKey }
 import ./state { State }
 import ./trays { NextTray }
@@ -71,14 +72,10 @@ fn is_proven(db: State, id: Str, machine: Machine) -> Bool {
   latest.verdict is :passed and db.trays.get((id, latest.tray))?.part == machine.setup.part
 }
 
-// The latest pass that comes before both the check and the tray that have these numbers.
+// The highest tray below `tray` whose pass still stood when check number `check` was recorded.
 pub fn last_good_before(db: State, id: Str, check: Int, tray: Int) -> Finding? {
-  for number in reverse 1..check {
-    earlier = access.check(db, id, number)
-    if earlier.verdict is :passed and earlier.tray < tray { return finding(db, number, earlier) }
-  }
-
-  none
+  number = try passes.last_good(db, id, check, tray)
+  finding(db, number, access.check(db, id, number))
 }
 
 pub fn finding(db: State, number: Int, check: Check) -> Finding {

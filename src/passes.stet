@@ -1,0 +1,80 @@
+// Which passes still stand, and which released trays have to be fetched back. Both are worked out
+// from a machine's checks, which never change, so a report's answers don't either.
+import ./records { Check }
+import ./state { State }
+
+// The number of the latest pass on a tray under `below` that still stood when check number `before`
+// was recorded. Only a waiting tray can pass, so the latest is also the highest.
+pub fn last_good(db: State, id: Text, before: Int, below: Int) -> Int? {
+  claim if result is some(pass) { 1 <= pass < before and stood(db, id, pass, before, below) }
+  claim every later in (result else 0) + 1..before { not stood(db, id, later, before, below) }
+
+  for number in reverse 1..before {
+    check = recorded(db, id, number)
+    if check.verdict is :passed and check.tray < below { return number }
+  }
+
+  none
+}
+
+// The trays that a failure came too late to hold, in order. Those are the ones that passes had
+// released since its last good tray. But if the measured tray was released by sorting, the bad part
+// was a sorter's miss, and casts no doubt on the others.
+pub fn to_fetch_back(db: State, id: Text, failure: Int) -> List<Int> {
+  check = recorded(db, id, failure)
+  if not check.was_released { return [] }
+  if not shows_a_pass_was_wrong(db, id, check) { return [check.tray] }
+
+  good = last_good(db, id, failure, check.tray) else 0
+  var trays = List<Int>()
+  for number in good + 1..failure {
+    if recorded(db, id, number).verdict is :passed {
+      trays.append(db.trays_covered_by((id, number)))
+    }
+  }
+
+  trays
+}
+
+fn shows_a_pass_was_wrong(db: State, id: Text, check: Check) -> Bool {
+  check.was_released and db.trays.get((id, check.tray))?.status is some(:passed(_))
+}
+
+fn recorded(db: State, id: Text, number: Int) -> Check {
+  db.checks.get((id, number)) else panic("a machine's checks are numbered without gaps")
+}
+
+// ## What's proved
+
+// Once a failure has listed a tray, it's never the last good one of a machine or a later report.
+pub proof fn listed_is_never_good_again(
+  db: State,
+  id: Text,
+  failure: Int,
+  before: Int,
+  below: Int,
+  pass: Int,
+  tray: Int,
+) {
+  require 1 <= failure < before and last_good(db, id, before, below) == pass
+
+  // A pass releases the tray that it measured.
+  require db.checks.row((id, pass))?.tray == tray
+  require db.trays.row((id, tray))?.status == :passed(pass)
+  claim not to_fetch_back(db, id, failure).has(tray)
+}
+
+spec fn stood(db: State, id: Text, number: Int, before: Int, below: Int) -> Bool {
+  db.checks.row((id, number)) is some(check)
+    and check.verdict is :passed
+    and check.tray < below
+    and every later in number + 1..before { not casts_doubt(db, id, later, check.tray) }
+}
+
+// Whether this check found a bad part that a pass had let through, in the tray or an earlier one.
+spec fn casts_doubt(db: State, id: Text, number: Int, tray: Int) -> Bool {
+  db.checks.row((id, number)) is some(check)
+    and check.was_released
+    and check.tray <= tray
+    and db.trays.row((id, check.tray))?.status is some(:passed(_))
+}
