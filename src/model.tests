@@ -10,6 +10,7 @@ import ./history
 import ./machines
 import ./main { play }
 import ./records { Counts }
+import ./reports
 import ./shop { logging, open_shop, refusal, setup_of }
 import ./sorting
 
@@ -19,7 +20,18 @@ type Move = log | pass | reject | fix | take_tray | count_up
 data Step { move: Move, person: Int, tray: Int, miscount: Int }
 
 data PlainTray { stage: Stage, sorter: Int? = none }
-data PlainMachine { trays: List<PlainTray> = [], is_stopped: Bool = false, last_good: Int? = none }
+
+// What a failure's report says, which is settled when the failure is recorded.
+data PlainReport { number: Int, tray: Int, last_good: Int?, fetch_back: List<Int> }
+
+// `good` has each tray whose own pass still stands.
+data PlainMachine {
+  trays: List<PlainTray> = [],
+  is_stopped: Bool = false,
+  check_count: Int = 0,
+  good: List<Int> = [],
+  reports: List<PlainReport> = [],
+}
 
 // The crew is two operators and then an inspector.
 const inspector = 2
@@ -37,9 +49,12 @@ fn PlainMachine.apply(edit self, step: Step) -> Bool {
         if @trays[i].stage is :waiting { @trays[i].stage = :passed }
       }
 
-      @last_good = step.tray
+      @check_count += 1
+      @good.push(step.tray)
     }
     :reject if step.person == inspector and stage is not none => {
+      @check_count += 1
+      @write_report(step.tray)
       for edit tray in @trays {
         if tray.stage is :waiting { tray.stage = :held }
       }
@@ -59,6 +74,22 @@ fn PlainMachine.apply(edit self, step: Step) -> Bool {
   }
 
   true
+}
+
+fn PlainMachine.write_report(edit self, tray: Int) {
+  last_good = @good.filter(it => it < tray).max()
+  fetch_back: List<Int> = match @trays[tray - 1].stage {
+    :passed => @numbers_in(:passed).filter(it => it > (last_good else 0))
+    :sorted => [tray]
+    else => []
+  }
+
+  @good.retain(it => not fetch_back.has(it))
+  @reports.push(PlainReport { number: @check_count, tray, last_good, fetch_back })
+}
+
+fn PlainMachine.numbers_in(self, stage: Stage) -> List<Int> {
+  List.filled_by(@trays.size, i => i + 1).filter(it => @trays[it - 1].stage == stage)
 }
 
 fn PlainMachine.parts_in(self, stages: [Stage]) -> Int {
@@ -90,11 +121,18 @@ fn expect_agreement(person: TestClient, id: Str, model: PlainMachine) {
   shown = person.send(Server.floor.one(id))
   expect shown.waiting.sum(tile => tile.parts) == model.parts_in([:waiting])
   expect shown.held.sum(tile => tile.parts) == model.parts_in([:held, :claimed])
-  expect shown.last_good?.tray == model.last_good
+  expect shown.last_good?.tray == model.good.max()
   expect (shown.condition is :stopped) == model.is_stopped
 
   listed = person.send(Server.history.trays(id, Query { page_size: 100 })).rows
   expect listed.reversed().map(line => line.stage) == model.trays.map(tray => tray.stage)
+}
+
+fn expect_same_reports(person: TestClient, id: Str, model: PlainMachine) {
+  for expected in model.reports {
+    report = person.send(Server.reports.of_failure(id, expected.number))
+    expect report.last_good?.tray == expected.last_good and report.escaped == expected.fetch_back
+  }
 }
 
 const moves: List<Move> = [
@@ -146,7 +184,64 @@ test "a muddled shift on two machines agrees with a plain model" with scenarios 
       if is_allowed { allowed.add(step.move) }
     }
 
+    for i, id in ids { expect_same_reports(shop.ann, id, models[i]) }
+
     // A shift in which some kind of step never worked would have tested little.
     expect allowed.size == Move.all.size
+  })
+}
+
+// ## Second thoughts
+// The muddled shift seldom fails a released tray, and never an old one. These shifts often do.
+
+// Returns the steps of one job that the inspector does properly. Any tray at all may fail.
+fn second_thoughts(edit rng: random.Rng, model: PlainMachine) -> List<Step> {
+  (job, trays): (List<Move>, List<Int>) = match rng.below(8) {
+    0 | 1 => ([:reject], List.filled_by(model.trays.size, i => i + 1))
+    2 => ([:take_tray, :count_up], model.numbers_in(:held))
+    3 | 4 | 5 if model.is_stopped => ([:fix, :log, :log], [0])
+    3 | 4 | 5 => ([:log, :pass], model.numbers_in(:waiting))
+    else => ([:log], [0])
+  }
+
+  if trays.is_empty() { return [] }
+  tray = trays[rng.below(trays.size)]
+  job.map(move => Step { move, person: inspector, tray, miscount: 0 })
+}
+
+// Plays a shift, and returns the model as it ends.
+fn play_second_thoughts(ida: TestClient, id: Str, seed: u64) -> PlainMachine {
+  var rng = random.new(seed), model = PlainMachine {}
+  for _ in 0..40 {
+    for step in second_thoughts(edit rng, model) {
+      expect model.apply(step)
+      send_step(ida, id, step)
+      expect_agreement(ida, id, model)
+    }
+  }
+
+  model
+}
+
+test "the last good tray and each report agree with the model, whichever trays fail"
+    with scenarios {
+  set_time_limit(2m)
+  play(() => {
+    shop = open_shop()
+    var reports_seen = List<PlainReport>()
+    for seed in 0..20 {
+      id = shop.supervisor.send(Server.machines.add(setup_of("M{seed}")))
+      model = play_second_thoughts(shop.ida, id, u64(seed))
+      expect_same_reports(shop.ann, id, model)
+      reports_seen.append(model.reports)
+    }
+
+    // The shifts have to reach each kind of report, or they'd have tested little.
+    expect reports_seen.any(it => it.fetch_back.is_empty() and it.last_good is not none)
+    expect reports_seen.any(it => it.fetch_back.size > 1 and it.last_good is none)
+    expect reports_seen.any(it => it.fetch_back.size > 5 and it.last_good is not none)
+    expect reports_seen.any(
+      it => it.fetch_back == [it.tray] and it.last_good is some(good) and good < it.tray - 1
+    )
   })
 }
