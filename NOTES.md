@@ -40,6 +40,8 @@ Trays and checks:
 - A tray that's released or struck out never changes again, and nor does a check or a fix.
 - A machine's part can't be changed while it has trays waiting, so a pass on one part never releases
   another.
+- A tray that a failure has listed to be fetched back is never again a machine's last good tray, nor
+  a later report's.
 
 ## Other rules
 
@@ -47,6 +49,14 @@ Trays and checks:
 - A check is due once as many trays are waiting as the machine's setup allows. It's due on the first
   tray if the machine is new, has been fixed or has changed its part.
 - Only a waiting tray can pass. Any logged tray can fail, and a failure has to say what's wrong.
+- A pass no longer stands once a failure has listed its measured tray to be fetched back. A fix
+  doesn't restore it. It stays in the history.
+- A machine's last good tray is the highest whose own pass still stands. A report's is the highest
+  below the failed one whose pass stood when that failure was recorded. If there's none, the screens
+  say that there's no good tray, and mark none.
+- A failure on a tray that a pass released lists, to be fetched back, every tray above its last good
+  one that a pass had released by then. A failure on a sorted tray lists only that tray, and one on
+  any other tray lists none. Later checks change neither a report's last good tray nor its list.
 - A tray has 1 to 1,000,000 parts. The app gives it the machine's next number.
 - A sorter is told of every fault that was unfixed when their tray was held, or has been found since.
 - A sorter can save counts that don't add up yet. Handing a tray back drops them, since whoever

@@ -57,7 +57,7 @@ test "the floor adds up what's unchecked and what's held, and follows a check" w
     expect tab.texts(css(".machine .badge")) == ["Check due", "First check due"]
     expect tab.texts(css(".unchecked small"))
       == ["4 trays, 1 over the limit · oldest 1 hour ago", "1 of 3 trays · oldest 1 hour ago"]
-    expect tab.texts(css(".facts > *")) == ["Last good: tray 1, 10 minutes ago", "No pass yet"]
+    expect tab.texts(css(".facts > *")) == ["Last good: tray 1, 10 minutes ago", "No good tray"]
     expect tab.texts(css(".tray.last-good")) == ["1"]
     expect tab.attribute(css("[aria-label=L32] .gauge span"), "style") is some(style)
       and style.contains("33%")

@@ -9,9 +9,17 @@ pub fn last_good(db: State, id: Text, before: Int, below: Int) -> Int? {
   claim if result is some(pass) { 1 <= pass < before and stood(db, id, pass, before, below) }
   claim every later in (result else 0) + 1..before { not stood(db, id, later, before, below) }
 
+  // A failure that shows a pass was wrong undoes the earlier passes on its tray and those above.
+  var limit = below
   for number in reverse 1..before {
+    invariant limit <= below
+    invariant every later in number..before { not casts_doubt(db, id, later, limit - 1) }
+    invariant limit == below or any later in number..before { casts_doubt(db, id, later, limit) }
+    invariant every later in number..before { not stood(db, id, later, before, below) }
+
     check = recorded(db, id, number)
-    if check.verdict is :passed and check.tray < below { return number }
+    if check.verdict is :passed and check.tray < limit { return number }
+    if shows_a_pass_was_wrong(db, id, check) { limit = min(limit, check.tray) }
   }
 
   none
@@ -21,6 +29,14 @@ pub fn last_good(db: State, id: Text, before: Int, below: Int) -> Int? {
 // released since its last good tray. But if the measured tray was released by sorting, the bad part
 // was a sorter's miss, and casts no doubt on the others.
 pub fn to_fetch_back(db: State, id: Text, failure: Int) -> List<Int> {
+  // If a listed tray had a pass of its own, that pass no longer stands.
+  claim every tray in result {
+    if db.trays.row((id, tray))?.status is some(:passed(pass))
+        and db.checks.row((id, pass))?.tray == tray {
+      pass < failure and any later in pass + 1..=failure { casts_doubt(db, id, later, tray) }
+    }
+  }
+
   check = recorded(db, id, failure)
   if not check.was_released { return [] }
   if not shows_a_pass_was_wrong(db, id, check) { return [check.tray] }
@@ -28,6 +44,10 @@ pub fn to_fetch_back(db: State, id: Text, failure: Int) -> List<Int> {
   good = last_good(db, id, failure, check.tray) else 0
   var trays = List<Int>()
   for number in good + 1..failure {
+    invariant every tray in trays {
+      db.trays.row((id, tray))?.status.check_number() is some(pass) and good < pass < number
+    }
+
     if recorded(db, id, number).verdict is :passed {
       trays.append(db.trays_covered_by((id, number)))
     }

@@ -58,7 +58,8 @@ test "a report has the fix that ended its own stop, even after a second failure"
     expect is_fixed == [true, true, false]
 
     tab = shop.ann.open_tab("/machines/{shop.lathe}/failures/2")
-    expect tab.is_visible("No tray had passed before this.") and tab.is_visible("in no trays")
+    expect tab.is_visible("There was no good tray before this one.")
+      and tab.is_visible("in no trays")
   })
 }
 

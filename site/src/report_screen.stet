@@ -92,7 +92,7 @@ view LastGoodRow(machine_id: Str, report: Report) {
       <p class="muted">{good.note}</p>
       <span class="badge stage is-passed last-good">"Last good"</span>
     } else {
-      <p class="muted">"No tray had passed before this."</p>
+      <p class="muted">"There was no good tray before this one."</p>
     }
   </li>
 }

@@ -45,7 +45,7 @@ pub view LastGood(pass: Finding?) {
       "Last good: tray {good.tray}, "
       <RelativeTime at={good.made.at} is_past={true}/>
     } else {
-      "No pass yet"
+      "No good tray"
     }
   </span>
 }
