@@ -1,17 +1,5 @@
 # Notes
 
-## Open questions for the owner
-
-1. **What about a tray that's logged after a failure has been recorded?** The brief holds the trays
-   "filled after the measured one", and doesn't say when that ends. If such a tray just waited, a
-   pass after the tool change would release it with its bad parts. So a failure *stops* the machine:
-   trays can still be logged, but each is held, until someone records the fix.
-2. **Can a failure take back a release?** The brief holds only unreleased trays, so it can't. A
-   failure on a tray that's already released is still recorded, holds all that's unreleased, and its
-   report lists the released trays since the last good one, to be fetched back by hand.
-3. **What if a held tray doesn't have the number of parts that was logged?** Its counts could never
-   add up. An inspector can correct the number, with a reason, but not on a tray that they're sorting.
-
 ## Rules that always hold
 
 Who may see and do what:
@@ -33,10 +21,14 @@ Trays and checks:
   releases a held tray.
 - A failure holds every unreleased tray from that machine, including those filled after the measured
   one. It touches no other machine's trays.
-- From a failure until its fix, every tray that's logged on that machine is held.
+- A failure stops its machine. Trays can still be logged, but each one that's logged before the fix is
+  recorded is held.
 - A held tray has one sorter at a time. Nobody can take it from them, or enter their counts.
 - A held tray is released only when its good and rejected counts add up to its contents.
-- A sorter can't change the contents of the tray that they're sorting.
+- An inspector who isn't sorting a held tray may correct its contents, with a reason. A sorter can't
+  change the contents of the tray that they're sorting.
+- A release is final. A failure on a released tray is still recorded, and holds all that's unreleased,
+  but released trays can only be fetched back by hand.
 - A tray that's released or struck out never changes again, and nor does a check or a fix.
 - A machine's part can't be changed while it has trays waiting, so a pass on one part never releases
   another.
