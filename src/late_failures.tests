@@ -1,10 +1,13 @@
 // A failure on a tray that has already been released, which is how a wrong pass is put right.
+import calls { Seen }
 import test_tabs { css }
 import server/scenarios { kill, start }
+import ./corrections
 import ./main { play }
 import ./records { Counts }
 import ./shop { fail_tray, fix_lathe, log_trays, open_shop, pass_tray, Shop, stages }
 import ./sorting
+import ./story
 
 with scenarios, test_tabs
 
@@ -131,5 +134,80 @@ test "a failure on a sorted tray lists only that tray, and undoes no pass" {
     fail_tray(shop, 4)
     expect_report(shop, 3, 2, "tray 4")
     expect_last_good(shop, 2)
+  })
+}
+
+// ## The trays to fetch back
+
+fn tray_warnings(shop: Shop, tray: Int) -> List<Text> {
+  tab = shop.ann.open_tab("/machines/{shop.lathe}/trays/{tray}")
+  warnings = tab.texts(css(".alert strong"))
+  expect tab.is_visible("This tray has to be fetched back") == not warnings.is_empty()
+  tab.close()
+  warnings
+}
+
+test "the floor, the machine's screen, the fix's dialog and the report name the whole list, once" {
+  play(() => {
+    shop = shop_after(6, [2, 4], 4)
+    tab = shop.ann.open_tab("/")
+    expect tab.texts(css(".alert strong")) == ["Fetch back trays 3–4."]
+    tab.click("Record a fix on L20")
+    expect tab.texts(css("dialog .alert strong")) == ["Fetch back trays 3–4."]
+    tab.visit("/machines/{shop.lathe}")
+    expect tab.texts(css(".alert strong")) == ["Fetch back trays 3–4."]
+    tab.click("See the report")
+    expect tab.texts(css(".alert p")) == ["Tray 4 failed: Bore oversize", "Fetch back trays 3–4."]
+    expect tab.count(css(".alert")) == 1
+  })
+}
+
+test "each listed tray's screen has the warning and leads to the report, also after the fix" {
+  play(() => {
+    shop = shop_after(6, [2, 4], 4)
+    if each(false, true) {
+      fix_lathe(shop)
+      log_trays(shop, [100])
+      fail_tray(shop, 7)
+    }
+
+    for tray in [1, 2, 5, 6] { expect tray_warnings(shop, tray).is_empty() }
+    for tray in [3, 4] {
+      expect tray_warnings(shop, tray) == ["Fetch back trays 3–4."]
+      tab = shop.ann.open_tab("/machines/{shop.lathe}/trays/{tray}")
+      tab.click("See the report")
+      expect tab.address() == "/machines/{shop.lathe}/failures/3"
+    }
+  })
+}
+
+test "a tray that two failures list has both warnings" {
+  play(() => {
+    shop = shop_after(6, [2, 4], 4)
+    fix_lathe(shop)
+    log_trays(shop, [100])
+    pass_tray(shop, 7)
+    expect tray_warnings(shop, 7).is_empty()
+    fail_tray(shop, 7)
+    expect shop.ann.open_tab("/").texts(css(".alert strong")) == ["Fetch back trays 3–4 and 7."]
+    expect tray_warnings(shop, 3) == ["Fetch back trays 3–4.", "Fetch back trays 3–4 and 7."]
+    expect tray_warnings(shop, 7) == ["Fetch back trays 3–4 and 7."]
+  })
+}
+
+test "a struck-out tray is never listed, and a failure on it undoes no pass" {
+  play(() => {
+    shop = open_shop()
+    log_trays(shop, [100, 100, 100])
+    subject = shop.ann.send(Server.story.of_tray(shop.lathe, 2)).subject
+    shop.ann.send(Server.corrections.strike_out(Seen.of(subject), "Logged twice"))
+    pass_tray(shop, 3)
+    fail_tray(shop, 2)
+    expect_last_good(shop, 3)
+    expect_report(shop, 2, none, none)
+
+    fail_tray(shop, 3)
+    expect tray_warnings(shop, 1) == ["Fetch back trays 1 and 3."]
+    expect tray_warnings(shop, 2).is_empty()
   })
 }
