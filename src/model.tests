@@ -2,6 +2,7 @@
 // written from the brief. Many of the steps are mistakes, which both have to refuse.
 import calls { Seen }
 import random
+import test_tabs { css, BrowserTab }
 import extra/data_table { Query }
 import server/scenarios { TestClient, kill, start }
 import ./checks
@@ -210,13 +211,19 @@ fn second_thoughts(edit rng: random.Rng, model: PlainMachine) -> List<Step> {
 }
 
 // Plays a shift, and returns the model as it ends.
-fn play_second_thoughts(ida: TestClient, id: Str, seed: u64) -> PlainMachine {
+fn play_second_thoughts(
+  ida: TestClient,
+  id: Str,
+  seed: u64,
+  after_failure: fn(PlainReport),
+) -> PlainMachine {
   var rng = random.new(seed), model = PlainMachine {}
   for _ in 0..40 {
     for step in second_thoughts(edit rng, model) {
       expect model.apply(step)
       send_step(ida, id, step)
       expect_agreement(ida, id, model)
+      if step.move is :reject { after_failure(model.reports[model.reports.size - 1]) }
     }
   }
 
@@ -231,7 +238,7 @@ test "the last good tray and each report agree with the model, whichever trays f
     var reports_seen = List<PlainReport>()
     for seed in 0..20 {
       id = shop.supervisor.send(Server.machines.add(setup_of("M{seed}")))
-      model = play_second_thoughts(shop.ida, id, u64(seed))
+      model = play_second_thoughts(shop.ida, id, u64(seed), _ => {})
       expect_same_reports(shop.ann, id, model)
       reports_seen.append(model.reports)
     }
@@ -243,5 +250,52 @@ test "the last good tray and each report agree with the model, whichever trays f
     expect reports_seen.any(
       it => it.fetch_back == [it.tray] and it.last_good is some(good) and good < it.tray - 1
     )
+  })
+}
+
+// Reads each of a screen's warnings, such as "Fetch back trays 1, 3–5 and 9.", as a list of trays.
+fn warnings(tab: BrowserTab) -> List<List<Int>> {
+  tab.texts(css("main p")).filter(line => line.lower_ascii().contains("fetch")).map(warning => {
+    var trays = List<Int>()
+    for word in warning.replace(",", "").replace(".", "").words() {
+      (first, last) = word.cut_text("–")
+      from = first.to_int() else continue
+      for tray in from..=(last?.to_int() else from) { trays.push(tray) }
+    }
+
+    trays
+  })
+}
+
+test "every screen names the same trays to fetch back, whichever trays fail"
+    with scenarios, test_tabs {
+  set_time_limit(2m)
+  play(() => {
+    shop = open_shop()
+    lathe: Text = "/machines/{shop.lathe}"
+    tab = shop.ann.open_tab("/")
+    model = play_second_thoughts(shop.ida, shop.lathe, each(0, 1, 2, 3, 4, 5), report => {
+      expected: List<List<Int>> = if report.fetch_back.is_empty() {
+        []
+      } else {
+        [report.fetch_back]
+      }
+
+      for address in [Text("/"), lathe, "{lathe}/failures/{report.number}"] {
+        tab.visit(address)
+        expect warnings(tab) == expected
+      }
+    })
+
+    for tray in 1..=model.trays.size {
+      listing = model.reports.filter(report => report.fetch_back.has(tray))
+      tab.visit("{lathe}/trays/{tray}")
+      expect warnings(tab) == listing.map(report => report.fetch_back)
+      for report in listing {
+        expect tab.count(css(".alert a[href='{lathe}/failures/{report.number}']")) == 1
+      }
+    }
+
+    expect model.reports.any(report => report.fetch_back.size > 1)
   })
 }
