@@ -34,6 +34,7 @@ Trays and checks:
   another.
 - A tray that a failure has listed to be fetched back is never again a machine's last good tray, nor
   a later report's.
+- Every screen names the same trays to fetch back for a failure.
 
 ## Other rules
 
@@ -49,6 +50,8 @@ Trays and checks:
 - A failure on a tray that a pass released lists, to be fetched back, every tray above its last good
   one that a pass had released by then. A failure on a sorted tray lists only that tray, and one on
   any other tray lists none. Later checks change neither a report's last good tray nor its list.
+- A failure's warning names its whole list. A listed tray's own screen has the warning of each failure
+  that lists it, with a link to the report, and keeps it after the fix.
 - A tray has 1 to 1,000,000 parts. The app gives it the machine's next number.
 - A sorter is told of every fault that was unfixed when their tray was held, or has been found since.
 - A sorter can save counts that don't add up yet. Handing a tray back drops them, since whoever

@@ -16,7 +16,10 @@ pub data Tile { key number: Int, parts: Int, stage: Stage, logged_at: Moment }
 pub type Condition = stopped | first_check_due | check_due | running | retired
 
 // One of a machine's checks, and the tray that it measured.
-pub data Finding { number: Int, tray: Int, note: Text, made: Signature, was_released: Bool }
+pub data Finding { number: Int, tray: Int, note: Text, made: Signature }
+
+// A failure as every screen warns of it. `fetch_back` has the trays that it came too late to hold.
+pub data Failure { key number: Int, tray: Int, note: Text, made: Signature, fetch_back: List<Int> }
 
 // `waiting` is the machine's unchecked work, and `latest` is its last few trays. Each list has the
 // oldest first. `stopped_by` is a failure that hasn't been fixed.
@@ -29,7 +32,7 @@ pub data Standing {
   held: List<Tile>,
   latest: List<Tile>,
   last_good: Finding?,
-  stopped_by: Finding?,
+  stopped_by: Failure?,
 }
 
 const latest_count = 24
@@ -55,7 +58,7 @@ fn standing(db: State, id: Str, machine: Machine) -> Standing {
     held: tiles(db.trays.all_with_key(it => it.held, id).to_list()),
     latest: tiles(newest_first.reversed()),
     last_good: last_good_before(db, id, db.checks.count_under(id) + 1, next.number),
-    stopped_by: machine.stopped_by.map(number => finding(db, number, access.check(db, id, number))),
+    stopped_by: machine.stopped_by.map(number => failure(db, id, number)),
   }
 }
 
@@ -79,13 +82,12 @@ pub fn last_good_before(db: State, id: Str, check: Int, tray: Int) -> Finding? {
 }
 
 pub fn finding(db: State, number: Int, check: Check) -> Finding {
-  Finding {
-    number,
-    tray: check.tray,
-    note: check.note,
-    made: account.signature(db, check.made),
-    was_released: check.was_released,
-  }
+  Finding { number, tray: check.tray, note: check.note, made: account.signature(db, check.made) }
+}
+
+pub fn failure(db: State, id: Str, number: Int) -> Failure {
+  Finding { tray, note, made, .. } = finding(db, number, access.check(db, id, number))
+  Failure { number, tray, note, made, fetch_back: passes.to_fetch_back(db, id, number) }
 }
 
 fn tiles(rows: [(TrayKey, Tray)]) -> List<Tile> {

@@ -132,7 +132,8 @@ fn expect_agreement(person: TestClient, id: Str, model: PlainMachine) {
 fn expect_same_reports(person: TestClient, id: Str, model: PlainMachine) {
   for expected in model.reports {
     report = person.send(Server.reports.of_failure(id, expected.number))
-    expect report.last_good?.tray == expected.last_good and report.escaped == expected.fetch_back
+    expect report.last_good?.tray == expected.last_good
+    expect report.failure.fetch_back == expected.fetch_back
   }
 }
 
@@ -197,11 +198,13 @@ test "a muddled shift on two machines agrees with a plain model" with scenarios 
 
 // Returns the steps of one job that the inspector does properly. Any tray at all may fail.
 fn second_thoughts(edit rng: random.Rng, model: PlainMachine) -> List<Step> {
-  (job, trays): (List<Move>, List<Int>) = match rng.below(8) {
-    0 | 1 => ([:reject], List.filled_by(model.trays.size, i => i + 1))
-    2 => ([:take_tray, :count_up], model.numbers_in(:held))
-    3 | 4 | 5 if model.is_stopped => ([:fix, :log, :log], [0])
-    3 | 4 | 5 => ([:log, :pass], model.numbers_in(:waiting))
+  (job, trays): (List<Move>, List<Int>) = match rng.below(10) {
+    0 => ([:reject], List.filled_by(model.trays.size, i => i + 1))
+    1 => ([:reject], model.numbers_in(:passed))
+    2 => ([:reject], model.numbers_in(:sorted))
+    3 => ([:take_tray, :count_up], model.numbers_in(:held))
+    4..=7 if model.is_stopped => ([:fix, :log, :log], [0])
+    4..=7 => ([:log, :pass], model.numbers_in(:waiting) + [model.trays.size + 1])
     else => ([:log], [0])
   }
 

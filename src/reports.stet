@@ -3,22 +3,19 @@ import calls
 import server/backend { User }
 import ./access
 import ./account { signature, Signature }
-import ./floor { Finding }
+import ./floor { Failure, Finding }
 import ./history { TrayLine }
-import ./passes
 import ./state { State }
 
 pub data ShownFix { note: Text, made: Signature }
 
-// `trays` are those that the failure held, oldest first. `escaped` has the numbers of any that it
-// came too late to hold.
+// `trays` are those that the failure held, oldest first.
 pub data Report {
   machine: Text,
-  failure: Finding,
+  failure: Failure,
   last_good: Finding?,
   fix: ShownFix?,
   trays: List<TrayLine>,
-  escaped: List<Int>,
 }
 
 export query of_failure(_: User, db: State, machine_id: Text, number: Int) -> Report {
@@ -32,9 +29,8 @@ export query of_failure(_: User, db: State, machine_id: Text, number: Int) -> Re
   fixes = db.fixes.all().under(machine_id).from((machine_id, number)).limit(1).values()
   Report {
     machine: machine.setup.name,
-    failure: floor.finding(db, number, check),
+    failure: floor.failure(db, machine_id, number),
     last_good: floor.last_good_before(db, machine_id, number, check.tray),
-    escaped: passes.to_fetch_back(db, machine_id, number),
     fix: fixes.first().map(fix => ShownFix { note: fix.note, made: signature(db, fix.made) }),
     trays: db.trays_covered_by((machine_id, number))
       .map(it => history.tray_line(db, machine_id, it)),

@@ -78,6 +78,6 @@ test "a failure that comes too late lists the released trays since the last good
     shop.bo.send(Server.sorting.claim_tray(shop.lathe, 6))
     shop.bo.send(Server.sorting.release(shop.lathe, 6, Counts { good: 100, rejected: 0 }))
     fail_tray(shop, 6)
-    expect shop.ann.send(Server.reports.of_failure(shop.lathe, 5)).escaped == [6]
+    expect shop.ann.send(Server.reports.of_failure(shop.lathe, 5)).failure.fetch_back == [6]
   })
 }

@@ -47,12 +47,17 @@ pub TrayIndexes is store.Indexes<TrayKey, Tray> {
   }
 }
 
-pub data CheckIndexes { measured: store.Index<TrayKey>, made: store.Index<Moment> }
+pub data CheckIndexes {
+  measured: store.Index<TrayKey>,
+  made: store.Index<Moment>,
+  late: store.Index<Text>,  // failures on released trays, by machine
+}
 
 pub CheckIndexes is store.Indexes<CheckKey, Check> {
   fn add_keys(edit self, key: CheckKey, check: Check) {
     @measured.add((key.0, check.tray))
     @made.add(check.made.at)
+    if check.was_released { @late.add(key.0) }
   }
 }
 

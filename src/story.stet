@@ -4,7 +4,7 @@ import ./access
 import ./access { Correction }
 import ./account { signature, Signature }
 import ./corrections { Subject }
-import ./floor { Finding }
+import ./floor { Failure, Finding }
 import ./records { Counts, Tray, TrayKey }
 import ./state { State }
 
@@ -20,12 +20,14 @@ pub type Happening =
 
 pub data Event { what: Happening, made: Signature }
 
-// `corrections` are those that the user may make.
+// `listed_by` has each failure that lists the tray to be fetched back, oldest first. `corrections`
+// are those that the user may make.
 pub data Story {
   subject: Subject,
   machine: Text,
   part: Text,
   events: List<Event>,
+  listed_by: List<Failure>,
   corrections: List<Correction>,
 }
 
@@ -39,8 +41,20 @@ export query of_tray(user: User, db: State, machine_id: Text, number: Int) -> St
     part: tray.part,
     // A tray that's logged on a stopped machine is held by a failure that's older than it is.
     events: events.sorted_by(event => max(event.made.at, tray.logged.at)),
+    listed_by: failures_listing(db, (machine_id, number), tray),
     corrections: access.corrections(user, tray),
   }
+}
+
+// Only a failure that's later than the check which released or held the tray can have listed it.
+fn failures_listing(db: State, key: TrayKey, tray: Tray) -> List<Failure> {
+  (machine_id, number) = key
+  deciding = tray.status.check_number() else return []
+  late = db.checks.all_with_key(it => it.late, machine_id).after((machine_id, deciding)).keys()
+  late.filter_map(check => {
+    failure = floor.failure(db, machine_id, check.1)
+    if failure.fetch_back.has(number) { some(failure) } else { none }
+  })
 }
 
 fn logging(db: State, tray: Tray) -> List<Event> {

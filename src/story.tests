@@ -59,7 +59,7 @@ test "a tray that fails after its release carries a warning, here and on the flo
     log_trays(shop, [100, 100])
     pass_tray(shop, 2)
     fail_tray(shop, 1)
-    warning = "Tray 1 failed after it had been released, so it has to be fetched back by hand."
+    warning = "Fetch back trays 1–2."
     tab = shop.ann.open_tab("/")
     expect tab.is_visible(warning)
     tab.click("Tray 1: Released")

@@ -2,13 +2,13 @@
 import calls
 import icons { Icon }
 import widgets/toasts
-import ../../src/floor { Finding, Standing }
+import ../../src/floor { Failure, Standing }
 import ../../src/machines
 import ./form_dialog { FormButtons, FormDialog }
 import ./layout { Field }
 import ./standing { FailureAlert }
 
-pub view FixButton(machine: Standing, failure: Finding, ...button) {
+pub view FixButton(machine: Standing, failure: Failure, ...button) {
   var is_open = false
 
   <button aria-label="Record a fix on {machine.setup.name}" on.click={@is_open = true} ...>
@@ -20,7 +20,7 @@ pub view FixButton(machine: Standing, failure: Finding, ...button) {
   }
 }
 
-view FixDialog(machine: Standing, failure: Finding, on.close) {
+view FixDialog(machine: Standing, failure: Failure, on.close) {
   live decision = calls.deciding_on(failure.number)
 
   <FormDialog title="Record a fix on {machine.setup.name}" on.close={on.close()}>

@@ -26,9 +26,6 @@ view ReportScreen(id: Text, number: Int) at "/machines/{id}/failures/{number}" i
     }
   </header>
   <FailureAlert failure={@report.failure}/>
-  if not @report.escaped.is_empty() {
-    <p class="alert warning">"Fetch back {words.numbered(@report.escaped)}."</p>
-  }
   <Totals trays={@report.trays}/>
   <ul class="list report">
     <LastGoodRow machine_id={id} report={@report}/>

@@ -1,6 +1,6 @@
 // The pieces that show where a machine stands, which several screens use.
 import widgets/relative_time { RelativeTime }
-import ../../src/floor { Condition, Finding, Standing, Tile }
+import ../../src/floor { Condition, Failure, Finding, Standing, Tile }
 import ./words
 
 pub view ConditionBadge(condition: Condition) {
@@ -56,12 +56,14 @@ pub view HeldLink(held: [Tile]) {
   }
 }
 
-pub view FailureAlert(failure: Finding, report: Href? = none) {
+pub view FailureAlert(failure: Failure, report: Href? = none) {
   <div class="alert danger">
     <div>
       <p>"Tray {failure.tray} failed: {failure.note}"</p>
+      if not failure.fetch_back.is_empty() {
+        <p><strong>"Fetch back {words.numbered(failure.fetch_back)}."</strong></p>
+      }
       if report is some(address) { <a href={address}>"See the report"</a> }
-      if failure.was_released { <p><strong>{words.fetch_back(failure.tray)}</strong></p> }
     </div>
   </div>
 }

@@ -5,13 +5,12 @@ import ../../src/access { Correction }
 import ../../src/story { Event, Happening }
 import ./correct_tray { CorrectionDialog }
 import ./shell { Shell }
+import ./standing { FailureAlert }
 import ./tray_row { StageBadge }
 import ./words
 
 view TrayScreen(id: Text, number: Int) at "/machines/{id}/trays/{number}" in Shell {
   live tray = await Server.story.of_tray(id, number)
-  live was_failed_late =
-    @tray.events.any(it => it.what is :failed_again(found) and found.was_released)
   var correcting: Correction? = none
 
   <title>"Tray {number} of {@tray.machine}"</title>
@@ -34,7 +33,10 @@ view TrayScreen(id: Text, number: Int) at "/machines/{id}/trays/{number}" in She
       </button>
     }
   </header>
-  if @was_failed_late { <p class="alert danger">{words.fetch_back(number)}</p> }
+  if not @tray.listed_by.is_empty() { <h2 class="danger">"This tray has to be fetched back"</h2> }
+  for failure in @tray.listed_by {
+    <FailureAlert failure={failure} report="/machines/{id}/failures/{failure.number}"/>
+  }
   <ol class="story">
     for i, happened in @tray.events key i { <EventRow happened={happened}/> }
   </ol>

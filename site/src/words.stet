@@ -10,10 +10,6 @@ pub fn counts(of: Counts) -> Text {
   "{of.good.with_commas()} good and {of.rejected.with_commas()} rejected"
 }
 
-pub fn fetch_back(tray: Int) -> Text {
-  "Tray {tray} failed after it had been released, so it has to be fetched back by hand."
-}
-
 // Names some trays, as in "trays 4–7 and 9".
 pub fn tray_list(tiles: [Tile]) -> Text { numbered(tiles.map(tile => tile.number)) }
 
