@@ -1,6 +1,7 @@
 #!/usr/bin/env python3
 """Gives the built server a machine with thousands of trays, has one failure hold a thousand of
-them at once, kills the server, and checks that it comes back with the same figures."""
+them at once, kills the server, and checks that it comes back with the same figures. Then a late
+failure on the first tray lists all the released ones to be fetched back."""
 import http.client
 import json
 import os
@@ -62,8 +63,26 @@ def check_figures(supervisor):
     assert numbers == list(range(CHECKED + 1, CHECKED + UNCHECKED + 1))
 
 
+def fail_first_tray(supervisor):
+    [machine] = supervisor.call("floor/machines")
+    supervisor.call("checks/record_failure", machine_id=machine["id"], tray=1, note="Crack")
+
+
+def check_fetch_back(supervisor):
+    [machine] = supervisor.call("floor/machines")
+    failure = machine["stopped_by"]
+    assert "last_good" not in machine and failure["fetch_back"] == list(range(1, CHECKED + 1))
+    report = supervisor.call("reports/of_failure", machine_id=machine["id"], number=failure["number"])
+    story = supervisor.call("story/of_tray", machine_id=machine["id"], number=CHECKED)
+    assert report["failure"] == failure and story["listed_by"] == [failure]
+
+
 with tempfile.TemporaryDirectory() as folder:
-    for steps in [[make_trays, check_figures], [check_figures]]:
+    for steps in [
+        [make_trays, check_figures],
+        [check_figures, fail_first_tray, check_fetch_back],
+        [check_fetch_back],
+    ]:
         server, supervisor = start(f"{folder}/data")
         try:
             for step in steps:
