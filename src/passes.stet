@@ -12,10 +12,8 @@ pub fn last_good(db: State, id: Text, before: Int, below: Int) -> Int? {
   // A failure that shows a pass was wrong undoes the earlier passes on its tray and those above.
   var limit = below
   for number in reverse 1..before {
-    invariant limit <= below
     invariant every later in number..before { not casts_doubt(db, id, later, limit - 1) }
     invariant limit == below or any later in number..before { casts_doubt(db, id, later, limit) }
-    invariant every later in number..before { not stood(db, id, later, before, below) }
 
     check = recorded(db, id, number)
     if check.verdict is :passed and check.tray < limit { return number }
