@@ -1,5 +1,12 @@
 # Notes
 
+## Open questions for the owner
+
+1. **Should the floor keep a list of trays to fetch back after the next failure or the fix?** A card
+   warns only of the failure that has its machine stopped, which is the latest. After that, the list
+   is on its report and on each listed tray's screen. Those never drop it, since the app doesn't know
+   when a tray has come back.
+
 ## Rules that always hold
 
 Who may see and do what:
