@@ -131,6 +131,18 @@ pub fn checks_miss_no_tray(before: State, after: State) -> Bool {
   })
 }
 
+// The last good tray and the trays to fetch back are worked out from the checks alone, long after
+// the measured tray has moved on.
+pub fn checks_are_true_to_their_trays(before: State, after: State) -> Bool {
+  after.checks.all_changes(before.checks, ((machine_id, number), _, saved) => {
+    check = saved else return true
+    was = before.trays.get((machine_id, check.tray))?.status
+    now = after.trays.get((machine_id, check.tray))?.status
+    check.was_released == (was is some(:passed(_) | :sorted(_)))
+      and (check.verdict is :failed or (was == :waiting and now == :passed(number)))
+  })
+}
+
 pub fn stops_run_from_failure_to_fix(before: State, after: State, tx: Tx) -> Bool {
   stops_are_kept = after.machines.all_changes(before.machines, (id, old_machine, new_machine) => {
     match (old_machine?.stopped_by, new_machine?.stopped_by) {

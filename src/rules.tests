@@ -213,6 +213,58 @@ test "a check misses none of its trays" {
   }) == rule
 }
 
+const measured_rule =
+  "a pass releases the waiting tray that it measured, and a check says if it came too late"
+
+// "m" after tray 1 has passed and tray 2 has been held, and the fix. Tray 2 then has this status.
+fn after_a_stop(second: Status) -> State {
+  var sample = sample_state()
+  sample.trays.put(("m", 1), anns_tray(:passed(1)))
+  sample.trays.put(("m", 2), anns_tray(second))
+  sample.checks.put(("m", 1), idas_check(1, :passed))
+  sample.checks.put(("m", 2), idas_check(2, :failed))
+  sample.fixes.put(("m", 2), Remark { note: "New insert", made: by("bo") })
+  sample
+}
+
+fn sorted_after_stop() -> Status { :sorted(Sorting { ..sorting_by("ann"), failure: 2 }) }
+fn struck_by(user_id: Str) -> Status { :struck_out(Remark { note: "Twice", made: by(user_id) }) }
+
+test "a pass releases the tray that it measured, which has to have been waiting" {
+  expect broken_by_check(:passed, struck_by("ida"), :waiting) == measured_rule
+
+  before = after_a_stop(each(:held(2), sorted_after_stop(), struck_by("ida")))
+  pass = Check { ..idas_check(each(1, 2), :passed), was_released: each(false, true) }
+  expect broken_rule_from(before, "ida", :inspector, db => db.checks.put(("m", 3), pass))
+    == measured_rule
+}
+
+test "a check says that its tray had been released if it had, and only then" {
+  claimed: Status = :claimed(Sorting { ..sorting_by("ann"), failure: 2 })
+  (tray, second, is_released): (Int, Status, Bool) = each(
+    (1, :held(2), true),
+    (2, sorted_after_stop(), true),
+    (2, :held(2), false),
+    (2, claimed, false),
+    (2, struck_by("ida"), false),
+  )
+
+  was_released = each(false, true)
+  expect broken_rule_from(after_a_stop(second), "ida", :inspector, db => {
+    db.checks.put(("m", 3), Check { ..idas_check(tray, :failed), was_released })
+    db.machines.put("m", Machine { setup, stopped_by: 3 })
+  }) == if was_released == is_released { "" } else { measured_rule }
+}
+
+test "a check of a waiting tray can't say that it came too late" {
+  (verdict, first, second): (Verdict, Status, Status) =
+    each((:passed, :passed(1), :waiting), (:failed, :held(1), :held(1)))
+  expect broken_rule("ida", :inspector, db => {
+    force_check(edit db, verdict, first, second)
+    db.checks.put(("m", 1), Check { ..idas_check(1, verdict), was_released: true })
+  }) == measured_rule
+}
+
 test "a machine is stopped from a failure until someone signs for its fix" {
   rule = "a machine is stopped from a failure until someone signs for its fix"
   running = Machine { setup: Setup { ..setup, name: "Stopped" } }

@@ -140,6 +140,12 @@ pub State is saved_state.Stored {
       tx.keeps_rule("a check misses none of its trays", rules.checks_miss_no_tray(before, after))
     proved require kept_verdicts
 
+    kept_measured = tx.keeps_rule(
+      "a pass releases the waiting tray that it measured, and a check says if it came too late",
+      rules.checks_are_true_to_their_trays(before, after),
+    )
+    proved require kept_measured
+
     kept_stops = tx.keeps_rule(
       "a machine is stopped from a failure until someone signs for its fix",
       rules.stops_run_from_failure_to_fix(before, after, tx),
