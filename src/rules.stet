@@ -153,7 +153,10 @@ pub fn stops_run_from_failure_to_fix(before: State, after: State, tx: Tx) -> Boo
     }
   })
 
-  stops_are_kept and after.fixes.all_changes(before.fixes, (_, old_fix, new_fix) => {
-    old_fix is none and new_fix?.made.by == tx.user_id
+  stops_are_kept and after.fixes.all_changes(before.fixes, ((id, failure), old_fix, new_fix) => {
+    old_fix is none
+      and new_fix?.made.by == tx.user_id
+      and before.machines.get(id)?.stopped_by == failure
+      and after.machines.get(id)?.stopped_by != failure
   })
 }

@@ -281,3 +281,31 @@ test "a machine is stopped from a failure until someone signs for its fix" {
     db.machines.put("stopped", running)
   }) == if signer == "bo" { "" } else { rule }
 }
+
+test "a fix is only saved for the failure that has its machine stopped, and ends that stop" {
+  rule = "a machine is stopped from a failure until someone signs for its fix"
+  fix = Remark { note: "New insert", made: by("bo") }
+  var twice_failed = sample_state()
+  twice_failed.checks.put(("stopped", 2), idas_check(1, :failed))
+  _ = twice_failed.machines.update("stopped", machine => { machine.stopped_by = 2 })
+
+  // An earlier failure, one that hasn't happened yet, a running machine and an unknown one.
+  stray: CheckKey = each(("stopped", 1), ("stopped", 3), ("m", 1), ("nowhere", 1))
+  expect broken_rule_from(twice_failed, "bo", :operator, db => db.fixes.put(stray, fix)) == rule
+
+  is_restarted = each(false, true)
+  expect broken_rule_from(twice_failed, "bo", :operator, db => {
+    db.fixes.put(("stopped", 2), fix)
+    if is_restarted {
+      _ = db.machines.update("stopped", machine => { machine.stopped_by = none })
+    }
+  }) == if is_restarted { "" } else { rule }
+}
+
+test "a fix never changes" {
+  rule = "a machine is stopped from a failure until someone signs for its fix"
+  before = after_a_stop(:held(2))
+  reworded = Remark { note: "New tool", made: by("bo") }
+  expect broken_rule_from(before, "bo", :supervisor, db => db.fixes.put(("m", 2), reworded)) == rule
+  expect broken_rule_from(before, "bo", :supervisor, db => db.fixes.remove(("m", 2))) == rule
+}
