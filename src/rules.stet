@@ -119,6 +119,13 @@ pub fn checks_are_signed_and_final(before: State, after: State, tx: Tx) -> Bool 
   })
 }
 
+pub fn checks_are_numbered_in_order(before: State, after: State) -> Bool {
+  after.checks.all_changes(before.checks, ((machine_id, number), old_check, _) => {
+    old_check is not none
+      or before.checks.count_under(machine_id) < number <= after.checks.count_under(machine_id)
+  })
+}
+
 pub fn checks_miss_no_tray(before: State, after: State) -> Bool {
   after.checks.all_changes(before.checks, ((machine_id, number), _, saved) => {
     check = saved else return true

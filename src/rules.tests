@@ -203,6 +203,15 @@ test "only an inspector records a check, and it never changes" {
   expect broken_rule("ida", :supervisor, db => db.checks.remove(("stopped", 1))) == rule
 }
 
+test "a new check takes its machine's next number" {
+  rule = "a new check takes its machine's next number"
+  number = each(2, 3, 0, -1)
+  expect broken_rule("ida", :inspector, db => {
+    db.checks.put(("stopped", number), idas_check(1, :failed))
+    _ = db.machines.update("stopped", machine => { machine.stopped_by = number })
+  }) == if number == 2 { "" } else { rule }
+}
+
 test "a check misses none of its trays" {
   rule = "a check misses none of its trays"
   expect broken_by_check(:passed, :waiting, :waiting) == rule

@@ -4,6 +4,8 @@ import unicode
 import server/members
 import server/saved_state
 import server/store
+import ./invariants
+import ./invariants { is_valid }
 import ./records { Check, CheckKey, Machine, Remark, Stamp, Tray, TrayKey }
 import ./roles { Role }
 import ./rules
@@ -136,6 +138,12 @@ pub State is saved_state.Stored {
     )
     proved require kept_checks
 
+    kept_order = tx.keeps_rule(
+      "a new check takes its machine's next number",
+      rules.checks_are_numbered_in_order(before, after),
+    )
+    proved require kept_order
+
     kept_verdicts =
       tx.keeps_rule("a check misses none of its trays", rules.checks_miss_no_tray(before, after))
     proved require kept_verdicts
@@ -151,5 +159,20 @@ pub State is saved_state.Stored {
       rules.stops_run_from_failure_to_fix(before, after, tx),
     )
     proved require kept_stops
+
+    if not tx.skips_proof {
+      proved require if is_valid(before) { is_valid(after) }
+    }
+  }
+
+  // A server won't start on rows that aren't valid. `before` is empty then. After a change there's
+  // no need to read every row, since it's proved above that none makes them invalid.
+  fn invariants(before: State, after: State, edit checks: saved_state.Checks) {
+    checks.guard_rule(
+      "each machine's trays, checks and fixes agree with one another",
+      before.machines.size() > 0 or invariants.has_valid_rows(after),
+    )
+
+    proved require if is_valid(before) and checks.have_passed() { is_valid(after) }
   }
 }
