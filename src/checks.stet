@@ -2,6 +2,7 @@
 import calls
 import server/backend { Tx }
 import ./access
+import ./invariants { failure_keeps_rows_valid, is_valid, pass_keeps_rows_valid }
 import ./records { Check, Machine, Note, Reason, Status }
 import ./state { stamp, State }
 import ./verdicts
@@ -9,6 +10,8 @@ import ./verdicts
 // A tray's number is never used again, and later trays aren't touched. So however old the
 // inspector's screen is, this can't release a tray that was filled after the one they measured.
 export mutation record_pass(edit db: State, edit tx: Tx, machine_id: Text, tray: Int, note: Note) {
+  claim if succeeds and is_valid(old db) { is_valid(db) }
+
   access.permit(tx, :record_checks)
   measured = access.tray(db, machine_id, tray)
   if measured.status is not :waiting {
@@ -18,6 +21,11 @@ export mutation record_pass(edit db: State, edit tx: Tx, machine_id: Text, tray:
   number = db.checks.count_under(machine_id) + 1
   verdicts.release_through(edit db.trays, machine_id, tray, number)
   db.checks.insert((machine_id, number), Check { tray, verdict: :passed, note, made: stamp(tx) })
+  proof {
+    if is_valid(old db) {
+      pass_keeps_rows_valid(old db, db, (machine_id, number), tray)
+    }
+  }
 }
 
 table why_it_cannot_pass(status: Status) -> Str {
@@ -35,6 +43,8 @@ export mutation record_failure(
   tray: Int,
   note: Reason,
 ) -> Int {
+  claim if succeeds and is_valid(old db) { is_valid(db) }
+
   access.permit(tx, :record_checks)
   machine = access.machine(db, machine_id)
   was_released = access.tray(db, machine_id, tray).status.is_released()
@@ -50,5 +60,11 @@ export mutation record_failure(
   })
 
   db.machines.put(machine_id, Machine { ..machine, stopped_by: number })
+  proof {
+    if is_valid(old db) {
+      failure_keeps_rows_valid(old db, db, (machine_id, number), tray)
+    }
+  }
+
   number
 }

@@ -2,9 +2,21 @@
 // the server tests it before it starts on rows that another build saved. So a claim about what the
 // screens are sent may take it as given.
 import server/store { Indexes, InMemory, Table }
-import ./state { State }
+import ./records { Check, CheckKey, Machine, Status, TrayKey, Verdict }
+import ./state { State, Trays }
+import ./verdicts { moved_if }
 
-pub spec fn is_valid(db: State) -> Bool { has_no_gaps(db.trays) and has_no_gaps(db.checks) }
+part proofs/invariants
+
+pub spec fn is_valid(db: State) -> Bool {
+  has_no_gaps(db.trays)
+    and has_no_gaps(db.checks)
+    and machines_agree(db)
+    and trays_agree(db)
+    and checks_agree(db)
+    and fixes_agree(db)
+    and are_released_in_order(db.trays)
+}
 
 pub proof fn new_shop_is_valid() { claim is_valid(State {}) }
 
@@ -12,7 +24,160 @@ pub proof fn new_shop_is_valid() { claim is_valid(State {}) }
 pub fn has_valid_rows(db: State) -> Bool {
   claim if result { is_valid(db) }
 
-  are_numbered(db.trays) and are_numbered(db.checks)
+  if not (are_numbered(db.trays) and are_numbered(db.checks)) { return false }
+  if not db.machines.all().keys().all(id => machine_agrees(db, id)) { return false }
+  prove machines_agree(db)
+  if not db.trays.all().keys().all(key => tray_agrees(db, key)) { return false }
+  prove trays_agree(db)
+  if not db.checks.all().keys().all(key => check_agrees(db, key)) { return false }
+  prove checks_agree(db)
+  if not db.fixes.all().keys().all(key => is_failure(db, key)) { return false }
+  prove fixes_agree(db)
+  if not db.machines.all().keys().all(id => was_released_in_order(db.trays, id)) { return false }
+  prove every id: Text {
+    if db.machines.row(id) is not none { machine_in_order(db.trays, id) }
+  }
+
+  prove every key: TrayKey {
+    if db.trays.row(key) is not none { db.machines.row(key.0) is not none }
+  }
+
+  prove are_released_in_order(db.trays)
+  true
+}
+
+spec fn machines_agree(db: State) -> Bool {
+  every id: Text { machine_agrees(db, id) }
+}
+
+spec fn trays_agree(db: State) -> Bool {
+  every key: TrayKey { tray_agrees(db, key) }
+}
+
+spec fn checks_agree(db: State) -> Bool {
+  every key: CheckKey { check_agrees(db, key) }
+}
+
+spec fn fixes_agree(db: State) -> Bool {
+  every key: CheckKey {
+    if db.fixes.row(key) is not none { is_failure(db, key) }
+  }
+}
+
+// ## Rows that refer to each other
+
+// A machine is only stopped by its latest check, and only until that's fixed.
+fn machine_agrees(db: State, id: Text) -> Bool {
+  failure = db.machines.get(id)?.stopped_by else return true
+  is_failure(db, (id, failure))
+    and check_after(db, (id, failure)) is none
+    and not db.fixes.has((id, failure))
+}
+
+fn tray_agrees(db: State, key: TrayKey) -> Bool {
+  (id, number) = key
+  tray = db.trays.get(key) else return true
+  machine = db.machines.get(id) else return false
+  match tray.status {
+    :waiting =>
+      tray.part == machine.setup.part and machine.stopped_by is none and not machine.is_retired
+    // A pass on one part never releases another.
+    :passed(check) => db.checks.get((id, check)) is some(pass)
+      and pass.verdict is :passed
+      and number <= pass.tray
+      and db.trays.get((id, pass.tray))?.part == tray.part
+    :held(failure) => is_failure(db, (id, failure))
+    :claimed(sorting) | :sorted(sorting) => is_failure(db, (id, sorting.failure))
+    :struck_out(_) => true
+  }
+}
+
+fn check_agrees(db: State, key: CheckKey) -> Bool {
+  (id, number) = key
+  check = db.checks.get(key) else return true
+  measured = db.trays.get((id, check.tray)) else return false
+  if check.verdict is :passed {
+    return measured.status == :passed(number) and not check.was_released
+  }
+
+  is_true_to_tray = match measured.status {
+    :waiting => false
+    :passed(pass) => pass < number and check.was_released
+    // The rows don't show whether it was sorted before this failure or after it.
+    :sorted(sorting) => sorting.failure < number or not check.was_released
+    :held(_) | :claimed(_) | :struck_out(_) => not check.was_released
+  }
+
+  // Until a failure is fixed, it has its machine stopped, or else the next failure has.
+  is_true_to_tray
+    and (db.fixes.has(key)
+      or db.machines.get(id)?.stopped_by == number
+      or check_after(db, key)?.verdict == :failed)
+}
+
+fn is_failure(db: State, key: CheckKey) -> Bool { db.checks.get(key)?.verdict == :failed }
+
+fn check_after(db: State, key: CheckKey) -> Check? {
+  db.checks.get((key.0, try key.1.checked_add(1)))
+}
+
+// ## The order of releases
+
+// Below a tray that a pass released, none is waiting, and none was released by a later pass.
+spec fn are_released_in_order(trays: Trays) -> Bool {
+  every id: Text, lower: Int, higher: Int {
+    if lower < higher {
+      may_precede(trays.row((id, lower))?.status, trays.row((id, higher))?.status)
+    }
+  }
+}
+
+spec fn machine_in_order(trays: Trays, id: Text) -> Bool {
+  require id.size <= Size.max_items()
+
+  every lower: Int, higher: Int {
+    if lower < higher {
+      may_precede(trays.row((id, lower))?.status, trays.row((id, higher))?.status)
+    }
+  }
+}
+
+spec fn may_precede(lower: Status?, higher: Status?) -> Bool {
+  match (lower, higher) {
+    (some(:waiting), some(:passed(_))) => false
+    (some(:passed(earlier)), some(:passed(later))) => earlier <= later
+    else => true
+  }
+}
+
+fn was_released_in_order(trays: Trays, id: Text) -> Bool {
+  claim if result and has_no_gaps(trays) { machine_in_order(trays, id) }
+
+  var latest = Int.min_value(), has_waiting = false
+  for number in 1..trays.count_under(id) + 1 {
+    invariant every lower in 1..number {
+      if trays.row((id, lower))?.status is some(:passed(pass)) { pass <= latest }
+    }
+
+    invariant every lower in 1..number {
+      if trays.row((id, lower))?.status is some(:waiting) { has_waiting }
+    }
+
+    invariant every lower: Int, higher: Int {
+      if 1 <= lower < higher < number {
+        may_precede(trays.row((id, lower))?.status, trays.row((id, higher))?.status)
+      }
+    }
+
+    match trays.get((id, number))?.status {
+      some(:waiting) => has_waiting = true
+      some(:passed(pass)) if has_waiting or pass < latest => return false
+      some(:passed(pass)) => latest = pass
+      else => {}
+    }
+  }
+
+  true
 }
 
 // ## Numbering

@@ -1,5 +1,5 @@
 // No mutation can save these rows, so the tests put them in by hand, as a faulty build might have.
-import ./records { Check, Stamp, Status, Tray, Verdict }
+import ./records { Counts, Remark, Setup, Sorting, Stamp, Tray }
 
 const stamp = Stamp { by: "ida", at: Moment.epoch() }
 
@@ -7,7 +7,7 @@ fn tray_that_is(status: Status) -> Tray { Tray { part: "Pin", parts: 100, logged
 fn check_of(tray: Int, verdict: Verdict) -> Check { Check { tray, verdict, note: "", made: stamp } }
 
 test "rows are only accepted if they're numbered from 1 with no gap" {
-  (numbers, is_accepted): (List<Int>, Bool) = each(
+  (numbers, has_no_gap): (List<Int>, Bool) = each(
     ([], true),
     ([1, 2, 3], true),
     ([2], false),
@@ -22,5 +22,98 @@ test "rows are only accepted if they're numbered from 1 with no gap" {
     db.checks.put(key, check_of(1, :failed))
   }
 
-  expect are_numbered(db.trays) == is_accepted and are_numbered(db.checks) == is_accepted
+  expect are_numbered(db.trays) == has_no_gap and are_numbered(db.checks) == has_no_gap
+}
+
+const remark = Remark { note: "Done", made: stamp }
+const setup = Setup { name: "L20", part: "Pin", tray_size: 100, check_every: 3 }
+
+fn sorting_for(failure: Int) -> Sorting {
+  Sorting { failure, sorter: stamp, counts: Counts { good: 90, rejected: 10 } }
+}
+
+// Trays 2 and 4 passed, and then 5 failed. So did tray 1, too late, and then the machine was fixed.
+fn sample() -> State {
+  var db = State {}
+  db.machines.put("m", Machine { setup })
+  statuses: List<Status> = [
+    :passed(1), :passed(1), :passed(2), :passed(2),
+    :sorted(sorting_for(3)), :claimed(sorting_for(3)), :held(3), :struck_out(remark), :waiting,
+  ]
+
+  for i, status in statuses { db.trays.put(("m", i + 1), tray_that_is(status)) }
+  db.checks.put(("m", 1), check_of(2, :passed))
+  db.checks.put(("m", 2), check_of(4, :passed))
+  db.checks.put(("m", 3), check_of(5, :failed))
+  db.checks.put(("m", 4), late(check_of(1, :failed)))
+  db.fixes.put(("m", 4), remark)
+  db
+}
+
+fn late(check: Check) -> Check { Check { ..check, was_released: true } }
+
+fn is_accepted(make_edit: fn(edit State)) -> Bool {
+  var db = sample()
+  make_edit(edit db)
+  has_valid_rows(db)
+}
+
+fn accepts_tray(number: Int, status: Status) -> Bool {
+  is_accepted(db => db.trays.put(("m", number), tray_that_is(status)))
+}
+
+fn accepts_check(number: Int, check: Check) -> Bool {
+  is_accepted(db => db.checks.put(("m", number), check))
+}
+
+test "a new shop is accepted, and so is one with every kind of row" {
+  expect has_valid_rows(State {}) and has_valid_rows(sample())
+  expect not accepts_tray(11, :waiting) and not accepts_check(6, check_of(7, :failed))
+}
+
+test "a pass has to have released the tray that it measured, and none above it" {
+  expect not accepts_tray(4, each(:held(3), :struck_out(remark)))
+  expect not accepts_check(2, each(check_of(3, :passed), late(check_of(4, :passed))))
+  expect not accepts_tray(8, each(:passed(2), :passed(3), :passed(5)))
+}
+
+test "passes release trays in order, and leave none waiting behind them" {
+  expect accepts_tray(3, :struck_out(remark))
+  expect not accepts_tray(3, :waiting)
+  expect not accepts_tray(1, :passed(2))
+}
+
+test "a held tray names a failure" {
+  expect not accepts_tray(7, each(:held(2), :claimed(sorting_for(2)), :sorted(sorting_for(5))))
+}
+
+test "a failure came too late if a pass had released its tray, and not if it's still unreleased" {
+  expect not accepts_check(4, check_of(1, :failed))
+  expect not accepts_check(4, late(check_of(each(6, 7, 8), :failed)))
+  expect not accepts_check(4, check_of(each(9, 10), :failed))
+  expect not accepts_check(3, late(check_of(5, :failed)))
+
+  // Tray 5 may have been sorted before the last failure, or after it.
+  expect accepts_check(4, Check { ..check_of(5, :failed), was_released: each(false, true) })
+}
+
+test "a waiting tray has the part of a running machine, and a pass never releases another part" {
+  expect not is_accepted(db => db.machines.put("m", Machine { setup, is_retired: true }))
+  expect not is_accepted(db => db.machines.remove("m"))
+  number = each(3, 9)
+  expect not is_accepted(db => _ = db.trays.update(("m", number), tray => { tray.part = "Bush" }))
+}
+
+test "a machine is stopped by its latest failure, just as long as that has no fix" {
+  (stopped_by, has_fix, last): (Int?, Bool, Status) =
+    (each(none, 2, 3, 4), each(false, true), each(:held(4), :waiting))
+  expect is_accepted(db => {
+    db.machines.put("m", Machine { setup, stopped_by })
+    db.trays.put(("m", 9), tray_that_is(last))
+    if not has_fix { db.fixes.remove(("m", 4)) }
+  }) == if has_fix { stopped_by is none } else { stopped_by == 4 and last is :held(_) }
+}
+
+test "a fix is for a failure" {
+  expect not is_accepted(db => db.fixes.put(("m", each(2, 5)), remark))
 }

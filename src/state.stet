@@ -64,6 +64,10 @@ pub CheckIndexes is store.Indexes<CheckKey, Check> {
 }
 
 pub fn State.has_waiting_trays(self, machine_id: Str) -> Bool {
+  claim if not result {
+    every key: TrayKey { key.0 != machine_id or @trays.row(key)?.status != :waiting }
+  }
+
   @trays.count_by(it => it.waiting, machine_id) > 0
 }
 

@@ -50,7 +50,7 @@ pub fn hold_all(edit trays: Trays, machine_id: Text, failure: Int) {
 }
 
 // A waiting tray that a check covers gets the new status, and any other row stays as it is.
-spec fn moved_if(is_covered: Bool, row: Tray?, status: Status) -> Tray? {
+pub spec fn moved_if(is_covered: Bool, row: Tray?, status: Status) -> Tray? {
   if is_covered and row is some(tray) and tray.status is :waiting {
     Tray { ..tray, status }
   } else {
