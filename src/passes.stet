@@ -1,13 +1,29 @@
 // Which passes still stand, and which released trays have to be fetched back. Both are worked out
 // from a machine's checks, which never change, so a report's answers don't either.
+import ./invariants { is_valid }
 import ./records { Check }
 import ./state { State }
+
+part proofs/passes
 
 // The number of the latest pass on a tray under `below` that still stood when check number `before`
 // was recorded. Only a waiting tray can pass, so the latest is also the highest.
 pub fn last_good(db: State, id: Text, before: Int, below: Int) -> Int? {
   claim if result is some(pass) { 1 <= pass < before and stood(db, id, pass, before, below) }
   claim every later in (result else 0) + 1..before { not stood(db, id, later, before, below) }
+  claim if is_valid(db) {
+    is_last_good(
+      db,
+      id,
+      before,
+      below,
+      if result is some(pass) { db.checks.row((id, pass))?.tray } else { none },
+    )
+  }
+
+  proof {
+    if is_valid(db) { good_trays_stood(db, id, before, below) }
+  }
 
   // A failure that shows a pass was wrong undoes the earlier passes on its tray and those above.
   var limit = below
@@ -27,6 +43,14 @@ pub fn last_good(db: State, id: Text, before: Int, below: Int) -> Int? {
 // released since its last good tray. But if the measured tray was released by sorting, the bad part
 // was a sorter's miss, and casts no doubt on the others.
 pub fn to_fetch_back(db: State, id: Text, failure: Int) -> List<Int> {
+  claim if is_valid(db) {
+    every tray: Int { result.has(tray) == is_listed(db, id, failure, tray) }
+  }
+
+  claim if is_valid(db) {
+    every i in 1..result.size { result[i - 1] < result[i] }
+  }
+
   // If a listed tray had a pass of its own, that pass no longer stands.
   claim every tray in result {
     if db.trays.row((id, tray))?.status is some(:passed(pass))
@@ -35,19 +59,54 @@ pub fn to_fetch_back(db: State, id: Text, failure: Int) -> List<Int> {
     }
   }
 
+  // Whatever else is listed, a tray that's known to have a bad part is fetched back.
+  claim if is_valid(db) and db.checks.row((id, failure)) is some(found) and found.was_released {
+    result.has(found.tray)
+  }
+
   check = recorded(db, id, failure)
   if not check.was_released { return [] }
   if not shows_a_pass_was_wrong(db, id, check) { return [check.tray] }
 
   good = last_good(db, id, failure, check.tray) else 0
+  proof {
+    if is_valid(db) { lists_passes_since(db, id, failure, check.tray, good) }
+  }
+
   var trays = List<Int>()
   for number in good + 1..failure {
     invariant every tray in trays {
       db.trays.row((id, tray))?.status.check_number() is some(pass) and good < pass < number
     }
 
+    invariant if is_valid(db) {
+      every tray: Int {
+        trays.has(tray)
+          == (db.trays.row((id, tray))?.status is some(:passed(pass)) and good < pass < number)
+      }
+    }
+
+    invariant if is_valid(db) {
+      every i in 1..trays.size { trays[i - 1] < trays[i] }
+    }
+
     if recorded(db, id, number).verdict is :passed {
-      trays.append(db.trays_covered_by((id, number)))
+      proof {
+        if is_valid(db) { pass_divides_trays(db, id, number) }
+      }
+
+      covered = db.trays_covered_by((id, number))
+      prove if is_valid(db) {
+        every tray in covered { db.trays.row((id, tray))?.status == :passed(number) }
+      }
+
+      prove if is_valid(db) {
+        every a in trays {
+          every b in covered { a < b }
+        }
+      }
+
+      trays.append(covered)
     }
   }
 
@@ -74,12 +133,48 @@ pub proof fn listed_is_never_good_again(
   pass: Int,
   tray: Int,
 ) {
-  require 1 <= failure < before and last_good(db, id, before, below) == pass
-
-  // A pass releases the tray that it measured.
-  require db.checks.row((id, pass))?.tray == tray
-  require db.trays.row((id, tray))?.status == :passed(pass)
+  require is_valid(db) and 1 <= failure < before
+  require last_good(db, id, before, below) == pass and db.checks.row((id, pass))?.tray == tray
   claim not to_fetch_back(db, id, failure).has(tray)
+
+  pass_divides_trays(db, id, pass)
+}
+
+// Whether `found` is the highest tray under `below` whose own pass stood before this check.
+pub spec fn is_last_good(db: State, id: Text, before: Int, below: Int, found: Int?) -> Bool {
+  (found is not some(good) or (good < below and is_good(db, id, before, good)))
+    and every tray: Int {
+      if tray < below and is_good(db, id, before, tray) {
+        found is some(highest) and tray <= highest
+      }
+    }
+}
+
+// A pass stands until a failure lists the tray that it measured.
+spec fn is_good(db: State, id: Text, before: Int, tray: Int) -> Bool {
+  db.trays.row((id, tray))?.status is some(:passed(pass))
+    and pass < before
+    and db.checks.row((id, pass))?.tray == tray
+    and every failure: Int {
+      if failure < before { not is_listed(db, id, failure, tray) }
+    }
+}
+
+// The rule in NOTES.md for what a failure lists to be fetched back.
+pub spec fn is_listed(db: State, id: Text, failure: Int, tray: Int) -> Bool {
+  check = db.checks.row((id, failure)) else return false
+  match db.trays.row((id, check.tray))?.status {
+    some(:passed(_)) if check.verdict is :failed => db.trays.row((id, tray))?.status
+        is some(:passed(pass))
+      and pass < failure
+      and every good in 1..failure {
+        if stood(db, id, good, failure, check.tray) {
+          db.checks.row((id, good)) is some(it) and it.tray < tray
+        }
+      }
+    some(:sorted(_)) => check.was_released and tray == check.tray
+    else => false
+  }
 }
 
 spec fn stood(db: State, id: Text, number: Int, before: Int, below: Int) -> Bool {

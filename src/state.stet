@@ -73,6 +73,12 @@ pub fn State.has_waiting_trays(self, machine_id: Str) -> Bool {
 
 // The numbers of the trays that a check released or held, in order.
 pub fn State.trays_covered_by(self, check: CheckKey) -> List<Int> {
+  claim every number: Int {
+    result.has(number) == (@trays.row((check.0, number))?.status.check_number() == check.1)
+  }
+
+  claim every i in 1..result.size { result[i - 1] < result[i] }
+
   @trays.all_with_key(it => it.check, check).keys().map(key => key.1)
 }
 

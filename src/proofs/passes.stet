@@ -1,0 +1,73 @@
+// The searches go by the numbers of checks, and the rules by those of trays. These join the two.
+part of passes
+
+// A pass released its own tray. Those below were released no later, and those above later.
+proof fn pass_divides_trays(db: State, id: Text, pass: Int) {
+  require is_valid(db) and id.size <= Size.max_items() and 0 <= pass <= Int.max_value()
+  claim if db.checks.row((id, pass)) is some(check) and check.verdict is :passed {
+    db.trays.row((id, check.tray))?.status == :passed(pass) and every tray: Int {
+      if db.trays.row((id, tray))?.status is some(:passed(other)) {
+        (other > pass) == (tray > check.tray)
+      }
+    }
+  }
+}
+
+// The search goes by `stood`, which comes to the same as `is_good`, and takes passes in order.
+proof fn good_trays_stood(db: State, id: Text, before: Int, below: Int) {
+  require is_valid(db)
+    and id.size <= Size.max_items()
+    and Int.min_value() <= before <= Int.max_value()
+  claim every pass in 1..before {
+    if db.checks.row((id, pass)) is some(check) and check.verdict is :passed {
+      stood(db, id, pass, before, below)
+        == (check.tray < below and is_good(db, id, before, check.tray))
+    }
+  } by {
+    stands_until_listed(db, id, pass, before, below)
+  }
+}
+
+proof fn stands_until_listed(db: State, id: Text, pass: Int, before: Int, below: Int) {
+  require is_valid(db) and id.size <= Size.max_items() and 1 <= pass < before <= Int.max_value()
+  claim if db.checks.row((id, pass)) is some(check) and check.verdict is :passed {
+    stood(db, id, pass, before, below)
+      == (check.tray < below and is_good(db, id, before, check.tray))
+  }
+
+  pass_divides_trays(db, id, pass)
+  if db.checks.row((id, pass)) is some(check) and check.verdict is :passed {
+    prove every later in pass + 1..before {
+      if casts_doubt(db, id, later, check.tray) { is_listed(db, id, later, check.tray) }
+    }
+
+    prove every failure: Int {
+      if is_listed(db, id, failure, check.tray) {
+        any later in pass + 1..=failure { casts_doubt(db, id, later, check.tray) }
+      }
+    }
+  }
+}
+
+// A failure on a passed tray lists what the passes between its last good one and itself released.
+proof fn lists_passes_since(db: State, id: Text, failure: Int, measured: Int, good: Int) {
+  require is_valid(db) and id.size <= Size.max_items() and 0 <= good < failure <= Int.max_value()
+  require db.checks.row((id, failure))?.tray == measured and casts_doubt(db, id, failure, measured)
+  require good == 0 or stood(db, id, good, failure, measured)
+  require every later in good + 1..failure { not stood(db, id, later, failure, measured) }
+  claim every tray: Int {
+    is_listed(db, id, failure, tray)
+      == (db.trays.row((id, tray))?.status is some(:passed(pass)) and good < pass < failure)
+  }
+
+  pass_divides_trays(db, id, good)
+  prove every earlier in 1..good {
+    if stood(db, id, earlier, failure, measured) {
+      db.checks.row((id, earlier)) is some(a)
+        and db.checks.row((id, good)) is some(b)
+        and a.tray < b.tray
+    }
+  } by {
+    pass_divides_trays(db, id, earlier)
+  }
+}
