@@ -2,10 +2,14 @@
 import server/backend { User }
 import ./access
 import ./account { Signature }
+import ./invariants { is_valid }
 import ./passes
+import ./passes { is_last_good, is_listed }
 import ./records { Check, Machine, Setup, Status, Tray, TrayKey }
 import ./state { State }
 import ./trays { NextTray }
+
+part proofs/floor
 
 // A tray's status, without its details.
 pub type Stage = waiting | passed | held | claimed | sorted | struck_out
@@ -38,15 +42,35 @@ pub data Standing {
 const latest_count = 24
 
 export query machines(_: User, db: State) -> List<Standing> {
+  claim if succeeds and is_valid(db) {
+    every shown in result { is_true_to_rows(db, shown) }
+  }
+
+  claim if succeeds {
+    every id: Text {
+      db.machines.row(id) is none or any shown in result { shown.id == id }
+    }
+  }
+
+  claim if succeeds { result.size == db.machines.size() }
+
   access.machines(db).map(((id, machine)) => standing(db, id, machine))
 }
 
 export query one(_: User, db: State, id: Text) -> Standing {
+  claim if is_valid(db) { succeeds == (db.machines.row(id) is not none) }
+  claim if succeeds and is_valid(db) { result.id == id and is_true_to_rows(db, result) }
+
   standing(db, id, access.machine(db, id))
 }
 
 fn standing(db: State, id: Str, machine: Machine) -> Standing {
-  waiting = tiles(db.trays.all_with_key(it => it.waiting, id).to_list())
+  claim if succeeds { result.id == id }
+  claim if is_valid(db) and db.machines.row(id) == machine {
+    succeeds and is_true_to_rows(db, result)
+  }
+
+  waiting = waiting_tiles(db, id)
   newest_first = db.trays.all().under(id).reversed().limit(latest_count).to_list()
   next = trays.next_tray(db, id, machine)
   Standing {
@@ -55,7 +79,7 @@ fn standing(db: State, id: Str, machine: Machine) -> Standing {
     condition: condition(machine, waiting.size, is_proven(db, id, machine)),
     next,
     waiting,
-    held: tiles(db.trays.all_with_key(it => it.held, id).to_list()),
+    held: held_tiles(db, id),
     latest: tiles(newest_first.reversed()),
     last_good: last_good_before(db, id, db.checks.count_under(id) + 1, next.number),
     stopped_by: machine.stopped_by.map(number => failure(db, id, number)),
@@ -77,6 +101,8 @@ fn is_proven(db: State, id: Str, machine: Machine) -> Bool {
 
 // The highest tray below `tray` whose pass still stood when check number `check` was recorded.
 pub fn last_good_before(db: State, id: Str, check: Int, tray: Int) -> Finding? {
+  claim succeeds and (not is_valid(db) or is_last_good(db, id, check, tray, result?.tray))
+
   number = try passes.last_good(db, id, check, tray)
   finding(db, number, access.check(db, id, number))
 }
@@ -86,8 +112,42 @@ pub fn finding(db: State, number: Int, check: Check) -> Finding {
 }
 
 pub fn failure(db: State, id: Str, number: Int) -> Failure {
+  claim succeeds == (db.checks.row((id, number)) is not none)
+  claim if succeeds {
+    result.number == number and (not is_valid(db) or has_whole_list(db, id, result))
+  }
+
   Finding { tray, note, made, .. } = finding(db, number, access.check(db, id, number))
   Failure { number, tray, note, made, fetch_back: passes.to_fetch_back(db, id, number) }
+}
+
+fn waiting_tiles(db: State, id: Text) -> List<Tile> {
+  claim has_just(db, id, result, [Stage.waiting])
+
+  rows = db.trays.all_with_key(it => it.waiting, id).to_list()
+  prove every number: Int {
+    rows.map(row => row.0).has((id, number))
+      == (db.trays.row((id, number)) is some(tray) and [Stage.waiting].has(stage_of(tray.status)))
+  }
+
+  prove every row in rows { row.0.0 == id and db.trays.row(row.0) == row.1 }
+  prove every i in 1..rows.size { rows[i - 1].0.1 < rows[i].0.1 }
+  tiles(rows)
+}
+
+fn held_tiles(db: State, id: Text) -> List<Tile> {
+  claim has_just(db, id, result, [Stage.held, :claimed])
+
+  rows = db.trays.all_with_key(it => it.held, id).to_list()
+  prove every number: Int {
+    rows.map(row => row.0).has((id, number))
+      == (db.trays.row((id, number)) is some(tray)
+        and [Stage.held, :claimed].has(stage_of(tray.status)))
+  }
+
+  prove every row in rows { row.0.0 == id and db.trays.row(row.0) == row.1 }
+  prove every i in 1..rows.size { rows[i - 1].0.1 < rows[i].0.1 }
+  tiles(rows)
 }
 
 fn tiles(rows: [(TrayKey, Tray)]) -> List<Tile> {
@@ -106,4 +166,54 @@ pub table stage_of(status: Status) -> Stage {
   :claimed(_)    => :claimed
   :sorted(_)     => :sorted
   :struck_out(_) => :struck_out
+}
+
+// ## What's proved
+
+spec fn is_true_to_rows(db: State, shown: Standing) -> Bool {
+  id = shown.id
+  has_just(db, id, shown.waiting, [:waiting])
+    and has_just(db, id, shown.held, [:held, :claimed])
+    and is_last_good(
+      db,
+      id,
+      db.checks.count_in(:under(id)) + 1,
+      db.trays.count_in(:under(id)) + 1,
+      shown.last_good?.tray,
+    )
+    and shown.stopped_by?.number == db.machines.row(id)?.stopped_by
+    and (shown.stopped_by is not some(stop) or has_whole_list(db, id, stop))
+}
+
+// The tiles are the machine's trays that are at these stages, each once and with its contents.
+spec fn has_just(db: State, id: Text, shown: [Tile], stages: [Stage]) -> Bool {
+  (every number: Int {
+    shown.any(tile => tile.number == number)
+      == (db.trays.row((id, number)) is some(tray) and stages.has(stage_of(tray.status)))
+  })
+    and (every tile in shown { db.trays.row((id, tile.number))?.parts == tile.parts })
+    and every i in 1..shown.size { shown[i - 1].number < shown[i].number }
+}
+
+pub spec fn has_whole_list(db: State, id: Text, shown: Failure) -> Bool {
+  every tray: Int {
+    shown.fetch_back.has(tray) == is_listed(db, id, shown.number, tray)
+  }
+}
+
+// So the parts on those tiles add up to all that the machine has at those stages.
+pub proof fn tiles_add_up(db: State, id: Text, shown: [Tile], stages: [Stage]) {
+  require is_valid(db) and id.size <= Size.max_items() and has_just(db, id, shown, stages)
+  claim shown.sum(tile => Int(tile.parts))
+    == range_list(1, db.trays.count_under(id) + 1).sum(number => parts_at(db, id, number, stages))
+
+  prove every tile in shown { shown.any(it => it.number == tile.number) }
+
+  adds_up_to(db, id, shown, stages, db.trays.count_under(id))
+}
+
+spec fn parts_at(db: State, id: Text, number: Int, stages: [Stage]) -> Int {
+  if id.size > Size.max_items() or not 0 <= number <= Int.max_value() { return 0 }
+  tray = db.trays.row((id, number)) else return 0
+  if stages.has(stage_of(tray.status)) { tray.parts } else { 0 }
 }
