@@ -3,6 +3,7 @@ import server/backend { User }
 import ./access
 import ./account
 import ./floor { Finding }
+import ./invariants { is_valid }
 import ./records { CheckKey, Tray, TrayKey }
 import ./sorting { Claim, Entry, entry_of }
 import ./state { State }
@@ -28,12 +29,55 @@ pub data Hold {
 
 // The oldest failure comes first.
 export query open(user: User, db: State) -> List<Hold> {
+  claim if succeeds and is_valid(db) {
+    every hold in result { is_right(db, hold) }
+  }
+
+  claim if succeeds and is_valid(db) {
+    every key: TrayKey {
+      holder(db.trays.row(key)) is not some(failure)
+        or any hold in result { hold.machine_id == key.0 and hold.failure.number == failure }
+    }
+  }
+
   var holds = List<Hold>()
-  for (machine_id, machine) in access.machines(db) {
-    for number, jobs in jobs_by_failure(user, db, machine_id) {
+  machines = access.machines(db)
+  for done, (machine_id, machine) in machines {
+    invariant if is_valid(db) {
+      every hold in holds { is_right(db, hold) }
+    }
+
+    invariant every i in 0..done { has_every_hold(db, machines[i].0, holds) }
+
+    by_failure = jobs_by_failure(user, db, machine_id)
+    for number, jobs in by_failure {
+      invariant if is_valid(db) {
+        every hold in holds { is_right(db, hold) }
+      }
+
+      invariant every i in 0..done { has_every_hold(db, machines[i].0, holds) }
+      invariant every other, _ in by_failure {
+        _rest.has(other)
+          or holds.any(hold => hold.machine_id == machine_id and hold.failure.number == other)
+      }
+
       failure = floor.finding(db, number, access.check(db, machine_id, number))
       look_for = faults(db, machine_id, number)
       holds.push(Hold { machine_id, machine: machine.setup.name, failure, look_for, jobs })
+    }
+  }
+
+  prove every id: Text { db.machines.row(id) is none or has_every_hold(db, id, holds) }
+  prove if is_valid(db) {
+    every key: TrayKey {
+      db.trays.row(key) is none or db.machines.row(key.0) is not none
+    }
+  }
+
+  prove if is_valid(db) {
+    every key: TrayKey {
+      holder(db.trays.row(key)) is not some(failure)
+        or any hold in holds { hold.machine_id == key.0 and hold.failure.number == failure }
     }
   }
 
@@ -41,8 +85,36 @@ export query open(user: User, db: State) -> List<Hold> {
 }
 
 fn jobs_by_failure(user: User, db: State, machine_id: Str) -> Map<Int, List<Job>> {
+  claim every failure, jobs in result { has_just_its_trays(db, machine_id, failure, jobs) }
+  claim every number: Int {
+    holder(db.trays.row((machine_id, number))) is not some(failure) or result.has(failure)
+  }
+
   var jobs = Map<Int, List<Job>>()
-  for (key, tray) in db.trays.all_with_key(it => it.held, machine_id).to_list() {
+  held = db.trays.all_with_key(it => it.held, machine_id).to_list()
+  prove every number: Int {
+    held.map(row => row.0).has((machine_id, number))
+      == (holder(db.trays.row((machine_id, number))) is not none)
+  }
+
+  prove every row in held {
+    row.0.0 == machine_id and db.trays.row(row.0) == row.1 and holder(row.1) is not none
+  }
+
+  for done, (key, tray) in held {
+    invariant every i in 0..done {
+      holder(held[i].1) is some(cause)
+        and jobs.get(cause) is some(listed)
+        and listed.any(it => it.number == held[i].0.1)
+    }
+
+    invariant every cause, listed in jobs {
+      every it in listed {
+        holder(db.trays.row((machine_id, it.number))) == cause
+          and db.trays.row((machine_id, it.number))?.parts == it.parts
+      }
+    }
+
     failure = tray.status.check_number() else panic("a held tray has a failure")
     jobs.get_or_insert(failure, []).push(job(user, db, key, tray))
   }
@@ -53,9 +125,35 @@ fn jobs_by_failure(user: User, db: State, machine_id: Str) -> Map<Int, List<Job>
 // What this failure found, with any earlier one that hadn't been fixed by then, and any later one,
 // since that holds the same trays too.
 fn faults(db: State, machine_id: Str, failure: Int) -> List<Text> {
+  claim if succeeds and is_valid(db) and db.checks.row((machine_id, failure)) is not none {
+    tells_of_every_fault(db, machine_id, failure, result)
+  }
+
   var first = failure, notes = List<Text>()
-  while is_unfixed_failure(db, (machine_id, first - 1)) { first -= 1 }
-  for number in first..=db.checks.count_under(machine_id) {
+  while is_unfixed_failure(db, (machine_id, first - 1)) {
+    invariant first <= failure and every number in first..failure {
+      db.checks.row((machine_id, number))?.verdict == :failed
+        and db.fixes.row((machine_id, number)) is none
+    }
+
+    first -= 1
+  }
+
+  proof {
+    if is_valid(db) and db.checks.row((machine_id, failure)) is not none {
+      prove every number in 1..first { not is_unfixed_at(db, machine_id, number, failure) } by {
+        stop_lasts_until_fix(db, machine_id, number, first - 1)
+      }
+    }
+  }
+
+  for number in first..db.checks.count_under(machine_id) + 1 {
+    invariant every earlier in first..number {
+      if db.checks.row((machine_id, earlier)) is some(found) and found.verdict is :failed {
+        notes.has(found.note)
+      }
+    }
+
     check = access.check(db, machine_id, number)
     if check.verdict is :failed and not notes.has(check.note) { notes.push(check.note) }
   }
@@ -80,4 +178,59 @@ fn job(user: User, db: State, key: TrayKey, tray: Tray) -> Job {
     entry: entry_of(sorting.counts),
     is_mine: sorting.sorter.by == user.id,
   }
+}
+
+// ## What's proved
+
+spec fn is_right(db: State, hold: Hold) -> Bool {
+  has_just_its_trays(db, hold.machine_id, hold.failure.number, hold.jobs)
+    and tells_of_every_fault(db, hold.machine_id, hold.failure.number, hold.look_for)
+}
+
+spec fn has_every_hold(db: State, id: Text, holds: [Hold]) -> Bool {
+  every number: Int {
+    holder(db.trays.row((id, number))) is not some(failure)
+      or holds.any(hold => hold.machine_id == id and hold.failure.number == failure)
+  }
+}
+
+// The hold's jobs are the trays that its failure is holding, each with its contents.
+spec fn has_just_its_trays(db: State, id: Text, failure: Int, jobs: [Job]) -> Bool {
+  (every number: Int {
+    jobs.any(job => job.number == number) == (holder(db.trays.row((id, number))) == failure)
+  }) and every job in jobs { db.trays.row((id, job.number))?.parts == job.parts }
+}
+
+spec fn holder(tray: Tray?) -> Int? {
+  match tray?.status {
+    some(:held(failure)) => failure
+    some(:claimed(sorting)) => sorting.failure
+    else => none
+  }
+}
+
+spec fn tells_of_every_fault(db: State, id: Text, failure: Int, notes: [Text]) -> Bool {
+  every number: Int {
+    if db.checks.row((id, number)) is some(check) and is_unfixed_at(db, id, number, failure) {
+      notes.has(check.note)
+    }
+  }
+}
+
+// Whether check `number` is a failure that hadn't been fixed by check `then`, as a later one
+// hadn't. A fix ends the failure that it's saved under, and all of those before it.
+spec fn is_unfixed_at(db: State, id: Text, number: Int, then: Int) -> Bool {
+  db.checks.row((id, number))?.verdict == :failed and every fixed: Int {
+    not (number <= fixed < then) or db.fixes.row((id, fixed)) is none
+  }
+}
+
+// A stopped machine has no tray that could pass.
+proof fn stop_lasts_until_fix(db: State, id: Text, number: Int, then: Int) {
+  require is_valid(db) and id.size <= Size.max_items() and 1 <= number <= then <= Int.max_value()
+  claim if is_unfixed_at(db, id, number, then) and db.checks.row((id, then)) is not none {
+    db.checks.row((id, then))?.verdict == :failed
+  }
+
+  if number < then { stop_lasts_until_fix(db, id, number, then - 1) }
 }

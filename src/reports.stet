@@ -5,6 +5,8 @@ import ./access
 import ./account { signature, Signature }
 import ./floor { Failure, Finding }
 import ./history { TrayLine }
+import ./invariants { is_valid }
+import ./passes { is_last_good }
 import ./state { State }
 
 pub data ShownFix { note: Text, made: Signature }
@@ -19,6 +21,13 @@ pub data Report {
 }
 
 export query of_failure(_: User, db: State, machine_id: Text, number: Int) -> Report {
+  claim if succeeds and is_valid(db) {
+    result.failure.number == number
+      and floor.has_whole_list(db, machine_id, result.failure)
+      and db.checks.row((machine_id, number)) is some(failure)
+      and is_last_good(db, machine_id, number, failure.tray, result.last_good?.tray)
+  }
+
   machine = access.machine(db, machine_id)
   check = access.check(db, machine_id, number)
   if check.verdict is :passed {

@@ -5,6 +5,8 @@ import ./access { Correction }
 import ./account { signature, Signature }
 import ./corrections { Subject }
 import ./floor { Failure, Finding }
+import ./invariants { is_valid }
+import ./passes { is_listed }
 import ./records { Counts, Tray, TrayKey }
 import ./state { State }
 
@@ -32,6 +34,10 @@ pub data Story {
 }
 
 export query of_tray(user: User, db: State, machine_id: Text, number: Int) -> Story {
+  claim if succeeds and is_valid(db) {
+    has_every_warning(db, (machine_id, number), result.listed_by)
+  }
+
   machine = access.machine(db, machine_id)
   tray = access.tray(db, machine_id, number)
   events = logging(db, tray) + checking(db, (machine_id, number), tray) + closing(db, tray)
@@ -48,13 +54,49 @@ export query of_tray(user: User, db: State, machine_id: Text, number: Int) -> St
 
 // Only a failure that's later than the check which released or held the tray can have listed it.
 fn failures_listing(db: State, key: TrayKey, tray: Tray) -> List<Failure> {
+  claim if succeeds and is_valid(db) and db.trays.row(key) == tray {
+    has_every_warning(db, key, result)
+  }
+
   (machine_id, number) = key
   deciding = tray.status.check_number() else return []
-  late = db.checks.all_with_key(it => it.late, machine_id).after((machine_id, deciding)).keys()
-  late.filter_map(check => {
-    failure = floor.failure(db, machine_id, check.1)
-    if failure.fetch_back.has(number) { some(failure) } else { none }
-  })
+  late = db.checks.all_with_key(it => it.late, machine_id).keys()
+  prove every check in late { check.0 == machine_id }
+  prove every other: Int {
+    if db.checks.row((machine_id, other))?.was_released == true { late.has((machine_id, other)) }
+  }
+
+  prove if is_valid(db) and db.trays.row(key) == tray {
+    every other: Int {
+      if is_listed(db, machine_id, other, number) {
+        other > deciding and late.has((machine_id, other))
+      }
+    }
+  }
+
+  var listing = List<Failure>()
+  for done, (_, check) in late {
+    invariant if is_valid(db) {
+      every shown in listing {
+        is_listed(db, machine_id, shown.number, number)
+          and floor.has_whole_list(db, machine_id, shown)
+      }
+    }
+
+    invariant if is_valid(db) {
+      every i in 0..done {
+        late[i].1 <= deciding
+          or not is_listed(db, machine_id, late[i].1, number)
+          or listing.any(shown => shown.number == late[i].1)
+      }
+    }
+
+    if check <= deciding { continue }
+    failure = floor.failure(db, machine_id, check)
+    if failure.fetch_back.has(number) { listing.push(failure) }
+  }
+
+  listing
 }
 
 fn logging(db: State, tray: Tray) -> List<Event> {
@@ -99,4 +141,11 @@ fn closing(db: State, tray: Tray) -> List<Event> {
     ]
     :waiting | :passed(_) | :held(_) => []
   }
+}
+
+// The warnings are those of the failures that list the tray, and each has its whole list.
+spec fn has_every_warning(db: State, key: TrayKey, shown: [Failure]) -> Bool {
+  (every number: Int {
+    shown.any(failure => failure.number == number) == is_listed(db, key.0, number, key.1)
+  }) and every failure in shown { floor.has_whole_list(db, key.0, failure) }
 }
