@@ -1,51 +1,95 @@
 // Plays long, muddled shifts on the real server, and compares each answer with a plain model that's
 // written from the brief. Many of the steps are mistakes, which both have to refuse.
-import calls { Seen }
+import calls { Edit, Seen }
 import random
 import test_tabs { css, BrowserTab }
 import extra/data_table { Query }
 import server/scenarios { TestClient, kill, start }
+import ./account { Signature }
 import ./checks
+import ./corrections
 import ./floor { Stage }
 import ./history
+import ./jobs { Hold, Job }
 import ./machines
 import ./main { play }
 import ./records { Counts }
 import ./reports
 import ./shop { logging, open_shop, refusal, setup_of }
-import ./sorting
+import ./sorting { Claim, Entry, entry_of }
+import ./story
 
-type Move = log | pass | reject | fix | take_tray | count_up
+type Move =
+  | log
+  | pass
+  | reject
+  | fix
+  | take_tray
+  | count_some
+  | count_up
+  | hand_back
+  | recount
+  | strike_out
 
-// `person` is a position in the crew, and `miscount` is how far a sorter's total is out.
-data Step { move: Move, person: Int, tray: Int, miscount: Int }
+// `person` is a position in the crew, and `miscount` is how far a sorter's total is out. `choice`
+// picks the fault that's found, the contents that a recount gives or how many parts are counted.
+data Step { move: Move, person: Int, tray: Int, miscount: Int = 0, choice: Int = 0 }
 
-data PlainTray { stage: Stage, sorter: Int? = none }
+fn Step.fault(self) -> Text { "Fault {@choice}" }
+fn Step.contents(self) -> Int { 9 + @choice }
+fn Step.counts_so_far(self) -> Counts { Counts { good: 3 * @choice, rejected: 1 } }
+
+const no_counts = Counts { good: 0, rejected: 0 }
+
+// `held_by` is a failure's number, and `faults` is what its sorter has to be told.
+data PlainTray {
+  stage: Stage,
+  parts: Int,
+  logger: Int,
+  sorter: Int? = none,
+  counts: Counts = no_counts,
+  held_by: Int? = none,
+  faults: List<Text> = [],
+}
+
+fn PlainTray.is_held(self) -> Bool { @stage is :held | :claimed }
 
 // What a failure's report says, which is settled when the failure is recorded.
 data PlainReport { number: Int, tray: Int, last_good: Int?, fetch_back: List<Int> }
 
-// `good` has each tray whose own pass still stands.
+// `good` has each tray whose own pass still stands, and `unfixed` each fault since the last fix.
 data PlainMachine {
   trays: List<PlainTray> = [],
-  is_stopped: Bool = false,
+  unfixed: List<Text> = [],
   check_count: Int = 0,
   good: List<Int> = [],
   reports: List<PlainReport> = [],
 }
 
-// The crew is two operators and then an inspector.
+fn PlainMachine.is_stopped(self) -> Bool { not @unfixed.is_empty() }
+
+// The crew is two operators, an inspector and a supervisor.
+const crew_names: List<Text> = ["ann", "bo", "ida", "Supervisor"]
 const inspector = 2
 
-// No two trays are the same size, so a total that counts the wrong one is wrong.
+// No two trays are logged at the same size, so a total that counts the wrong one is wrong.
 fn contents(tray: Int) -> Int { 10 + tray }
 
 // Returns whether the step is allowed.
 fn PlainMachine.apply(edit self, step: Step) -> Bool {
   stage = @trays.get(step.tray - 1)?.stage
+  may_inspect = step.person >= inspector
   match step.move {
-    :log => @trays.push(PlainTray { stage: if @is_stopped { :held } else { :waiting } })
-    :pass if step.person == inspector and stage == :waiting => {
+    :log => {
+      @trays.push(PlainTray {
+        stage: :waiting,
+        parts: contents(@trays.size + 1),
+        logger: step.person,
+      })
+
+      if @is_stopped() { @hold_waiting_trays() }
+    }
+    :pass if may_inspect and stage == :waiting => {
       for i in 0..step.tray {
         if @trays[i].stage is :waiting { @trays[i].stage = :passed }
       }
@@ -53,28 +97,67 @@ fn PlainMachine.apply(edit self, step: Step) -> Bool {
       @check_count += 1
       @good.push(step.tray)
     }
-    :reject if step.person == inspector and stage is not none => {
+    :reject if may_inspect and stage is not none => {
       @check_count += 1
       @write_report(step.tray)
+      @unfixed.push(step.fault())
       for edit tray in @trays {
-        if tray.stage is :waiting { tray.stage = :held }
+        if tray.is_held() { tray.faults.push(step.fault()) }
       }
 
-      @is_stopped = true
+      @hold_waiting_trays()
     }
-    :fix if @is_stopped => @is_stopped = false
-    :take_tray if stage == :held => @trays[step.tray - 1] = PlainTray {
-      stage: :claimed,
-      sorter: step.person,
-    }
-    :take_tray if stage == :claimed => return @trays[step.tray - 1].sorter == step.person
-    :count_up
-      if stage == :claimed and @trays[step.tray - 1].sorter == step.person and step.miscount == 0 =>
-        @trays[step.tray - 1].stage = :sorted
+    :fix if @is_stopped() => @unfixed.clear()
+    :take_tray | :count_some | :count_up | :hand_back | :recount | :strike_out
+      if stage is not none => return @trays[step.tray - 1].apply(step)
     else => return false
   }
 
   true
+}
+
+fn PlainTray.apply(edit self, step: Step) -> Bool {
+  may_inspect = step.person >= inspector
+  is_sorter = @stage is :claimed and @sorter == step.person
+  may_correct = if @stage is :waiting {
+    may_inspect or @logger == step.person
+  } else {
+    @is_held() and may_inspect and not is_sorter
+  }
+
+  so_far = step.counts_so_far()
+  match step.move {
+    :take_tray if @stage is :held => {
+      @stage = :claimed
+      @sorter = step.person
+    }
+    :take_tray => return is_sorter
+    :count_some if is_sorter and so_far.good + so_far.rejected <= @parts => @counts = so_far
+    :count_up if is_sorter and step.miscount == 0 => {
+      @stage = :sorted
+      @counts = Counts { good: @parts - 3, rejected: 3 }
+    }
+    :hand_back if @stage is :claimed and (is_sorter or may_inspect) => {
+      @stage = :held
+      @sorter = none
+      @counts = no_counts
+    }
+    :recount if may_correct and step.contents() != @parts => @parts = step.contents()
+    :strike_out if may_correct and @stage is not :claimed => @stage = :struck_out
+    else => return false
+  }
+
+  true
+}
+
+fn PlainMachine.hold_waiting_trays(edit self) {
+  for edit tray in @trays {
+    if tray.stage is :waiting {
+      tray.stage = :held
+      tray.held_by = @check_count
+      tray.faults = @unfixed
+    }
+  }
 }
 
 fn PlainMachine.write_report(edit self, tray: Int) {
@@ -94,26 +177,54 @@ fn PlainMachine.numbers_in(self, stage: Stage) -> List<Int> {
 }
 
 fn PlainMachine.parts_in(self, stages: [Stage]) -> Int {
-  var total = 0
-  for i, tray in @trays {
-    if stages.has(tray.stage) { total += contents(i + 1) }
-  }
-
-  total
+  @trays.filter(tray => stages.has(tray.stage)).sum(tray => tray.parts)
 }
 
+fn holds_on(person: TestClient, id: Str) -> List<Hold> {
+  person.send(Server.jobs.open()).filter(hold => hold.machine_id == id)
+}
+
+fn job_for(person: TestClient, id: Str, tray: Int) -> Job? {
+  holds_on(person, id).flat_map(hold => hold.jobs).first_where(job => job.number == tray)
+}
+
+// Each call is made from what this person's screen would show. If it shows no such job or claim,
+// the call is still sent, for the server to refuse.
 fn send_step(person: TestClient, id: Str, step: Step) {
   shown = person.send(Server.floor.one(id))
   match step.move {
     :log => person.send(logging(person, id, contents(shown.next.number)))
     :pass => person.send(Server.checks.record_pass(id, step.tray, ""))
-    :reject => _ = person.send(Server.checks.record_failure(id, step.tray, "Burr"))
+    :reject => _ = person.send(Server.checks.record_failure(id, step.tray, step.fault()))
     :fix =>
       person.send(Server.machines.record_fix(id, Seen.of(shown.stopped_by?.number else 0), "Done"))
     :take_tray => person.send(Server.sorting.claim_tray(id, step.tray))
+    :count_some => {
+      saved = job_for(person, id, step.tray)?.entry else Entry {}
+      change = Edit.of(saved, entry_of(step.counts_so_far()))
+      _ = person.send(Server.sorting.save_counts(id, step.tray, change))
+    }
     :count_up => {
-      counts = Counts { good: contents(step.tray) - 3, rejected: 3 + step.miscount }
+      parts = person.send(Server.story.of_tray(id, step.tray)).subject.parts
+      counts = Counts { good: parts - 3, rejected: 3 + step.miscount }
       person.send(Server.sorting.release(id, step.tray, counts))
+    }
+    :hand_back => {
+      nobody = Signature { by: "", at: Moment.epoch() }
+      sorter = job_for(person, id, step.tray)?.claim?.sorter else nobody
+      person.send(Server.sorting.hand_back(Seen.of(Claim {
+        machine_id: id,
+        number: step.tray,
+        sorter,
+      })))
+    }
+    :recount => {
+      seen = Seen.of(person.send(Server.story.of_tray(id, step.tray)).subject)
+      person.send(Server.corrections.recount(seen, step.contents(), "Weighed it"))
+    }
+    :strike_out => {
+      seen = Seen.of(person.send(Server.story.of_tray(id, step.tray)).subject)
+      person.send(Server.corrections.strike_out(seen, "Logged twice"))
     }
   }
 }
@@ -123,10 +234,41 @@ fn expect_agreement(person: TestClient, id: Str, model: PlainMachine) {
   expect shown.waiting.sum(tile => tile.parts) == model.parts_in([:waiting])
   expect shown.held.sum(tile => tile.parts) == model.parts_in([:held, :claimed])
   expect shown.last_good?.tray == model.good.max()
-  expect (shown.condition is :stopped) == model.is_stopped
+  expect (shown.condition is :stopped) == model.is_stopped()
 
-  listed = person.send(Server.history.trays(id, Query { page_size: 100 })).rows
-  expect listed.reversed().map(line => line.stage) == model.trays.map(tray => tray.stage)
+  listed = person.send(Server.history.trays(id, Query { page_size: 100 })).rows.reversed()
+  expect listed.map(line => line.stage) == model.trays.map(tray => tray.stage)
+  for i, tray in model.trays {
+    expect listed[i].parts == tray.parts and listed[i].logged.by == crew_names[tray.logger]
+    expect listed[i].counts == if tray.stage is :sorted { some(tray.counts) } else { none }
+  }
+}
+
+fn expect_same_jobs(person: TestClient, position: Int, id: Str, model: PlainMachine) {
+  holds = holds_on(person, id)
+  expect holds.flat_map(hold => hold.jobs.map(job => job.number)).sorted()
+    == (model.numbers_in(:held) + model.numbers_in(:claimed)).sorted()
+
+  for hold in holds {
+    for job in hold.jobs {
+      tray = model.trays[job.number - 1]
+      expect hold.failure.number == tray.held_by and job.parts == tray.parts
+      expect hold.look_for == without_repeats(tray.faults)
+      expect job.claim?.sorter.by == tray.sorter.map(sorter => crew_names[sorter])
+      expect job.is_mine == (tray.sorter == position)
+      expect Counts { good: job.entry.good else 0, rejected: job.entry.rejected else 0 }
+        == tray.counts
+    }
+  }
+}
+
+fn without_repeats(faults: [Text]) -> List<Text> {
+  var seen = List<Text>()
+  for fault in faults {
+    if not seen.has(fault) { seen.push(fault) }
+  }
+
+  seen
 }
 
 fn expect_same_reports(person: TestClient, id: Str, model: PlainMachine) {
@@ -138,42 +280,52 @@ fn expect_same_reports(person: TestClient, id: Str, model: PlainMachine) {
 }
 
 const moves: List<Move> = [
-  :log, :log, :log, :pass, :pass, :reject, :fix, :fix, :take_tray, :take_tray, :count_up, :count_up,
-  :count_up,
+  :log, :log, :log, :log, :pass, :pass, :reject, :reject, :fix, :fix, :take_tray, :take_tray,
+  :take_tray, :count_some, :count_some, :count_up, :count_up, :count_up, :hand_back, :recount,
+  :recount, :strike_out,
 ]
 
+// The stages at which a tray might take this move.
+table ready_for(move: Move) -> List<Stage> {
+  :take_tray                             => [:held]
+  :count_some or :count_up or :hand_back => [:claimed]
+  :recount or :strike_out                => [:waiting, :held, :claimed]
+  else                                   => [:waiting]
+}
+
 // Half of the steps name one of the last few trays, or the next, which doesn't exist. The rest name
-// the oldest tray that's ready for that move, or hardly any sorting would get done.
+// a tray that's ready for that move, and mostly its sorter, or hardly any sorting would get done.
 fn random_step(edit rng: random.Rng, model: PlainMachine) -> Step {
-  move = moves[rng.below(moves.size)]
-  ready: Stage = if move is :count_up {
-    :claimed
-  } else if move is :take_tray {
-    :held
-  } else {
-    :waiting
+  var step = Step {
+    move: moves[rng.below(moves.size)],
+    person: [0, 1, 2, 2, 3][rng.below(5)],
+    tray: max(1, model.trays.size + 1 - rng.below(5)),
+    miscount: [0, 0, 0, -1, 1][rng.below(5)],
+    choice: rng.below(12),
   }
 
-  aimed = if rng.below(2) == 0 { model.trays.find_where(tray => tray.stage == ready) } else { none }
-  Step {
-    move,
-    person: min(inspector, rng.below(5)),
-    tray: if aimed is some(at) { at + 1 } else { max(1, model.trays.size + 1 - rng.below(5)) },
-    miscount: [0, 0, 0, -1, 1][rng.below(5)],
+  ready = ready_for(step.move).flat_map(stage => model.numbers_in(stage))
+  if rng.below(2) == 0 and not ready.is_empty() {
+    step.tray = ready[rng.below(ready.size)]
+    if model.trays[step.tray - 1].sorter is some(sorter) and rng.below(3) > 0 {
+      step.person = sorter
+    }
   }
+
+  step
 }
 
 test "a muddled shift on two machines agrees with a plain model" with scenarios {
-  set_time_limit(2m)
+  set_time_limit(3m)
   play(() => {
     shop = open_shop()
-    crew = [copy shop.ann, copy shop.bo, copy shop.ida]
+    crew = [copy shop.ann, copy shop.bo, copy shop.ida, copy shop.supervisor]
     ids = [copy shop.lathe, shop.supervisor.send(Server.machines.add(setup_of("L32")))]
     var rng = random.new(each(1, 2, 3))
     var models = [PlainMachine {}, PlainMachine {}]
-    var allowed = Set<Move>()
-    for turn in 0..250 {
-      if turn == 125 {
+    var allowed = Set<Move>(), refused = Set<Move>()
+    for turn in 0..500 {
+      if turn == 250 {
         kill()
         start([])
       }
@@ -182,14 +334,18 @@ test "a muddled shift on two machines agrees with a plain model" with scenarios 
       step = random_step(edit rng, models[at])
       is_allowed = models[at].apply(step)
       expect refusal(() => send_step(crew[step.person], ids[at], step)).is_empty() == is_allowed
-      for i, id in ids { expect_agreement(crew[step.person], id, models[i]) }
-      if is_allowed { allowed.add(step.move) }
+      for i, id in ids {
+        expect_agreement(crew[step.person], id, models[i])
+        expect_same_jobs(crew[step.person], step.person, id, models[i])
+      }
+
+      if is_allowed { allowed.add(step.move) } else { refused.add(step.move) }
     }
 
     for i, id in ids { expect_same_reports(shop.ann, id, models[i]) }
 
-    // A shift in which some kind of step never worked would have tested little.
-    expect allowed.size == Move.all.size
+    // A shift in which some kind of step never worked, or never failed, would have tested little.
+    expect allowed.size == Move.all.size and Move.all.all(move => move is :log or refused.has(move))
   })
 }
 
@@ -198,19 +354,20 @@ test "a muddled shift on two machines agrees with a plain model" with scenarios 
 
 // Returns the steps of one job that the inspector does properly. Any tray at all may fail.
 fn second_thoughts(edit rng: random.Rng, model: PlainMachine) -> List<Step> {
-  (job, trays): (List<Move>, List<Int>) = match rng.below(10) {
+  (job, trays): (List<Move>, List<Int>) = match rng.below(11) {
     0 => ([:reject], List.filled_by(model.trays.size, i => i + 1))
     1 => ([:reject], model.numbers_in(:passed))
     2 => ([:reject], model.numbers_in(:sorted))
     3 => ([:take_tray, :count_up], model.numbers_in(:held))
-    4..=7 if model.is_stopped => ([:fix, :log, :log], [0])
+    4..=7 if model.is_stopped() => ([:fix, :log, :log], [0])
     4..=7 => ([:log, :pass], model.numbers_in(:waiting) + [model.trays.size + 1])
+    8 => ([:strike_out], model.numbers_in(:waiting))
     else => ([:log], [0])
   }
 
   if trays.is_empty() { return [] }
   tray = trays[rng.below(trays.size)]
-  job.map(move => Step { move, person: inspector, tray, miscount: 0 })
+  job.map(move => Step { move, person: inspector, tray })
 }
 
 // Plays a shift, and returns the model as it ends.
