@@ -8,14 +8,14 @@ import server/scenarios { TestClient, kill, start }
 import ./account { Signature }
 import ./checks
 import ./corrections
-import ./floor { Stage }
+import ./floor { Condition, Stage }
 import ./history
 import ./jobs { Hold, Job }
 import ./machines
 import ./main { play }
-import ./records { Counts }
+import ./records { Counts, Setup }
 import ./reports
-import ./shop { logging, open_shop, refusal, setup_of }
+import ./shop { logging, open_shop, setup_of }
 import ./sorting { Claim, Entry, entry_of }
 import ./story
 
@@ -30,12 +30,20 @@ type Move =
   | hand_back
   | recount
   | strike_out
+  | change_part
+  | retire
+  | bring_back
 
 // `person` is a position in the crew, and `miscount` is how far a sorter's total is out. `choice`
-// picks the fault that's found, the contents that a recount gives or how many parts are counted.
+// picks the fault that's found, the new part, the contents on a recount or the parts counted.
 data Step { move: Move, person: Int, tray: Int, miscount: Int = 0, choice: Int = 0 }
 
 fn Step.fault(self) -> Text { "Fault {@choice}" }
+
+fn Step.part(self) -> Text {
+  if @choice < 6 { "Pin" } else { "Bush" }
+}
+
 fn Step.contents(self) -> Int { 9 + @choice }
 fn Step.counts_so_far(self) -> Counts { Counts { good: 3 * @choice, rejected: 1 } }
 
@@ -44,6 +52,7 @@ const no_counts = Counts { good: 0, rejected: 0 }
 // `held_by` is a failure's number, and `faults` is what its sorter has to be told.
 data PlainTray {
   stage: Stage,
+  part: Text,
   parts: Int,
   logger: Int,
   sorter: Int? = none,
@@ -59,6 +68,9 @@ data PlainReport { number: Int, tray: Int, last_good: Int?, fetch_back: List<Int
 
 // `good` has each tray whose own pass still stands, and `unfixed` each fault since the last fix.
 data PlainMachine {
+  part: Text = "Pin",
+  is_retired: Bool = false,
+  needs_first_check: Bool = true,
   trays: List<PlainTray> = [],
   unfixed: List<Text> = [],
   check_count: Int = 0,
@@ -68,9 +80,19 @@ data PlainMachine {
 
 fn PlainMachine.is_stopped(self) -> Bool { not @unfixed.is_empty() }
 
+// The setup has a check due after every third tray.
+fn PlainMachine.condition(self) -> Condition {
+  waiting = @numbers_in(:waiting).size
+  if @is_retired { return :retired }
+  if @is_stopped() { return :stopped }
+  if @needs_first_check and waiting >= 1 { return :first_check_due }
+  if waiting >= 3 { :check_due } else { :running }
+}
+
 // The crew is two operators, an inspector and a supervisor.
 const crew_names: List<Text> = ["ann", "bo", "ida", "Supervisor"]
 const inspector = 2
+const supervisor = 3
 
 // No two trays are logged at the same size, so a total that counts the wrong one is wrong.
 fn contents(tray: Int) -> Int { 10 + tray }
@@ -79,10 +101,12 @@ fn contents(tray: Int) -> Int { 10 + tray }
 fn PlainMachine.apply(edit self, step: Step) -> Bool {
   stage = @trays.get(step.tray - 1)?.stage
   may_inspect = step.person >= inspector
+  has_waiting = not @numbers_in(:waiting).is_empty()
   match step.move {
-    :log => {
+    :log if not @is_retired => {
       @trays.push(PlainTray {
         stage: :waiting,
+        part: @part,
         parts: contents(@trays.size + 1),
         logger: step.person,
       })
@@ -96,6 +120,7 @@ fn PlainMachine.apply(edit self, step: Step) -> Bool {
 
       @check_count += 1
       @good.push(step.tray)
+      @needs_first_check = false
     }
     :reject if may_inspect and stage is not none => {
       @check_count += 1
@@ -107,7 +132,17 @@ fn PlainMachine.apply(edit self, step: Step) -> Bool {
 
       @hold_waiting_trays()
     }
-    :fix if @is_stopped() => @unfixed.clear()
+    :fix if @is_stopped() => {
+      @unfixed.clear()
+      @needs_first_check = true
+    }
+    :change_part if may_inspect and step.part() == @part => {}
+    :change_part if may_inspect and not has_waiting => {
+      @part = step.part()
+      @needs_first_check = true
+    }
+    :retire if step.person == supervisor and not has_waiting => @is_retired = true
+    :bring_back if step.person == supervisor => @is_retired = false
     :take_tray | :count_some | :count_up | :hand_back | :recount | :strike_out
       if stage is not none => return @trays[step.tray - 1].apply(step)
     else => return false
@@ -226,7 +261,22 @@ fn send_step(person: TestClient, id: Str, step: Step) {
       seen = Seen.of(person.send(Server.story.of_tray(id, step.tray)).subject)
       person.send(Server.corrections.strike_out(seen, "Logged twice"))
     }
+    :change_part => {
+      change = Edit.of(shown.setup, Setup { ..shown.setup, part: step.part() })
+      _ = person.send(Server.machines.set_up(id, change))
+    }
+    :retire | :bring_back => person.send(Server.machines.set_retired(id, step.move is :retire))
   }
+}
+
+// A mistake has to be turned down with a reason, and not by a panic or a rule that stops the save.
+fn is_accepted(person: TestClient, id: Str, step: Step) -> Bool {
+  send_step(person, id, step) catch e {
+    expect e.kind is :invalid | :forbidden | :not_found
+    return false
+  }
+
+  true
 }
 
 fn expect_agreement(person: TestClient, id: Str, model: PlainMachine) {
@@ -234,12 +284,14 @@ fn expect_agreement(person: TestClient, id: Str, model: PlainMachine) {
   expect shown.waiting.sum(tile => tile.parts) == model.parts_in([:waiting])
   expect shown.held.sum(tile => tile.parts) == model.parts_in([:held, :claimed])
   expect shown.last_good?.tray == model.good.max()
-  expect (shown.condition is :stopped) == model.is_stopped()
+  expect shown.condition == model.condition() and shown.setup.part == model.part
+  expect (shown.stopped_by is not none) == model.is_stopped()
 
   listed = person.send(Server.history.trays(id, Query { page_size: 100 })).rows.reversed()
   expect listed.map(line => line.stage) == model.trays.map(tray => tray.stage)
   for i, tray in model.trays {
-    expect listed[i].parts == tray.parts and listed[i].logged.by == crew_names[tray.logger]
+    expect listed[i].part == tray.part and listed[i].parts == tray.parts
+    expect listed[i].logged.by == crew_names[tray.logger]
     expect listed[i].counts == if tray.stage is :sorted { some(tray.counts) } else { none }
   }
 }
@@ -282,7 +334,7 @@ fn expect_same_reports(person: TestClient, id: Str, model: PlainMachine) {
 const moves: List<Move> = [
   :log, :log, :log, :log, :pass, :pass, :reject, :reject, :fix, :fix, :take_tray, :take_tray,
   :take_tray, :count_some, :count_some, :count_up, :count_up, :count_up, :hand_back, :recount,
-  :recount, :strike_out,
+  :recount, :strike_out, :change_part, :change_part, :retire,
 ]
 
 // The stages at which a tray might take this move.
@@ -304,6 +356,10 @@ fn random_step(edit rng: random.Rng, model: PlainMachine) -> Step {
     choice: rng.below(12),
   }
 
+  // A retired machine takes no trays, so it's soon brought back.
+  if model.is_retired and rng.below(3) == 0 { step.move = :bring_back }
+  if step.move is :retire | :bring_back and rng.below(2) == 0 { step.person = supervisor }
+
   ready = ready_for(step.move).flat_map(stage => model.numbers_in(stage))
   if rng.below(2) == 0 and not ready.is_empty() {
     step.tray = ready[rng.below(ready.size)]
@@ -321,7 +377,7 @@ test "a muddled shift on two machines agrees with a plain model" with scenarios 
     shop = open_shop()
     crew = [copy shop.ann, copy shop.bo, copy shop.ida, copy shop.supervisor]
     ids = [copy shop.lathe, shop.supervisor.send(Server.machines.add(setup_of("L32")))]
-    var rng = random.new(each(1, 2, 3))
+    var rng = random.new(each(1, 2, 3, 4))
     var models = [PlainMachine {}, PlainMachine {}]
     var allowed = Set<Move>(), refused = Set<Move>()
     for turn in 0..500 {
@@ -333,7 +389,7 @@ test "a muddled shift on two machines agrees with a plain model" with scenarios 
       at = rng.below(2)
       step = random_step(edit rng, models[at])
       is_allowed = models[at].apply(step)
-      expect refusal(() => send_step(crew[step.person], ids[at], step)).is_empty() == is_allowed
+      expect is_accepted(crew[step.person], ids[at], step) == is_allowed
       for i, id in ids {
         expect_agreement(crew[step.person], id, models[i])
         expect_same_jobs(crew[step.person], step.person, id, models[i])
@@ -345,7 +401,7 @@ test "a muddled shift on two machines agrees with a plain model" with scenarios 
     for i, id in ids { expect_same_reports(shop.ann, id, models[i]) }
 
     // A shift in which some kind of step never worked, or never failed, would have tested little.
-    expect allowed.size == Move.all.size and Move.all.all(move => move is :log or refused.has(move))
+    expect allowed.size == Move.all.size and refused.size == Move.all.size
   })
 }
 
