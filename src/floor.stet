@@ -95,8 +95,13 @@ fn condition(machine: Machine, waiting_count: Int, is_proven: Bool) -> Condition
 
 // Whether the machine has made a good part since it was added, fixed or given another part.
 fn is_proven(db: State, id: Str, machine: Machine) -> Bool {
-  latest = db.checks.get((id, db.checks.count_under(id))) else return false
-  latest.verdict is :passed and db.trays.get((id, latest.tray))?.part == machine.setup.part
+  number = db.checks.count_under(id)
+  latest = db.checks.get((id, number)) else return false
+
+  // The parts are compared too, since rows from before `checks_before_part` was added have 0 there.
+  latest.verdict is :passed
+    and number > machine.checks_before_part
+    and db.trays.get((id, latest.tray))?.part == machine.setup.part
 }
 
 // The highest tray below `tray` whose pass still stood when check number `check` was recorded.

@@ -40,6 +40,26 @@ test "a check is due on the first tray of a part, and then after every third" {
   })
 }
 
+test "a check is due on the first tray when a machine goes back to its earlier part" {
+  play(() => {
+    shop = open_shop()
+    log_trays(shop, [100])
+    pass_tray(shop, 1)
+    pins = setup_of("L20")
+    bushes = Setup { ..pins, part: "Bush" }
+    _ = shop.ida.send(Server.machines.set_up(shop.lathe, Edit.of(pins, bushes)))
+    _ = shop.ida.send(Server.machines.set_up(shop.lathe, Edit.of(bushes, pins)))
+    log_trays(shop, [100])
+    expect lathe_now(shop).condition is :first_check_due
+
+    // Any other change to the setup leaves the part proven.
+    pass_tray(shop, 2)
+    _ = shop.ida.send(Server.machines.set_up(shop.lathe, Edit.of(pins, setup_of("L21"))))
+    log_trays(shop, [100])
+    expect lathe_now(shop).condition is :running
+  })
+}
+
 test "the floor adds up what's unchecked and what's held, and follows a check" with test_tabs {
   play(() => {
     shop = open_shop()

@@ -16,10 +16,14 @@ export mutation add(edit db: State, edit tx: Tx, setup: Setup) -> Text {
 
 export mutation set_up(edit db: State, edit tx: Tx, id: Text, change: Edit<Setup>) -> Setup {
   access.permit(tx, :change_setup)
-  machine = access.machine(db, id)
+  var machine = access.machine(db, id)
   setup = change.over(machine.setup)
   check_name_is_free(db, id, setup.name)
-  if setup.part != machine.setup.part { check_nothing_waits(db, id, machine, "change the part") }
+  if setup.part != machine.setup.part {
+    check_nothing_waits(db, id, machine, "change the part")
+    machine.checks_before_part = db.checks.count_under(id)
+  }
+
   db.machines.put(id, Machine { ..machine, setup })
   setup
 }

@@ -410,7 +410,7 @@ test "a muddled shift on two machines agrees with a plain model" with scenarios 
 
 // Returns the steps of one job that the inspector does properly. Any tray at all may fail.
 fn second_thoughts(edit rng: random.Rng, model: PlainMachine) -> List<Step> {
-  (job, trays): (List<Move>, List<Int>) = match rng.below(11) {
+  (job, trays): (List<Move>, List<Int>) = match rng.below(12) {
     0 => ([:reject], List.filled_by(model.trays.size, i => i + 1))
     1 => ([:reject], model.numbers_in(:passed))
     2 => ([:reject], model.numbers_in(:sorted))
@@ -418,12 +418,13 @@ fn second_thoughts(edit rng: random.Rng, model: PlainMachine) -> List<Step> {
     4..=7 if model.is_stopped() => ([:fix, :log, :log], [0])
     4..=7 => ([:log, :pass], model.numbers_in(:waiting) + [model.trays.size + 1])
     8 => ([:strike_out], model.numbers_in(:waiting))
+    9 if model.numbers_in(:waiting).is_empty() => ([:change_part, :change_part], [0])
     else => ([:log], [0])
   }
 
   if trays.is_empty() { return [] }
   tray = trays[rng.below(trays.size)]
-  job.map(move => Step { move, person: inspector, tray })
+  job.map(move => Step { move, person: inspector, tray, choice: rng.below(12) })
 }
 
 // Plays a shift, and returns the model as it ends.
@@ -434,7 +435,7 @@ fn play_second_thoughts(
   after_failure: fn(PlainReport),
 ) -> PlainMachine {
   var rng = random.new(seed), model = PlainMachine {}
-  for _ in 0..40 {
+  for _ in 0..48 {
     for step in second_thoughts(edit rng, model) {
       expect model.apply(step)
       send_step(ida, id, step)

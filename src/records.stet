@@ -24,7 +24,13 @@ pub data Setup {
 }
 
 // `stopped_by` is the number of the machine's latest failure, until that has been fixed.
-pub data Machine { setup: Setup, stopped_by: Int? = none, is_retired: Bool = false }
+// `checks_before_part` is how many checks it had had when its part was last changed.
+pub data Machine {
+  setup: Setup,
+  stopped_by: Int? = none,
+  is_retired: Bool = false,
+  checks_before_part: Int = 0,
+}
 
 // Who did something, and when.
 pub data Stamp { by: Text, at: Moment }

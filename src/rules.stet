@@ -32,6 +32,19 @@ pub fn waiting_trays_pin_machine(before: State, after: State) -> Bool {
   })
 }
 
+// Otherwise a pass from before the change would spare the new part its first check.
+pub fn part_changes_are_noted(before: State, after: State) -> Bool {
+  after.machines.all_changes(before.machines, (id, old_machine, new_machine) => {
+    (some(was), some(machine)) = (old_machine, new_machine) else return true
+    machine.checks_before_part
+      == if machine.setup.part == was.setup.part {
+        was.checks_before_part
+      } else {
+        after.checks.count_under(id)
+      }
+  })
+}
+
 // ## Trays
 
 pub fn trays_are_logged_in_order(before: State, after: State, tx: Tx) -> Bool {

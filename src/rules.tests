@@ -73,6 +73,17 @@ test "a machine with trays waiting keeps its part and isn't retired" {
   expect broken_rule("bo", :supervisor, db => db.machines.put("m", changed)) == rule
 }
 
+test "a machine notes which checks came before its part was changed" {
+  rule = "a machine notes which checks came before its part was changed"
+  (is_changed, noted) = (each(false, true), each(0, 1, 2))
+  expect broken_rule("ida", :inspector, db => {
+    _ = db.machines.update("stopped", machine => {
+      if is_changed { machine.setup.part = "Bush" }
+      machine.checks_before_part = noted
+    })
+  }) == if noted == Int(is_changed) { "" } else { rule }
+}
+
 test "trays are logged in order and in one's own name, and are never deleted" {
   rule = "trays are logged in order and in one's own name, and are never deleted"
   tray = anns_tray(:waiting)

@@ -124,6 +124,12 @@ pub State is saved_state.Stored {
     )
     proved require kept_parts
 
+    kept_part_changes = tx.keeps_rule(
+      "a machine notes which checks came before its part was changed",
+      rules.part_changes_are_noted(before, after),
+    )
+    proved require kept_part_changes
+
     kept_log = tx.keeps_rule(
       "trays are logged in order and in one's own name, and are never deleted",
       rules.trays_are_logged_in_order(before, after, tx),
