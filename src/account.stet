@@ -1,5 +1,6 @@
 // Joining, signing in, and a user's own account.
 import calls { Edit }
+import error
 import unicode
 import server/backend { Password, Session, User }
 import ../share/joining { anyone_may_join }
@@ -39,12 +40,14 @@ export mutation rename(user: User, edit db: State, change: Edit<UserName>) -> Us
 
 // The screens say who did what by name alone, so nobody may go by another's.
 pub fn check_name_is_free(db: State, user_id: Str, name: Str) {
+  if is_name_taken(db, user_id, name) { fail calls.invalid(name_is_taken) }
+}
+
+const name_is_taken = "Someone else has that name. Add an initial, to tell them apart."
+
+pub fn is_name_taken(db: State, user_id: Str, name: Str) -> Bool {
   wanted = unicode.name_key(name)
-  if db.names.all()
-      .to_list()
-      .any(((id, other)) => id != user_id and unicode.name_key(other) == wanted) {
-    fail calls.invalid("Someone else has that name. Add an initial, to tell them apart.")
-  }
+  db.names.all().to_list().any(((id, other)) => id != user_id and unicode.name_key(other) == wanted)
 }
 
 // The page calls this twice: the first call mails a code, and the second brings it. Without that, a
@@ -63,6 +66,7 @@ export mutation join(
   if not anyone_may_join { fail calls.forbidden("You need an invitation to join.") }
   account_mail.check_can_send()
   backend.sign_up_with_code(edit session, email, password, code, database, (draft, user) => {
+    if is_name_taken(draft.state, user.id, name) { fail error.conflict(name_is_taken) }
     draft.state.names.insert(user.id, name)
   })
 }

@@ -21,8 +21,24 @@ pub fn add_first_supervisor() {
     "ADMIN_PASSWORD",
     database,
     Role.supervisor.rank(),
-    (draft, supervisor) => { draft.state.names.insert(supervisor.id, "Supervisor") },
+    (draft, supervisor) => {
+      name = supervisor_name(draft.state, supervisor.id)
+      draft.state.names.insert(supervisor.id, name)
+    },
   )
+}
+
+// An earlier one may still be called "Supervisor", and what they did has to stay theirs.
+fn supervisor_name(db: State, id: Str) -> UserName {
+  claim not account.is_name_taken(db, id, result)
+
+  var name: UserName = "Supervisor", count = 1
+  while account.is_name_taken(db, id, name) {
+    count += 1
+    name = UserName("Supervisor {count}")
+  }
+
+  name
 }
 
 pub data Person {

@@ -1,5 +1,6 @@
 // The rules that every change has to keep, whichever mutation made it. `State.rules` names each
 // one. They share no helpers with the mutations, so that one slip can't change both.
+import unicode
 import server/saved_state { Tx }
 import ./records { Check, CheckKey, Sorting, Status, Tray }
 import ./roles { Role }
@@ -10,6 +11,16 @@ fn is_at_least(tx: Tx, role: Role) -> Bool { tx.role >= role.rank() }
 pub fn names_are_own(before: State, after: State, tx: Tx) -> Bool {
   is_at_least(tx, :supervisor)
     or after.names.all_changes(before.names, (user_id, _, _) => user_id == tx.user_id)
+}
+
+// The screens say who did what by name alone.
+pub fn new_names_are_free(before: State, after: State) -> Bool {
+  after.names.all_changes(before.names, (user_id, _, new_name) => {
+    name = new_name else return true
+    after.names.all()
+      .to_list()
+      .all(((id, other)) => id == user_id or unicode.name_key(other) != unicode.name_key(name))
+  })
 }
 
 // ## Machines

@@ -50,6 +50,15 @@ test "only a supervisor can set someone else's name" {
   expect broken_rule("bo", :supervisor, db => db.names.put("ann", "Ann")) == ""
 }
 
+test "nobody is given a name that someone else has" {
+  rule = "nobody is given a name that someone else has"
+  var before = sample_state()
+  before.names.put("ann", "Ann")
+  expect broken_rule_from(before, "ann", :operator, db => db.names.put("ann", "ANN")) == ""
+  expect broken_rule_from(before, "bo", :operator, db => db.names.put("bo", "Ann B")) == ""
+  expect broken_rule_from(before, "bo", :supervisor, db => db.names.put("bo", "ANN")) == rule
+}
+
 test "a machine is changed only by those whose job it is, and is never deleted" {
   rule = "a machine is changed only by those whose job it is, and is never deleted"
   changed = Machine { setup: Setup { ..setup, name: "L32" } }

@@ -107,10 +107,17 @@ pub State is saved_state.Stored {
     // A new table won't compile until it's listed here, as a reminder to give it a rule.
     State { names: _, machines: _, trays: _, checks: _, fixes: _ } = after
 
-    tx.guard_rule(
+    kept_names = tx.keeps_rule(
       "only a supervisor can set someone else's name",
       rules.names_are_own(before, after, tx),
     )
+    proved require kept_names
+
+    kept_distinct = tx.keeps_rule(
+      "nobody is given a name that someone else has",
+      rules.new_names_are_free(before, after),
+    )
+    proved require kept_distinct
 
     kept_machines = tx.keeps_rule(
       "a machine is changed only by those whose job it is, and is never deleted",
