@@ -3,13 +3,18 @@ import calls
 import server/backend { Tx }
 import ./access
 import ./invariants { failure_keeps_rows_valid, is_valid, pass_keeps_rows_valid }
-import ./records { Check, Machine, Note, Reason, Status }
+import ./records { Check, Machine, Note, Reason, Status, Verdict }
+import ./roles { Role }
 import ./state { stamp, State }
 import ./verdicts
 
 // A tray's number is never used again, and later trays aren't touched. So however old the
 // inspector's screen is, this can't release a tray that was filled after the one they measured.
 export mutation record_pass(edit db: State, edit tx: Tx, machine_id: Text, tray: Int, note: Note) {
+  claim succeeds
+    == (old tx.role >= Role.inspector.rank()
+      and (old db).trays.row((machine_id, tray))?.status == :waiting)
+  claim if succeeds { is_latest_check(db, machine_id, tray, :passed, note) }
   claim if succeeds and is_valid(old db) { is_valid(db) }
 
   access.permit(tx, :record_checks)
@@ -43,6 +48,14 @@ export mutation record_failure(
   tray: Int,
   note: Reason,
 ) -> Int {
+  claim if is_valid(old db) {
+    succeeds
+      == (old tx.role >= Role.inspector.rank()
+        and (old db).trays.row((machine_id, tray)) is not none)
+  }
+
+  claim if succeeds { is_latest_check(db, machine_id, tray, :failed, note) }
+  claim if succeeds { result == db.checks.count_in(:under(machine_id)) }
   claim if succeeds and is_valid(old db) { is_valid(db) }
 
   access.permit(tx, :record_checks)
@@ -67,4 +80,14 @@ export mutation record_failure(
   }
 
   number
+}
+
+spec fn is_latest_check(db: State, id: Text, tray: Int, verdict: Verdict, note: Text) -> Bool {
+  any number: Int {
+    number == db.checks.count_in(:under(id))
+      and db.checks.row((id, number)) is some(check)
+      and check.tray == tray
+      and check.verdict == verdict
+      and check.note == note
+  }
 }

@@ -8,6 +8,9 @@ import ./records { Count, Counts, Sorting, Tray }
 import ./state { stamp, State }
 
 export mutation claim_tray(edit db: State, edit tx: Tx, machine_id: Text, number: Int) {
+  claim if (old db).trays.row((machine_id, number))?.status is some(:held(_)) { succeeds }
+  claim if succeeds { is_sorter(tx.user_id, db.trays.row((machine_id, number))) }
+
   tray = access.tray(db, machine_id, number)
   match tray.status {
     :held(failure) => {
@@ -61,11 +64,21 @@ export mutation release(
   number: Int,
   counts: Counts,
 ) {
+  spec held = (old db).trays.row((machine_id, number))
+  claim succeeds == (is_sorter(tx.user_id, held) and held?.parts == counts.good + counts.rejected)
+  claim if succeeds {
+    db.trays.row((machine_id, number))?.status is some(:sorted(saved)) and saved.counts == counts
+  }
+
   tray = access.tray(db, machine_id, number)
   failure = access.own_sorting(tx, tray).failure
   check_adds_up(counts, tray.parts)
   sorting = Sorting { failure, sorter: stamp(tx), counts }
   db.trays.put((machine_id, number), Tray { ..tray, status: :sorted(sorting) })
+}
+
+spec fn is_sorter(user_id: Str, tray: Tray?) -> Bool {
+  tray?.status is some(:claimed(sorting)) and sorting.sorter.by == user_id
 }
 
 fn check_adds_up(counts: Counts, contents: Int) {

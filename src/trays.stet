@@ -19,6 +19,10 @@ pub fn next_tray(db: State, machine_id: Str, machine: Machine) -> NextTray {
 }
 
 export mutation log(edit db: State, edit tx: Tx, seen: Seen<NextTray>, parts: Contents) {
+  claim if succeeds {
+    db.trays.row((seen.value.machine_id, seen.value.number))?.parts == parts
+  }
+
   machine_id = seen.value.machine_id
   machine = access.machine(db, machine_id)
   if machine.is_retired {
