@@ -70,9 +70,9 @@ test "a failure that comes after its tray's release still holds all that's unrel
 
 test "when a pass, a failure and a new tray race, no tray is left waiting" {
   play(() => {
+    shop = open_shop()
+    log_trays(shop, [100, 100])
     simulate(only: [], () => {
-      shop = open_shop()
-      log_trays(shop, [100, 100])
       answers = tasks.map_index(3, i => refusal(() => match i {
         0 => shop.supervisor.send(Server.checks.record_pass(shop.lathe, 1, ""))
         1 => fail_tray(shop, 2)

@@ -61,8 +61,8 @@ test "nobody but its sorter can count a tray, not even a supervisor" {
 
 test "four people race for one tray, and only the winner can release it" {
   play(() => {
+    shop = shop_with_jobs()
     simulate(only: [], () => {
-      shop = shop_with_jobs()
       people = [copy shop.ann, copy shop.bo, copy shop.ida, copy shop.supervisor]
       answers = tasks.map_index(4, i => try_claim(shop, people[i], 1))
       expect answers.count(answer => answer.is_empty()) == 1

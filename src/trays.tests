@@ -11,8 +11,8 @@ with scenarios
 
 test "of two operators who log the same tray at once, one is told that it's been logged" {
   play(() => {
+    shop = open_shop()
     simulate(only: [], () => {
-      shop = open_shop()
       (call, operators) = (logging(shop.ann, shop.lathe, 100), [copy shop.ann, copy shop.bo])
       answers = tasks.map_index(2, i => refusal(() => operators[i].send(call)))
       expect answers.sorted()
