@@ -23,6 +23,7 @@ pub proof fn new_shop_is_valid() { claim is_valid(State {}) }
 // This reads every row.
 pub fn has_valid_rows(db: State) -> Bool {
   claim if result { is_valid(db) }
+  claim if is_valid(db) { result }
 
   if not (are_numbered(db.trays) and are_numbered(db.checks)) { return false }
   if not db.machines.all().keys().all(id => machine_agrees(db, id)) { return false }
@@ -152,6 +153,7 @@ spec fn may_precede(lower: Status?, higher: Status?) -> Bool {
 
 fn was_released_in_order(trays: Trays, id: Text) -> Bool {
   claim if result and has_no_gaps(trays) { machine_in_order(trays, id) }
+  claim if machine_in_order(trays, id) { result }
 
   var latest = Int.min_value(), has_waiting = false
   for number in 1..trays.count_under(id) + 1 {
@@ -168,6 +170,11 @@ fn was_released_in_order(trays: Trays, id: Text) -> Bool {
         may_precede(trays.row((id, lower))?.status, trays.row((id, higher))?.status)
       }
     }
+
+    invariant latest == Int.min_value()
+      or any lower in 1..number { trays.row((id, lower))?.status == :passed(latest) }
+    invariant not has_waiting
+      or any lower in 1..number { trays.row((id, lower))?.status == :waiting }
 
     match trays.get((id, number))?.status {
       some(:waiting) => has_waiting = true
@@ -196,6 +203,7 @@ spec fn has_no_gaps<V: Copy + Owned, By: Indexes<Key, V>>(
 
 fn are_numbered<V: Copy + Owned, By: Indexes<Key, V>>(rows: Table<Key, V, InMemory, By>) -> Bool {
   claim if result { has_no_gaps(rows) }
+  claim if has_no_gaps(rows) { result }
 
   keys = rows.all().keys()
   for done, (id, number) in keys {
@@ -206,6 +214,11 @@ fn are_numbered<V: Copy + Owned, By: Indexes<Key, V>>(rows: Table<Key, V, InMemo
     invariant every i in 0..done { keys[i].1 > 1 or has_all(rows, keys[i].0) }
 
     count = rows.count_under(id)
+    prove rows.row((id, number)) is not none
+    prove if has_no_gaps(rows) {
+      1 <= number <= count and has_all(rows, id) and rows.row((id, 1)) is not none
+    }
+
     if not (1 <= number <= count and rows.has((id, 1))) { return false }
 
     // Each machine's first row answers for the rest, so that they're only looked for once.

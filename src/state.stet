@@ -68,6 +68,10 @@ pub fn State.has_waiting_trays(self, machine_id: Str) -> Bool {
     every key: TrayKey { key.0 != machine_id or @trays.row(key)?.status != :waiting }
   }
 
+  claim if result {
+    any key: TrayKey { key.0 == machine_id and @trays.row(key)?.status == :waiting }
+  }
+
   @trays.count_by(it => it.waiting, machine_id) > 0
 }
 
