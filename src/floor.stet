@@ -212,8 +212,6 @@ pub proof fn tiles_add_up(db: State, id: Text, shown: [Tile], stages: [Stage]) {
   claim shown.sum(tile => Int(tile.parts))
     == range_list(1, db.trays.count_under(id) + 1).sum(number => parts_at(db, id, number, stages))
 
-  prove every tile in shown { shown.any(it => it.number == tile.number) }
-
   adds_up_to(db, id, shown, stages, db.trays.count_under(id))
 }
 

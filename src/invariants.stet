@@ -27,23 +27,16 @@ pub fn has_valid_rows(db: State) -> Bool {
 
   if not (are_numbered(db.trays) and are_numbered(db.checks)) { return false }
   if not db.machines.all().keys().all(id => machine_agrees(db, id)) { return false }
-  prove machines_agree(db)
   if not db.trays.all().keys().all(key => tray_agrees(db, key)) { return false }
   prove trays_agree(db)
   if not db.checks.all().keys().all(key => check_agrees(db, key)) { return false }
   prove checks_agree(db)
   if not db.fixes.all().keys().all(key => is_failure(db, key)) { return false }
-  prove fixes_agree(db)
   if not db.machines.all().keys().all(id => was_released_in_order(db.trays, id)) { return false }
   prove every id: Text {
     if db.machines.row(id) is not none { machine_in_order(db.trays, id) }
   }
 
-  prove every key: TrayKey {
-    if db.trays.row(key) is not none { db.machines.row(key.0) is not none }
-  }
-
-  prove are_released_in_order(db.trays)
   true
 }
 
@@ -207,10 +200,6 @@ fn are_numbered<V: Copy + Owned, By: Indexes<Key, V>>(rows: Table<Key, V, InMemo
 
   keys = rows.all().keys()
   for done, (id, number) in keys {
-    invariant every i in 0..done {
-      1 <= keys[i].1 <= rows.count_in(:under(keys[i].0)) and rows.row((keys[i].0, 1)) is not none
-    }
-
     invariant every i in 0..done { keys[i].1 > 1 or has_all(rows, keys[i].0) }
 
     count = rows.count_under(id)

@@ -130,14 +130,7 @@ fn faults(db: State, machine_id: Str, failure: Int) -> List<Text> {
   }
 
   var first = failure, notes = List<Text>()
-  while is_unfixed_failure(db, (machine_id, first - 1)) {
-    invariant first <= failure and every number in first..failure {
-      db.checks.row((machine_id, number))?.verdict == :failed
-        and db.fixes.row((machine_id, number)) is none
-    }
-
-    first -= 1
-  }
+  while is_unfixed_failure(db, (machine_id, first - 1)) { first -= 1 }
 
   proof {
     if is_valid(db) and db.checks.row((machine_id, failure)) is not none {

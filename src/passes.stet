@@ -136,8 +136,6 @@ pub proof fn listed_is_never_good_again(
   require is_valid(db) and 1 <= failure < before
   require last_good(db, id, before, below) == pass and db.checks.row((id, pass))?.tray == tray
   claim not to_fetch_back(db, id, failure).has(tray)
-
-  pass_divides_trays(db, id, pass)
 }
 
 // Whether `found` is the highest tray under `below` whose own pass stood before this check.

@@ -22,14 +22,10 @@ pub proof fn pass_keeps_rows_valid(before: State, after: State, key: CheckKey, m
     prove check_agrees(before, check)
   }
 
-  prove fixes_agree(after)
   prove every id: Text, lower: Int, higher: Int {
     if lower < higher {
       may_precede(after.trays.row((id, lower))?.status, after.trays.row((id, higher))?.status)
     }
-  } by {
-    prove may_precede(before.trays.row((id, lower))?.status, before.trays.row((id, higher))?.status)
-    prove tray_agrees(before, (id, lower))
   }
 }
 

@@ -37,10 +37,6 @@ proof fn stands_until_listed(db: State, id: Text, pass: Int, before: Int, below:
 
   pass_divides_trays(db, id, pass)
   if db.checks.row((id, pass)) is some(check) and check.verdict is :passed {
-    prove every later in pass + 1..before {
-      if casts_doubt(db, id, later, check.tray) { is_listed(db, id, later, check.tray) }
-    }
-
     prove every failure: Int {
       if is_listed(db, id, failure, check.tray) {
         any later in pass + 1..=failure { casts_doubt(db, id, later, check.tray) }
@@ -61,13 +57,4 @@ proof fn lists_passes_since(db: State, id: Text, failure: Int, measured: Int, go
   }
 
   pass_divides_trays(db, id, good)
-  prove every earlier in 1..good {
-    if stood(db, id, earlier, failure, measured) {
-      db.checks.row((id, earlier)) is some(a)
-        and db.checks.row((id, good)) is some(b)
-        and a.tray < b.tray
-    }
-  } by {
-    pass_divides_trays(db, id, earlier)
-  }
 }
