@@ -440,6 +440,7 @@ fn play_second_thoughts(
       expect model.apply(step)
       send_step(ida, id, step)
       expect_agreement(ida, id, model)
+      expect_same_jobs(ida, inspector, id, model)
       if step.move is :reject { after_failure(model.reports[model.reports.size - 1]) }
     }
   }

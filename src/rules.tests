@@ -104,6 +104,13 @@ test "trays are logged in order and in one's own name, and are never deleted" {
 
   other_part = Tray { ..tray, part: "Bush" }
   expect broken_rule("ann", :operator, db => db.trays.put(("m", each(2, 3)), other_part)) == rule
+
+  relogged = Tray { ..tray, logged: by("bo") }
+  expect broken_rule("bo", :supervisor, db => db.trays.put(("m", 2), relogged)) == rule
+
+  var retired = sample_state()
+  _ = retired.machines.update("idle", machine => { machine.is_retired = true })
+  expect broken_rule_from(retired, "ann", :operator, db => db.trays.put(("idle", 1), tray)) == rule
 }
 
 // Records Ida's check of tray 1 on "m", and gives that machine's two trays these statuses.
@@ -182,6 +189,17 @@ test "a held tray has one sorter, and only they can release it" {
   )
 }
 
+test "a held tray stays with the failure that held it" {
+  (anns, moved) = (sorting_by("ann"), Sorting { ..sorting_by("ann"), failure: 2 })
+  expect not may_step("ann", :operator, :held(1), :claimed(moved))
+  expect not may_step(
+    "ann",
+    :operator,
+    :claimed(anns),
+    each(:claimed(moved), :sorted(moved), :held(2)),
+  )
+}
+
 test "only an unreleased tray that nobody is sorting can be struck out" {
   struck: Status = :struck_out(Remark { note: "Logged twice", made: by("bo") })
   expect may_step("bo", :inspector, each(:waiting, :held(1)), struck)
@@ -207,6 +225,15 @@ test "a tray's contents only change by a signed correction, and never by its sor
   expect broken_by_recount("bo", :operator, each(:waiting, :held(1)), [bos]) == rule
   expect broken_by_recount("ida", :inspector, :held(1), [bos]) == rule
   expect broken_by_recount("bo", :inspector, :held(1), []) == rule
+
+  // The record has to be true, and to be the only one that's added.
+  untrue = each(Recount { ..bos, was: 99 }, Recount { ..bos, became: 99 })
+  expect broken_by_recount("bo", :inspector, :held(1), [untrue]) == rule
+  expect broken_by_recount("bo", :inspector, :held(1), [bos, bos]) == rule
+
+  // Nor can someone become a tray's sorter and change its contents in one go.
+  claimed = Tray { ..anns_tray(:claimed(sorting_by("bo"))), parts: 98, recounts: [bos] }
+  expect broken_rule("bo", :inspector, db => db.trays.put(("stopped", 1), claimed)) == rule
 }
 
 test "only an inspector records a check, and it never changes" {
@@ -221,6 +248,8 @@ test "only an inspector records a check, and it never changes" {
     db => db.checks.put(("stopped", 1), idas_check(1, :passed)),
   ) == rule
   expect broken_rule("ida", :supervisor, db => db.checks.remove(("stopped", 1))) == rule
+  expect broken_rule("ida", :inspector, db => db.checks.put(("idle", 1), idas_check(1, :failed)))
+    == rule
 }
 
 test "a new check takes its machine's next number" {
@@ -329,6 +358,16 @@ test "a fix is only saved for the failure that has its machine stopped, and ends
       _ = db.machines.update("stopped", machine => { machine.stopped_by = none })
     }
   }) == if is_restarted { "" } else { rule }
+}
+
+test "a failure that has been fixed can't stop its machine again" {
+  stopped = Machine { setup, stopped_by: 2 }
+  expect broken_rule_from(
+    after_a_stop(:held(2)),
+    "ida",
+    :supervisor,
+    db => db.machines.put("m", stopped),
+  ) == "a machine is stopped from a failure until someone signs for its fix"
 }
 
 test "a fix never changes" {
