@@ -42,6 +42,7 @@ pub data Standing {
 const latest_count = 24
 
 export query machines(_: User, db: State) -> List<Standing> {
+  claim if is_valid(db) { succeeds }
   claim if succeeds and is_valid(db) {
     every shown in result { is_true_to_rows(db, shown) }
   }

@@ -29,8 +29,9 @@ pub data Hold {
 
 // The oldest failure comes first.
 export query open(user: User, db: State) -> List<Hold> {
+  claim if is_valid(db) { succeeds }
   claim if succeeds and is_valid(db) {
-    every hold in result { is_right(db, hold) }
+    every hold in result { is_true_to_rows(db, hold) }
   }
 
   claim if succeeds and is_valid(db) {
@@ -44,7 +45,7 @@ export query open(user: User, db: State) -> List<Hold> {
   machines = access.machines(db)
   for done, (machine_id, machine) in machines {
     invariant if is_valid(db) {
-      every hold in holds { is_right(db, hold) }
+      every hold in holds { is_true_to_rows(db, hold) }
     }
 
     invariant every i in 0..done { has_every_hold(db, machines[i].0, holds) }
@@ -52,7 +53,7 @@ export query open(user: User, db: State) -> List<Hold> {
     by_failure = jobs_by_failure(user, db, machine_id)
     for number, jobs in by_failure {
       invariant if is_valid(db) {
-        every hold in holds { is_right(db, hold) }
+        every hold in holds { is_true_to_rows(db, hold) }
       }
 
       invariant every i in 0..done { has_every_hold(db, machines[i].0, holds) }
@@ -86,6 +87,10 @@ export query open(user: User, db: State) -> List<Hold> {
 
 fn jobs_by_failure(user: User, db: State, machine_id: Str) -> Map<Int, List<Job>> {
   claim every failure, jobs in result { has_just_its_trays(db, machine_id, failure, jobs) }
+  claim if is_valid(db) {
+    every failure, _ in result { db.checks.row((machine_id, failure)) is not none }
+  }
+
   claim every number: Int {
     holder(db.trays.row((machine_id, number))) is not some(failure) or result.has(failure)
   }
@@ -108,6 +113,10 @@ fn jobs_by_failure(user: User, db: State, machine_id: Str) -> Map<Int, List<Job>
         and listed.any(it => it.number == held[i].0.1)
     }
 
+    invariant if is_valid(db) {
+      every cause, _ in jobs { db.checks.row((machine_id, cause)) is not none }
+    }
+
     invariant every cause, listed in jobs {
       every it in listed {
         holder(db.trays.row((machine_id, it.number))) == cause
@@ -125,6 +134,7 @@ fn jobs_by_failure(user: User, db: State, machine_id: Str) -> Map<Int, List<Job>
 // What this failure found, with any earlier one that hadn't been fixed by then, and any later one,
 // since that holds the same trays too.
 fn faults(db: State, machine_id: Str, failure: Int) -> List<Text> {
+  claim if is_valid(db) and db.checks.row((machine_id, failure)) is not none { succeeds }
   claim if succeeds and is_valid(db) and db.checks.row((machine_id, failure)) is not none {
     tells_of_every_fault(db, machine_id, failure, result)
   }
@@ -175,7 +185,7 @@ fn job(user: User, db: State, key: TrayKey, tray: Tray) -> Job {
 
 // ## What's proved
 
-spec fn is_right(db: State, hold: Hold) -> Bool {
+spec fn is_true_to_rows(db: State, hold: Hold) -> Bool {
   has_just_its_trays(db, hold.machine_id, hold.failure.number, hold.jobs)
     and tells_of_every_fault(db, hold.machine_id, hold.failure.number, hold.look_for)
 }

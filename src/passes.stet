@@ -161,9 +161,9 @@ spec fn is_good(db: State, id: Text, before: Int, tray: Int) -> Bool {
 // The rule in NOTES.md for what a failure lists to be fetched back.
 pub spec fn is_listed(db: State, id: Text, failure: Int, tray: Int) -> Bool {
   check = db.checks.row((id, failure)) else return false
+  status = db.trays.row((id, tray))?.status
   match db.trays.row((id, check.tray))?.status {
-    some(:passed(_)) if check.verdict is :failed => db.trays.row((id, tray))?.status
-        is some(:passed(pass))
+    some(:passed(_)) if check.verdict is :failed => status is some(:passed(pass))
       and pass < failure
       and every good in 1..failure {
         if stood(db, id, good, failure, check.tray) {

@@ -21,6 +21,10 @@ pub data Report {
 }
 
 export query of_failure(_: User, db: State, machine_id: Text, number: Int) -> Report {
+  claim if is_valid(db) {
+    succeeds == (db.checks.row((machine_id, number))?.verdict == :failed)
+  }
+
   claim if succeeds and is_valid(db) {
     result.failure.number == number
       and floor.has_whole_list(db, machine_id, result.failure)

@@ -34,6 +34,7 @@ pub data Story {
 }
 
 export query of_tray(user: User, db: State, machine_id: Text, number: Int) -> Story {
+  claim if is_valid(db) { succeeds == (db.trays.row((machine_id, number)) is not none) }
   claim if succeeds and is_valid(db) {
     has_every_warning(db, (machine_id, number), result.listed_by)
   }
@@ -54,6 +55,7 @@ export query of_tray(user: User, db: State, machine_id: Text, number: Int) -> St
 
 // Only a failure that's later than the check which released or held the tray can have listed it.
 fn failures_listing(db: State, key: TrayKey, tray: Tray) -> List<Failure> {
+  claim succeeds
   claim if succeeds and is_valid(db) and db.trays.row(key) == tray {
     has_every_warning(db, key, result)
   }
