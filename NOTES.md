@@ -24,12 +24,13 @@ Who may see and do what:
 Trays and checks:
 
 - A machine's trays are numbered 1, 2, 3 and so on. No tray is deleted, and no number is used twice.
+- Its checks are numbered in the same way, in the order that they're recorded.
 - A pass releases the machine's waiting trays up to the measured one, and no others. It never
   releases a held tray.
 - A failure holds every unreleased tray from that machine, including those filled after the measured
   one. It touches no other machine's trays.
 - A failure stops its machine. Trays can still be logged, but each one that's logged before the fix is
-  recorded is held.
+  recorded is held. A fix is only for the failure that has the machine stopped.
 - A held tray has one sorter at a time. Nobody can take it from them, or enter their counts.
 - A held tray is released only when its good and rejected counts add up to its contents.
 - An inspector who isn't sorting a held tray may correct its contents, with a reason. A sorter can't
@@ -47,7 +48,8 @@ Trays and checks:
 
 - A machine's unchecked work is its waiting trays. Held trays are counted apart.
 - A check is due once as many trays are waiting as the machine's setup allows. It's due on the first
-  tray if the machine is new, has been fixed or has changed its part.
+  tray if the machine is new, has been fixed or has changed its part, even if it has changed straight
+  back.
 - Only a waiting tray can pass. Any logged tray can fail, and a failure has to say what's wrong.
 - A pass no longer stands once a failure has listed its measured tray to be fetched back. A fix
   doesn't restore it. It stays in the history.
@@ -66,6 +68,7 @@ Trays and checks:
 - A tray that was logged by mistake is struck out, with a reason. It keeps its number, and counts for
   nothing. One that's being sorted has to be handed back first.
 - No two machines have the same name, whatever its capitals, and nobody can take or be invited under
-  another person's name.
+  another person's name. If "Supervisor" is taken, one whom ADMIN_EMAIL adds is "Supervisor 2", and
+  so on.
 - A machine can't be retired while it has trays waiting. A retired machine takes no trays, but its
   held trays can still be sorted, and it can be brought back.
