@@ -130,3 +130,30 @@ test "a tray that's logged after two failures is sorted for both, until they're 
     expect look_for == ["Bore oversize, Burr, Chatter", "Bore oversize, Burr, Chatter", "Chatter"]
   })
 }
+
+test "a fault that's found while a sorter is confirming stops the release" with test_tabs {
+  play(() => {
+    shop = open_shop()
+    log_trays(shop, [100])
+    fail_tray(shop, 1)
+    tab = shop.ann.open_tab("/sorting")
+    tab.click("Claim tray 1 of L20")
+    tab.type("Good", "100")
+    tab.click("Release tray")
+    _ = shop.ida.send(Server.checks.record_failure(shop.lathe, 1, "Crack"))
+
+    // The page may have heard of it by then, or not.
+    wait(each(0s, 15s))
+    tab.click("Release")
+    expect stages(shop) == "claimed"
+    expect tab.is_visible("Another fault has been found. Sort the tray for that too.")
+    expect tab.is_visible("Look for: Bore oversize; Crack") and tab.value("Good") == "100"
+
+    tab.type("Good", "99")
+    tab.type("Rejected", "1")
+    tab.click("Release tray")
+    expect tab.has_text(css("dialog"), "Sorted for: Bore oversize; Crack")
+    tab.click("Release")
+    expect stages(shop) == "sorted"
+  })
+}
