@@ -7,7 +7,7 @@ import ./checks
 import ./machines
 import ./people { invited }
 import ./records { Contents, Counts, Setup }
-import ./shop { logging, Shop }
+import ./shop { logging, releasing, Shop }
 import ./sorting
 import ./roles
 
@@ -28,7 +28,7 @@ pub fn busy_shop() -> Shop {
   _ = ida.send(Server.checks.record_failure(lathe, 8, "Thread oversize, Ø 2.431"))
   for (number, rejected) in [(5, 0), (6, 14), (7, 131)] {
     bo.send(Server.sorting.claim_tray(lathe, number))
-    bo.send(Server.sorting.release(lathe, number, Counts { good: 500 - rejected, rejected }))
+    bo.send(releasing(bo, lathe, number, Counts { good: 500 - rejected, rejected }))
   }
 
   ann.send(Server.sorting.claim_tray(lathe, 8))

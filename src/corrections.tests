@@ -1,7 +1,9 @@
 import server/scenarios { TestClient }
 import ./main { play }
 import ./records { Counts }
-import ./shop { fail_tray, lathe_now, log_trays, open_shop, pass_tray, refusal, Shop, stages }
+import ./shop {
+  fail_tray, lathe_now, log_trays, open_shop, pass_tray, refusal, releasing, Shop, stages,
+}
 import ./sorting
 
 with scenarios
@@ -62,12 +64,15 @@ test "a sorter can't make their counts fit, but an inspector can correct the tra
     expect try_recount(shop, shop.ida, 1, 98) == ""
 
     // The sorter's screen may still show the old contents.
-    expect shop.supervisor.send(Server.sorting.release(shop.lathe, 1, Counts {
+    expect shop.supervisor.send(releasing(shop.supervisor, shop.lathe, 1, Counts {
       good: 100,
       rejected: 0,
     })) fails _
 
-    shop.supervisor.send(Server.sorting.release(shop.lathe, 1, Counts { good: 98, rejected: 0 }))
+    shop.supervisor.send(releasing(shop.supervisor, shop.lathe, 1, Counts {
+      good: 98,
+      rejected: 0,
+    }))
   })
 }
 

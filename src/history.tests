@@ -3,7 +3,7 @@ import server/scenarios { wait }
 import ./checks
 import ./machines
 import ./main { play }
-import ./shop { fail_tray, log_trays, logging, open_shop, pass_tray, setup_of }
+import ./shop { fail_tray, log_trays, logging, open_shop, pass_tray, releasing, setup_of }
 import ./sorting
 
 with scenarios
@@ -20,7 +20,7 @@ test "a machine's trays are listed newest first, and can be paged, filtered and 
     pass_tray(shop, 1)
     fail_tray(shop, 2)
     shop.bo.send(Server.sorting.claim_tray(shop.lathe, 2))
-    shop.bo.send(Server.sorting.release(shop.lathe, 2, Counts { good: 995, rejected: 7 }))
+    shop.bo.send(releasing(shop.bo, shop.lathe, 2, Counts { good: 995, rejected: 7 }))
 
     tab = shop.ann.open_tab("/machines/{shop.lathe}")
     expect column(tab, 1) == List.filled_by(10, i => Text("Tray {12 - i}"))

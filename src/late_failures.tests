@@ -5,7 +5,7 @@ import server/scenarios { kill, start }
 import ./corrections
 import ./main { play }
 import ./records { Counts }
-import ./shop { fail_tray, fix_lathe, log_trays, open_shop, pass_tray, Shop, stages }
+import ./shop { fail_tray, fix_lathe, log_trays, open_shop, pass_tray, releasing, Shop, stages }
 import ./sorting
 import ./story
 
@@ -128,7 +128,7 @@ test "a failure on a sorted tray lists only that tray, and undoes no pass" {
     shop = shop_after(4, [2], 4)
     for tray in [3, 4] {
       shop.bo.send(Server.sorting.claim_tray(shop.lathe, tray))
-      shop.bo.send(Server.sorting.release(shop.lathe, tray, Counts { good: 90, rejected: 10 }))
+      shop.bo.send(releasing(shop.bo, shop.lathe, tray, Counts { good: 90, rejected: 10 }))
     }
 
     fail_tray(shop, 4)

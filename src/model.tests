@@ -15,7 +15,7 @@ import ./machines
 import ./main { play }
 import ./records { Counts, Setup }
 import ./reports
-import ./shop { logging, open_shop, setup_of }
+import ./shop { logging, open_shop, releasing, setup_of }
 import ./sorting { Claim, Entry, entry_of }
 import ./story
 
@@ -242,7 +242,7 @@ fn send_step(person: TestClient, id: Str, step: Step) {
     :count_up => {
       parts = person.send(Server.story.of_tray(id, step.tray)).subject.parts
       counts = Counts { good: parts - 3, rejected: 3 + step.miscount }
-      person.send(Server.sorting.release(id, step.tray, counts))
+      person.send(releasing(person, id, step.tray, counts))
     }
     :hand_back => {
       nobody = Signature { by: "", at: Moment.epoch() }

@@ -2,7 +2,7 @@ import test_tabs { css }
 import server/scenarios
 import ./main { play }
 import ./records { Counts }
-import ./shop { fail_tray, fix_lathe, log_trays, open_shop, pass_tray }
+import ./shop { fail_tray, fix_lathe, log_trays, open_shop, pass_tray, releasing }
 import ./sorting
 
 with scenarios
@@ -16,7 +16,7 @@ test "a report goes back to the last good tray, and adds up what sorting found" 
     fail_tray(shop, 4)
     for (number, good, rejected) in [(3, 990, 10), (4, 50, 150)] {
       shop.bo.send(Server.sorting.claim_tray(shop.lathe, number))
-      shop.bo.send(Server.sorting.release(shop.lathe, number, Counts { good, rejected }))
+      shop.bo.send(releasing(shop.bo, shop.lathe, number, Counts { good, rejected }))
     }
 
     shop.bo.send(Server.sorting.claim_tray(shop.lathe, 5))
@@ -76,7 +76,7 @@ test "a failure that comes too late lists the released trays since the last good
     expect tab.texts(css(".report strong")) == ["Tray 1", "Tray 6", "Not fixed yet"]
 
     shop.bo.send(Server.sorting.claim_tray(shop.lathe, 6))
-    shop.bo.send(Server.sorting.release(shop.lathe, 6, Counts { good: 100, rejected: 0 }))
+    shop.bo.send(releasing(shop.bo, shop.lathe, 6, Counts { good: 100, rejected: 0 }))
     fail_tray(shop, 6)
     expect shop.ann.send(Server.reports.of_failure(shop.lathe, 5)).failure.fetch_back == [6]
   })

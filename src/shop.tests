@@ -3,11 +3,13 @@ import calls { CallError, ExportCall, Seen }
 import server/scenarios { TestClient }
 import ./account { signed_in }
 import ./people { invited }
-import ./records { Contents, Setup }
+import ./records { Contents, Counts, Setup }
 import ./floor { Standing }
 import ./trays
 import ./checks
+import ./jobs
 import ./machines
+import ./sorting
 
 // Ann and Bo are operators, and Ida is an inspector. `lathe` is the id of the machine L20.
 pub data Shop {
@@ -42,6 +44,13 @@ pub fn logging(person: TestClient, machine_id: Str, parts: Contents) -> ExportCa
 // Has Ann log a tray of each size on L20.
 pub fn log_trays(shop: Shop, sizes: [Contents]) {
   for parts in sizes { shop.ann.send(logging(shop.ann, shop.lathe, parts)) }
+}
+
+// The call that releases a tray, sorted for the faults that the sorting list now gives it.
+pub fn releasing(person: TestClient, machine_id: Str, tray: Int, counts: Counts) -> ExportCall<()> {
+  hold = person.send(Server.jobs.open())
+    .first_where(it => it.machine_id == machine_id and it.jobs.any(job => job.number == tray))
+  Server.sorting.release(machine_id, tray, Seen.of(hold?.look_for else []), counts)
 }
 
 pub fn pass_tray(shop: Shop, tray: Int) {

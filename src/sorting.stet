@@ -4,6 +4,8 @@ import server/backend { Tx }
 import ./access
 import ./account
 import ./account { Signature }
+import ./faults { tells_of_every_fault }
+import ./invariants { is_valid }
 import ./records { Count, Counts, Sorting, Tray }
 import ./state { stamp, State }
 
@@ -57,15 +59,28 @@ export mutation save_counts(
   entry_of(counts)
 }
 
+// `looked_for` has the faults that the sorter was shown. A failure on a held tray lists nothing to
+// fetch back, so this is the last chance to stop a tray that wasn't sorted for it.
 export mutation release(
   edit db: State,
   edit tx: Tx,
   machine_id: Text,
   number: Int,
+  looked_for: Seen<List<Text>>,
   counts: Counts,
 ) {
   spec held = (old db).trays.row((machine_id, number))
-  claim succeeds == (is_sorter(tx.user_id, held) and held?.parts == counts.good + counts.rejected)
+  claim if succeeds {
+    is_sorter(tx.user_id, held) and held?.parts == counts.good + counts.rejected
+  }
+
+  claim if is_valid(old db) and held?.status is some(:claimed(sorting)) {
+    succeeds
+      == (sorting.sorter.by == tx.user_id
+        and held?.parts == counts.good + counts.rejected
+        and tells_of_every_fault(old db, machine_id, sorting.failure, looked_for.value))
+  }
+
   claim if succeeds {
     db.trays.row((machine_id, number))?.status is some(:sorted(saved)) and saved.counts == counts
   }

@@ -1,7 +1,7 @@
 import tasks
 import server/scenarios { TestClient, kill, start }
 import ./main { play }
-import ./shop { fail_tray, log_trays, open_shop, refusal, Shop, stages }
+import ./shop { fail_tray, log_trays, open_shop, refusal, releasing, Shop, stages }
 
 with scenarios
 
@@ -18,7 +18,7 @@ fn try_claim(shop: Shop, person: TestClient, number: Int) -> Text {
 }
 
 fn try_release(shop: Shop, person: TestClient, number: Int, counts: Counts) -> Text {
-  refusal(() => person.send(Server.sorting.release(shop.lathe, number, counts)))
+  refusal(() => person.send(releasing(person, shop.lathe, number, counts)))
 }
 
 test "a tray is released only when its counts add up, and then only once" {

@@ -1,7 +1,7 @@
 import test_tabs { css }
 import server/scenarios { wait }
 import ./main { play }
-import ./shop { fail_tray, log_trays, open_shop, pass_tray, stages }
+import ./shop { fail_tray, log_trays, open_shop, pass_tray, releasing, stages }
 import ./sorting
 
 with scenarios
@@ -22,7 +22,7 @@ test "a tray's screen tells its story in order, with who did each thing" with te
     tab.type("Parts that it really has", "98")
     tab.type("Reason", "Weighed it")
     tab.click("Correct tray")
-    shop.bo.send(Server.sorting.release(shop.lathe, 2, Counts { good: 90, rejected: 8 }))
+    shop.bo.send(releasing(shop.bo, shop.lathe, 2, Counts { good: 90, rejected: 8 }))
     tab.reload()
 
     expect tab.texts(css(".story p")) == [

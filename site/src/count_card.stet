@@ -1,5 +1,6 @@
 // Where a sorter enters a tray's counts. Neither count is ever filled in from the other, since it's
 // their adding up that shows that no part was missed.
+import calls
 import editing { Draft }
 import widgets/dialog
 import widgets/toasts
@@ -16,6 +17,7 @@ pub view CountCard(hold: Hold, job: Job) {
   live rejected: Int = @draft.rejected.value() else 0
   live left = job.parts - @good - @rejected
   live name = "tray {job.number} of {hold.machine}"
+  live decision = calls.deciding_on(hold.look_for)
 
   fn release(entry: Entry) {
     counts = Counts { good: entry.good else 0, rejected: entry.rejected else 0 }
@@ -26,7 +28,7 @@ pub view CountCard(hold: Hold, job: Job) {
       detail: "{summary}. This is final.",
       accept: "Release",
     ) {
-      await Server.sorting.release(hold.machine_id, job.number, counts)
+      await Server.sorting.release(hold.machine_id, job.number, @decision.seen, counts)
       toasts.show("Released {tray}: {summary}.", kind: :success)
     }
   }

@@ -1,0 +1,70 @@
+// Which faults a held tray may have.
+import ./access
+import ./invariants { is_valid }
+import ./records { CheckKey }
+import ./state { State }
+
+// What this failure found, with any earlier one that hadn't been fixed by then, and any later one,
+// since that holds the same trays too.
+pub fn to_look_for(db: State, machine_id: Str, failure: Int) -> List<Text> {
+  claim if is_valid(db) and db.checks.row((machine_id, failure)) is not none { succeeds }
+  claim if succeeds and is_valid(db) and db.checks.row((machine_id, failure)) is not none {
+    tells_of_every_fault(db, machine_id, failure, result)
+  }
+
+  var first = failure, notes = List<Text>()
+  while is_unfixed_failure(db, (machine_id, first - 1)) { first -= 1 }
+
+  proof {
+    if is_valid(db) and db.checks.row((machine_id, failure)) is not none {
+      prove every number in 1..first { not is_unfixed_at(db, machine_id, number, failure) } by {
+        stop_lasts_until_fix(db, machine_id, number, first - 1)
+      }
+    }
+  }
+
+  for number in first..db.checks.count_under(machine_id) + 1 {
+    invariant every earlier in first..number {
+      if db.checks.row((machine_id, earlier)) is some(found) and found.verdict is :failed {
+        notes.has(found.note)
+      }
+    }
+
+    check = access.check(db, machine_id, number)
+    if check.verdict is :failed and not notes.has(check.note) { notes.push(check.note) }
+  }
+
+  notes
+}
+
+fn is_unfixed_failure(db: State, key: CheckKey) -> Bool {
+  db.checks.get(key)?.verdict == :failed and not db.fixes.has(key)
+}
+
+// ## What's proved
+
+pub spec fn tells_of_every_fault(db: State, id: Text, failure: Int, notes: [Text]) -> Bool {
+  every number: Int {
+    if db.checks.row((id, number)) is some(check) and is_unfixed_at(db, id, number, failure) {
+      notes.has(check.note)
+    }
+  }
+}
+
+// Whether check `number` is a failure that hadn't been fixed by check `then`, as a later one
+// hadn't. A fix ends the failure that it's saved under, and all of those before it.
+spec fn is_unfixed_at(db: State, id: Text, number: Int, then: Int) -> Bool {
+  db.checks.row((id, number))?.verdict == :failed and every fixed: Int {
+    not (number <= fixed < then) or db.fixes.row((id, fixed)) is none
+  }
+}
+
+// A stopped machine has no tray that could pass.
+proof fn stop_lasts_until_fix(db: State, id: Text, number: Int, then: Int) {
+  require is_valid(db) and id.size <= Size.max_items() and 1 <= number <= then <= Int.max_value()
+  claim if is_unfixed_at(db, id, number, then) and db.checks.row((id, then)) is not none {
+    db.checks.row((id, then))?.verdict == :failed
+  }
+
+  if number < then { stop_lasts_until_fix(db, id, number, then - 1) }
+}
