@@ -33,6 +33,8 @@ Trays and checks:
   recorded is held. A fix is only for the failure that has the machine stopped.
 - A held tray has one sorter at a time. Nobody can take it from them, or enter their counts.
 - A held tray is released only when its good and rejected counts add up to its contents.
+- Nor is it released unless its sorter has been shown every fault that it may have. One that's found
+  while they're sorting stops the release, until they've seen it.
 - An inspector who isn't sorting a held tray may correct its contents, with a reason. A sorter can't
   change the contents of the tray that they're sorting.
 - A release is final. A failure on a released tray is still recorded, and holds all that's unreleased,

@@ -12,8 +12,16 @@ pub fn to_look_for(db: State, machine_id: Str, failure: Int) -> List<Text> {
     tells_of_every_fault(db, machine_id, failure, result)
   }
 
+  claim if succeeds {
+    every note in result { is_unfixed_fault(db, machine_id, failure, note) }
+  }
+
   var first = failure, notes = List<Text>()
-  while is_unfixed_failure(db, (machine_id, first - 1)) { first -= 1 }
+  while is_unfixed_failure(db, (machine_id, first - 1)) {
+    invariant every number in first..failure { db.fixes.row((machine_id, number)) is none }
+
+    first -= 1
+  }
 
   proof {
     if is_valid(db) and db.checks.row((machine_id, failure)) is not none {
@@ -29,6 +37,8 @@ pub fn to_look_for(db: State, machine_id: Str, failure: Int) -> List<Text> {
         notes.has(found.note)
       }
     }
+
+    invariant every note in notes { is_unfixed_fault(db, machine_id, failure, note) }
 
     check = access.check(db, machine_id, number)
     if check.verdict is :failed and not notes.has(check.note) { notes.push(check.note) }
@@ -48,6 +58,12 @@ pub spec fn tells_of_every_fault(db: State, id: Text, failure: Int, notes: [Text
     if db.checks.row((id, number)) is some(check) and is_unfixed_at(db, id, number, failure) {
       notes.has(check.note)
     }
+  }
+}
+
+spec fn is_unfixed_fault(db: State, id: Text, failure: Int, note: Text) -> Bool {
+  any number: Int {
+    db.checks.row((id, number))?.note == note and is_unfixed_at(db, id, number, failure)
   }
 }
 

@@ -54,7 +54,8 @@ test "a sorter saves some counts, comes back on another device, and releases the
     expect phone.value("Good") == "60" and phone.value("Rejected") == "3"
     phone.type("Good", "97")
     phone.click("Release tray")
-    expect phone.is_visible("97 good and 3 rejected. This is final.") and stages(shop) == "claimed"
+    expect phone.is_visible("97 good and 3 rejected. Sorted for: Bore oversize. This is final.")
+    expect stages(shop) == "claimed"
     phone.click("Release")
     expect phone.is_visible("Released tray 1 of L20: 97 good and 3 rejected.")
     expect phone.is_visible("Nothing to sort") and stages(shop) == "sorted"

@@ -1,9 +1,11 @@
 // Claiming a held tray, counting it, and releasing it or handing it back.
 import calls { Edit, Seen }
 import server/backend { Tx }
+import ../share/refusals { another_fault }
 import ./access
 import ./account
 import ./account { Signature }
+import ./faults
 import ./faults { tells_of_every_fault }
 import ./invariants { is_valid }
 import ./records { Count, Counts, Sorting, Tray }
@@ -87,6 +89,11 @@ export mutation release(
 
   tray = access.tray(db, machine_id, number)
   failure = access.own_sorting(tx, tray).failure
+  if not faults.to_look_for(db, machine_id, failure).all(fault => looked_for.value.has(fault)) {
+    // The code tells the page that they've been warned, so that it doesn't stop them again.
+    fail calls.invalid(another_fault).with_code("changed_elsewhere")
+  }
+
   check_adds_up(counts, tray.parts)
   sorting = Sorting { failure, sorter: stamp(tx), counts }
   db.trays.put((machine_id, number), Tray { ..tray, status: :sorted(sorting) })

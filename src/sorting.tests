@@ -1,6 +1,8 @@
 import tasks
 import server/scenarios { TestClient, kill, start }
+import ./checks
 import ./main { play }
+import ./reports
 import ./shop { fail_tray, log_trays, open_shop, refusal, releasing, Shop, stages }
 
 with scenarios
@@ -91,5 +93,37 @@ test "saving counts never releases a tray, and they can't be more than it has" {
     })))
 
     expect stages(shop) == "held claimed"
+  })
+}
+
+test "a release that races a second failure is refused, or else is listed to be fetched back" {
+  play(() => {
+    shop = shop_with_jobs()
+    expect try_claim(shop, shop.ann, 1) == ""
+    call = releasing(shop.ann, shop.lathe, 1, Counts { good: 100, rejected: 0 })
+    simulate(only: [], () => {
+      answers = tasks.map_index(2, i => refusal(() => match i {
+        0 => shop.ann.send(call)
+        else => _ = shop.ida.send(Server.checks.record_failure(shop.lathe, 1, "Crack"))
+      }))
+
+      fetch_back = shop.ann.send(Server.reports.of_failure(shop.lathe, 2)).failure.fetch_back
+      if answers[0].is_empty() {
+        expect stages(shop) == "sorted held" and fetch_back == [1]
+      } else {
+        expect answers[0] == another_fault and stages(shop) == "claimed held"
+      }
+    })
+  })
+}
+
+test "a fault that the sorter already knew of doesn't stop a release when it's found again" {
+  play(() => {
+    shop = shop_with_jobs()
+    expect try_claim(shop, shop.ann, 1) == ""
+    call = releasing(shop.ann, shop.lathe, 1, Counts { good: 100, rejected: 0 })
+    fail_tray(shop, 2)
+    shop.ann.send(call)
+    expect stages(shop) == "sorted held"
   })
 }

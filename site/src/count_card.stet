@@ -4,6 +4,7 @@ import calls
 import editing { Draft }
 import widgets/dialog
 import widgets/toasts
+import ../../share/refusals { another_fault }
 import ../../src/jobs { Hold, Job }
 import ../../src/records { Counts }
 import ../../src/sorting { Entry }
@@ -25,10 +26,16 @@ pub view CountCard(hold: Hold, job: Job) {
     tray = copy @name
     if await dialog.confirm(
       "Release {tray}?",
-      detail: "{summary}. This is final.",
+      detail: "{summary}. Sorted for: {hold.look_for.join("; ")}. This is final.",
       accept: "Release",
     ) {
-      await Server.sorting.release(hold.machine_id, job.number, @decision.seen, counts)
+      await Server.sorting.release(
+        hold.machine_id, job.number, @decision.seen, counts,
+      ) catch error {
+        if error.code == "changed_elsewhere" { fail calls.invalid(another_fault) }
+        fail error
+      }
+
       toasts.show("Released {tray}: {summary}.", kind: :success)
     }
   }
