@@ -1,5 +1,6 @@
 import test_tabs { css }
 import server/scenarios
+import ./checks
 import ./trays
 import ./main { play }
 import ./shop {
@@ -106,5 +107,28 @@ test "a tray that was to be held doesn't slip in as waiting because a fix overto
     fix_lathe(shop)
     expect refusal(() => shop.bo.send(late_tray)).starts_with("A fix has just been recorded")
     expect stages(shop) == "held"
+  })
+}
+
+test "a second failure hides neither the first one's fault nor its trays" with test_tabs {
+  play(() => {
+    shop = open_shop()
+    log_trays(shop, [100, 100, 100])
+    pass_tray(shop, 2)
+    fail_tray(shop, 2)
+    _ = shop.ida.send(Server.checks.record_failure(shop.lathe, 3, "Burr"))
+    both: List<Text> = [
+      "Tray 2 failed: Bore oversize",
+      "Fetch back trays 1–2.",
+      "Tray 3 failed: Burr",
+    ]
+
+    tab = shop.ann.open_tab(each(Text("/"), "/machines/{shop.lathe}"))
+    expect tab.texts(css(".machine > .alert p")) == both
+    tab.click("Record a fix on L20")
+    expect tab.texts(css("dialog .alert p")) == both
+    tab.type("What was done?", "New boring bar and parting blade")
+    tab.click("Restart machine")
+    expect lathe_now(shop).condition is :running
   })
 }
