@@ -80,6 +80,9 @@ data PlainMachine {
 
 fn PlainMachine.is_stopped(self) -> Bool { not @unfixed.is_empty() }
 
+// The reports that the next fix will close.
+fn PlainMachine.open_reports(self) -> [PlainReport] { @reports[@reports.size - @unfixed.size..] }
+
 // The setup has a check due after every third tray.
 fn PlainMachine.condition(self) -> Condition {
   waiting = @numbers_in(:waiting).size
@@ -432,7 +435,7 @@ fn play_second_thoughts(
   ida: TestClient,
   id: Str,
   seed: u64,
-  after_failure: fn(PlainReport),
+  after_failure: fn(PlainMachine),
 ) -> PlainMachine {
   var rng = random.new(seed), model = PlainMachine {}
   for _ in 0..48 {
@@ -441,7 +444,7 @@ fn play_second_thoughts(
       send_step(ida, id, step)
       expect_agreement(ida, id, model)
       expect_same_jobs(ida, inspector, id, model)
-      if step.move is :reject { after_failure(model.reports[model.reports.size - 1]) }
+      if step.move is :reject { after_failure(model) }
     }
   }
 
@@ -485,6 +488,10 @@ fn warnings(tab: BrowserTab) -> List<List<Int>> {
   })
 }
 
+fn lists_of(reports: [PlainReport]) -> List<List<Int>> {
+  reports.map(report => report.fetch_back).filter(trays => not trays.is_empty())
+}
+
 test "every screen names the same trays to fetch back, whichever trays fail"
     with scenarios, test_tabs {
   set_time_limit(2m)
@@ -492,23 +499,26 @@ test "every screen names the same trays to fetch back, whichever trays fail"
     shop = open_shop()
     lathe: Text = "/machines/{shop.lathe}"
     tab = shop.ann.open_tab("/")
-    model = play_second_thoughts(shop.ida, shop.lathe, each(0, 1, 2, 3, 4, 5), report => {
-      expected: List<List<Int>> = if report.fetch_back.is_empty() {
-        []
-      } else {
-        [report.fetch_back]
+    model = play_second_thoughts(shop.ida, shop.lathe, each(0, 1, 2, 3, 4, 5), so_far => {
+      for address in [Text("/"), lathe] {
+        tab.visit(address)
+        expect warnings(tab) == lists_of(so_far.open_reports())
       }
 
-      for address in [Text("/"), lathe, "{lathe}/failures/{report.number}"] {
-        tab.visit(address)
-        expect warnings(tab) == expected
-      }
+      tab.click("Record a fix on L20")
+      expect tab.texts(css("dialog .alert p:first-child"))
+          .map(line => Text(line.cut_text(": ").1 else ""))
+        == so_far.unfixed
+
+      latest = so_far.reports[so_far.reports.size - 1]
+      tab.visit("{lathe}/failures/{latest.number}")
+      expect warnings(tab) == lists_of([latest])
     })
 
     for tray in 1..=model.trays.size {
       listing = model.reports.filter(report => report.fetch_back.has(tray))
       tab.visit("{lathe}/trays/{tray}")
-      expect warnings(tab) == listing.map(report => report.fetch_back)
+      expect warnings(tab) == lists_of(listing)
       for report in listing {
         expect tab.count(css(".alert a[href='{lathe}/failures/{report.number}']")) == 1
       }
