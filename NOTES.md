@@ -2,10 +2,9 @@
 
 ## Open questions for the owner
 
-1. **Should the floor keep a list of trays to fetch back after the next failure or the fix?** A card
-   warns only of the failure that has its machine stopped, which is the latest. After that, the list
-   is on its report and on each listed tray's screen. Those never drop it, since the app doesn't know
-   when a tray has come back.
+1. **Should the floor keep a list of trays to fetch back after the fix?** A card warns of each
+   failure until its fix. After that, the list is on its report and on each listed tray's screen.
+   Those never drop it, since the app doesn't know when a tray has come back.
 
 ## Rules that always hold
 
@@ -31,6 +30,8 @@ Trays and checks:
   one. It touches no other machine's trays.
 - A failure stops its machine. Trays can still be logged, but each one that's logged before the fix is
   recorded is held. A fix is only for the failure that has the machine stopped.
+- If a stopped machine fails again, one fix ends all of those failures. Until then its card, its screen
+  and the fix's dialog warn of each.
 - A held tray has one sorter at a time. Nobody can take it from them, or enter their counts.
 - A held tray is released only when its good and rejected counts add up to its contents.
 - Nor is it released unless its sorter has been shown every fault that it may have. One that's found

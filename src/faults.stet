@@ -1,7 +1,7 @@
-// Which faults a held tray may have.
+// Which faults a held tray may have, and which of a machine's are still to be fixed.
 import ./access
 import ./invariants { is_valid }
-import ./records { CheckKey }
+import ./records { CheckKey, Machine }
 import ./state { State }
 
 // What this failure found, with any earlier one that hadn't been fixed by then, and any later one,
@@ -16,21 +16,8 @@ pub fn to_look_for(db: State, machine_id: Str, failure: Int) -> List<Text> {
     every note in result { is_unfixed_fault(db, machine_id, failure, note) }
   }
 
-  var first = failure, notes = List<Text>()
-  while is_unfixed_failure(db, (machine_id, first - 1)) {
-    invariant every number in first..failure { db.fixes.row((machine_id, number)) is none }
-
-    first -= 1
-  }
-
-  proof {
-    if is_valid(db) and db.checks.row((machine_id, failure)) is not none {
-      prove every number in 1..first { not is_unfixed_at(db, machine_id, number, failure) } by {
-        stop_lasts_until_fix(db, machine_id, number, first - 1)
-      }
-    }
-  }
-
+  first = first_unfixed(db, machine_id, failure)
+  var notes = List<Text>()
   for number in first..db.checks.count_under(machine_id) + 1 {
     invariant every earlier in first..number {
       if db.checks.row((machine_id, earlier)) is some(found) and found.verdict is :failed {
@@ -45,6 +32,59 @@ pub fn to_look_for(db: State, machine_id: Str, failure: Int) -> List<Text> {
   }
 
   notes
+}
+
+// The numbers of the failures that the machine's next fix will end, oldest first.
+pub fn awaiting_fix(db: State, id: Str, machine: Machine) -> List<Int> {
+  claim if is_valid(db) and db.machines.row(id) == machine {
+    every number: Int { result.has(number) == awaits_fix(db, id, number) }
+  }
+
+  claim if is_valid(db) and db.machines.row(id) == machine { result.last() == machine.stopped_by }
+
+  latest = db.checks.count_under(id)
+  proof {
+    if is_valid(db) {
+      prove every number in 1..=latest {
+        not awaits_fix(db, id, number) or db.machines.row(id)?.stopped_by == latest
+      } by {
+        stop_lasts_until_fix(db, id, number, latest)
+      }
+    }
+  }
+
+  if machine.stopped_by is none { return [] }
+  first = first_unfixed(db, id, latest)
+  numbers = List.filled_by(latest - first + 1, i => first + i)
+  prove every number in first..=latest { numbers[number - first] == number }
+  prove every number: Int { numbers.has(number) == (first <= number <= latest) }
+  numbers
+}
+
+// The failure that first stopped the machine, if it was already stopped when it had this one.
+fn first_unfixed(db: State, id: Str, failure: Int) -> Int {
+  claim result <= failure
+  claim every number in result..failure { is_unfixed_failure(db, (id, number)) }
+  claim if is_valid(db) and db.checks.row((id, failure)) is not none {
+    1 <= result and every number in 1..result { not is_unfixed_at(db, id, number, failure) }
+  }
+
+  var first = failure
+  while is_unfixed_failure(db, (id, first - 1)) {
+    invariant every number in first..failure { is_unfixed_failure(db, (id, number)) }
+
+    first -= 1
+  }
+
+  proof {
+    if is_valid(db) and db.checks.row((id, failure)) is not none {
+      prove every number in 1..first { not is_unfixed_at(db, id, number, failure) } by {
+        stop_lasts_until_fix(db, id, number, first - 1)
+      }
+    }
+  }
+
+  first
 }
 
 fn is_unfixed_failure(db: State, key: CheckKey) -> Bool {
@@ -65,6 +105,12 @@ spec fn is_unfixed_fault(db: State, id: Text, failure: Int, note: Text) -> Bool 
   any number: Int {
     db.checks.row((id, number))?.note == note and is_unfixed_at(db, id, number, failure)
   }
+}
+
+// Whether this check is a failure with no fix since.
+pub spec fn awaits_fix(db: State, id: Text, number: Int) -> Bool {
+  db.checks.row((id, number))?.verdict == :failed
+    and every fixed: Int { fixed < number or db.fixes.row((id, fixed)) is none }
 }
 
 // Whether check `number` is a failure that hadn't been fixed by check `then`, as a later one

@@ -2,6 +2,8 @@
 import server/backend { User }
 import ./access
 import ./account { Signature }
+import ./faults
+import ./faults { awaits_fix }
 import ./invariants { is_valid }
 import ./passes
 import ./passes { is_last_good, is_listed }
@@ -26,7 +28,7 @@ pub data Finding { number: Int, tray: Int, note: Text, made: Signature }
 pub data Failure { key number: Int, tray: Int, note: Text, made: Signature, fetch_back: List<Int> }
 
 // `waiting` is the machine's unchecked work, and `latest` is its last few trays. Each list has the
-// oldest first. `stopped_by` is a failure that hasn't been fixed.
+// oldest first. `unfixed` has each failure since the last fix, and the next fix ends them all.
 pub data Standing {
   key id: Text,
   setup: Setup,
@@ -36,7 +38,7 @@ pub data Standing {
   held: List<Tile>,
   latest: List<Tile>,
   last_good: Finding?,
-  stopped_by: Failure?,
+  unfixed: List<Failure>,
 }
 
 const latest_count = 24
@@ -83,7 +85,7 @@ fn standing(db: State, id: Str, machine: Machine) -> Standing {
     held: held_tiles(db, id),
     latest: tiles(newest_first.reversed()),
     last_good: last_good_before(db, id, db.checks.count_under(id) + 1, next.number),
-    stopped_by: machine.stopped_by.map(number => failure(db, id, number)),
+    unfixed: faults.awaiting_fix(db, id, machine).map(number => failure(db, id, number)),
   }
 }
 
@@ -187,8 +189,11 @@ spec fn is_true_to_rows(db: State, shown: Standing) -> Bool {
       db.trays.count_in(:under(id)) + 1,
       shown.last_good?.tray,
     )
-    and shown.stopped_by?.number == db.machines.row(id)?.stopped_by
-    and (shown.stopped_by is not some(stop) or has_whole_list(db, id, stop))
+    and shown.unfixed.last()?.number == db.machines.row(id)?.stopped_by
+    and (every number: Int {
+      shown.unfixed.any(stop => stop.number == number) == awaits_fix(db, id, number)
+    })
+    and every stop in shown.unfixed { has_whole_list(db, id, stop) }
 }
 
 // The tiles are the machine's trays that are at these stages, each once and with its contents.

@@ -234,8 +234,9 @@ fn send_step(person: TestClient, id: Str, step: Step) {
     :log => person.send(logging(person, id, contents(shown.next.number)))
     :pass => person.send(Server.checks.record_pass(id, step.tray, ""))
     :reject => _ = person.send(Server.checks.record_failure(id, step.tray, step.fault()))
-    :fix =>
-      person.send(Server.machines.record_fix(id, Seen.of(shown.stopped_by?.number else 0), "Done"))
+    :fix => person.send(
+      Server.machines.record_fix(id, Seen.of(shown.unfixed.last()?.number else 0), "Done")
+    )
     :take_tray => person.send(Server.sorting.claim_tray(id, step.tray))
     :count_some => {
       saved = job_for(person, id, step.tray)?.entry else Entry {}
@@ -288,7 +289,7 @@ fn expect_agreement(person: TestClient, id: Str, model: PlainMachine) {
   expect shown.held.sum(tile => tile.parts) == model.parts_in([:held, :claimed])
   expect shown.last_good?.tray == model.good.max()
   expect shown.condition == model.condition() and shown.setup.part == model.part
-  expect (shown.stopped_by is not none) == model.is_stopped()
+  expect shown.unfixed.map(failure => failure.note) == model.unfixed
 
   listed = person.send(Server.history.trays(id, Query { page_size: 100 })).rows.reversed()
   expect listed.map(line => line.stage) == model.trays.map(tray => tray.stage)

@@ -62,7 +62,7 @@ pub fn fail_tray(shop: Shop, tray: Int) {
 }
 
 pub fn fix_lathe(shop: Shop) {
-  failure = lathe_now(shop).stopped_by else panic("L20 isn't stopped")
+  failure = lathe_now(shop).unfixed.last() else panic("L20 isn't stopped")
   shop.ann.send(Server.machines.record_fix(shop.lathe, Seen.of(failure.number), "New insert"))
 }
 

@@ -70,7 +70,7 @@ def fail_first_tray(supervisor):
 
 def check_fetch_back(supervisor):
     [machine] = supervisor.call("floor/machines")
-    failure = machine["stopped_by"]
+    [_, failure] = machine["unfixed"]
     assert "last_good" not in machine and failure["fetch_back"] == list(range(1, CHECKED + 1))
     report = supervisor.call("reports/of_failure", machine_id=machine["id"], number=failure["number"])
     story = supervisor.call("story/of_tray", machine_id=machine["id"], number=CHECKED)

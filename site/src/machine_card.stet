@@ -20,11 +20,10 @@ pub view MachineCard(machine: Standing, may_check: Bool) {
       </hgroup>
       <ConditionBadge condition={machine.condition}/>
     </header>
-    if machine.stopped_by is some(failure) {
+    for failure in machine.unfixed {
       <FailureAlert failure={failure} report="/machines/{machine.id}/failures/{failure.number}"/>
-    } else {
-      <Unchecked machine={machine}/>
     }
+    if machine.unfixed.is_empty() { <Unchecked machine={machine}/> }
     if not @latest.is_empty() {
       <TrayRow machine_id={machine.id} tiles={@latest} last_good={machine.last_good?.tray}/>
     }
@@ -34,7 +33,7 @@ pub view MachineCard(machine: Standing, may_check: Bool) {
     </p>
     <footer class="actions">
       <LogTrayButton machine={machine}/>
-      if machine.stopped_by is some(failure) { <FixButton machine={machine} failure={failure}/> }
+      if machine.unfixed.last() is some(stop) { <FixButton machine={machine} stop={stop}/> }
       if may_check and not machine.waiting.is_empty() {
         <CheckButton
           machine={machine}

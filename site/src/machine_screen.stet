@@ -55,11 +55,10 @@ view MachineScreen(id: Text, edit history: History = :trays) at "/machines/{id}"
 
 view Overview(machine: Standing) {
   <div class="card machine overview is-{machine.condition.name}">
-    if machine.stopped_by is some(failure) {
+    for failure in machine.unfixed {
       <FailureAlert failure={failure} report="/machines/{machine.id}/failures/{failure.number}"/>
-    } else {
-      <Unchecked machine={machine}/>
     }
+    if machine.unfixed.is_empty() { <Unchecked machine={machine}/> }
     if not machine.latest.is_empty() {
       <TrayRow machine_id={machine.id} tiles={machine.latest} last_good={machine.last_good?.tray}/>
       <Legend/>
@@ -82,7 +81,7 @@ view MachineButtons(machine: Standing, duties: [Duty]) {
     if duties.has(:record_checks) and not machine.latest.is_empty() {
       <CheckButton machine={machine} on.press={@is_checking = true}/>
     }
-    if machine.stopped_by is some(failure) { <FixButton machine={machine} failure={failure}/> }
+    if machine.unfixed.last() is some(stop) { <FixButton machine={machine} stop={stop}/> }
     if machine.condition is not :retired { <LogTrayButton machine={machine} class="primary"/> }
   </div>
   if @is_checking {

@@ -8,7 +8,8 @@ import ./form_dialog { FormButtons, FormDialog }
 import ./layout { Field }
 import ./standing { FailureAlert }
 
-pub view FixButton(machine: Standing, failure: Failure, ...button) {
+// `stop` is the latest failure. Its fix ends the earlier ones too, so the dialog shows them all.
+pub view FixButton(machine: Standing, stop: Failure, ...button) {
   var is_open = false
 
   <button aria-label="Record a fix on {machine.setup.name}" on.click={@is_open = true} ...>
@@ -16,15 +17,15 @@ pub view FixButton(machine: Standing, failure: Failure, ...button) {
     "Record fix"
   </button>
   if @is_open {
-    <FixDialog machine={machine} failure={failure} on.close={@is_open = false}/>
+    <FixDialog machine={machine} stop={stop} on.close={@is_open = false}/>
   }
 }
 
-view FixDialog(machine: Standing, failure: Failure, on.close) {
-  live decision = calls.deciding_on(failure.number)
+view FixDialog(machine: Standing, stop: Failure, on.close) {
+  live decision = calls.deciding_on(stop.number)
 
   <FormDialog title="Record a fix on {machine.setup.name}" on.close={on.close()}>
-    <FailureAlert failure={failure}/>
+    for failure in machine.unfixed { <FailureAlert failure={failure}/> }
     <p>
       "If a tray under the machine has parts from before the fix, even a few, log it first so that it's held."
     </p>
