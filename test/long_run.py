@@ -2,6 +2,7 @@
 """Gives the built server a machine with thousands of trays, has one failure hold a thousand of
 them at once, kills the server, and checks that it comes back with the same figures. Then a late
 failure on the first tray lists all the released ones to be fetched back."""
+import contextlib
 import http.client
 import json
 import os
@@ -13,18 +14,27 @@ PORT = int(os.environ["PORT"])
 CHECKED, UNCHECKED, PARTS = 2_000, 1_000, 1_000_000
 
 
-def start(data):
+@contextlib.contextmanager
+def running(data):
+    """Starts the server on this folder, gives a signed-in supervisor, and then kills it."""
     settings = {"DATA": data, "ADMIN_EMAIL": "admin@example.com", "ADMIN_PASSWORD": "a-password"}
     server = subprocess.Popen(
         [os.environ["PROGRAM"]], env=os.environ | settings, stderr=subprocess.DEVNULL,
         stdout=subprocess.DEVNULL,
     )
+    try:
+        yield first_sign_in()
+    finally:
+        server.kill()
+        server.wait()
+
+
+def first_sign_in():
     for _ in range(300):
         try:
-            return server, Supervisor()
+            return Supervisor()
         except ConnectionError:
             time.sleep(0.1)
-    server.kill()
     raise SystemExit("The server didn't start.")
 
 
@@ -34,14 +44,18 @@ class Supervisor:
         self.headers = {"content-type": "application/json", "origin": f"http://127.0.0.1:{PORT}"}
         self.call("account/sign_in", email="admin@example.com", password="a-password")
 
-    def call(self, export, **arguments):
+    def send(self, export, **arguments):
         self.connection.request("POST", f"/_calls/{export}", json.dumps(arguments), self.headers)
         reply = self.connection.getresponse()
-        body = reply.read()
-        assert reply.status == 200, (export, reply.status, body)
+        body = json.loads(reply.read())
         if cookie := reply.getheader("set-cookie"):
             self.headers["cookie"] = cookie.split(";")[0]
-        return json.loads(body)
+        return reply.status, body
+
+    def call(self, export, **arguments):
+        status, body = self.send(export, **arguments)
+        assert status == 200, (export, status, body)
+        return body
 
 
 def make_trays(supervisor):
@@ -77,16 +91,13 @@ def check_fetch_back(supervisor):
     assert report["failure"] == failure and story["listed_by"] == [failure]
 
 
-with tempfile.TemporaryDirectory() as folder:
-    for steps in [
-        [make_trays, check_figures],
-        [check_figures, fail_first_tray, check_fetch_back],
-        [check_fetch_back],
-    ]:
-        server, supervisor = start(f"{folder}/data")
-        try:
-            for step in steps:
-                step(supervisor)
-        finally:
-            server.kill()
-            server.wait()
+if __name__ == "__main__":
+    with tempfile.TemporaryDirectory() as folder:
+        for steps in [
+            [make_trays, check_figures],
+            [check_figures, fail_first_tray, check_fetch_back],
+            [check_fetch_back],
+        ]:
+            with running(f"{folder}/data") as supervisor:
+                for step in steps:
+                    step(supervisor)
