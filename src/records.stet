@@ -15,6 +15,11 @@ pub type Contents = Int where 1 <= it <= 1_000_000, "Enter a number of parts fro
 pub type Count = Int where 0 <= it <= 1_000_000, "Enter a number of parts, or 0."
 pub type CheckInterval = Int where 1 <= it <= 100, "Enter a number of trays from 1 to 100."
 
+// A check rewrites its machine's waiting trays in one save, which can write 64 MiB. A correction
+// adds up to 1.3 KB to its tray, so within these limits they come to less than half of that.
+pub const most_waiting_trays = 2_000
+pub const most_recounts_while_waiting = 10
+
 // What a machine is making, and how many of its trays may wait before a check is due.
 pub data Setup {
   name: MachineName,

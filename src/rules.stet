@@ -2,7 +2,9 @@
 // one. They share no helpers with the mutations, so that one slip can't change both.
 import unicode
 import server/saved_state { Tx }
-import ./records { Check, CheckKey, Sorting, Status, Tray }
+import ./records {
+  Check, CheckKey, most_recounts_while_waiting, most_waiting_trays, Sorting, Status, Tray,
+}
 import ./roles { Role }
 import ./state { State }
 
@@ -104,6 +106,17 @@ pub fn corrections_are_signed(before: State, after: State, tx: Tx) -> Bool {
       and tray.recounts[..tray.recounts.size - 1] == was.recounts
       and (recount.was, recount.became) == (was.parts, tray.parts)
       and recount.remark.made.by == tx.user_id
+  })
+}
+
+// Otherwise a failure could be too large to save, and would hold nothing.
+pub fn waiting_trays_fit_one_save(before: State, after: State) -> Bool {
+  after.trays.all_changes(before.trays, ((machine_id, _), old_tray, new_tray) => {
+    tray = new_tray else return true
+    if tray.status is not :waiting { return true }
+    tray.recounts.size <= most_recounts_while_waiting
+      and (old_tray is not none
+        or after.trays.count_by(it => it.waiting, machine_id) <= most_waiting_trays)
   })
 }
 

@@ -236,6 +236,30 @@ test "a tray's contents only change by a signed correction, and never by its sor
   expect broken_rule("bo", :inspector, db => db.trays.put(("stopped", 1), claimed)) == rule
 }
 
+test "a machine's waiting trays fit in one save" {
+  rule = "a machine's waiting trays fit in one save"
+  is_over = each(false, true)
+  expected = if is_over { rule } else { "" }
+
+  var crowded = sample_state()
+  last = if is_over { 2_001 } else { 2_000 }
+  for number in 3..last { crowded.trays.insert(("m", number), anns_tray(:waiting)) }
+  expect broken_rule_from(
+    crowded,
+    "ann",
+    :operator,
+    db => db.trays.put(("m", last), anns_tray(:waiting)),
+  ) == expected
+
+  anns = Recount { was: 100, became: 98, remark: Remark { note: "Weighed it", made: by("ann") } }
+  var corrected = sample_state()
+  earlier = List.filled(if is_over { 10 } else { 9 }, anns)
+  corrected.trays.put(("m", 1), Tray { ..anns_tray(:waiting), recounts: earlier })
+  again = Tray { ..anns_tray(:waiting), parts: 98, recounts: earlier + [anns] }
+  expect broken_rule_from(corrected, "ann", :operator, db => db.trays.put(("m", 1), again))
+    == expected
+}
+
 test "only an inspector records a check, and it never changes" {
   rule = "only an inspector records a check, and it never changes"
   expect broken_rule("ida", :operator, db => force_check(edit db, :passed, :passed(1), :waiting))

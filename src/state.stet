@@ -159,6 +159,12 @@ pub State is saved_state.Stored {
     )
     proved require kept_contents
 
+    kept_size = tx.keeps_rule(
+      "a machine's waiting trays fit in one save",
+      rules.waiting_trays_fit_one_save(before, after),
+    )
+    proved require kept_size
+
     kept_checks = tx.keeps_rule(
       "only an inspector records a check, and it never changes",
       rules.checks_are_signed_and_final(before, after, tx),
