@@ -65,6 +65,8 @@ Trays and checks:
 - A failure's warning names its whole list. A listed tray's own screen has the warning of each failure
   that lists it, with a link to the report, and keeps it after the fix.
 - A tray has 1 to 1,000,000 parts. The app gives it the machine's next number.
+- A machine takes no more trays while 2,000 are waiting, and a waiting tray takes at most 10
+  corrections. That keeps a failure small enough to save.
 - A sorter is told of every fault that was unfixed when their tray was held, or has been found since.
 - A sorter can save counts that don't add up yet. Handing a tray back drops them, since whoever
   releases a tray answers for all of it.

@@ -3,7 +3,7 @@ import calls { Seen }
 import server/backend { Tx }
 import ./access
 import ./floor { Stage }
-import ./records { Contents, Reason, Recount, Remark, Tray }
+import ./records { Contents, most_recounts_while_waiting, Reason, Recount, Remark, Tray }
 import ./state { stamp, State }
 
 // A tray as someone saw it when they chose to correct it.
@@ -25,6 +25,10 @@ export mutation recount(
   seen.check_unchanged(subject(machine_id, number, tray))
   if parts == tray.parts {
     fail calls.invalid("That's the number that it has now.", field: "parts")
+  }
+
+  if tray.status is :waiting and tray.recounts.size >= most_recounts_while_waiting {
+    fail calls.invalid("That tray has been corrected too often. Strike it out, and log it again.")
   }
 
   tray.recounts.push(Recount {

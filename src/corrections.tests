@@ -85,3 +85,15 @@ test "a correction from a screen that's behind doesn't undo a newer one" {
     expect shop.ann.send(late) fails e and e.code == "changed_elsewhere"
   })
 }
+
+test "a waiting tray takes ten corrections, and can still be put right once it's held" {
+  play(() => {
+    shop = open_shop()
+    log_trays(shop, [100])
+    for parts in 1..=10 { expect try_recount(shop, shop.ann, 1, parts) == "" }
+    expect try_recount(shop, shop.ida, 1, 11)
+      == "That tray has been corrected too often. Strike it out, and log it again."
+    fail_tray(shop, 1)
+    expect try_recount(shop, shop.ida, 1, 11) == ""
+  })
+}

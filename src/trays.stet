@@ -2,7 +2,7 @@
 import calls { Seen }
 import server/backend { Tx }
 import ./access
-import ./records { Contents, Machine, Status, Tray }
+import ./records { Contents, Machine, most_waiting_trays, Status, Tray }
 import ./state { stamp, State }
 
 // What an operator was shown of the tray that they're about to log. If two of them log the same
@@ -31,6 +31,11 @@ export mutation log(edit db: State, edit tx: Tx, seen: Seen<NextTray>, parts: Co
 
   next = next_tray(db, machine_id, machine)
   seen.check_unchanged(next, message: what_changed(seen.value, next))
+  if db.trays.count_by(it => it.waiting, machine_id) >= most_waiting_trays {
+    count = most_waiting_trays.with_commas()
+    fail calls.invalid("{machine.setup.name} has {count} unchecked trays. Have one checked first.")
+  }
+
   status: Status = if machine.stopped_by is some(failure) { :held(failure) } else { :waiting }
   tray = Tray { part: machine.setup.part, parts, logged: stamp(tx), status }
   db.trays.insert((machine_id, next.number), tray)

@@ -47,4 +47,4 @@ with tempfile.TemporaryDirectory() as folder, running(f"{folder}/data") as super
     supervisor = Supervisor()  # The first one's connection may have been idle for too long.
     supervisor.call("checks/record_failure", machine_id=machine, tray=1, note="Crack")
     held = supervisor.call("floor/one", id=machine)["held"]
-    assert len(held) == len(logged) >= 2_000 and all(tile["parts"] > 10 for tile in held)
+    assert len(held) == len(logged) == 2_000 and all(tile["parts"] == 11 for tile in held)
