@@ -21,6 +21,18 @@ test "no two machines have the same name" {
   })
 }
 
+test "no two machines have names that read the same" {
+  play(() => {
+    shop = open_shop()
+    _ = shop.supervisor.send(Server.machines.add(setup_of("Star SR-20")))
+    alike = setup_of(each("Star  SR-20", "Star SR\u{200b}-20"))
+    taken = "There's already a machine called Star SR-20."
+    expect refusal(() => _ = shop.supervisor.send(Server.machines.add(alike))) == taken
+    renaming = Server.machines.set_up(shop.lathe, Edit.of(setup_of("L20"), alike))
+    expect refusal(() => _ = shop.ida.send(renaming)) == taken
+  })
+}
+
 test "a supervisor adds a machine, retires it and brings it back" with test_tabs {
   play(() => {
     tab = open_shop().supervisor.open_tab("/")

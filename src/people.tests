@@ -1,3 +1,4 @@
+import calls
 import test_tabs { open_tab }
 import server/scenarios { TestClient, anonymous, checkpoint, start }
 import ./account { mailed_code, signed_in }
@@ -67,5 +68,20 @@ test "a supervisor whom a new ADMIN_EMAIL adds doesn't get an earlier one's name
     for name in ["second", "third"] { start(["ADMIN_EMAIL={name}@example.com"]) }
     expect ["admin", "second", "third"].map(name => signed_in(name).send(Server.account.me()).name)
       == ["Supervisor", "Supervisor 2", "Supervisor 3"]
+  })
+}
+
+test "nobody can take a name that reads the same as someone else's" with scenarios {
+  play(() => {
+    ((ida, _), (ann, _)) = (invited("ida", :inspector), invited("ann"))
+    _ = ida.send(Server.account.rename(calls.Edit.of("ida", "Ida Brandt")))
+    taken = "Someone else has that name. Add an initial, to tell them apart."
+    for name in ["Ida  Brandt", "Ida\u{a0}Brandt", "Ida Br\u{200b}andt", "Ida Brandt\u{ad}"] {
+      expect ann.send(Server.account.rename(calls.Edit.of("ann", name))) fails e
+        and e.message == taken
+      expect signed_in("admin")
+          .send(Server.people.invite(name, "cy@example.com", :operator)) fails e
+        and e.message == taken
+    }
   })
 }
