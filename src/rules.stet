@@ -1,7 +1,7 @@
 // The rules that every change has to keep, whichever mutation made it. `State.rules` names each
-// one. They share no helpers with the mutations, so that one slip can't change both.
-import unicode
+// one. They share no helper with the mutations but `names.key`, so that one slip can't change both.
 import server/saved_state { Tx }
+import ./names
 import ./records {
   Check, CheckKey, most_recounts_while_waiting, most_waiting_trays, Sorting, Status, Tray,
 }
@@ -21,7 +21,7 @@ pub fn new_names_are_free(before: State, after: State) -> Bool {
     name = new_name else return true
     after.names.all()
       .to_list()
-      .all(((id, other)) => id == user_id or unicode.name_key(other) != unicode.name_key(name))
+      .all(((id, other)) => id == user_id or names.key(other) != names.key(name))
   })
 }
 
@@ -33,6 +33,16 @@ pub fn machines_change_by_role(before: State, after: State, tx: Tx) -> Bool {
     was = old_machine else return is_at_least(tx, :supervisor)
     (machine.is_retired == was.is_retired or is_at_least(tx, :supervisor))
       and (machine.setup == was.setup or is_at_least(tx, :inspector))
+  })
+}
+
+pub fn new_machine_names_are_free(before: State, after: State) -> Bool {
+  after.machines.all_changes(before.machines, (machine_id, old_machine, new_machine) => {
+    name = new_machine?.setup.name else return true
+    old_machine?.setup.name == name
+      or after.machines.all()
+        .to_list()
+        .all(((id, other)) => id == machine_id or names.key(other.setup.name) != names.key(name))
   })
 }
 

@@ -57,6 +57,7 @@ test "nobody is given a name that someone else has" {
   expect broken_rule_from(before, "ann", :operator, db => db.names.put("ann", "ANN")) == ""
   expect broken_rule_from(before, "bo", :operator, db => db.names.put("bo", "Ann B")) == ""
   expect broken_rule_from(before, "bo", :supervisor, db => db.names.put("bo", "ANN")) == rule
+  expect broken_rule_from(before, "bo", :operator, db => db.names.put("bo", "An\u{200b}n")) == rule
 }
 
 test "a machine is changed only by those whose job it is, and is never deleted" {
@@ -69,6 +70,13 @@ test "a machine is changed only by those whose job it is, and is never deleted" 
   expect broken_rule("bo", :inspector, db => db.machines.put("new", changed)) == rule
   expect broken_rule("bo", :inspector, db => db.machines.put("m", retired)) == rule
   expect broken_rule("bo", :supervisor, db => db.machines.remove("m")) == rule
+}
+
+test "no machine is given a name that another has" {
+  (name, is_free): (Text, Bool) = each(("Id\u{ad}le", false), ("Idle 2", true))
+  named = Machine { setup: Setup { ..setup, name } }
+  expect broken_rule("bo", :supervisor, db => db.machines.put(each("m", "new"), named))
+    == if is_free { "" } else { "no machine is given a name that another has" }
 }
 
 test "a machine with trays waiting keeps its part and isn't retired" {

@@ -129,6 +129,12 @@ pub State is saved_state.Stored {
     )
     proved require kept_machines
 
+    kept_apart = tx.keeps_rule(
+      "no machine is given a name that another has",
+      rules.new_machine_names_are_free(before, after),
+    )
+    proved require kept_apart
+
     kept_parts = tx.keeps_rule(
       "a machine with trays waiting keeps its part and isn't retired",
       rules.waiting_trays_pin_machine(before, after),

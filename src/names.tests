@@ -1,0 +1,43 @@
+// The rules and the mutations both go by `key`, so no proof would notice a mistake in it.
+import random
+
+const gaps: List<Text> = [" ", "  ", "\t", "\n", "\u{a0}", "\u{2009}", "\u{3000}"]
+
+const unseen: List<Text> = [
+  "",
+  "\u{ad}",
+  "\u{200b}",
+  "\u{200d}",
+  "\u{200e}",
+  "\u{2060}",
+  "\u{feff}",
+]
+
+const words: List<Text> = ["ida", "brandt", "idabrandt", "bo", "bö", "l20", "l2", "0"]
+
+fn one_of(edit rng: random.Rng, choices: [Text]) -> Text { choices[rng.below(choices.size)] }
+
+fn some_words(edit rng: random.Rng) -> List<Text> {
+  List.filled_by(1 + rng.below(2), _ => one_of(edit rng, words))
+}
+
+// One of the many ways to type these words.
+fn typed(edit rng: random.Rng, name: [Text]) -> Text {
+  var text = ""
+  for i, word in name {
+    if i > 0 or rng.below(2) == 0 { text.add(one_of(edit rng, gaps)) }
+    for letter in word.chars {
+      text.push_char(if rng.below(2) == 0 { unicode.upper_char(letter) } else { letter })
+      text.add(one_of(edit rng, unseen))
+    }
+  }
+
+  text + if rng.below(2) == 0 { one_of(edit rng, gaps) } else { "" }
+}
+
+test "two names have the same key just when they have the same words" (seed: u64) {
+  var rng = random.new(seed)
+  (first, second) = (some_words(edit rng), some_words(edit rng))
+  expect key(typed(edit rng, first)) == key(typed(edit rng, first))
+  expect (key(typed(edit rng, first)) == key(typed(edit rng, second))) == (first == second)
+}
