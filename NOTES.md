@@ -72,8 +72,8 @@ Trays and checks:
   releases a tray answers for all of it.
 - A tray that was logged by mistake is struck out, with a reason. It keeps its number, and counts for
   nothing. One that's being sorted has to be handed back first.
-- No two machines have the same name, whatever its capitals, and nobody can take or be invited under
-  another person's name. If "Supervisor" is taken, one whom ADMIN_EMAIL adds is "Supervisor 2", and
-  so on.
+- No machine can be given another's name, and nobody can take or be invited under another person's.
+  Capitals, extra spaces and characters that can't be seen don't make a name different. If
+  "Supervisor" is taken, one whom ADMIN_EMAIL adds is "Supervisor 2", and so on.
 - A machine can't be retired while it has trays waiting. A retired machine takes no trays, but its
   held trays can still be sorted, and it can be brought back.

@@ -1,11 +1,11 @@
 // Joining, signing in, and a user's own account.
 import calls { Edit }
 import error
-import unicode
 import server/backend { Password, Session, User }
 import ../share/joining { anyone_may_join }
 import ./access { Duty }
 import ./account_mail
+import ./names
 import ./records { Stamp }
 import ./roles { Role }
 import ./state { database, State }
@@ -46,8 +46,8 @@ pub fn check_name_is_free(db: State, user_id: Str, name: Str) {
 const name_is_taken = "Someone else has that name. Add an initial, to tell them apart."
 
 pub fn is_name_taken(db: State, user_id: Str, name: Str) -> Bool {
-  wanted = unicode.name_key(name)
-  db.names.all().to_list().any(((id, other)) => id != user_id and unicode.name_key(other) == wanted)
+  wanted = names.key(name)
+  db.names.all().to_list().any(((id, other)) => id != user_id and names.key(other) == wanted)
 }
 
 // The page calls this twice: the first call mails a code, and the second brings it. Without that, a

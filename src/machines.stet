@@ -1,8 +1,8 @@
 // Adding machines, changing what they make, fixing them and retiring them.
 import calls { Edit, Seen }
-import unicode
 import server/backend { Tx }
 import ./access
+import ./names
 import ./records { Remark, Machine, Reason, Setup }
 import ./state { stamp, State }
 
@@ -18,7 +18,7 @@ export mutation set_up(edit db: State, edit tx: Tx, id: Text, change: Edit<Setup
   access.permit(tx, :change_setup)
   var machine = access.machine(db, id)
   setup = change.over(machine.setup)
-  check_name_is_free(db, id, setup.name)
+  if setup.name != machine.setup.name { check_name_is_free(db, id, setup.name) }
   if setup.part != machine.setup.part {
     check_nothing_waits(db, id, machine, "change the part")
     machine.checks_before_part = db.checks.count_under(id)
@@ -58,8 +58,11 @@ fn check_nothing_waits(db: State, id: Str, machine: Machine, step: Str) {
 }
 
 fn check_name_is_free(db: State, id: Str, name: Str) {
-  (owner_id, owner) = db.machines.find(it => it.name, unicode.name_key(name)) else return
-  if owner_id != id {
-    fail calls.invalid("There's already a machine called {owner.setup.name}.", field: "name")
+  wanted = names.key(name)
+  owner = db.machines.all()
+    .to_list()
+    .first_where(((other_id, other)) => other_id != id and names.key(other.setup.name) == wanted)
+  if owner is some((_, other)) {
+    fail calls.invalid("There's already a machine called {other.setup.name}.", field: "name")
   }
 }

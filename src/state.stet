@@ -1,6 +1,5 @@
 // What the server saves. Rows are held in memory, and each change is synced to a log on disk before
 // the reply is sent.
-import unicode
 import server/members
 import server/saved_state
 import server/store
@@ -16,21 +15,13 @@ pub type UserName = Text
 // Everyone who is signed in may see all of these rows. Email addresses are kept with the accounts.
 pub type State {
   pub names: store.Table<Text, UserName> = store.Table(),  // by user id
-  pub machines: store.Table<Text, Machine, store.InMemory, MachineIndexes> = store.Table(),
+  pub machines: store.Table<Text, Machine> = store.Table(),
   pub trays: Trays = store.Table(),
   pub checks: store.Table<CheckKey, Check, store.InMemory, CheckIndexes> = store.Table(),
   pub fixes: store.Table<CheckKey, Remark> = store.Table(),  // by the failure that each one ends
 }
 
 pub State is store.Tables
-
-pub data MachineIndexes { name: store.Index<Text> }
-
-pub MachineIndexes is store.Indexes<Text, Machine> {
-  fn add_keys(edit self, _id: Text, machine: Machine) {
-    @name.add_unique(unicode.name_key(machine.setup.name))
-  }
-}
 
 pub type Trays = store.Table<TrayKey, Tray, store.InMemory, TrayIndexes>
 
