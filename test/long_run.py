@@ -12,6 +12,7 @@ import time
 
 PORT = int(os.environ["PORT"])
 CHECKED, UNCHECKED, PARTS = 2_000, 1_000, 1_000_000
+FIRST_PAGE = {"search": "", "filter": "", "sort": "", "page": 1, "page_size": 10}
 
 
 @contextlib.contextmanager
@@ -77,6 +78,14 @@ def check_figures(supervisor):
     assert numbers == list(range(CHECKED + 1, CHECKED + UNCHECKED + 1))
 
 
+def check_padded_queries(supervisor):
+    [machine] = supervisor.call("floor/machines")
+    query = FIRST_PAGE | {"filter": "stage:held," * 100_000}
+    began = time.monotonic()
+    page = supervisor.call("history/trays", machine_id=machine["id"], query=query)
+    assert page["total"] == UNCHECKED and time.monotonic() - began < 3
+
+
 def fail_first_tray(supervisor):
     [machine] = supervisor.call("floor/machines")
     supervisor.call("checks/record_failure", machine_id=machine["id"], tray=1, note="Crack")
@@ -94,7 +103,7 @@ def check_fetch_back(supervisor):
 if __name__ == "__main__":
     with tempfile.TemporaryDirectory() as folder:
         for steps in [
-            [make_trays, check_figures],
+            [make_trays, check_figures, check_padded_queries],
             [check_figures, fail_first_tray, check_fetch_back],
             [check_fetch_back],
         ]:
