@@ -4,6 +4,7 @@ them at once, kills the server, and checks that it comes back with the same figu
 failure on the first tray lists all the released ones to be fetched back."""
 import contextlib
 import http.client
+import itertools
 import json
 import os
 import subprocess
@@ -79,11 +80,21 @@ def check_figures(supervisor):
 
 
 def check_padded_queries(supervisor):
+    """A megabyte in any of a query's texts is quickly answered or refused."""
     [machine] = supervisor.call("floor/machines")
-    query = FIRST_PAGE | {"filter": "stage:held," * 100_000}
-    began = time.monotonic()
-    page = supervisor.call("history/trays", machine_id=machine["id"], query=query)
-    assert page["total"] == UNCHECKED and time.monotonic() - began < 3
+    slow = []
+    for export, field, padding in itertools.product(
+        ["history/trays", "history/checks"], ["search", "filter", "sort"], ["p", "p ", "stage:held,"]
+    ):
+        query = FIRST_PAGE | {field: padding * (1_000_000 // len(padding))}
+        began = time.monotonic()
+        status, page = supervisor.send(export, machine_id=machine["id"], query=query)
+        if time.monotonic() - began > 3:
+            slow.append((export, field, padding))
+        assert status == 200 or (field == "search" and page["kind"] == "invalid"), (status, page)
+        if (export, field, padding) == ("history/trays", "filter", "stage:held,"):
+            assert page["total"] == UNCHECKED
+    assert not slow, slow
 
 
 def fail_first_tray(supervisor):
