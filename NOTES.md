@@ -75,5 +75,6 @@ Trays and checks:
 - No machine can be given another's name, and nobody can take or be invited under another person's.
   Capitals, extra spaces and characters that can't be seen don't make a name different. If
   "Supervisor" is taken, one whom ADMIN_EMAIL adds is "Supervisor 2", and so on.
+- A search of a machine's trays can have up to 200 characters.
 - A machine can't be retired while it has trays waiting. A retired machine takes no trays, but its
   held trays can still be sorted, and it can be brought back.

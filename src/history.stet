@@ -1,5 +1,6 @@
 // The shop's trays and checks, newest first and a page at a time. Only that page's rows are read,
 // unless there's a filter.
+import calls
 import fields
 import text_search
 import extra/data_table { Query, ServerPage }
@@ -28,7 +29,8 @@ export query trays(_: User, db: State, machine_id: Text, query: Query) -> Server
   _ = access.machine(db, machine_id)
   var numbers = List.filled_by(db.trays.count_under(machine_id), i => i + 1).reversed()
   if query.is_filtered() {
-    numbers.retain(it => is_match(tray_line(db, machine_id, it), query))
+    wanted = wanted_by(query)
+    numbers.retain(it => wanted.matches(tray_line(db, machine_id, it)))
   }
 
   page = query.page_of(numbers)
@@ -39,11 +41,29 @@ export query trays(_: User, db: State, machine_id: Text, query: Query) -> Server
   }
 }
 
-fn is_match(line: TrayLine, query: Query) -> Bool {
-  stages = query.filter_values("stage")
-  if not stages.is_empty() and not stages.has(line.stage.name) { return false }
-  if query.search.trim().to_int() is some(number) { return line.number == number }
-  query.search_words().all(word => text_search.contains("{line.part} {line.logged.by}", word))
+// What a query asks for. It's small whatever was sent, since every tray is compared with it.
+data Wanted { stages: List<Stage>, number: Int?, words: List<Text> }
+
+// There's room for the longest part and the longest name together.
+const longest_search = 200
+
+fn wanted_by(query: Query) -> Wanted {
+  if query.search.char_count() > longest_search {
+    fail calls.invalid("Search for up to {longest_search} characters.")
+  }
+
+  checked = query.filter_values("stage")
+  Wanted {
+    stages: Stage.all.filter(stage => checked.is_empty() or checked.has(stage.name)),
+    number: query.search.trim().to_int(),
+    words: query.search_words(),
+  }
+}
+
+fn Wanted.matches(self, line: TrayLine) -> Bool {
+  if not @stages.has(line.stage) { return false }
+  if @number is some(number) { return line.number == number }
+  @words.all(word => text_search.contains("{line.part} {line.logged.by}", word))
 }
 
 pub fn tray_line(db: State, machine_id: Str, number: Int) -> TrayLine {

@@ -43,6 +43,21 @@ test "a machine's trays are listed newest first, and can be paged, filtered and 
   })
 }
 
+test "a search can have 200 characters, and the table comes back after a longer one"
+    with test_tabs {
+  play(() => {
+    shop = open_shop()
+    log_trays(shop, [100])
+    tab = shop.ann.open_tab("/machines/{shop.lathe}")
+    tab.type(css("input[type=search]"), "pin ".repeat(50) + "p")
+    wait(2s)
+    expect tab.screen().contains("Search for up to 200 characters.")
+    tab.type(css("input[type=search]"), "pin ".repeat(50))
+    wait(2s)
+    expect column(tab, 1) == ["Tray 1"]
+  })
+}
+
 test "each check is listed with the trays that it released or held" with test_tabs {
   play(() => {
     shop = open_shop()
