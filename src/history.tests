@@ -3,6 +3,7 @@ import server/scenarios { wait }
 import ./checks
 import ./machines
 import ./main { play }
+import ./records { Setup }
 import ./shop { fail_tray, log_trays, logging, open_shop, pass_tray, releasing, setup_of }
 import ./sorting
 
@@ -40,6 +41,16 @@ test "a machine's trays are listed newest first, and can be paged, filtered and 
     filtered =
       shop.ann.send(Server.history.trays(shop.lathe, Query { filter: "stage:sorted,stage:passed" }))
     expect filtered.rows.map(line => line.number) == [2, 1] and filtered.total == 2
+  })
+}
+
+test "a part that's known by a number can be searched for" {
+  play(() => {
+    shop = open_shop()
+    id = shop.supervisor.send(Server.machines.add(Setup { ..setup_of("L32"), part: "40117" }))
+    for _ in 0..2 { shop.bo.send(logging(shop.bo, id, 7)) }
+    expect shop.ann.send(Server.history.trays(id, Query { search: "40117" })).total == 2
+    expect shop.ann.send(Server.history.trays(id, Query { search: "1" })).total == 1
   })
 }
 
