@@ -54,6 +54,28 @@ test "a part that's known by a number can be searched for" {
   })
 }
 
+test "each piece of a part's name finds its trays, unless it's a tray's number" {
+  play(() => {
+    shop = open_shop()
+    part: Text = each("Stem 401", "CP-0812", "M2.4 × 13")
+    id = shop.supervisor.send(Server.machines.add(Setup { ..setup_of("L32"), part }))
+    for _ in 0..3 { shop.bo.send(logging(shop.bo, id, 7)) }
+    letters = part.chars.list()
+    for from in 0..letters.size {
+      for to in from + 1..=letters.size {
+        search = letters[from..to].map(letter => Text("{letter}")).join("")
+        found = shop.ann.send(Server.history.trays(id, Query { search })).rows.map(it => it.number)
+        expected: List<Int> = match search.trim().to_int() {
+          some(number) if 1 <= number <= 3 => [number]
+          else => [3, 2, 1]
+        }
+
+        expect found == expected
+      }
+    }
+  })
+}
+
 test "a search can have 200 characters, and the table comes back after a longer one"
     with test_tabs {
   play(() => {
