@@ -75,6 +75,7 @@ Trays and checks:
 - No machine can be given another's name, and nobody can take or be invited under another person's.
   Capitals, extra spaces and characters that can't be seen don't make a name different. If
   "Supervisor" is taken, one whom ADMIN_EMAIL adds is "Supervisor 2", and so on.
-- A search of a machine's trays can have up to 200 characters.
+- A search of a machine's trays can have up to 200 characters. A tray's number finds just that tray,
+  and anything else is looked for in the part and the operator's name.
 - A machine can't be retired while it has trays waiting. A retired machine takes no trays, but its
   held trays can still be sorted, and it can be brought back.

@@ -29,7 +29,7 @@ export query trays(_: User, db: State, machine_id: Text, query: Query) -> Server
   _ = access.machine(db, machine_id)
   var numbers = List.filled_by(db.trays.count_under(machine_id), i => i + 1).reversed()
   if query.is_filtered() {
-    wanted = wanted_by(query)
+    wanted = wanted_by(query, numbers.size)
     numbers.retain(it => wanted.matches(tray_line(db, machine_id, it)))
   }
 
@@ -47,15 +47,17 @@ data Wanted { stages: List<Stage>, number: Int?, words: List<Text> }
 // There's room for the longest part and the longest name together.
 const longest_search = 200
 
-fn wanted_by(query: Query) -> Wanted {
+// Parts have numbers too, so a search is only taken for a tray's number if there's such a tray.
+fn wanted_by(query: Query, tray_count: Int) -> Wanted {
   if query.search.char_count() > longest_search {
     fail calls.invalid("Search for up to {longest_search} characters.")
   }
 
+  number = query.search.trim().to_int() else 0
   checked = query.filter_values("stage")
   Wanted {
     stages: Stage.all.filter(stage => checked.is_empty() or checked.has(stage.name)),
-    number: query.search.trim().to_int(),
+    number: if 1 <= number <= tray_count { number } else { none },
     words: query.search_words(),
   }
 }
