@@ -175,3 +175,18 @@ test "the list puts what's due first, and then the most parts" with test_tabs {
     expect tab.is_visible("Pin · tray 2") and not tab.is_visible("Check L20")
   })
 }
+
+test "the dialog warns that failing a released tray calls trays back" with test_tabs {
+  play(() => {
+    shop = open_shop()
+    log_trays(shop, [100, 100, 100])
+    pass_tray(shop, 2)
+    tab = shop.ida.open_tab("/")
+    tab.click("Check L20")
+    tab.type("Tray measured", "1")
+    expect tab.texts(css(".verdict.is-failed small")) == [
+      "Holds tray 3: 100 parts",
+      "Tray 1 isn't waiting or held, so released trays may have to be fetched back",
+    ]
+  })
+}
