@@ -1,10 +1,18 @@
+import calls { Seen }
 import tasks
 import test_tabs { css }
 import server/scenarios { becomes_true }
 import ./main { play }
-import ./shop { fail_tray, log_trays, logging, open_shop, pass_tray, refusal, setup_of, stages }
+import ./shop {
+  fail_tray, fix_lathe, lathe_now, log_trays, logging, open_shop, pass_tray, refusal, releasing,
+  setup_of, stages,
+}
+import ./corrections
 import ./floor
 import ./machines
+import ./records { Counts }
+import ./sorting
+import ./story
 
 with scenarios
 
@@ -188,5 +196,32 @@ test "the dialog warns that failing a released tray calls trays back" with test_
       "Holds tray 3: 100 parts",
       "Tray 1 isn't waiting or held, so released trays may have to be fetched back",
     ]
+  })
+}
+
+test "no failure lists trays to fetch back unless its dialog warned of that" with test_tabs {
+  play(() => {
+    shop = open_shop()
+    log_trays(shop, [100, 100, 100, 100, 100])
+    pass_tray(shop, 1)
+    fail_tray(shop, 2)
+    for tray in [2, 3] { shop.bo.send(Server.sorting.claim_tray(shop.lathe, tray)) }
+    shop.bo.send(releasing(shop.bo, shop.lathe, 2, Counts { good: 100, rejected: 0 }))
+    subject = shop.ida.send(Server.story.of_tray(shop.lathe, 5)).subject
+    shop.ida.send(Server.corrections.strike_out(Seen.of(subject), "Logged twice"))
+    fix_lathe(shop)
+    log_trays(shop, [100])
+    expect stages(shop) == "passed sorted claimed held struck_out waiting"
+
+    tray = each(1..=6)
+    tab = shop.ida.open_tab("/")
+    tab.click("Check L20")
+    tab.type("Tray measured", "{tray}")
+    was_warned = tab.has_text(css("dialog"), "fetched back")
+    fail_tray(shop, tray)
+    expect was_warned or lathe_now(shop).unfixed[0].fetch_back.is_empty()
+
+    // A warning on every failure would soon be ignored.
+    expect not (was_warned and tray is 3 | 4 | 6)
   })
 }
