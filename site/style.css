@@ -100,7 +100,8 @@ h1 .badge { vertical-align: middle; letter-spacing: 0 }
 .verdicts { display: grid; gap: 0.6rem; padding: 0; border: 0 }
 .verdict { display: flex; align-items: start; gap: 0.6rem; margin: 0; padding: 0.8rem; border: 2px solid var(--border); border-radius: var(--radius); cursor: pointer }
 .verdict:has(:checked) { background: var(--fill); border-color: var(--ink) }
-.verdict strong { display: block; color: var(--ink) }
+.verdict strong, .verdict small { display: block }
+.verdict strong { color: var(--ink) }
 
 /* Sorting */
 

@@ -53,19 +53,28 @@ pub view CheckDialog(machine: Standing, on.close) {
       <TrayPicker waiting={machine.waiting} measured={edit @measured}/>
       <fieldset class="verdicts" aria-label="Verdict">
         <VerdictChoice verdict={:passed} chosen={edit @verdict} title="Pass">
-          if @can_pass {
-            "Releases {words.tray_list(@released)}: {words.parts_in(@released)}"
-          } else if @measured is some(number) {
-            "Tray {number} isn't waiting, so it can't pass"
-          } else {
-            "Releases the trays up to the measured one"
-          }
+          <small>
+            if @can_pass {
+              "Releases {words.tray_list(@released)}: {words.parts_in(@released)}"
+            } else if @measured is some(number) {
+              "Tray {number} isn't waiting, so it can't pass"
+            } else {
+              "Releases the trays up to the measured one"
+            }
+          </small>
         </VerdictChoice>
         <VerdictChoice verdict={:failed} chosen={edit @verdict} title="Fail">
-          if machine.waiting.is_empty() {
-            "Stops the machine"
-          } else {
-            "Holds {words.tray_list(machine.waiting)}: {words.parts_in(machine.waiting)}"
+          <small>
+            if machine.waiting.is_empty() {
+              "Stops the machine"
+            } else {
+              "Holds {words.tray_list(machine.waiting)}: {words.parts_in(machine.waiting)}"
+            }
+          </small>
+          if @measured is some(number) and is_closed(machine, number) {
+            <small class="danger">
+              "Tray {number} isn't waiting or held, so released trays may have to be fetched back"
+            </small>
           }
         </VerdictChoice>
       </fieldset>
@@ -91,6 +100,12 @@ pub view CheckDialog(machine: Standing, on.close) {
       </FormButtons>
     </form>
   </FormDialog>
+}
+
+// Whether the tray has been released or struck out.
+fn is_closed(machine: Standing, number: Int) -> Bool {
+  1 <= number < machine.next.number
+    and not (machine.waiting + machine.held).any(tile => tile.number == number)
 }
 
 // A number can also be typed, for a bad part that's found in a tray which is no longer waiting.
@@ -130,6 +145,6 @@ view VerdictChoice(verdict: Verdict, edit chosen: Verdict?, title: Str, children
       checked={@chosen == verdict}
       on.change={@chosen = verdict}
     />
-    <span><strong>{title}</strong><small>children()</small></span>
+    <span><strong>{title}</strong>children()</span>
   </label>
 }
