@@ -197,6 +197,20 @@ pub fn checks_are_true_to_their_trays(before: State, after: State) -> Bool {
   })
 }
 
+// Leaving none waiting isn't enough, since a tray that's struck out is never sorted.
+pub fn checks_decide_their_trays(before: State, after: State) -> Bool {
+  after.checks.all_changes(before.checks, ((machine_id, number), _, saved) => {
+    check = saved else return true
+    after.trays.all_changes(before.trays, (key, old_tray, new_tray) => {
+      if key.0 != machine_id or old_tray?.status != :waiting { return true }
+      match check.verdict {
+        :passed => key.1 > check.tray or new_tray?.status == :passed(number)
+        :failed => new_tray?.status == :held(number)
+      }
+    })
+  })
+}
+
 pub fn stops_run_from_failure_to_fix(before: State, after: State, tx: Tx) -> Bool {
   stops_are_kept = after.machines.all_changes(before.machines, (id, old_machine, new_machine) => {
     match (old_machine?.stopped_by, new_machine?.stopped_by) {

@@ -303,6 +303,15 @@ test "a check misses none of its trays" {
   }) == rule
 }
 
+test "a check can't strike out a tray that it should hold or release" {
+  rule = "the waiting trays that a check covers are released or held by it"
+  expect broken_by_check(:failed, :held(1), struck_by("ida")) == rule
+  expect broken_rule("ida", :inspector, db => {
+    force_check(edit db, :passed, struck_by("ida"), :passed(1))
+    db.checks.put(("m", 1), idas_check(2, :passed))
+  }) == rule
+}
+
 const measured_rule =
   "a pass releases the waiting tray that it measured, and a check says if it came too late"
 

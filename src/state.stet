@@ -184,6 +184,12 @@ pub State is saved_state.Stored {
     )
     proved require kept_measured
 
+    kept_outcomes = tx.keeps_rule(
+      "the waiting trays that a check covers are released or held by it",
+      rules.checks_decide_their_trays(before, after),
+    )
+    proved require kept_outcomes
+
     kept_stops = tx.keeps_rule(
       "a machine is stopped from a failure until someone signs for its fix",
       rules.stops_run_from_failure_to_fix(before, after, tx),
