@@ -2,9 +2,27 @@
 
 ## Open questions for the owner
 
-1. **Should the floor keep a list of trays to fetch back after the fix?** A card warns of each
-   failure until its fix. After that, the list is on its report and on each listed tray's screen.
-   Those never drop it, since the app doesn't know when a tray has come back.
+Each of the first three can let a suspect tray ship.
+
+1. **Should a new fault call back the trays that were sorted before it was found?** Say that trays
+   1–3 are held for their bore, and tray 2 is sorted and released. If a crack is then found in tray 3,
+   tray 2 isn't listed, though it was made since the last good one and nobody looked at it for cracks.
+   A failure on a passed tray skips sorted ones too. The alternative is to list each tray since the
+   last good one that wasn't sorted for that fault.
+2. **Should the floor keep a list of trays to fetch back after the fix, or for a retired machine?** A
+   card warns of each failure until its fix, which any operator can record, and a retired machine has
+   no card. The list stays on its report and on each listed tray's screen, since the app doesn't know
+   when a tray has come back. The alternative is to warn until someone signs that they have.
+3. **Should it take two people to get a held tray off the list without a full count?** An inspector
+   can strike one out, even the one with the bad part, and its report then drops it. They can also
+   hand back their own tray, correct its contents to match their counts, and claim it again. Each
+   correction is signed. The alternative is to refuse whoever corrected a tray as its sorter, and to
+   keep struck-out trays on the report.
+4. **Should a failure on a struck-out tray be refused?** It stops the machine, but lists nothing to
+   fetch back, though a tray that was logged twice may have passed under its other number. If it were
+   refused, the inspector would have to find the right number.
+5. **Should only a supervisor change a person's name?** Anyone can change their own, and a Cyrillic
+   letter can make it look just like someone else's.
 
 ## Rules that always hold
 

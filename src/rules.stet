@@ -1,5 +1,6 @@
 // The rules that every change has to keep, whichever mutation made it. `State.rules` names each
-// one. They share no helper with the mutations but `names.key`, so that one slip can't change both.
+// one. So that one slip can't change both, they share only `names.key` and two limits with the
+// mutations, and those have tests of their own.
 import server/saved_state { Tx }
 import ./names
 import ./records {
