@@ -3,7 +3,7 @@ import calls { CallError, ExportCall, Seen }
 import server/scenarios { TestClient }
 import ./account { signed_in }
 import ./people { invited }
-import ./records { Contents, Counts, Setup }
+import ./records { Contents, Counts, Reason, Setup }
 import ./floor { Standing }
 import ./trays
 import ./checks
@@ -57,8 +57,16 @@ pub fn pass_tray(shop: Shop, tray: Int) {
   shop.ida.send(Server.checks.record_pass(shop.lathe, tray, ""))
 }
 
-pub fn fail_tray(shop: Shop, tray: Int) {
-  _ = shop.ida.send(Server.checks.record_failure(shop.lathe, tray, "Bore oversize"))
+pub fn fail_tray(shop: Shop, tray: Int, fault: Reason = "Bore oversize") {
+  _ = shop.ida.send(Server.checks.record_failure(shop.lathe, tray, fault))
+}
+
+// Has Bo claim, count and release each of these trays of 100 parts.
+pub fn sort_trays(shop: Shop, numbers: [Int]) {
+  for tray in numbers {
+    shop.bo.send(Server.sorting.claim_tray(shop.lathe, tray))
+    shop.bo.send(releasing(shop.bo, shop.lathe, tray, Counts { good: 90, rejected: 10 }))
+  }
 }
 
 pub fn fix_lathe(shop: Shop) {
