@@ -38,7 +38,12 @@ type Move =
 // picks the fault that's found, the new part, the contents on a recount or the parts counted.
 data Step { move: Move, person: Int, tray: Int, miscount: Int = 0, choice: Int = 0 }
 
-fn Step.fault(self) -> Text { "Fault {@choice}" }
+// There are six faults, and each is typed in two ways.
+fn Step.fault(self) -> Text {
+  if @choice < 6 { "Fault {@choice}" } else { "FAULT {@choice - 6}" }
+}
+
+fn is_same_fault(a: Str, b: Str) -> Bool { a.bytes.last() == b.bytes.last() }
 
 fn Step.part(self) -> Text {
   if @choice < 6 { "Pin" } else { "Bush" }
@@ -63,8 +68,15 @@ data PlainTray {
 
 fn PlainTray.is_held(self) -> Bool { @stage is :held | :claimed }
 
-// What a failure's report says, which is settled when the failure is recorded.
-data PlainReport { number: Int, tray: Int, last_good: Int?, fetch_back: List<Int> }
+// What a failure's report says, which is settled when the failure is recorded. `sorted_near` has
+// the sorted trays of its part with no good tray in between, whatever they were sorted for.
+data PlainReport {
+  number: Int,
+  tray: Int,
+  last_good: Int?,
+  fetch_back: List<Int>,
+  sorted_near: List<Int>,
+}
 
 // `good` has each tray whose own pass still stands, and `unfixed` each fault since the last fix.
 data PlainMachine {
@@ -127,7 +139,7 @@ fn PlainMachine.apply(edit self, step: Step) -> Bool {
     }
     :reject if may_inspect and stage is not none => {
       @check_count += 1
-      @write_report(step.tray)
+      @write_report(step.tray, step.fault())
       @unfixed.push(step.fault())
       for edit tray in @trays {
         if tray.is_held() { tray.faults.push(step.fault()) }
@@ -198,16 +210,26 @@ fn PlainMachine.hold_waiting_trays(edit self) {
   }
 }
 
-fn PlainMachine.write_report(edit self, tray: Int) {
+fn PlainMachine.write_report(edit self, tray: Int, fault: Str) {
   last_good = @good.filter(it => it < tray).max()
-  fetch_back: List<Int> = match @trays[tray - 1].stage {
+  too_late: List<Int> = match @trays[tray - 1].stage {
     :passed => @numbers_in(:passed).filter(it => it > (last_good else 0))
     :sorted => [tray]
     else => []
   }
 
-  @good.retain(it => not fetch_back.has(it))
-  @reports.push(PlainReport { number: @check_count, tray, last_good, fetch_back })
+  @good.retain(it => not too_late.has(it))
+  sorted_near = @numbers_in(:sorted).filter(it => {
+    @trays[it - 1].part == @trays[tray - 1].part
+      and not @good.any(good => min(it, tray) < good < max(it, tray))
+  })
+
+  recalled = sorted_near.filter(it => {
+    it != tray and not @trays[it - 1].faults.any(told => is_same_fault(told, fault))
+  })
+
+  fetch_back = (too_late + recalled).sorted()
+  @reports.push(PlainReport { number: @check_count, tray, last_good, fetch_back, sorted_near })
 }
 
 fn PlainMachine.numbers_in(self, stage: Stage) -> List<Int> {
@@ -472,6 +494,9 @@ test "the last good tray and each report agree with the model, whichever trays f
     expect reports_seen.any(
       it => it.fetch_back == [it.tray] and it.last_good is some(good) and good < it.tray - 1
     )
+    expect reports_seen.any(it => it.sorted_near.any(n => n < it.tray and it.fetch_back.has(n)))
+    expect reports_seen.any(it => it.sorted_near.any(n => n > it.tray and it.fetch_back.has(n)))
+    expect reports_seen.any(it => it.sorted_near.any(n => not it.fetch_back.has(n)))
   })
 }
 
