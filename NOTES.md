@@ -4,11 +4,6 @@
 
 Each of the first three can let a suspect tray ship.
 
-1. **Should a new fault call back the trays that were sorted before it was found?** Say that trays
-   1–3 are held for their bore, and tray 2 is sorted and released. If a crack is then found in tray 3,
-   tray 2 isn't listed, though it was made since the last good one and nobody looked at it for cracks.
-   A failure on a passed tray skips sorted ones too. The alternative is to list each tray since the
-   last good one that wasn't sorted for that fault.
 2. **Should the floor keep a list of trays to fetch back after the fix, or for a retired machine?** A
    card warns of each failure until its fix, which any operator can record, and a retired machine has
    no card. The list stays on its report and on each listed tray's screen, since the app doesn't know
@@ -63,6 +58,8 @@ Trays and checks:
   another.
 - A tray that a failure has listed to be fetched back is never again a machine's last good tray, nor
   a later report's.
+- A sorted tray is listed whenever a fault that it wasn't sorted for is found in its part, with no good
+  tray between.
 - Every screen names the same trays to fetch back for a failure.
 
 ## Other rules
@@ -78,8 +75,13 @@ Trays and checks:
   below the failed one whose pass stood when that failure was recorded. If there's none, the screens
   say that there's no good tray, and mark none.
 - A failure on a tray that a pass released lists, to be fetched back, every tray above its last good
-  one that a pass had released by then. A failure on a sorted tray lists only that tray, and one on
-  any other tray lists none. Later checks change neither a report's last good tray nor its list.
+  one that a pass had released by then. A failure on a sorted tray lists that tray.
+- Any failure also lists each sorted tray of the failed tray's part that has no good tray between it
+  and the failed one, above or below, unless its sorter was told to look for that fault. A good tray
+  is one whose own pass still stands after this failure, whatever its part.
+- A tray that an earlier build released counts as sorted for the faults that were unfixed when it was
+  held. A failure that an earlier build saved lists no other sorted tray than its own.
+- Later checks change neither a report's last good tray nor its list.
 - A failure's warning names its whole list. A listed tray's own screen has the warning of each failure
   that lists it, with a link to the report, and keeps it after the fix.
 - A tray has 1 to 1,000,000 parts. The app gives it the machine's next number.

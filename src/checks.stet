@@ -3,6 +3,7 @@ import calls
 import server/backend { Tx }
 import ./access
 import ./invariants { failure_keeps_rows_valid, is_valid, pass_keeps_rows_valid }
+import ./recalls
 import ./records { Check, Machine, Note, Reason, Status, Verdict }
 import ./roles { Role }
 import ./state { stamp, State }
@@ -61,6 +62,7 @@ export mutation record_failure(
   access.permit(tx, :record_checks)
   machine = access.machine(db, machine_id)
   was_released = access.tray(db, machine_id, tray).status.is_released()
+  recalled = recalls.trays_for(db, machine_id, tray, note)
 
   number = db.checks.count_under(machine_id) + 1
   verdicts.hold_all(edit db.trays, machine_id, number)
@@ -70,6 +72,7 @@ export mutation record_failure(
     note,
     made: stamp(tx),
     was_released,
+    recalled,
   })
 
   db.machines.put(machine_id, Machine { ..machine, stopped_by: number })

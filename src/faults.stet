@@ -1,7 +1,8 @@
 // Which faults a held tray may have, and which of a machine's are still to be fixed.
 import ./access
 import ./invariants { is_valid }
-import ./records { CheckKey, Machine }
+import ./names
+import ./records { CheckKey, Machine, Sorting }
 import ./state { State }
 
 // What this failure found, with any earlier one that hadn't been fixed by then, and any later one,
@@ -32,6 +33,22 @@ pub fn to_look_for(db: State, machine_id: Str, failure: Int) -> List<Text> {
   }
 
   notes
+}
+
+// The first and last of the checks whose faults a tray's sorter was told to look for. If an earlier
+// build released it, that's only known of the faults that had been found when it was held.
+pub fn told_of(db: State, id: Str, sorting: Sorting) -> (Int, Int) {
+  (first_unfixed(db, id, sorting.failure), max(sorting.failure, sorting.checks_at_release))
+}
+
+// The numbers of the machine's failures that found this same fault.
+pub fn failures_for(db: State, id: Str, fault: Str) -> List<Int> {
+  wanted = names.key(fault)
+  List.filled_by(db.checks.count_under(id), i => i + 1).filter(number => {
+    db.checks.get((id, number)) is some(check)
+      and check.verdict is :failed
+      and names.key(check.note) == wanted
+  })
 }
 
 // The numbers of the failures that the machine's next fix will end, oldest first.

@@ -24,7 +24,7 @@ pub type Condition = stopped | first_check_due | check_due | running | retired
 // One of a machine's checks, and the tray that it measured.
 pub data Finding { number: Int, tray: Int, note: Text, made: Signature }
 
-// A failure as every screen warns of it. `fetch_back` has the trays that it came too late to hold.
+// A failure as every screen warns of it. `fetch_back` has the released trays that it lists.
 pub data Failure { key number: Int, tray: Int, note: Text, made: Signature, fetch_back: List<Int> }
 
 // `waiting` is the machine's unchecked work, and `latest` is its last few trays. Each list has the

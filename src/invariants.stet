@@ -91,7 +91,7 @@ fn check_agrees(db: State, key: CheckKey) -> Bool {
   check = db.checks.get(key) else return true
   measured = db.trays.get((id, check.tray)) else return false
   if check.verdict is :passed {
-    return measured.status == :passed(number) and not check.was_released
+    return measured.status == :passed(number) and not check.lists_trays()
   }
 
   is_true_to_tray = match measured.status {
@@ -104,9 +104,15 @@ fn check_agrees(db: State, key: CheckKey) -> Bool {
 
   // Until a failure is fixed, it has its machine stopped, or else the next failure has.
   is_true_to_tray
+    and check.recalled.all(tray => may_be_recalled(db, (id, tray), number))
     and (db.fixes.has(key)
       or db.machines.get(id)?.stopped_by == number
       or check_after(db, key)?.verdict == :failed)
+}
+
+// Whether the tray is sorted, and was held by a failure that came before this check.
+fn may_be_recalled(db: State, key: TrayKey, check: Int) -> Bool {
+  db.trays.get(key)?.status is some(:sorted(sorting)) and sorting.failure < check
 }
 
 fn is_failure(db: State, key: CheckKey) -> Bool { db.checks.get(key)?.verdict == :failed }

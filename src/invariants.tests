@@ -97,6 +97,13 @@ test "a failure came too late if a pass had released its tray, and not if it's s
   expect accepts_check(4, Check { ..check_of(5, :failed), was_released: each(false, true) })
 }
 
+test "only a failure calls trays back, and only sorted ones that an earlier failure held" {
+  expect accepts_check(4, Check { ..late(check_of(1, :failed)), recalled: [5] })
+  expect not accepts_check(4, Check { ..late(check_of(1, :failed)), recalled: [5, each(4, 6, 10)] })
+  expect not accepts_check(3, Check { ..check_of(5, :failed), recalled: [5] })
+  expect not accepts_check(2, Check { ..check_of(4, :passed), recalled: [5] })
+}
+
 test "a waiting tray has the part of a running machine, and a pass never releases another part" {
   expect not is_accepted(db => db.machines.put("m", Machine { setup, is_retired: true }))
   expect not is_accepted(db => db.machines.remove("m"))

@@ -123,7 +123,7 @@ test "a later failure doesn't change an earlier report" {
   })
 }
 
-test "a failure on a sorted tray lists only that tray, and undoes no pass" {
+test "a fault that a sorter missed lists only that tray, and undoes no pass" {
   play(() => {
     shop = shop_after(4, [2], 4)
     for tray in [3, 4] {

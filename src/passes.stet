@@ -39,16 +39,46 @@ pub fn last_good(db: State, id: Text, before: Int, below: Int) -> Int? {
   none
 }
 
-// The trays that a failure came too late to hold, in order. Those are the ones that passes had
-// released since its last good tray. But if the measured tray was released by sorting, the bad part
-// was a sorter's miss, and casts no doubt on the others.
+// The lowest tray above this one whose own pass would still stand if this one failed now.
+pub fn next_good(db: State, id: Text, measured: Int) -> Int? {
+  if db.trays.get((id, measured))?.status is some(:passed(_)) { return none }
+
+  var limit = db.trays.count_under(id) + 1, lowest: Int? = none
+  for number in reverse 1..db.checks.count_under(id) + 1 {
+    check = recorded(db, id, number)
+    if check.verdict is :passed and check.tray < measured { break }
+    if check.verdict is :passed and check.tray < limit { lowest = check.tray }
+    if shows_a_pass_was_wrong(db, id, check) { limit = min(limit, check.tray) }
+  }
+
+  lowest
+}
+
+// A failure's whole list, in order.
 pub fn to_fetch_back(db: State, id: Text, failure: Int) -> List<Int> {
   claim if is_valid(db) {
     every tray: Int { result.has(tray) == is_listed(db, id, failure, tray) }
   }
 
+  claim every i in 1..result.size { result[i - 1] < result[i] }
+
+  // Whatever else is listed, a tray that's known to have a bad part is fetched back.
+  claim if is_valid(db) and db.checks.row((id, failure)) is some(found) and found.was_released {
+    result.has(found.tray)
+  }
+
+  var trays = released_too_soon(db, id, failure) + recorded(db, id, failure).recalled
+  trays.sort()
+  trays.dedup()
+  trays
+}
+
+// The trays that a failure came too late to hold. Those are the ones that passes had released since
+// its last good tray. But if the measured tray was released by sorting, the bad part casts no doubt
+// on any pass.
+fn released_too_soon(db: State, id: Text, failure: Int) -> List<Int> {
   claim if is_valid(db) {
-    every i in 1..result.size { result[i - 1] < result[i] }
+    every tray: Int { result.has(tray) == came_too_late(db, id, failure, tray) }
   }
 
   // If a listed tray had a pass of its own, that pass no longer stands.
@@ -59,7 +89,6 @@ pub fn to_fetch_back(db: State, id: Text, failure: Int) -> List<Int> {
     }
   }
 
-  // Whatever else is listed, a tray that's known to have a bad part is fetched back.
   claim if is_valid(db) and db.checks.row((id, failure)) is some(found) and found.was_released {
     result.has(found.tray)
   }
@@ -86,10 +115,6 @@ pub fn to_fetch_back(db: State, id: Text, failure: Int) -> List<Int> {
       }
     }
 
-    invariant if is_valid(db) {
-      every i in 1..trays.size { trays[i - 1] < trays[i] }
-    }
-
     if recorded(db, id, number).verdict is :passed {
       proof {
         if is_valid(db) { pass_divides_trays(db, id, number) }
@@ -98,12 +123,6 @@ pub fn to_fetch_back(db: State, id: Text, failure: Int) -> List<Int> {
       covered = db.trays_covered_by((id, number))
       prove if is_valid(db) {
         every tray in covered { db.trays.row((id, tray))?.status == :passed(number) }
-      }
-
-      prove if is_valid(db) {
-        every a in trays {
-          every b in covered { a < b }
-        }
       }
 
       trays.append(covered)
@@ -154,12 +173,17 @@ spec fn is_good(db: State, id: Text, before: Int, tray: Int) -> Bool {
     and pass < before
     and db.checks.row((id, pass))?.tray == tray
     and every failure: Int {
-      if failure < before { not is_listed(db, id, failure, tray) }
+      if failure < before { not came_too_late(db, id, failure, tray) }
     }
 }
 
 // The rule in NOTES.md for what a failure lists to be fetched back.
 pub spec fn is_listed(db: State, id: Text, failure: Int, tray: Int) -> Bool {
+  came_too_late(db, id, failure, tray)
+    or (db.checks.row((id, failure)) is some(check) and check.recalled.has(tray))
+}
+
+spec fn came_too_late(db: State, id: Text, failure: Int, tray: Int) -> Bool {
   check = db.checks.row((id, failure)) else return false
   status = db.trays.row((id, tray))?.status
   match db.trays.row((id, check.tray))?.status {

@@ -51,7 +51,9 @@ pub type TrayKey = (Text, Int)
 pub data Counts { good: Count, rejected: Count }
 
 // The sorter's stamp has the time of their claim, and then that of the release.
-pub data Sorting { failure: Int, sorter: Stamp, counts: Counts }
+// `checks_at_release` is how many checks the machine had had by then, which shows what the sorter
+// was told to look for. It's 0 until the release, and on a tray that an earlier build released.
+pub data Sorting { failure: Int, sorter: Stamp, counts: Counts, checks_at_release: Int = 0 }
 
 // A `check` or a `failure` is the number of one of the machine's checks.
 pub type Status =
@@ -86,5 +88,15 @@ pub type CheckKey = (Text, Int)
 
 pub type Verdict = passed | failed
 
-// `was_released` marks a failure that came too late to hold the tray that it's about.
-pub data Check { tray: Int, verdict: Verdict, note: Note, made: Stamp, was_released: Bool = false }
+// `was_released` marks a failure that came too late to hold the tray that it's about. `recalled`
+// has the sorted trays that a failure called back, since they hadn't been sorted for its fault.
+pub data Check {
+  tray: Int,
+  verdict: Verdict,
+  note: Note,
+  made: Stamp,
+  was_released: Bool = false,
+  recalled: List<Int> = [],
+}
+
+pub fn Check.lists_trays(self) -> Bool { @was_released or not @recalled.is_empty() }

@@ -107,6 +107,15 @@ pub fn trays_take_allowed_steps(before: State, after: State, tx: Tx) -> Bool {
   })
 }
 
+// Otherwise a tray could count as sorted for a fault that was only found after it had left.
+pub fn releases_note_their_checks(before: State, after: State) -> Bool {
+  after.trays.all_changes(before.trays, ((machine_id, _), old_tray, new_tray) => {
+    some(:sorted(sorting)) = new_tray?.status else return true
+    old_tray?.status == new_tray?.status
+      or sorting.checks_at_release == before.checks.count_under(machine_id)
+  })
+}
+
 pub fn corrections_are_signed(before: State, after: State, tx: Tx) -> Bool {
   after.trays.all_changes(before.trays, (_, old_tray, new_tray) => {
     (some(was), some(tray)) = (old_tray, new_tray) else return true

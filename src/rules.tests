@@ -162,6 +162,16 @@ fn sorting_by(user_id: Str) -> Sorting {
   Sorting { failure: 1, sorter: by(user_id), counts: Counts { good: 90, rejected: 10 } }
 }
 
+test "a sorted tray notes which checks came before its release" {
+  rule = "a sorted tray notes which checks came before its release"
+  var before = sample_state()
+  before.trays.put(("stopped", 1), anns_tray(:claimed(sorting_by("ann"))))
+  checks_at_release = each(0, 1, 2)
+  sorted = anns_tray(:sorted(Sorting { ..sorting_by("ann"), checks_at_release }))
+  expect broken_rule_from(before, "ann", :operator, db => db.trays.put(("stopped", 1), sorted))
+    == if checks_at_release == 1 { "" } else { rule }
+}
+
 // Whether someone may give a tray of the stopped machine this status, when it has that one.
 fn may_step(user_id: Str, role: Role, from: Status, to: Status) -> Bool {
   var before = sample_state()

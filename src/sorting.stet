@@ -61,8 +61,8 @@ export mutation save_counts(
   entry_of(counts)
 }
 
-// `looked_for` has the faults that the sorter was shown. A failure on a held tray lists nothing to
-// fetch back, so this is the last chance to stop a tray that wasn't sorted for it.
+// `looked_for` has the faults that the sorter was shown. No failure lists a tray that's still
+// held, so this is the last chance to stop one that wasn't sorted for a fault that's known.
 export mutation release(
   edit db: State,
   edit tx: Tx,
@@ -95,7 +95,8 @@ export mutation release(
   }
 
   check_adds_up(counts, tray.parts)
-  sorting = Sorting { failure, sorter: stamp(tx), counts }
+  checks_at_release = db.checks.count_under(machine_id)
+  sorting = Sorting { failure, sorter: stamp(tx), counts, checks_at_release }
   db.trays.put((machine_id, number), Tray { ..tray, status: :sorted(sorting) })
 }
 

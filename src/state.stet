@@ -43,14 +43,14 @@ pub TrayIndexes is store.Indexes<TrayKey, Tray> {
 pub data CheckIndexes {
   measured: store.Index<TrayKey>,
   made: store.Index<Moment>,
-  late: store.Index<Text>,  // failures on released trays, by machine
+  listing: store.Index<Text>,  // failures that list trays to fetch back, by machine
 }
 
 pub CheckIndexes is store.Indexes<CheckKey, Check> {
   fn add_keys(edit self, key: CheckKey, check: Check) {
     @measured.add((key.0, check.tray))
     @made.add(check.made.at)
-    if check.was_released { @late.add(key.0) }
+    if check.lists_trays() { @listing.add(key.0) }
   }
 }
 
@@ -149,6 +149,12 @@ pub State is saved_state.Stored {
       rules.trays_take_allowed_steps(before, after, tx),
     )
     proved require kept_steps
+
+    kept_releases = tx.keeps_rule(
+      "a sorted tray notes which checks came before its release",
+      rules.releases_note_their_checks(before, after),
+    )
+    proved require kept_releases
 
     kept_contents = tx.keeps_rule(
       "a tray's contents only change by a signed correction, and never by its sorter",

@@ -62,22 +62,24 @@ fn failures_listing(db: State, key: TrayKey, tray: Tray) -> List<Failure> {
 
   (machine_id, number) = key
   deciding = tray.status.check_number() else return []
-  late = db.checks.all_with_key(it => it.late, machine_id).keys()
-  prove every check in late { check.0 == machine_id }
+  with_lists = db.checks.all_with_key(it => it.listing, machine_id).keys()
+  prove every check in with_lists { check.0 == machine_id }
   prove every other: Int {
-    if db.checks.row((machine_id, other))?.was_released == true { late.has((machine_id, other)) }
+    if db.checks.row((machine_id, other))?.lists_trays() == true {
+      with_lists.has((machine_id, other))
+    }
   }
 
   prove if is_valid(db) and db.trays.row(key) == tray {
     every other: Int {
       if is_listed(db, machine_id, other, number) {
-        other > deciding and late.has((machine_id, other))
+        other > deciding and with_lists.has((machine_id, other))
       }
     }
   }
 
   var listing = List<Failure>()
-  for done, (_, check) in late {
+  for done, (_, check) in with_lists {
     invariant if is_valid(db) {
       every shown in listing {
         is_listed(db, machine_id, shown.number, number)
@@ -87,9 +89,9 @@ fn failures_listing(db: State, key: TrayKey, tray: Tray) -> List<Failure> {
 
     invariant if is_valid(db) {
       every i in 0..done {
-        late[i].1 <= deciding
-          or not is_listed(db, machine_id, late[i].1, number)
-          or listing.any(shown => shown.number == late[i].1)
+        with_lists[i].1 <= deciding
+          or not is_listed(db, machine_id, with_lists[i].1, number)
+          or listing.any(shown => shown.number == with_lists[i].1)
       }
     }
 

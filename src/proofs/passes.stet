@@ -38,7 +38,7 @@ proof fn stands_until_listed(db: State, id: Text, pass: Int, before: Int, below:
   pass_divides_trays(db, id, pass)
   if db.checks.row((id, pass)) is some(check) and check.verdict is :passed {
     prove every failure: Int {
-      if is_listed(db, id, failure, check.tray) {
+      if came_too_late(db, id, failure, check.tray) {
         any later in pass + 1..=failure { casts_doubt(db, id, later, check.tray) }
       }
     }
@@ -52,7 +52,7 @@ proof fn lists_passes_since(db: State, id: Text, failure: Int, measured: Int, go
   require good == 0 or stood(db, id, good, failure, measured)
   require every later in good + 1..failure { not stood(db, id, later, failure, measured) }
   claim every tray: Int {
-    is_listed(db, id, failure, tray)
+    came_too_late(db, id, failure, tray)
       == (db.trays.row((id, tray))?.status is some(:passed(pass)) and good < pass < failure)
   }
 
