@@ -81,6 +81,8 @@ Trays and checks:
   is one whose own pass still stands after this failure, whatever its part.
 - A tray that an earlier build released counts as sorted for the faults that were unfixed when it was
   held. A failure that an earlier build saved lists no other sorted tray than its own.
+- The check's dialog names the sorted trays that a failure may call back, and offers each fault that
+  any of them was sorted for.
 - Later checks change neither a report's last good tray nor its list.
 - A failure's warning names its whole list. A listed tray's own screen has the warning of each failure
   that lists it, with a link to the report, and keeps it after the fix.

@@ -103,6 +103,10 @@ h1 .badge { vertical-align: middle; letter-spacing: 0 }
 .verdict strong, .verdict small { display: block }
 .verdict strong { color: var(--ink) }
 
+.faults { display: flex; flex-wrap: wrap; gap: 0.4rem }
+.faults small { flex-basis: 100% }
+.faults button { height: auto; min-height: 2.75rem; max-width: 100%; white-space: normal; overflow-wrap: anywhere }
+
 /* Sorting */
 
 .bench { display: grid; gap: 2rem 3rem; grid-template-columns: repeat(auto-fit, minmax(min(22rem, 100%), 1fr)); align-items: start }

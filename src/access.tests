@@ -35,8 +35,9 @@ const not_for_visitors = """
 
 const not_for_operators = """
   /_calls/* except /_calls/account/* /_calls/reset/* /_calls/session /_calls/sign_out
-  /_calls/floor/* /_calls/history/* /_calls/jobs/* /_calls/reports/* /_calls/story/*
-  /_calls/trays/* /_calls/corrections/* /_calls/sorting/* /_calls/machines/record_fix
+  /_calls/floor/* /_calls/history/* /_calls/jobs/* /_calls/recalls/* /_calls/reports/*
+  /_calls/story/* /_calls/trays/* /_calls/corrections/* /_calls/sorting/*
+  /_calls/machines/record_fix
   """
 
 const not_for_inspectors = not_for_operators + " /_calls/machines/set_up /_calls/checks/*"

@@ -4,13 +4,12 @@ import test_tabs { css }
 import server/scenarios { becomes_true }
 import ./main { play }
 import ./shop {
-  fail_tray, fix_lathe, lathe_now, log_trays, logging, open_shop, pass_tray, refusal, releasing,
-  setup_of, stages,
+  fail_tray, fix_lathe, lathe_now, log_trays, logging, open_shop, pass_tray, refusal, setup_of,
+  sort_trays, stages,
 }
 import ./corrections
 import ./floor
 import ./machines
-import ./records { Counts }
 import ./sorting
 import ./story
 
@@ -206,22 +205,24 @@ test "no failure lists trays to fetch back unless its dialog warned of that" wit
     pass_tray(shop, 1)
     fail_tray(shop, 2)
     for tray in [2, 3] { shop.bo.send(Server.sorting.claim_tray(shop.lathe, tray)) }
-    shop.bo.send(releasing(shop.bo, shop.lathe, 2, Counts { good: 100, rejected: 0 }))
+    has_sorted_tray = each(false, true)
+    if has_sorted_tray { sort_trays(shop, [2]) }
     subject = shop.ida.send(Server.story.of_tray(shop.lathe, 5)).subject
     shop.ida.send(Server.corrections.strike_out(Seen.of(subject), "Logged twice"))
     fix_lathe(shop)
     log_trays(shop, [100])
-    expect stages(shop) == "passed sorted claimed held struck_out waiting"
+    second = if has_sorted_tray { "sorted" } else { "claimed" }
+    expect stages(shop) == "passed {second} claimed held struck_out waiting"
 
     tray = each(1..=6)
     tab = shop.ida.open_tab("/")
     tab.click("Check L20")
     tab.type("Tray measured", "{tray}")
     was_warned = tab.has_text(css("dialog"), "fetched back")
-    fail_tray(shop, tray)
+    fail_tray(shop, tray, fault: "Crack")
     expect was_warned or lathe_now(shop).unfixed[0].fetch_back.is_empty()
 
     // A warning on every failure would soon be ignored.
-    expect not (was_warned and tray is 3 | 4 | 6)
+    expect not (was_warned and not has_sorted_tray and tray is 3 | 4 | 6)
   })
 }

@@ -13,6 +13,7 @@ import ./history
 import ./jobs { Hold, Job }
 import ./machines
 import ./main { play }
+import ./recalls { Outlook }
 import ./records { Counts, Setup }
 import ./reports
 import ./shop { logging, open_shop, releasing, setup_of }
@@ -453,6 +454,17 @@ fn second_thoughts(edit rng: random.Rng, model: PlainMachine) -> List<Step> {
   job.map(move => Step { move, person: inspector, tray, choice: rng.below(12) })
 }
 
+// The dialog has to have warned of the sorted trays near the latest failure, and offered each fault
+// that they were sorted for, once.
+fn expect_foreseen(outlook: Outlook, model: PlainMachine) {
+  expect outlook.sorted == model.reports.last()?.sorted_near
+  told = outlook.sorted.flat_map(tray => model.trays[tray - 1].faults)
+  expect outlook.sorted_for.all(offered => told.has(offered))
+  for fault in told {
+    expect outlook.sorted_for.count(offered => is_same_fault(offered, fault)) == 1
+  }
+}
+
 // Plays a shift, and returns the model as it ends.
 fn play_second_thoughts(
   ida: TestClient,
@@ -463,11 +475,15 @@ fn play_second_thoughts(
   var rng = random.new(seed), model = PlainMachine {}
   for _ in 0..48 {
     for step in second_thoughts(edit rng, model) {
+      outlook = ida.send(Server.recalls.if_failed(id, step.tray))
       expect model.apply(step)
       send_step(ida, id, step)
       expect_agreement(ida, id, model)
       expect_same_jobs(ida, inspector, id, model)
-      if step.move is :reject { after_failure(model) }
+      if step.move is :reject {
+        expect_foreseen(outlook, model)
+        after_failure(model)
+      }
     }
   }
 

@@ -1,6 +1,8 @@
 // Which sorted trays a new failure calls back. Sorting only clears a tray of the faults that its
 // sorter was told to look for.
+import server/backend { User }
 import ./faults
+import ./names
 import ./passes
 import ./state { State }
 
@@ -17,6 +19,32 @@ pub fn trays_for(db: State, id: Text, measured: Int, fault: Str) -> List<Int> {
   near
     .filter(tray => not repeats.any(failure => tray.was_sorted_for(failure)))
     .map(tray => tray.number)
+}
+
+// What the check's dialog warns of: the sorted trays that a failure may call back, depending on its
+// fault, and each fault that any of them was sorted for.
+pub data Outlook { sorted: List<Int> = [], sorted_for: List<Text> = [] }
+
+// It's asked as the number is typed, so there may be no such tray.
+export query if_failed(_: User, db: State, machine_id: Text, measured: Int) -> Outlook {
+  if not db.trays.has((machine_id, measured)) { return Outlook {} }
+  near = sorted_near(db, machine_id, measured)
+  Outlook { sorted: near.map(tray => tray.number), sorted_for: faults_of(db, machine_id, near) }
+}
+
+fn faults_of(db: State, id: Text, trays: [SortedTray]) -> List<Text> {
+  first = trays.map(tray => tray.first).min() else return []
+  var notes = List<Text>(), keys = Set<Text>()
+  for number in first..=db.checks.count_under(id) {
+    if db.checks.get((id, number)) is some(check)
+        and check.verdict is :failed
+        and trays.any(tray => tray.was_sorted_for(number))
+        and keys.add(names.key(check.note)) {
+      notes.push(check.note)
+    }
+  }
+
+  notes
 }
 
 // The sorted trays of the measured one's part that no good tray would separate from it.

@@ -1,6 +1,7 @@
 // A failure calls back the sorted trays around it, unless they were sorted for its fault.
 import calls { Edit }
-import server/scenarios { kill, start }
+import test_tabs { css }
+import server/scenarios { becomes_true, kill, start }
 import ./machines
 import ./main { play }
 import ./records { Setup }
@@ -95,5 +96,62 @@ test "a failure on a waiting tray calls back the sorted trays of its own part" {
     log_trays(shop, [100])
     fail_tray(shop, 5, fault: fault)
     expect stages(shop) == "passed passed sorted sorted held" and listed_by(shop, 3) == listed
+  })
+}
+
+// ## The check's dialog
+
+test "the dialog warns of sorted trays, and offers the fault that they were sorted for"
+    with test_tabs {
+  play(() => {
+    shop = after_first_batch()
+    log_trays(shop, [100])
+    tab = shop.ida.open_tab("/")
+    tab.click("Check L20")
+    tab.click("Tray 5")
+    expect tab.texts(css(".verdict.is-failed small"))
+      == ["Holds tray 5: 100 parts", "Sorted trays 3–4 may have to be fetched back"]
+    tab.click("Fail")
+    expect tab.texts(css(".faults button")) == ["Burr"]
+
+    (is_repeat, warning): (Bool, List<Text>) = each(
+      (true, ["Tray 5 failed: Burr"]),
+      (false, ["Tray 5 failed: Bore", "Fetch back trays 3–4."]),
+    )
+
+    tab.type("What should the sorters look for?", "Bore")
+    if is_repeat { tab.click("Burr") }
+    tab.click("Record failure")
+    expect tab.texts(css(".alert p")) == warning
+  })
+}
+
+test "the dialog says nothing of sorted trays of another part, or beyond a good tray"
+    with test_tabs {
+  play(() => {
+    shop = after_first_batch()
+    is_other_part = each(false, true)
+    if is_other_part { change_part(shop, "Screw") }
+    log_trays(shop, [100, 100])
+    if not is_other_part { pass_tray(shop, 5) }
+    tab = shop.ida.open_tab("/")
+    tab.click("Check L20")
+    tab.click("Fail")
+    tab.type("Tray measured", each("6", "7", "-1", ""))
+    expect not tab.has_text(css("dialog"), "fetched back") and tab.count(css(".faults")) == 0
+  })
+}
+
+test "an open dialog warns of a tray that's sorted meanwhile" with test_tabs {
+  play(() => {
+    shop = open_shop()
+    log_trays(shop, [100, 100])
+    fail_tray(shop, 2, fault: "Bore")
+    tab = shop.ida.open_tab("/machines/{shop.lathe}")
+    tab.click("Check L20")
+    tab.type("Tray measured", "2")
+    expect not tab.has_text(css("dialog"), "fetched back")
+    sort_trays(shop, [1])
+    expect becomes_true(15s, () => tab.is_visible("Sorted tray 1 may have to be fetched back"))
   })
 }

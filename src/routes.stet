@@ -10,6 +10,7 @@ import ./history
 import ./jobs
 import ./machines
 import ./people
+import ./recalls
 import ./reports
 import ./reset
 import ./sorting
@@ -34,6 +35,7 @@ pub fn add(edit router: backend.Router) {
   jobs.add_routes(edit router)
   machines.add_routes(edit router)
   people.add_routes(edit router)
+  recalls.add_routes(edit router)
   reports.add_routes(edit router)
   reset.add_routes(edit router)
   sorting.add_routes(edit router)

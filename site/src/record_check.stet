@@ -5,6 +5,7 @@ import router
 import widgets/toasts
 import ../../src/checks
 import ../../src/floor { Standing, Tile }
+import ../../src/recalls
 import ../../src/records { Note, Reason, Verdict }
 import ./form_dialog { FormButtons, FormDialog }
 import ./layout { Field }
@@ -21,7 +22,9 @@ pub view CheckDialog(machine: Standing, on.close) {
   // The newest tray isn't chosen for them, since it may have been logged while they were measuring.
   var measured: Int? = none
   var verdict: Verdict? = none
+  var typed_note = ""
 
+  live outlook = Server.recalls.if_failed(machine.id, @measured else 0)
   live can_pass = machine.waiting.any(tile => tile.number == @measured)
   live released = machine.waiting.filter(tile => @can_pass and tile.number <= (@measured else 0))
 
@@ -76,6 +79,11 @@ pub view CheckDialog(machine: Standing, on.close) {
               "Tray {number} isn't waiting or held, so released trays may have to be fetched back"
             </small>
           }
+          if @outlook is some(found) and not found.sorted.is_empty() {
+            <small class="danger">
+              "Sorted {words.numbered(found.sorted)} may have to be fetched back"
+            </small>
+          }
         </VerdictChoice>
       </fieldset>
       <Field
@@ -88,7 +96,11 @@ pub view CheckDialog(machine: Standing, on.close) {
         }
         name="note"
         autocomplete="off"
+        value={edit @typed_note}
       />
+      if @verdict == :failed and @outlook is some(found) and not found.sorted_for.is_empty() {
+        <FaultPicker faults={found.sorted_for} note={edit @typed_note}/>
+      }
       <FormButtons on.cancel={on.close()}>
         if @verdict == :failed {
           <button class="danger">"Record failure"</button>
@@ -134,6 +146,16 @@ view TrayPicker(waiting: [Tile], edit measured: Int?) {
     value={edit @measured}
     required
   />
+}
+
+// A repeat that's worded differently would count as a new fault, and call the sorted trays back.
+view FaultPicker(faults: [Text], edit note: Text) {
+  <div class="faults" role="group" aria-label="Faults already sorted for">
+    <small class="muted">"Already sorted for. If it's the same fault again, pick it:"</small>
+    for fault in faults {
+      <button type="button" aria-pressed={@note == fault} on.click={@note = fault}>{fault}</button>
+    }
+  </div>
 }
 
 view VerdictChoice(verdict: Verdict, edit chosen: Verdict?, title: Str, children: view()) {
