@@ -90,6 +90,8 @@ Trays and checks:
 - A machine takes no more trays while 2,000 are waiting, and a waiting tray takes at most 10
   corrections. That keeps a failure small enough to save.
 - A sorter is told of every fault that was unfixed when their tray was held, or has been found since.
+- Two faults are the same when their words are, compared as names are. A sorter is shown the first
+  wording, and a repeat doesn't stop their release.
 - A sorter can save counts that don't add up yet. Handing a tray back drops them, since whoever
   releases a tray answers for all of it.
 - A tray that was logged by mistake is struck out, with a reason. It keeps its number, and counts for

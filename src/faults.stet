@@ -6,7 +6,7 @@ import ./records { CheckKey, Machine, Sorting }
 import ./state { State }
 
 // What this failure found, with any earlier one that hadn't been fixed by then, and any later one,
-// since that holds the same trays too.
+// since that holds the same trays too. A fault that's found again keeps its first wording.
 pub fn to_look_for(db: State, machine_id: Str, failure: Int) -> List<Text> {
   claim if is_valid(db) and db.checks.row((machine_id, failure)) is not none { succeeds }
   claim if succeeds and is_valid(db) and db.checks.row((machine_id, failure)) is not none {
@@ -18,18 +18,19 @@ pub fn to_look_for(db: State, machine_id: Str, failure: Int) -> List<Text> {
   }
 
   first = first_unfixed(db, machine_id, failure)
-  var notes = List<Text>()
+  var notes = List<Text>(), keys = Set<Text>()
   for number in first..db.checks.count_under(machine_id) + 1 {
     invariant every earlier in first..number {
       if db.checks.row((machine_id, earlier)) is some(found) and found.verdict is :failed {
-        notes.has(found.note)
+        keys.has(names.key(found.note))
       }
     }
 
+    invariant every key in keys { notes.any(note => names.key(note) == key) }
     invariant every note in notes { is_unfixed_fault(db, machine_id, failure, note) }
 
     check = access.check(db, machine_id, number)
-    if check.verdict is :failed and not notes.has(check.note) { notes.push(check.note) }
+    if check.verdict is :failed and keys.add(names.key(check.note)) { notes.push(check.note) }
   }
 
   notes
@@ -113,7 +114,7 @@ fn is_unfixed_failure(db: State, key: CheckKey) -> Bool {
 pub spec fn tells_of_every_fault(db: State, id: Text, failure: Int, notes: [Text]) -> Bool {
   every number: Int {
     if db.checks.row((id, number)) is some(check) and is_unfixed_at(db, id, number, failure) {
-      notes.has(check.note)
+      notes.any(note => names.key(note) == names.key(check.note))
     }
   }
 }

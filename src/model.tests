@@ -344,7 +344,7 @@ fn expect_same_jobs(person: TestClient, position: Int, id: Str, model: PlainMach
 fn without_repeats(faults: [Text]) -> List<Text> {
   var seen = List<Text>()
   for fault in faults {
-    if not seen.has(fault) { seen.push(fault) }
+    if not seen.any(earlier => is_same_fault(earlier, fault)) { seen.push(fault) }
   }
 
   seen

@@ -1,6 +1,7 @@
 import tasks
 import server/scenarios { TestClient, kill, start }
 import ./checks
+import ./jobs
 import ./main { play }
 import ./reports
 import ./shop { fail_tray, log_trays, open_shop, refusal, releasing, Shop, stages }
@@ -122,7 +123,8 @@ test "a fault that the sorter already knew of doesn't stop a release when it's f
     shop = shop_with_jobs()
     expect try_claim(shop, shop.ann, 1) == ""
     call = releasing(shop.ann, shop.lathe, 1, Counts { good: 100, rejected: 0 })
-    fail_tray(shop, 2)
+    fail_tray(shop, 2, fault: each("Bore oversize", "bore  OVERSIZE"))
+    expect shop.ann.send(Server.jobs.open())[0].look_for == ["Bore oversize"]
     shop.ann.send(call)
     expect stages(shop) == "sorted held"
   })
