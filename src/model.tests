@@ -93,9 +93,6 @@ data PlainMachine {
 
 fn PlainMachine.is_stopped(self) -> Bool { not @unfixed.is_empty() }
 
-// The reports that the next fix will close.
-fn PlainMachine.open_reports(self) -> [PlainReport] { @reports[@reports.size - @unfixed.size..] }
-
 // The setup has a check due after every third tray.
 fn PlainMachine.condition(self) -> Condition {
   waiting = @numbers_in(:waiting).size
@@ -544,7 +541,7 @@ test "every screen names the same trays to fetch back, whichever trays fail"
     model = play_second_thoughts(shop.ida, shop.lathe, each(0, 1, 2, 3, 4, 5), so_far => {
       for address in [Text("/"), lathe] {
         tab.visit(address)
-        expect warnings(tab) == lists_of(so_far.open_reports())
+        expect warnings(tab) == lists_of(so_far.reports)
       }
 
       tab.click("Record a fix on L20")
