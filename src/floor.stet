@@ -29,6 +29,7 @@ pub data Failure { key number: Int, tray: Int, note: Text, made: Signature, fetc
 
 // `waiting` is the machine's unchecked work, and `latest` is its last few trays. Each list has the
 // oldest first. `unfixed` has each failure since the last fix, and the next fix ends them all.
+// `still_out` has each earlier failure that lists trays to fetch back.
 pub data Standing {
   key id: Text,
   setup: Setup,
@@ -39,6 +40,7 @@ pub data Standing {
   latest: List<Tile>,
   last_good: Finding?,
   unfixed: List<Failure>,
+  still_out: List<Failure>,
 }
 
 const latest_count = 24
@@ -76,6 +78,8 @@ fn standing(db: State, id: Str, machine: Machine) -> Standing {
   waiting = waiting_tiles(db, id)
   newest_first = db.trays.all().under(id).reversed().limit(latest_count).to_list()
   next = trays.next_tray(db, id, machine)
+  unfixed = faults.awaiting_fix(db, id, machine)
+  still_out = open_lists(db, id).filter(number => not unfixed.has(number))
   Standing {
     id,
     setup: machine.setup,
@@ -85,8 +89,14 @@ fn standing(db: State, id: Str, machine: Machine) -> Standing {
     held: held_tiles(db, id),
     latest: tiles(newest_first.reversed()),
     last_good: last_good_before(db, id, db.checks.count_under(id) + 1, next.number),
-    unfixed: faults.awaiting_fix(db, id, machine).map(number => failure(db, id, number)),
+    unfixed: unfixed.map(number => failure(db, id, number)),
+    still_out: still_out.map(number => failure(db, id, number)),
   }
+}
+
+// The numbers of the failures that list trays to fetch back, oldest first.
+fn open_lists(db: State, id: Text) -> List<Int> {
+  db.checks.all_with_key(it => it.listing, id).keys().map(key => key.1)
 }
 
 fn condition(machine: Machine, waiting_count: Int, is_proven: Bool) -> Condition {

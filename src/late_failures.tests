@@ -189,7 +189,8 @@ test "a tray that two failures list has both warnings" {
     pass_tray(shop, 7)
     expect tray_warnings(shop, 7).is_empty()
     fail_tray(shop, 7)
-    expect shop.ann.open_tab("/").texts(css(".alert strong")) == ["Fetch back trays 3–4 and 7."]
+    expect shop.ann.open_tab("/").texts(css(".alert strong"))
+      == ["Fetch back trays 3–4.", "Fetch back trays 3–4 and 7."]
     expect tray_warnings(shop, 3) == ["Fetch back trays 3–4.", "Fetch back trays 3–4 and 7."]
     expect tray_warnings(shop, 7) == ["Fetch back trays 3–4 and 7."]
   })

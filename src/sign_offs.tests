@@ -36,5 +36,8 @@ test "the floor asks for the trays after the fix, the machine's retirement and a
     kill()
     start([])
     expect_warnings(shop, warning)
+
+    tab = shop.ann.open_tab("/")
+    expect tab.texts(css(".machine .badge")) == ["Retired"] and tab.count(css("main button")) == 0
   })
 }

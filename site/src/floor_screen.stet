@@ -5,14 +5,14 @@ import ../../src/floor { Standing }
 import ./machine_card { MachineCard }
 import ./setup_dialogs { AddMachineDialog }
 import ./shell { Shell }
-import ./standing { is_due }
+import ./standing { has_trays_out, is_due }
 import ./words
 
 view FloorScreen() at "/" in Shell {
   live me = await Server.account.me()
   live machines = await Server.floor.machines()
-  live in_use = @machines.filter(machine => machine.condition is not :retired)
-  live retired = @machines.filter(machine => machine.condition is :retired)
+  live on_floor = @machines.filter(has_card)
+  live retired = @machines.filter(machine => not has_card(machine))
   var is_adding = false
 
   <title>"Floor"</title>
@@ -22,7 +22,7 @@ view FloorScreen() at "/" in Shell {
       <button on.click={@is_adding = true}><Icon name={icons.plus}/>"Add machine"</button>
     }
   </header>
-  if @in_use.is_empty() {
+  if @on_floor.is_empty() {
     <div class="empty">
       <Icon name={icons.factory}/>
       <h2>"No machines yet"</h2>
@@ -32,7 +32,7 @@ view FloorScreen() at "/" in Shell {
     <Totals machines={@machines}/>
   }
   <div class="cards">
-    for machine in @in_use {
+    for machine in @on_floor {
       <MachineCard machine={machine} may_check={@me.duties.has(:record_checks)}/>
     }
   </div>
@@ -43,6 +43,11 @@ view FloorScreen() at "/" in Shell {
     </p>
   }
   if @is_adding { <AddMachineDialog on.close={@is_adding = false}/> }
+}
+
+// A retired machine keeps its card while it has trays to fetch back.
+fn has_card(machine: Standing) -> Bool {
+  machine.condition is not :retired or has_trays_out(machine)
 }
 
 view Totals(machines: [Standing]) {

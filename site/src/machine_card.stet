@@ -3,7 +3,7 @@ import ../../src/floor { Standing }
 import ./log_tray { LogTrayButton }
 import ./record_check { CheckButton, CheckDialog }
 import ./record_fix { FixButton }
-import ./standing { ConditionBadge, FailureAlert, HeldLink, is_due, LastGood, Unchecked }
+import ./standing { ConditionBadge, HeldLink, is_due, LastGood, Unchecked, Warnings }
 import ./tray_row { TrayRow }
 
 const tiles_on_a_card = 7
@@ -20,9 +20,7 @@ pub view MachineCard(machine: Standing, may_check: Bool) {
       </hgroup>
       <ConditionBadge condition={machine.condition}/>
     </header>
-    for failure in machine.unfixed {
-      <FailureAlert failure={failure} report="/machines/{machine.id}/failures/{failure.number}"/>
-    }
+    <Warnings machine={machine}/>
     if machine.unfixed.is_empty() { <Unchecked machine={machine}/> }
     if not @latest.is_empty() {
       <TrayRow machine_id={machine.id} tiles={@latest} last_good={machine.last_good?.tray}/>
@@ -32,7 +30,7 @@ pub view MachineCard(machine: Standing, may_check: Bool) {
       <HeldLink held={machine.held}/>
     </p>
     <footer class="actions">
-      <LogTrayButton machine={machine}/>
+      if machine.condition is not :retired { <LogTrayButton machine={machine}/> }
       if machine.unfixed.last() is some(stop) { <FixButton machine={machine} stop={stop}/> }
       if may_check and not machine.waiting.is_empty() {
         <CheckButton

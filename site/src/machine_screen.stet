@@ -12,7 +12,7 @@ import ./record_check { CheckButton, CheckDialog }
 import ./record_fix { FixButton }
 import ./setup_dialogs { SetupDialog }
 import ./shell { Shell }
-import ./standing { ConditionBadge, FailureAlert, HeldLink, LastGood, Unchecked }
+import ./standing { ConditionBadge, has_trays_out, HeldLink, LastGood, Unchecked, Warnings }
 import ./tray_row { Legend, TrayRow }
 import ./words
 
@@ -55,9 +55,7 @@ view MachineScreen(id: Text, edit history: History = :trays) at "/machines/{id}"
 
 view Overview(machine: Standing) {
   <div class="card machine overview is-{machine.condition.name}">
-    for failure in machine.unfixed {
-      <FailureAlert failure={failure} report="/machines/{machine.id}/failures/{failure.number}"/>
-    }
+    <Warnings machine={machine}/>
     if machine.unfixed.is_empty() { <Unchecked machine={machine}/> }
     if not machine.latest.is_empty() {
       <TrayRow machine_id={machine.id} tiles={machine.latest} last_good={machine.last_good?.tray}/>
@@ -95,7 +93,12 @@ view MachineButtons(machine: Standing, duties: [Duty]) {
 view RetireButton(machine: Standing) {
   fn retire() {
     name = machine.setup.name
-    detail = "It will leave the floor and take no more trays. Its history stays."
+    detail = if has_trays_out(machine) {
+      "It will take no more trays, and stays on the floor while it has trays to fetch back."
+    } else {
+      "It will leave the floor and take no more trays. Its history stays."
+    }
+
     if await dialog.confirm("Retire this machine?", detail: detail, accept: "Retire {name}") {
       await Server.machines.set_retired(machine.id, true)
     }

@@ -56,6 +56,17 @@ pub view HeldLink(held: [Tile]) {
   }
 }
 
+pub fn has_trays_out(machine: Standing) -> Bool {
+  (machine.still_out + machine.unfixed).any(failure => not failure.fetch_back.is_empty())
+}
+
+// Each failure that still needs its fix, or has trays to fetch back, oldest first.
+pub view Warnings(machine: Standing) {
+  for failure in machine.still_out + machine.unfixed {
+    <FailureAlert failure={failure} report="/machines/{machine.id}/failures/{failure.number}"/>
+  }
+}
+
 pub view FailureAlert(failure: Failure, report: Href? = none) {
   <div class="alert danger">
     <div>
