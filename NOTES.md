@@ -4,10 +4,6 @@
 
 Each of the first three can let a suspect tray ship.
 
-2. **Should the floor keep a list of trays to fetch back after the fix, or for a retired machine?** A
-   card warns of each failure until its fix, which any operator can record, and a retired machine has
-   no card. The list stays on its report and on each listed tray's screen, since the app doesn't know
-   when a tray has come back. The alternative is to warn until someone signs that they have.
 3. **Should it take two people to get a held tray off the list without a full count?** An inspector
    can strike one out, even the one with the bad part, and its report then drops it. They can also
    hand back their own tray, correct its contents to match their counts, and claim it again. Each
@@ -29,7 +25,7 @@ Who may see and do what:
 - An **operator** logs trays, sorts held trays and records that a machine has been fixed. They can
   correct or strike out a tray that they logged, while it's waiting.
 - An **inspector** can also record checks, change a machine's setup, correct or strike out anyone's
-  unreleased tray, and hand back a tray that someone else has claimed.
+  unreleased tray, hand back a tray that someone else has claimed, and sign off a list to fetch back.
 - A **supervisor** can also add and retire machines, and manage people.
 - Nobody acts in someone else's name.
 
@@ -53,7 +49,7 @@ Trays and checks:
   change the contents of the tray that they're sorting.
 - A release is final. A failure on a released tray is still recorded, and holds all that's unreleased,
   but released trays can only be fetched back by hand.
-- A tray that's released or struck out never changes again, and nor does a check or a fix.
+- A tray that's released or struck out never changes again, and nor does a check, a fix or a sign-off.
 - A machine's part can't be changed while it has trays waiting, so a pass on one part never releases
   another.
 - A tray that a failure has listed to be fetched back is never again a machine's last good tray, nor
@@ -61,6 +57,9 @@ Trays and checks:
 - A sorted tray is listed whenever a fault that it wasn't sorted for is found in its part, with no good
   tray between.
 - Every screen names the same trays to fetch back for a failure.
+- A list stays on the floor and on its machine's screen until an inspector or a supervisor signs it
+  off, even after the fix, and for a retired machine.
+- Signing off changes no tray, list or last good tray, and ends no stop.
 
 ## Other rules
 
@@ -86,6 +85,9 @@ Trays and checks:
 - Later checks change neither a report's last good tray nor its list.
 - A failure's warning names its whole list. A listed tray's own screen has the warning of each failure
   that lists it, with a link to the report, and keeps it after the fix.
+- A list is signed off on its report, whole and once, with a note of what became of the trays. An empty
+  one can't be. The report and its trays' screens then name the trays with the note, signer and time.
+- A sign-off is for one failure's list. Another failure can list the same trays, and needs its own.
 - A tray has 1 to 1,000,000 parts. The app gives it the machine's next number.
 - A machine takes no more trays while 2,000 are waiting, and a waiting tray takes at most 10
   corrections. That keeps a failure small enough to save.
@@ -102,4 +104,5 @@ Trays and checks:
 - A search of a machine's trays can have up to 200 characters. A tray's number finds just that tray,
   and anything else is looked for in the part and the operator's name.
 - A machine can't be retired while it has trays waiting. A retired machine takes no trays, but its
-  held trays can still be sorted, and it can be brought back.
+  held trays can still be sorted, and it can be brought back. It has a card on the floor only while
+  it has a list that isn't signed off.

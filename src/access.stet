@@ -7,11 +7,12 @@ import ./roles { Role }
 import ./state { State }
 
 // What takes more than an operator.
-pub table Duty  | least: Role | refusal: Str {
-  record_checks | :inspector  | "Only an inspector or a supervisor can record a check."
-  change_setup  | :inspector  | "Only an inspector or a supervisor can change a machine's setup."
-  oversee_trays | :inspector  | "Only an inspector or a supervisor can change someone else's work."
-  manage_shop   | :supervisor | "Only a supervisor can add or retire a machine."
+pub table Duty   | least: Role | refusal: Str {
+  record_checks  | :inspector  | "Only an inspector or a supervisor can record a check."
+  change_setup   | :inspector  | "Only an inspector or a supervisor can change a machine's setup."
+  oversee_trays  | :inspector  | "Only an inspector or a supervisor can change someone else's work."
+  sign_off_lists | :inspector  | "Only an inspector or a supervisor can sign off a list of trays."
+  manage_shop    | :supervisor | "Only a supervisor can add or retire a machine."
 }
 
 // The page asks this too, so it offers only what the server would allow.

@@ -40,7 +40,8 @@ const not_for_operators = """
   /_calls/machines/record_fix
   """
 
-const not_for_inspectors = not_for_operators + " /_calls/machines/set_up /_calls/checks/*"
+const not_for_inspectors =
+  not_for_operators + " /_calls/machines/set_up /_calls/checks/* /_calls/sign_offs/*"
 
 // This is called twice, on one server.
 fn set_up_users(name: Str) -> Customer {

@@ -6,7 +6,7 @@ import ../share/joining { anyone_may_join }
 import ./access { Duty }
 import ./account_mail
 import ./names
-import ./records { Stamp }
+import ./records { Remark, Stamp }
 import ./roles { Role }
 import ./state { database, State }
 
@@ -19,6 +19,13 @@ pub data Signature { by: Text, at: Moment }
 
 pub fn signature(db: State, stamp: Stamp) -> Signature {
   Signature { by: name_of(db, stamp.by), at: stamp.at }
+}
+
+// The same for a Remark.
+pub data SignedNote { note: Text, made: Signature }
+
+pub fn signed_note(db: State, remark: Remark) -> SignedNote {
+  SignedNote { note: remark.note, made: signature(db, remark.made) }
 }
 
 fn own_name(db: State, user: User) -> UserName {

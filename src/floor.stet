@@ -1,7 +1,7 @@
 // Where each machine stands right now.
 import server/backend { User }
 import ./access
-import ./account { Signature }
+import ./account { Signature, SignedNote }
 import ./faults
 import ./faults { awaits_fix }
 import ./invariants { is_valid }
@@ -25,11 +25,18 @@ pub type Condition = stopped | first_check_due | check_due | running | retired
 pub data Finding { number: Int, tray: Int, note: Text, made: Signature }
 
 // A failure as every screen warns of it. `fetch_back` has the released trays that it lists.
-pub data Failure { key number: Int, tray: Int, note: Text, made: Signature, fetch_back: List<Int> }
+pub data Failure {
+  key number: Int,
+  tray: Int,
+  note: Text,
+  made: Signature,
+  fetch_back: List<Int>,
+  sign_off: SignedNote?,
+}
 
 // `waiting` is the machine's unchecked work, and `latest` is its last few trays. Each list has the
 // oldest first. `unfixed` has each failure since the last fix, and the next fix ends them all.
-// `still_out` has each earlier failure that lists trays to fetch back.
+// `still_out` has each earlier failure whose list hasn't been signed off.
 pub data Standing {
   key id: Text,
   setup: Setup,
@@ -94,9 +101,10 @@ fn standing(db: State, id: Str, machine: Machine) -> Standing {
   }
 }
 
-// The numbers of the failures that list trays to fetch back, oldest first.
+// The numbers of the failures whose lists haven't been signed off, oldest first.
 fn open_lists(db: State, id: Text) -> List<Int> {
-  db.checks.all_with_key(it => it.listing, id).keys().map(key => key.1)
+  listing = db.checks.all_with_key(it => it.listing, id).keys()
+  listing.filter(key => not db.sign_offs.has(key)).map(key => key.1)
 }
 
 fn condition(machine: Machine, waiting_count: Int, is_proven: Bool) -> Condition {
@@ -136,7 +144,14 @@ pub fn failure(db: State, id: Str, number: Int) -> Failure {
   }
 
   Finding { tray, note, made, .. } = finding(db, number, access.check(db, id, number))
-  Failure { number, tray, note, made, fetch_back: passes.to_fetch_back(db, id, number) }
+  Failure {
+    number,
+    tray,
+    note,
+    made,
+    fetch_back: passes.to_fetch_back(db, id, number),
+    sign_off: db.sign_offs.get((id, number)).map(remark => account.signed_note(db, remark)),
+  }
 }
 
 fn waiting_tiles(db: State, id: Text) -> List<Tile> {

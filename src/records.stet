@@ -40,7 +40,7 @@ pub data Machine {
 // Who did something, and when.
 pub data Stamp { by: Text, at: Moment }
 
-// What someone wrote to explain a fix or a correction.
+// What someone wrote to explain a fix, a correction or a sign-off.
 pub data Remark { note: Reason, made: Stamp }
 
 pub data Recount { was: Contents, became: Contents, remark: Remark }

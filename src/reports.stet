@@ -2,21 +2,19 @@
 import calls
 import server/backend { User }
 import ./access
-import ./account { signature, Signature }
+import ./account { signed_note, SignedNote }
 import ./floor { Failure, Finding }
 import ./history { TrayLine }
 import ./invariants { is_valid }
 import ./passes { is_last_good }
 import ./state { State }
 
-pub data ShownFix { note: Text, made: Signature }
-
 // `trays` are those that the failure held, oldest first.
 pub data Report {
   machine: Text,
   failure: Failure,
   last_good: Finding?,
-  fix: ShownFix?,
+  fix: SignedNote?,
   trays: List<TrayLine>,
 }
 
@@ -44,7 +42,7 @@ export query of_failure(_: User, db: State, machine_id: Text, number: Int) -> Re
     machine: machine.setup.name,
     failure: floor.failure(db, machine_id, number),
     last_good: floor.last_good_before(db, machine_id, number, check.tray),
-    fix: fixes.first().map(fix => ShownFix { note: fix.note, made: signature(db, fix.made) }),
+    fix: fixes.first().map(fix => signed_note(db, fix)),
     trays: db.trays_covered_by((machine_id, number))
       .map(it => history.tray_line(db, machine_id, it)),
   }

@@ -13,6 +13,7 @@ import ./people
 import ./recalls
 import ./reports
 import ./reset
+import ./sign_offs
 import ./sorting
 import ./state { database }
 import ./story
@@ -38,6 +39,7 @@ pub fn add(edit router: backend.Router) {
   recalls.add_routes(edit router)
   reports.add_routes(edit router)
   reset.add_routes(edit router)
+  sign_offs.add_routes(edit router)
   sorting.add_routes(edit router)
   story.add_routes(edit router)
   trays.add_routes(edit router)

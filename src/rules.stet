@@ -238,3 +238,13 @@ pub fn stops_run_from_failure_to_fix(before: State, after: State, tx: Tx) -> Boo
       and after.machines.get(id)?.stopped_by != failure
   })
 }
+
+pub fn sign_offs_are_signed_and_final(before: State, after: State, tx: Tx) -> Bool {
+  after.sign_offs.all_changes(before.sign_offs, (key, old_sign_off, new_sign_off) => {
+    old_sign_off is none
+      and is_at_least(tx, :inspector)
+      and new_sign_off?.made.by == tx.user_id
+      and before.checks.get(key) is some(failure)
+      and (failure.was_released or failure.recalled.size > 0)
+  })
+}

@@ -428,3 +428,28 @@ test "a fix never changes" {
   expect broken_rule_from(before, "bo", :supervisor, db => db.fixes.put(("m", 2), reworded)) == rule
   expect broken_rule_from(before, "bo", :supervisor, db => db.fixes.remove(("m", 2))) == rule
 }
+
+test "only an inspector signs off a list, and that never changes" {
+  rule = "only an inspector signs off a list, and that never changes"
+  var before = after_a_stop(sorted_after_stop())
+  before.checks.put(
+    ("m", 3),
+    each(
+      Check { ..idas_check(1, :failed), was_released: true },
+      Check { ..idas_check(1, :failed), recalled: [2] },
+    ),
+  )
+
+  idas = Remark { note: "Scrapped", made: by("ida") }
+  expect broken_rule_from(before, "ida", :inspector, db => db.sign_offs.put(("m", 3), idas)) == ""
+  expect broken_rule_from(before, "ida", :operator, db => db.sign_offs.put(("m", 3), idas)) == rule
+  expect broken_rule_from(before, "bo", :supervisor, db => db.sign_offs.put(("m", 3), idas)) == rule
+
+  // A pass, a failure with no list, and one that hasn't happened yet.
+  stray: CheckKey = ("m", each(1, 2, 4))
+  expect broken_rule_from(before, "ida", :inspector, db => db.sign_offs.put(stray, idas)) == rule
+
+  before.sign_offs.put(("m", 3), Remark { ..idas, note: "Sorted again" })
+  expect broken_rule_from(before, "ida", :inspector, db => db.sign_offs.put(("m", 3), idas)) == rule
+  expect broken_rule_from(before, "ida", :supervisor, db => db.sign_offs.remove(("m", 3))) == rule
+}

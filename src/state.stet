@@ -19,6 +19,7 @@ pub type State {
   pub trays: Trays = store.Table(),
   pub checks: store.Table<CheckKey, Check, store.InMemory, CheckIndexes> = store.Table(),
   pub fixes: store.Table<CheckKey, Remark> = store.Table(),  // by the failure that each one ends
+  pub sign_offs: store.Table<CheckKey, Remark> = store.Table(),  // by the list's failure
 }
 
 pub State is store.Tables
@@ -100,7 +101,7 @@ pub State is saved_state.Stored {
   // nothing is saved. Each `proved require` has `stet prove` show that no mutation breaks one.
   fn rules(before: State, after: State, edit tx: saved_state.Tx) {
     // A new table won't compile until it's listed here, as a reminder to give it a rule.
-    State { names: _, machines: _, trays: _, checks: _, fixes: _ } = after
+    State { names: _, machines: _, trays: _, checks: _, fixes: _, sign_offs: _ } = after
 
     kept_names = tx.keeps_rule(
       "only a supervisor can set someone else's name",
@@ -201,6 +202,12 @@ pub State is saved_state.Stored {
       rules.stops_run_from_failure_to_fix(before, after, tx),
     )
     proved require kept_stops
+
+    kept_sign_offs = tx.keeps_rule(
+      "only an inspector signs off a list, and that never changes",
+      rules.sign_offs_are_signed_and_final(before, after, tx),
+    )
+    proved require kept_sign_offs
 
     if not tx.skips_proof {
       proved require if is_valid(before) { is_valid(after) }

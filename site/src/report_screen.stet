@@ -1,18 +1,20 @@
 // One failure: the trays that it held, and what sorting found in each. Read downward, the rejects
 // show where the fault began.
 import icons { Icon }
-import locale
-import ../../src/account { Signature }
+import ../../src/account
 import ../../src/history { TrayLine }
 import ../../src/reports { Report }
 import ./count_card { CountsGauge }
 import ./shell { Shell }
-import ./standing { FailureAlert }
+import ./sign_off { SignOffDialog }
+import ./standing { FailureRecord, is_open }
 import ./tray_row { StageBadge }
-import ./words
+import ./words { signed }
 
 view ReportScreen(id: Text, number: Int) at "/machines/{id}/failures/{number}" in Shell {
+  live me = await Server.account.me()
   live report = await Server.reports.of_failure(id, number)
+  var is_signing = false
 
   <title>"Failure on {@report.machine}"</title>
   <header>
@@ -21,11 +23,14 @@ view ReportScreen(id: Text, number: Int) at "/machines/{id}/failures/{number}" i
       <p>{signed(@report.failure.made)}</p>
     </hgroup>
     <button class="ghost" on.click={Window.print()}><Icon name={icons.printer}/>"Print"</button>
+    if is_open(@report.failure) and @me.duties.has(:sign_off_lists) {
+      <button on.click={@is_signing = true}><Icon name={icons.signature}/>"Sign off list"</button>
+    }
     if @report.trays.any(tray => tray.stage is :held) {
       <a class="button primary" href="/sorting">"Go to sorting"</a>
     }
   </header>
-  <FailureAlert failure={@report.failure}/>
+  <FailureRecord failure={@report.failure}/>
   <Totals trays={@report.trays}/>
   <ul class="list report">
     <LastGoodRow machine_id={id} report={@report}/>
@@ -42,9 +47,10 @@ view ReportScreen(id: Text, number: Int) at "/machines/{id}/failures/{number}" i
       }
     </li>
   </ul>
+  if @is_signing {
+    <SignOffDialog machine_id={id} failure={@report.failure} on.close={@is_signing = false}/>
+  }
 }
-
-fn signed(made: Signature) -> Text { "{made.by} · {locale.date_time(made.at)}" }
 
 view Totals(trays: [TrayLine]) {
   live sorted = trays.filter_map(tray => tray.counts)

@@ -56,8 +56,13 @@ pub view HeldLink(held: [Tile]) {
   }
 }
 
+// Whether the failure has a list that nobody has signed off.
+pub fn is_open(failure: Failure) -> Bool {
+  not failure.fetch_back.is_empty() and failure.sign_off is none
+}
+
 pub fn has_trays_out(machine: Standing) -> Bool {
-  (machine.still_out + machine.unfixed).any(failure => not failure.fetch_back.is_empty())
+  (machine.still_out + machine.unfixed).any(is_open)
 }
 
 // Each failure that still needs its fix, or has trays to fetch back, oldest first.
@@ -71,10 +76,26 @@ pub view FailureAlert(failure: Failure, report: Href? = none) {
   <div class="alert danger">
     <div>
       <p>"Tray {failure.tray} failed: {failure.note}"</p>
-      if not failure.fetch_back.is_empty() {
+      if is_open(failure) {
         <p><strong>"Fetch back {words.numbered(failure.fetch_back)}."</strong></p>
       }
       if report is some(address) { <a href={address}>"See the report"</a> }
     </div>
   </div>
+}
+
+// A report and a tray's screen go on naming the trays once their list has been signed off.
+pub view FailureRecord(failure: Failure, report: Href? = none) {
+  if failure.sign_off is some(sign_off) {
+    <div class="alert">
+      <div>
+        <p>"Tray {failure.tray} failed: {failure.note}"</p>
+        <p><strong>"Signed off {words.numbered(failure.fetch_back)}: {sign_off.note}"</strong></p>
+        <p><small>{words.signed(sign_off.made)}</small></p>
+        if report is some(address) { <a href={address}>"See the report"</a> }
+      </div>
+    </div>
+  } else {
+    <FailureAlert failure={failure} report={report}/>
+  }
 }

@@ -1,11 +1,10 @@
 // One tray: where it stands, how it got there, and the buttons that correct it.
 import icons { Icon }
-import locale
 import ../../src/access { Correction }
 import ../../src/story { Event, Happening }
 import ./correct_tray { CorrectionDialog }
 import ./shell { Shell }
-import ./standing { FailureAlert }
+import ./standing { FailureRecord, is_open }
 import ./tray_row { StageBadge }
 import ./words
 
@@ -33,9 +32,9 @@ view TrayScreen(id: Text, number: Int) at "/machines/{id}/trays/{number}" in She
       </button>
     }
   </header>
-  if not @tray.listed_by.is_empty() { <h2 class="danger">"This tray has to be fetched back"</h2> }
+  if @tray.listed_by.any(is_open) { <h2 class="danger">"This tray has to be fetched back"</h2> }
   for failure in @tray.listed_by {
-    <FailureAlert failure={failure} report="/machines/{id}/failures/{failure.number}"/>
+    <FailureRecord failure={failure} report="/machines/{id}/failures/{failure.number}"/>
   }
   <ol class="story">
     for i, happened in @tray.events key i { <EventRow happened={happened}/> }
@@ -52,7 +51,7 @@ view TrayScreen(id: Text, number: Int) at "/machines/{id}/trays/{number}" in She
 view EventRow(happened: Event) {
   <li class={tone(happened.what)}>
     <p>{describe(happened.what)}</p>
-    <small class="muted">"{happened.made.by} · {locale.date_time(happened.made.at)}"</small>
+    <small class="muted">{words.signed(happened.made)}</small>
   </li>
 }
 

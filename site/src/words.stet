@@ -1,4 +1,6 @@
 // How the screens word amounts and states.
+import locale
+import ../../src/account { Signature }
 import ../../src/floor { Stage, Tile }
 import ../../src/records { Counts }
 
@@ -9,6 +11,8 @@ pub fn parts_in(tiles: [Tile]) -> Text { parts(tiles.sum(tile => Int(tile.parts)
 pub fn counts(of: Counts) -> Text {
   "{of.good.with_commas()} good and {of.rejected.with_commas()} rejected"
 }
+
+pub fn signed(made: Signature) -> Text { "{made.by} · {locale.date_time(made.at)}" }
 
 // Names some trays, as in "trays 4–7 and 9".
 pub fn tray_list(tiles: [Tile]) -> Text { numbered(tiles.map(tile => tile.number)) }

@@ -1,0 +1,26 @@
+// The dialog that signs off a failure's list of trays to fetch back.
+import ../../src/floor { Failure }
+import ../../src/sign_offs
+import ./form_dialog { FormButtons, FormDialog }
+import ./layout { Field }
+import ./words
+
+pub view SignOffDialog(machine_id: Str, failure: Failure, on.close) {
+  live trays = words.numbered(failure.fetch_back)
+
+  <FormDialog title="Sign off the list" on.close={on.close()}>
+    <p>"The floor will stop asking for {@trays} over this failure. It can't be undone."</p>
+    <form
+      data-never-store=""
+      on.submit={
+        await Server.sign_offs.sign_off(machine_id, failure.number, form)
+        await on.close()
+      }
+    >
+      <Field label="What became of the trays?" name="note" autocomplete="off" required autofocus/>
+      <FormButtons on.cancel={on.close()}>
+        <button class="primary">"Sign off"</button>
+      </FormButtons>
+    </form>
+  </FormDialog>
+}
