@@ -17,6 +17,7 @@ import ./recalls { Outlook }
 import ./records { Counts, Setup }
 import ./reports
 import ./shop { logging, open_shop, releasing, setup_of }
+import ./sign_offs
 import ./sorting { Claim, Entry, entry_of }
 import ./story
 
@@ -34,10 +35,12 @@ type Move =
   | change_part
   | retire
   | bring_back
+  | sign_off
 
 // `person` is a position in the crew, and `miscount` is how far a sorter's total is out. `choice`
 // picks the fault that's found, the new part, the contents on a recount or the parts counted.
-data Step { move: Move, person: Int, tray: Int, miscount: Int = 0, choice: Int = 0 }
+// `check` is the one whose list is to be signed off.
+data Step { move: Move, person: Int, tray: Int, miscount: Int = 0, choice: Int = 0, check: Int = 0 }
 
 // There are six faults, and each is typed in two ways.
 fn Step.fault(self) -> Text {
@@ -89,9 +92,15 @@ data PlainMachine {
   check_count: Int = 0,
   good: List<Int> = [],
   reports: List<PlainReport> = [],
+  signed_off: List<Int> = [],
 }
 
 fn PlainMachine.is_stopped(self) -> Bool { not @unfixed.is_empty() }
+
+// The reports whose trays the floor has to ask for.
+fn PlainMachine.open_lists(self) -> List<PlainReport> {
+  @reports.filter(it => not it.fetch_back.is_empty() and not @signed_off.has(it.number))
+}
 
 // The setup has a check due after every third tray.
 fn PlainMachine.condition(self) -> Condition {
@@ -156,6 +165,8 @@ fn PlainMachine.apply(edit self, step: Step) -> Bool {
     }
     :retire if step.person == supervisor and not has_waiting => @is_retired = true
     :bring_back if step.person == supervisor => @is_retired = false
+    :sign_off if may_inspect and @open_lists().any(it => it.number == step.check) =>
+      @signed_off.push(step.check)
     :take_tray | :count_some | :count_up | :hand_back | :recount | :strike_out
       if stage is not none => return @trays[step.tray - 1].apply(step)
     else => return false
@@ -290,6 +301,7 @@ fn send_step(person: TestClient, id: Str, step: Step) {
       _ = person.send(Server.machines.set_up(id, change))
     }
     :retire | :bring_back => person.send(Server.machines.set_retired(id, step.move is :retire))
+    :sign_off => person.send(Server.sign_offs.sign_off(id, step.check, "Scrapped"))
   }
 }
 
@@ -310,6 +322,10 @@ fn expect_agreement(person: TestClient, id: Str, model: PlainMachine) {
   expect shown.last_good?.tray == model.good.max()
   expect shown.condition == model.condition() and shown.setup.part == model.part
   expect shown.unfixed.map(failure => failure.note) == model.unfixed
+  asked_for = (shown.still_out + shown.unfixed.filter(it => not it.fetch_back.is_empty())).filter(
+    it => it.sign_off is none
+  )
+  expect asked_for.map(it => it.fetch_back) == lists_of(model.open_lists())
 
   listed = person.send(Server.history.trays(id, Query { page_size: 100 })).rows.reversed()
   expect listed.map(line => line.stage) == model.trays.map(tray => tray.stage)
@@ -352,13 +368,14 @@ fn expect_same_reports(person: TestClient, id: Str, model: PlainMachine) {
     report = person.send(Server.reports.of_failure(id, expected.number))
     expect report.last_good?.tray == expected.last_good
     expect report.failure.fetch_back == expected.fetch_back
+    expect (report.failure.sign_off is not none) == model.signed_off.has(expected.number)
   }
 }
 
 const moves: List<Move> = [
   :log, :log, :log, :log, :pass, :pass, :reject, :reject, :fix, :fix, :take_tray, :take_tray,
   :take_tray, :count_some, :count_some, :count_up, :count_up, :count_up, :hand_back, :recount,
-  :recount, :strike_out, :change_part, :change_part, :retire,
+  :recount, :strike_out, :change_part, :change_part, :retire, :retire, :bring_back, :sign_off,
 ]
 
 // The stages at which a tray might take this move.
@@ -378,10 +395,13 @@ fn random_step(edit rng: random.Rng, model: PlainMachine) -> Step {
     tray: max(1, model.trays.size + 1 - rng.below(5)),
     miscount: [0, 0, 0, -1, 1][rng.below(5)],
     choice: rng.below(12),
+    check: model.check_count + 1 - rng.below(4),
   }
 
-  // A retired machine takes no trays, so it's soon brought back.
-  if model.is_retired and rng.below(3) == 0 { step.move = :bring_back }
+  if rng.below(2) == 0 and model.open_lists().first() is some(oldest) { step.check = oldest.number }
+
+  // A retired machine takes no trays, so it's offered one and soon brought back.
+  if model.is_retired { step.move = [step.move, :log, :bring_back][rng.below(3)] }
   if step.move is :retire | :bring_back and rng.below(2) == 0 { step.person = supervisor }
 
   ready = ready_for(step.move).flat_map(stage => model.numbers_in(stage))
@@ -425,7 +445,7 @@ test "a muddled shift on two machines agrees with a plain model" with scenarios 
     for i, id in ids { expect_same_reports(shop.ann, id, models[i]) }
 
     // A shift in which some kind of step never worked, or never failed, would have tested little.
-    expect allowed.size == Move.all.size and refused.size == Move.all.size
+    expect Move.all.filter(move => not (allowed.has(move) and refused.has(move))) == []
   })
 }
 
@@ -443,12 +463,15 @@ fn second_thoughts(edit rng: random.Rng, model: PlainMachine) -> List<Step> {
     4..=7 => ([:log, :pass], model.numbers_in(:waiting) + [model.trays.size + 1])
     8 => ([:strike_out], model.numbers_in(:waiting))
     9 if model.numbers_in(:waiting).is_empty() => ([:change_part, :change_part], [0])
+    10 if not model.open_lists().is_empty() => ([:sign_off, :log], [0])
     else => ([:log], [0])
   }
 
   if trays.is_empty() { return [] }
   tray = trays[rng.below(trays.size)]
-  job.map(move => Step { move, person: inspector, tray, choice: rng.below(12) })
+  lists = model.open_lists()
+  check = if job.has(:sign_off) { lists[rng.below(lists.size)].number } else { 0 }
+  job.map(move => Step { move, person: inspector, tray, choice: rng.below(12), check })
 }
 
 // The dialog has to have warned of the sorted trays near the latest failure, and offered each fault
@@ -541,7 +564,7 @@ test "every screen names the same trays to fetch back, whichever trays fail"
     model = play_second_thoughts(shop.ida, shop.lathe, each(0, 1, 2, 3, 4, 5), so_far => {
       for address in [Text("/"), lathe] {
         tab.visit(address)
-        expect warnings(tab) == lists_of(so_far.reports)
+        expect warnings(tab) == lists_of(so_far.open_lists())
       }
 
       tab.click("Record a fix on L20")
@@ -557,7 +580,7 @@ test "every screen names the same trays to fetch back, whichever trays fail"
     for tray in 1..=model.trays.size {
       listing = model.reports.filter(report => report.fetch_back.has(tray))
       tab.visit("{lathe}/trays/{tray}")
-      expect warnings(tab) == lists_of(listing)
+      expect warnings(tab) == lists_of(listing.filter(it => not model.signed_off.has(it.number)))
       for report in listing {
         expect tab.count(css(".alert a[href='{lathe}/failures/{report.number}']")) == 1
       }
