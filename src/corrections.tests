@@ -1,4 +1,7 @@
-import server/scenarios { TestClient }
+import tasks
+import test_tabs
+import server/scenarios { kill, start, TestClient }
+import ./jobs
 import ./main { play }
 import ./records { Counts }
 import ./shop {
@@ -95,5 +98,74 @@ test "a waiting tray takes ten corrections, and can still be put right once it's
       == "That tray has been corrected too often. Strike it out, and log it again."
     fail_tray(shop, 1)
     expect try_recount(shop, shop.ida, 1, 11) == ""
+  })
+}
+
+// ## Getting round the count
+
+fn try_claim(shop: Shop, person: TestClient, number: Int) -> Text {
+  refusal(() => person.send(Server.sorting.claim_tray(shop.lathe, number)))
+}
+
+fn hand_back(shop: Shop, person: TestClient, number: Int) {
+  job = person.send(Server.jobs.open())[0].jobs.first_where(it => it.number == number)
+  person.send(Server.sorting.hand_back(Seen.of(job?.claim else panic("nobody has claimed it"))))
+}
+
+const barred =
+  "You corrected this tray's contents while it was held, so someone else has to sort it."
+
+test "whoever corrects a held tray can't claim it, though correcting a waiting one is no bar" {
+  play(() => {
+    shop = open_shop()
+    log_trays(shop, [100, 100, 100])
+    expect try_recount(shop, shop.ann, 1, 95) == ""
+    fail_tray(shop, 3)
+    expect try_claim(shop, shop.ida, 2) == ""
+    hand_back(shop, shop.ida, 2)
+    expect try_recount(shop, shop.ida, 2, 90) == ""
+    expect try_claim(shop, shop.ida, 2) == barred and try_claim(shop, shop.ida, 3) == ""
+
+    for (number, good) in [(2, 88), (1, 93)] {
+      expect try_claim(shop, shop.ann, number) == ""
+      shop.ann.send(releasing(shop.ann, shop.lathe, number, Counts { good, rejected: 2 }))
+    }
+
+    expect stages(shop) == "sorted sorted claimed"
+  })
+}
+
+test "the bar outlasts another's claim and correction, and the page gives its reason"
+    with test_tabs {
+  play(() => {
+    shop = open_shop()
+    log_trays(shop, [100])
+    fail_tray(shop, 1)
+    expect try_claim(shop, shop.ann, 1) == "" and try_recount(shop, shop.ida, 1, 90) == ""
+    hand_back(shop, shop.ida, 1)
+    expect try_recount(shop, shop.supervisor, 1, 100) == ""
+    kill()
+    start([])
+
+    tab = shop.ida.open_tab("/sorting")
+    tab.click("Claim tray 1 of L20")
+    expect tab.is_visible(barred) and stages(shop) == "held"
+  })
+}
+
+test "when an inspector's claim races their own correction, just one is accepted" {
+  play(() => {
+    shop = open_shop()
+    log_trays(shop, [100])
+    fail_tray(shop, 1)
+    correction = Server.corrections.recount(as_shown(shop, 1), 90, "Weighed it")
+    simulate(only: [], () => {
+      answers = tasks.map_index(2, i => match i {
+        0 => refusal(() => shop.ida.send(correction))
+        else => try_claim(shop, shop.ida, 1)
+      })
+
+      expect answers.count(answer => answer.is_empty()) == 1
+    })
   })
 }
