@@ -35,6 +35,7 @@ export mutation recount(
     was: tray.parts,
     became: parts,
     remark: Remark { note, made: stamp(tx) },
+    while_held: tray.status.is_held(),
   })
 
   tray.parts = parts

@@ -58,7 +58,8 @@ fn Step.counts_so_far(self) -> Counts { Counts { good: 3 * @choice, rejected: 1 
 
 const no_counts = Counts { good: 0, rejected: 0 }
 
-// `held_by` is a failure's number, and `faults` is what its sorter has to be told.
+// `held_by` is a failure's number, and `faults` is what its sorter has to be told. `correctors`
+// are those who have corrected it since it was held.
 data PlainTray {
   stage: Stage,
   part: Text,
@@ -68,6 +69,7 @@ data PlainTray {
   counts: Counts = no_counts,
   held_by: Int? = none,
   faults: List<Text> = [],
+  correctors: List<Int> = [],
 }
 
 fn PlainTray.is_held(self) -> Bool { @stage is :held | :claimed }
@@ -186,7 +188,7 @@ fn PlainTray.apply(edit self, step: Step) -> Bool {
 
   so_far = step.counts_so_far()
   match step.move {
-    :take_tray if @stage is :held => {
+    :take_tray if @stage is :held and not @correctors.has(step.person) => {
       @stage = :claimed
       @sorter = step.person
     }
@@ -201,7 +203,10 @@ fn PlainTray.apply(edit self, step: Step) -> Bool {
       @sorter = none
       @counts = no_counts
     }
-    :recount if may_correct and step.contents() != @parts => @parts = step.contents()
+    :recount if may_correct and step.contents() != @parts => {
+      @parts = step.contents()
+      if @is_held() { @correctors.push(step.person) }
+    }
     :strike_out if may_correct and @stage is not :claimed => @stage = :struck_out
     else => return false
   }

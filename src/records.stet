@@ -43,7 +43,8 @@ pub data Stamp { by: Text, at: Moment }
 // What someone wrote to explain a fix, a correction or a sign-off.
 pub data Remark { note: Reason, made: Stamp }
 
-pub data Recount { was: Contents, became: Contents, remark: Remark }
+// `while_held` is false for every correction that an earlier build saved.
+pub data Recount { was: Contents, became: Contents, remark: Remark, while_held: Bool = false }
 
 // A machine's id, and a tray's number on that machine.
 pub type TrayKey = (Text, Int)

@@ -126,7 +126,21 @@ pub fn corrections_are_signed(before: State, after: State, tx: Tx) -> Bool {
       and tray.recounts[..tray.recounts.size - 1] == was.recounts
       and (recount.was, recount.became) == (was.parts, tray.parts)
       and recount.remark.made.by == tx.user_id
+      and recount.while_held == (was.status is :held(_) | :claimed(_))
   })
+}
+
+// Otherwise one person could make a tray's contents fit their own counts.
+pub fn correctors_never_sort(before: State, after: State) -> Bool {
+  after.trays.all_changes(before.trays, (_, old_tray, new_tray) => {
+    is_sorted_by_corrector(old_tray) or not is_sorted_by_corrector(new_tray)
+  })
+}
+
+fn is_sorted_by_corrector(row: Tray?) -> Bool {
+  row is some(tray)
+    and tray.status is :claimed(sorting) | :sorted(sorting)
+    and tray.recounts.any(it => it.while_held and it.remark.made.by == sorting.sorter.by)
 }
 
 // Otherwise a failure could be too large to save, and would hold nothing.

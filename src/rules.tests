@@ -227,6 +227,15 @@ test "only an unreleased tray that nobody is sorting can be struck out" {
   expect not may_step("bo", :supervisor, struck, :waiting)
 }
 
+fn bos_recount(while_held: Bool) -> Recount {
+  Recount {
+    was: 100,
+    became: 98,
+    remark: Remark { note: "Weighed it", made: by("bo") },
+    while_held,
+  }
+}
+
 fn broken_by_recount(user_id: Str, role: Role, status: Status, recounts: List<Recount>) -> Text {
   var before = sample_state()
   before.trays.put(("stopped", 1), anns_tray(status))
@@ -236,22 +245,35 @@ fn broken_by_recount(user_id: Str, role: Role, status: Status, recounts: List<Re
 
 test "a tray's contents only change by a signed correction, and never by its sorter" {
   rule = "a tray's contents only change by a signed correction, and never by its sorter"
-  bos = Recount { was: 100, became: 98, remark: Remark { note: "Weighed it", made: by("bo") } }
+  bos = bos_recount(true)
   expect broken_by_recount("bo", :inspector, :claimed(sorting_by("ann")), [bos]) == ""
   expect broken_by_recount("bo", :supervisor, each(:claimed(sorting_by("bo")), :passed(1)), [bos])
     == rule
-  expect broken_by_recount("bo", :operator, each(:waiting, :held(1)), [bos]) == rule
+  expect broken_by_recount("bo", :operator, :held(1), [bos]) == rule
+  expect broken_by_recount("bo", :operator, :waiting, [bos_recount(false)]) == rule
   expect broken_by_recount("ida", :inspector, :held(1), [bos]) == rule
   expect broken_by_recount("bo", :inspector, :held(1), []) == rule
 
   // The record has to be true, and to be the only one that's added.
-  untrue = each(Recount { ..bos, was: 99 }, Recount { ..bos, became: 99 })
+  untrue = each(Recount { ..bos, was: 99 }, Recount { ..bos, became: 99 }, bos_recount(false))
   expect broken_by_recount("bo", :inspector, :held(1), [untrue]) == rule
   expect broken_by_recount("bo", :inspector, :held(1), [bos, bos]) == rule
+  expect broken_by_recount("bo", :inspector, :waiting, [bos]) == rule
 
   // Nor can someone become a tray's sorter and change its contents in one go.
   claimed = Tray { ..anns_tray(:claimed(sorting_by("bo"))), parts: 98, recounts: [bos] }
   expect broken_rule("bo", :inspector, db => db.trays.put(("stopped", 1), claimed)) == rule
+}
+
+test "nobody sorts a tray whose contents they corrected while it was held" {
+  rule = "nobody sorts a tray whose contents they corrected while it was held"
+  (sorter, while_held) = (each("ann", "bo"), each(false, true))
+  corrected = Tray { ..anns_tray(:held(1)), parts: 98, recounts: [bos_recount(while_held)] }
+  var before = sample_state()
+  before.trays.put(("stopped", 1), corrected)
+  claimed = Tray { ..corrected, status: :claimed(sorting_by(sorter)) }
+  expect broken_rule_from(before, sorter, :supervisor, db => db.trays.put(("stopped", 1), claimed))
+    == if sorter == "bo" and while_held { rule } else { "" }
 }
 
 test "a machine's waiting trays fit in one save" {

@@ -163,6 +163,12 @@ pub State is saved_state.Stored {
     )
     proved require kept_contents
 
+    kept_second_count = tx.keeps_rule(
+      "nobody sorts a tray whose contents they corrected while it was held",
+      rules.correctors_never_sort(before, after),
+    )
+    proved require kept_second_count
+
     kept_size = tx.keeps_rule(
       "a machine's waiting trays fit in one save",
       rules.waiting_trays_fit_one_save(before, after),
