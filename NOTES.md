@@ -47,6 +47,8 @@ Trays and checks:
   while they're sorting stops the release, until they've seen it.
 - An inspector who isn't sorting a held tray may correct its contents, with a reason. A sorter can't
   change the contents of the tray that they're sorting.
+- Nobody both corrects a held tray's contents and releases it. Whoever corrects it can never claim it,
+  and is told why. A correction while it was waiting, or one that an earlier build saved, is no bar.
 - A release is final. A failure on a released tray is still recorded, and holds all that's unreleased,
   but released trays can only be fetched back by hand.
 - A tray that's released or struck out never changes again, and nor does a check, a fix or a sign-off.

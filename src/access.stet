@@ -46,6 +46,15 @@ pub fn check(db: State, machine_id: Str, number: Int) -> Check {
 
 // ## Sorting
 
+// It takes two people to change a held tray's contents and release it.
+pub fn permit_claim(tx: Tx, held: Tray) {
+  if held.recounts.any(it => it.while_held and it.remark.made.by == tx.user_id) {
+    fail calls.forbidden(
+      "You corrected this tray's contents while it was held, so someone else has to sort it."
+    )
+  }
+}
+
 // Returns the tray's sorting if it's the caller's. No role can stand in for a sorter.
 pub fn own_sorting(tx: Tx, held: Tray) -> Sorting {
   claim succeeds == (held.status is :claimed(it) and it.sorter.by == tx.user_id)

@@ -13,12 +13,16 @@ import ./records { Count, Counts, Sorting, Tray }
 import ./state { stamp, State }
 
 export mutation claim_tray(edit db: State, edit tx: Tx, machine_id: Text, number: Int) {
-  claim if (old db).trays.row((machine_id, number))?.status is some(:held(_)) { succeeds }
+  claim if (old db).trays.row((machine_id, number)) is some(free) and free.status is :held(_) {
+    succeeds == every it in free.recounts { not it.while_held or it.remark.made.by != tx.user_id }
+  }
+
   claim if succeeds { is_sorter(tx.user_id, db.trays.row((machine_id, number))) }
 
   tray = access.tray(db, machine_id, number)
   match tray.status {
     :held(failure) => {
+      access.permit_claim(tx, tray)
       sorting = Sorting { failure, sorter: stamp(tx), counts: Counts { good: 0, rejected: 0 } }
       db.trays.put((machine_id, number), Tray { ..tray, status: :claimed(sorting) })
     }

@@ -19,6 +19,7 @@ test "a tray's screen tells its story in order, with who did each thing" with te
     tab.click("Tray 2")
     expect not tab.is_visible("Strike out")
     tab.click("Correct contents")
+    expect tab.has_text(css("dialog"), "someone else has to sort it")
     tab.type("Parts that it really has", "98")
     tab.type("Reason", "Weighed it")
     tab.click("Correct tray")

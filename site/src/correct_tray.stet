@@ -23,6 +23,9 @@ pub view CorrectionDialog(subject: Subject, correction: Correction, on.close) {
     >
       if correction is :recount {
         <p>"It's recorded as having {words.parts(subject.parts)}."</p>
+        if subject.stage is :held | :claimed {
+          <p>"It's held, so once you've corrected it, someone else has to sort it."</p>
+        }
         <Field
           label="Parts that it really has"
           name="parts"
