@@ -1,5 +1,5 @@
 import tasks
-import test_tabs
+import test_tabs { css }
 import server/scenarios { kill, start, TestClient }
 import ./jobs
 import ./main { play }
@@ -167,5 +167,47 @@ test "when an inspector's claim races their own correction, just one is accepted
 
       expect answers.count(answer => answer.is_empty()) == 1
     })
+  })
+}
+
+test "a tray that a failure measured can't be struck out" with test_tabs {
+  play(() => {
+    shop = open_shop()
+    log_trays(shop, [100, 100, 100])
+    fail_tray(shop, 3, fault: "Burr")
+    fail_tray(shop, 1, fault: "Crack")
+    for number in [1, 3] {
+      expect try_strike(shop, shop.supervisor, number)
+        == "A bad part was found in that tray, so it has to be sorted."
+      tab = shop.ida.open_tab("/machines/{shop.lathe}/trays/{number}")
+      expect tab.is_visible("Correct contents") and not tab.is_visible("Strike out")
+    }
+
+    expect try_strike(shop, shop.ida, 2) == "" and stages(shop) == "held struck_out held"
+  })
+}
+
+test "a held tray that's struck out stays on its report, and counts in none of its totals"
+    with test_tabs {
+  play(() => {
+    shop = open_shop()
+    log_trays(shop, [100, 100, 100, 7])
+    expect try_strike(shop, shop.ann, 4) == ""
+    fail_tray(shop, 3, fault: "Burr")
+    fail_tray(shop, 3, fault: "Crack")
+    expect try_strike(shop, shop.ida, 2) == ""
+    kill()
+    start([])
+
+    tab = shop.ann.open_tab("/machines/{shop.lathe}/failures/1")
+    expect tab.texts(css(".report strong")) == ["Tray 1", "Tray 2", "Tray 3", "Not fixed yet"]
+    expect tab.texts(css(".report .badge")) == ["Held", "Struck out", "Held"]
+    expect tab.texts(css(".report li:nth-child(3) .outcome > *")) is ["Logged twice", signer]
+      and signer.starts_with("ida · Mar 1, 2027")
+    expect tab.texts(css(".stats dd"))[..4]
+      == ["200 parts", "in trays 1 and 3", "200 parts", "in 2 trays"]
+
+    tab.visit("/machines/{shop.lathe}/failures/2")
+    expect tab.texts(css(".report strong")) == ["Not fixed yet"]
   })
 }
