@@ -169,6 +169,7 @@ fn PlainMachine.apply(edit self, step: Step) -> Bool {
     :bring_back if step.person == supervisor => @is_retired = false
     :sign_off if may_inspect and @open_lists().any(it => it.number == step.check) =>
       @signed_off.push(step.check)
+    :strike_out if @reports.any(report => report.tray == step.tray) => return false
     :take_tray | :count_some | :count_up | :hand_back | :recount | :strike_out
       if stage is not none => return @trays[step.tray - 1].apply(step)
     else => return false
@@ -374,6 +375,11 @@ fn expect_same_reports(person: TestClient, id: Str, model: PlainMachine) {
     expect report.last_good?.tray == expected.last_good
     expect report.failure.fetch_back == expected.fetch_back
     expect (report.failure.sign_off is not none) == model.signed_off.has(expected.number)
+
+    // It has every tray that the failure held, whatever has become of it.
+    held = List.filled_by(model.trays.size, i => (i + 1, model.trays[i].stage))
+      .filter(((number, _)) => model.trays[number - 1].held_by == expected.number)
+    expect report.trays.map(line => (line.number, line.stage)) == held
   }
 }
 

@@ -75,13 +75,15 @@ pub table Status.check_number(self) -> Int? {
   :waiting or :struck_out(_)            => none
 }
 
-// No tray can be saved as sorted unless every part in it is accounted for.
+// No tray can be saved as sorted unless every part in it is accounted for. `struck_from` is the
+// failure that was holding it when it was struck out, unless an earlier build did that.
 pub data Tray {
   part: PartName,
   parts: Contents,
   logged: Stamp,
   status: Status,
   recounts: List<Recount> = [],
+  struck_from: Int? = none,
 } where status is not :sorted(sorting) or sorting.counts.good + sorting.counts.rejected == parts
 
 // A machine's id, and a check's number on that machine.

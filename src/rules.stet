@@ -143,6 +143,19 @@ fn is_sorted_by_corrector(row: Tray?) -> Bool {
     and tray.recounts.any(it => it.while_held and it.remark.made.by == sorting.sorter.by)
 }
 
+// A measured tray is known to exist, and a report has to account for every tray that it held.
+pub fn strikes_hide_nothing(before: State, after: State) -> Bool {
+  after.trays.all_changes(before.trays, (key, old_tray, new_tray) => {
+    tray = new_tray else return true
+    if tray.status is not :struck_out(_) or tray.status == old_tray?.status {
+      return tray.struck_from == old_tray?.struck_from
+    }
+
+    after.checks.count_by(it => it.measured, key) == 0
+      and tray.struck_from == old_tray?.status.check_number()
+  })
+}
+
 // Otherwise a failure could be too large to save, and would hold nothing.
 pub fn waiting_trays_fit_one_save(before: State, after: State) -> Bool {
   after.trays.all_changes(before.trays, ((machine_id, _), old_tray, new_tray) => {

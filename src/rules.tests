@@ -227,6 +227,25 @@ test "only an unreleased tray that nobody is sorting can be struck out" {
   expect not may_step("bo", :supervisor, struck, :waiting)
 }
 
+test "a measured tray isn't struck out, and any other held one stays with its failure" {
+  rule = "a measured tray isn't struck out, and any other held one stays with its failure"
+  var before = sample_state()
+  before.trays.put(("stopped", 2), anns_tray(:held(1)))
+  (number, struck_from): (Int, Int?) = (each(1, 2), each(none, 1, 2))
+  struck = Tray { ..anns_tray(struck_by("ida")), struck_from }
+  expect broken_rule_from(
+    before,
+    "ida",
+    :inspector,
+    db => db.trays.put(("stopped", number), struck),
+  ) == if number == 2 and struck_from == 1 { "" } else { rule }
+
+  // Nor can it be taken off the report later.
+  before.trays.put(("stopped", 2), Tray { ..struck, struck_from: 1 })
+  expect broken_rule_from(before, "ida", :inspector, db => db.trays.put(("stopped", 2), struck))
+    == if struck_from == 1 { "" } else { rule }
+}
+
 fn bos_recount(while_held: Bool) -> Recount {
   Recount {
     was: 100,

@@ -203,6 +203,12 @@ pub State is saved_state.Stored {
     )
     proved require kept_outcomes
 
+    kept_strikes = tx.keeps_rule(
+      "a measured tray isn't struck out, and any other held one stays with its failure",
+      rules.strikes_hide_nothing(before, after),
+    )
+    proved require kept_strikes
+
     kept_stops = tx.keeps_rule(
       "a machine is stopped from a failure until someone signs for its fix",
       rules.stops_run_from_failure_to_fix(before, after, tx),
