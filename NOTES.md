@@ -4,11 +4,6 @@
 
 Each of the first three can let a suspect tray ship.
 
-3. **Should it take two people to get a held tray off the list without a full count?** An inspector
-   can strike one out, even the one with the bad part, and its report then drops it. They can also
-   hand back their own tray, correct its contents to match their counts, and claim it again. Each
-   correction is signed. The alternative is to refuse whoever corrected a tray as its sorter, and to
-   keep struck-out trays on the report.
 4. **Should a failure on a struck-out tray be refused?** It stops the machine, but lists nothing to
    fetch back, though a tray that was logged twice may have passed under its other number. If it were
    refused, the inspector would have to find the right number.
@@ -100,6 +95,9 @@ Trays and checks:
   releases a tray answers for all of it.
 - A tray that was logged by mistake is struck out, with a reason. It keeps its number, and counts for
   nothing. One that's being sorted has to be handed back first.
+- A tray that a failure measured can't be struck out. Any other held tray that's struck out stays on the
+  report of the failure that held it, with the reason, signer and time, and counts in none of its
+  totals. Those that an earlier build struck out stay off.
 - No machine can be given another's name, and nobody can take or be invited under another person's.
   Capitals, extra spaces and characters that can't be seen don't make a name different. If
   "Supervisor" is taken, one whom ADMIN_EMAIL adds is "Supervisor 2", and so on.

@@ -85,7 +85,8 @@ pub fn tray_to_correct(
   correction: Correction,
 ) -> Tray {
   saved = tray(db, machine_id, number)
-  if correction_refusal(tx.user_id, tx.role, saved, correction) is some(reason) {
+  was_measured = db.was_measured((machine_id, number))
+  if correction_refusal(tx.user_id, tx.role, saved, was_measured, correction) is some(reason) {
     fail calls.forbidden(reason)
   }
 
@@ -93,14 +94,24 @@ pub fn tray_to_correct(
 }
 
 // The page asks this too, so it offers only what the server would allow.
-pub fn corrections(user: User, saved: Tray) -> List<Correction> {
-  Correction.all.filter(it => correction_refusal(user.id, user.role, saved, it) is none)
+pub fn corrections(user: User, saved: Tray, was_measured: Bool) -> List<Correction> {
+  Correction.all.filter(
+    it => correction_refusal(user.id, user.role, saved, was_measured, it) is none
+  )
 }
 
 // Returns why someone may not make this correction, or none if they may.
-fn correction_refusal(user_id: Str, rank: Int, saved: Tray, correction: Correction) -> Str? {
+fn correction_refusal(
+  user_id: Str,
+  rank: Int,
+  saved: Tray,
+  was_measured: Bool,
+  correction: Correction,
+) -> Str? {
   may_oversee = rank >= Duty.oversee_trays.least.rank()
   match saved.status {
+    :waiting | :held(_) | :claimed(_) if was_measured and correction is :strike_out =>
+      "A bad part was found in that tray, so it has to be sorted."
     :waiting if may_oversee or saved.logged.by == user_id => none
     :waiting => "Only an inspector, or whoever logged it, can correct a waiting tray."
     :held(_) | :claimed(_) if not may_oversee => "Only an inspector can correct a held tray."

@@ -50,5 +50,6 @@ export mutation strike_out(edit db: State, edit tx: Tx, seen: Seen<Subject>, not
   db.trays.put((machine_id, number), Tray {
     ..tray,
     status: :struck_out(Remark { note, made: stamp(tx) }),
+    struck_from: tray.status.check_number(),
   })
 }

@@ -57,8 +57,8 @@ test "a tray that's struck out keeps its number, and no check touches it" {
 test "a sorter can't make their counts fit, but an inspector can correct the tray" {
   play(() => {
     shop = open_shop()
-    log_trays(shop, [100])
-    fail_tray(shop, 1)
+    log_trays(shop, [100, 100])
+    fail_tray(shop, 2)
     expect try_strike(shop, shop.ann, 1) == "Only an inspector can correct a held tray."
     shop.supervisor.send(Server.sorting.claim_tray(shop.lathe, 1))
     expect try_recount(shop, shop.supervisor, 1, 98)

@@ -6,12 +6,12 @@ import text_search
 import extra/data_table { Query, ServerPage }
 import server/backend { User }
 import ./access
-import ./account { signature, Signature }
+import ./account { signature, Signature, signed_note, SignedNote }
 import ./floor { Stage }
 import ./records { CheckKey, Counts, Verdict }
 import ./state { State }
 
-// `counts` are there once the tray has been sorted.
+// `counts` are there once the tray has been sorted, and `struck_out` once it has been struck out.
 pub data TrayLine {
   number: Int,
   stage: Stage,
@@ -19,6 +19,7 @@ pub data TrayLine {
   parts: Int,
   counts: Counts?,
   logged: Signature,
+  struck_out: SignedNote?,
 }
 
 pub TrayLine is fields.Fields
@@ -77,6 +78,7 @@ pub fn tray_line(db: State, machine_id: Str, number: Int) -> TrayLine {
     parts: tray.parts,
     counts: if tray.status is :sorted(sorting) { sorting.counts } else { none },
     logged: signature(db, tray.logged),
+    struck_out: if tray.status is :struck_out(remark) { signed_note(db, remark) } else { none },
   }
 }
 

@@ -377,7 +377,8 @@ fn expect_same_reports(person: TestClient, id: Str, model: PlainMachine) {
     expect (report.failure.sign_off is not none) == model.signed_off.has(expected.number)
 
     // It has every tray that the failure held, whatever has become of it.
-    held = List.filled_by(model.trays.size, i => (i + 1, model.trays[i].stage))
+    held = List
+      .filled_by(model.trays.size, i => (i + 1, model.trays[i].stage))
       .filter(((number, _)) => model.trays[number - 1].held_by == expected.number)
     expect report.trays.map(line => (line.number, line.stage)) == held
   }

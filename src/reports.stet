@@ -9,7 +9,7 @@ import ./invariants { is_valid }
 import ./passes { is_last_good }
 import ./state { State }
 
-// `trays` are those that the failure held, oldest first.
+// `trays` are those that the failure held, oldest first, even if they've been struck out since.
 pub data Report {
   machine: Text,
   failure: Failure,
@@ -43,7 +43,6 @@ export query of_failure(_: User, db: State, machine_id: Text, number: Int) -> Re
     failure: floor.failure(db, machine_id, number),
     last_good: floor.last_good_before(db, machine_id, number, check.tray),
     fix: fixes.first().map(fix => signed_note(db, fix)),
-    trays: db.trays_covered_by((machine_id, number))
-      .map(it => history.tray_line(db, machine_id, it)),
+    trays: db.trays_held_by((machine_id, number)).map(it => history.tray_line(db, machine_id, it)),
   }
 }

@@ -28,9 +28,10 @@ pub type Trays = store.Table<TrayKey, Tray, store.InMemory, TrayIndexes>
 
 // These let a screen find the work that's open without reading the shop's whole history.
 pub data TrayIndexes {
-  waiting: store.Index<Text>,    // by machine
-  held: store.Index<Text>,       // by machine
-  check: store.Index<CheckKey>,  // by the check that released or held it
+  waiting: store.Index<Text>,     // by machine
+  held: store.Index<Text>,        // by machine
+  check: store.Index<CheckKey>,   // by the check that released or held it
+  struck: store.Index<CheckKey>,  // by the failure that was holding it when it was struck out
 }
 
 pub TrayIndexes is store.Indexes<TrayKey, Tray> {
@@ -38,6 +39,7 @@ pub TrayIndexes is store.Indexes<TrayKey, Tray> {
     if tray.status is :waiting { @waiting.add(key.0) }
     if tray.status.is_held() { @held.add(key.0) }
     if tray.status.check_number() is some(number) { @check.add((key.0, number)) }
+    if tray.struck_from is some(failure) { @struck.add((key.0, failure)) }
   }
 }
 
@@ -76,6 +78,16 @@ pub fn State.trays_covered_by(self, check: CheckKey) -> List<Int> {
   claim every i in 1..result.size { result[i - 1] < result[i] }
 
   @trays.all_with_key(it => it.check, check).keys().map(key => key.1)
+}
+
+// The same for a failure, with those that have been struck out since.
+pub fn State.trays_held_by(self, failure: CheckKey) -> List<Int> {
+  struck = @trays.all_with_key(it => it.struck, failure).keys().map(key => key.1)
+  (@trays_covered_by(failure) + struck).sorted()
+}
+
+pub fn State.was_measured(self, tray: TrayKey) -> Bool {
+  @checks.count_by(it => it.measured, tray) > 0
 }
 
 pub fn stamp(tx: saved_state.Tx) -> Stamp { Stamp { by: tx.user_id, at: tx.now } }

@@ -49,7 +49,7 @@ export query of_tray(user: User, db: State, machine_id: Text, number: Int) -> St
     // A tray that's logged on a stopped machine is held by a failure that's older than it is.
     events: events.sorted_by(event => max(event.made.at, tray.logged.at)),
     listed_by: failures_listing(db, (machine_id, number), tray),
-    corrections: access.corrections(user, tray),
+    corrections: access.corrections(user, tray, db.was_measured((machine_id, number))),
   }
 }
 

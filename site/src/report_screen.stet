@@ -31,7 +31,7 @@ view ReportScreen(id: Text, number: Int) at "/machines/{id}/failures/{number}" i
     }
   </header>
   <FailureRecord failure={@report.failure}/>
-  <Totals trays={@report.trays}/>
+  <Totals trays={@report.trays.filter(tray => tray.stage is not :struck_out)}/>
   <ul class="list report">
     <LastGoodRow machine_id={id} report={@report}/>
     for tray in @report.trays key tray.number {
@@ -105,19 +105,24 @@ view HeldRow(machine_id: Str, tray: TrayLine, was_measured: Bool) {
     <div>
       <a href="/machines/{machine_id}/trays/{tray.number}"><strong>"Tray {tray.number}"</strong></a>
       <small>
-        {words.parts(tray.parts)}
+        if tray.stage is :struck_out { "Not counted" } else { {words.parts(tray.parts)} }
         if was_measured { " · " <b class="danger">"failed the check"</b> }
       </small>
     </div>
     <div class="outcome">
-      <CountsGauge
-        good={tray.counts?.good else 0}
-        rejected={tray.counts?.rejected else 0}
-        contents={tray.parts}
-      />
-      <small>
-        if tray.counts is some(counts) { {words.counts(counts)} } else { "Not sorted yet" }
-      </small>
+      if tray.struck_out is some(reason) {
+        <span>{reason.note}</span>
+        <small>{signed(reason.made)}</small>
+      } else {
+        <CountsGauge
+          good={tray.counts?.good else 0}
+          rejected={tray.counts?.rejected else 0}
+          contents={tray.parts}
+        />
+        <small>
+          if tray.counts is some(counts) { {words.counts(counts)} } else { "Not sorted yet" }
+        </small>
+      }
     </div>
     <StageBadge stage={tray.stage}/>
   </li>
