@@ -1,17 +1,16 @@
-import calls { Seen }
 import tasks
 import test_tabs { css }
+import extra/data_table { Query }
 import server/scenarios { becomes_true }
 import ./main { play }
 import ./shop {
   fail_tray, fix_lathe, lathe_now, log_trays, logging, open_shop, pass_tray, refusal, setup_of,
-  sort_trays, stages,
+  sort_trays, stages, strike_tray,
 }
-import ./corrections
 import ./floor
+import ./history
 import ./machines
 import ./sorting
-import ./story
 
 with scenarios
 
@@ -107,7 +106,65 @@ test "a failure is saved whole and once, even if the server crashes or its disk 
   })
 }
 
+const struck_refusal =
+  "Tray 3 was struck out. Enter the number of the tray that the part really came from."
+
+test "a failure on a struck-out tray is refused, and saves nothing" {
+  play(() => {
+    shop = open_shop()
+    log_trays(shop, [100, 100, 100, 100])
+    was_held = each(false, true)
+    if was_held { fail_tray(shop, 4) }
+    strike_tray(shop, 3)
+    if was_held { fix_lathe(shop) } else { pass_tray(shop, 4) }
+
+    before = lathe_now(shop)
+    expect refusal(() => fail_tray(shop, 3)) == struck_refusal
+    expect lathe_now(shop) == before and before.condition is :running
+    expect shop.ann.send(Server.history.checks(shop.lathe, Query {})).total == 1
+  })
+}
+
+test "when a failure races the striking out of its tray, just one is accepted" {
+  play(() => {
+    shop = open_shop()
+    log_trays(shop, [100, 100, 100])
+    fail_tray(shop, 1)
+    simulate(only: [], () => {
+      answers = tasks.map_index(2, i => refusal(() => if i == 0 {
+        strike_tray(shop, 3)
+      } else {
+        fail_tray(shop, 3)
+      }))
+
+      expect answers[0].is_empty() != answers[1].is_empty()
+      expect stages(shop)
+        == if answers[0].is_empty() { "held held struck_out" } else { "held held held" }
+    })
+  })
+}
+
 // ## Through the page
+
+test "the dialog says that a struck-out tray can't fail, however old it is" with test_tabs {
+  play(() => {
+    shop = open_shop()
+    log_trays(shop, List.filled(each(4, 30), 100))
+    strike_tray(shop, 3)
+    pass_tray(shop, 4)
+    tab = shop.ida.open_tab("/machines/{shop.lathe}")
+    tab.click("Check L20")
+    tab.click("Fail")
+    tab.type("Tray measured", "3")
+    expect tab.texts(css(".verdict.is-failed small")) == [struck_refusal]
+    expect tab.is_disabled("Record failure")
+
+    tab.type("Tray measured", "4")
+    tab.type("What should the sorters look for?", "Burr")
+    tab.click("Record failure")
+    expect tab.is_visible("Fetch back trays 1–2 and 4.")
+  })
+}
 
 test "an inspector sees what each verdict would do, and records a pass" with test_tabs {
   play(() => {
@@ -207,8 +264,7 @@ test "no failure lists trays to fetch back unless its dialog warned of that" wit
     for tray in [2, 3] { shop.bo.send(Server.sorting.claim_tray(shop.lathe, tray)) }
     has_sorted_tray = each(false, true)
     if has_sorted_tray { sort_trays(shop, [2]) }
-    subject = shop.ida.send(Server.story.of_tray(shop.lathe, 5)).subject
-    shop.ida.send(Server.corrections.strike_out(Seen.of(subject), "Logged twice"))
+    strike_tray(shop, 5)
     fix_lathe(shop)
     log_trays(shop, [100])
     second = if has_sorted_tray { "sorted" } else { "claimed" }

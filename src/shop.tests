@@ -7,9 +7,11 @@ import ./records { Contents, Counts, Reason, Setup }
 import ./floor { Standing }
 import ./trays
 import ./checks
+import ./corrections
 import ./jobs
 import ./machines
 import ./sorting
+import ./story
 
 // Ann and Bo are operators, and Ida is an inspector. `lathe` is the id of the machine L20.
 pub data Shop {
@@ -67,6 +69,11 @@ pub fn sort_trays(shop: Shop, numbers: [Int]) {
     shop.bo.send(Server.sorting.claim_tray(shop.lathe, tray))
     shop.bo.send(releasing(shop.bo, shop.lathe, tray, Counts { good: 90, rejected: 10 }))
   }
+}
+
+pub fn strike_tray(shop: Shop, tray: Int) {
+  subject = shop.ida.send(Server.story.of_tray(shop.lathe, tray)).subject
+  shop.ida.send(Server.corrections.strike_out(Seen.of(subject), "Logged twice"))
 }
 
 pub fn fix_lathe(shop: Shop) {
