@@ -146,7 +146,7 @@ fn PlainMachine.apply(edit self, step: Step) -> Bool {
       @good.push(step.tray)
       @needs_first_check = false
     }
-    :reject if may_inspect and stage is not none => {
+    :reject if may_inspect and stage is not none and stage != :struck_out => {
       @check_count += 1
       @write_report(step.tray, step.fault())
       @unfixed.push(step.fault())
@@ -464,7 +464,8 @@ test "a muddled shift on two machines agrees with a plain model" with scenarios 
 // ## Second thoughts
 // The muddled shift seldom fails a released tray, and never an old one. These shifts often do.
 
-// Returns the steps of one job that the inspector does properly. Any tray at all may fail.
+// Returns the steps of one job that the inspector does properly, except that they may try to fail
+// any tray at all.
 fn second_thoughts(edit rng: random.Rng, model: PlainMachine) -> List<Step> {
   (job, trays): (List<Move>, List<Int>) = match rng.below(12) {
     0 => ([:reject], List.filled_by(model.trays.size, i => i + 1))
@@ -508,11 +509,12 @@ fn play_second_thoughts(
   for _ in 0..48 {
     for step in second_thoughts(edit rng, model) {
       outlook = ida.send(Server.recalls.if_failed(id, step.tray))
-      expect model.apply(step)
-      send_step(ida, id, step)
+      is_allowed = model.apply(step)
+      expect is_allowed or model.trays[step.tray - 1].stage is :struck_out
+      expect is_accepted(ida, id, step) == is_allowed
       expect_agreement(ida, id, model)
       expect_same_jobs(ida, inspector, id, model)
-      if step.move is :reject {
+      if step.move is :reject and is_allowed {
         expect_foreseen(outlook, model)
         after_failure(model)
       }

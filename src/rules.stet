@@ -234,6 +234,14 @@ pub fn checks_are_true_to_their_trays(before: State, after: State) -> Bool {
   })
 }
 
+// Otherwise the tray that the bad part really came from would keep its pass.
+pub fn checks_measure_real_trays(before: State, after: State) -> Bool {
+  after.checks.all_changes(before.checks, ((machine_id, _), _, saved) => {
+    check = saved else return true
+    before.trays.get((machine_id, check.tray))?.status is not some(:struck_out(_))
+  })
+}
+
 // Leaving none waiting isn't enough, since a tray that's struck out is never sorted.
 pub fn checks_decide_their_trays(before: State, after: State) -> Bool {
   after.checks.all_changes(before.checks, ((machine_id, number), _, saved) => {

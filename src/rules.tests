@@ -396,7 +396,6 @@ test "a check says that its tray had been released if it had, and only then" {
     (2, sorted_after_stop(), true),
     (2, :held(2), false),
     (2, claimed, false),
-    (2, struck_by("ida"), false),
   )
 
   was_released = each(false, true)
@@ -404,6 +403,14 @@ test "a check says that its tray had been released if it had, and only then" {
     db.checks.put(("m", 3), Check { ..idas_check(tray, :failed), was_released })
     db.machines.put("m", Machine { setup, stopped_by: 3 })
   }) == if was_released == is_released { "" } else { measured_rule }
+}
+
+test "no check measures a struck-out tray" {
+  was_released = each(false, true)
+  expect broken_rule_from(after_a_stop(struck_by("ida")), "ida", :inspector, db => {
+    db.checks.put(("m", 3), Check { ..idas_check(2, :failed), was_released })
+    db.machines.put("m", Machine { setup, stopped_by: 3 })
+  }) == if was_released { measured_rule } else { "no check measures a struck-out tray" }
 }
 
 test "a check of a waiting tray can't say that it came too late" {

@@ -209,6 +209,12 @@ pub State is saved_state.Stored {
     )
     proved require kept_measured
 
+    kept_real = tx.keeps_rule(
+      "no check measures a struck-out tray",
+      rules.checks_measure_real_trays(before, after),
+    )
+    proved require kept_real
+
     kept_outcomes = tx.keeps_rule(
       "the waiting trays that a check covers are released or held by it",
       rules.checks_decide_their_trays(before, after),
