@@ -4,9 +4,6 @@
 
 Each of the first three can let a suspect tray ship.
 
-4. **Should a failure on a struck-out tray be refused?** It stops the machine, but lists nothing to
-   fetch back, though a tray that was logged twice may have passed under its other number. If it were
-   refused, the inspector would have to find the right number.
 5. **Should only a supervisor change a person's name?** Anyone can change their own, and a Cyrillic
    letter can make it look just like someone else's.
 
@@ -64,7 +61,9 @@ Trays and checks:
 - A check is due once as many trays are waiting as the machine's setup allows. It's due on the first
   tray if the machine is new, has been fixed or has changed its part, even if it has changed straight
   back.
-- Only a waiting tray can pass. Any logged tray can fail, and a failure has to say what's wrong.
+- Only a waiting tray can pass. Any tray can fail unless it's struck out, and a failure has to say
+  what's wrong. For a struck-out tray, the dialog and the refusal ask for the number of the tray that
+  the part really came from. Such a failure that an earlier build saved stays, and lists nothing.
 - A pass no longer stands once a failure has listed its measured tray to be fetched back. A fix
   doesn't restore it. It stays in the history.
 - A machine's last good tray is the highest whose own pass still stands. A report's is the highest

@@ -1,6 +1,7 @@
 // Recording what an inspector found in the last part from a tray.
 import calls
 import server/backend { Tx }
+import ../share/refusals
 import ./access
 import ./invariants { failure_keeps_rows_valid, is_valid, pass_keeps_rows_valid }
 import ./recalls
@@ -40,8 +41,8 @@ table why_it_cannot_pass(status: Status) -> Str {
   else                     => "is held after a failure, so only sorting can release it."
 }
 
-// A bad part is news whatever has become of its tray, so any tray can fail. Returns the failure's
-// number.
+// A bad part is news even if its tray is held or released, so any tray that exists can fail.
+// Returns the failure's number.
 export mutation record_failure(
   edit db: State,
   edit tx: Tx,
@@ -52,7 +53,8 @@ export mutation record_failure(
   claim if is_valid(old db) {
     succeeds
       == (old tx.role >= Role.inspector.rank()
-        and (old db).trays.row((machine_id, tray)) is not none)
+        and (old db).trays.row((machine_id, tray)) is some(measured)
+        and measured.status is not :struck_out(_))
   }
 
   claim if succeeds { is_latest_check(db, machine_id, tray, :failed, note) }
@@ -61,7 +63,12 @@ export mutation record_failure(
 
   access.permit(tx, :record_checks)
   machine = access.machine(db, machine_id)
-  was_released = access.tray(db, machine_id, tray).status.is_released()
+  status = access.tray(db, machine_id, tray).status
+  if status is :struck_out(_) {
+    fail calls.invalid(refusals.struck_out_tray(tray), field: "tray")
+  }
+
+  was_released = status.is_released()
   recalled = recalls.trays_for(db, machine_id, tray, note)
 
   number = db.checks.count_under(machine_id) + 1

@@ -275,8 +275,8 @@ test "no failure lists trays to fetch back unless its dialog warned of that" wit
     tab.click("Check L20")
     tab.type("Tray measured", "{tray}")
     was_warned = tab.has_text(css("dialog"), "fetched back")
-    fail_tray(shop, tray, fault: "Crack")
-    expect was_warned or lathe_now(shop).unfixed[0].fetch_back.is_empty()
+    expect refusal(() => fail_tray(shop, tray, fault: "Crack")).is_empty() == (tray != 5)
+    expect was_warned or lathe_now(shop).unfixed.all(failure => failure.fetch_back.is_empty())
 
     // A warning on every failure would soon be ignored.
     expect not (was_warned and not has_sorted_tray and tray is 3 | 4 | 6)

@@ -1,13 +1,12 @@
 // A failure on a tray that has already been released, which is how a wrong pass is put right.
-import calls { Seen }
 import test_tabs { css }
 import server/scenarios { kill, start }
-import ./corrections
 import ./main { play }
 import ./records { Counts }
-import ./shop { fail_tray, fix_lathe, log_trays, open_shop, pass_tray, releasing, Shop, stages }
+import ./shop {
+  fail_tray, fix_lathe, log_trays, open_shop, pass_tray, releasing, Shop, stages, strike_tray,
+}
 import ./sorting
-import ./story
 
 with scenarios, test_tabs
 
@@ -196,17 +195,12 @@ test "a tray that two failures list has both warnings" {
   })
 }
 
-test "a struck-out tray is never listed, and a failure on it undoes no pass" {
+test "a struck-out tray is never listed" {
   play(() => {
     shop = open_shop()
     log_trays(shop, [100, 100, 100])
-    subject = shop.ann.send(Server.story.of_tray(shop.lathe, 2)).subject
-    shop.ann.send(Server.corrections.strike_out(Seen.of(subject), "Logged twice"))
+    strike_tray(shop, 2)
     pass_tray(shop, 3)
-    fail_tray(shop, 2)
-    expect_last_good(shop, 3)
-    expect_report(shop, 2, none, none)
-
     fail_tray(shop, 3)
     expect tray_warnings(shop, 1) == ["Fetch back trays 1 and 3."]
     expect tray_warnings(shop, 2).is_empty()

@@ -511,6 +511,7 @@ fn play_second_thoughts(
       outlook = ida.send(Server.recalls.if_failed(id, step.tray))
       is_allowed = model.apply(step)
       expect is_allowed or model.trays[step.tray - 1].stage is :struck_out
+      if step.move is :reject { expect outlook.is_struck_out == not is_allowed }
       expect is_accepted(ida, id, step) == is_allowed
       expect_agreement(ida, id, model)
       expect_same_jobs(ida, inspector, id, model)

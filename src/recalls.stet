@@ -22,14 +22,20 @@ pub fn trays_for(db: State, id: Text, measured: Int, fault: Str) -> List<Int> {
 }
 
 // What the check's dialog warns of: the sorted trays that a failure may call back, depending on its
-// fault, and each fault that any of them was sorted for.
-pub data Outlook { sorted: List<Int> = [], sorted_for: List<Text> = [] }
+// fault, and each fault that any of them was sorted for. A struck-out tray can't fail at all.
+pub data Outlook {
+  is_struck_out: Bool = false,
+  sorted: List<Int> = [],
+  sorted_for: List<Text> = [],
+}
 
 // It's asked as the number is typed, so there may be no such tray.
 export query if_failed(_: User, db: State, machine_id: Text, measured: Int) -> Outlook {
-  if not db.trays.has((machine_id, measured)) { return Outlook {} }
+  tray = db.trays.get((machine_id, measured)) else return Outlook {}
+  if tray.status is :struck_out(_) { return Outlook { is_struck_out: true } }
+
   near = sorted_near(db, machine_id, measured)
-  Outlook { sorted: near.map(tray => tray.number), sorted_for: faults_of(db, machine_id, near) }
+  Outlook { sorted: near.map(it => it.number), sorted_for: faults_of(db, machine_id, near) }
 }
 
 fn faults_of(db: State, id: Text, trays: [SortedTray]) -> List<Text> {

@@ -3,6 +3,7 @@
 import icons { Icon }
 import router
 import widgets/toasts
+import ../../share/refusals
 import ../../src/checks
 import ../../src/floor { Standing, Tile }
 import ../../src/recalls
@@ -25,6 +26,7 @@ pub view CheckDialog(machine: Standing, on.close) {
   var typed_note = ""
 
   live outlook = Server.recalls.if_failed(machine.id, @measured else 0)
+  live is_struck_out = @outlook?.is_struck_out == true
   live can_pass = machine.waiting.any(tile => tile.number == @measured)
   live released = machine.waiting.filter(tile => @can_pass and tile.number <= (@measured else 0))
 
@@ -67,22 +69,14 @@ pub view CheckDialog(machine: Standing, on.close) {
           </small>
         </VerdictChoice>
         <VerdictChoice verdict={:failed} chosen={edit @verdict} title="Fail">
-          <small>
-            if machine.waiting.is_empty() {
-              "Stops the machine"
-            } else {
-              "Holds {words.tray_list(machine.waiting)}: {words.parts_in(machine.waiting)}"
-            }
-          </small>
-          if @measured is some(number) and is_closed(machine, number) {
-            <small class="danger">
-              "Tray {number} isn't waiting or held, so released trays may have to be fetched back"
-            </small>
-          }
-          if @outlook is some(found) and not found.sorted.is_empty() {
-            <small class="danger">
-              "Sorted {words.numbered(found.sorted)} may have to be fetched back"
-            </small>
+          if @is_struck_out and @measured is some(number) {
+            <small class="danger">{refusals.struck_out_tray(number)}</small>
+          } else {
+            <FailureEffects
+              machine={machine}
+              measured={@measured}
+              sorted={@outlook?.sorted else []}
+            />
           }
         </VerdictChoice>
       </fieldset>
@@ -103,7 +97,7 @@ pub view CheckDialog(machine: Standing, on.close) {
       }
       <FormButtons on.cancel={on.close()}>
         if @verdict == :failed {
-          <button class="danger">"Record failure"</button>
+          <button class="danger" disabled={@is_struck_out}>"Record failure"</button>
         } else {
           <button class="primary" disabled={@verdict is none or not @can_pass}>
             "Record pass"
@@ -112,6 +106,24 @@ pub view CheckDialog(machine: Standing, on.close) {
       </FormButtons>
     </form>
   </FormDialog>
+}
+
+view FailureEffects(machine: Standing, measured: Int?, sorted: [Int]) {
+  <small>
+    if machine.waiting.is_empty() {
+      "Stops the machine"
+    } else {
+      "Holds {words.tray_list(machine.waiting)}: {words.parts_in(machine.waiting)}"
+    }
+  </small>
+  if measured is some(number) and is_closed(machine, number) {
+    <small class="danger">
+      "Tray {number} isn't waiting or held, so released trays may have to be fetched back"
+    </small>
+  }
+  if not sorted.is_empty() {
+    <small class="danger">"Sorted {words.numbered(sorted)} may have to be fetched back"</small>
+  }
 }
 
 // Whether the tray has been released or struck out.

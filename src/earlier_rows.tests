@@ -1,0 +1,50 @@
+// Rows as an earlier build saved them, which no mutation would save today.
+import ./floor
+import ./invariants { has_valid_rows }
+import ./passes
+import ./recalls
+import ./records { Check, Counts, Machine, Remark, Setup, Sorting, Stamp, Status, Tray }
+import ./state { State }
+
+const stamp = Stamp { by: "ida", at: Moment.epoch() }
+const remark = Remark { note: "Done", made: stamp }
+
+fn failure(tray: Int, note: Str) -> Check { Check { tray, verdict: :failed, note, made: stamp } }
+
+// A machine that has been fixed since the last of these checks.
+fn saved(statuses: [Status], checks: [Check]) -> State {
+  var db = State {}
+  setup = Setup { name: "L20", part: "Pin", tray_size: 100, check_every: 3 }
+  db.names.put("ida", "Ida")
+  db.machines.put("m", Machine { setup })
+  for i, status in statuses {
+    db.trays.put(("m", i + 1), Tray { part: "Pin", parts: 100, logged: stamp, status })
+  }
+
+  for i, check in checks { db.checks.put(("m", i + 1), check) }
+  db.fixes.put(("m", checks.size), remark)
+  db
+}
+
+test "an old sorted tray counts as sorted for the faults that were known when it was held" {
+  counts = Counts { good: 100, rejected: 0 }
+  db = saved(
+    [:held(1), :sorted(Sorting { failure: 2, sorter: stamp, counts })],
+    [failure(1, "Bore"), failure(1, "Burr"), failure(1, "Crack")],
+  )
+
+  expect has_valid_rows(db)
+  expect recalls.trays_for(db, "m", 1, each("Bore", "Burr")).is_empty()
+  expect recalls.trays_for(db, "m", 1, "Crack") == [2]
+
+  // The failure that first found the crack keeps its list.
+  expect passes.to_fetch_back(db, "m", 3).is_empty()
+}
+
+test "an old failure on a struck-out tray stays, lists nothing and undoes no pass" {
+  pass = Check { tray: 3, verdict: :passed, note: "", made: stamp }
+  db = saved([:passed(1), :struck_out(remark), :passed(1)], [pass, failure(2, "Bore")])
+  expect has_valid_rows(db)
+  expect floor.failure(db, "m", 2).fetch_back.is_empty()
+  expect floor.last_good_before(db, "m", 3, 4)?.tray == 3
+}
