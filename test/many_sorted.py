@@ -1,0 +1,55 @@
+#!/usr/bin/env python3
+"""Has the built server sort 2,000 trays under 200 faults with no pass between them. One new fault
+has to call them all back, and the floor has to ask for them, across a kill, until the sign-off."""
+import sys
+import tempfile
+
+sys.dont_write_bytecode = True
+from long_run import running
+
+BATCHES, BATCH_SIZE = 200, 10
+TRAYS = list(range(1, BATCHES * BATCH_SIZE + 1))
+FAULTS = [f"{batch:03}" + "\U0001F529" * 297 for batch in range(BATCHES)]
+
+
+def fail_and_fix(supervisor, machine, tray, fault):
+    failure = supervisor.call("checks/record_failure", machine_id=machine, tray=tray, note=fault)
+    supervisor.call("machines/record_fix", id=machine, seen_failure=failure, note="Done")
+    return failure
+
+
+def sort_batches(supervisor):
+    setup = {"name": "L20", "part": "Pin", "tray_size": 1, "check_every": 100}
+    machine = supervisor.call("machines/add", setup=setup)
+    for batch, fault in enumerate(FAULTS):
+        trays = TRAYS[batch * BATCH_SIZE:][:BATCH_SIZE]
+        for number in trays:
+            seen = {"machine_id": machine, "number": number, "part": "Pin", "is_held": False}
+            supervisor.call("trays/log", seen=seen, parts=1)
+        fail_and_fix(supervisor, machine, trays[-1], fault)
+        for number in trays:
+            tray = {"machine_id": machine, "number": number}
+            supervisor.call("sorting/claim_tray", **tray)
+            supervisor.call("sorting/release", **tray, looked_for=[fault], counts={"good": 1, "rejected": 0})
+    return machine
+
+
+def lists_on_floor(supervisor):
+    [shown] = supervisor.call("floor/machines")
+    return [failure["fetch_back"] for failure in shown["still_out"]]
+
+
+if __name__ == "__main__":
+    with tempfile.TemporaryDirectory() as folder:
+        with running(f"{folder}/data") as supervisor:
+            machine = sort_batches(supervisor)
+            outlook = supervisor.call("recalls/if_failed", machine_id=machine, measured=1)
+            assert outlook["sorted"] == TRAYS and outlook["sorted_for"] == FAULTS
+            last = fail_and_fix(supervisor, machine, 1, "Crack")
+
+        with running(f"{folder}/data") as supervisor:
+            # Each batch's fault called back all of the earlier batches.
+            lists = [TRAYS[:batch * BATCH_SIZE] for batch in range(1, BATCHES + 1)]
+            assert lists_on_floor(supervisor) == lists
+            supervisor.call("sign_offs/sign_off", machine_id=machine, failure=last, note="Scrapped")
+            assert lists_on_floor(supervisor) == lists[:-1]
