@@ -4,6 +4,7 @@ import server/backend { Tx }
 import ../share/refusals
 import ./access
 import ./invariants { failure_keeps_rows_valid, is_valid, pass_keeps_rows_valid }
+import ./passes { failure_undoes_passes, is_good, stays_good }
 import ./recalls
 import ./records { Check, Machine, Note, Reason, Status, Verdict }
 import ./roles { Role }
@@ -60,6 +61,18 @@ export mutation record_failure(
   claim if succeeds { is_latest_check(db, machine_id, tray, :failed, note) }
   claim if succeeds { result == db.checks.count_in(:under(machine_id)) }
   claim if succeeds and is_valid(old db) { is_valid(db) }
+  claim if succeeds and is_valid(old db) {
+    db.checks.row((machine_id, result)) is some(saved) and every other: Int {
+      saved.recalled.has(other) == recalls.must_come_back(old db, machine_id, tray, note, other)
+    }
+  }
+
+  // Which sorted trays come back is decided beforehand, by the passes that will still stand.
+  claim if succeeds and is_valid(old db) {
+    every other: Int {
+      is_good(db, machine_id, result + 1, other) == stays_good(old db, machine_id, tray, other)
+    }
+  }
 
   access.permit(tx, :record_checks)
   machine = access.machine(db, machine_id)
@@ -72,6 +85,13 @@ export mutation record_failure(
   recalled = recalls.trays_for(db, machine_id, tray, note)
 
   number = db.checks.count_under(machine_id) + 1
+  prove if is_valid(db) {
+    every other in recalled {
+      db.trays.row((machine_id, other))?.status is some(:sorted(sorting))
+        and sorting.failure < number
+    }
+  }
+
   verdicts.hold_all(edit db.trays, machine_id, number)
   db.checks.insert((machine_id, number), Check {
     tray,
@@ -86,6 +106,7 @@ export mutation record_failure(
   proof {
     if is_valid(old db) {
       failure_keeps_rows_valid(old db, db, (machine_id, number), tray)
+      failure_undoes_passes(old db, db, machine_id, number, tray)
     }
   }
 

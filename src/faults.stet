@@ -36,20 +36,48 @@ pub fn to_look_for(db: State, machine_id: Str, failure: Int) -> List<Text> {
   notes
 }
 
+// Whether each of these faults is among those that were shown, however it's typed there.
+pub fn were_all_shown(faults: [Text], shown: [Text]) -> Bool {
+  claim result == every fault in faults { shown.any(note => names.key(note) == names.key(fault)) }
+
+  keys = Set.of(shown.map(note => names.key(note)))
+  faults.all(fault => keys.has(names.key(fault)))
+}
+
 // The first and last of the checks whose faults a tray's sorter was told to look for. If an earlier
 // build released it, that's only known of the faults that had been found when it was held.
 pub fn told_of(db: State, id: Str, sorting: Sorting) -> (Int, Int) {
+  claim if is_valid(db) and db.checks.row((id, sorting.failure)) is not none {
+    every number: Int {
+      was_told_of(db, id, sorting, number)
+        == (result.0 <= number <= result.1 and db.checks.row((id, number))?.verdict == :failed)
+    }
+  }
+
   (first_unfixed(db, id, sorting.failure), max(sorting.failure, sorting.checks_at_release))
 }
 
 // The numbers of the machine's failures that found this same fault.
 pub fn failures_for(db: State, id: Str, fault: Str) -> List<Int> {
+  claim if is_valid(db) {
+    every number: Int { result.has(number) == found_fault(db, id, number, fault) }
+  }
+
   wanted = names.key(fault)
-  List.filled_by(db.checks.count_under(id), i => i + 1).filter(number => {
-    db.checks.get((id, number)) is some(check)
-      and check.verdict is :failed
-      and names.key(check.note) == wanted
-  })
+  var numbers = List<Int>()
+  for number in 1..db.checks.count_under(id) + 1 {
+    invariant every other: Int {
+      numbers.has(other) == (1 <= other < number and found_fault(db, id, other, fault))
+    }
+
+    if db.checks.get((id, number)) is some(check)
+        and check.verdict is :failed
+        and names.key(check.note) == wanted {
+      numbers.push(number)
+    }
+  }
+
+  numbers
 }
 
 // The numbers of the failures that the machine's next fix will end, oldest first.
@@ -117,6 +145,18 @@ pub spec fn tells_of_every_fault(db: State, id: Text, failure: Int, notes: [Text
       notes.any(note => names.key(note) == names.key(check.note))
     }
   }
+}
+
+// Whether this check is a failure whose fault the sorter of a sorted tray was told to look for.
+pub spec fn was_told_of(db: State, id: Text, sorting: Sorting, number: Int) -> Bool {
+  is_unfixed_at(db, id, number, sorting.failure)
+    and (number <= sorting.checks_at_release or number <= sorting.failure)
+}
+
+pub spec fn found_fault(db: State, id: Text, number: Int, fault: Text) -> Bool {
+  db.checks.row((id, number)) is some(check)
+    and check.verdict is :failed
+    and names.key(check.note) == names.key(fault)
 }
 
 spec fn is_unfixed_fault(db: State, id: Text, failure: Int, note: Text) -> Bool {

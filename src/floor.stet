@@ -86,7 +86,6 @@ fn standing(db: State, id: Str, machine: Machine) -> Standing {
   newest_first = db.trays.all().under(id).reversed().limit(latest_count).to_list()
   next = trays.next_tray(db, id, machine)
   unfixed = faults.awaiting_fix(db, id, machine)
-  still_out = open_lists(db, id).filter(number => not unfixed.has(number))
   Standing {
     id,
     setup: machine.setup,
@@ -96,15 +95,26 @@ fn standing(db: State, id: Str, machine: Machine) -> Standing {
     held: held_tiles(db, id),
     latest: tiles(newest_first.reversed()),
     last_good: last_good_before(db, id, db.checks.count_under(id) + 1, next.number),
-    unfixed: unfixed.map(number => failure(db, id, number)),
-    still_out: still_out.map(number => failure(db, id, number)),
+    unfixed: failures(db, id, unfixed),
+    still_out: failures(db, id, open_lists(db, id, unfixed)),
   }
 }
 
-// The numbers of the failures whose lists haven't been signed off, oldest first.
-fn open_lists(db: State, id: Text) -> List<Int> {
+// The numbers of the failures whose lists haven't been signed off, oldest first, but for these.
+fn open_lists(db: State, id: Text, except: [Int]) -> List<Int> {
+  claim every number: Int {
+    result.has(number) == (is_open(db, id, number) and not except.has(number))
+  }
+
   listing = db.checks.all_with_key(it => it.listing, id).keys()
-  listing.filter(key => not db.sign_offs.has(key)).map(key => key.1)
+  prove every key in listing { key.0 == id and db.checks.row(key)?.lists_trays() == true }
+  prove every number: Int {
+    listing.has((id, number)) == (db.checks.row((id, number))?.lists_trays() == true)
+  }
+
+  numbers = listing.map(key => key.1)
+  prove every number: Int { numbers.has(number) == listing.has((id, number)) }
+  numbers.filter(number => not db.sign_offs.has((id, number)) and not except.has(number))
 }
 
 fn condition(machine: Machine, waiting_count: Int, is_proven: Bool) -> Condition {
@@ -152,6 +162,20 @@ pub fn failure(db: State, id: Str, number: Int) -> Failure {
     fetch_back: passes.to_fetch_back(db, id, number),
     sign_off: db.sign_offs.get((id, number)).map(remark => account.signed_note(db, remark)),
   }
+}
+
+fn failures(db: State, id: Str, numbers: [Int]) -> List<Failure> {
+  claim if every number in numbers { db.checks.row((id, number)) is not none } { succeeds }
+  claim if succeeds { result.last()?.number == numbers.last() }
+  claim if succeeds {
+    every number: Int { result.any(it => it.number == number) == numbers.has(number) }
+  }
+
+  claim if succeeds and is_valid(db) {
+    every it in result { has_whole_list(db, id, it) }
+  }
+
+  numbers.map(number => failure(db, id, number))
 }
 
 fn waiting_tiles(db: State, id: Text) -> List<Tile> {
@@ -218,7 +242,23 @@ spec fn is_true_to_rows(db: State, shown: Standing) -> Bool {
     and (every number: Int {
       shown.unfixed.any(stop => stop.number == number) == awaits_fix(db, id, number)
     })
-    and every stop in shown.unfixed { has_whole_list(db, id, stop) }
+    and (every stop in shown.unfixed { has_whole_list(db, id, stop) })
+    and (every number: Int {
+      shown.still_out.any(list => list.number == number)
+        == (is_open(db, id, number) and not awaits_fix(db, id, number))
+    })
+    and every list in shown.still_out { has_whole_list(db, id, list) }
+}
+
+spec fn is_open(db: State, id: Text, failure: Int) -> Bool {
+  db.checks.row((id, failure))?.lists_trays() == true and db.sign_offs.row((id, failure)) is none
+}
+
+// `lists_trays` decides which lists are on the floor, and which can be signed off.
+pub proof fn lists_trays_agrees_with_list(db: State, id: Text, failure: Int) {
+  require is_valid(db) and id.size <= Size.max_items() and 1 <= failure <= Int.max_value()
+  claim (db.checks.row((id, failure))?.lists_trays() == true)
+    == any tray: Int { is_listed(db, id, failure, tray) }
 }
 
 // The tiles are the machine's trays that are at these stages, each once and with its contents.
@@ -231,8 +271,9 @@ spec fn has_just(db: State, id: Text, shown: [Tile], stages: [Stage]) -> Bool {
     and every i in 1..shown.size { shown[i - 1].number < shown[i].number }
 }
 
+// It has the whole list, and a sign-off just if that has one.
 pub spec fn has_whole_list(db: State, id: Text, shown: Failure) -> Bool {
-  every tray: Int {
+  shown.sign_off?.note == db.sign_offs.row((id, shown.number))?.note and every tray: Int {
     shown.fetch_back.has(tray) == is_listed(db, id, shown.number, tray)
   }
 }

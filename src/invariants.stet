@@ -4,7 +4,7 @@
 import server/store { Indexes, InMemory, Table }
 import ./records { Check, CheckKey, Machine, Status, TrayKey, Verdict }
 import ./state { State, Trays }
-import ./verdicts { moved_if }
+import ./verdicts { has_same_counts, moved_if }
 
 part proofs/invariants
 
@@ -14,6 +14,7 @@ pub spec fn is_valid(db: State) -> Bool {
     and machines_agree(db)
     and trays_agree(db)
     and checks_agree(db)
+    and recalls_agree(db)
     and fixes_agree(db)
     and are_released_in_order(db.trays)
 }
@@ -31,6 +32,8 @@ pub fn has_valid_rows(db: State) -> Bool {
   prove trays_agree(db)
   if not db.checks.all().keys().all(key => check_agrees(db, key)) { return false }
   prove checks_agree(db)
+  if not db.checks.all().keys().all(key => recall_agrees(db, key)) { return false }
+  prove recalls_agree(db)
   if not db.fixes.all().keys().all(key => is_failure(db, key)) { return false }
   if not db.machines.all().keys().all(id => was_released_in_order(db.trays, id)) { return false }
   prove every id: Text {
@@ -50,6 +53,10 @@ spec fn trays_agree(db: State) -> Bool {
 
 spec fn checks_agree(db: State) -> Bool {
   every key: CheckKey { check_agrees(db, key) }
+}
+
+spec fn recalls_agree(db: State) -> Bool {
+  every key: CheckKey { recall_agrees(db, key) }
 }
 
 spec fn fixes_agree(db: State) -> Bool {
@@ -91,7 +98,7 @@ fn check_agrees(db: State, key: CheckKey) -> Bool {
   check = db.checks.get(key) else return true
   measured = db.trays.get((id, check.tray)) else return false
   if check.verdict is :passed {
-    return measured.status == :passed(number) and not check.lists_trays()
+    return measured.status == :passed(number) and not check.was_released
   }
 
   is_true_to_tray = match measured.status {
@@ -104,15 +111,19 @@ fn check_agrees(db: State, key: CheckKey) -> Bool {
 
   // Until a failure is fixed, it has its machine stopped, or else the next failure has.
   is_true_to_tray
-    and check.recalled.all(tray => may_be_recalled(db, (id, tray), number))
     and (db.fixes.has(key)
       or db.machines.get(id)?.stopped_by == number
       or check_after(db, key)?.verdict == :failed)
 }
 
-// Whether the tray is sorted, and was held by a failure that came before this check.
-fn may_be_recalled(db: State, key: TrayKey, check: Int) -> Bool {
-  db.trays.get(key)?.status is some(:sorted(sorting)) and sorting.failure < check
+// Only a failure calls trays back, and only sorted ones that an earlier failure held.
+fn recall_agrees(db: State, key: CheckKey) -> Bool {
+  check = db.checks.get(key) else return true
+  check.recalled.all(tray => {
+    check.verdict is :failed
+      and db.trays.get((key.0, tray))?.status is some(:sorted(sorting))
+      and sorting.failure < key.1
+  })
 }
 
 fn is_failure(db: State, key: CheckKey) -> Bool { db.checks.get(key)?.verdict == :failed }

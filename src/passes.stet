@@ -3,6 +3,7 @@
 import ./invariants { is_valid }
 import ./records { Check }
 import ./state { State }
+import ./verdicts { moved_if }
 
 part proofs/passes
 
@@ -41,11 +42,46 @@ pub fn last_good(db: State, id: Text, before: Int, below: Int) -> Int? {
 
 // The lowest tray above this one whose own pass would still stand if this one failed now.
 pub fn next_good(db: State, id: Text, measured: Int) -> Int? {
+  claim if is_valid(db) {
+    (result is not some(good) or (good > measured and stays_good(db, id, measured, good)))
+      and every tray: Int {
+        if tray > measured and stays_good(db, id, measured, tray) {
+          result is some(lowest) and lowest <= tray
+        }
+      }
+  }
+
   if db.trays.get((id, measured))?.status is some(:passed(_)) { return none }
 
-  var limit = db.trays.count_under(id) + 1, lowest: Int? = none
-  for number in reverse 1..db.checks.count_under(id) + 1 {
+  (before, top) = (db.checks.count_under(id) + 1, db.trays.count_under(id) + 1)
+  proof {
+    if is_valid(db) { good_trays_stood(db, id, before, top) }
+  }
+
+  var limit = top, lowest: Int? = none
+  for number in reverse 1..before {
+    invariant every later in number..before { not casts_doubt(db, id, later, limit - 1) }
+    invariant limit == top or any later in number..before { casts_doubt(db, id, later, limit) }
+    invariant if is_valid(db) and lowest is some(good) {
+      good > measured
+        and is_good(db, id, before, good)
+        and db.trays.row((id, good))?.status is some(:passed(pass))
+        and pass >= number
+    }
+
+    invariant if is_valid(db) {
+      every later in number..before {
+        if stood(db, id, later, before, top) and db.checks.row((id, later)) is some(pass) {
+          lowest is some(good) and good <= pass.tray
+        }
+      }
+    }
+
     check = recorded(db, id, number)
+    proof {
+      if is_valid(db) { pass_divides_trays(db, id, number) }
+    }
+
     if check.verdict is :passed and check.tray < measured { break }
     if check.verdict is :passed and check.tray < limit { lowest = check.tray }
     if shows_a_pass_was_wrong(db, id, check) { limit = min(limit, check.tray) }
@@ -67,7 +103,15 @@ pub fn to_fetch_back(db: State, id: Text, failure: Int) -> List<Int> {
     result.has(found.tray)
   }
 
-  var trays = released_too_soon(db, id, failure) + recorded(db, id, failure).recalled
+  merged(released_too_soon(db, id, failure), recorded(db, id, failure).recalled)
+}
+
+fn merged(first: [Int], second: [Int]) -> List<Int> {
+  claim every tray: Int { result.has(tray) == (first.has(tray) or second.has(tray)) }
+
+  claim every i in 1..result.size { result[i - 1] < result[i] }
+
+  var trays = first + second
   trays.sort()
   trays.dedup()
   trays
@@ -167,8 +211,14 @@ pub spec fn is_last_good(db: State, id: Text, before: Int, below: Int, found: In
     }
 }
 
+// Whether the tray is good now, and would still be after a failure on the measured one.
+pub spec fn stays_good(db: State, id: Text, measured: Int, tray: Int) -> Bool {
+  is_good(db, id, db.checks.count_in(:under(id)) + 1, tray)
+    and (tray < measured or db.trays.row((id, measured))?.status is not some(:passed(_)))
+}
+
 // A pass stands until a failure lists the tray that it measured.
-spec fn is_good(db: State, id: Text, before: Int, tray: Int) -> Bool {
+pub spec fn is_good(db: State, id: Text, before: Int, tray: Int) -> Bool {
   db.trays.row((id, tray))?.status is some(:passed(pass))
     and pass < before
     and db.checks.row((id, pass))?.tray == tray
@@ -177,7 +227,8 @@ spec fn is_good(db: State, id: Text, before: Int, tray: Int) -> Bool {
     }
 }
 
-// The rule in NOTES.md for what a failure lists to be fetched back.
+// The rules in NOTES.md for what a failure lists to be fetched back. `record_failure` claims that
+// it saves the right sorted trays.
 pub spec fn is_listed(db: State, id: Text, failure: Int, tray: Int) -> Bool {
   came_too_late(db, id, failure, tray)
     or (db.checks.row((id, failure)) is some(check) and check.recalled.has(tray))

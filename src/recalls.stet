@@ -2,8 +2,11 @@
 // sorter was told to look for.
 import server/backend { User }
 import ./faults
+import ./faults { found_fault, was_told_of }
+import ./invariants { is_valid }
 import ./names
 import ./passes
+import ./passes { stays_good }
 import ./state { State }
 
 // A sorted tray, and the first and last of the checks whose faults it was sorted for.
@@ -13,12 +16,31 @@ fn SortedTray.was_sorted_for(self, failure: Int) -> Bool { @first <= failure <= 
 
 // The sorted trays to call back if this fault is found in the measured tray now, in order.
 pub fn trays_for(db: State, id: Text, measured: Int, fault: Str) -> List<Int> {
+  claim if is_valid(db) and db.trays.row((id, measured)) is not none {
+    every tray: Int {
+      result.has(tray) == must_come_back(db, id, measured, fault, tray)
+    }
+  }
+
   near = sorted_near(db, id, measured)
   if near.is_empty() { return [] }
   repeats = faults.failures_for(db, id, fault)
-  near
-    .filter(tray => not repeats.any(failure => tray.was_sorted_for(failure)))
-    .map(tray => tray.number)
+  var recalled = List<Int>()
+  for done, tray in near {
+    invariant if is_valid(db) and db.trays.row((id, measured)) is not none {
+      every number in recalled { must_come_back(db, id, measured, fault, number) }
+    }
+
+    invariant if is_valid(db) and db.trays.row((id, measured)) is not none {
+      every i in 0..done {
+        recalled.has(near[i].number) or not must_come_back(db, id, measured, fault, near[i].number)
+      }
+    }
+
+    if not repeats.any(failure => tray.was_sorted_for(failure)) { recalled.push(tray.number) }
+  }
+
+  recalled
 }
 
 // What the check's dialog warns of: the sorted trays that a failure may call back, depending on its
@@ -31,6 +53,18 @@ pub data Outlook {
 
 // It's asked as the number is typed, so there may be no such tray.
 export query if_failed(_: User, db: State, machine_id: Text, measured: Int) -> Outlook {
+  claim succeeds
+    and result.is_struck_out
+      == (db.trays.row((machine_id, measured))?.status is some(:struck_out(_)))
+  claim if succeeds
+      and is_valid(db)
+      and db.trays.row((machine_id, measured)) is not none
+      and not result.is_struck_out {
+    every number: Int {
+      result.sorted.has(number) == is_near(db, machine_id, measured, number)
+    }
+  }
+
   tray = db.trays.get((machine_id, measured)) else return Outlook {}
   if tray.status is :struck_out(_) { return Outlook { is_struck_out: true } }
 
@@ -55,6 +89,16 @@ fn faults_of(db: State, id: Text, trays: [SortedTray]) -> List<Text> {
 
 // The sorted trays of the measured one's part that no good tray would separate from it.
 fn sorted_near(db: State, id: Text, measured: Int) -> List<SortedTray> {
+  claim if is_valid(db) and db.trays.row((id, measured)) is not none {
+    every number: Int {
+      result.any(it => it.number == number) == is_near(db, id, measured, number)
+    }
+  }
+
+  claim if is_valid(db) {
+    every it in result { has_its_faults(db, id, it) }
+  }
+
   part = db.trays.get((id, measured))?.part
   last_pass = passes.last_good(db, id, db.checks.count_under(id) + 1, measured)
   below = (if last_pass is some(pass) { db.checks.get((id, pass))?.tray } else { none }) else 0
@@ -62,6 +106,16 @@ fn sorted_near(db: State, id: Text, measured: Int) -> List<SortedTray> {
 
   var near = List<SortedTray>()
   for number in below + 1..above {
+    invariant if is_valid(db) and db.trays.row((id, measured)) is not none {
+      every other: Int {
+        near.any(it => it.number == other) == (other < number and is_near(db, id, measured, other))
+      }
+    }
+
+    invariant if is_valid(db) {
+      every it in near { has_its_faults(db, id, it) }
+    }
+
     if db.trays.get((id, number)) is some(tray)
         and tray.status is :sorted(sorting)
         and tray.part == part {
@@ -71,4 +125,33 @@ fn sorted_near(db: State, id: Text, measured: Int) -> List<SortedTray> {
   }
 
   near
+}
+
+// ## What's proved
+
+// The rule in NOTES.md for which sorted trays a failure lists.
+pub spec fn must_come_back(db: State, id: Text, measured: Int, fault: Text, tray: Int) -> Bool {
+  is_near(db, id, measured, tray)
+    and db.trays.row((id, tray))?.status is some(:sorted(sorting))
+    and every failure: Int {
+      not (was_told_of(db, id, sorting, failure) and found_fault(db, id, failure, fault))
+    }
+}
+
+spec fn is_near(db: State, id: Text, measured: Int, number: Int) -> Bool {
+  db.trays.row((id, number)) is some(tray)
+    and tray.status is :sorted(_)
+    and tray.part == db.trays.row((id, measured))?.part
+    and every between: Int {
+      if number < between < measured or measured < between < number {
+        not stays_good(db, id, measured, between)
+      }
+    }
+}
+
+spec fn has_its_faults(db: State, id: Text, tray: SortedTray) -> Bool {
+  db.trays.row((id, tray.number))?.status is some(:sorted(sorting)) and every number: Int {
+    was_told_of(db, id, sorting, number)
+      == (tray.first <= number <= tray.last and db.checks.row((id, number))?.verdict == :failed)
+  }
 }

@@ -30,6 +30,12 @@ export query of_failure(_: User, db: State, machine_id: Text, number: Int) -> Re
       and is_last_good(db, machine_id, number, failure.tray, result.last_good?.tray)
   }
 
+  claim if succeeds {
+    every tray: Int {
+      result.trays.any(line => line.number == tray) == db.was_held_by((machine_id, number), tray)
+    }
+  }
+
   machine = access.machine(db, machine_id)
   check = access.check(db, machine_id, number)
   if check.verdict is :passed {

@@ -8,7 +8,6 @@ import ./account { Signature }
 import ./faults
 import ./faults { tells_of_every_fault }
 import ./invariants { is_valid }
-import ./names
 import ./records { Count, Counts, Sorting, Tray }
 import ./state { stamp, State }
 
@@ -94,8 +93,7 @@ export mutation release(
 
   tray = access.tray(db, machine_id, number)
   failure = access.own_sorting(tx, tray).failure
-  shown = Set.of(looked_for.value.map(fault => names.key(fault)))
-  if not faults.to_look_for(db, machine_id, failure).all(fault => shown.has(names.key(fault))) {
+  if not faults.were_all_shown(faults.to_look_for(db, machine_id, failure), looked_for.value) {
     // The code tells the page that they've been warned, so that it doesn't stop them again.
     fail calls.invalid(another_fault).with_code("changed_elsewhere")
   }

@@ -82,8 +82,31 @@ pub fn State.trays_covered_by(self, check: CheckKey) -> List<Int> {
 
 // The same for a failure, with those that have been struck out since.
 pub fn State.trays_held_by(self, failure: CheckKey) -> List<Int> {
-  struck = @trays.all_with_key(it => it.struck, failure).keys().map(key => key.1)
-  (@trays_covered_by(failure) + struck).sorted()
+  claim every number: Int { result.has(number) == @was_held_by(failure, number) }
+
+  (@trays_covered_by(failure) + @trays_struck_from(failure)).sorted()
+}
+
+pub spec fn State.was_held_by(self, failure: CheckKey, number: Int) -> Bool {
+  @trays.row((failure.0, number)) is some(tray)
+    and (tray.status.check_number() == failure.1 or tray.struck_from == failure.1)
+}
+
+fn State.trays_struck_from(self, failure: CheckKey) -> List<Int> {
+  claim every number: Int {
+    result.has(number) == (@trays.row((failure.0, number))?.struck_from == failure.1)
+  }
+
+  keys = @trays.all_with_key(it => it.struck, failure).keys()
+  prove every key in keys {
+    key.0 == failure.0 and @trays.row(key)?.struck_from == failure.1
+  }
+
+  prove every number: Int {
+    keys.has((failure.0, number)) == (@trays.row((failure.0, number))?.struck_from == failure.1)
+  }
+
+  keys.map(key => key.1)
 }
 
 pub fn State.was_measured(self, tray: TrayKey) -> Bool {

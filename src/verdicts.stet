@@ -9,8 +9,11 @@ pub fn release_through(edit trays: Trays, machine_id: Text, measured: Int, check
       == moved_if(key.0 == machine_id and key.1 <= measured, (old trays).row(key), :passed(check))
   }
 
+  claim has_same_counts(trays, old trays)
+
   waiting = trays.all_with_key(it => it.waiting, machine_id).keys()
   for done, key in waiting {
+    invariant has_same_counts(trays, old trays)
     invariant every other: TrayKey {
       trays.row(other) == moved_if(
         waiting[..done].has(other) and other.1 <= measured,
@@ -35,8 +38,11 @@ pub fn hold_all(edit trays: Trays, machine_id: Text, failure: Int) {
   // Nothing is left for a later pass to release.
   claim trays.count_by(it => it.waiting, machine_id) == 0
 
+  claim has_same_counts(trays, old trays)
+
   waiting = trays.all_with_key(it => it.waiting, machine_id).keys()
   for done, key in waiting {
+    invariant has_same_counts(trays, old trays)
     invariant every other: TrayKey {
       trays.row(other)
         == moved_if(waiting[..done].has(other), (old trays).row(other), :held(failure))
@@ -56,4 +62,8 @@ pub spec fn moved_if(is_covered: Bool, row: Tray?, status: Status) -> Tray? {
   } else {
     row
   }
+}
+
+pub spec fn has_same_counts(trays: Trays, others: Trays) -> Bool {
+  every id: Text { trays.count_in(:under(id)) == others.count_in(:under(id)) }
 }

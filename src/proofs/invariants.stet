@@ -5,6 +5,7 @@ pub proof fn pass_keeps_rows_valid(before: State, after: State, key: CheckKey, m
   require key.0.size <= Size.max_items() and 1 <= key.1 <= Int.max_value()
   require adds_check(before, after, key, measured, :passed)
   require before.trays.row((key.0, measured))?.status == :waiting
+  require after.checks.row(key)?.recalled.size == 0
   require identical(after.machines, before.machines)
   require every tray: TrayKey {
     after.trays.row(tray)
@@ -14,12 +15,17 @@ pub proof fn pass_keeps_rows_valid(before: State, after: State, key: CheckKey, m
   require is_valid(before)
   claim is_valid(after)
 
+  prove has_no_gaps(after.trays) and has_no_gaps(after.checks)
   prove tray_agrees(before, (key.0, measured))
   prove before.checks.row(key) is none
   prove every id: Text { machine_agrees(after, id) } by { prove machine_agrees(before, id) }
   prove every tray: TrayKey { tray_agrees(after, tray) } by { prove tray_agrees(before, tray) }
   prove every check: CheckKey { check_agrees(after, check) } by {
     prove check_agrees(before, check)
+  }
+
+  prove every check: CheckKey { recall_agrees(after, check) } by {
+    prove recall_agrees(before, check)
   }
 
   prove every id: Text, lower: Int, higher: Int {
@@ -34,6 +40,7 @@ pub proof fn failure_keeps_rows_valid(before: State, after: State, key: CheckKey
   require adds_check(before, after, key, measured, :failed)
   require before.machines.row(key.0) is some(machine)
     and after.machines.row(key.0) == Machine { ..machine, stopped_by: key.1 }
+  require recall_agrees(after, key)
   require after.machines.differs_only_at(before.machines, key.0)
   require every tray: TrayKey {
     after.trays.row(tray) == moved_if(tray.0 == key.0, before.trays.row(tray), :held(key.1))
@@ -42,6 +49,7 @@ pub proof fn failure_keeps_rows_valid(before: State, after: State, key: CheckKey
   require is_valid(before)
   claim is_valid(after)
 
+  prove has_no_gaps(after.trays) and has_no_gaps(after.checks)
   prove tray_agrees(before, (key.0, measured))
   prove machine_agrees(before, key.0)
   prove before.checks.row(key) is none
@@ -50,6 +58,10 @@ pub proof fn failure_keeps_rows_valid(before: State, after: State, key: CheckKey
   prove every tray: TrayKey { tray_agrees(after, tray) } by { prove tray_agrees(before, tray) }
   prove every check: CheckKey { check_agrees(after, check) } by {
     prove check_agrees(before, check)
+  }
+
+  prove every check: CheckKey { recall_agrees(after, check) } by {
+    prove recall_agrees(before, check)
   }
 
   prove fixes_agree(after)
@@ -74,6 +86,9 @@ spec fn adds_check(
     and check.was_released == (tray.status is :passed(_) | :sorted(_))
     and after.checks.differs_only_at(before.checks, key)
     and identical(after.fixes, before.fixes)
-    and has_no_gaps(after.trays)
-    and has_no_gaps(after.checks)
+    and has_same_counts(after.trays, before.trays)
+    and every id: Text {
+      after.checks.count_in(:under(id))
+        == if id == key.0 { key.1 } else { before.checks.count_in(:under(id)) }
+    }
 }

@@ -58,3 +58,52 @@ proof fn lists_passes_since(db: State, id: Text, failure: Int, measured: Int, go
 
   pass_divides_trays(db, id, good)
 }
+
+// A failure on a passed tray undoes the passes from there up, and any other failure undoes none.
+pub proof fn failure_undoes_passes(
+  before: State,
+  after: State,
+  id: Text,
+  failure: Int,
+  measured: Int,
+) {
+  require id.size <= Size.max_items() and 1 <= failure < Int.max_value()
+  require is_valid(before) and is_valid(after)
+  require failure == before.checks.count_in(:under(id)) + 1
+  require after.checks.differs_only_at(before.checks, (id, failure))
+  require after.checks.row((id, failure)) is some(check)
+    and check.verdict is :failed
+    and check.tray == measured
+  require every tray: Int {
+    after.trays.row((id, tray)) == moved_if(true, before.trays.row((id, tray)), :held(failure))
+  }
+
+  claim every tray: Int {
+    is_good(after, id, failure + 1, tray) == stays_good(before, id, measured, tray)
+  }
+
+  prove every number: Int, tray: Int {
+    if number < failure {
+      casts_doubt(after, id, number, tray) == casts_doubt(before, id, number, tray)
+    }
+  }
+
+  prove every tray: Int {
+    casts_doubt(after, id, failure, tray)
+      == (measured <= tray and before.trays.row((id, measured))?.status is some(:passed(_)))
+  }
+
+  prove every tray: Int {
+    is_good(after, id, failure + 1, tray) == stays_good(before, id, measured, tray)
+  } by {
+    if before.trays.row((id, tray))?.status is some(:passed(pass)) {
+      prove after.trays.row((id, tray))?.status == :passed(pass)
+      prove 1 <= pass < failure and after.checks.row((id, pass)) == before.checks.row((id, pass))
+      stands_until_listed(before, id, pass, failure, tray + 1)
+      stands_until_listed(after, id, pass, failure + 1, tray + 1)
+      prove stood(after, id, pass, failure + 1, tray + 1)
+        == (stood(before, id, pass, failure, tray + 1)
+          and not casts_doubt(after, id, failure, tray))
+    }
+  }
+}
