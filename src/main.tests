@@ -2,6 +2,7 @@
 import test_tabs { css }
 import server/scenarios
 import ./busy_shop { busy_shop }  // so that stet eval has it
+import ./shop { fail_tray, fix_lathe, log_trays, strike_tray }
 
 // Starts the server and runs a scene. Put any settings that the server needs here, as in "LIMIT=5".
 pub fn play(scene: fn()) {
@@ -21,6 +22,10 @@ test "no screen is wider than a phone" with scenarios, test_tabs {
   set_time_limit(2m)
   play(() => {
     shop = busy_shop()
+    strike_tray(shop, 10)
+    fix_lathe(shop)
+    log_trays(shop, [500])
+    fail_tray(shop, 11, fault: "Crack".repeat(60))
     tab = shop.supervisor.open_tab("/")
     tab.resize(360, 740)
     lathe: Text = "/machines/{shop.lathe}"
@@ -32,6 +37,7 @@ test "no screen is wider than a phone" with scenarios, test_tabs {
       lathe,
       "{lathe}/trays/7",
       "{lathe}/failures/2",
+      "{lathe}/failures/3",
     ] {
       tab.visit(address)
       expect not tab.overflows_horizontally(css("html"))
