@@ -73,7 +73,8 @@ Trays and checks:
   one that a pass had released by then. A failure on a sorted tray lists that tray.
 - Any failure also lists each sorted tray of the failed tray's part that has no good tray between it
   and the failed one, above or below, unless its sorter was told to look for that fault. A good tray
-  is one whose own pass still stands after this failure, whatever its part.
+  is one whose own pass still stands after this failure, whatever its part. Here parts are compared as
+  names are, so "pin" is the same part as "Pin".
 - A tray that an earlier build released counts as sorted for the faults that were unfixed when it was
   held. A failure that an earlier build saved lists no other sorted tray than its own.
 - The check's dialog names the sorted trays that a failure may call back, and offers each fault that

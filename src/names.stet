@@ -1,4 +1,4 @@
-// Comparing the names of people and machines, and the words for faults.
+// Comparing the names of people, machines and parts, and the words for faults.
 import unicode
 
 // Two names have the same key if they differ only in capitals, in spacing, or in characters that

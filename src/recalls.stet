@@ -87,7 +87,8 @@ fn faults_of(db: State, id: Text, trays: [SortedTray]) -> List<Text> {
   notes
 }
 
-// The sorted trays of the measured one's part that no good tray would separate from it.
+// The sorted trays of the measured one's part that no good tray would separate from it. A part's
+// name is typed again at each change of setup, so it's compared as it reads.
 fn sorted_near(db: State, id: Text, measured: Int) -> List<SortedTray> {
   claim if is_valid(db) and db.trays.row((id, measured)) is not none {
     every number: Int {
@@ -99,7 +100,7 @@ fn sorted_near(db: State, id: Text, measured: Int) -> List<SortedTray> {
     every it in result { has_its_faults(db, id, it) }
   }
 
-  part = db.trays.get((id, measured))?.part
+  part = db.trays.get((id, measured)).map(tray => names.key(tray.part))
   last_pass = passes.last_good(db, id, db.checks.count_under(id) + 1, measured)
   below = (if last_pass is some(pass) { db.checks.get((id, pass))?.tray } else { none }) else 0
   above = passes.next_good(db, id, measured) else db.trays.count_under(id) + 1
@@ -118,7 +119,7 @@ fn sorted_near(db: State, id: Text, measured: Int) -> List<SortedTray> {
 
     if db.trays.get((id, number)) is some(tray)
         and tray.status is :sorted(sorting)
-        and tray.part == part {
+        and names.key(tray.part) == part {
       (first, last) = faults.told_of(db, id, sorting)
       near.push(SortedTray { number, first, last })
     }
@@ -141,7 +142,8 @@ pub spec fn must_come_back(db: State, id: Text, measured: Int, fault: Text, tray
 spec fn is_near(db: State, id: Text, measured: Int, number: Int) -> Bool {
   db.trays.row((id, number)) is some(tray)
     and tray.status is :sorted(_)
-    and tray.part == db.trays.row((id, measured))?.part
+    and db.trays.row((id, measured)) is some(failed)
+    and names.key(tray.part) == names.key(failed.part)
     and every between: Int {
       if number < between < measured or measured < between < number {
         not stays_good(db, id, measured, between)

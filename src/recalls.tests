@@ -90,8 +90,12 @@ test "a failure on a sorted tray reaches as far as the good tray on each side" {
 test "a failure on a waiting tray calls back the sorted trays of its own part" {
   play(() => {
     shop = after_first_batch()
-    (part, fault, listed): (Text, Text, List<Int>) =
-      each(("Pin", "Bore", [3, 4]), ("Pin", "Burr", []), ("Screw", "Bore", []))
+    (part, fault, listed): (Text, Text, List<Int>) = each(
+      ("Pin", "Bore", [3, 4]),
+      ("Pin", "Burr", []),
+      ("Screw", "Bore", []),
+      ("pin ", "Bore", [3, 4]),
+    )
     change_part(shop, part)
     log_trays(shop, [100])
     fail_tray(shop, 5, fault: fault)
