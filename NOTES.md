@@ -2,10 +2,9 @@
 
 ## Open questions for the owner
 
-Each of the first three can let a suspect tray ship.
-
-5. **Should only a supervisor change a person's name?** Anyone can change their own, and a Cyrillic
-   letter can make it look just like someone else's.
+1. **Should a correction from before this release bar its author too?** The ticket says "from now on",
+   and the old rows don't say whether a tray was held when it was corrected. So whoever corrected a
+   tray that's still held at the upgrade can claim it. The alternative is to go by the times.
 
 ## Rules that always hold
 
@@ -19,7 +18,7 @@ Who may see and do what:
 - An **inspector** can also record checks, change a machine's setup, correct or strike out anyone's
   unreleased tray, hand back a tray that someone else has claimed, and sign off a list to fetch back.
 - A **supervisor** can also add and retire machines, and manage people.
-- Nobody acts in someone else's name.
+- Nobody acts in someone else's name. Anyone may change their own.
 
 Trays and checks:
 
