@@ -6,7 +6,7 @@ import ./access
 import ./invariants { failure_keeps_rows_valid, is_valid, pass_keeps_rows_valid }
 import ./passes { failure_undoes_passes, is_good, stays_good }
 import ./recalls
-import ./records { Check, Machine, Note, Reason, Status, Verdict }
+import ./records { Check, Machine, Note, Reason, Status, TrayKey, Verdict }
 import ./roles { Role }
 import ./state { stamp, State }
 import ./verdicts
@@ -28,6 +28,10 @@ export mutation record_pass(edit db: State, edit tx: Tx, machine_id: Text, tray:
 
   number = db.checks.count_under(machine_id) + 1
   verdicts.release_through(edit db.trays, machine_id, tray, number)
+  prove every key: TrayKey {
+    not db.trays.rows_with(it => it.waiting, machine_id).has(key) or key.1 > tray
+  }
+
   db.checks.insert((machine_id, number), Check { tray, verdict: :passed, note, made: stamp(tx) })
   proof {
     if is_valid(old db) {

@@ -151,8 +151,8 @@ pub fn strikes_hide_nothing(before: State, after: State) -> Bool {
       return tray.struck_from == old_tray?.struck_from
     }
 
-    after.checks.count_by(it => it.measured, key) == 0
-      and tray.struck_from == old_tray?.status.check_number()
+    holder: Int? = if old_tray?.status is some(:held(failure)) { failure } else { none }
+    after.checks.count_by(it => it.measured, key) == 0 and tray.struck_from == holder
   })
 }
 
