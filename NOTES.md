@@ -2,9 +2,9 @@
 
 ## Open questions for the owner
 
-1. **Should a correction from before this release bar its author too?** The ticket says "from now on",
-   and the old rows don't say whether a tray was held when it was corrected. So whoever corrected a
-   tray that's still held at the upgrade can claim it. The alternative is to go by the times.
+1. **What should undo a booking that was made by mistake?** Nothing does today. A booked-in tray can't
+   be struck out, and contents can't be corrected below 1. So a tray that never came back, or came back
+   empty, stays held until someone counts at least one part for it.
 
 ## Rules that always hold
 
@@ -13,8 +13,8 @@ Who may see and do what:
 - Only people whom a supervisor has invited can sign in. A visitor sees nothing.
 - Everyone who is signed in sees every machine, tray and check, and who did what. Only supervisors
   see email addresses.
-- An **operator** logs trays, sorts held trays and records that a machine has been fixed. They can
-  correct or strike out a tray that they logged, while it's waiting.
+- An **operator** logs trays, books in those that are out, sorts held trays and records that a machine
+  has been fixed. They can correct or strike out a tray that they logged, while it's waiting.
 - An **inspector** can also record checks, change a machine's setup, correct or strike out anyone's
   unreleased tray, hand back a tray that someone else has claimed, and sign off a list to fetch back.
 - A **supervisor** can also add and retire machines, and manage people.
@@ -38,11 +38,13 @@ Trays and checks:
   while they're sorting stops the release, until they've seen it.
 - An inspector who isn't sorting a held tray may correct its contents, with a reason. A sorter can't
   change the contents of the tray that they're sorting.
-- Nobody both corrects a held tray's contents and releases it. Whoever corrects it can never claim it,
-  and is told why. A correction while it was waiting, or one that an earlier build saved, is no bar.
-- A release is final. A failure on a released tray is still recorded, and holds all that's unreleased,
-  but released trays can only be fetched back by hand.
-- A tray that's released or struck out never changes again, and nor does a check, a fix or a sign-off.
+- Whoever corrects a held tray's contents can never claim it after that, even once it has left and
+  come back, and is told why. A correction while it was waiting is no bar, and nor is one that was saved
+  before this rule came in. Its earlier sorter may sort it again, or correct it.
+- A failure on a released tray is still recorded, and holds all that's unreleased. But a released tray
+  is only held again by being booked in, and only while it's out.
+- The record of a release never changes, and nor does a struck-out tray, a booking, a check, a fix or
+  a sign-off.
 - A machine's part can't be changed while it has trays waiting, so a pass on one part never releases
   another.
 - A tray that a failure has listed to be fetched back is never again a machine's last good tray, nor
@@ -54,6 +56,16 @@ Trays and checks:
   off, even after the fix, and for a retired machine.
 - Signing off changes no tray, list or last good tray, and ends no stop.
 
+Trays that come back:
+
+- A report's listed parts plus the extra always equal those out, missing, still to sort, good and
+  rejected.
+- A booked-in tray is released only by its one sorter, who has been shown every fault that listed it,
+  with counts that equal its contents. It can't be struck out.
+- Booking in and sorting again change no record of an earlier release, no failure's list and no last
+  good tray. They neither stop nor restart a machine.
+- No failure lists a tray while it's back and held.
+
 ## Other rules
 
 - A machine's unchecked work is its waiting trays. Held trays are counted apart.
@@ -63,24 +75,46 @@ Trays and checks:
 - Only a waiting tray can pass. Any tray can fail unless it's struck out, and a failure has to say
   what's wrong. For a struck-out tray, the dialog and the refusal ask for the number of the tray that
   the part really came from. Such a failure that an earlier build saved stays, and lists nothing.
-- A pass no longer stands once a failure has listed its measured tray to be fetched back. A fix
-  doesn't restore it. It stays in the history.
+- A pass no longer stands once a failure has listed its measured tray to be fetched back. Neither a
+  fix nor sorting that tray restores it. It stays in the history.
 - A machine's last good tray is the highest whose own pass still stands. A report's is the highest
   below the failed one whose pass stood when that failure was recorded. If there's none, the screens
   say that there's no good tray, and mark none.
-- A failure on a tray that a pass released lists, to be fetched back, every tray above its last good
-  one that a pass had released by then. A failure on a sorted tray lists that tray.
+- A failure on a tray that a pass once released, wherever that tray is now, lists every tray above its
+  last good one that a pass had released by then, unless that has been booked in. A failure on a sorted
+  tray lists that tray.
 - Any failure also lists each sorted tray of the failed tray's part that has no good tray between it
   and the failed one, above or below, unless its sorter was told to look for that fault. A good tray
   is one whose own pass still stands after this failure, whatever its part. Here parts are compared as
   names are, so "pin" is the same part as "Pin".
+- A tray that has been booked in and released again is a sorted tray. It counts as sorted for the faults
+  of all its sortings.
 - A tray that an earlier build released counts as sorted for the faults that were unfixed when it was
   held. A failure that an earlier build saved lists no other sorted tray than its own.
 - The check's dialog names the sorted trays that a failure may call back, and offers each fault that
-  any of them was sorted for.
+  any of them was sorted for. It also warns if the tray is back and held, but a pass once released it.
 - Later checks change neither a report's last good tray nor its list.
-- A failure's warning names its whole list. A listed tray's own screen has the warning of each failure
-  that lists it, with a link to the report, and keeps it after the fix.
+- A tray is out from when a failure lists it until it's booked in. Its parts are those that left: its
+  latest good count, or its contents if it was never sorted. One with no good parts stays listed, but is
+  never out.
+- An out tray is marked "To fetch back", or "Signed off" once all the lists that have named it since its
+  last release are. A list that an earlier booking answered makes no difference to that.
+- A failure's warning asks for those of its list's trays that are out and haven't been booked in since.
+  If there are none, it says that the list needs signing off. A listed tray's own screen has the warning
+  of each failure that lists it, with a link to the report, and keeps it after the fix.
+- The floor totals the parts that the unsigned lists ask for, and counts each tray once.
+- Out trays are booked in from their own screens, or several at once from a report, after confirming.
+  That works before or after the fix or the sign-off, and on a retired machine. If any of them isn't
+  out, or has come back and left again since it was shown, none is booked.
+- One booking answers every list that has named the tray since its last release. The tray is then held,
+  with the parts that left as its contents, as if the earliest of those failures had held it.
+- A report has a row for each listed tray, with what came of the booking that answered its list. What
+  corrections have taken off that tray's contents, all told, is missing, and what they've added is extra.
+  A tray that was signed off and never booked in still counts as out there.
+- The rows of the trays that a failure held keep the contents, counts and badge of that sorting, even
+  if the tray has been listed since.
+- A machine's history shows and filters by each tray's present state, and adds up its rejects from all
+  its sortings.
 - A list is signed off on its report, whole and once, with a note of what became of the trays. An empty
   one can't be. The report and its trays' screens then name the trays with the note, signer and time.
 - A sign-off is for one failure's list. Another failure can list the same trays, and needs its own.
@@ -104,4 +138,4 @@ Trays and checks:
   and anything else is looked for in the part and the operator's name.
 - A machine can't be retired while it has trays waiting. A retired machine takes no trays, but its
   held trays can still be sorted, and it can be brought back. It has a card on the floor only while
-  it has a list that isn't signed off.
+  it has a list that isn't signed off, but its held trays always count in the floor's total.
