@@ -62,10 +62,13 @@ fieldset[name=code] { display: contents }
 .is-struck_out, .is-noted { --ink: var(--muted-foreground); --fill: transparent }
 .is-sorted { --ink: var(--primary-text); --fill: var(--selected) }
 .is-held, .is-claimed, .is-failed { --ink: var(--destructive); --fill: var(--destructive-soft) }
+.is-to_fetch { --ink: var(--destructive); --fill: transparent }
+.is-signed_off { --ink: var(--muted-foreground); --fill: var(--accent) }
 
 .trays { display: flex; flex-wrap: wrap; gap: 0.25rem }
 .tray { display: grid; justify-items: center; gap: 0.1rem; min-width: 2.1rem; text-decoration: none; padding: 0.25rem 0.2rem 0.35rem; font-size: 0.85rem; font-variant-numeric: tabular-nums; color: var(--ink); background: var(--fill); border: 2px solid var(--ink); border-top: 0; border-radius: 0 0 6px 6px }
-.tray.is-struck_out { border-style: dashed }
+.tray.is-struck_out, .tray.is-to_fetch { border-style: dashed }
+.stage.is-to_fetch { outline: 1px dashed; outline-offset: -1px }
 .last-good.is-passed { color: var(--background); background: var(--ink) }
 .tray svg { width: 0.85rem; height: 0.85rem }
 .trays.large { gap: 0.4rem }

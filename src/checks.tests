@@ -70,7 +70,7 @@ test "a failure that comes after its tray's release still holds all that's unrel
     log_trays(shop, [100, 100, 100])
     pass_tray(shop, 2)
     fail_tray(shop, 1)
-    expect stages(shop) == "passed passed held"
+    expect stages(shop) == "to_fetch to_fetch held"
   })
 }
 

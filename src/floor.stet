@@ -4,6 +4,8 @@ import ./access
 import ./account { Signature, SignedNote }
 import ./faults
 import ./faults { awaits_fix }
+import ./fetching
+import ./fetching { Out }
 import ./invariants { is_valid }
 import ./passes
 import ./passes { is_last_good, is_listed }
@@ -13,10 +15,11 @@ import ./trays { NextTray }
 
 part proofs/floor
 
-// A tray's status, without its details.
-pub type Stage = waiting | passed | held | claimed | sorted | struck_out
+// A tray's status, without its details. One that's out is `to_fetch` until its lists are signed
+// off.
+pub type Stage = waiting | passed | held | claimed | sorted | to_fetch | signed_off | struck_out
 
-// A tray, as it's drawn in a row of them.
+// A tray, as it's drawn in a row of them. If it's out, its parts are those that left.
 pub data Tile { key number: Int, parts: Int, stage: Stage, logged_at: Moment }
 
 pub type Condition = stopped | first_check_due | check_due | running | retired
@@ -24,19 +27,22 @@ pub type Condition = stopped | first_check_due | check_due | running | retired
 // One of a machine's checks, and the tray that it measured.
 pub data Finding { number: Int, tray: Int, note: Text, made: Signature }
 
-// A failure as every screen warns of it. `fetch_back` has the released trays that it lists.
+// A failure as every screen warns of it. `fetch_back` has the released trays that it lists, and
+// `out` those of them that it still has out.
 pub data Failure {
   key number: Int,
   tray: Int,
   note: Text,
   made: Signature,
   fetch_back: List<Int>,
+  out: List<Int>,
   sign_off: SignedNote?,
 }
 
 // `waiting` is the machine's unchecked work, and `latest` is its last few trays. Each list has the
 // oldest first. `unfixed` has each failure since the last fix, and the next fix ends them all.
-// `still_out` has each earlier failure whose list hasn't been signed off.
+// `unsigned` has each earlier failure whose list hasn't been signed off. `to_fetch` has the trays
+// that are out on a list which hasn't been, each once.
 pub data Standing {
   key id: Text,
   setup: Setup,
@@ -44,10 +50,11 @@ pub data Standing {
   next: NextTray,
   waiting: List<Tile>,
   held: List<Tile>,
+  to_fetch: List<Tile>,
   latest: List<Tile>,
   last_good: Finding?,
   unfixed: List<Failure>,
-  still_out: List<Failure>,
+  unsigned: List<Failure>,
 }
 
 const latest_count = 24
@@ -85,7 +92,9 @@ fn standing(db: State, id: Str, machine: Machine) -> Standing {
   waiting = waiting_tiles(db, id)
   newest_first = db.trays.all().under(id).reversed().limit(latest_count).to_list()
   next = trays.next_tray(db, id, machine)
-  unfixed = faults.awaiting_fix(db, id, machine)
+  awaiting_fix = faults.awaiting_fix(db, id, machine)
+  unfixed = failures(db, id, awaiting_fix)
+  unsigned = failures(db, id, open_lists(db, id, awaiting_fix))
   Standing {
     id,
     setup: machine.setup,
@@ -93,10 +102,11 @@ fn standing(db: State, id: Str, machine: Machine) -> Standing {
     next,
     waiting,
     held: held_tiles(db, id),
-    latest: tiles(newest_first.reversed()),
+    to_fetch: tiles_to_fetch(db, id, unsigned + unfixed),
+    latest: marked_tiles(db, id, newest_first.reversed()),
     last_good: last_good_before(db, id, db.checks.count_under(id) + 1, next.number),
-    unfixed: failures(db, id, unfixed),
-    still_out: failures(db, id, open_lists(db, id, unfixed)),
+    unfixed,
+    unsigned,
   }
 }
 
@@ -154,12 +164,15 @@ pub fn failure(db: State, id: Str, number: Int) -> Failure {
   }
 
   Finding { tray, note, made, .. } = finding(db, number, access.check(db, id, number))
+  fetch_back = passes.to_fetch_back(db, id, number)
+  out = fetching.still_out(db, id, fetch_back)
   Failure {
     number,
     tray,
     note,
     made,
-    fetch_back: passes.to_fetch_back(db, id, number),
+    fetch_back,
+    out,
     sign_off: db.sign_offs.get((id, number)).map(remark => account.signed_note(db, remark)),
   }
 }
@@ -207,6 +220,26 @@ fn held_tiles(db: State, id: Text) -> List<Tile> {
   tiles(rows)
 }
 
+fn tiles_to_fetch(db: State, id: Text, shown: [Failure]) -> List<Tile> {
+  numbers = Set.of(shown.filter(it => it.sign_off is none).flat_map(it => it.out))
+  var found = List<Tile>()
+  for number in numbers {
+    tray = access.tray(db, id, number)
+    parts = tray.parts_released()
+    found.push(Tile { number, parts, stage: :to_fetch, logged_at: tray.logged.at })
+  }
+
+  found.sorted_by(tile => tile.number)
+}
+
+fn marked_tiles(db: State, id: Text, rows: [(TrayKey, Tray)]) -> List<Tile> {
+  out = fetching.among(db, id, rows.map(row => row.0.1))
+  tiles(rows).map(tile => match out.get(tile.number) {
+    some(found) => Tile { ..tile, parts: found.parts, stage: stage_while(found) }
+    none => tile
+  })
+}
+
 fn tiles(rows: [(TrayKey, Tray)]) -> List<Tile> {
   rows.map((((_, number), tray)) => Tile {
     number,
@@ -214,6 +247,14 @@ fn tiles(rows: [(TrayKey, Tray)]) -> List<Tile> {
     stage: stage_of(tray.status),
     logged_at: tray.logged.at,
   })
+}
+
+pub fn stage_now(status: Status, out: Out?) -> Stage {
+  if out is some(found) { stage_while(found) } else { stage_of(status) }
+}
+
+fn stage_while(out: Out) -> Stage {
+  if out.is_signed_off { :signed_off } else { :to_fetch }
 }
 
 pub table stage_of(status: Status) -> Stage {
@@ -244,10 +285,10 @@ spec fn is_true_to_rows(db: State, shown: Standing) -> Bool {
     })
     and (every stop in shown.unfixed { has_whole_list(db, id, stop) })
     and (every number: Int {
-      shown.still_out.any(list => list.number == number)
+      shown.unsigned.any(list => list.number == number)
         == (is_open(db, id, number) and not awaits_fix(db, id, number))
     })
-    and every list in shown.still_out { has_whole_list(db, id, list) }
+    and every list in shown.unsigned { has_whole_list(db, id, list) }
 }
 
 spec fn is_open(db: State, id: Text, failure: Int) -> Bool {

@@ -72,8 +72,10 @@ test "the floor adds up what's unchecked and what's held, and follows a check" w
     wait(10m)
 
     tab = shop.ann.open_tab("/")
-    expect tab.texts(css(".stats dd"))
-      == ["327 parts", "in 5 trays", "2", "L20, L32", "0 parts", "in 0 trays", "0", "None"]
+    expect tab.texts(css(".stats dd")) == [
+      "327 parts", "in 5 trays", "2", "L20, L32", "0 parts", "in 0 trays", "0 parts", "in 0 trays",
+      "0", "None",
+    ]
     expect tab.texts(css(".machine .badge")) == ["Check due", "First check due"]
     expect tab.texts(css(".unchecked small"))
       == ["4 trays, 1 over the limit · oldest 1 hour ago", "1 of 3 trays · oldest 1 hour ago"]
@@ -84,8 +86,10 @@ test "the floor adds up what's unchecked and what's held, and follows a check" w
 
     fail_tray(shop, 3)
     expect becomes_true(15s, () => tab.is_visible("Tray 3 failed: Bore oversize"))
-    expect tab.texts(css(".stats dd"))
-      == ["7 parts", "in 1 tray", "1", "L32", "320 parts", "in 4 trays", "1", "L20"]
+    expect tab.texts(css(".stats dd")) == [
+      "7 parts", "in 1 tray", "1", "L32", "320 parts", "in 4 trays", "0 parts", "in 0 trays", "1",
+      "L20",
+    ]
     expect tab.texts(css(".tray.is-held")) == ["2", "3", "4", "5"]
       and tab.is_visible("4 trays held")
   })

@@ -58,7 +58,7 @@ test "a tray that passes and then fails is no longer the last good one" {
     shop = shop_after(6, [2, 4], 4)
     expect_last_good(shop, 2)
     expect_report(shop, 3, 2, "trays 3–4")
-    expect stages(shop) == "passed passed passed passed held held"
+    expect stages(shop) == "passed passed to_fetch to_fetch held held"
   })
 }
 

@@ -328,7 +328,7 @@ fn expect_agreement(person: TestClient, id: Str, model: PlainMachine) {
   expect shown.last_good?.tray == model.good.max()
   expect shown.condition == model.condition() and shown.setup.part == model.part
   expect shown.unfixed.map(failure => failure.note) == model.unfixed
-  asked_for = (shown.still_out + shown.unfixed.filter(it => not it.fetch_back.is_empty())).filter(
+  asked_for = (shown.unsigned + shown.unfixed.filter(it => not it.fetch_back.is_empty())).filter(
     it => it.sign_off is none
   )
   expect asked_for.map(it => it.fetch_back) == lists_of(model.open_lists())
@@ -553,16 +553,18 @@ test "the last good tray and each report agree with the model, whichever trays f
 
 // Reads each of a screen's warnings, such as "Fetch back trays 1, 3–5 and 9.", as a list of trays.
 fn warnings(tab: BrowserTab) -> List<List<Int>> {
-  tab.texts(css("main p")).filter(line => line.lower_ascii().contains("fetch")).map(warning => {
-    var trays = List<Int>()
-    for word in warning.replace(",", "").replace(".", "").words() {
-      (first, last) = word.cut_text("–")
-      from = first.to_int() else continue
-      for tray in from..=(last?.to_int() else from) { trays.push(tray) }
-    }
+  tab.texts(css("main p:not(.legend)"))
+    .filter(line => line.lower_ascii().contains("fetch"))
+    .map(warning => {
+      var trays = List<Int>()
+      for word in warning.replace(",", "").replace(".", "").words() {
+        (first, last) = word.cut_text("–")
+        from = first.to_int() else continue
+        for tray in from..=(last?.to_int() else from) { trays.push(tray) }
+      }
 
-    trays
-  })
+      trays
+    })
 }
 
 fn lists_of(reports: [PlainReport]) -> List<List<Int>> {

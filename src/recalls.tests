@@ -99,7 +99,8 @@ test "a failure on a waiting tray calls back the sorted trays of its own part" {
     change_part(shop, part)
     log_trays(shop, [100])
     fail_tray(shop, 5, fault: fault)
-    expect stages(shop) == "passed passed sorted sorted held" and listed_by(shop, 3) == listed
+    batch = if listed.is_empty() { "sorted sorted" } else { "to_fetch to_fetch" }
+    expect stages(shop) == "passed passed {batch} held" and listed_by(shop, 3) == listed
   })
 }
 

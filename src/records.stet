@@ -86,6 +86,15 @@ pub data Tray {
   struck_from: Int? = none,
 } where status is not :sorted(sorting) or sorting.counts.good + sorting.counts.rejected == parts
 
+// The parts that left in it, which is none of them until it's released.
+pub fn Tray.parts_released(self) -> Int {
+  match @status {
+    :passed(_) => @parts
+    :sorted(sorting) => sorting.counts.good
+    else => 0
+  }
+}
+
 // A machine's id, and a check's number on that machine.
 pub type CheckKey = (Text, Int)
 

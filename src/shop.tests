@@ -1,15 +1,17 @@
 // The people and the shortcuts that the scenes share.
 import calls { CallError, ExportCall, Seen }
+import test_tabs { css }
 import server/scenarios { TestClient }
 import ./account { signed_in }
 import ./people { invited }
-import ./records { Contents, Counts, Reason, Setup }
+import ./records { Contents, Count, Counts, Reason, Setup }
 import ./floor { Standing }
 import ./trays
 import ./checks
 import ./corrections
 import ./jobs
 import ./machines
+import ./sign_offs
 import ./sorting
 import ./story
 
@@ -63,12 +65,57 @@ pub fn fail_tray(shop: Shop, tray: Int, fault: Reason = "Bore oversize") {
   _ = shop.ida.send(Server.checks.record_failure(shop.lathe, tray, fault))
 }
 
-// Has Bo claim, count and release each of these trays of 100 parts.
+// Has Bo claim, count and release a tray.
+pub fn sort_tray(shop: Shop, tray: Int, good: Count, rejected: Count) {
+  shop.bo.send(Server.sorting.claim_tray(shop.lathe, tray))
+  shop.bo.send(releasing(shop.bo, shop.lathe, tray, Counts { good, rejected }))
+}
+
+// The same for each of these trays of 100 parts.
 pub fn sort_trays(shop: Shop, numbers: [Int]) {
-  for tray in numbers {
-    shop.bo.send(Server.sorting.claim_tray(shop.lathe, tray))
-    shop.bo.send(releasing(shop.bo, shop.lathe, tray, Counts { good: 90, rejected: 10 }))
-  }
+  for tray in numbers { sort_tray(shop, tray, 90, 10) }
+}
+
+// Check 2 found "Burr", and trays 3–4 were sorted for it, at 90 good and 10 rejected. Check 4 found
+// "Bore" in tray 5, which lists trays 3–6 and holds 7–8.
+pub fn the_recall() -> Shop {
+  shop = open_shop()
+  log_trays(shop, [100, 100, 100, 100])
+  pass_tray(shop, 2)
+  fail_tray(shop, 4, fault: "Burr")
+  sort_trays(shop, [3, 4])
+  fix_lathe(shop)
+  log_trays(shop, [100, 100, 100, 100])
+  pass_tray(shop, 6)
+  fail_tray(shop, 5, fault: "Bore")
+  shop
+}
+
+// Check 4 found "Burr" and lists trays 5–6. After its fix, check 5 found "Bore" and lists 3–6.
+pub fn two_lists() -> Shop {
+  shop = open_shop()
+  log_trays(shop, List.filled(6, 100))
+  for tray in [2, 4, 6] { pass_tray(shop, tray) }
+  fail_tray(shop, 6, fault: "Burr")
+  fix_lathe(shop)
+  fail_tray(shop, 4, fault: "Bore")
+  shop
+}
+
+pub fn sign_off_list(shop: Shop, failure: Int) {
+  shop.ida.send(Server.sign_offs.sign_off(shop.lathe, failure, "Shipped"))
+}
+
+// The floor's totals of the parts to fetch back and of those held, and then each list's warning.
+pub fn floor_says(shop: Shop) -> List<Text> {
+  tab = shop.ann.open_tab("/")
+  (titles, totals) = (tab.texts(css(".stats dt")), tab.texts(css(".stats dd:first-of-type")))
+  lines = [Text("To fetch back"), "Held for sorting"].filter_map(
+    title => titles.find(title).map(at => Text("{title}: {totals[at]}"))
+  )
+  warnings = tab.texts(css(".alert strong"))
+  tab.close()
+  lines + warnings
 }
 
 pub fn strike_tray(shop: Shop, tray: Int) {

@@ -83,7 +83,7 @@ test "an inspector signs off a list, and its report and trays then say what beca
     }
 
     expect lathe_now(shop).last_good?.tray == 2
-    expect stages(shop) == "passed passed passed passed held held"
+    expect stages(shop) == "passed passed signed_off signed_off held held"
     expect try_sign_off(shop, shop.supervisor, 3) == "ida has already signed off that list."
   })
 }

@@ -110,7 +110,7 @@ test "a release that races a second failure is refused, or else is listed to be 
 
       fetch_back = shop.ann.send(Server.reports.of_failure(shop.lathe, 2)).failure.fetch_back
       if answers[0].is_empty() {
-        expect stages(shop) == "sorted held" and fetch_back == [1]
+        expect stages(shop) == "to_fetch held" and fetch_back == [1]
       } else {
         expect answers[0] == another_fault and stages(shop) == "claimed held"
       }

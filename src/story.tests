@@ -63,7 +63,7 @@ test "a tray that fails after its release carries a warning, here and on the flo
     warning = "Fetch back trays 1–2."
     tab = shop.ann.open_tab("/")
     expect tab.is_visible(warning)
-    tab.click("Tray 1: Released")
+    tab.click("Tray 1: To fetch back")
     expect tab.is_visible(warning)
     expect tab.texts(css(".story p")) == [
       "Logged with 100 parts",

@@ -36,7 +36,7 @@ def sort_batches(supervisor):
 
 def lists_on_floor(supervisor):
     [shown] = supervisor.call("floor/machines")
-    return [failure["fetch_back"] for failure in shown["still_out"]]
+    return [failure["fetch_back"] for failure in shown["unsigned"]]
 
 
 if __name__ == "__main__":

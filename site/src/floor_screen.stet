@@ -5,7 +5,7 @@ import ../../src/floor { Standing }
 import ./machine_card { MachineCard }
 import ./setup_dialogs { AddMachineDialog }
 import ./shell { Shell }
-import ./standing { has_trays_out, is_due }
+import ./standing { has_open_list, is_due }
 import ./words
 
 view FloorScreen() at "/" in Shell {
@@ -45,14 +45,15 @@ view FloorScreen() at "/" in Shell {
   if @is_adding { <AddMachineDialog on.close={@is_adding = false}/> }
 }
 
-// A retired machine keeps its card while it has trays to fetch back.
+// A retired machine keeps its card until its lists are signed off.
 fn has_card(machine: Standing) -> Bool {
-  machine.condition is not :retired or has_trays_out(machine)
+  machine.condition is not :retired or has_open_list(machine)
 }
 
 view Totals(machines: [Standing]) {
   live waiting = machines.flat_map(machine => machine.waiting)
   live held = machines.flat_map(machine => machine.held)
+  live to_fetch = machines.flat_map(machine => machine.to_fetch)
   live due = machines.filter(is_due)
   live stopped = machines.filter(machine => machine.condition is :stopped)
 
@@ -71,6 +72,11 @@ view Totals(machines: [Standing]) {
       <dt>"Held for sorting"</dt>
       <dd>{words.parts_in(@held)}</dd>
       <dd>"in {words.trays(@held.size)}"</dd>
+    </div>
+    <div>
+      <dt>"To fetch back"</dt>
+      <dd>{words.parts_in(@to_fetch)}</dd>
+      <dd>"in {words.trays(@to_fetch.size)}"</dd>
     </div>
     <div>
       <dt>"Stopped"</dt>

@@ -6,10 +6,14 @@ import ./layout { Field }
 import ./words
 
 pub view SignOffDialog(machine_id: Str, failure: Failure, on.close) {
-  live trays = words.numbered(failure.fetch_back)
+  live effect = if failure.out.is_empty() {
+    Text("None of its trays is out, and the list will leave the floor.")
+  } else {
+    "The floor will stop asking for {words.numbered(failure.out)} over this failure."
+  }
 
   <FormDialog title="Sign off the list" on.close={on.close()}>
-    <p>"The floor will stop asking for {@trays} over this failure. It can't be undone."</p>
+    <p>"{@effect} It can't be undone."</p>
     <form
       data-never-store=""
       on.submit={

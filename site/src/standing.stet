@@ -61,13 +61,13 @@ pub fn is_open(failure: Failure) -> Bool {
   not failure.fetch_back.is_empty() and failure.sign_off is none
 }
 
-pub fn has_trays_out(machine: Standing) -> Bool {
-  (machine.still_out + machine.unfixed).any(is_open)
+pub fn has_open_list(machine: Standing) -> Bool {
+  (machine.unsigned + machine.unfixed).any(is_open)
 }
 
-// Each failure that still needs its fix, or has trays to fetch back, oldest first.
+// Each failure that still needs its fix, or its list signed off, oldest first.
 pub view Warnings(machine: Standing) {
-  for failure in machine.still_out + machine.unfixed {
+  for failure in machine.unsigned + machine.unfixed {
     <FailureAlert failure={failure} report="/machines/{machine.id}/failures/{failure.number}"/>
   }
 }
@@ -76,12 +76,15 @@ pub view FailureAlert(failure: Failure, report: Href? = none) {
   <div class="alert danger">
     <div>
       <p>"Tray {failure.tray} failed: {failure.note}"</p>
-      if is_open(failure) {
-        <p><strong>"Fetch back {words.numbered(failure.fetch_back)}."</strong></p>
-      }
+      if is_open(failure) { <p><strong>{request(failure)}</strong></p> }
       if report is some(address) { <a href={address}>"See the report"</a> }
     </div>
   </div>
+}
+
+fn request(failure: Failure) -> Text {
+  if failure.out.is_empty() { return "None of this list is out. It needs signing off." }
+  "Fetch back {words.numbered(failure.out)}."
 }
 
 // A report and a tray's screen go on naming the trays once their list has been signed off.

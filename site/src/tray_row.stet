@@ -39,6 +39,8 @@ view StageIcon(stage: Stage) {
     :held => <Icon name={icons.hand}/>
     :claimed => <Icon name={icons.search}/>
     :sorted => <Icon name={icons.check_check}/>
+    :to_fetch => <Icon name={icons.undo_2}/>
+    :signed_off => <Icon name={icons.signature}/>
     :struck_out => <Icon name={icons.x}/>
   }
 }

@@ -44,6 +44,8 @@ pub table stage(of: Stage) -> Str {
   :held       => "Held"
   :claimed    => "Being sorted"
   :sorted     => "Sorted"
+  :to_fetch   => "To fetch back"
+  :signed_off => "Signed off"
   :struck_out => "Struck out"
 }
 
