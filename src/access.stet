@@ -110,6 +110,8 @@ fn correction_refusal(
 ) -> Str? {
   may_oversee = rank >= Duty.oversee_trays.least.rank()
   match saved.status {
+    :held(_) | :claimed(_) if not saved.bookings.is_empty() and correction is :strike_out =>
+      "That tray has been fetched back, so it has to be sorted."
     :waiting | :held(_) | :claimed(_) if was_measured and correction is :strike_out =>
       "A bad part was found in that tray, so it has to be sorted."
     :waiting if may_oversee or saved.logged.by == user_id => none

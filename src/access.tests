@@ -37,7 +37,7 @@ const not_for_operators = """
   /_calls/* except /_calls/account/* /_calls/reset/* /_calls/session /_calls/sign_out
   /_calls/floor/* /_calls/history/* /_calls/jobs/* /_calls/recalls/* /_calls/reports/*
   /_calls/story/* /_calls/trays/* /_calls/corrections/* /_calls/sorting/*
-  /_calls/machines/record_fix
+  /_calls/bookings/* /_calls/machines/record_fix
   """
 
 const not_for_inspectors =

@@ -165,7 +165,7 @@ pub fn failure(db: State, id: Str, number: Int) -> Failure {
 
   Finding { tray, note, made, .. } = finding(db, number, access.check(db, id, number))
   fetch_back = passes.to_fetch_back(db, id, number)
-  out = fetching.still_out(db, id, fetch_back)
+  out = fetching.still_out(db, id, number, fetch_back)
   Failure {
     number,
     tray,

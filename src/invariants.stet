@@ -79,7 +79,7 @@ fn tray_agrees(db: State, key: TrayKey) -> Bool {
   (id, number) = key
   tray = db.trays.get(key) else return true
   machine = db.machines.get(id) else return false
-  match tray.status {
+  is_first_stay_right = match tray.first_status() {
     :waiting =>
       tray.part == machine.setup.part and machine.stopped_by is none and not machine.is_retired
     // A pass on one part never releases another.
@@ -91,6 +91,11 @@ fn tray_agrees(db: State, key: TrayKey) -> Bool {
     :claimed(sorting) | :sorted(sorting) => is_failure(db, (id, sorting.failure))
     :struck_out(_) => true
   }
+
+  // Once it has come back, it's held by a failure too.
+  is_first_stay_right
+    and (tray.bookings.is_empty()
+      or (tray.status.check_number() is some(failure) and is_failure(db, (id, failure))))
 }
 
 fn check_agrees(db: State, key: CheckKey) -> Bool {
@@ -98,12 +103,12 @@ fn check_agrees(db: State, key: CheckKey) -> Bool {
   check = db.checks.get(key) else return true
   measured = db.trays.get((id, check.tray)) else return false
   if check.verdict is :passed {
-    return measured.status == :passed(number) and not check.was_released
+    return measured.first_status() == :passed(number) and not check.was_released
   }
 
-  is_true_to_tray = match measured.status {
+  is_true_to_tray = match measured.first_status() {
     :waiting => false
-    :passed(pass) => pass < number and check.was_released
+    :passed(pass) => pass < number and (check.was_released or measured.came_back_before(number))
     // The rows don't show whether it was sorted before this failure or after it.
     :sorted(sorting) => sorting.failure < number or not check.was_released
     :held(_) | :claimed(_) | :struck_out(_) => not check.was_released
@@ -121,7 +126,7 @@ fn recall_agrees(db: State, key: CheckKey) -> Bool {
   check = db.checks.get(key) else return true
   check.recalled.all(tray => {
     check.verdict is :failed
-      and db.trays.get((key.0, tray))?.status is some(:sorted(sorting))
+      and db.trays.get((key.0, tray))?.first_status() is some(:sorted(sorting))
       and sorting.failure < key.1
   })
 }
@@ -138,7 +143,7 @@ fn check_after(db: State, key: CheckKey) -> Check? {
 spec fn are_released_in_order(trays: Trays) -> Bool {
   every id: Text, lower: Int, higher: Int {
     if lower < higher {
-      may_precede(trays.row((id, lower))?.status, trays.row((id, higher))?.status)
+      may_precede(trays.row((id, lower))?.first_status(), trays.row((id, higher))?.first_status())
     }
   }
 }
@@ -148,7 +153,7 @@ spec fn machine_in_order(trays: Trays, id: Text) -> Bool {
 
   every lower: Int, higher: Int {
     if lower < higher {
-      may_precede(trays.row((id, lower))?.status, trays.row((id, higher))?.status)
+      may_precede(trays.row((id, lower))?.first_status(), trays.row((id, higher))?.first_status())
     }
   }
 }
@@ -168,25 +173,25 @@ fn was_released_in_order(trays: Trays, id: Text) -> Bool {
   var latest = Int.min_value(), has_waiting = false
   for number in 1..trays.count_under(id) + 1 {
     invariant every lower in 1..number {
-      if trays.row((id, lower))?.status is some(:passed(pass)) { pass <= latest }
+      if trays.row((id, lower))?.first_status() is some(:passed(pass)) { pass <= latest }
     }
 
     invariant every lower in 1..number {
-      if trays.row((id, lower))?.status is some(:waiting) { has_waiting }
+      if trays.row((id, lower))?.first_status() is some(:waiting) { has_waiting }
     }
 
     invariant every lower: Int, higher: Int {
       if 1 <= lower < higher < number {
-        may_precede(trays.row((id, lower))?.status, trays.row((id, higher))?.status)
+        may_precede(trays.row((id, lower))?.first_status(), trays.row((id, higher))?.first_status())
       }
     }
 
     invariant latest == Int.min_value()
-      or any lower in 1..number { trays.row((id, lower))?.status == :passed(latest) }
+      or any lower in 1..number { trays.row((id, lower))?.first_status() == :passed(latest) }
     invariant not has_waiting
-      or any lower in 1..number { trays.row((id, lower))?.status == :waiting }
+      or any lower in 1..number { trays.row((id, lower))?.first_status() == :waiting }
 
-    match trays.get((id, number))?.status {
+    match trays.get((id, number))?.first_status() {
       some(:waiting) => has_waiting = true
       some(:passed(pass)) if has_waiting or pass < latest => return false
       some(:passed(pass)) => latest = pass

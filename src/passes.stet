@@ -51,7 +51,7 @@ pub fn next_good(db: State, id: Text, measured: Int) -> Int? {
       }
   }
 
-  if db.trays.get((id, measured))?.status is some(:passed(_)) { return none }
+  if db.trays.get((id, measured))?.first_status() is some(:passed(_)) { return none }
 
   (before, top) = (db.checks.count_under(id) + 1, db.trays.count_under(id) + 1)
   proof {
@@ -65,7 +65,7 @@ pub fn next_good(db: State, id: Text, measured: Int) -> Int? {
     invariant if is_valid(db) and lowest is some(good) {
       good > measured
         and is_good(db, id, before, good)
-        and db.trays.row((id, good))?.status is some(:passed(pass))
+        and db.trays.row((id, good))?.first_status() is some(:passed(pass))
         and pass >= number
     }
 
@@ -127,7 +127,7 @@ fn released_too_soon(db: State, id: Text, failure: Int) -> List<Int> {
 
   // If a listed tray had a pass of its own, that pass no longer stands.
   claim every tray in result {
-    if db.trays.row((id, tray))?.status is some(:passed(pass))
+    if db.trays.row((id, tray))?.first_status() is some(:passed(pass))
         and db.checks.row((id, pass))?.tray == tray {
       pass < failure and any later in pass + 1..=failure { casts_doubt(db, id, later, tray) }
     }
@@ -149,13 +149,14 @@ fn released_too_soon(db: State, id: Text, failure: Int) -> List<Int> {
   var trays = List<Int>()
   for number in good + 1..failure {
     invariant every tray in trays {
-      db.trays.row((id, tray))?.status.check_number() is some(pass) and good < pass < number
+      db.trays.row((id, tray))?.first_status().check_number() is some(pass) and good < pass < number
     }
 
     invariant if is_valid(db) {
       every tray: Int {
         trays.has(tray)
-          == (db.trays.row((id, tray))?.status is some(:passed(pass)) and good < pass < number)
+          == (db.trays.row((id, tray))?.first_status() is some(:passed(pass))
+            and good < pass < number)
       }
     }
 
@@ -166,7 +167,7 @@ fn released_too_soon(db: State, id: Text, failure: Int) -> List<Int> {
 
       covered = db.trays_covered_by((id, number))
       prove if is_valid(db) {
-        every tray in covered { db.trays.row((id, tray))?.status == :passed(number) }
+        every tray in covered { db.trays.row((id, tray))?.first_status() == :passed(number) }
       }
 
       trays.append(covered)
@@ -177,7 +178,7 @@ fn released_too_soon(db: State, id: Text, failure: Int) -> List<Int> {
 }
 
 fn shows_a_pass_was_wrong(db: State, id: Text, check: Check) -> Bool {
-  check.was_released and db.trays.get((id, check.tray))?.status is some(:passed(_))
+  check.was_released and db.trays.get((id, check.tray))?.first_status() is some(:passed(_))
 }
 
 fn recorded(db: State, id: Text, number: Int) -> Check {
@@ -214,12 +215,12 @@ pub spec fn is_last_good(db: State, id: Text, before: Int, below: Int, found: In
 // Whether the tray is good now, and would still be after a failure on the measured one.
 pub spec fn stays_good(db: State, id: Text, measured: Int, tray: Int) -> Bool {
   is_good(db, id, db.checks.count_in(:under(id)) + 1, tray)
-    and (tray < measured or db.trays.row((id, measured))?.status is not some(:passed(_)))
+    and (tray < measured or db.trays.row((id, measured))?.first_status() is not some(:passed(_)))
 }
 
 // A pass stands until a failure lists the tray that it measured.
 pub spec fn is_good(db: State, id: Text, before: Int, tray: Int) -> Bool {
-  db.trays.row((id, tray))?.status is some(:passed(pass))
+  db.trays.row((id, tray))?.first_status() is some(:passed(pass))
     and pass < before
     and db.checks.row((id, pass))?.tray == tray
     and every failure: Int {
@@ -236,8 +237,8 @@ pub spec fn is_listed(db: State, id: Text, failure: Int, tray: Int) -> Bool {
 
 spec fn came_too_late(db: State, id: Text, failure: Int, tray: Int) -> Bool {
   check = db.checks.row((id, failure)) else return false
-  status = db.trays.row((id, tray))?.status
-  match db.trays.row((id, check.tray))?.status {
+  status = db.trays.row((id, tray))?.first_status()
+  match db.trays.row((id, check.tray))?.first_status() {
     some(:passed(_)) if check.verdict is :failed => status is some(:passed(pass))
       and pass < failure
       and every good in 1..failure {
@@ -262,5 +263,5 @@ spec fn casts_doubt(db: State, id: Text, number: Int, tray: Int) -> Bool {
   db.checks.row((id, number)) is some(check)
     and check.was_released
     and check.tray <= tray
-    and db.trays.row((id, check.tray))?.status is some(:passed(_))
+    and db.trays.row((id, check.tray))?.first_status() is some(:passed(_))
 }

@@ -75,8 +75,28 @@ pub table Status.check_number(self) -> Int? {
   :waiting or :struck_out(_)            => none
 }
 
-// No tray can be saved as sorted unless every part in it is accounted for. `struck_from` is the
-// failure that was holding it when it was struck out, unless an earlier build did that.
+// A tray's time in the shop, which begins when it's logged or booked in, and ends with a release.
+pub data Stay { status: Status, parts: Contents }
+  where status is not :sorted(sorting) or sorting.counts.good + sorting.counts.rejected == parts
+
+// The parts that left at its end, which is none of them until the tray is released.
+pub fn Stay.parts_released(self) -> Int {
+  match @status {
+    :passed(_) => @parts
+    :sorted(sorting) => sorting.counts.good
+    else => 0
+  }
+}
+
+// A tray came back, having left as `ended` says. Its machine had had `checks_before` checks by
+// then, and the tray `recounts_before` corrections.
+pub data Booking { ended: Stay, made: Stamp, checks_before: Int, recounts_before: Int }
+  where ended.status.is_released()
+
+// `parts` and `status` are those of its latest stay, and `bookings` has the earlier ones, oldest
+// first. No tray can be saved as sorted unless every part in it is accounted for, and one that has
+// come back can only be held or sorted. `struck_from` is the failure that was holding it when it
+// was struck out, unless an earlier build did that.
 pub data Tray {
   part: PartName,
   parts: Contents,
@@ -84,15 +104,26 @@ pub data Tray {
   status: Status,
   recounts: List<Recount> = [],
   struck_from: Int? = none,
-} where status is not :sorted(sorting) or sorting.counts.good + sorting.counts.rejected == parts
+  bookings: List<Booking> = [],
+}
+  where (status is not :sorted(sorting) or sorting.counts.good + sorting.counts.rejected == parts)
+    and (bookings.is_empty() or status is :held(_) | :claimed(_) | :sorted(_))
 
-// The parts that left in it, which is none of them until it's released.
-pub fn Tray.parts_released(self) -> Int {
-  match @status {
-    :passed(_) => @parts
-    :sorted(sorting) => sorting.counts.good
-    else => 0
-  }
+pub fn Tray.latest_stay(self) -> Stay { Stay { status: @status, parts: @parts } }
+pub fn Tray.parts_released(self) -> Int { @latest_stay().parts_released() }
+
+// What its own checks made of it, which no booking changes.
+pub fn Tray.first_status(self) -> read Status {
+  if @bookings.is_empty() { @status } else { @bookings[0].ended.status }
+}
+
+// Whether it has been booked in since this check, or had been before it.
+pub fn Tray.came_back_after(self, check: Int) -> Bool {
+  @bookings.any(booking => booking.checks_before >= check)
+}
+
+pub fn Tray.came_back_before(self, check: Int) -> Bool {
+  @bookings.size > 0 and @bookings[0].checks_before < check
 }
 
 // A machine's id, and a check's number on that machine.

@@ -4,7 +4,7 @@
 import server/saved_state { Tx }
 import ./names
 import ./records {
-  Check, CheckKey, most_recounts_while_waiting, most_waiting_trays, Sorting, Status, Tray,
+  Check, CheckKey, most_recounts_while_waiting, most_waiting_trays, Sorting, Status, Stay, Tray,
 }
 import ./roles { Role }
 import ./state { State }
@@ -83,7 +83,8 @@ pub fn trays_are_logged_in_order(before: State, after: State, tx: Tx) -> Bool {
   })
 }
 
-// `Tray` itself requires that a sorted tray's counts add up.
+// `Tray` itself requires that a sorted tray's counts add up, and that one which has come back isn't
+// struck out.
 pub fn trays_take_allowed_steps(before: State, after: State, tx: Tx) -> Bool {
   after.trays.all_changes(before.trays, (key, old_tray, new_tray) => {
     tray = new_tray else return true  // Another rule stops a tray from being deleted.
@@ -102,6 +103,7 @@ pub fn trays_take_allowed_steps(before: State, after: State, tx: Tx) -> Bool {
         is_same_sorter(so_far, sorting, tx)
       (:claimed(sorting), :held(failure)) => sorting.failure == failure
         and (sorting.sorter.by == tx.user_id or is_at_least(tx, :inspector))
+      (:passed(_) | :sorted(_), :held(_)) => tray.bookings.size > was.bookings.size
       else => false
     }
   })
@@ -116,10 +118,28 @@ pub fn releases_note_their_checks(before: State, after: State) -> Bool {
   })
 }
 
+pub fn bookings_keep_their_releases(before: State, after: State, tx: Tx) -> Bool {
+  after.trays.all_changes(before.trays, ((machine_id, _), old_tray, new_tray) => {
+    tray = new_tray else return true
+    was = old_tray else return tray.bookings.is_empty()
+    if tray.bookings == was.bookings { return true }
+    (some(booking), :held(failure)) = (tray.bookings.last(), tray.status) else return false
+    left: Int = if was.status is :sorted(sorting) { sorting.counts.good } else { was.parts }
+    tray.bookings[..tray.bookings.size - 1] == was.bookings
+      and booking.ended == Stay { status: was.status, parts: was.parts }
+      and booking.made.by == tx.user_id
+      and booking.checks_before == before.checks.count_under(machine_id)
+      and booking.recounts_before == was.recounts.size
+      and tray.parts == left
+      and has_list(before, (machine_id, failure))
+  })
+}
+
 pub fn corrections_are_signed(before: State, after: State, tx: Tx) -> Bool {
   after.trays.all_changes(before.trays, (_, old_tray, new_tray) => {
     (some(was), some(tray)) = (old_tray, new_tray) else return true
-    if tray.parts == was.parts and tray.recounts == was.recounts { return true }
+    is_booking = tray.bookings.size > was.bookings.size  // That has its own rule.
+    if (tray.parts == was.parts or is_booking) and tray.recounts == was.recounts { return true }
     recount = tray.recounts.last() else return false
     may_correct(was, tx)
       and tray.status == was.status
@@ -279,7 +299,10 @@ pub fn sign_offs_are_signed_and_final(before: State, after: State, tx: Tx) -> Bo
     old_sign_off is none
       and is_at_least(tx, :inspector)
       and new_sign_off?.made.by == tx.user_id
-      and before.checks.get(key) is some(failure)
-      and (failure.was_released or failure.recalled.size > 0)
+      and has_list(before, key)
   })
+}
+
+fn has_list(db: State, key: CheckKey) -> Bool {
+  db.checks.get(key) is some(failure) and (failure.was_released or failure.recalled.size > 0)
 }

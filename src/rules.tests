@@ -2,7 +2,8 @@
 // rule were weakened or removed.
 import server/saved_state
 import ./records {
-  Check, Counts, Machine, Recount, Remark, Setup, Sorting, Stamp, Status, Tray, Verdict,
+  Booking, Check, Counts, Machine, Recount, Remark, Setup, Sorting, Stamp, Status, Stay, Tray,
+  Verdict,
 }
 
 const setup = Setup { name: "L20", part: "Pin", tray_size: 100, check_every: 3 }
@@ -500,4 +501,31 @@ test "only an inspector signs off a list, and that never changes" {
   before.sign_offs.put(("m", 3), Remark { ..idas, note: "Sorted again" })
   expect broken_rule_from(before, "ida", :inspector, db => db.sign_offs.put(("m", 3), idas)) == rule
   expect broken_rule_from(before, "ida", :supervisor, db => db.sign_offs.remove(("m", 3))) == rule
+}
+
+test "a booking is signed, holds the parts that left, and keeps the record of their release" {
+  rule = "a booking is signed, holds the parts that left, and keeps the record of their release"
+  var before = after_a_stop(sorted_after_stop())
+  before.checks.put(("m", 3), Check { ..idas_check(2, :failed), was_released: true })
+  ended = Stay { status: sorted_after_stop(), parts: 100 }
+  bos = Booking { ended, made: by("bo"), checks_before: 3, recounts_before: 0 }
+  back = Tray { ..anns_tray(:held(3)), parts: 90, bookings: [bos] }
+  expect broken_rule_from(before, "bo", :operator, db => db.trays.put(("m", 2), back)) == ""
+
+  for untrue in [
+    Tray { ..back, parts: 100 },
+    Tray { ..back, status: :held(2) },
+    Tray { ..back, bookings: [bos, bos] },
+    Tray { ..back, bookings: [Booking { ..bos, made: by("ann") }] },
+    Tray { ..back, bookings: [Booking { ..bos, checks_before: 2 }] },
+    Tray { ..back, bookings: [Booking { ..bos, recounts_before: 1 }] },
+    Tray { ..back, bookings: [Booking { ..bos, ended: Stay { status: :passed(1), parts: 90 } }] },
+  ] {
+    expect broken_rule_from(before, "bo", :supervisor, db => db.trays.put(("m", 2), untrue)) == rule
+  }
+
+  // Nor can it be dropped or altered later.
+  before.trays.put(("m", 2), back)
+  altered = Tray { ..back, bookings: each([], [Booking { ..bos, checks_before: 4 }]) }
+  expect broken_rule_from(before, "bo", :supervisor, db => db.trays.put(("m", 2), altered)) == rule
 }

@@ -7,6 +7,7 @@ import ./people { invited }
 import ./records { Contents, Count, Counts, Reason, Setup }
 import ./floor { Standing }
 import ./trays
+import ./bookings { Arrival }
 import ./checks
 import ./corrections
 import ./jobs
@@ -104,6 +105,32 @@ pub fn two_lists() -> Shop {
 
 pub fn sign_off_list(shop: Shop, failure: Int) {
   shop.ida.send(Server.sign_offs.sign_off(shop.lathe, failure, "Shipped"))
+}
+
+// The call that books in these trays as their screens now show them, even one that isn't out.
+pub fn booking(person: TestClient, machine_id: Str, numbers: [Int]) -> ExportCall<()> {
+  arrivals = numbers.map(number => {
+    person.send(Server.story.of_tray(machine_id, number)).arrival
+      else Arrival { number, parts: 100, first_list: 1 }
+  })
+
+  Server.bookings.book_in(machine_id, Seen.of(arrivals))
+}
+
+pub fn book_trays(shop: Shop, numbers: [Int]) {
+  shop.ann.send(booking(shop.ann, shop.lathe, numbers))
+}
+
+pub fn recount_tray(shop: Shop, tray: Int, parts: Contents, note: Reason = "Weighed it") {
+  subject = shop.ida.send(Server.story.of_tray(shop.lathe, tray)).subject
+  shop.ida.send(Server.corrections.recount(Seen.of(subject), parts, note))
+}
+
+// Each job on the sorting list, as in "3: 90 for Burr and Bore".
+pub fn job_lines(shop: Shop) -> List<Text> {
+  shop.ann.send(Server.jobs.open()).flat_map(hold => {
+    hold.jobs.map(job => Text("{job.number}: {job.parts} for {hold.look_for.join(" and ")}"))
+  })
 }
 
 // The floor's totals of the parts to fetch back and of those held, and then each list's warning.

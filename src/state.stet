@@ -30,7 +30,7 @@ pub type Trays = store.Table<TrayKey, Tray, store.InMemory, TrayIndexes>
 pub data TrayIndexes {
   waiting: store.Index<Text>,     // by machine
   held: store.Index<Text>,        // by machine
-  check: store.Index<CheckKey>,   // by the check that released or held it
+  check: store.Index<CheckKey>,   // by the check that first released or held it
   struck: store.Index<CheckKey>,  // by the failure that was holding it when it was struck out
 }
 
@@ -38,7 +38,7 @@ pub TrayIndexes is store.Indexes<TrayKey, Tray> {
   fn add_keys(edit self, key: TrayKey, tray: Tray) {
     if tray.status is :waiting { @waiting.add(key.0) }
     if tray.status.is_held() { @held.add(key.0) }
-    if tray.status.check_number() is some(number) { @check.add((key.0, number)) }
+    if tray.first_status().check_number() is some(number) { @check.add((key.0, number)) }
     if tray.struck_from is some(failure) { @struck.add((key.0, failure)) }
   }
 }
@@ -69,10 +69,11 @@ pub fn State.has_waiting_trays(self, machine_id: Str) -> Bool {
   @trays.count_by(it => it.waiting, machine_id) > 0
 }
 
-// The numbers of the trays that a check released or held, in order.
+// The numbers of the trays that a check released or held, in order. It leaves out those that were
+// booked in for it.
 pub fn State.trays_covered_by(self, check: CheckKey) -> List<Int> {
   claim every number: Int {
-    result.has(number) == (@trays.row((check.0, number))?.status.check_number() == check.1)
+    result.has(number) == (@trays.row((check.0, number))?.first_status().check_number() == check.1)
   }
 
   claim every i in 1..result.size { result[i - 1] < result[i] }
@@ -89,7 +90,7 @@ pub fn State.trays_held_by(self, failure: CheckKey) -> List<Int> {
 
 pub spec fn State.was_held_by(self, failure: CheckKey, number: Int) -> Bool {
   @trays.row((failure.0, number)) is some(tray)
-    and (tray.status.check_number() == failure.1 or tray.struck_from == failure.1)
+    and (tray.first_status().check_number() == failure.1 or tray.struck_from == failure.1)
 }
 
 fn State.trays_struck_from(self, failure: CheckKey) -> List<Int> {
@@ -191,6 +192,12 @@ pub State is saved_state.Stored {
       rules.releases_note_their_checks(before, after),
     )
     proved require kept_releases
+
+    kept_bookings = tx.keeps_rule(
+      "a booking is signed, holds the parts that left, and keeps the record of their release",
+      rules.bookings_keep_their_releases(before, after, tx),
+    )
+    proved require kept_bookings
 
     kept_contents = tx.keeps_rule(
       "a tray's contents only change by a signed correction, and never by its sorter",

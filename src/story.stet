@@ -3,7 +3,10 @@ import server/backend { User }
 import ./access
 import ./access { Correction }
 import ./account { signature, Signature }
+import ./bookings
+import ./bookings { Arrival }
 import ./corrections { Subject }
+import ./fetching
 import ./floor { Failure, Finding }
 import ./invariants { is_valid }
 import ./passes { is_listed }
@@ -23,7 +26,7 @@ pub type Happening =
 pub data Event { what: Happening, made: Signature }
 
 // `listed_by` has each failure that lists the tray to be fetched back, oldest first. `corrections`
-// are those that the user may make.
+// are those that the user may make, and `arrival` is there to be booked in if the tray is out.
 pub data Story {
   subject: Subject,
   machine: Text,
@@ -31,6 +34,7 @@ pub data Story {
   events: List<Event>,
   listed_by: List<Failure>,
   corrections: List<Correction>,
+  arrival: Arrival?,
 }
 
 export query of_tray(user: User, db: State, machine_id: Text, number: Int) -> Story {
@@ -41,6 +45,7 @@ export query of_tray(user: User, db: State, machine_id: Text, number: Int) -> St
 
   machine = access.machine(db, machine_id)
   tray = access.tray(db, machine_id, number)
+  out = fetching.among(db, machine_id, [number]).get(number)
   events = logging(db, tray) + checking(db, (machine_id, number), tray) + closing(db, tray)
   Story {
     subject: corrections.subject(machine_id, number, tray),
@@ -50,6 +55,7 @@ export query of_tray(user: User, db: State, machine_id: Text, number: Int) -> St
     events: events.sorted_by(event => max(event.made.at, tray.logged.at)),
     listed_by: failures_listing(db, (machine_id, number), tray),
     corrections: access.corrections(user, tray, db.was_measured((machine_id, number))),
+    arrival: out.map(it => bookings.arrival(number, it)),
   }
 }
 
@@ -61,7 +67,7 @@ fn failures_listing(db: State, key: TrayKey, tray: Tray) -> List<Failure> {
   }
 
   (machine_id, number) = key
-  deciding = tray.status.check_number() else return []
+  deciding = tray.first_status().check_number() else return []
   with_lists = db.checks.all_with_key(it => it.listing, machine_id).keys()
   prove every check in with_lists { check.0 == machine_id }
   prove every other: Int {

@@ -30,7 +30,10 @@ pub proof fn pass_keeps_rows_valid(before: State, after: State, key: CheckKey, m
 
   prove every id: Text, lower: Int, higher: Int {
     if lower < higher {
-      may_precede(after.trays.row((id, lower))?.status, after.trays.row((id, higher))?.status)
+      may_precede(
+        after.trays.row((id, lower))?.first_status(),
+        after.trays.row((id, higher))?.first_status(),
+      )
     }
   }
 }

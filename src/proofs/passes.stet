@@ -5,8 +5,8 @@ part of passes
 proof fn pass_divides_trays(db: State, id: Text, pass: Int) {
   require is_valid(db) and id.size <= Size.max_items() and 0 <= pass <= Int.max_value()
   claim if db.checks.row((id, pass)) is some(check) and check.verdict is :passed {
-    db.trays.row((id, check.tray))?.status == :passed(pass) and every tray: Int {
-      if db.trays.row((id, tray))?.status is some(:passed(other)) {
+    db.trays.row((id, check.tray))?.first_status() == :passed(pass) and every tray: Int {
+      if db.trays.row((id, tray))?.first_status() is some(:passed(other)) {
         (other > pass) == (tray > check.tray)
       }
     }
@@ -53,7 +53,7 @@ proof fn lists_passes_since(db: State, id: Text, failure: Int, measured: Int, go
   require every later in good + 1..failure { not stood(db, id, later, failure, measured) }
   claim every tray: Int {
     came_too_late(db, id, failure, tray)
-      == (db.trays.row((id, tray))?.status is some(:passed(pass)) and good < pass < failure)
+      == (db.trays.row((id, tray))?.first_status() is some(:passed(pass)) and good < pass < failure)
   }
 
   pass_divides_trays(db, id, good)
@@ -90,14 +90,14 @@ pub proof fn failure_undoes_passes(
 
   prove every tray: Int {
     casts_doubt(after, id, failure, tray)
-      == (measured <= tray and before.trays.row((id, measured))?.status is some(:passed(_)))
+      == (measured <= tray and before.trays.row((id, measured))?.first_status() is some(:passed(_)))
   }
 
   prove every tray: Int {
     is_good(after, id, failure + 1, tray) == stays_good(before, id, measured, tray)
   } by {
-    if before.trays.row((id, tray))?.status is some(:passed(pass)) {
-      prove after.trays.row((id, tray))?.status == :passed(pass)
+    if before.trays.row((id, tray))?.first_status() is some(:passed(pass)) {
+      prove after.trays.row((id, tray))?.first_status() == :passed(pass)
       prove 1 <= pass < failure and after.checks.row((id, pass)) == before.checks.row((id, pass))
       stands_until_listed(before, id, pass, failure, tray + 1)
       stands_until_listed(after, id, pass, failure + 1, tray + 1)
