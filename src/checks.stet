@@ -4,7 +4,8 @@ import server/backend { Tx }
 import ../share/refusals
 import ./access
 import ./invariants { failure_keeps_rows_valid, is_valid, pass_keeps_rows_valid }
-import ./passes { failure_undoes_passes, is_good, stays_good }
+import ./passes
+import ./passes { failure_undoes_passes, is_good, stays_good, was_let_through }
 import ./recalls
 import ./records { Check, Machine, Note, Reason, Status, TrayKey, Verdict }
 import ./roles { Role }
@@ -67,7 +68,8 @@ export mutation record_failure(
   claim if succeeds and is_valid(old db) { is_valid(db) }
   claim if succeeds and is_valid(old db) {
     db.checks.row((machine_id, result)) is some(saved) and every other: Int {
-      saved.recalled.has(other) == recalls.must_come_back(old db, machine_id, tray, note, other)
+      saved.recalled.has(other) == (recalls.must_come_back(old db, machine_id, tray, note, other)
+        or (not saved.was_released and was_let_through(old db, machine_id, result, tray, other)))
     }
   }
 
@@ -86,15 +88,9 @@ export mutation record_failure(
   }
 
   was_released = status.is_released()
-  recalled = recalls.trays_for(db, machine_id, tray, note)
-
   number = db.checks.count_under(machine_id) + 1
-  prove if is_valid(db) {
-    every other in recalled {
-      db.trays.row((machine_id, other))?.status is some(:sorted(sorting))
-        and sorting.failure < number
-    }
-  }
+  var recalled = recalls.trays_for(db, machine_id, tray, note)
+  if not was_released { recalled.append(passes.let_through(db, machine_id, number, tray)) }
 
   verdicts.hold_all(edit db.trays, machine_id, number)
   db.checks.insert((machine_id, number), Check {

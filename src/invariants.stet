@@ -121,13 +121,17 @@ fn check_agrees(db: State, key: CheckKey) -> Bool {
       or check_after(db, key)?.verdict == :failed)
 }
 
-// Only a failure calls trays back, and only sorted ones that an earlier failure held.
+// Only a failure calls trays back, and only sorted ones that an earlier failure held. If its own
+// tray was back and held, it may also call back those that passed.
 fn recall_agrees(db: State, key: CheckKey) -> Bool {
   check = db.checks.get(key) else return true
   check.recalled.all(tray => {
-    check.verdict is :failed
-      and db.trays.get((key.0, tray))?.first_status() is some(:sorted(sorting))
-      and sorting.failure < key.1
+    row = db.trays.get((key.0, tray)) else return false
+    check.verdict is :failed and match row.first_status() {
+      :sorted(sorting) => sorting.failure < key.1
+      :passed(pass) => pass < key.1 and (row.came_back_before(key.1) or not check.was_released)
+      else => false
+    }
   })
 }
 

@@ -51,7 +51,7 @@ pub fn next_good(db: State, id: Text, measured: Int) -> Int? {
       }
   }
 
-  if db.trays.get((id, measured))?.first_status() is some(:passed(_)) { return none }
+  if was_passed(db, id, measured) { return none }
 
   (before, top) = (db.checks.count_under(id) + 1, db.trays.count_under(id) + 1)
   proof {
@@ -103,7 +103,9 @@ pub fn to_fetch_back(db: State, id: Text, failure: Int) -> List<Int> {
     result.has(found.tray)
   }
 
-  merged(released_too_soon(db, id, failure), recorded(db, id, failure).recalled)
+  check = recorded(db, id, failure)
+  if not check.was_released { return merged([], check.recalled) }
+  merged(let_through(db, id, failure, check.tray), check.recalled + [check.tray])
 }
 
 fn merged(first: [Int], second: [Int]) -> List<Int> {
@@ -117,33 +119,29 @@ fn merged(first: [Int], second: [Int]) -> List<Int> {
   trays
 }
 
-// The trays that a failure came too late to hold. Those are the ones that passes had released since
-// its last good tray. But if the measured tray was released by sorting, the bad part casts no doubt
-// on any pass.
-fn released_too_soon(db: State, id: Text, failure: Int) -> List<Int> {
-  claim if is_valid(db) {
-    every tray: Int { result.has(tray) == came_too_late(db, id, failure, tray) }
+// The trays that a failure lists because its own was once released by a pass. Those are the ones
+// that passes had released since its last good tray, and that hadn't been booked in. If the measured
+// tray never passed, the bad part casts no doubt on any pass.
+pub fn let_through(db: State, id: Text, failure: Int, measured: Int) -> List<Int> {
+  claim if is_valid(db) and failure >= 1 {
+    every tray: Int { result.has(tray) == was_let_through(db, id, failure, measured, tray) }
   }
 
-  // If a listed tray had a pass of its own, that pass no longer stands.
-  claim every tray in result {
-    if db.trays.row((id, tray))?.first_status() is some(:passed(pass))
-        and db.checks.row((id, pass))?.tray == tray {
-      pass < failure and any later in pass + 1..=failure { casts_doubt(db, id, later, tray) }
-    }
+  if not was_passed(db, id, measured) { return [] }
+  passed_since_last_good(db, id, failure, measured)
+    .filter(tray => db.trays.get((id, tray))?.came_back_before(failure) == false)
+}
+
+fn passed_since_last_good(db: State, id: Text, failure: Int, measured: Int) -> List<Int> {
+  claim if is_valid(db) and failure >= 1 and was_passed(db, id, measured) {
+    every tray: Int { result.has(tray) == is_in_doubt(db, id, failure, measured, tray) }
   }
 
-  claim if is_valid(db) and db.checks.row((id, failure)) is some(found) and found.was_released {
-    result.has(found.tray)
-  }
-
-  check = recorded(db, id, failure)
-  if not check.was_released { return [] }
-  if not shows_a_pass_was_wrong(db, id, check) { return [check.tray] }
-
-  good = last_good(db, id, failure, check.tray) else 0
+  good = last_good(db, id, failure, measured) else 0
   proof {
-    if is_valid(db) { lists_passes_since(db, id, failure, check.tray, good) }
+    if is_valid(db) and failure >= 1 and was_passed(db, id, measured) {
+      lists_passes_since(db, id, failure, measured, good)
+    }
   }
 
   var trays = List<Int>()
@@ -178,7 +176,12 @@ fn released_too_soon(db: State, id: Text, failure: Int) -> List<Int> {
 }
 
 fn shows_a_pass_was_wrong(db: State, id: Text, check: Check) -> Bool {
-  check.was_released and db.trays.get((id, check.tray))?.first_status() is some(:passed(_))
+  check.verdict is :failed and was_passed(db, id, check.tray)
+}
+
+// Whether a pass once released the tray, wherever it is now.
+pub fn was_passed(db: State, id: Text, tray: Int) -> Bool {
+  db.trays.get((id, tray))?.first_status() is some(:passed(_))
 }
 
 fn recorded(db: State, id: Text, number: Int) -> Check {
@@ -218,7 +221,7 @@ pub spec fn stays_good(db: State, id: Text, measured: Int, tray: Int) -> Bool {
     and (tray < measured or db.trays.row((id, measured))?.first_status() is not some(:passed(_)))
 }
 
-// A pass stands until a failure lists the tray that it measured.
+// A pass stands until a failure puts the tray that it measured in doubt.
 pub spec fn is_good(db: State, id: Text, before: Int, tray: Int) -> Bool {
   db.trays.row((id, tray))?.first_status() is some(:passed(pass))
     and pass < before
@@ -229,26 +232,36 @@ pub spec fn is_good(db: State, id: Text, before: Int, tray: Int) -> Bool {
 }
 
 // The rules in NOTES.md for what a failure lists to be fetched back. `record_failure` claims that
-// it saves the right sorted trays.
+// it saves the right trays as `recalled`.
 pub spec fn is_listed(db: State, id: Text, failure: Int, tray: Int) -> Bool {
-  came_too_late(db, id, failure, tray)
-    or (db.checks.row((id, failure)) is some(check) and check.recalled.has(tray))
+  db.checks.row((id, failure)) is some(check)
+    and (check.recalled.has(tray)
+      or (check.was_released
+        and (tray == check.tray or was_let_through(db, id, failure, check.tray, tray))))
+}
+
+pub spec fn was_let_through(db: State, id: Text, failure: Int, measured: Int, tray: Int) -> Bool {
+  is_in_doubt(db, id, failure, measured, tray)
+    and db.trays.row((id, tray)) is some(row)
+    and not (row.bookings.size > 0 and row.bookings[0].checks_before < failure)
 }
 
 spec fn came_too_late(db: State, id: Text, failure: Int, tray: Int) -> Bool {
-  check = db.checks.row((id, failure)) else return false
-  status = db.trays.row((id, tray))?.first_status()
-  match db.trays.row((id, check.tray))?.first_status() {
-    some(:passed(_)) if check.verdict is :failed => status is some(:passed(pass))
-      and pass < failure
-      and every good in 1..failure {
-        if stood(db, id, good, failure, check.tray) {
-          db.checks.row((id, good)) is some(it) and it.tray < tray
-        }
+  db.checks.row((id, failure)) is some(check)
+    and check.verdict is :failed
+    and is_in_doubt(db, id, failure, check.tray, tray)
+}
+
+// Whether passes had released both trays, and this one is above the measured one's last good tray.
+spec fn is_in_doubt(db: State, id: Text, failure: Int, measured: Int, tray: Int) -> Bool {
+  db.trays.row((id, measured))?.first_status() is some(:passed(_))
+    and db.trays.row((id, tray))?.first_status() is some(:passed(pass))
+    and pass < failure
+    and every good in 1..failure {
+      if stood(db, id, good, failure, measured) {
+        db.checks.row((id, good)) is some(it) and it.tray < tray
       }
-    some(:sorted(_)) => check.was_released and tray == check.tray
-    else => false
-  }
+    }
 }
 
 spec fn stood(db: State, id: Text, number: Int, before: Int, below: Int) -> Bool {
@@ -261,7 +274,7 @@ spec fn stood(db: State, id: Text, number: Int, before: Int, below: Int) -> Bool
 // Whether this check found a bad part that a pass had let through, in the tray or an earlier one.
 spec fn casts_doubt(db: State, id: Text, number: Int, tray: Int) -> Bool {
   db.checks.row((id, number)) is some(check)
-    and check.was_released
+    and check.verdict is :failed
     and check.tray <= tray
     and db.trays.row((id, check.tray))?.first_status() is some(:passed(_))
 }

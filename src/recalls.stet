@@ -7,12 +7,16 @@ import ./invariants { is_valid }
 import ./names
 import ./passes
 import ./passes { stays_good }
+import ./records { Tray }
 import ./state { State }
 
-// A sorted tray, and the first and last of the checks whose faults it was sorted for.
-data SortedTray { number: Int, first: Int, last: Int }
+// A sorted tray. For each of its sortings, `told` has the first and last of the checks whose faults
+// it was sorted for.
+data SortedTray { number: Int, told: List<(Int, Int)> }
 
-fn SortedTray.was_sorted_for(self, failure: Int) -> Bool { @first <= failure <= @last }
+fn SortedTray.was_sorted_for(self, failure: Int) -> Bool {
+  @told.any(((first, last)) => first <= failure <= last)
+}
 
 // The sorted trays to call back if this fault is found in the measured tray now, in order.
 pub fn trays_for(db: State, id: Text, measured: Int, fault: Str) -> List<Int> {
@@ -44,9 +48,11 @@ pub fn trays_for(db: State, id: Text, measured: Int, fault: Str) -> List<Int> {
 }
 
 // What the check's dialog warns of: the sorted trays that a failure may call back, depending on its
-// fault, and each fault that any of them was sorted for. A struck-out tray can't fail at all.
+// fault, and each fault that any of them was sorted for. A struck-out tray can't fail at all, and
+// one that `was_passed` undoes passes if it does.
 pub data Outlook {
   is_struck_out: Bool = false,
+  was_passed: Bool = false,
   sorted: List<Int> = [],
   sorted_for: List<Text> = [],
 }
@@ -69,11 +75,15 @@ export query if_failed(_: User, db: State, machine_id: Text, measured: Int) -> O
   if tray.status is :struck_out(_) { return Outlook { is_struck_out: true } }
 
   near = sorted_near(db, machine_id, measured)
-  Outlook { sorted: near.map(it => it.number), sorted_for: faults_of(db, machine_id, near) }
+  Outlook {
+    was_passed: passes.was_passed(db, machine_id, measured),
+    sorted: near.map(it => it.number),
+    sorted_for: faults_of(db, machine_id, near),
+  }
 }
 
 fn faults_of(db: State, id: Text, trays: [SortedTray]) -> List<Text> {
-  first = trays.map(tray => tray.first).min() else return []
+  first = trays.flat_map(tray => tray.told.map(it => it.0)).min() else return []
   var notes = List<Text>(), keys = Set<Text>()
   for number in first..=db.checks.count_under(id) {
     if db.checks.get((id, number)) is some(check)
@@ -118,10 +128,9 @@ fn sorted_near(db: State, id: Text, measured: Int) -> List<SortedTray> {
     }
 
     if db.trays.get((id, number)) is some(tray)
-        and tray.status is :sorted(sorting)
+        and tray.status is :sorted(_)
         and names.key(tray.part) == part {
-      (first, last) = faults.told_of(db, id, sorting)
-      near.push(SortedTray { number, first, last })
+      near.push(SortedTray { number, told: tray.sortings().map(it => faults.told_of(db, id, it)) })
     }
   }
 
@@ -132,10 +141,15 @@ fn sorted_near(db: State, id: Text, measured: Int) -> List<SortedTray> {
 
 // The rule in NOTES.md for which sorted trays a failure lists.
 pub spec fn must_come_back(db: State, id: Text, measured: Int, fault: Text, tray: Int) -> Bool {
-  is_near(db, id, measured, tray)
-    and db.trays.row((id, tray))?.status is some(:sorted(sorting))
-    and every failure: Int {
-      not (was_told_of(db, id, sorting, failure) and found_fault(db, id, failure, fault))
+  is_near(db, id, measured, tray) and db.trays.row((id, tray)) is some(row) and every failure: Int {
+    not (was_ever_told_of(db, id, row, failure) and found_fault(db, id, failure, fault))
+  }
+}
+
+spec fn was_ever_told_of(db: State, id: Text, tray: Tray, failure: Int) -> Bool {
+  (tray.status is :sorted(latest) and was_told_of(db, id, latest, failure))
+    or any booking in tray.bookings {
+      booking.ended.status is :sorted(earlier) and was_told_of(db, id, earlier, failure)
     }
 }
 
@@ -152,8 +166,8 @@ spec fn is_near(db: State, id: Text, measured: Int, number: Int) -> Bool {
 }
 
 spec fn has_its_faults(db: State, id: Text, tray: SortedTray) -> Bool {
-  db.trays.row((id, tray.number))?.status is some(:sorted(sorting)) and every number: Int {
-    was_told_of(db, id, sorting, number)
-      == (tray.first <= number <= tray.last and db.checks.row((id, number))?.verdict == :failed)
+  db.trays.row((id, tray.number)) is some(row) and every number: Int {
+    was_ever_told_of(db, id, row, number)
+      == (tray.was_sorted_for(number) and db.checks.row((id, number))?.verdict == :failed)
   }
 }

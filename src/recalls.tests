@@ -2,14 +2,17 @@
 import calls { Edit }
 import test_tabs { css }
 import server/scenarios { becomes_true, kill, start }
+import ../share/refusals { another_fault }
 import ./machines
 import ./main { play }
-import ./records { Setup }
+import ./records { Counts, Setup }
 import ./reports
 import ./shop {
-  fail_tray, fix_lathe, lathe_now, log_trays, open_shop, pass_tray, setup_of, Shop, sort_trays,
-  stages,
+  book_trays, fail_tray, fix_lathe, floor_says, job_lines, lathe_now, log_trays, open_shop,
+  pass_tray, refusal, releasing, setup_of, Shop, sign_off_list, sort_tray, sort_trays, stages,
+  the_recall,
 }
+import ./sorting
 
 with scenarios
 
@@ -104,7 +107,117 @@ test "a failure on a waiting tray calls back the sorted trays of its own part" {
   })
 }
 
+// ## Trays that have come back
+
+test "a tray that's sorted again counts as sorted for the faults of both sortings" {
+  play(() => {
+    shop = the_recall()
+    fix_lathe(shop)
+    book_trays(shop, [3, 5, 6])
+    sort_tray(shop, 3, 85, 5)
+    sort_tray(shop, 5, 100, 0)
+    (fault, listed): (Text, List<Int>) = each(("Crack", [3, 4, 5]), ("Bore", [4]), ("Burr", [5]))
+    expect shop.ida.send(Server.recalls.if_failed(shop.lathe, 7)).sorted_for == ["Burr", "Bore"]
+    fail_tray(shop, 7, fault: fault)
+    expect listed_by(shop, 5) == listed and listed_by(shop, 4) == [3, 4, 5, 6]
+  })
+}
+
+test "a new fault stops the release of a tray that's back, and another can come back again"
+    with test_tabs {
+  play(() => {
+    shop = the_recall()
+    fix_lathe(shop)
+    book_trays(shop, [3, 5, 6])
+    sort_tray(shop, 3, 85, 5)
+    sort_tray(shop, 5, 100, 0)
+    shop.bo.send(Server.sorting.claim_tray(shop.lathe, 6))
+    unwarned = releasing(shop.bo, shop.lathe, 6, Counts { good: 100, rejected: 0 })
+    fail_tray(shop, 7, fault: "Crack")
+    expect refusal(() => shop.bo.send(unwarned)) == another_fault
+    expect floor_says(shop) == [
+      "To fetch back: 275 parts",
+      "Held for sorting: 300 parts",
+      "Fetch back tray 4.",
+      "Fetch back trays 3–5.",
+    ]
+
+    // Bookings have answered the first list for trays 3 and 5, so it no longer has a say in them.
+    sign_off_list(shop, 5)
+    expect stages(shop) == "passed passed signed_off to_fetch signed_off claimed held held"
+
+    book_trays(shop, [3])
+    expect job_lines(shop).filter(it => it.starts_with("3:") or it.starts_with("6:"))
+      == ["6: 100 for Bore and Crack", "3: 85 for Crack"]
+    sort_tray(shop, 3, 80, 5)
+    sort_tray(shop, 6, 100, 0)
+  })
+}
+
+// Check 3 listed trays 3–4 for "Burr". Both have come back, and 4 has been sorted and released.
+fn with_a_passed_tray_back() -> Shop {
+  shop = open_shop()
+  log_trays(shop, [100, 100, 100, 100])
+  for tray in [2, 4] { pass_tray(shop, tray) }
+  fail_tray(shop, 4, fault: "Burr")
+  fix_lathe(shop)
+  book_trays(shop, [3, 4])
+  sort_tray(shop, 4, 100, 0)
+  shop
+}
+
+test "a failure on a tray that once passed undoes the later passes, wherever that tray is now" {
+  play(() => {
+    shop = with_a_passed_tray_back()
+    expect lathe_now(shop).last_good?.tray == 2
+    expect refusal(() => pass_tray(shop, 3))
+      == "Tray 3 is held after a failure, so only sorting can release it."
+    log_trays(shop, [100, 100])
+    pass_tray(shop, 6)
+    expect stages(shop) == "passed passed held sorted passed passed"
+    expect lathe_now(shop).last_good?.tray == 6
+
+    (tray, fault, listed): (Int, Text, List<Int>) = each(
+      (3, "Burr", [5, 6]),
+      (3, "Crack", [4, 5, 6]),
+      (4, "Burr", [4, 5, 6]),
+      (5, "Burr", [5, 6]),
+    )
+    fail_tray(shop, tray, fault: fault)
+    expect listed_by(shop, 5) == listed and lathe_now(shop).last_good?.tray == 2
+
+    // The list is on the floor until it's signed off, and its own bookings don't change it.
+    fix_lathe(shop)
+    book_trays(shop, [6])
+    expect lathe_now(shop).unsigned.map(it => it.fetch_back) == [[3, 4], listed]
+    sign_off_list(shop, 5)
+  })
+}
+
+test "a failure on a tray that's back lists nothing if no other has left, and needs no sign-off" {
+  play(() => {
+    shop = with_a_passed_tray_back()
+    fail_tray(shop, 3, fault: "Burr")
+    fix_lathe(shop)
+    expect listed_by(shop, 4).is_empty() and lathe_now(shop).unsigned.map(it => it.number) == [3]
+    expect refusal(() => sign_off_list(shop, 4)) == "That check lists no trays to fetch back."
+  })
+}
+
 // ## The check's dialog
+
+test "the dialog warns that a tray which is back and held was once passed" with test_tabs {
+  play(() => {
+    shop = the_recall()
+    book_trays(shop, [3, 4, 5])
+    tab = shop.ida.open_tab("/machines/{shop.lathe}")
+    tab.click("Check L20")
+    tray = each(3, 5, 7)
+    tab.type("Tray measured", "{tray}")
+    expect tab.is_visible("A pass once released it, so other trays may have to be fetched back")
+      == (tray == 5)
+  })
+}
 
 test "the dialog warns of sorted trays, and offers the fault that they were sorted for"
     with test_tabs {

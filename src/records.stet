@@ -117,6 +117,12 @@ pub fn Tray.first_status(self) -> read Status {
   if @bookings.is_empty() { @status } else { @bookings[0].ended.status }
 }
 
+// Each sorting that has released it, oldest first.
+pub fn Tray.sortings(self) -> List<Sorting> {
+  (@bookings.map(booking => booking.ended.status) + [@status])
+    .filter_map(status => if status is :sorted(sorting) { some(sorting) } else { none })
+}
+
 // Whether it has been booked in since this check, or had been before it.
 pub fn Tray.came_back_after(self, check: Int) -> Bool {
   @bookings.any(booking => booking.checks_before >= check)
@@ -132,7 +138,9 @@ pub type CheckKey = (Text, Int)
 pub type Verdict = passed | failed
 
 // `was_released` marks a failure that came too late to hold the tray that it's about. `recalled`
-// has the sorted trays that a failure called back, since they hadn't been sorted for its fault.
+// has the sorted trays that a failure called back, since they hadn't been sorted for its fault. If
+// its own tray was back and held, it has the rest of its list too, so that a check's row always
+// shows whether it has one.
 pub data Check {
   tray: Int,
   verdict: Verdict,

@@ -65,7 +65,7 @@ export mutation save_counts(
   entry_of(counts)
 }
 
-// `looked_for` has the faults that the sorter was shown. No failure lists a tray that's still
+// `looked_for` has the faults that the sorter was shown. No failure lists a tray while it's
 // held, so this is the last chance to stop one that wasn't sorted for a fault that's known.
 export mutation release(
   edit db: State,

@@ -6,7 +6,7 @@ import widgets/toasts
 import ../../share/refusals
 import ../../src/checks
 import ../../src/floor { Standing, Tile }
-import ../../src/recalls
+import ../../src/recalls { Outlook }
 import ../../src/records { Note, Reason, Verdict }
 import ./form_dialog { FormButtons, FormDialog }
 import ./layout { Field }
@@ -72,11 +72,7 @@ pub view CheckDialog(machine: Standing, on.close) {
           if @is_struck_out and @measured is some(number) {
             <small class="danger">{refusals.struck_out_tray(number)}</small>
           } else {
-            <FailureEffects
-              machine={machine}
-              measured={@measured}
-              sorted={@outlook?.sorted else []}
-            />
+            <FailureEffects machine={machine} measured={@measured} outlook={@outlook else Outlook {}}/>
           }
         </VerdictChoice>
       </fieldset>
@@ -108,7 +104,7 @@ pub view CheckDialog(machine: Standing, on.close) {
   </FormDialog>
 }
 
-view FailureEffects(machine: Standing, measured: Int?, sorted: [Int]) {
+view FailureEffects(machine: Standing, measured: Int?, outlook: Outlook) {
   <small>
     if machine.waiting.is_empty() {
       "Stops the machine"
@@ -120,9 +116,11 @@ view FailureEffects(machine: Standing, measured: Int?, sorted: [Int]) {
     <small class="danger">
       "Tray {number} isn't waiting or held, so released trays may have to be fetched back"
     </small>
+  } else if outlook.was_passed {
+    <small class="danger">"A pass once released it, so other trays may have to be fetched back"</small>
   }
-  if not sorted.is_empty() {
-    <small class="danger">"Sorted {words.numbered(sorted)} may have to be fetched back"</small>
+  if not outlook.sorted.is_empty() {
+    <small class="danger">"Sorted {words.numbered(outlook.sorted)} may have to be fetched back"</small>
   }
 }
 

@@ -48,11 +48,11 @@ proof fn stands_until_listed(db: State, id: Text, pass: Int, before: Int, below:
 // A failure on a passed tray lists what the passes between its last good one and itself released.
 proof fn lists_passes_since(db: State, id: Text, failure: Int, measured: Int, good: Int) {
   require is_valid(db) and id.size <= Size.max_items() and 0 <= good < failure <= Int.max_value()
-  require db.checks.row((id, failure))?.tray == measured and casts_doubt(db, id, failure, measured)
+  require db.trays.row((id, measured))?.first_status() is some(:passed(_))
   require good == 0 or stood(db, id, good, failure, measured)
   require every later in good + 1..failure { not stood(db, id, later, failure, measured) }
   claim every tray: Int {
-    came_too_late(db, id, failure, tray)
+    is_in_doubt(db, id, failure, measured, tray)
       == (db.trays.row((id, tray))?.first_status() is some(:passed(pass)) and good < pass < failure)
   }
 
