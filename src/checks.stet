@@ -68,8 +68,9 @@ export mutation record_failure(
   claim if succeeds and is_valid(old db) { is_valid(db) }
   claim if succeeds and is_valid(old db) {
     db.checks.row((machine_id, result)) is some(saved) and every other: Int {
-      saved.recalled.has(other) == (recalls.must_come_back(old db, machine_id, tray, note, other)
-        or (not saved.was_released and was_let_through(old db, machine_id, result, tray, other)))
+      saved.recalled.has(other)
+        == (recalls.must_come_back(old db, machine_id, tray, note, other)
+          or (not saved.was_released and was_let_through(old db, machine_id, result, tray, other)))
     }
   }
 
@@ -90,7 +91,9 @@ export mutation record_failure(
   was_released = status.is_released()
   number = db.checks.count_under(machine_id) + 1
   var recalled = recalls.trays_for(db, machine_id, tray, note)
-  if not was_released { recalled.append(passes.let_through(db, machine_id, number, tray)) }
+  if not was_released {
+    recalled.append(passes.let_through(db, machine_id, number, tray))
+  }
 
   verdicts.hold_all(edit db.trays, machine_id, number)
   db.checks.insert((machine_id, number), Check {

@@ -6,20 +6,21 @@ import text_search
 import extra/data_table { Query, ServerPage }
 import server/backend { User }
 import ./access
-import ./account { signature, Signature, signed_note, SignedNote }
+import ./account { signature, Signature }
+import ./fetching
+import ./fetching { Out }
 import ./floor { Stage }
-import ./records { CheckKey, Counts, Verdict }
+import ./records { CheckKey, Verdict }
 import ./state { State }
 
-// `counts` are there once the tray has been sorted, and `struck_out` once it has been struck out.
+// A tray as it is now. `rejected` adds up all its sortings, once it has had one.
 pub data TrayLine {
   number: Int,
   stage: Stage,
   part: Text,
   parts: Int,
-  counts: Counts?,
+  rejected: Int?,
   logged: Signature,
-  struck_out: SignedNote?,
 }
 
 pub TrayLine is fields.Fields
@@ -31,12 +32,17 @@ export query trays(_: User, db: State, machine_id: Text, query: Query) -> Server
   var numbers = List.filled_by(db.trays.count_under(machine_id), i => i + 1).reversed()
   if query.is_filtered() {
     wanted = wanted_by(query, numbers.size)
-    numbers.retain(it => wanted.matches(tray_line(db, machine_id, it)))
+
+    // Which trays are out only matters here if some stages are left out.
+    all_out =
+      fetching.among(db, machine_id, if wanted.stages == Stage.all { [] } else { numbers[..] })
+    numbers.retain(it => wanted.matches(tray_line(db, machine_id, it, all_out.get(it))))
   }
 
   page = query.page_of(numbers)
+  out = fetching.among(db, machine_id, page.rows)
   ServerPage {
-    rows: page.rows.map(it => tray_line(db, machine_id, it)),
+    rows: page.rows.map(it => tray_line(db, machine_id, it, out.get(it))),
     total: page.total,
     query: page.query,
   }
@@ -69,16 +75,16 @@ fn Wanted.matches(self, line: TrayLine) -> Bool {
   @words.all(word => text_search.contains("{line.part} {line.logged.by}", word))
 }
 
-pub fn tray_line(db: State, machine_id: Str, number: Int) -> TrayLine {
+fn tray_line(db: State, machine_id: Str, number: Int, out: Out?) -> TrayLine {
   tray = access.tray(db, machine_id, number)
+  sortings = tray.sortings()
   TrayLine {
     number,
-    stage: floor.stage_of(tray.status),
+    stage: floor.stage_now(tray.status, out),
     part: tray.part,
     parts: tray.parts,
-    counts: if tray.status is :sorted(sorting) { sorting.counts } else { none },
+    rejected: if sortings.is_empty() { none } else { sortings.sum(it => Int(it.counts.rejected)) },
     logged: signature(db, tray.logged),
-    struck_out: if tray.status is :struck_out(remark) { signed_note(db, remark) } else { none },
   }
 }
 

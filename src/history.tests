@@ -3,8 +3,11 @@ import server/scenarios { wait }
 import ./checks
 import ./machines
 import ./main { play }
-import ./records { Setup }
-import ./shop { fail_tray, log_trays, logging, open_shop, pass_tray, releasing, setup_of }
+import ./records { Counts, Setup }
+import ./shop {
+  book_trays, fail_tray, log_trays, logging, open_shop, pass_tray, releasing, setup_of,
+  sign_off_list, sort_tray, the_recall,
+}
 import ./sorting
 
 with scenarios
@@ -41,6 +44,30 @@ test "a machine's trays are listed newest first, and can be paged, filtered and 
     filtered =
       shop.ann.send(Server.history.trays(shop.lathe, Query { filter: "stage:sorted,stage:passed" }))
     expect filtered.rows.map(line => line.number) == [2, 1] and filtered.total == 2
+  })
+}
+
+test "the history has each tray's present state, and its rejects from all sortings" with test_tabs {
+  play(() => {
+    shop = the_recall()
+    book_trays(shop, [3, 5])
+    sort_tray(shop, 3, 85, 5)
+    tab = shop.ann.open_tab("/machines/{shop.lathe}")
+    expect column(tab, 2)[2..6] == ["To fetch back", "Held", "To fetch back", "Sorted"]
+    expect column(tab, 5)[2..6] == ["–", "–", "10", "15"]
+
+    is_signed_off = each(false, true)
+    if is_signed_off { sign_off_list(shop, 4) }
+    for (stage, trays) in [
+      ("to_fetch", if is_signed_off { List<Int>() } else { [6, 4] }),
+      ("signed_off", if is_signed_off { [6, 4] } else { List<Int>() }),
+      ("held", [8, 7, 5]),
+      ("sorted", [3]),
+      ("passed", [2, 1]),
+    ] {
+      found = shop.ann.send(Server.history.trays(shop.lathe, Query { filter: "stage:{stage}" }))
+      expect found.rows.map(line => line.number) == trays
+    }
   })
 }
 

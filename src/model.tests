@@ -104,6 +104,12 @@ fn PlainMachine.open_lists(self) -> List<PlainReport> {
   @reports.filter(it => not it.fetch_back.is_empty() and not @signed_off.has(it.number))
 }
 
+fn PlainMachine.shown_stage(self, tray: Int) -> Stage {
+  lists = @reports.filter(report => report.fetch_back.has(tray))
+  if lists.is_empty() { return @trays[tray - 1].stage }
+  if lists.all(report => @signed_off.has(report.number)) { :signed_off } else { :to_fetch }
+}
+
 // The setup has a check due after every third tray.
 fn PlainMachine.condition(self) -> Condition {
   waiting = @numbers_in(:waiting).size
@@ -334,11 +340,13 @@ fn expect_agreement(person: TestClient, id: Str, model: PlainMachine) {
   expect asked_for.map(it => it.fetch_back) == lists_of(model.open_lists())
 
   listed = person.send(Server.history.trays(id, Query { page_size: 100 })).rows.reversed()
-  expect listed.map(line => line.stage) == model.trays.map(tray => tray.stage)
+  expect listed.size == model.trays.size
   for i, tray in model.trays {
     expect listed[i].part == tray.part and listed[i].parts == tray.parts
     expect listed[i].logged.by == crew_names[tray.logger]
-    expect listed[i].counts == if tray.stage is :sorted { some(tray.counts) } else { none }
+    expect listed[i].stage == model.shown_stage(i + 1)
+    expect listed[i].rejected
+      == if tray.stage is :sorted { some(Int(tray.counts.rejected)) } else { none }
   }
 }
 
@@ -381,6 +389,10 @@ fn expect_same_reports(person: TestClient, id: Str, model: PlainMachine) {
       .filled_by(model.trays.size, i => (i + 1, model.trays[i].stage))
       .filter(((number, _)) => model.trays[number - 1].held_by == expected.number)
     expect report.trays.map(line => (line.number, line.stage)) == held
+    for line in report.trays {
+      tray = model.trays[line.number - 1]
+      expect line.counts == if tray.stage is :sorted { some(tray.counts) } else { none }
+    }
   }
 }
 

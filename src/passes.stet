@@ -120,11 +120,13 @@ fn merged(first: [Int], second: [Int]) -> List<Int> {
 }
 
 // The trays that a failure lists because its own was once released by a pass. Those are the ones
-// that passes had released since its last good tray, and that hadn't been booked in. If the measured
-// tray never passed, the bad part casts no doubt on any pass.
+// that passes had released since its last good tray, and that hadn't been booked in. If the
+// measured tray never passed, the bad part casts no doubt on any pass.
 pub fn let_through(db: State, id: Text, failure: Int, measured: Int) -> List<Int> {
   claim if is_valid(db) and failure >= 1 {
-    every tray: Int { result.has(tray) == was_let_through(db, id, failure, measured, tray) }
+    every tray: Int {
+      result.has(tray) == was_let_through(db, id, failure, measured, tray)
+    }
   }
 
   if not was_passed(db, id, measured) { return [] }
@@ -134,7 +136,9 @@ pub fn let_through(db: State, id: Text, failure: Int, measured: Int) -> List<Int
 
 fn passed_since_last_good(db: State, id: Text, failure: Int, measured: Int) -> List<Int> {
   claim if is_valid(db) and failure >= 1 and was_passed(db, id, measured) {
-    every tray: Int { result.has(tray) == is_in_doubt(db, id, failure, measured, tray) }
+    every tray: Int {
+      result.has(tray) == is_in_doubt(db, id, failure, measured, tray)
+    }
   }
 
   good = last_good(db, id, failure, measured) else 0

@@ -110,6 +110,12 @@ pub data Tray {
     and (bookings.is_empty() or status is :held(_) | :claimed(_) | :sorted(_))
 
 pub fn Tray.latest_stay(self) -> Stay { Stay { status: @status, parts: @parts } }
+
+// The stay that followed this many bookings.
+pub fn Tray.stay(self, bookings: Size) -> Stay {
+  if bookings < @bookings.size { @bookings[bookings].ended } else { @latest_stay() }
+}
+
 pub fn Tray.parts_released(self) -> Int { @latest_stay().parts_released() }
 
 // What its own checks made of it, which no booking changes.
@@ -119,8 +125,9 @@ pub fn Tray.first_status(self) -> read Status {
 
 // Each sorting that has released it, oldest first.
 pub fn Tray.sortings(self) -> List<Sorting> {
-  (@bookings.map(booking => booking.ended.status) + [@status])
-    .filter_map(status => if status is :sorted(sorting) { some(sorting) } else { none })
+  (@bookings.map(booking => booking.ended.status) + [@status]).filter_map(
+    status => if status is :sorted(sorting) { some(sorting) } else { none }
+  )
 }
 
 // Whether it has been booked in since this check, or had been before it.

@@ -3,19 +3,45 @@ import calls
 import server/backend { User }
 import ./access
 import ./account { signed_note, SignedNote }
-import ./floor { Failure, Finding }
-import ./history { TrayLine }
+import ./fetching
+import ./floor { Failure, Finding, Stage }
 import ./invariants { is_valid }
 import ./passes { is_last_good }
+import ./records { Counts, Stay, Tray }
 import ./state { State }
 
-// `trays` are those that the failure held, oldest first, even if they've been struck out since.
+// What came of a tray over this failure, whatever has happened to it over a later one. `counts` are
+// there once it has been sorted. If it was listed, `left` is how many parts had left in it.
+pub data Line {
+  key number: Int,
+  stage: Stage,
+  parts: Int,
+  counts: Counts? = none,
+  struck_out: SignedNote? = none,
+  left: Int? = none,
+}
+
+// Where the listed parts are.
+pub data Tally {
+  listed: Int = 0,
+  extra: Int = 0,
+  out: Int = 0,
+  missing: Int = 0,
+  to_sort: Int = 0,
+  good: Int = 0,
+  rejected: Int = 0,
+}
+
+// `trays` are those that the failure held, even if they've been struck out since, and `listed`
+// those that it listed. Each has the oldest first.
 pub data Report {
   machine: Text,
   failure: Failure,
   last_good: Finding?,
   fix: SignedNote?,
-  trays: List<TrayLine>,
+  trays: List<Line>,
+  listed: List<Line>,
+  tally: Tally,
 }
 
 export query of_failure(_: User, db: State, machine_id: Text, number: Int) -> Report {
@@ -26,8 +52,8 @@ export query of_failure(_: User, db: State, machine_id: Text, number: Int) -> Re
   claim if succeeds and is_valid(db) {
     result.failure.number == number
       and floor.has_whole_list(db, machine_id, result.failure)
-      and db.checks.row((machine_id, number)) is some(failure)
-      and is_last_good(db, machine_id, number, failure.tray, result.last_good?.tray)
+      and db.checks.row((machine_id, number)) is some(saved)
+      and is_last_good(db, machine_id, number, saved.tray, result.last_good?.tray)
   }
 
   claim if succeeds {
@@ -44,11 +70,74 @@ export query of_failure(_: User, db: State, machine_id: Text, number: Int) -> Re
 
   // If the machine failed again before it was fixed, the fix is saved under the later failure.
   fixes = db.fixes.all().under(machine_id).from((machine_id, number)).limit(1).values()
+  failure = floor.failure(db, machine_id, number)
+  (listed, tally) = listed_lines(db, machine_id, failure)
   Report {
     machine: machine.setup.name,
-    failure: floor.failure(db, machine_id, number),
+    failure,
     last_good: floor.last_good_before(db, machine_id, number, check.tray),
     fix: fixes.first().map(fix => signed_note(db, fix)),
-    trays: db.trays_held_by((machine_id, number)).map(it => history.tray_line(db, machine_id, it)),
+    trays: db.trays_held_by((machine_id, number)).map(it => held_line(db, machine_id, it)),
+    listed,
+    tally,
+  }
+}
+
+fn held_line(db: State, id: Text, number: Int) -> Line {
+  first = access.tray(db, id, number).stay(0)
+  struck_out = if first.status is :struck_out(remark) {
+    some(signed_note(db, remark))
+  } else {
+    none
+  }
+
+  Line { ..line_for(number, first), struck_out }
+}
+
+fn line_for(number: Int, stay: Stay) -> Line {
+  counts = if stay.status is :sorted(sorting) { some(sorting.counts) } else { none }
+  Line { number, stage: floor.stage_of(stay.status), parts: stay.parts, counts }
+}
+
+fn listed_lines(db: State, id: Text, failure: Failure) -> (List<Line>, Tally) {
+  out = fetching.among(db, id, failure.out)
+  var lines = List<Line>(), tally = Tally {}
+  for number in failure.fetch_back {
+    tray = access.tray(db, id, number)
+    (left, back) = answer_to(failure.number, tray)
+    tally.add(left, back)
+    line = if back is some(stay) {
+      line_for(number, stay)
+    } else {
+      Line { number, stage: floor.stage_now(tray.status, out.get(number)), parts: left }
+    }
+
+    lines.push(Line { ..line, left })
+  }
+
+  (lines, tally)
+}
+
+// The parts that had left in a tray when this failure listed it, and the stay that began with its
+// next booking.
+fn answer_to(failure: Int, tray: Tray) -> (Int, Stay?) {
+  at = tray.bookings.find_where(booking => booking.checks_before >= failure)
+    else return (tray.parts_released(), none)
+  (tray.bookings[at].ended.parts_released(), tray.stay(at + 1))
+}
+
+fn Tally.add(edit self, left: Int, back: Stay?) {
+  @listed += left
+  stay = back else {
+    @out += left
+    return
+  }
+
+  if stay.parts > left { @extra += stay.parts - left } else { @missing += left - stay.parts }
+  if stay.status is :sorted(sorting) {
+    @good += sorting.counts.good
+    @rejected += sorting.counts.rejected
+  } else {
+    @to_sort += stay.parts
   }
 }

@@ -1,8 +1,12 @@
-import test_tabs { css }
-import server/scenarios
+import test_tabs { BrowserTab, css }
+import server/scenarios { kill, start }
+import ./machines
 import ./main { play }
 import ./records { Counts }
-import ./shop { fail_tray, fix_lathe, log_trays, open_shop, pass_tray, releasing }
+import ./shop {
+  book_trays, fail_tray, fix_lathe, floor_says, log_trays, open_shop, pass_tray, recount_tray,
+  releasing, Shop, sign_off_list, sort_tray, stages, the_recall, two_lists,
+}
 import ./sorting
 
 with scenarios
@@ -73,11 +77,122 @@ test "a failure that comes too late lists the released trays since the last good
     tab = shop.ann.open_tab("/")
     tab.click("See the report")
     expect tab.is_visible("Fetch back trays 2–5.")
-    expect tab.texts(css(".report strong")) == ["Tray 1", "Tray 6", "Not fixed yet"]
+    expect tab.texts(css(".report strong"))
+      == ["Tray 1", "Tray 2", "Tray 3", "Tray 4", "Tray 5", "Tray 6", "Not fixed yet"]
 
     shop.bo.send(Server.sorting.claim_tray(shop.lathe, 6))
     shop.bo.send(releasing(shop.bo, shop.lathe, 6, Counts { good: 100, rejected: 0 }))
     fail_tray(shop, 6)
     expect shop.ann.send(Server.reports.of_failure(shop.lathe, 5)).failure.fetch_back == [6]
+  })
+}
+
+// ## The listed trays
+
+fn open_report(shop: Shop, failure: Int) -> BrowserTab {
+  shop.ann.open_tab("/machines/{shop.lathe}/failures/{failure}")
+}
+
+// The listed parts in all, and those that are extra, out, missing, still to sort, good and
+// rejected.
+fn listed_totals(tab: BrowserTab) -> Text { tab.texts(css(".listed dd")).join(" ") }
+
+fn outcomes(tab: BrowserTab) -> List<Text> { tab.texts(css(".outcome small")) }
+
+test "a report has a row for each listed tray, and totals their parts apart" with test_tabs {
+  play(() => {
+    shop = the_recall()
+    tab = open_report(shop, 4)
+    expect tab.texts(css(".report strong"))[1..7] == [3, 4, 5, 6, 7, 8].map(it => Text("Tray {it}"))
+    expect listed_totals(tab) == "380 0 380 0 0 0 0"
+
+    book_trays(shop, [3, 5, 6])
+    sort_tray(shop, 3, 85, 5)
+    recount_tray(shop, 5, 60, note: "40 already shipped")
+    sort_tray(shop, 5, 48, 12)
+    recount_tray(shop, 6, 102)
+    tab.reload()
+    expect tab.texts(css(".listed dt"))
+      == ["In all", "Extra", "Out", "Missing", "Still to sort", "Good", "Rejected"]
+    expect listed_totals(tab) == "380 2 90 40 102 133 17"
+    expect tab.texts(css("main > .stats dd:first-of-type")) == ["200 parts", "200 parts", "0", "0"]
+    expect tab.texts(css(".report .badge"))
+      == ["Last good", "Sorted", "To fetch back", "Sorted", "Held", "Held", "Held"]
+    expect outcomes(tab)[..4]
+      == ["85 good and 5 rejected", "Not booked in", "48 good and 12 rejected", "Not sorted yet"]
+    expect tab.is_visible("100 parts listed, 40 missing · failed the check")
+      and tab.is_visible("100 parts listed, 2 extra")
+
+    burr = open_report(shop, 2)
+    expect burr.texts(css(".stats dd:first-of-type")) == ["200 parts", "0 parts", "180", "20"]
+    expect outcomes(burr) == ["90 good and 10 rejected", "90 good and 10 rejected"]
+  })
+}
+
+test "both of a tray's lists show the booking that answered them" with test_tabs {
+  play(() => {
+    shop = two_lists()
+    book_trays(shop, [5])
+    sort_tray(shop, 5, 97, 3)
+    expect listed_totals(open_report(shop, 4)) == "200 0 100 0 0 97 3"
+    expect listed_totals(open_report(shop, 5)) == "400 0 300 0 0 97 3"
+    expect outcomes(open_report(shop, each(4, 5))).has("97 good and 3 rejected")
+  })
+}
+
+test "a report keeps the counts of its own booking when the tray comes back again" with test_tabs {
+  play(() => {
+    shop = the_recall()
+    fix_lathe(shop)
+    book_trays(shop, [3, 5, 6])
+    sort_tray(shop, 3, 85, 5)
+    sort_tray(shop, 5, 100, 0)
+    fail_tray(shop, 7, fault: "Crack")
+    expect listed_totals(open_report(shop, 5)) == "275 0 275 0 0 0 0"
+    book_trays(shop, [3])
+    sort_tray(shop, 3, 80, 5)
+    (bore, crack) = (open_report(shop, 4), open_report(shop, 5))
+    expect outcomes(bore)[0] == "85 good and 5 rejected"
+      and listed_totals(bore) == "380 0 90 0 100 185 5"
+    expect outcomes(crack)[0] == "80 good and 5 rejected"
+      and listed_totals(crack) == "275 0 190 0 0 80 5"
+  })
+}
+
+test "a retired machine's trays are booked in after the sign-off and a restart" with test_tabs {
+  play(() => {
+    shop = open_shop()
+    log_trays(shop, [100, 100, 100, 100])
+    for tray in [2, 4] { pass_tray(shop, tray) }
+    fail_tray(shop, 4, fault: "Burr")
+    fix_lathe(shop)
+    shop.supervisor.send(Server.machines.set_retired(shop.lathe, true))
+    book_trays(shop, [3])
+    sign_off_list(shop, 3)
+    expect floor_says(shop) == ["To fetch back: 0 parts", "Held for sorting: 100 parts"]
+    expect stages(shop) == "passed passed held signed_off"
+    expect listed_totals(open_report(shop, 3)) == "200 0 100 0 100 0 0"
+
+    kill()
+    start([])
+    book_trays(shop, [4])
+    sort_tray(shop, 4, 99, 1)
+    tab = open_report(shop, 3)
+    expect tab.is_visible("Signed off trays 3–4: Shipped")
+    expect listed_totals(tab) == "200 0 0 0 100 99 1"
+  })
+}
+
+test "a listed tray with no good parts has a row, and adds nothing" with test_tabs {
+  play(() => {
+    shop = open_shop()
+    log_trays(shop, [100, 100])
+    fail_tray(shop, 2, fault: "Burr")
+    sort_tray(shop, 1, 0, 100)
+    sort_tray(shop, 2, 100, 0)
+    fail_tray(shop, 2, fault: "Crack")
+    tab = open_report(shop, 2)
+    expect listed_totals(tab) == "100 0 100 0 0 0 0"
+    expect outcomes(tab) == ["It had no good parts, so there's nothing to fetch", "Not booked in"]
   })
 }

@@ -22,14 +22,15 @@ view FloorScreen() at "/" in Shell {
       <button on.click={@is_adding = true}><Icon name={icons.plus}/>"Add machine"</button>
     }
   </header>
+  if not @on_floor.is_empty() or @machines.any(machine => not machine.held.is_empty()) {
+    <Totals machines={@machines}/>
+  }
   if @on_floor.is_empty() {
     <div class="empty">
       <Icon name={icons.factory}/>
       <h2>"No machines yet"</h2>
       <p>"Once a supervisor has added one, its trays are logged here."</p>
     </div>
-  } else {
-    <Totals machines={@machines}/>
   }
   <div class="cards">
     for machine in @on_floor {

@@ -53,7 +53,7 @@ view TrayCell(machine_id: Str, line: TrayLine, field: Str) {
     "stage" => <StageBadge stage={line.stage}/>
     "part" => "{line.part}"
     "parts" => "{line.parts.with_commas()}"
-    "rejected" => if line.counts is some(counts) { {counts.rejected.with_commas()} } else { "–" }
+    "rejected" => if line.rejected is some(count) { {count.with_commas()} } else { "–" }
     "at" => "{locale.date_time(line.logged.at)}"
     else => "{line.logged.by}"
   }

@@ -72,7 +72,11 @@ pub view CheckDialog(machine: Standing, on.close) {
           if @is_struck_out and @measured is some(number) {
             <small class="danger">{refusals.struck_out_tray(number)}</small>
           } else {
-            <FailureEffects machine={machine} measured={@measured} outlook={@outlook else Outlook {}}/>
+            <FailureEffects
+              machine={machine}
+              measured={@measured}
+              outlook={@outlook else Outlook {}}
+            />
           }
         </VerdictChoice>
       </fieldset>
@@ -117,10 +121,14 @@ view FailureEffects(machine: Standing, measured: Int?, outlook: Outlook) {
       "Tray {number} isn't waiting or held, so released trays may have to be fetched back"
     </small>
   } else if outlook.was_passed {
-    <small class="danger">"A pass once released it, so other trays may have to be fetched back"</small>
+    <small class="danger">
+      "A pass once released it, so other trays may have to be fetched back"
+    </small>
   }
   if not outlook.sorted.is_empty() {
-    <small class="danger">"Sorted {words.numbered(outlook.sorted)} may have to be fetched back"</small>
+    <small class="danger">
+      "Sorted {words.numbered(outlook.sorted)} may have to be fetched back"
+    </small>
   }
 }
 

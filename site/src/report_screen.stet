@@ -1,9 +1,8 @@
-// One failure: the trays that it held, and what sorting found in each. Read downward, the rejects
-// show where the fault began.
+// One failure: the trays that it held or listed, and what sorting found in each. Read downward, the
+// rejects show where the fault began.
 import icons { Icon }
 import ../../src/account
-import ../../src/history { TrayLine }
-import ../../src/reports { Report }
+import ../../src/reports { Line, Report, Tally }
 import ./count_card { CountsGauge }
 import ./shell { Shell }
 import ./sign_off { SignOffDialog }
@@ -14,6 +13,7 @@ import ./words { signed }
 view ReportScreen(id: Text, number: Int) at "/machines/{id}/failures/{number}" in Shell {
   live me = await Server.account.me()
   live report = await Server.reports.of_failure(id, number)
+  live lines = (@report.trays + @report.listed).sorted_by(line => line.number)
   var is_signing = false
 
   <title>"Failure on {@report.machine}"</title>
@@ -26,16 +26,17 @@ view ReportScreen(id: Text, number: Int) at "/machines/{id}/failures/{number}" i
     if is_open(@report.failure) and @me.duties.has(:sign_off_lists) {
       <button on.click={@is_signing = true}><Icon name={icons.signature}/>"Sign off list"</button>
     }
-    if @report.trays.any(tray => tray.stage is :held) {
+    if @lines.any(tray => tray.stage is :held) {
       <a class="button primary" href="/sorting">"Go to sorting"</a>
     }
   </header>
   <FailureRecord failure={@report.failure}/>
   <Totals trays={@report.trays.filter(tray => tray.stage is not :struck_out)}/>
+  if not @report.listed.is_empty() { <ListedTotals tally={@report.tally}/> }
   <ul class="list report">
     <LastGoodRow machine_id={id} report={@report}/>
-    for tray in @report.trays key tray.number {
-      <HeldRow machine_id={id} tray={tray} was_measured={tray.number == @report.failure.tray}/>
+    for tray in @lines {
+      <ReportRow machine_id={id} tray={tray} was_measured={tray.number == @report.failure.tray}/>
     }
     <li>
       if @report.fix is some(fix) {
@@ -52,7 +53,7 @@ view ReportScreen(id: Text, number: Int) at "/machines/{id}/failures/{number}" i
   }
 }
 
-view Totals(trays: [TrayLine]) {
+view Totals(trays: [Line]) {
   live sorted = trays.filter_map(tray => tray.counts)
   live good = @sorted.sum(counts => Int(counts.good))
   live rejected = @sorted.sum(counts => Int(counts.rejected))
@@ -80,6 +81,25 @@ view Totals(trays: [TrayLine]) {
   </dl>
 }
 
+view ListedTotals(tally: Tally) {
+  <section class="listed" aria-label="Listed parts">
+    <h2>"Listed parts"</h2>
+    <dl class="stats">
+      <Figure label="In all" count={tally.listed}/>
+      <Figure label="Extra" count={tally.extra}/>
+      <Figure label="Out" count={tally.out}/>
+      <Figure label="Missing" count={tally.missing}/>
+      <Figure label="Still to sort" count={tally.to_sort}/>
+      <Figure label="Good" count={tally.good}/>
+      <Figure label="Rejected" count={tally.rejected}/>
+    </dl>
+  </section>
+}
+
+view Figure(label: Str, count: Int) {
+  <div><dt>{label}</dt><dd>{count.with_commas()}</dd></div>
+}
+
 fn share(count: Int, sorted: Int) -> Text {
   if sorted == 0 { return "Nothing sorted yet" }
   "{(F64(count) * 100.0 / F64(sorted)).to_fixed(1)}% of those sorted"
@@ -100,12 +120,12 @@ view LastGoodRow(machine_id: Str, report: Report) {
   </li>
 }
 
-view HeldRow(machine_id: Str, tray: TrayLine, was_measured: Bool) {
+view ReportRow(machine_id: Str, tray: Line, was_measured: Bool) {
   <li>
     <div>
       <a href="/machines/{machine_id}/trays/{tray.number}"><strong>"Tray {tray.number}"</strong></a>
       <small>
-        if tray.stage is :struck_out { "Not counted" } else { {words.parts(tray.parts)} }
+        if tray.stage is :struck_out { "Not counted" } else { {contents(tray)} }
         if was_measured { " · " <b class="danger">"failed the check"</b> }
       </small>
     </div>
@@ -113,6 +133,10 @@ view HeldRow(machine_id: Str, tray: TrayLine, was_measured: Bool) {
       if tray.struck_out is some(reason) {
         <span>{reason.note}</span>
         <small>{signed(reason.made)}</small>
+      } else if tray.left == 0 {
+        <small>"It had no good parts, so there's nothing to fetch"</small>
+      } else if tray.stage is :to_fetch | :signed_off {
+        <small>"Not booked in"</small>
       } else {
         <CountsGauge
           good={tray.counts?.good else 0}
@@ -126,4 +150,14 @@ view HeldRow(machine_id: Str, tray: TrayLine, was_measured: Bool) {
     </div>
     <StageBadge stage={tray.stage}/>
   </li>
+}
+
+fn contents(tray: Line) -> Text {
+  left = tray.left else return words.parts(tray.parts)
+  listed: Text = "{words.parts(left)} listed"
+  if tray.parts < left {
+    return "{listed}, {(left - tray.parts).with_commas()} missing"
+  }
+
+  if tray.parts > left { "{listed}, {(tray.parts - left).with_commas()} extra" } else { listed }
 }
