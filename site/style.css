@@ -128,6 +128,8 @@ h1 .badge { vertical-align: middle; letter-spacing: 0 }
 .report > li { display: grid; grid-template-columns: 2fr 3fr 8rem; gap: 0.4rem 2rem; align-items: center; overflow-wrap: anywhere }
 .report > li > :only-child { grid-column: 1 / -1 }
 .report .badge { justify-self: end }
+.listed .stats { margin-block-end: 0.5rem }
+.booking { justify-content: space-between }
 .outcome { display: grid; gap: 0.3rem }
 .outcome .gauge { height: 0.8rem; border-radius: 3px; print-color-adjust: exact }
 

@@ -1,13 +1,14 @@
 // An out tray is booked in, and is then held like any other.
 import tasks
-import test_tabs
-import server/scenarios { kill, start }
+import test_tabs { css }
+import server/scenarios { becomes_true, kill, start }
 import ./corrections
 import ./main { play }
 import ./records { Counts }
 import ./shop {
   book_trays, booking, fail_tray, fix_lathe, floor_says, job_lines, lathe_now, log_trays, open_shop,
-  recount_tray, refusal, releasing, Shop, sort_tray, stages, strike_tray, the_recall, two_lists,
+  recount_tray, refusal, releasing, Shop, sign_off_list, sort_tray, stages, strike_tray, the_recall,
+  two_lists,
 }
 import ./sorting
 import ./story
@@ -156,5 +157,65 @@ test "when two people book in a tray at the same moment, it gets one booking and
       expect job_lines(shop) == ["5: 100 for Bore", "7: 100 for Bore", "8: 100 for Bore"]
       expect lathe_now(shop).to_fetch.sum(tile => tile.parts) == 280
     })
+  })
+}
+
+// ## The screens
+
+test "an operator books in a tray from its screen, even after the sign-off, and it's one job" {
+  play(() => {
+    shop = the_recall()
+    (is_signed_off, badge) = each((false, "To fetch back"), (true, "Signed off"))
+    if is_signed_off { sign_off_list(shop, 4) }
+    tab = shop.ann.open_tab("/machines/{shop.lathe}/trays/3")
+    expect tab.texts(css("h1")) == ["Tray 3 {badge}"] and tab.is_visible("L20 · Pin · 90 parts")
+    tab.click("Book in 1 tray")
+    expect tab.is_visible("Book in tray 3 of L20?")
+      and tab.is_visible("90 parts will be held for sorting. It can't be undone.")
+    tab.click("Cancel")
+    expect job_lines(shop).size == 2
+    tab.click("Book in 1 tray")
+    tab.click("Book in")
+    expect tab.texts(css("h1")) == ["Tray 3 Held"] and tab.count(css("main button")) == 0
+    expect not shop.ida.open_tab(tab.address()).is_visible("Strike out")
+
+    tab.visit("/sorting")
+    expect tab.texts(css(".hold li small"))
+      == ["90 parts · Pin · Fetched back", "100 parts · Pin", "100 parts · Pin"]
+    tab.click("Claim tray 3 of L20")
+    expect tab.has_text(css(".count-card"), "Fetched back") and tab.is_visible("Look for: Bore")
+  })
+}
+
+test "an operator ticks trays on a report, and books them in together" {
+  play(() => {
+    shop = the_recall()
+    tab = shop.ann.open_tab("/machines/{shop.lathe}/failures/4")
+    expect tab.is_disabled("Book in trays")
+    for tray in [3, 4, 5, 4] { tab.click("Tray {tray} is back") }
+    tab.click("Book in 2 trays")
+    expect tab.is_visible("Book in trays 3 and 5 of L20?")
+    tab.click("Book in")
+    expect tab.is_visible("Fetch back trays 4 and 6.") and tab.is_disabled("Book in trays")
+
+    tab.click("Tick all that are out")
+    tab.click("Book in 2 trays")
+    tab.click("Book in")
+    expect tab.is_visible("None of this list is out. It needs signing off.")
+    expect tab.count(css("main input")) == 0 and job_lines(shop).size == 6
+  })
+}
+
+test "if someone books in one of the trays while the question is open, the rest stay out" {
+  play(() => {
+    shop = the_recall()
+    tab = shop.bo.open_tab("/machines/{shop.lathe}/failures/4")
+    for tray in [4, 5] { tab.click("Tray {tray} is back") }
+    tab.click("Book in 2 trays")
+    book_trays(shop, [5])
+    expect becomes_true(15s, () => tab.count(css(".outcome input")) == 3)
+    tab.click("Book in")
+    expect tab.screen().contains("Tray 5 isn't out, so nothing was booked in.")
+    expect stages(shop) == "passed passed to_fetch to_fetch held to_fetch held held"
   })
 }

@@ -15,6 +15,7 @@ pub data Job {
   key number: Int,
   part: Text,
   parts: Int,
+  is_fetched_back: Bool,
   claim: Claim? = none,
   entry: Entry = Entry {},
   is_mine: Bool = false,
@@ -134,7 +135,13 @@ fn jobs_by_failure(user: User, db: State, machine_id: Str) -> Map<Int, List<Job>
 }
 
 fn job(user: User, db: State, key: TrayKey, tray: Tray) -> Job {
-  unclaimed = Job { number: key.1, part: tray.part, parts: tray.parts }
+  unclaimed = Job {
+    number: key.1,
+    part: tray.part,
+    parts: tray.parts,
+    is_fetched_back: not tray.bookings.is_empty(),
+  }
+
   :claimed(sorting) = tray.status else return unclaimed
   Job {
     ..unclaimed,

@@ -3,6 +3,8 @@ import calls
 import server/backend { User }
 import ./access
 import ./account { signed_note, SignedNote }
+import ./bookings
+import ./bookings { Arrival }
 import ./fetching
 import ./floor { Failure, Finding, Stage }
 import ./invariants { is_valid }
@@ -11,7 +13,8 @@ import ./records { Counts, Stay, Tray }
 import ./state { State }
 
 // What came of a tray over this failure, whatever has happened to it over a later one. `counts` are
-// there once it has been sorted. If it was listed, `left` is how many parts had left in it.
+// there once it has been sorted. If it was listed, `left` is how many parts had left in it, and
+// `arrival` is there to be booked in while it's out.
 pub data Line {
   key number: Int,
   stage: Stage,
@@ -19,6 +22,7 @@ pub data Line {
   counts: Counts? = none,
   struck_out: SignedNote? = none,
   left: Int? = none,
+  arrival: Arrival? = none,
 }
 
 // Where the listed parts are.
@@ -109,7 +113,9 @@ fn listed_lines(db: State, id: Text, failure: Failure) -> (List<Line>, Tally) {
     line = if back is some(stay) {
       line_for(number, stay)
     } else {
-      Line { number, stage: floor.stage_now(tray.status, out.get(number)), parts: left }
+      found = out.get(number)
+      arrival = found.map(it => bookings.arrival(number, it))
+      Line { number, stage: floor.stage_now(tray.status, found), parts: left, arrival }
     }
 
     lines.push(Line { ..line, left })

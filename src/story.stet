@@ -7,10 +7,10 @@ import ./bookings
 import ./bookings { Arrival }
 import ./corrections { Subject }
 import ./fetching
-import ./floor { Failure, Finding }
+import ./floor { Failure, Finding, Stage }
 import ./invariants { is_valid }
 import ./passes { is_listed }
-import ./records { Counts, Tray, TrayKey }
+import ./records { Check, CheckKey, Counts, Recount, Status, Tray, TrayKey }
 import ./state { State }
 
 pub type Happening =
@@ -19,6 +19,7 @@ pub type Happening =
   | passed(Finding)
   | held(Finding)
   | failed_again(Finding)  // This tray was measured after a check had released it or held it.
+  | booked_in(parts: Int, cause: Finding)
   | claimed
   | sorted(Counts)
   | struck_out(note: Text)
@@ -29,6 +30,7 @@ pub data Event { what: Happening, made: Signature }
 // are those that the user may make, and `arrival` is there to be booked in if the tray is out.
 pub data Story {
   subject: Subject,
+  stage: Stage,
   machine: Text,
   part: Text,
   events: List<Event>,
@@ -46,13 +48,12 @@ export query of_tray(user: User, db: State, machine_id: Text, number: Int) -> St
   machine = access.machine(db, machine_id)
   tray = access.tray(db, machine_id, number)
   out = fetching.among(db, machine_id, [number]).get(number)
-  events = logging(db, tray) + checking(db, (machine_id, number), tray) + closing(db, tray)
   Story {
     subject: corrections.subject(machine_id, number, tray),
+    stage: floor.stage_now(tray.status, out),
     machine: machine.setup.name,
     part: tray.part,
-    // A tray that's logged on a stopped machine is held by a failure that's older than it is.
-    events: events.sorted_by(event => max(event.made.at, tray.logged.at)),
+    events: events_of(db, (machine_id, number), tray),
     listed_by: failures_listing(db, (machine_id, number), tray),
     corrections: access.corrections(user, tray, db.was_measured((machine_id, number))),
     arrival: out.map(it => bookings.arrival(number, it)),
@@ -109,39 +110,77 @@ fn failures_listing(db: State, key: TrayKey, tray: Tray) -> List<Failure> {
   listing
 }
 
-fn logging(db: State, tray: Tray) -> List<Event> {
-  first_count: Int = tray.recounts.first()?.was else tray.parts
-  var events: List<Event> = [Event { what: :logged(first_count), made: signature(db, tray.logged) }]
-  for recount in tray.recounts {
-    what = Happening.recounted(recount.was, recount.became, recount.remark.note)
-    events.push(Event { what, made: signature(db, recount.remark.made) })
-  }
+// The rows say which stay each thing belongs to, so only the order within one goes by the clock.
+fn events_of(db: State, key: TrayKey, tray: Tray) -> List<Event> {
+  first_check = tray.first_status().check_number()
+  failures =
+    db.checks.all_with_key(it => it.measured, key).to_list().filter(row => row.0.1 != first_check)
 
-  events
-}
-
-fn checking(db: State, key: TrayKey, tray: Tray) -> List<Event> {
   var events = List<Event>()
-  deciding = tray.status.check_number()
-  if deciding is some(number) {
-    found = floor.finding(db, number, access.check(db, key.0, number))
-    events.push(Event {
-      what: if tray.status is :passed(_) { :passed(found) } else { :held(found) },
-      made: found.made,
-    })
-  }
+  for i in 0..=tray.bookings.size {
+    (began, ended) = (tray.bookings.get(i - 1), tray.bookings.get(i))
+    stay = tray.stay(i)
+    recounts = tray.recounts[
+      (began?.recounts_before else 0)..(ended?.recounts_before else tray.recounts.size)
+    ]
+    parts: Int = recounts.first()?.was else stay.parts
+    (opening, during) = if began is some(booking) {
+      cause = deciding_check(db, key.0, stay.status) else panic("a booked-in tray has a failure")
+      (Event { what: :booked_in(parts, cause), made: signature(db, booking.made) }, List<Event>())
+    } else {
+      (
+        Event { what: :logged(parts), made: signature(db, tray.logged) },
+        deciding(db, key.0, stay.status),
+      )
+    }
 
-  for ((_, number), check) in db.checks.all_with_key(it => it.measured, key).to_list() {
-    if number == deciding { continue }
-    found = floor.finding(db, number, check)
-    events.push(Event { what: :failed_again(found), made: found.made })
+    found = failures.filter(row => {
+      (began?.checks_before else 0) < row.0.1 <= (ended?.checks_before else row.0.1)
+    })
+
+    // A tray that's logged on a stopped machine is held by a failure that's older than it is.
+    middle = (
+      recounts.map(it => correcting(db, it))
+        + during
+        + failing(db, found, false)
+        + closing(db, stay.status)
+    ).sorted_by(event => max(event.made.at, opening.made.at))
+    events.append([opening] + middle + failing(db, found, true))
   }
 
   events
 }
 
-fn closing(db: State, tray: Tray) -> List<Event> {
-  match tray.status {
+fn correcting(db: State, recount: Recount) -> Event {
+  what = Happening.recounted(recount.was, recount.became, recount.remark.note)
+  Event { what, made: signature(db, recount.remark.made) }
+}
+
+fn deciding_check(db: State, id: Str, status: Status) -> Finding? {
+  number = try status.check_number()
+  floor.finding(db, number, access.check(db, id, number))
+}
+
+fn deciding(db: State, id: Str, status: Status) -> List<Event> {
+  found = deciding_check(db, id, status) else return []
+  [
+    Event {
+      what: if status is :passed(_) { :passed(found) } else { :held(found) },
+      made: found.made,
+    },
+  ]
+}
+
+// Those of these failures that came after a release, or else those that came before one.
+fn failing(db: State, failures: [(CheckKey, Check)], was_released: Bool) -> List<Event> {
+  failures.filter(row => row.1.was_released == was_released).map((((_, number), check)) => {
+    found = floor.finding(db, number, check)
+    Event { what: :failed_again(found), made: found.made }
+  })
+}
+
+fn closing(db: State, status: Status) -> List<Event> {
+  match status {
     :claimed(sorting) => [Event { what: :claimed, made: signature(db, sorting.sorter) }]
     :sorted(sorting) => [
       Event { what: :sorted(sorting.counts), made: signature(db, sorting.sorter) },

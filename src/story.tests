@@ -1,7 +1,10 @@
 import test_tabs { css }
 import server/scenarios { wait }
 import ./main { play }
-import ./shop { fail_tray, log_trays, open_shop, pass_tray, releasing, stages }
+import ./shop {
+  book_trays, fail_tray, log_trays, open_shop, pass_tray, recount_tray, releasing, sort_tray,
+  stages, the_recall,
+}
 import ./sorting
 
 with scenarios
@@ -69,6 +72,46 @@ test "a tray that fails after its release carries a warning, here and on the flo
       "Logged with 100 parts",
       "Released when tray 2 passed",
       "Measured, and failed: Bore oversize",
+    ]
+  })
+}
+
+test "a tray's screen has each release, booking, correction and sorting, in order" with test_tabs {
+  play(() => {
+    shop = the_recall()
+    book_trays(shop, [3, 5])
+    sort_tray(shop, 3, 85, 5)
+    fail_tray(shop, 3, fault: "Crack")
+    book_trays(shop, [3])
+    recount_tray(shop, 3, 84)
+    fail_tray(shop, 3, fault: "Length")
+    sort_tray(shop, 3, 80, 4)
+
+    tab = shop.ann.open_tab("/machines/{shop.lathe}/trays/3")
+    expect tab.texts(css(".story p")) == [
+      "Logged with 100 parts",
+      "Held because tray 4 failed: Burr",
+      "Sorted and released: 90 good and 10 rejected",
+      "Booked in with 90 parts, and held because tray 5 failed: Bore",
+      "Sorted and released: 85 good and 5 rejected",
+      "Measured, and failed: Crack",
+      "Booked in with 85 parts, and held because tray 3 failed: Crack",
+      "Corrected from 85 to 84 parts: Weighed it",
+      "Measured, and failed: Length",
+      "Sorted and released: 80 good and 4 rejected",
+    ]
+    expect tab.texts(css(".story small")).map(line => Text(line.cut(' ').0)).join(" ")
+      == "ann ida bo ann bo ida ann ida ida bo"
+    expect tab.texts(css(".story small")).all(line => line.contains("Mar 1, 2027"))
+    expect tab.texts(css("h1")) == ["Tray 3 Sorted"]
+    expect not tab.is_visible("This tray has to be fetched back")
+
+    tab.visit("/machines/{shop.lathe}/trays/5")
+    expect tab.texts(css(".story p")) == [
+      "Logged with 100 parts",
+      "Released when tray 6 passed",
+      "Measured, and failed: Bore",
+      "Booked in with 100 parts, and held because tray 5 failed: Bore",
     ]
   })
 }

@@ -57,7 +57,7 @@ pub view CountCard(hold: Hold, job: Job) {
   >
     <hgroup>
       <h2>"{hold.machine} · tray {job.number}"</h2>
-      <p>"{words.parts(job.parts)} · {job.part}"</p>
+      <p>{words.job(job)}</p>
     </hgroup>
     <p class="alert danger">"Look for: {hold.look_for.join("; ")}"</p>
     <div class="pair">

@@ -3,6 +3,7 @@
 import icons { Icon }
 import ../../src/account
 import ../../src/reports { Line, Report, Tally }
+import ./book_in { BookInButton }
 import ./count_card { CountsGauge }
 import ./shell { Shell }
 import ./sign_off { SignOffDialog }
@@ -14,6 +15,8 @@ view ReportScreen(id: Text, number: Int) at "/machines/{id}/failures/{number}" i
   live me = await Server.account.me()
   live report = await Server.reports.of_failure(id, number)
   live lines = (@report.trays + @report.listed).sorted_by(line => line.number)
+  live out = @report.listed.filter_map(line => line.arrival)
+  var ticked = Set<Int>()
   var is_signing = false
 
   <title>"Failure on {@report.machine}"</title>
@@ -33,10 +36,35 @@ view ReportScreen(id: Text, number: Int) at "/machines/{id}/failures/{number}" i
   <FailureRecord failure={@report.failure}/>
   <Totals trays={@report.trays.filter(tray => tray.stage is not :struck_out)}/>
   if not @report.listed.is_empty() { <ListedTotals tally={@report.tally}/> }
+  if not @out.is_empty() {
+    <div class="row booking">
+      <label>
+        <input
+          type="checkbox"
+          checked={@out.all(it => @ticked.has(it.number))}
+          on.change={@ticked = if checked { Set.of(@out.map(it => it.number)) } else { Set() }}
+        />
+        "Tick all that are out"
+      </label>
+      <BookInButton
+        machine_id={id}
+        machine={@report.machine}
+        arrivals={@out.filter(it => @ticked.has(it.number))}
+      />
+    </div>
+  }
   <ul class="list report">
     <LastGoodRow machine_id={id} report={@report}/>
     for tray in @lines {
-      <ReportRow machine_id={id} tray={tray} was_measured={tray.number == @report.failure.tray}/>
+      <ReportRow
+        machine_id={id}
+        tray={tray}
+        was_measured={tray.number == @report.failure.tray}
+        is_ticked={@ticked.has(tray.number)}
+        on.tick={
+          if value { _ = @ticked.add(tray.number) } else { _ = @ticked.swap_remove(tray.number) }
+        }
+      />
     }
     <li>
       if @report.fix is some(fix) {
@@ -120,7 +148,7 @@ view LastGoodRow(machine_id: Str, report: Report) {
   </li>
 }
 
-view ReportRow(machine_id: Str, tray: Line, was_measured: Bool) {
+view ReportRow(machine_id: Str, tray: Line, was_measured: Bool, is_ticked: Bool, on.tick: Bool) {
   <li>
     <div>
       <a href="/machines/{machine_id}/trays/{tray.number}"><strong>"Tray {tray.number}"</strong></a>
@@ -135,8 +163,12 @@ view ReportRow(machine_id: Str, tray: Line, was_measured: Bool) {
         <small>{signed(reason.made)}</small>
       } else if tray.left == 0 {
         <small>"It had no good parts, so there's nothing to fetch"</small>
-      } else if tray.stage is :to_fetch | :signed_off {
+      } else if tray.arrival is not none {
         <small>"Not booked in"</small>
+        <label>
+          <input type="checkbox" checked={is_ticked} on.change={on.tick(checked)}/>
+          "Tray {tray.number} is back"
+        </label>
       } else {
         <CountsGauge
           good={tray.counts?.good else 0}

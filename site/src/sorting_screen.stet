@@ -80,7 +80,7 @@ view JobRow(hold: Hold, job: Job, may_oversee: Bool) {
       <a href="/machines/{hold.machine_id}/trays/{job.number}">
         <strong>"Tray {job.number}"</strong>
       </a>
-      <small>"{words.parts(job.parts)} · {job.part}"</small>
+      <small>{words.job(job)}</small>
       if job.claim is some(claim) and not job.is_mine {
         <small>
           "{claim.sorter.by} claimed it "

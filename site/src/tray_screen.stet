@@ -1,10 +1,11 @@
-// One tray: where it stands, how it got there, and the buttons that correct it.
+// One tray: where it stands, how it got there, and the buttons that correct it or book it in.
 import icons { Icon }
 import ../../src/access { Correction }
 import ../../src/story { Event, Happening }
+import ./book_in { BookInButton }
 import ./correct_tray { CorrectionDialog }
 import ./shell { Shell }
-import ./standing { FailureRecord, is_open }
+import ./standing { FailureRecord }
 import ./tray_row { StageBadge }
 import ./words
 
@@ -15,10 +16,10 @@ view TrayScreen(id: Text, number: Int) at "/machines/{id}/trays/{number}" in She
   <title>"Tray {number} of {@tray.machine}"</title>
   <header>
     <hgroup>
-      <h1>"Tray {number} " <StageBadge stage={@tray.subject.stage}/></h1>
+      <h1>"Tray {number} " <StageBadge stage={@tray.stage}/></h1>
       <p>
         <a href="/machines/{id}">{@tray.machine}</a>
-        " · {@tray.part} · {words.parts(@tray.subject.parts)}"
+        " · {@tray.part} · {words.parts(@tray.arrival?.parts else @tray.subject.parts)}"
       </p>
     </hgroup>
     if @tray.corrections.has(:strike_out) {
@@ -31,8 +32,11 @@ view TrayScreen(id: Text, number: Int) at "/machines/{id}/trays/{number}" in She
         <Icon name={icons.pencil}/>"Correct contents"
       </button>
     }
+    if @tray.arrival is some(arrival) {
+      <BookInButton machine_id={id} machine={@tray.machine} arrivals={[arrival]} class="primary"/>
+    }
   </header>
-  if @tray.listed_by.any(is_open) { <h2 class="danger">"This tray has to be fetched back"</h2> }
+  if @tray.stage is :to_fetch { <h2 class="danger">"This tray has to be fetched back"</h2> }
   for failure in @tray.listed_by {
     <FailureRecord failure={failure} report="/machines/{id}/failures/{failure.number}"/>
   }
@@ -63,6 +67,8 @@ fn describe(what: Happening) -> Text {
     :passed(found) => "Released when tray {found.tray} passed{if found.note.is_blank() { "" } else { ": {found.note}" }}"
     :held(found) => "Held because tray {found.tray} failed: {found.note}"
     :failed_again(found) => "Measured, and failed: {found.note}"
+    :booked_in(parts, cause) =>
+      "Booked in with {words.parts(parts)}, and held because tray {cause.tray} failed: {cause.note}"
     :claimed => "Claimed for sorting"
     :sorted(counts) => "Sorted and released: {words.counts(counts)}"
     :struck_out(note) => "Struck out: {note}"
@@ -70,8 +76,8 @@ fn describe(what: Happening) -> Text {
 }
 
 table tone(what: Happening) -> Literal {
-  :passed(_)                               => "is-passed"
-  :held(_) or :failed_again(_) or :claimed => "is-held"
-  :sorted(_)                               => "is-sorted"
-  else                                     => "is-noted"
+  :passed(_) => "is-passed"
+  :held(_) or :failed_again(_) or :booked_in(_, _) or :claimed => "is-held"
+  :sorted(_) => "is-sorted"
+  else       => "is-noted"
 }

@@ -2,6 +2,7 @@
 import locale
 import ../../src/account { Signature }
 import ../../src/floor { Stage, Tile }
+import ../../src/jobs { Job }
 import ../../src/records { Counts }
 
 pub fn trays(count: Int) -> Text { counted(count, "tray", "trays") }
@@ -10,6 +11,10 @@ pub fn parts_in(tiles: [Tile]) -> Text { parts(tiles.sum(tile => Int(tile.parts)
 
 pub fn counts(of: Counts) -> Text {
   "{of.good.with_commas()} good and {of.rejected.with_commas()} rejected"
+}
+
+pub fn job(of: Job) -> Text {
+  "{parts(of.parts)} · {of.part}{if of.is_fetched_back { " · Fetched back" } else { "" }}"
 }
 
 pub fn signed(made: Signature) -> Text { "{made.by} · {locale.date_time(made.at)}" }
