@@ -76,7 +76,7 @@ fieldset[name=code] { display: contents }
 .trays.large small { font-size: 0.75rem; color: inherit }
 .tray[aria-pressed=true] { color: var(--background); background: var(--ink) }
 
-.legend { display: flex; flex-wrap: wrap; gap: 0.3rem }
+.legend { display: flex; max-width: none; flex-wrap: wrap; gap: 0.3rem }
 .legend .badge { font-size: 0.75rem }
 h1 .badge { vertical-align: middle; letter-spacing: 0 }
 .stage { gap: 0.3em; color: var(--ink); background: var(--fill); vertical-align: middle }
@@ -128,7 +128,9 @@ h1 .badge { vertical-align: middle; letter-spacing: 0 }
 .report > li { display: grid; grid-template-columns: 2fr 3fr 8rem; gap: 0.4rem 2rem; align-items: center; overflow-wrap: anywhere }
 .report > li > :only-child { grid-column: 1 / -1 }
 .report .badge { justify-self: end }
-.listed .stats { margin-block-end: 0.5rem }
+.report small { white-space: normal }
+.listed .stats { display: grid; grid-template-columns: repeat(auto-fit, minmax(6rem, 1fr)); gap: 0.75rem 1rem; margin-block-end: 0.5rem; overflow-wrap: anywhere }
+.listed .stats dd { font-size: 1.25rem }
 .booking { justify-content: space-between }
 .outcome { display: grid; gap: 0.3rem }
 .outcome .gauge { height: 0.8rem; border-radius: 3px; print-color-adjust: exact }
@@ -137,3 +139,5 @@ h1 .badge { vertical-align: middle; letter-spacing: 0 }
   .report > li { grid-template-columns: 1fr auto }
   .report > li > :nth-child(2) { grid-area: 2 / 1 / 3 / 3 }
 }
+
+@media print { .booking { display: none } }

@@ -2,7 +2,7 @@
 import test_tabs { css }
 import server/scenarios
 import ./busy_shop { busy_shop }  // so that stet eval has it
-import ./shop { fail_tray, fix_lathe, log_trays, strike_tray }
+import ./shop { book_trays, fail_tray, fix_lathe, log_trays, recount_tray, strike_tray }
 
 // Starts the server and runs a scene. Put any settings that the server needs here, as in "LIMIT=5".
 pub fn play(scene: fn()) {
@@ -26,6 +26,8 @@ test "no screen is wider than a phone" with scenarios, test_tabs {
     fix_lathe(shop)
     log_trays(shop, [500])
     fail_tray(shop, 11, fault: "Crack".repeat(60))
+    book_trays(shop, [5])
+    recount_tray(shop, 5, 1_000_000)
     tab = shop.supervisor.open_tab("/")
     tab.resize(360, 740)
     lathe: Text = "/machines/{shop.lathe}"
@@ -35,6 +37,7 @@ test "no screen is wider than a phone" with scenarios, test_tabs {
       "/sorting",
       "/people",
       lathe,
+      "{lathe}/trays/5",
       "{lathe}/trays/7",
       "{lathe}/failures/2",
       "{lathe}/failures/3",
