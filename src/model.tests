@@ -15,8 +15,8 @@ import ./machines
 import ./main { play }
 import ./recalls { Outlook }
 import ./records { Counts, Setup }
-import ./reports
-import ./shop { logging, open_shop, releasing, setup_of }
+import ./reports { Tally }
+import ./shop { booking, logging, open_shop, releasing, setup_of, Shop }
 import ./sign_offs
 import ./sorting { Claim, Entry, entry_of }
 import ./story
@@ -36,11 +36,20 @@ type Move =
   | retire
   | bring_back
   | sign_off
+  | book_in
 
 // `person` is a position in the crew, and `miscount` is how far a sorter's total is out. `choice`
 // picks the fault that's found, the new part, the contents on a recount or the parts counted.
-// `check` is the one whose list is to be signed off.
-data Step { move: Move, person: Int, tray: Int, miscount: Int = 0, choice: Int = 0, check: Int = 0 }
+// `check` is the one whose list is to be signed off, and `others` are booked in with the tray.
+data Step {
+  move: Move,
+  person: Int,
+  tray: Int,
+  miscount: Int = 0,
+  choice: Int = 0,
+  check: Int = 0,
+  others: List<Int> = [],
+}
 
 // There are six faults, and each is typed in two ways.
 fn Step.fault(self) -> Text {
@@ -56,10 +65,18 @@ fn Step.part(self) -> Text {
 fn Step.contents(self) -> Int { 9 + @choice }
 fn Step.counts_so_far(self) -> Counts { Counts { good: 3 * @choice, rejected: 1 } }
 
+// Now and then, every part is rejected.
+fn Step.final_counts(self, parts: Int) -> Counts {
+  rejected = if @choice == 0 { parts } else { min(3, parts) }
+  Counts { good: parts - rejected, rejected }
+}
+
 const no_counts = Counts { good: 0, rejected: 0 }
 
 // `held_by` is a failure's number, and `faults` is what its sorter has to be told. `correctors`
-// are those who have corrected it since it was held.
+// are those who have corrected it while it was held. `sorted_for` and `rejects` are from all its
+// sortings, and `lists` are the failures that have named it since its last release. `shown_on` are
+// those whose reports follow what's happening to it now.
 data PlainTray {
   stage: Stage,
   part: Text,
@@ -70,21 +87,40 @@ data PlainTray {
   held_by: Int? = none,
   faults: List<Text> = [],
   correctors: List<Int> = [],
+  was_passed: Bool = false,
+  has_come_back: Bool = false,
+  sorted_for: List<Text> = [],
+  rejects: Int? = none,
+  lists: List<Int> = [],
+  shown_on: List<Int> = [],
 }
 
 fn PlainTray.is_held(self) -> Bool { @stage is :held | :claimed }
 
+fn PlainTray.parts_that_left(self) -> Int {
+  if @stage is :sorted { @counts.good } else { @parts }
+}
+
+fn PlainTray.is_out(self) -> Bool { not @lists.is_empty() and @parts_that_left() > 0 }
+
+// What a report shows for a tray. A listed one has the parts that `left`, and no `stage` until it
+// has been booked in.
+data PlainRow { parts: Int, stage: Stage? = none, counts: Counts? = none, left: Int? = none }
+
 // What a failure's report says, which is settled when the failure is recorded. `sorted_near` has
 // the sorted trays of its part with no good tray in between, whatever they were sorted for.
+// `faults` grows, and has what the sorter of a tray that this failure holds has to be told.
 data PlainReport {
   number: Int,
   tray: Int,
   last_good: Int?,
   fetch_back: List<Int>,
   sorted_near: List<Int>,
+  faults: List<Text>,
 }
 
 // `good` has each tray whose own pass still stands, and `unfixed` each fault since the last fix.
+// `rows` are by failure and tray.
 data PlainMachine {
   part: Text = "Pin",
   is_retired: Bool = false,
@@ -95,6 +131,7 @@ data PlainMachine {
   good: List<Int> = [],
   reports: List<PlainReport> = [],
   signed_off: List<Int> = [],
+  rows: Map<(Int, Int), PlainRow> = Map(),
 }
 
 fn PlainMachine.is_stopped(self) -> Bool { not @unfixed.is_empty() }
@@ -105,9 +142,19 @@ fn PlainMachine.open_lists(self) -> List<PlainReport> {
 }
 
 fn PlainMachine.shown_stage(self, tray: Int) -> Stage {
-  lists = @reports.filter(report => report.fetch_back.has(tray))
-  if lists.is_empty() { return @trays[tray - 1].stage }
-  if lists.all(report => @signed_off.has(report.number)) { :signed_off } else { :to_fetch }
+  found = @trays[tray - 1]
+  if not found.is_out() { return found.stage }
+  if found.lists.all(list => @signed_off.has(list)) { :signed_off } else { :to_fetch }
+}
+
+fn PlainMachine.asked_for(self, report: PlainReport) -> List<Int> {
+  report.fetch_back.filter(
+    it => @trays[it - 1].is_out() and @trays[it - 1].lists.has(report.number)
+  )
+}
+
+fn PlainMachine.out_trays(self) -> List<Int> {
+  List.filled_by(@trays.size, i => i + 1).filter(it => @trays[it - 1].is_out())
 }
 
 // The setup has a check due after every third tray.
@@ -129,6 +176,20 @@ fn contents(tray: Int) -> Int { 10 + tray }
 
 // Returns whether the step is allowed.
 fn PlainMachine.apply(edit self, step: Step) -> Bool {
+  is_allowed = @take_step(step)
+  for i, tray in @trays {
+    for failure in tray.shown_on {
+      edit row = @rows.get_or_insert((failure, i + 1), PlainRow { parts: tray.parts })
+      row.parts = tray.parts
+      row.stage = tray.stage
+      if tray.stage is :sorted { row.counts = tray.counts }
+    }
+  }
+
+  is_allowed
+}
+
+fn PlainMachine.take_step(edit self, step: Step) -> Bool {
   stage = @trays.get(step.tray - 1)?.stage
   may_inspect = step.person >= inspector
   has_waiting = not @numbers_in(:waiting).is_empty()
@@ -145,7 +206,10 @@ fn PlainMachine.apply(edit self, step: Step) -> Bool {
     }
     :pass if may_inspect and stage == :waiting => {
       for i in 0..step.tray {
-        if @trays[i].stage is :waiting { @trays[i].stage = :passed }
+        if @trays[i].stage is :waiting {
+          @trays[i].stage = :passed
+          @trays[i].was_passed = true
+        }
       }
 
       @check_count += 1
@@ -156,6 +220,7 @@ fn PlainMachine.apply(edit self, step: Step) -> Bool {
       @check_count += 1
       @write_report(step.tray, step.fault())
       @unfixed.push(step.fault())
+      for edit report in @reports { report.faults.push(step.fault()) }
       for edit tray in @trays {
         if tray.is_held() { tray.faults.push(step.fault()) }
       }
@@ -175,6 +240,11 @@ fn PlainMachine.apply(edit self, step: Step) -> Bool {
     :bring_back if step.person == supervisor => @is_retired = false
     :sign_off if may_inspect and @open_lists().any(it => it.number == step.check) =>
       @signed_off.push(step.check)
+    :book_in if (step.others + [step.tray]).all(it => @out_trays().has(it)) => for number in Set.of(
+      step.others + [step.tray]
+    ) {
+      @book_in(number)
+    }
     :strike_out if @reports.any(report => report.tray == step.tray) => return false
     :take_tray | :count_some | :count_up | :hand_back | :recount | :strike_out
       if stage is not none => return @trays[step.tray - 1].apply(step)
@@ -203,7 +273,9 @@ fn PlainTray.apply(edit self, step: Step) -> Bool {
     :count_some if is_sorter and so_far.good + so_far.rejected <= @parts => @counts = so_far
     :count_up if is_sorter and step.miscount == 0 => {
       @stage = :sorted
-      @counts = Counts { good: @parts - 3, rejected: 3 }
+      @counts = step.final_counts(@parts)
+      @sorted_for.extend(@faults)
+      @rejects = (@rejects else 0) + @counts.rejected
     }
     :hand_back if @stage is :claimed and (is_sorter or may_inspect) => {
       @stage = :held
@@ -214,7 +286,8 @@ fn PlainTray.apply(edit self, step: Step) -> Bool {
       @parts = step.contents()
       if @is_held() { @correctors.push(step.person) }
     }
-    :strike_out if may_correct and @stage is not :claimed => @stage = :struck_out
+    :strike_out if may_correct and @stage is not :claimed and not @has_come_back =>
+      @stage = :struck_out
     else => return false
   }
 
@@ -227,17 +300,36 @@ fn PlainMachine.hold_waiting_trays(edit self) {
       tray.stage = :held
       tray.held_by = @check_count
       tray.faults = @unfixed
+      tray.shown_on = [@check_count]
     }
+  }
+}
+
+fn PlainMachine.book_in(edit self, number: Int) {
+  was = copy @trays[number - 1]
+  earliest = @reports.first_where(it => was.lists.has(it.number)) else panic("it's on a list")
+  @trays[number - 1] = PlainTray {
+    ..was,
+    stage: :held,
+    parts: was.parts_that_left(),
+    sorter: none,
+    counts: no_counts,
+    held_by: earliest.number,
+    faults: earliest.faults,
+    has_come_back: true,
+    lists: [],
+    shown_on: was.lists,
   }
 }
 
 fn PlainMachine.write_report(edit self, tray: Int, fault: Str) {
   last_good = @good.filter(it => it < tray).max()
-  too_late: List<Int> = match @trays[tray - 1].stage {
-    :passed => @numbers_in(:passed).filter(it => it > (last_good else 0))
-    :sorted => [tray]
-    else => []
+  var too_late = List<Int>()
+  if @trays[tray - 1].was_passed {
+    too_late = @numbers_in(:passed).filter(it => it > (last_good else 0))
   }
+
+  if @trays[tray - 1].stage is :sorted { too_late.push(tray) }
 
   @good.retain(it => not too_late.has(it))
   sorted_near = @numbers_in(:sorted).filter(it => {
@@ -246,11 +338,24 @@ fn PlainMachine.write_report(edit self, tray: Int, fault: Str) {
   })
 
   recalled = sorted_near.filter(it => {
-    it != tray and not @trays[it - 1].faults.any(told => is_same_fault(told, fault))
+    it != tray and not @trays[it - 1].sorted_for.any(told => is_same_fault(told, fault))
   })
 
   fetch_back = (too_late + recalled).sorted()
-  @reports.push(PlainReport { number: @check_count, tray, last_good, fetch_back, sorted_near })
+  for listed in fetch_back {
+    left = @trays[listed - 1].parts_that_left()
+    @trays[listed - 1].lists.push(@check_count)
+    @rows[(@check_count, listed)] = PlainRow { parts: left, left }
+  }
+
+  @reports.push(PlainReport {
+    number: @check_count,
+    tray,
+    last_good,
+    fetch_back,
+    sorted_near,
+    faults: @unfixed,
+  })
 }
 
 fn PlainMachine.numbers_in(self, stage: Stage) -> List<Int> {
@@ -288,7 +393,8 @@ fn send_step(person: TestClient, id: Str, step: Step) {
     }
     :count_up => {
       parts = person.send(Server.story.of_tray(id, step.tray)).subject.parts
-      counts = Counts { good: parts - 3, rejected: 3 + step.miscount }
+      right = step.final_counts(parts)
+      counts = Counts { ..right, rejected: right.rejected + step.miscount }
       person.send(releasing(person, id, step.tray, counts))
     }
     :hand_back => {
@@ -314,6 +420,7 @@ fn send_step(person: TestClient, id: Str, step: Step) {
     }
     :retire | :bring_back => person.send(Server.machines.set_retired(id, step.move is :retire))
     :sign_off => person.send(Server.sign_offs.sign_off(id, step.check, "Scrapped"))
+    :book_in => person.send(booking(person, id, step.others + [step.tray]))
   }
 }
 
@@ -338,6 +445,12 @@ fn expect_agreement(person: TestClient, id: Str, model: PlainMachine) {
     it => it.sign_off is none
   )
   expect asked_for.map(it => it.fetch_back) == lists_of(model.open_lists())
+  expect asked_for.map(it => it.out) == model.open_lists().map(it => model.asked_for(it))
+  expect shown.to_fetch.map(tile => (tile.number, tile.parts))
+    == model.out_trays()
+      .filter(it => model.shown_stage(it) is :to_fetch)
+      .map(it => (it, model.trays[it - 1].parts_that_left()))
+  expect shown.latest.all(tile => tile.stage == model.shown_stage(tile.number))
 
   listed = person.send(Server.history.trays(id, Query { page_size: 100 })).rows.reversed()
   expect listed.size == model.trays.size
@@ -345,8 +458,7 @@ fn expect_agreement(person: TestClient, id: Str, model: PlainMachine) {
     expect listed[i].part == tray.part and listed[i].parts == tray.parts
     expect listed[i].logged.by == crew_names[tray.logger]
     expect listed[i].stage == model.shown_stage(i + 1)
-    expect listed[i].rejected
-      == if tray.stage is :sorted { some(Int(tray.counts.rejected)) } else { none }
+    expect listed[i].rejected == tray.rejects
   }
 }
 
@@ -359,6 +471,7 @@ fn expect_same_jobs(person: TestClient, position: Int, id: Str, model: PlainMach
     for job in hold.jobs {
       tray = model.trays[job.number - 1]
       expect hold.failure.number == tray.held_by and job.parts == tray.parts
+      expect job.is_fetched_back == tray.has_come_back
       expect hold.look_for == without_repeats(tray.faults)
       expect job.claim?.sorter.by == tray.sorter.map(sorter => crew_names[sorter])
       expect job.is_mine == (tray.sorter == position)
@@ -384,15 +497,32 @@ fn expect_same_reports(person: TestClient, id: Str, model: PlainMachine) {
     expect report.failure.fetch_back == expected.fetch_back
     expect (report.failure.sign_off is not none) == model.signed_off.has(expected.number)
 
-    // It has every tray that the failure held, whatever has become of it.
-    held = List
-      .filled_by(model.trays.size, i => (i + 1, model.trays[i].stage))
-      .filter(((number, _)) => model.trays[number - 1].held_by == expected.number)
-    expect report.trays.map(line => (line.number, line.stage)) == held
-    for line in report.trays {
-      tray = model.trays[line.number - 1]
-      expect line.counts == if tray.stage is :sorted { some(tray.counts) } else { none }
-    }
+    // It has every tray that the failure held or listed, whatever has become of it.
+    rows = List
+      .filled_by(model.trays.size, i => i + 1)
+      .filter_map(tray => model.rows.get((expected.number, tray)).map(row => (tray, copy row)))
+    (held, listed) =
+      (rows.filter(it => it.1.left is none), rows.filter(it => it.1.left is not none))
+    expect (report.trays + report.listed).map(
+      it => (it.number, it.stage, it.parts, it.counts, it.left)
+    )
+      == (held + listed).map(((tray, row)) => {
+        (tray, row.stage else model.shown_stage(tray), row.parts, row.counts, row.left)
+      })
+
+    expect report.tally == tally_of(listed.map(it => it.1))
+  }
+}
+
+fn tally_of(rows: [PlainRow]) -> Tally {
+  Tally {
+    listed: rows.sum(row => row.left else 0),
+    extra: rows.sum(row => max(0, row.parts - (row.left else 0))),
+    out: rows.filter(row => row.stage is none).sum(row => row.parts),
+    missing: rows.sum(row => max(0, (row.left else 0) - row.parts)),
+    to_sort: rows.filter(row => row.stage is some(:held | :claimed)).sum(row => row.parts),
+    good: rows.sum(row => Int(row.counts?.good else 0)),
+    rejected: rows.sum(row => Int(row.counts?.rejected else 0)),
   }
 }
 
@@ -400,6 +530,7 @@ const moves: List<Move> = [
   :log, :log, :log, :log, :pass, :pass, :reject, :reject, :fix, :fix, :take_tray, :take_tray,
   :take_tray, :count_some, :count_some, :count_up, :count_up, :count_up, :hand_back, :recount,
   :recount, :strike_out, :change_part, :change_part, :retire, :retire, :bring_back, :sign_off,
+  :book_in,
 ]
 
 // The stages at which a tray might take this move.
@@ -434,6 +565,12 @@ fn random_step(edit rng: random.Rng, model: PlainMachine) -> Step {
     if model.trays[step.tray - 1].sorter is some(sorter) and rng.below(3) > 0 {
       step.person = sorter
     }
+  }
+
+  out = model.out_trays()
+  if step.move is :book_in and not out.is_empty() {
+    step.others = [out[rng.below(out.size)]]
+    if rng.below(3) > 0 { step.tray = out[rng.below(out.size)] }
   }
 
   step
@@ -479,7 +616,7 @@ test "a muddled shift on two machines agrees with a plain model" with scenarios 
 // Returns the steps of one job that the inspector does properly, except that they may try to fail
 // any tray at all.
 fn second_thoughts(edit rng: random.Rng, model: PlainMachine) -> List<Step> {
-  (job, trays): (List<Move>, List<Int>) = match rng.below(12) {
+  (job, trays): (List<Move>, List<Int>) = match rng.below(18) {
     0 => ([:reject], List.filled_by(model.trays.size, i => i + 1))
     1 => ([:reject], model.numbers_in(:passed))
     2 => ([:reject], model.numbers_in(:sorted))
@@ -489,6 +626,10 @@ fn second_thoughts(edit rng: random.Rng, model: PlainMachine) -> List<Step> {
     8 => ([:strike_out], model.numbers_in(:waiting))
     9 if model.numbers_in(:waiting).is_empty() => ([:change_part, :change_part], [0])
     10 if not model.open_lists().is_empty() => ([:sign_off, :log], [0])
+    12 | 13 => ([:book_in], model.out_trays())
+    14 | 15 => ([:book_in, :take_tray, :count_up], model.out_trays())
+    16 => ([:reject], model.numbers_in(:held).filter(it => model.trays[it - 1].was_passed))
+    17 => ([:recount, :take_tray, :count_up], model.numbers_in(:held))
     else => ([:log], [0])
   }
 
@@ -496,14 +637,19 @@ fn second_thoughts(edit rng: random.Rng, model: PlainMachine) -> List<Step> {
   tray = trays[rng.below(trays.size)]
   lists = model.open_lists()
   check = if job.has(:sign_off) { lists[rng.below(lists.size)].number } else { 0 }
-  job.map(move => Step { move, person: inspector, tray, choice: rng.below(12), check })
+
+  // The supervisor makes the corrections, so that the inspector may still sort the tray.
+  job.map(move => {
+    person = if move is :recount { supervisor } else { inspector }
+    Step { move, person, tray, choice: rng.below(12), check }
+  })
 }
 
 // The dialog has to have warned of the sorted trays near the latest failure, and offered each fault
 // that they were sorted for, once.
 fn expect_foreseen(outlook: Outlook, model: PlainMachine) {
   expect outlook.sorted == model.reports.last()?.sorted_near
-  told = outlook.sorted.flat_map(tray => model.trays[tray - 1].faults)
+  told = outlook.sorted.flat_map(tray => model.trays[tray - 1].sorted_for)
   expect outlook.sorted_for.all(offered => told.has(offered))
   for fault in told {
     expect outlook.sorted_for.count(offered => is_same_fault(offered, fault)) == 1
@@ -512,19 +658,21 @@ fn expect_foreseen(outlook: Outlook, model: PlainMachine) {
 
 // Plays a shift, and returns the model as it ends.
 fn play_second_thoughts(
-  ida: TestClient,
+  shop: Shop,
   id: Str,
   seed: u64,
   after_failure: fn(PlainMachine),
 ) -> PlainMachine {
+  ida = shop.ida
   var rng = random.new(seed), model = PlainMachine {}
-  for _ in 0..48 {
+  for _ in 0..64 {
     for step in second_thoughts(edit rng, model) {
       outlook = ida.send(Server.recalls.if_failed(id, step.tray))
       is_allowed = model.apply(step)
-      expect is_allowed or model.trays[step.tray - 1].stage is :struck_out
+      expect is_allowed or model.trays[step.tray - 1].stage is :struck_out or step.move is :recount
       if step.move is :reject { expect outlook.is_struck_out == not is_allowed }
-      expect is_accepted(ida, id, step) == is_allowed
+      person = if step.person == supervisor { shop.supervisor } else { ida }
+      expect is_accepted(person, id, step) == is_allowed
       expect_agreement(ida, id, model)
       expect_same_jobs(ida, inspector, id, model)
       if step.move is :reject and is_allowed {
@@ -543,10 +691,14 @@ test "the last good tray and each report agree with the model, whichever trays f
   play(() => {
     shop = open_shop()
     var reports_seen = List<PlainReport>()
+    var rows_seen = List<PlainRow>()
+    var trays_seen = List<PlainTray>()
     for seed in 0..20 {
       id = shop.supervisor.send(Server.machines.add(setup_of("M{seed}")))
-      model = play_second_thoughts(shop.ida, id, u64(seed), _ => {})
+      model = play_second_thoughts(shop, id, u64(seed), _ => {})
       expect_same_reports(shop.ann, id, model)
+      rows_seen.append(model.rows.values())
+      trays_seen.append(model.trays)
       reports_seen.append(model.reports)
     }
 
@@ -560,6 +712,14 @@ test "the last good tray and each report agree with the model, whichever trays f
     expect reports_seen.any(it => it.sorted_near.any(n => n < it.tray and it.fetch_back.has(n)))
     expect reports_seen.any(it => it.sorted_near.any(n => n > it.tray and it.fetch_back.has(n)))
     expect reports_seen.any(it => it.sorted_near.any(n => not it.fetch_back.has(n)))
+    expect reports_seen.any(
+      it => not it.fetch_back.has(it.tray) and it.fetch_back.any(n => not it.sorted_near.has(n))
+    )
+    expect rows_seen.any(it => it.left == 0)
+    expect rows_seen.any(it => it.left is some(left) and it.parts < left)
+    expect rows_seen.any(it => it.left is some(left) and it.parts > left)
+    expect trays_seen.any(it => it.shown_on.size > 1)
+      and trays_seen.any(it => it.has_come_back and it.is_out())
   })
 }
 
@@ -583,6 +743,10 @@ fn lists_of(reports: [PlainReport]) -> List<List<Int>> {
   reports.map(report => report.fetch_back).filter(trays => not trays.is_empty())
 }
 
+fn requests_of(model: PlainMachine, reports: [PlainReport]) -> List<List<Int>> {
+  reports.map(report => model.asked_for(report)).filter(trays => not trays.is_empty())
+}
+
 test "every screen names the same trays to fetch back, whichever trays fail"
     with scenarios, test_tabs {
   set_time_limit(2m)
@@ -590,10 +754,10 @@ test "every screen names the same trays to fetch back, whichever trays fail"
     shop = open_shop()
     lathe: Text = "/machines/{shop.lathe}"
     tab = shop.ann.open_tab("/")
-    model = play_second_thoughts(shop.ida, shop.lathe, each(0, 1, 2, 3, 4, 5), so_far => {
+    model = play_second_thoughts(shop, shop.lathe, each(0, 1, 2, 3, 4, 5), so_far => {
       for address in [Text("/"), lathe] {
         tab.visit(address)
-        expect warnings(tab) == lists_of(so_far.open_lists())
+        expect warnings(tab) == requests_of(so_far, so_far.open_lists())
       }
 
       tab.click("Record a fix on L20")
@@ -603,13 +767,14 @@ test "every screen names the same trays to fetch back, whichever trays fail"
 
       latest = so_far.reports[so_far.reports.size - 1]
       tab.visit("{lathe}/failures/{latest.number}")
-      expect warnings(tab) == lists_of([latest])
+      expect warnings(tab) == requests_of(so_far, [latest])
     })
 
     for tray in 1..=model.trays.size {
       listing = model.reports.filter(report => report.fetch_back.has(tray))
       tab.visit("{lathe}/trays/{tray}")
-      expect warnings(tab) == lists_of(listing.filter(it => not model.signed_off.has(it.number)))
+      expect warnings(tab)
+        == requests_of(model, listing.filter(it => not model.signed_off.has(it.number)))
       for report in listing {
         expect tab.count(css(".alert a[href='{lathe}/failures/{report.number}']")) == 1
       }

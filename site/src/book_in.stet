@@ -7,8 +7,8 @@ import ../../src/bookings { Arrival }
 import ./words
 
 pub view BookInButton(machine_id: Str, machine: Str, arrivals: [Arrival], ...button) {
-  // It sends the trays that the question named, even if the screen changes behind it.
   fn book_in() {
+    // allow(unchecked-edit): the question is made from this same copy, and the server checks it.
     seen: Seen<List<Arrival>> = Seen.of(arrivals)
     trays: Text = "{words.numbered(arrivals.map(it => it.number))} of {machine}"
     parts = words.parts(arrivals.sum(it => it.parts))
