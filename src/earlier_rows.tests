@@ -1,4 +1,5 @@
 // Rows as an earlier build saved them, which no mutation would save today.
+import ./fetching
 import ./floor
 import ./invariants { has_valid_rows }
 import ./passes
@@ -47,4 +48,20 @@ test "an old failure on a struck-out tray stays, lists nothing and undoes no pas
   expect has_valid_rows(db)
   expect floor.failure(db, "m", 2).fetch_back.is_empty()
   expect floor.last_good_before(db, "m", 3, 4)?.tray == 3
+}
+
+test "the trays on a list that was saved before there were bookings are out" {
+  sorted: Status =
+    :sorted(Sorting { failure: 2, sorter: stamp, counts: Counts { good: 90, rejected: 10 } })
+  pass = Check { tray: 2, verdict: :passed, note: "", made: stamp }
+  bore = Check { ..failure(5, "Bore"), was_released: true, recalled: [3, 4] }
+  var db = saved(
+    [:passed(1), :passed(1), sorted, sorted, :passed(3), :passed(3), :held(4), :held(4)],
+    [pass, failure(4, "Burr"), Check { ..pass, tray: 6 }, bore],
+  )
+
+  db.fixes.put(("m", 2), remark)
+  expect has_valid_rows(db)
+  out = fetching.among(db, "m", [1, 2, 3, 4, 5, 6, 7, 8])
+  expect out.keys() == [3, 4, 5, 6] and out.values().map(it => it.parts) == [90, 90, 100, 100]
 }

@@ -4,41 +4,50 @@ import ./passes
 import ./records { Tray }
 import ./state { State }
 
+// The parts that have left in a tray, which is none while it's in the shop. Only a failure that's
+// later than check number `since` can have it out.
+pub data Departure { parts: Int, since: Int }
+
+// Many lists can name one tray, so this reads each of them once.
+pub fn departures(db: State, id: Text, numbers: [Int]) -> Map<Int, Departure> {
+  var found = Map<Int, Departure>()
+  for number in numbers {
+    if not found.has(number) and db.trays.get((id, number)) is some(tray) {
+      found[number] = departure(tray)
+    }
+  }
+
+  found
+}
+
+fn departure(tray: Tray) -> Departure {
+  last_booked = tray.bookings.map(booking => booking.checks_before).max()
+  since = last_booked else tray.status.check_number() else 0
+  Departure { parts: tray.parts_released(), since }
+}
+
+// The trays of a failure's list that it still has out, in order.
+pub fn still_out(failure: Int, listed: [Int], left: Map<Int, Departure>) -> List<Int> {
+  listed.filter(number => left.get(number) is some(it) and it.parts > 0 and it.since < failure)
+}
+
 // `parts` are those that left. `first_list` is the earliest failure that has it out, and
 // `is_signed_off` says that all such lists are.
 pub data Out { parts: Int, first_list: Int, is_signed_off: Bool }
 
-// The trays of a failure's list that it still has out, in order.
-pub fn still_out(db: State, id: Text, failure: Int, listed: [Int]) -> List<Int> {
-  listed.filter(number => {
-    db.trays.get((id, number)) is some(tray)
-      and tray.parts_released() > 0
-      and not tray.came_back_after(failure)
-  })
-}
-
 // Those of these trays that are out, by number.
 pub fn among(db: State, id: Text, numbers: [Int]) -> Map<Int, Out> {
-  var released = Map<Int, Tray>(), earliest = Int.max_value()
-  for number in numbers {
-    tray = db.trays.get((id, number)) else continue
-    if tray.parts_released() > 0 and tray.first_status().check_number() is some(deciding) {
-      earliest = min(earliest, deciding)
-      released[number] = tray
-    }
-  }
-
-  // Only a failure that's later than the check which released or held a tray can have listed it.
+  left = departures(db, id, numbers)
+  earliest = left.values().filter(it => it.parts > 0).map(it => it.since).min() else return Map()
   var out = Map<Int, Out>()
   for (_, failure) in db.checks.all_with_key(it => it.listing, id).keys() {
     if failure <= earliest { continue }
     is_signed_off = db.sign_offs.has((id, failure))
-    for number in passes.to_fetch_back(db, id, failure) {
-      tray = released.get(number) else continue
-      if tray.came_back_after(failure) { continue }
-      parts = tray.parts_released()
-      edit found = out.get_or_insert(number, Out { parts, first_list: failure, is_signed_off })
-      if not is_signed_off { found.is_signed_off = false }
+    for number in still_out(failure, passes.to_fetch_back(db, id, failure), left) {
+      out[number] = match out.get(number) {
+        some(so_far) => Out { ..so_far, is_signed_off: so_far.is_signed_off and is_signed_off }
+        none => Out { parts: left[number].parts, first_list: failure, is_signed_off }
+      }
     }
   }
 

@@ -163,21 +163,11 @@ pub fn failure(db: State, id: Str, number: Int) -> Failure {
     result.number == number and (not is_valid(db) or has_whole_list(db, id, result))
   }
 
-  Finding { tray, note, made, .. } = finding(db, number, access.check(db, id, number))
-  fetch_back = passes.to_fetch_back(db, id, number)
-  out = fetching.still_out(db, id, number, fetch_back)
-  Failure {
-    number,
-    tray,
-    note,
-    made,
-    fetch_back,
-    out,
-    sign_off: db.sign_offs.get((id, number)).map(remark => account.signed_note(db, remark)),
-  }
+  _ = access.check(db, id, number)
+  failures(db, id, [number])[0]
 }
 
-fn failures(db: State, id: Str, numbers: [Int]) -> List<Failure> {
+pub fn failures(db: State, id: Str, numbers: [Int]) -> List<Failure> {
   claim if every number in numbers { db.checks.row((id, number)) is not none } { succeeds }
   claim if succeeds { result.last()?.number == numbers.last() }
   claim if succeeds {
@@ -188,7 +178,14 @@ fn failures(db: State, id: Str, numbers: [Int]) -> List<Failure> {
     every it in result { has_whole_list(db, id, it) }
   }
 
-  numbers.map(number => failure(db, id, number))
+  lists = numbers.map(number => (number, passes.to_fetch_back(db, id, number)))
+  left = fetching.departures(db, id, lists.flat_map(list => list.1))
+  lists.map(((number, fetch_back)) => {
+    Finding { tray, note, made, .. } = finding(db, number, access.check(db, id, number))
+    out = fetching.still_out(number, fetch_back, left)
+    sign_off = db.sign_offs.get((id, number)).map(remark => account.signed_note(db, remark))
+    Failure { number, tray, note, made, fetch_back, out, sign_off }
+  })
 }
 
 fn waiting_tiles(db: State, id: Text) -> List<Tile> {

@@ -130,11 +130,7 @@ pub fn Tray.sortings(self) -> List<Sorting> {
   )
 }
 
-// Whether it has been booked in since this check, or had been before it.
-pub fn Tray.came_back_after(self, check: Int) -> Bool {
-  @bookings.any(booking => booking.checks_before >= check)
-}
-
+// Whether it had been booked in by the time of this check.
 pub fn Tray.came_back_before(self, check: Int) -> Bool {
   @bookings.size > 0 and @bookings[0].checks_before < check
 }

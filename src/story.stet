@@ -9,6 +9,7 @@ import ./corrections { Subject }
 import ./fetching
 import ./floor { Failure, Finding, Stage }
 import ./invariants { is_valid }
+import ./passes
 import ./passes { is_listed }
 import ./records { Check, CheckKey, Counts, Recount, Status, Tray, TrayKey }
 import ./state { State }
@@ -85,29 +86,10 @@ fn failures_listing(db: State, key: TrayKey, tray: Tray) -> List<Failure> {
     }
   }
 
-  var listing = List<Failure>()
-  for done, (_, check) in with_lists {
-    invariant if is_valid(db) {
-      every shown in listing {
-        is_listed(db, machine_id, shown.number, number)
-          and floor.has_whole_list(db, machine_id, shown)
-      }
-    }
-
-    invariant if is_valid(db) {
-      every i in 0..done {
-        with_lists[i].1 <= deciding
-          or not is_listed(db, machine_id, with_lists[i].1, number)
-          or listing.any(shown => shown.number == with_lists[i].1)
-      }
-    }
-
-    if check <= deciding { continue }
-    failure = floor.failure(db, machine_id, check)
-    if failure.fetch_back.has(number) { listing.push(failure) }
-  }
-
-  listing
+  listing = with_lists
+    .map(check => check.1)
+    .filter(check => check > deciding and passes.to_fetch_back(db, machine_id, check).has(number))
+  floor.failures(db, machine_id, listing)
 }
 
 // The rows say which stay each thing belongs to, so only the order within one goes by the clock.

@@ -1,6 +1,7 @@
 #!/usr/bin/env python3
 """Has the built server sort 2,000 trays under 200 faults with no pass between them. One new fault
-has to call them all back, and the floor has to ask for them, across a kill, until the sign-off."""
+has to call them all back, and the floor has to ask for them, across a kill, until the sign-off.
+Then one booking has to hold them all."""
 import sys
 import tempfile
 
@@ -39,6 +40,19 @@ def lists_on_floor(supervisor):
     return [failure["fetch_back"] for failure in shown["unsigned"]]
 
 
+def book_all_in(supervisor, machine, failure):
+    report = supervisor.call("reports/of_failure", machine_id=machine, number=failure)
+    assert report["tally"]["out"] == len(TRAYS)
+    supervisor.call("bookings/book_in", machine_id=machine, seen=[line["arrival"] for line in report["listed"]])
+
+
+def check_all_held(supervisor, machine, failure):
+    [shown] = supervisor.call("floor/machines")
+    assert shown["to_fetch"] == [] and [tile["number"] for tile in shown["held"]] == TRAYS
+    tally = supervisor.call("reports/of_failure", machine_id=machine, number=failure)["tally"]
+    assert tally["listed"] == tally["to_sort"] == len(TRAYS) and tally["out"] == 0
+
+
 if __name__ == "__main__":
     with tempfile.TemporaryDirectory() as folder:
         with running(f"{folder}/data") as supervisor:
@@ -52,4 +66,9 @@ if __name__ == "__main__":
             lists = [TRAYS[:batch * BATCH_SIZE] for batch in range(1, BATCHES + 1)]
             assert lists_on_floor(supervisor) == lists
             supervisor.call("sign_offs/sign_off", machine_id=machine, failure=last, note="Scrapped")
+            assert lists_on_floor(supervisor) == lists[:-1]
+            book_all_in(supervisor, machine, last)
+
+        with running(f"{folder}/data") as supervisor:
+            check_all_held(supervisor, machine, last)
             assert lists_on_floor(supervisor) == lists[:-1]
