@@ -3,9 +3,12 @@ import calls { Seen }
 import server/backend { Tx }
 import ./access
 import ./fetching
-import ./fetching { Out }
-import ./records { Booking, Stamp, Tray }
-import ./state { stamp, State }
+import ./fetching { is_out_on, Out }
+import ./invariants { booking_keeps_rows_valid, is_valid }
+import ./passes { has_no_pass, listed_after_its_check, listed_has_no_pass }
+import ./records { Booking, Stamp, Tray, TrayKey }
+import ./state { stamp, State, Trays }
+import ./verdicts { has_same_counts }
 
 // An out tray, as someone saw it when they chose to book it in. If it has come back and left again
 // since then, it has another `first_list`.
@@ -16,11 +19,42 @@ pub fn arrival(number: Int, out: Out) -> Arrival {
 }
 
 export mutation book_in(edit db: State, edit tx: Tx, machine_id: Text, seen: Seen<List<Arrival>>) {
+  claim if is_valid(old db) {
+    succeeds
+      == (not seen.value.is_empty()
+        and every it in seen.value { is_out_as(old db, machine_id, it) })
+  }
+
+  claim if succeeds {
+    every it in seen.value {
+      db.trays.row((machine_id, it.number)) is some(tray)
+        and tray.status == :held(it.first_list)
+        and tray.parts == it.parts
+    }
+  }
+
+  // It touches no other tray, and neither stops nor restarts a machine.
+  claim every key: TrayKey {
+    db.trays.row(key) == (old db).trays.row(key)
+      or (succeeds and key.0 == machine_id and seen.value.any(it => it.number == key.1))
+  }
+
+  claim identical(db, State { ..old db, trays: db.trays })
+  claim if is_valid(old db) { is_valid(db) }
+
   _ = access.machine(db, machine_id)
   if seen.value.is_empty() { fail calls.invalid("Choose the trays that have come back.") }
 
+  proof {
+    if is_valid(db) { listed_after_its_check(db, machine_id) }
+  }
+
   out = fetching.among(db, machine_id, seen.value.map(it => it.number))
-  for it in seen.value {
+  for done, it in seen.value {
+    invariant every earlier in seen.value[..done] {
+      out.get(earlier.number) is some(its) and earlier == arrival(earlier.number, its)
+    }
+
     found = out.get(it.number)
       else fail calls.invalid("Tray {it.number} isn't out, so nothing was booked in.")
     if it != arrival(it.number, found) {
@@ -30,26 +64,91 @@ export mutation book_in(edit db: State, edit tx: Tx, machine_id: Text, seen: See
     }
   }
 
-  checks_before = db.checks.count_under(machine_id)
-  for number, found in out {
-    tray = access.tray(db, machine_id, number)
-    db.trays.put((machine_id, number), booked(tray, found, stamp(tx), checks_before))
+  hold_again(edit db.trays, machine_id, out, stamp(tx), db.checks.count_under(machine_id))
+  proof {
+    if is_valid(old db) {
+      prove every number, found in out {
+        has_no_pass(old db, machine_id, number, found.first_list)
+      } by {
+        listed_after_its_check(old db, machine_id)
+        listed_has_no_pass(old db, machine_id, found.first_list, number)
+      }
+
+      booking_keeps_rows_valid(old db, db, machine_id, out, stamp(tx))
+    }
   }
 }
 
-// Being held by the earliest failure, its sorter is told of the later ones' faults too.
-fn booked(tray: Tray, out: Out, made: Stamp, checks_before: Int) -> Tray {
-  booking = Booking {
-    ended: tray.latest_stay(),
-    made,
-    checks_before,
-    recounts_before: tray.recounts.size,
-  }
+// Being held by the earliest failure, a tray's sorter is told of the later ones' faults too.
+fn hold_again(edit trays: Trays, id: Text, out: Map<Int, Out>, made: Stamp, checks_before: Int) {
+  claim are_booked(old trays, trays, id, out, made, checks_before)
+  claim has_same_counts(trays, old trays)
 
-  Tray {
-    ..tray,
-    parts: out.parts,
-    status: :held(out.first_list),
-    bookings: tray.bookings + [booking],
+  for number, found in out {
+    invariant has_same_counts(trays, old trays)
+    invariant every key: TrayKey {
+      if key.0 == id and not _rest.has(key.1) and out.get(key.1) is some(it) {
+        is_booked((old trays).row(key), trays.row(key), it, made, checks_before)
+      } else {
+        trays.row(key) == (old trays).row(key)
+      }
+    }
+
+    tray = trays.get((id, number)) else panic("a tray that's out exists")
+    booking = Booking {
+      ended: tray.latest_stay(),
+      made,
+      checks_before,
+      recounts_before: tray.recounts.size,
+    }
+
+    trays.put((id, number), Tray {
+      ..tray,
+      parts: found.parts,
+      status: :held(found.first_list),
+      bookings: tray.bookings + [booking],
+    })
   }
+}
+
+// ## What's proved
+
+pub spec fn are_booked(
+  before: Trays,
+  after: Trays,
+  id: Text,
+  out: Map<Int, Out>,
+  made: Stamp,
+  checks_before: Int,
+) -> Bool {
+  every key: TrayKey {
+    if key.0 == id and out.get(key.1) is some(it) {
+      is_booked(before.row(key), after.row(key), it, made, checks_before)
+    } else {
+      after.row(key) == before.row(key)
+    }
+  }
+}
+
+spec fn is_booked(before: Tray?, after: Tray?, out: Out, made: Stamp, checks_before: Int) -> Bool {
+  (some(was), some(tray)) = (before, after) else return false
+  tray.status == :held(out.first_list)
+    and tray.parts == out.parts
+    and (tray.part, tray.logged, tray.struck_from) == (was.part, was.logged, was.struck_from)
+    and tray.recounts == was.recounts
+    and tray.bookings.size == was.bookings.size + 1
+    and tray.bookings[..was.bookings.size] == was.bookings
+    and tray.bookings.last() is some(booking)
+    and booking.ended == was.latest_stay()
+    and (booking.made, booking.checks_before) == (made, checks_before)
+    and booking.recounts_before == was.recounts.size
+}
+
+// The tray is out with these parts, and no earlier list has it out.
+spec fn is_out_as(db: State, id: Text, seen: Arrival) -> Bool {
+  is_out_on(db, id, seen.first_list, seen.number)
+    and db.trays.row((id, seen.number))?.parts_released() == seen.parts
+    and every failure: Int {
+      failure >= seen.first_list or not is_out_on(db, id, failure, seen.number)
+    }
 }

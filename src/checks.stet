@@ -5,7 +5,7 @@ import ../share/refusals
 import ./access
 import ./invariants { failure_keeps_rows_valid, is_valid, pass_keeps_rows_valid }
 import ./passes
-import ./passes { failure_undoes_passes, is_good, stays_good, was_let_through }
+import ./passes { failure_undoes_passes, is_good, is_listed, stays_good, was_let_through }
 import ./recalls
 import ./records { Check, Machine, Note, Reason, Status, TrayKey, Verdict }
 import ./roles { Role }
@@ -71,6 +71,19 @@ export mutation record_failure(
       saved.recalled.has(other)
         == (recalls.must_come_back(old db, machine_id, tray, note, other)
           or (not saved.was_released and was_let_through(old db, machine_id, result, tray, other)))
+    }
+  }
+
+  // It never lists a tray that's in the shop, and one that has been back only as a sorted tray.
+  claim if succeeds and is_valid(old db) {
+    every other: Int {
+      if is_listed(db, machine_id, result, other) {
+        (old db).trays.row((machine_id, other)) is some(listed)
+          and listed.status.is_released()
+          and (listed.bookings.is_empty()
+            or other == tray
+            or recalls.must_come_back(old db, machine_id, tray, note, other))
+      }
     }
   }
 

@@ -147,6 +147,14 @@ pub spec fn tells_of_every_fault(db: State, id: Text, failure: Int, notes: [Text
   }
 }
 
+// A booked-in tray is held by the earliest failure that has it out, so this covers the others.
+pub proof fn tells_of_later_faults(db: State, id: Text, failure: Int, later: Int, notes: [Text]) {
+  require tells_of_every_fault(db, id, failure, notes) and failure <= later
+  claim if db.checks.row((id, later)) is some(check) and check.verdict is :failed {
+    notes.any(note => names.key(note) == names.key(check.note))
+  }
+}
+
 // Whether this check is a failure whose fault the sorter of a sorted tray was told to look for.
 pub spec fn was_told_of(db: State, id: Text, sorting: Sorting, number: Int) -> Bool {
   is_unfixed_at(db, id, number, sorting.failure)

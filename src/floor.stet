@@ -5,10 +5,10 @@ import ./account { Signature, SignedNote }
 import ./faults
 import ./faults { awaits_fix }
 import ./fetching
-import ./fetching { Out }
+import ./fetching { is_away, is_out_on, Out, out_if_away }
 import ./invariants { is_valid }
 import ./passes
-import ./passes { is_last_good, is_listed }
+import ./passes { is_last_good, is_listed, listed_after_its_check }
 import ./records { Check, Machine, Setup, Status, Tray, TrayKey }
 import ./state { State }
 import ./trays { NextTray }
@@ -113,17 +113,10 @@ fn standing(db: State, id: Str, machine: Machine) -> Standing {
 // The numbers of the failures whose lists haven't been signed off, oldest first, but for these.
 fn open_lists(db: State, id: Text, except: [Int]) -> List<Int> {
   claim every number: Int {
-    result.has(number) == (is_open(db, id, number) and not except.has(number))
+    result.has(number) == (number > 0 and is_open(db, id, number) and not except.has(number))
   }
 
-  listing = db.checks.all_with_key(it => it.listing, id).keys()
-  prove every key in listing { key.0 == id and db.checks.row(key)?.lists_trays() == true }
-  prove every number: Int {
-    listing.has((id, number)) == (db.checks.row((id, number))?.lists_trays() == true)
-  }
-
-  numbers = listing.map(key => key.1)
-  prove every number: Int { numbers.has(number) == listing.has((id, number)) }
+  numbers = db.lists_after(id, 0)
   numbers.filter(number => not db.sign_offs.has((id, number)) and not except.has(number))
 }
 
@@ -180,6 +173,22 @@ pub fn failures(db: State, id: Str, numbers: [Int]) -> List<Failure> {
 
   lists = numbers.map(number => (number, passes.to_fetch_back(db, id, number)))
   left = fetching.departures(db, id, lists.flat_map(list => list.1))
+  proof {
+    if is_valid(db) {
+      listed = lists.flat_map(list => list.1)
+      out_if_away(db, id, listed, left)
+      prove every list in lists {
+        every tray in list.1 { listed.has(tray) }
+      }
+
+      prove every list in lists {
+        every tray: Int {
+          is_out_on(db, id, list.0, tray) == (list.1.has(tray) and is_away(left.get(tray), list.0))
+        }
+      }
+    }
+  }
+
   lists.map(((number, fetch_back)) => {
     Finding { tray, note, made, .. } = finding(db, number, access.check(db, id, number))
     out = fetching.still_out(number, fetch_back, left)
@@ -218,15 +227,36 @@ fn held_tiles(db: State, id: Text) -> List<Tile> {
 }
 
 fn tiles_to_fetch(db: State, id: Text, shown: [Failure]) -> List<Tile> {
-  numbers = Set.of(shown.filter(it => it.sign_off is none).flat_map(it => it.out))
-  var found = List<Tile>()
-  for number in numbers {
-    tray = access.tray(db, id, number)
-    parts = tray.parts_released()
-    found.push(Tile { number, parts, stage: :to_fetch, logged_at: tray.logged.at })
+  claim if is_valid(db)
+      and (every it in shown { has_whole_list(db, id, it) })
+      and (every number: Int {
+        not is_open(db, id, number) or shown.any(it => it.number == number)
+      }) {
+    succeeds and has_all_to_fetch(db, id, result)
   }
 
-  found.sorted_by(tile => tile.number)
+  proof {
+    if is_valid(db) { listed_after_its_check(db, id) }
+  }
+
+  asked_for(shown).map(number => {
+    tray = access.tray(db, id, number)
+    Tile { number, parts: tray.parts_released(), stage: :to_fetch, logged_at: tray.logged.at }
+  })
+}
+
+// The trays that the unsigned lists have out, in order.
+fn asked_for(shown: [Failure]) -> List<Int> {
+  claim every number: Int {
+    result.has(number) == shown.any(it => it.sign_off is none and it.out.has(number))
+  }
+
+  claim every i in 1..result.size { result[i - 1] < result[i] }
+
+  var numbers = shown.filter(it => it.sign_off is none).flat_map(it => it.out)
+  numbers.sort()
+  numbers.dedup()
+  numbers
 }
 
 fn marked_tiles(db: State, id: Text, rows: [(TrayKey, Tray)]) -> List<Tile> {
@@ -285,7 +315,21 @@ spec fn is_true_to_rows(db: State, shown: Standing) -> Bool {
       shown.unsigned.any(list => list.number == number)
         == (is_open(db, id, number) and not awaits_fix(db, id, number))
     })
-    and every list in shown.unsigned { has_whole_list(db, id, list) }
+    and (every list in shown.unsigned { has_whole_list(db, id, list) })
+    and has_all_to_fetch(db, id, shown.to_fetch)
+}
+
+// The tiles are the trays that are out on an unsigned list, each once and with the parts that left.
+spec fn has_all_to_fetch(db: State, id: Text, shown: [Tile]) -> Bool {
+  (every number: Int {
+    shown.any(tile => tile.number == number) == any failure: Int {
+      is_out_on(db, id, failure, number) and db.sign_offs.row((id, failure)) is none
+    }
+  })
+    and (every tile in shown {
+      db.trays.row((id, tile.number))?.parts_released() == tile.parts
+    })
+    and every i in 1..shown.size { shown[i - 1].number < shown[i].number }
 }
 
 spec fn is_open(db: State, id: Text, failure: Int) -> Bool {
@@ -309,10 +353,11 @@ spec fn has_just(db: State, id: Text, shown: [Tile], stages: [Stage]) -> Bool {
     and every i in 1..shown.size { shown[i - 1].number < shown[i].number }
 }
 
-// It has the whole list, and a sign-off just if that has one.
+// It has the whole list and those of its trays that are out, and a sign-off just if that has one.
 pub spec fn has_whole_list(db: State, id: Text, shown: Failure) -> Bool {
   shown.sign_off?.note == db.sign_offs.row((id, shown.number))?.note and every tray: Int {
     shown.fetch_back.has(tray) == is_listed(db, id, shown.number, tray)
+      and shown.out.has(tray) == is_out_on(db, id, shown.number, tray)
   }
 }
 

@@ -2,7 +2,10 @@
 // the server tests it before it starts on rows that another build saved. So a claim about what the
 // screens are sent may take it as given.
 import server/store { Indexes, InMemory, Table }
-import ./records { Check, CheckKey, Machine, Status, TrayKey, Verdict }
+import ./bookings { are_booked }
+import ./fetching { may_book, Out }
+import ./passes { casts_doubt, doubt_undoes_pass, has_no_pass, is_in_doubt }
+import ./records { Check, CheckKey, Machine, Stamp, Status, TrayKey, Verdict }
 import ./state { State, Trays }
 import ./verdicts { has_same_counts, moved_if }
 
@@ -15,7 +18,9 @@ pub spec fn is_valid(db: State) -> Bool {
     and trays_agree(db)
     and checks_agree(db)
     and recalls_agree(db)
+    and bookings_agree(db)
     and fixes_agree(db)
+    and suspects_have_no_pass(db)
     and are_released_in_order(db.trays)
 }
 
@@ -34,6 +39,9 @@ pub fn has_valid_rows(db: State) -> Bool {
   prove checks_agree(db)
   if not db.checks.all().keys().all(key => recall_agrees(db, key)) { return false }
   prove recalls_agree(db)
+  if not db.trays.all().keys().all(key => booking_agrees(db, key)) { return false }
+  prove bookings_agree(db)
+  if not were_passes_undone(db) { return false }
   if not db.fixes.all().keys().all(key => is_failure(db, key)) { return false }
   if not db.machines.all().keys().all(id => was_released_in_order(db.trays, id)) { return false }
   prove every id: Text {
@@ -59,6 +67,10 @@ spec fn recalls_agree(db: State) -> Bool {
   every key: CheckKey { recall_agrees(db, key) }
 }
 
+spec fn bookings_agree(db: State) -> Bool {
+  every key: TrayKey { booking_agrees(db, key) }
+}
+
 spec fn fixes_agree(db: State) -> Bool {
   every key: CheckKey {
     if db.fixes.row(key) is not none { is_failure(db, key) }
@@ -79,7 +91,7 @@ fn tray_agrees(db: State, key: TrayKey) -> Bool {
   (id, number) = key
   tray = db.trays.get(key) else return true
   machine = db.machines.get(id) else return false
-  is_first_stay_right = match tray.first_status() {
+  match tray.first_status() {
     :waiting =>
       tray.part == machine.setup.part and machine.stopped_by is none and not machine.is_retired
     // A pass on one part never releases another.
@@ -91,11 +103,6 @@ fn tray_agrees(db: State, key: TrayKey) -> Bool {
     :claimed(sorting) | :sorted(sorting) => is_failure(db, (id, sorting.failure))
     :struck_out(_) => true
   }
-
-  // Once it has come back, it's held by a failure too.
-  is_first_stay_right
-    and (tray.bookings.is_empty()
-      or (tray.status.check_number() is some(failure) and is_failure(db, (id, failure))))
 }
 
 fn check_agrees(db: State, key: CheckKey) -> Bool {
@@ -125,20 +132,84 @@ fn check_agrees(db: State, key: CheckKey) -> Bool {
 // tray was back and held, it may also call back those that passed.
 fn recall_agrees(db: State, key: CheckKey) -> Bool {
   check = db.checks.get(key) else return true
-  check.recalled.all(tray => {
-    row = db.trays.get((key.0, tray)) else return false
-    check.verdict is :failed and match row.first_status() {
-      :sorted(sorting) => sorting.failure < key.1
-      :passed(pass) => pass < key.1 and (row.came_back_before(key.1) or not check.was_released)
-      else => false
-    }
-  })
+  check.recalled.all(tray => check.verdict is :failed and may_recall(db, key, check, tray))
+}
+
+fn may_recall(db: State, key: CheckKey, check: Check, number: Int) -> Bool {
+  tray = db.trays.get((key.0, number)) else return false
+  match tray.first_status() {
+    :sorted(sorting) => sorting.failure < key.1
+    :passed(pass) => pass < key.1 and (tray.came_back_before(key.1) or not check.was_released)
+    else => false
+  }
+}
+
+// A tray that has come back is held by a failure, and each of its bookings names real checks.
+fn booking_agrees(db: State, key: TrayKey) -> Bool {
+  tray = db.trays.get(key) else return true
+  first = tray.bookings.first() else return true
+  tray.status.check_number() is some(failure)
+    and is_failure(db, (key.0, failure))
+    and db.checks.has((key.0, first.checks_before))
+    and tray.bookings.all(booking => names_a_check(db, key.0, booking.ended.status))
+}
+
+fn names_a_check(db: State, id: Text, status: Status) -> Bool {
+  status.check_number() is some(number) and db.checks.has((id, number))
 }
 
 fn is_failure(db: State, key: CheckKey) -> Bool { db.checks.get(key)?.verdict == :failed }
 
 fn check_after(db: State, key: CheckKey) -> Check? {
   db.checks.get((key.0, try key.1.checked_add(1)))
+}
+
+// ## Passes that no longer stand
+
+// By the time that a tray was called back or booked in, a failure had undone any pass of its own.
+spec fn suspects_have_no_pass(db: State) -> Bool {
+  (every id: Text, failure: Int, tray: Int {
+    if db.checks.row((id, failure)) is some(check) and check.recalled.has(tray) {
+      has_no_pass(db, id, tray, failure)
+    }
+  })
+    and every id: Text, tray: Int {
+      if db.trays.row((id, tray)) is some(row) and row.bookings.size > 0 {
+        has_no_pass(db, id, tray, row.bookings[0].checks_before)
+      }
+    }
+}
+
+fn were_passes_undone(db: State) -> Bool {
+  claim result == suspects_have_no_pass(db)
+
+  for_recalls = db.checks.all()
+    .to_list()
+    .all((((id, failure), check)) => check.recalled.all(tray => lacks_pass(db, id, tray, failure)))
+  for_recalls and db.trays.all().keys().all(((id, tray)) => {
+    by = db.trays.get((id, tray))?.bookings.first()?.checks_before else return true
+    lacks_pass(db, id, tray, by)
+  })
+}
+
+fn lacks_pass(db: State, id: Text, tray: Int, by: Int) -> Bool {
+  claim result == has_no_pass(db, id, tray, by)
+
+  some(:passed(pass)) = db.trays.get((id, tray))?.first_status() else return true
+  if db.checks.get((id, pass))?.tray != tray { return true }
+  for later in pass..=by {
+    invariant every earlier in pass + 1..later { not casts_doubt(db, id, earlier, tray) }
+
+    if later > pass
+        and db.checks.get((id, later)) is some(check)
+        and check.verdict is :failed
+        and check.tray <= tray
+        and db.trays.get((id, check.tray))?.first_status() is some(:passed(_)) {
+      return true
+    }
+  }
+
+  false
 }
 
 // ## The order of releases

@@ -1,5 +1,5 @@
 // No mutation can save these rows, so the tests put them in by hand, as a faulty build might have.
-import ./records { Counts, Remark, Setup, Sorting, Stamp, Tray }
+import ./records { Booking, Counts, Remark, Setup, Sorting, Stamp, Stay, Tray }
 
 const stamp = Stamp { by: "ida", at: Moment.epoch() }
 
@@ -102,6 +102,29 @@ test "only a failure calls trays back, and only sorted ones that an earlier fail
   expect not accepts_check(4, Check { ..late(check_of(1, :failed)), recalled: [5, each(4, 6, 10)] })
   expect not accepts_check(3, Check { ..check_of(5, :failed), recalled: [5] })
   expect not accepts_check(2, Check { ..check_of(4, :passed), recalled: [5] })
+}
+
+fn booked_in(passed: Int, checks_before: Int, held: Int) -> Tray {
+  ended = Stay { status: :passed(passed), parts: 100 }
+  booking = Booking { ended, made: stamp, checks_before, recounts_before: 0 }
+  Tray { ..tray_that_is(:held(held)), bookings: [booking] }
+}
+
+test "a tray that has come back is held by a failure, and its own pass had been undone" {
+  (checks_before, held) = (each(3, 4, 5), each(2, 4))
+  expect is_accepted(db => db.trays.put(("m", 4), booked_in(2, checks_before, held)))
+    == (checks_before == 4 and held == 4)
+}
+
+test "a failure on a tray that's back and held calls back no tray whose pass stands" {
+  // Check 4 undid the pass on tray 4 alone. Tray 3 has come back since, and has then failed.
+  recalled = each(4, 2)
+  expect is_accepted(db => {
+    db.checks.put(("m", 4), late(check_of(4, :failed)))
+    db.trays.put(("m", 3), booked_in(2, 4, 4))
+    db.checks.put(("m", 5), Check { ..check_of(3, :failed), recalled: [recalled] })
+    db.fixes.put(("m", 5), remark)
+  }) == (recalled == 4)
 }
 
 test "a waiting tray has the part of a running machine, and a pass never releases another part" {

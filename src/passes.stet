@@ -1,7 +1,7 @@
 // Which passes still stand, and which released trays have to be fetched back. Both are worked out
 // from a machine's checks, which never change, so a report's answers don't either.
 import ./invariants { is_valid }
-import ./records { Check }
+import ./records { Check, Tray, TrayKey }
 import ./state { State }
 import ./verdicts { moved_if }
 
@@ -207,6 +207,36 @@ pub proof fn listed_is_never_good_again(
   require is_valid(db) and 1 <= failure < before
   require last_good(db, id, before, below) == pass and db.checks.row((id, pass))?.tray == tray
   claim not to_fetch_back(db, id, failure).has(tray)
+
+  if is_listed(db, id, failure, tray) { listed_has_no_pass(db, id, failure, tray) }
+}
+
+// However well it was sorted, a tray that has come back is never a good tray again.
+pub proof fn good_trays_never_came_back(db: State, id: Text) {
+  require is_valid(db) and id.size <= Size.max_items()
+  claim every tray: Int {
+    if is_good(db, id, db.checks.count_in(:under(id)) + 1, tray) {
+      db.trays.row((id, tray))?.status is some(:passed(_))
+    }
+  } by {
+    if db.trays.row((id, tray)) is some(row)
+        and row.first_status() is :passed(pass)
+        and row.bookings.size > 0 {
+      before = db.checks.count_in(:under(id)) + 1
+      prove has_no_pass(db, id, tray, row.bookings[0].checks_before)
+        and row.bookings[0].checks_before < before
+      prove not stood(db, id, pass, before, tray + 1) or db.checks.row((id, pass))?.tray != tray
+      stands_until_listed(db, id, pass, before, tray + 1)
+    }
+  }
+}
+
+// So each machine and each report has the same last good tray too.
+pub spec fn has_same_lists_and_good_trays(before: State, after: State) -> Bool {
+  every id: Text, check: Int, tray: Int {
+    is_listed(after, id, check, tray) == is_listed(before, id, check, tray)
+      and is_good(after, id, check, tray) == is_good(before, id, check, tray)
+  }
 }
 
 // Whether `found` is the highest tray under `below` whose own pass stood before this check.
@@ -257,7 +287,7 @@ spec fn came_too_late(db: State, id: Text, failure: Int, tray: Int) -> Bool {
 }
 
 // Whether passes had released both trays, and this one is above the measured one's last good tray.
-spec fn is_in_doubt(db: State, id: Text, failure: Int, measured: Int, tray: Int) -> Bool {
+pub spec fn is_in_doubt(db: State, id: Text, failure: Int, measured: Int, tray: Int) -> Bool {
   db.trays.row((id, measured))?.first_status() is some(:passed(_))
     and db.trays.row((id, tray))?.first_status() is some(:passed(pass))
     and pass < failure
@@ -275,8 +305,15 @@ spec fn stood(db: State, id: Text, number: Int, before: Int, below: Int) -> Bool
     and every later in number + 1..before { not casts_doubt(db, id, later, check.tray) }
 }
 
+// Whether the tray never had a pass of its own, or that had been undone by this check.
+pub spec fn has_no_pass(db: State, id: Text, tray: Int, by: Int) -> Bool {
+  some(:passed(pass)) = db.trays.row((id, tray))?.first_status() else return true
+  db.checks.row((id, pass))?.tray != tray
+    or any later in pass + 1..=by { casts_doubt(db, id, later, tray) }
+}
+
 // Whether this check found a bad part that a pass had let through, in the tray or an earlier one.
-spec fn casts_doubt(db: State, id: Text, number: Int, tray: Int) -> Bool {
+pub spec fn casts_doubt(db: State, id: Text, number: Int, tray: Int) -> Bool {
   db.checks.row((id, number)) is some(check)
     and check.verdict is :failed
     and check.tray <= tray

@@ -3,7 +3,7 @@
 import server/backend { User }
 import ./faults
 import ./faults { found_fault, was_told_of }
-import ./invariants { is_valid }
+import ./invariants { is_valid, stays_name_checks }
 import ./names
 import ./passes
 import ./passes { stays_good }
@@ -115,6 +115,16 @@ fn sorted_near(db: State, id: Text, measured: Int) -> List<SortedTray> {
   below = (if last_pass is some(pass) { db.checks.get((id, pass))?.tray } else { none }) else 0
   above = passes.next_good(db, id, measured) else db.trays.count_under(id) + 1
 
+  proof {
+    if is_valid(db) { passes.good_trays_never_came_back(db, id) }
+  }
+
+  prove if is_valid(db) {
+    every number: Int {
+      not is_near(db, id, measured, number) or below < number < above
+    }
+  }
+
   var near = List<SortedTray>()
   for number in below + 1..above {
     invariant if is_valid(db) and db.trays.row((id, measured)) is not none {
@@ -130,11 +140,31 @@ fn sorted_near(db: State, id: Text, measured: Int) -> List<SortedTray> {
     if db.trays.get((id, number)) is some(tray)
         and tray.status is :sorted(_)
         and names.key(tray.part) == part {
-      near.push(SortedTray { number, told: tray.sortings().map(it => faults.told_of(db, id, it)) })
+      near.push(sorted_tray(db, id, number, tray))
     }
   }
 
   near
+}
+
+fn sorted_tray(db: State, id: Text, number: Int, tray: Tray) -> SortedTray {
+  claim result.number == number
+  claim if is_valid(db) and db.trays.row((id, number)) == tray { has_its_faults(db, id, result) }
+
+  sortings = tray.sortings()
+  proof {
+    if is_valid(db) { stays_name_checks(db, (id, number)) }
+  }
+
+  prove if is_valid(db) and db.trays.row((id, number)) == tray {
+    every it in sortings { db.checks.row((id, it.failure)) is not none }
+  }
+
+  prove every failure: Int {
+    was_ever_told_of(db, id, tray, failure) == sortings.any(it => was_told_of(db, id, it, failure))
+  }
+
+  SortedTray { number, told: sortings.map(it => faults.told_of(db, id, it)) }
 }
 
 // ## What's proved

@@ -125,6 +125,11 @@ pub fn Tray.first_status(self) -> read Status {
 
 // Each sorting that has released it, oldest first.
 pub fn Tray.sortings(self) -> List<Sorting> {
+  claim every it: Sorting {
+    result.has(it)
+      == (@status == :sorted(it) or @bookings.any(booking => booking.ended.status == :sorted(it)))
+  }
+
   (@bookings.map(booking => booking.ended.status) + [@status]).filter_map(
     status => if status is :sorted(sorting) { some(sorting) } else { none }
   )

@@ -8,7 +8,7 @@ import ./bookings { Arrival }
 import ./fetching
 import ./floor { Failure, Finding, Stage }
 import ./invariants { is_valid }
-import ./passes { is_last_good }
+import ./passes { is_last_good, listed_after_its_check }
 import ./records { Counts, Stay, Tray }
 import ./state { State }
 
@@ -66,6 +66,12 @@ export query of_failure(_: User, db: State, machine_id: Text, number: Int) -> Re
     }
   }
 
+  claim if succeeds {
+    result.listed.map(line => line.number) == result.failure.fetch_back
+      and result.tally.listed == result.listed.sum(line => line.left else 0)
+      and adds_up(result.tally)
+  }
+
   machine = access.machine(db, machine_id)
   check = access.check(db, machine_id, number)
   if check.verdict is :passed {
@@ -75,6 +81,10 @@ export query of_failure(_: User, db: State, machine_id: Text, number: Int) -> Re
   // If the machine failed again before it was fixed, the fix is saved under the later failure.
   fixes = db.fixes.all().under(machine_id).from((machine_id, number)).limit(1).values()
   failure = floor.failure(db, machine_id, number)
+  proof {
+    if is_valid(db) { listed_after_its_check(db, machine_id) }
+  }
+
   (listed, tally) = listed_lines(db, machine_id, failure)
   Report {
     machine: machine.setup.name,
@@ -104,9 +114,22 @@ fn line_for(number: Int, stay: Stay) -> Line {
 }
 
 fn listed_lines(db: State, id: Text, failure: Failure) -> (List<Line>, Tally) {
+  claim if every number in failure.fetch_back { db.trays.row((id, number)) is not none } {
+    succeeds
+  }
+
+  claim if succeeds {
+    result.0.map(line => line.number) == failure.fetch_back
+      and result.1.listed == result.0.sum(line => line.left else 0)
+      and adds_up(result.1)
+  }
+
   out = fetching.among(db, id, failure.out)
   var lines = List<Line>(), tally = Tally {}
-  for number in failure.fetch_back {
+  for done, number in failure.fetch_back {
+    invariant lines.map(line => line.number) == failure.fetch_back[..done]
+    invariant tally.listed == lines.sum(line => line.left else 0) and adds_up(tally)
+
     tray = access.tray(db, id, number)
     (left, back) = answer_to(failure.number, tray)
     tally.add(left, back)
@@ -146,4 +169,9 @@ fn Tally.add(edit self, left: Int, back: Stay?) {
   } else {
     @to_sort += stay.parts
   }
+}
+
+// Every listed part is accounted for.
+spec fn adds_up(it: Tally) -> Bool {
+  it.listed + it.extra == it.out + it.missing + it.to_sort + it.good + it.rejected
 }

@@ -5,6 +5,7 @@ import server/saved_state
 import server/store
 import ./invariants
 import ./invariants { is_valid }
+import ./passes
 import ./records { Check, CheckKey, Machine, Remark, Stamp, Tray, TrayKey }
 import ./roles { Role }
 import ./rules
@@ -108,6 +109,26 @@ fn State.trays_struck_from(self, failure: CheckKey) -> List<Int> {
   }
 
   keys.map(key => key.1)
+}
+
+// The numbers of the machine's failures that have lists and are later than this check, in order.
+pub fn State.lists_after(self, id: Text, check: Int) -> List<Int> {
+  claim every number: Int {
+    result.has(number) == (number > check and @checks.row((id, number))?.lists_trays() == true)
+  }
+
+  claim every i in 1..result.size { result[i - 1] < result[i] }
+
+  keys = @checks.all_with_key(it => it.listing, id).keys()
+  prove every key in keys { key.0 == id and @checks.row(key)?.lists_trays() == true }
+  prove every number: Int {
+    keys.has((id, number)) == (@checks.row((id, number))?.lists_trays() == true)
+  }
+
+  numbers = keys.map(key => key.1)
+  prove every number: Int { numbers.has(number) == keys.has((id, number)) }
+  prove every i in 1..numbers.size { numbers[i - 1] < numbers[i] }
+  numbers.filter(number => number > check)
 }
 
 pub fn State.was_measured(self, tray: TrayKey) -> Bool {
@@ -270,7 +291,20 @@ pub State is saved_state.Stored {
     proved require kept_sign_offs
 
     if not tx.skips_proof {
+      proved require if is_valid(before) { invariants.keeps_first_releases(before, after) }
+      proof {
+        if is_valid(before) {
+          invariants.other_work_keeps_suspects(before, after)
+          passes.lists_and_passes_stay(before, after)
+        }
+      }
+
       proved require if is_valid(before) { is_valid(after) }
+
+      // Only a check changes a list or a last good tray, so booking in and sorting again never do.
+      proved require if is_valid(before) and identical(after.checks, before.checks) {
+        passes.has_same_lists_and_good_trays(before, after)
+      }
     }
   }
 

@@ -8,9 +8,9 @@ import ./bookings { Arrival }
 import ./corrections { Subject }
 import ./fetching
 import ./floor { Failure, Finding, Stage }
-import ./invariants { is_valid }
+import ./invariants { is_valid, stays_name_checks }
 import ./passes
-import ./passes { is_listed }
+import ./passes { is_listed, listed_after_its_check }
 import ./records { Check, CheckKey, Counts, Recount, Status, Tray, TrayKey }
 import ./state { State }
 
@@ -70,67 +70,77 @@ fn failures_listing(db: State, key: TrayKey, tray: Tray) -> List<Failure> {
 
   (machine_id, number) = key
   deciding = tray.first_status().check_number() else return []
-  with_lists = db.checks.all_with_key(it => it.listing, machine_id).keys()
-  prove every check in with_lists { check.0 == machine_id }
-  prove every other: Int {
-    if db.checks.row((machine_id, other))?.lists_trays() == true {
-      with_lists.has((machine_id, other))
-    }
+  proof {
+    if is_valid(db) { listed_after_its_check(db, machine_id) }
   }
 
+  listing = db.lists_after(machine_id, deciding)
+    .filter(failure => passes.to_fetch_back(db, machine_id, failure).has(number))
   prove if is_valid(db) and db.trays.row(key) == tray {
-    every other: Int {
-      if is_listed(db, machine_id, other, number) {
-        other > deciding and with_lists.has((machine_id, other))
-      }
+    every failure: Int {
+      listing.has(failure) == is_listed(db, machine_id, failure, number)
     }
   }
 
-  listing = with_lists
-    .map(check => check.1)
-    .filter(check => check > deciding and passes.to_fetch_back(db, machine_id, check).has(number))
   floor.failures(db, machine_id, listing)
 }
 
 // The rows say which stay each thing belongs to, so only the order within one goes by the clock.
 fn events_of(db: State, key: TrayKey, tray: Tray) -> List<Event> {
+  claim if is_valid(db) and db.trays.row(key) == tray { succeeds }
+
   first_check = tray.first_status().check_number()
   failures =
     db.checks.all_with_key(it => it.measured, key).to_list().filter(row => row.0.1 != first_check)
 
-  var events = List<Event>()
-  for i in 0..=tray.bookings.size {
-    (began, ended) = (tray.bookings.get(i - 1), tray.bookings.get(i))
-    stay = tray.stay(i)
-    recounts = tray.recounts[
-      (began?.recounts_before else 0)..(ended?.recounts_before else tray.recounts.size)
-    ]
-    parts: Int = recounts.first()?.was else stay.parts
-    (opening, during) = if began is some(booking) {
-      cause = deciding_check(db, key.0, stay.status) else panic("a booked-in tray has a failure")
-      (Event { what: :booked_in(parts, cause), made: signature(db, booking.made) }, List<Event>())
-    } else {
-      (
-        Event { what: :logged(parts), made: signature(db, tray.logged) },
-        deciding(db, key.0, stay.status),
-      )
-    }
-
-    found = failures.filter(row => {
-      (began?.checks_before else 0) < row.0.1 <= (ended?.checks_before else row.0.1)
-    })
-
-    // A tray that's logged on a stopped machine is held by a failure that's older than it is.
-    middle = (
-      recounts.map(it => correcting(db, it))
-        + during
-        + failing(db, found, false)
-        + closing(db, stay.status)
-    ).sorted_by(event => max(event.made.at, opening.made.at))
-    events.append([opening] + middle + failing(db, found, true))
+  proof {
+    if is_valid(db) { stays_name_checks(db, key) }
   }
 
+  var events = List<Event>()
+  for stay in 0..=tray.bookings.size { events.append(events_in(db, key.0, tray, stay, failures)) }
   events
+}
+
+// What happened from the tray's logging, or from one of its bookings, until its next booking.
+fn events_in(
+  db: State,
+  id: Text,
+  tray: Tray,
+  bookings: Size,
+  failures: [(CheckKey, Check)],
+) -> List<Event> {
+  claim if tray.stay(bookings).status.check_number() is not some(number)
+      or db.checks.row((id, number)) is not none {
+    succeeds
+  }
+
+  (began, ended) = (tray.bookings.get(bookings - 1), tray.bookings.get(bookings))
+  stay = tray.stay(bookings)
+  last_recount = ended?.recounts_before else tray.recounts.size
+  recounts = tray.recounts[(began?.recounts_before else 0)..last_recount]
+  parts: Int = recounts.first()?.was else stay.parts
+  cause = deciding_check(db, id, stay.status)
+
+  var opening = Event { what: :logged(parts), made: signature(db, tray.logged) }
+  var during = recounts.map(recount => correcting(db, recount))
+  if cause is some(check) {
+    if began is some(booking) {
+      opening = Event { what: :booked_in(parts, check), made: signature(db, booking.made) }
+    } else {
+      what: Happening = if stay.status is :passed(_) { :passed(check) } else { :held(check) }
+      during.push(Event { what, made: check.made })
+    }
+  }
+
+  found = failures.filter(row => {
+    (began?.checks_before else 0) < row.0.1 <= (ended?.checks_before else row.0.1)
+  })
+
+  // A tray that's logged on a stopped machine is held by a failure that's older than it is.
+  during.append(failing(db, found, false) + closing(db, stay.status))
+  during.sort_by(event => max(event.made.at, opening.made.at))
+  [opening] + during + failing(db, found, true)
 }
 
 fn correcting(db: State, recount: Recount) -> Event {
@@ -141,16 +151,6 @@ fn correcting(db: State, recount: Recount) -> Event {
 fn deciding_check(db: State, id: Str, status: Status) -> Finding? {
   number = try status.check_number()
   floor.finding(db, number, access.check(db, id, number))
-}
-
-fn deciding(db: State, id: Str, status: Status) -> List<Event> {
-  found = deciding_check(db, id, status) else return []
-  [
-    Event {
-      what: if status is :passed(_) { :passed(found) } else { :held(found) },
-      made: found.made,
-    },
-  ]
 }
 
 // Those of these failures that came after a release, or else those that came before one.

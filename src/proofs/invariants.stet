@@ -1,4 +1,4 @@
-// Why a pass and a failure leave the rows valid. The other mutations need no help.
+// Why each change leaves the rows valid.
 part of invariants
 
 pub proof fn pass_keeps_rows_valid(before: State, after: State, key: CheckKey, measured: Int) {
@@ -18,6 +18,10 @@ pub proof fn pass_keeps_rows_valid(before: State, after: State, key: CheckKey, m
   prove has_no_gaps(after.trays) and has_no_gaps(after.checks)
   prove tray_agrees(before, (key.0, measured))
   prove before.checks.row(key) is none
+  prove keeps_first_releases(before, after)
+
+  lost_passes_stay_lost(before, after)
+  prove suspects_have_no_pass(after)
   prove every id: Text { machine_agrees(after, id) } by { prove machine_agrees(before, id) }
   prove every tray: TrayKey { tray_agrees(after, tray) } by { prove tray_agrees(before, tray) }
   prove every check: CheckKey { check_agrees(after, check) } by {
@@ -26,6 +30,10 @@ pub proof fn pass_keeps_rows_valid(before: State, after: State, key: CheckKey, m
 
   prove every check: CheckKey { recall_agrees(after, check) } by {
     prove recall_agrees(before, check)
+  }
+
+  prove every tray: TrayKey { booking_agrees(after, tray) } by {
+    prove booking_agrees(before, tray)
   }
 
   prove every id: Text, lower: Int, higher: Int {
@@ -43,7 +51,11 @@ pub proof fn failure_keeps_rows_valid(before: State, after: State, key: CheckKey
   require adds_check(before, after, key, measured, :failed)
   require before.machines.row(key.0) is some(machine)
     and after.machines.row(key.0) == Machine { ..machine, stopped_by: key.1 }
-  require recall_agrees(after, key)
+  require after.checks.row(key) is some(saved) and every tray in saved.recalled {
+    before.trays.row((key.0, tray))?.status is some(:sorted(_))
+      or (not saved.was_released and is_in_doubt(before, key.0, key.1, measured, tray))
+  }
+
   require after.machines.differs_only_at(before.machines, key.0)
   require every tray: TrayKey {
     after.trays.row(tray) == moved_if(tray.0 == key.0, before.trays.row(tray), :held(key.1))
@@ -55,8 +67,25 @@ pub proof fn failure_keeps_rows_valid(before: State, after: State, key: CheckKey
   prove has_no_gaps(after.trays) and has_no_gaps(after.checks)
   prove tray_agrees(before, (key.0, measured))
   prove machine_agrees(before, key.0)
+  prove keeps_first_releases(before, after)
+
+  lost_passes_stay_lost(before, after)
+  failure = after.checks.row(key) else return
+  prove every tray in failure.recalled {
+    may_recall(after, key, failure, tray) and has_no_pass(after, key.0, tray, key.1)
+  } by {
+    prove tray_agrees(before, (key.0, tray)) and booking_agrees(before, (key.0, tray))
+    if is_in_doubt(before, key.0, key.1, measured, tray) {
+      doubt_undoes_pass(before, key.0, key.1, measured, tray)
+      prove measured > tray or casts_doubt(after, key.0, key.1, tray)
+    }
+  }
+
+  prove suspects_have_no_pass(after)
   prove before.checks.row(key) is none
   prove before.fixes.row(key) is none
+  prove booking_agrees(before, (key.0, measured))
+  prove check_agrees(after, key)
   prove every id: Text { machine_agrees(after, id) } by { prove machine_agrees(before, id) }
   prove every tray: TrayKey { tray_agrees(after, tray) } by { prove tray_agrees(before, tray) }
   prove every check: CheckKey { check_agrees(after, check) } by {
@@ -67,8 +96,139 @@ pub proof fn failure_keeps_rows_valid(before: State, after: State, key: CheckKey
     prove recall_agrees(before, check)
   }
 
+  prove every tray: TrayKey { booking_agrees(after, tray) } by {
+    prove booking_agrees(before, tray)
+  }
+
   prove fixes_agree(after)
   prove are_released_in_order(after.trays)
+}
+
+pub proof fn booking_keeps_rows_valid(
+  before: State,
+  after: State,
+  id: Text,
+  out: Map<Int, Out>,
+  made: Stamp,
+) {
+  require id.size <= Size.max_items() and identical(after, State { ..before, trays: after.trays })
+  require are_booked(before.trays, after.trays, id, out, made, before.checks.count_in(:under(id)))
+  require has_same_counts(after.trays, before.trays)
+  require every number, it in out {
+    may_book(before, id, number, it)
+      and is_failure(before, (id, it.first_list))
+      and has_no_pass(before, id, number, it.first_list)
+  }
+
+  require is_valid(before)
+  claim is_valid(after)
+
+  prove keeps_first_releases(before, after)
+  prove every key: TrayKey {
+    after.trays.row(key)?.first_status() == before.trays.row(key)?.first_status()
+  }
+
+  lost_passes_stay_lost(before, after)
+  prove has_no_gaps(after.trays) and has_no_gaps(after.checks)
+  prove every machine: Text { machine_agrees(after, machine) } by {
+    prove machine_agrees(before, machine)
+  }
+
+  prove every tray: TrayKey { tray_agrees(after, tray) } by { prove tray_agrees(before, tray) }
+  prove every check: CheckKey { check_agrees(after, check) } by {
+    prove check_agrees(before, check)
+  }
+
+  prove every check: CheckKey { recall_agrees(after, check) } by {
+    prove recall_agrees(before, check)
+  }
+
+  prove every tray: TrayKey { booking_agrees(after, tray) } by {
+    prove booking_agrees(before, tray) and tray_agrees(before, tray)
+    if tray.0 == id
+        and out.get(tray.1) is some(it)
+        and before.trays.row(tray) is some(was)
+        and after.trays.row(tray) is some(now) {
+      prove is_failure(after, (id, it.first_list))
+      prove names_a_check(after, id, was.status)
+      prove every i in 0..now.bookings.size {
+        names_a_check(after, id, now.bookings[i].ended.status)
+      } by {
+        if i < was.bookings.size { prove now.bookings[i] == was.bookings[i] }
+      }
+    }
+  }
+
+  prove every number, it in out {
+    has_no_pass(after, id, number, before.checks.count_in(:under(id)))
+  } by {
+    prove before.checks.row((id, it.first_list)) is not none
+    prove before.trays.row((id, number))?.first_status().is_released() == true
+  }
+
+  prove suspects_have_no_pass(after)
+  prove are_released_in_order(after.trays)
+}
+
+// No check changes, and nor does a tray's first release or its first booking.
+pub spec fn keeps_first_releases(before: State, after: State) -> Bool {
+  (every key: CheckKey {
+    before.checks.row(key) is none or after.checks.row(key) == before.checks.row(key)
+  })
+    and every key: TrayKey {
+      if before.trays.row(key) is some(was) and was.first_status().is_released() {
+        after.trays.row(key) is some(tray)
+          and tray.first_status() == was.first_status()
+          and (was.bookings.is_empty()
+            or (tray.bookings.size > 0
+              and tray.bookings[0].checks_before == was.bookings[0].checks_before))
+      }
+    }
+}
+
+pub proof fn lost_passes_stay_lost(before: State, after: State) {
+  require is_valid(before) and keeps_first_releases(before, after)
+  claim every id: Text, tray: Int, by: Int, later: Int {
+    if before.trays.row((id, tray))?.first_status().is_released() == true
+        and by <= later
+        and has_no_pass(before, id, tray, by) {
+      has_no_pass(after, id, tray, later)
+    }
+  }
+
+  prove every id: Text, failure: Int, tray: Int {
+    if casts_doubt(before, id, failure, tray) { casts_doubt(after, id, failure, tray) }
+  }
+}
+
+// A change that records no check and books nothing in.
+pub proof fn other_work_keeps_suspects(before: State, after: State) {
+  require is_valid(before) and keeps_first_releases(before, after)
+  claim if identical(after.checks, before.checks) and books_nothing(before, after) {
+    recalls_agree(after) and suspects_have_no_pass(after) and are_released_in_order(after.trays)
+  }
+
+  lost_passes_stay_lost(before, after)
+  if identical(after.checks, before.checks) and books_nothing(before, after) {
+    prove every check: CheckKey { recall_agrees(after, check) } by {
+      prove recall_agrees(before, check)
+    }
+  }
+}
+
+spec fn books_nothing(before: State, after: State) -> Bool {
+  every key: TrayKey {
+    if after.trays.row(key) is some(tray) {
+      match before.trays.row(key) {
+        some(was) => tray.bookings.size == was.bookings.size
+          and (tray.first_status() is not :passed(_) | :waiting
+            or tray.first_status() == was.first_status())
+        none => tray.bookings.is_empty()
+          and tray.status is not :passed(_)
+          and key.1 > before.trays.count_in(:under(key.0))
+      }
+    }
+  }
 }
 
 // The check is its machine's next, and no other check or fix changes.
@@ -94,4 +254,19 @@ spec fn adds_check(
       after.checks.count_in(:under(id))
         == if id == key.0 { key.1 } else { before.checks.count_in(:under(id)) }
     }
+}
+
+pub proof fn stays_name_checks(db: State, key: TrayKey) {
+  require is_valid(db)
+    and key.0.size <= Size.max_items()
+    and Int.min_value() <= key.1 <= Int.max_value()
+  claim if db.trays.row(key) is some(tray) {
+    (tray.status.check_number() is not some(latest) or db.checks.row((key.0, latest)) is not none)
+      and every booking in tray.bookings {
+        booking.ended.status.check_number() is some(earlier)
+          and db.checks.row((key.0, earlier)) is not none
+      }
+  }
+
+  prove tray_agrees(db, key) and booking_agrees(db, key)
 }

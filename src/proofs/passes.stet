@@ -107,3 +107,90 @@ pub proof fn failure_undoes_passes(
     }
   }
 }
+
+// A failure only lists trays that an earlier check had released or held.
+pub proof fn listed_after_its_check(db: State, id: Text) {
+  require is_valid(db) and id.size <= Size.max_items()
+  claim every failure: Int, tray: Int {
+    if is_listed(db, id, failure, tray) {
+      db.trays.row((id, tray))?.first_status().check_number() is some(check)
+        and check < failure
+        and 1 <= failure <= db.checks.count_in(:under(id))
+        and db.checks.row((id, failure))?.lists_trays() == true
+        and db.checks.row((id, failure))?.verdict == :failed
+    }
+  }
+}
+
+// Whichever way it was listed, a tray has lost any pass of its own.
+pub proof fn listed_has_no_pass(db: State, id: Text, failure: Int, tray: Int) {
+  require is_valid(db) and id.size <= Size.max_items() and is_listed(db, id, failure, tray)
+  require 1 <= failure <= Int.max_value() and 1 <= tray <= Int.max_value()
+  claim has_no_pass(db, id, tray, failure)
+
+  if db.checks.row((id, failure)) is some(check) and not check.recalled.has(tray) {
+    prove check.verdict is :failed
+    if is_in_doubt(db, id, failure, check.tray, tray) {
+      doubt_undoes_pass(db, id, failure, check.tray, tray)
+    }
+  }
+}
+
+// If a tray that's in doubt has a pass of its own, this failure undoes it unless an earlier one
+// has.
+pub proof fn doubt_undoes_pass(db: State, id: Text, failure: Int, measured: Int, tray: Int) {
+  require is_valid(db) and id.size <= Size.max_items() and 1 <= failure <= Int.max_value()
+  require is_in_doubt(db, id, failure, measured, tray)
+  claim measured <= tray or has_no_pass(db, id, tray, failure - 1)
+
+  if db.trays.row((id, tray))?.first_status() is some(:passed(pass)) {
+    prove not (stood(db, id, pass, failure, measured) and db.checks.row((id, pass))?.tray == tray)
+  }
+}
+
+// The lists and the good trays are worked out from the checks, from which pass released each tray,
+// and from the first bookings that came before a check.
+pub proof fn lists_and_passes_stay(before: State, after: State) {
+  require is_valid(before)
+  claim if identical(after.checks, before.checks) and has_same_passes(before, after) {
+    has_same_lists_and_good_trays(before, after)
+  }
+
+  if identical(after.checks, before.checks) and has_same_passes(before, after) {
+    prove every id: Text, number: Int, tray: Int {
+      casts_doubt(after, id, number, tray) == casts_doubt(before, id, number, tray)
+    }
+
+    prove every id: Text, number: Int, then: Int, below: Int {
+      stood(after, id, number, then, below) == stood(before, id, number, then, below)
+    }
+
+    prove every id: Text, failure: Int, measured: Int, tray: Int {
+      is_in_doubt(after, id, failure, measured, tray)
+        == is_in_doubt(before, id, failure, measured, tray)
+    }
+
+    prove every id: Text, failure: Int, tray: Int {
+      came_too_late(after, id, failure, tray) == came_too_late(before, id, failure, tray)
+    }
+  }
+}
+
+spec fn has_same_passes(before: State, after: State) -> Bool {
+  every key: TrayKey {
+    pass_of(after.trays.row(key)) == pass_of(before.trays.row(key))
+      and first_booking(after, key) == first_booking(before, key)
+  }
+}
+
+spec fn pass_of(row: Tray?) -> Int? {
+  if row?.first_status() is some(:passed(pass)) { pass } else { none }
+}
+
+spec fn first_booking(db: State, key: TrayKey) -> Int {
+  if db.trays.row(key) is some(tray) and tray.bookings.size > 0 {
+    tray.bookings[0].checks_before
+  } else {
+    db.checks.count_in(:under(key.0))
+  }
+}
