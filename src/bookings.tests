@@ -219,3 +219,23 @@ test "if someone books in one of the trays while the question is open, the rest 
     expect stages(shop) == "passed passed to_fetch to_fetch held to_fetch held held"
   })
 }
+
+test "a tray's earlier sorter starts its second sorting with blank counts" {
+  play(() => {
+    shop = open_shop()
+    log_trays(shop, [100])
+    fail_tray(shop, 1, fault: "Burr")
+    tab = shop.bo.open_tab("/sorting")
+    tab.click("Claim tray 1 of L20")
+    tab.type("Good", "100")
+    tab.click("Release tray")
+    tab.click("Release")
+    fail_tray(shop, 1, fault: "Crack")
+    book_trays(shop, [1])
+    if each(false, true) { tab.reload() }
+    expect becomes_true(15s, () => tab.is_visible("Claim tray 1 of L20"))
+    tab.click("Claim tray 1 of L20")
+    expect tab.value("Good") == "" and tab.is_visible("100 parts still to count")
+    expect tab.is_visible("Look for: Burr; Crack")
+  })
+}
