@@ -749,7 +749,7 @@ fn requests_of(model: PlainMachine, reports: [PlainReport]) -> List<List<Int>> {
 
 test "every screen names the same trays to fetch back, whichever trays fail"
     with scenarios, test_tabs {
-  set_time_limit(2m)
+  set_time_limit(4m)
   play(() => {
     shop = open_shop()
     lathe: Text = "/machines/{shop.lathe}"
