@@ -341,6 +341,11 @@ pub proof fn lists_trays_agrees_with_list(db: State, id: Text, failure: Int) {
   require is_valid(db) and id.size <= Size.max_items() and 1 <= failure <= Int.max_value()
   claim (db.checks.row((id, failure))?.lists_trays() == true)
     == any tray: Int { is_listed(db, id, failure, tray) }
+
+  if db.checks.row((id, failure)) is some(check) {
+    if check.was_released { prove is_listed(db, id, failure, check.tray) }
+    if check.recalled.size > 0 { prove is_listed(db, id, failure, check.recalled[0]) }
+  }
 }
 
 // The tiles are the machine's trays that are at these stages, each once and with its contents.

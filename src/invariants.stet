@@ -12,6 +12,8 @@ import ./verdicts { has_same_counts, moved_if }
 part proofs/invariants
 
 pub spec fn is_valid(db: State) -> Bool {
+  opaque
+
   has_no_gaps(db.trays)
     and has_no_gaps(db.checks)
     and machines_agree(db)
@@ -168,6 +170,8 @@ fn check_after(db: State, key: CheckKey) -> Check? {
 
 // By the time that a tray was called back or booked in, a failure had undone any pass of its own.
 spec fn suspects_have_no_pass(db: State) -> Bool {
+  opaque
+
   (every id: Text, failure: Int, tray: Int {
     if db.checks.row((id, failure)) is some(check) and check.recalled.has(tray) {
       has_no_pass(db, id, tray, failure)

@@ -2,6 +2,7 @@
 import calls { Seen }
 import server/backend { Tx }
 import ./access
+import ./invariants { is_valid, logging_keeps_rows_valid }
 import ./records { Contents, Machine, most_waiting_trays, Status, Tray }
 import ./state { stamp, State }
 
@@ -23,6 +24,8 @@ export mutation log(edit db: State, edit tx: Tx, seen: Seen<NextTray>, parts: Co
     db.trays.row((seen.value.machine_id, seen.value.number))?.parts == parts
   }
 
+  claim if succeeds and is_valid(old db) { is_valid(db) }
+
   machine_id = seen.value.machine_id
   machine = access.machine(db, machine_id)
   if machine.is_retired {
@@ -39,6 +42,11 @@ export mutation log(edit db: State, edit tx: Tx, seen: Seen<NextTray>, parts: Co
   status: Status = if machine.stopped_by is some(failure) { :held(failure) } else { :waiting }
   tray = Tray { part: machine.setup.part, parts, logged: stamp(tx), status }
   db.trays.insert((machine_id, next.number), tray)
+  proof {
+    if is_valid(old db) {
+      logging_keeps_rows_valid(old db, db, (machine_id, next.number))
+    }
+  }
 }
 
 fn what_changed(seen: NextTray, next: NextTray) -> Text {

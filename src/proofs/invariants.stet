@@ -1,6 +1,33 @@
 // Why each change leaves the rows valid.
 part of invariants
 
+pub proof fn logging_keeps_rows_valid(before: State, after: State, key: TrayKey) {
+  require key.0.size <= Size.max_items() and 1 <= key.1 <= Int.max_value()
+  require identical(after, State { ..before, trays: after.trays })
+  require key.1 == before.trays.count_in(:under(key.0)) + 1
+  require after.trays.differs_only_at(before.trays, key) and has_no_gaps(after.trays)
+  require after.trays.row(key) is some(tray)
+    and tray.bookings.is_empty()
+    and tray.status is :waiting | :held(_)
+    and tray_agrees(after, key)
+  require is_valid(before)
+  claim is_valid(after)
+
+  prove before.trays.row(key) is none
+  prove keeps_first_releases(before, after) and books_nothing(before, after)
+
+  other_work_keeps_suspects(before, after)
+  prove every id: Text { machine_agrees(after, id) } by { prove machine_agrees(before, id) }
+  prove every tray: TrayKey { tray_agrees(after, tray) } by { prove tray_agrees(before, tray) }
+  prove every check: CheckKey { check_agrees(after, check) } by {
+    prove check_agrees(before, check)
+  }
+
+  prove every tray: TrayKey { booking_agrees(after, tray) } by {
+    prove booking_agrees(before, tray)
+  }
+}
+
 pub proof fn pass_keeps_rows_valid(before: State, after: State, key: CheckKey, measured: Int) {
   require key.0.size <= Size.max_items() and 1 <= key.1 <= Int.max_value()
   require adds_check(before, after, key, measured, :passed)
