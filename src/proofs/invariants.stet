@@ -47,7 +47,7 @@ pub proof fn pass_keeps_rows_valid(before: State, after: State, key: CheckKey, m
   prove before.checks.row(key) is none
   prove keeps_first_releases(before, after)
 
-  lost_passes_stay_lost(before, after)
+  old_suspects_stay(before, after)
   prove suspects_have_no_pass(after)
   prove every id: Text { machine_agrees(after, id) } by { prove machine_agrees(before, id) }
   prove every tray: TrayKey { tray_agrees(after, tray) } by { prove tray_agrees(before, tray) }
@@ -228,6 +228,34 @@ pub proof fn lost_passes_stay_lost(before: State, after: State) {
   }
 }
 
+// So only a new check's list, or a tray's first booking, needs a proof of its own.
+proof fn old_suspects_stay(before: State, after: State) {
+  require is_valid(before) and keeps_first_releases(before, after)
+  claim every id: Text, failure: Int, tray: Int {
+    if before.checks.row((id, failure)) is some(check) and check.recalled.has(tray) {
+      has_no_pass(after, id, tray, failure)
+    }
+  } by {
+    if before.checks.row((id, failure)) is some(check) and check.recalled.has(tray) {
+      prove has_no_pass(before, id, tray, failure) and recall_agrees(before, (id, failure))
+      prove before.trays.row((id, tray))?.first_status().is_released() == true
+      lost_passes_stay_lost(before, after)
+    }
+  }
+
+  claim every id: Text, tray: Int {
+    if before.trays.row((id, tray)) is some(row) and row.bookings.size > 0 {
+      has_no_pass(after, id, tray, row.bookings[0].checks_before)
+    }
+  } by {
+    if before.trays.row((id, tray)) is some(row) and row.bookings.size > 0 {
+      prove has_no_pass(before, id, tray, row.bookings[0].checks_before)
+      prove row.first_status().is_released()
+      lost_passes_stay_lost(before, after)
+    }
+  }
+}
+
 // A change that records no check and books nothing in.
 pub proof fn other_work_keeps_suspects(before: State, after: State) {
   require is_valid(before) and keeps_first_releases(before, after)
@@ -235,7 +263,7 @@ pub proof fn other_work_keeps_suspects(before: State, after: State) {
     recalls_agree(after) and suspects_have_no_pass(after) and are_released_in_order(after.trays)
   }
 
-  lost_passes_stay_lost(before, after)
+  old_suspects_stay(before, after)
   if identical(after.checks, before.checks) and books_nothing(before, after) {
     prove every check: CheckKey { recall_agrees(after, check) } by {
       prove recall_agrees(before, check)
