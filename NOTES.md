@@ -2,9 +2,11 @@
 
 ## Open questions for the owner
 
-1. **What should undo a booking that was made by mistake?** Nothing does today. A booked-in tray can't
-   be struck out, and contents can't be corrected below 1. So a tray that never came back, or came back
-   empty, stays held until someone counts at least one part for it.
+1. **Should a failure that was recorded during a mistaken booking list the tray, once that's
+   cancelled?** Today it doesn't, since the tray was held then and a list never changes. The tray is out
+   on its earlier lists, and its next sorter is told of the new fault too. But if those lists are signed
+   off, the floor doesn't ask for it, even if the new fault was found in that very tray. The dialog for
+   cancelling warns of this, and a new failure on the tray lists it.
 
 ## Rules that always hold
 
@@ -16,7 +18,8 @@ Who may see and do what:
 - An **operator** logs trays, books in those that are out, sorts held trays and records that a machine
   has been fixed. They can correct or strike out a tray that they logged, while it's waiting.
 - An **inspector** can also record checks, change a machine's setup, correct or strike out anyone's
-  unreleased tray, hand back a tray that someone else has claimed, and sign off a list to fetch back.
+  unreleased tray, hand back a tray that someone else has claimed, cancel a booking, and sign off a list
+  to fetch back.
 - A **supervisor** can also add and retire machines, and manage people.
 - Nobody acts in someone else's name. Anyone may change their own.
 
@@ -43,8 +46,8 @@ Trays and checks:
   before this rule came in. Its earlier sorter may sort it again, or correct it.
 - A failure on a released tray is still recorded, and holds all that's unreleased. But a released tray
   is only held again by being booked in, and only while it's out.
-- The record of a release never changes, and nor does a struck-out tray, a booking, a check, a fix or
-  a sign-off.
+- The record of a release never changes, and nor does a struck-out tray, a check, a fix, a sign-off or
+  a cancellation. Nor does a booking, which is kept even when it's cancelled.
 - A machine's part can't be changed while it has trays waiting, so a pass on one part never releases
   another.
 - A tray that a failure has listed to be fetched back is never again a machine's last good tray, nor
@@ -65,6 +68,10 @@ Trays that come back:
 - Booking in and sorting again change no record of an earlier release, no failure's list and no last
   good tray. They neither stop nor restart a machine.
 - No failure lists a tray while it's back and held.
+- Only an inspector or a supervisor cancels a booking, in their own name, and never one whose tray has a
+  sorter or has been released since.
+- Cancelling changes no other tray, no record of a release, no failure's list and no last good tray. It
+  neither stops nor restarts a machine.
 
 ## Other rules
 
@@ -108,6 +115,16 @@ Trays that come back:
   out, or has come back and left again since it was shown, none is booked.
 - One booking answers every list that has named the tray since its last release. The tray is then held,
   with the parts that left as its contents, as if the earliest of those failures had held it.
+- A booking is cancelled from its tray's screen, one at a time and with a reason, while the tray is back
+  and held. A claimed tray has to be handed back first. That works on a retired machine too, and it's
+  how a tray that comes back empty is dealt with. A cancellation meant for an earlier booking is refused.
+- The tray is then out again on each list that the booking answered, with the parts that left, and any
+  sign-off stands. From then on, the other rules here treat that booking as never made, so later
+  failures list the tray as usual, and any screen that shows it as out can book it in.
+- Corrections made under a cancelled booking count as neither missing nor extra, but whoever made them
+  still can't claim the tray. Its screen keeps the booking and those corrections, and then the
+  cancellation with its reason, signer and time.
+- A report heads the totals of the trays that its failure held "Held parts", and the others "Listed parts".
 - A report has a row for each listed tray, with what came of the booking that answered its list. What
   corrections have taken off that tray's contents, all told, is missing, and what they've added is extra.
   A tray that was signed off and never booked in still counts as out there.
