@@ -115,7 +115,9 @@ test "a report has a row for each listed tray, and totals their parts apart" wit
     expect tab.texts(css(".listed dt"))
       == ["In all", "Extra", "Out", "Missing", "Still to sort", "Good", "Rejected"]
     expect listed_totals(tab) == "380 2 90 40 102 133 17"
-    expect tab.texts(css("main > .stats dd:first-of-type")) == ["200 parts", "200 parts", "0", "0"]
+    expect tab.texts(css("section h2")) == ["Held parts", "Listed parts"]
+    expect tab.texts(css("[aria-label='Held parts'] dd:first-of-type"))
+      == ["200 parts", "200 parts", "0", "0"]
     expect tab.texts(css(".report .badge"))
       == ["Last good", "Sorted", "To fetch back", "Sorted", "Held", "Held", "Held"]
     expect outcomes(tab)[..4]

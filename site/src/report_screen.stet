@@ -34,7 +34,7 @@ view ReportScreen(id: Text, number: Int) at "/machines/{id}/failures/{number}" i
     }
   </header>
   <FailureRecord failure={@report.failure}/>
-  <Totals trays={@report.trays.filter(tray => tray.stage is not :struck_out)}/>
+  <HeldTotals trays={@report.trays.filter(tray => tray.stage is not :struck_out)}/>
   if not @report.listed.is_empty() { <ListedTotals tally={@report.tally}/> }
   if not @out.is_empty() {
     <div class="row booking">
@@ -81,32 +81,35 @@ view ReportScreen(id: Text, number: Int) at "/machines/{id}/failures/{number}" i
   }
 }
 
-view Totals(trays: [Line]) {
+view HeldTotals(trays: [Line]) {
   live sorted = trays.filter_map(tray => tray.counts)
   live good = @sorted.sum(counts => Int(counts.good))
   live rejected = @sorted.sum(counts => Int(counts.rejected))
   live unsorted = trays.filter(tray => tray.counts is none)
 
-  <dl class="stats">
-    <div>
-      <dt>"Held"</dt>
-      <dd>{words.parts(trays.sum(tray => tray.parts))}</dd>
-      <dd>"in {words.numbered(trays.map(tray => tray.number))}"</dd>
-    </div>
-    <div>
-      <dt>"Still to sort"</dt>
-      <dd>{words.parts(@unsorted.sum(tray => tray.parts))}</dd>
-      <dd>"in {words.trays(@unsorted.size)}"</dd>
-    </div>
-    <div>
-      <dt>"Good"</dt><dd>{@good.with_commas()}</dd><dd>{share(@good, @good + @rejected)}</dd>
-    </div>
-    <div>
-      <dt>"Rejected"</dt>
-      <dd>{@rejected.with_commas()}</dd>
-      <dd>{share(@rejected, @good + @rejected)}</dd>
-    </div>
-  </dl>
+  <section aria-label="Held parts">
+    <h2>"Held parts"</h2>
+    <dl class="stats">
+      <div>
+        <dt>"Held"</dt>
+        <dd>{words.parts(trays.sum(tray => tray.parts))}</dd>
+        <dd>"in {words.numbered(trays.map(tray => tray.number))}"</dd>
+      </div>
+      <div>
+        <dt>"Still to sort"</dt>
+        <dd>{words.parts(@unsorted.sum(tray => tray.parts))}</dd>
+        <dd>"in {words.trays(@unsorted.size)}"</dd>
+      </div>
+      <div>
+        <dt>"Good"</dt><dd>{@good.with_commas()}</dd><dd>{share(@good, @good + @rejected)}</dd>
+      </div>
+      <div>
+        <dt>"Rejected"</dt>
+        <dd>{@rejected.with_commas()}</dd>
+        <dd>{share(@rejected, @good + @rejected)}</dd>
+      </div>
+    </dl>
+  </section>
 }
 
 view ListedTotals(tally: Tally) {
