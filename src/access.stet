@@ -12,6 +12,7 @@ pub table Duty   | least: Role | refusal: Str {
   change_setup   | :inspector  | "Only an inspector or a supervisor can change a machine's setup."
   oversee_trays  | :inspector  | "Only an inspector or a supervisor can change someone else's work."
   sign_off_lists | :inspector  | "Only an inspector or a supervisor can sign off a list of trays."
+  cancel_booking | :inspector  | "Only an inspector or a supervisor can cancel a booking."
   manage_shop    | :supervisor | "Only a supervisor can add or retire a machine."
 }
 
@@ -71,6 +72,13 @@ pub fn sorting_to_hand_back(tx: Tx, held: Tray) -> Sorting {
   :claimed(sorting) = held.status else fail calls.invalid("Nobody is sorting that tray now.")
   if sorting.sorter.by != tx.user_id { permit(tx, :oversee_trays) }
   sorting
+}
+
+// ## Bookings
+
+// Whether the page offers it.
+pub fn may_cancel_booking(user: User, saved: Tray) -> Bool {
+  duties(user).has(:cancel_booking) and saved.status is :held(_) and not saved.bookings.is_empty()
 }
 
 // ## Corrections

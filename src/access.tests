@@ -37,11 +37,11 @@ const not_for_operators = """
   /_calls/* except /_calls/account/* /_calls/reset/* /_calls/session /_calls/sign_out
   /_calls/floor/* /_calls/history/* /_calls/jobs/* /_calls/recalls/* /_calls/reports/*
   /_calls/story/* /_calls/trays/* /_calls/corrections/* /_calls/sorting/*
-  /_calls/bookings/* /_calls/machines/record_fix
+  /_calls/bookings/book_in /_calls/machines/record_fix
   """
 
-const not_for_inspectors =
-  not_for_operators + " /_calls/machines/set_up /_calls/checks/* /_calls/sign_offs/*"
+const not_for_inspectors = not_for_operators
+  + " /_calls/machines/set_up /_calls/checks/* /_calls/sign_offs/* /_calls/bookings/cancel"
 
 // This is called twice, on one server.
 fn set_up_users(name: Str) -> Customer {

@@ -1,4 +1,5 @@
-// Booking in the trays that have been fetched back, which holds them for sorting.
+// Booking in the trays that have been fetched back, which holds them for sorting, and cancelling a
+// booking that was a mistake.
 import calls { Seen }
 import server/backend { Tx }
 import ./access
@@ -6,7 +7,7 @@ import ./fetching
 import ./fetching { is_out_on, Out }
 import ./invariants { booking_keeps_rows_valid, is_valid }
 import ./passes { has_no_pass, listed_after_its_check, listed_has_no_pass }
-import ./records { Booking, Stamp, Tray, TrayKey }
+import ./records { Booking, Cancellation, Reason, Remark, Stamp, Tray, TrayKey }
 import ./state { stamp, State, Trays }
 import ./verdicts { has_same_counts }
 
@@ -111,6 +112,44 @@ fn hold_again(edit trays: Trays, id: Text, out: Map<Int, Out>, made: Stamp, chec
   }
 }
 
+// A tray's latest booking, as someone saw it when they chose to cancel it.
+pub data Booked { machine_id: Text, number: Int, times_booked: Int }
+
+// Which trays are out is worked out from the bookings that stand, so the lists need no change.
+export mutation cancel(edit db: State, edit tx: Tx, seen: Seen<Booked>, note: Reason) {
+  Booked { machine_id, number, times_booked } = seen.value
+  access.permit(tx, :cancel_booking)
+  tray = access.tray(db, machine_id, number)
+  (some(booking), true) = (tray.bookings.last(), tray.status.is_held())
+    else fail calls.invalid("Tray {number} isn't back and held, so nothing was cancelled.")
+  if times_booked != tray.times_booked() {
+    fail calls.invalid(
+      "Tray {number} has been booked in again since you looked, so nothing was cancelled."
+    )
+  }
+
+  if tray.status is :claimed(_) {
+    fail calls.invalid("Tray {number} is being sorted. Hand it back first.")
+  }
+
+  bookings_kept = tray.bookings.size - 1
+  cancellation = Cancellation {
+    booking,
+    stay: tray.latest_stay(),
+    remark: Remark { note, made: stamp(tx) },
+    checks_before: db.checks.count_under(machine_id),
+    bookings_kept,
+  }
+
+  db.trays.put((machine_id, number), Tray {
+    ..tray,
+    parts: booking.ended.parts,
+    status: booking.ended.status,
+    bookings: tray.bookings[..bookings_kept],
+    cancellations: tray.cancellations + [cancellation],
+  })
+}
+
 // ## What's proved
 
 pub spec fn are_booked(
@@ -136,6 +175,7 @@ spec fn is_booked(before: Tray?, after: Tray?, out: Out, made: Stamp, checks_bef
     and tray.parts == out.parts
     and (tray.part, tray.logged, tray.struck_from) == (was.part, was.logged, was.struck_from)
     and tray.recounts == was.recounts
+    and tray.cancellations == was.cancellations
     and tray.bookings.size == was.bookings.size + 1
     and tray.bookings[..was.bookings.size] == was.bookings
     and tray.bookings.last() is some(booking)

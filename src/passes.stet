@@ -278,6 +278,9 @@ pub spec fn was_let_through(db: State, id: Text, failure: Int, measured: Int, tr
   is_in_doubt(db, id, failure, measured, tray)
     and db.trays.row((id, tray)) is some(row)
     and not (row.bookings.size > 0 and row.bookings[0].checks_before < failure)
+    and every it in row.cancellations {
+      it.bookings_kept != 0 or failure <= it.booking.checks_before or it.checks_before < failure
+    }
 }
 
 spec fn came_too_late(db: State, id: Text, failure: Int, tray: Int) -> Bool {

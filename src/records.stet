@@ -40,7 +40,7 @@ pub data Machine {
 // Who did something, and when.
 pub data Stamp { by: Text, at: Moment }
 
-// What someone wrote to explain a fix, a correction or a sign-off.
+// What someone wrote to explain a fix, a correction, a sign-off or a cancellation.
 pub data Remark { note: Reason, made: Stamp }
 
 // `while_held` is false for every correction that an earlier build saved.
@@ -93,10 +93,21 @@ pub fn Stay.parts_released(self) -> Int {
 pub data Booking { ended: Stay, made: Stamp, checks_before: Int, recounts_before: Int }
   where ended.status.is_released()
 
+// A booking that was taken back, and the stay that it began, as that stood by then. The tray's
+// machine had had `checks_before` checks, and `bookings_kept` of its bookings were left standing.
+pub data Cancellation {
+  booking: Booking,
+  stay: Stay,
+  remark: Remark,
+  checks_before: Int,
+  bookings_kept: Int,
+}
+
 // `parts` and `status` are those of its latest stay, and `bookings` has the earlier ones, oldest
-// first. No tray can be saved as sorted unless every part in it is accounted for, and one that has
-// come back can only be held or sorted. `struck_from` is the failure that was holding it when it
-// was struck out, unless an earlier build did that.
+// first. A cancelled booking moves to `cancellations`, which leaves the tray as it was released.
+// No tray can be saved as sorted unless every part in it is accounted for, and one that has come
+// back can only be held or sorted. `struck_from` is the failure that was holding it when it was
+// struck out, unless an earlier build did that.
 pub data Tray {
   part: PartName,
   parts: Contents,
@@ -105,6 +116,7 @@ pub data Tray {
   recounts: List<Recount> = [],
   struck_from: Int? = none,
   bookings: List<Booking> = [],
+  cancellations: List<Cancellation> = [],
 }
   where (status is not :sorted(sorting) or sorting.counts.good + sorting.counts.rejected == parts)
     and (bookings.is_empty() or status is :held(_) | :claimed(_) | :sorted(_))
@@ -135,9 +147,16 @@ pub fn Tray.sortings(self) -> List<Sorting> {
   )
 }
 
-// Whether it had been booked in by the time of this check.
+// This never goes down, so it tells one booking from the next.
+pub fn Tray.times_booked(self) -> Int { Int(@bookings.size) + @cancellations.size }
+
+// Whether it had been booked in by the time of this check. A first booking that was cancelled still
+// counts for the checks that were recorded while it stood, or their lists would change.
 pub fn Tray.came_back_before(self, check: Int) -> Bool {
-  @bookings.size > 0 and @bookings[0].checks_before < check
+  (@bookings.size > 0 and @bookings[0].checks_before < check)
+    or @cancellations.any(
+      it => it.bookings_kept == 0 and it.booking.checks_before < check <= it.checks_before
+    )
 }
 
 // A machine's id, and a check's number on that machine.

@@ -104,6 +104,7 @@ pub fn trays_take_allowed_steps(before: State, after: State, tx: Tx) -> Bool {
       (:claimed(sorting), :held(failure)) => sorting.failure == failure
         and (sorting.sorter.by == tx.user_id or is_at_least(tx, :inspector))
       (:passed(_) | :sorted(_), :held(_)) => tray.bookings.size > was.bookings.size
+      (:held(_), :passed(_) | :sorted(_)) => is_cancelling(was, tray)
       else => false
     }
   })
@@ -114,6 +115,7 @@ pub fn releases_note_their_checks(before: State, after: State) -> Bool {
   after.trays.all_changes(before.trays, ((machine_id, _), old_tray, new_tray) => {
     some(:sorted(sorting)) = new_tray?.status else return true
     old_tray?.status == new_tray?.status
+      or is_cancelling(old_tray, new_tray)
       or sorting.checks_at_release == before.checks.count_under(machine_id)
   })
 }
@@ -122,7 +124,7 @@ pub fn bookings_keep_their_releases(before: State, after: State, tx: Tx) -> Bool
   after.trays.all_changes(before.trays, ((machine_id, _), old_tray, new_tray) => {
     tray = new_tray else return true
     was = old_tray else return tray.bookings.is_empty()
-    if tray.bookings == was.bookings { return true }
+    if tray.bookings == was.bookings or is_cancelling(was, tray) { return true }
     (some(booking), :held(failure)) = (tray.bookings.last(), tray.status) else return false
     left: Int = if was.status is :sorted(sorting) { sorting.counts.good } else { was.parts }
     tray.bookings[..tray.bookings.size - 1] == was.bookings
@@ -135,11 +137,37 @@ pub fn bookings_keep_their_releases(before: State, after: State, tx: Tx) -> Bool
   })
 }
 
+// The other rules let a cancellation by, since this one says all that it may do to a tray.
+pub fn cancellations_restore_releases(before: State, after: State, tx: Tx) -> Bool {
+  after.trays.all_changes(before.trays, ((machine_id, _), old_tray, new_tray) => {
+    tray = new_tray else return true
+    was = old_tray else return tray.cancellations.is_empty()
+    if not is_cancelling(was, tray) { return tray.cancellations == was.cancellations }
+    (some(it), some(booking)) = (tray.cancellations.last(), was.bookings.last()) else return false
+    is_at_least(tx, :inspector)
+      and it.remark.made.by == tx.user_id
+      and was.status is :held(_)
+      and it.booking == booking
+      and it.stay == Stay { status: was.status, parts: was.parts }
+      and it.checks_before == before.checks.count_under(machine_id)
+      and it.bookings_kept == tray.bookings.size
+      and tray.cancellations[..tray.cancellations.size - 1] == was.cancellations
+      and tray.bookings == was.bookings[..was.bookings.size - 1]
+      and (tray.status, tray.parts) == (booking.ended.status, booking.ended.parts)
+      and tray.recounts == was.recounts
+  })
+}
+
+fn is_cancelling(old_tray: Tray?, new_tray: Tray?) -> Bool {
+  (some(was), some(tray)) = (old_tray, new_tray) else return false
+  tray.cancellations.size > was.cancellations.size
+}
+
 pub fn corrections_are_signed(before: State, after: State, tx: Tx) -> Bool {
   after.trays.all_changes(before.trays, (_, old_tray, new_tray) => {
     (some(was), some(tray)) = (old_tray, new_tray) else return true
-    is_booking = tray.bookings.size > was.bookings.size  // That has its own rule.
-    if (tray.parts == was.parts or is_booking) and tray.recounts == was.recounts { return true }
+    has_own_rule = tray.bookings.size > was.bookings.size or is_cancelling(was, tray)
+    if (tray.parts == was.parts or has_own_rule) and tray.recounts == was.recounts { return true }
     recount = tray.recounts.last() else return false
     may_correct(was, tx)
       and tray.status == was.status
@@ -150,10 +178,13 @@ pub fn corrections_are_signed(before: State, after: State, tx: Tx) -> Bool {
   })
 }
 
-// Otherwise one person could make a tray's contents fit their own counts.
+// Otherwise one person could make a tray's contents fit their own counts. A cancellation only puts
+// back an earlier sorting, whose sorter may have corrected the tray since.
 pub fn correctors_never_sort(before: State, after: State) -> Bool {
   after.trays.all_changes(before.trays, (_, old_tray, new_tray) => {
-    is_sorted_by_corrector(old_tray) or not is_sorted_by_corrector(new_tray)
+    is_sorted_by_corrector(old_tray)
+      or not is_sorted_by_corrector(new_tray)
+      or is_cancelling(old_tray, new_tray)
   })
 }
 

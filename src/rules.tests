@@ -2,8 +2,8 @@
 // rule were weakened or removed.
 import server/saved_state
 import ./records {
-  Booking, Check, Counts, Machine, Recount, Remark, Setup, Sorting, Stamp, Status, Stay, Tray,
-  Verdict,
+  Booking, Cancellation, Check, Counts, Machine, Recount, Remark, Setup, Sorting, Stamp, Status,
+  Stay, Tray, Verdict,
 }
 
 const setup = Setup { name: "L20", part: "Pin", tray_size: 100, check_every: 3 }
@@ -528,4 +528,73 @@ test "a booking is signed, holds the parts that left, and keeps the record of th
   before.trays.put(("m", 2), back)
   altered = Tray { ..back, bookings: each([], [Booking { ..bos, checks_before: 4 }]) }
   expect broken_rule_from(before, "bo", :supervisor, db => db.trays.put(("m", 2), altered)) == rule
+}
+
+test "only an inspector cancels a booking, which is kept, and leaves its tray as it was released" {
+  rule =
+    "only an inspector cancels a booking, which is kept, and leaves its tray as it was released"
+  var before = after_a_stop(sorted_after_stop())
+  before.checks.put(("m", 3), Check { ..idas_check(2, :failed), was_released: true })
+  ended = Stay { status: sorted_after_stop(), parts: 100 }
+  booking = Booking { ended, made: by("bo"), checks_before: 3, recounts_before: 0 }
+  back = Tray {
+    ..anns_tray(:held(3)),
+    parts: 98,
+    recounts: [bos_recount(true)],
+    bookings: [booking],
+  }
+
+  before.trays.put(("m", 2), back)
+
+  remark = Remark { note: "Wrong tray ticked", made: by("ida") }
+  idas = Cancellation {
+    booking,
+    stay: back.latest_stay(),
+    remark,
+    checks_before: 3,
+    bookings_kept: 0,
+  }
+
+  out = Tray { ..anns_tray(ended.status), recounts: back.recounts, cancellations: [idas] }
+  expect broken_rule_from(before, "ida", :inspector, db => db.trays.put(("m", 2), out)) == ""
+  expect broken_rule_from(before, "ida", :operator, db => db.trays.put(("m", 2), out)) == rule
+  expect broken_rule_from(before, "bo", :supervisor, db => db.trays.put(("m", 2), out)) == rule
+
+  for untrue in [
+    Tray { ..out, status: :passed(1) },
+    Tray { ..out, status: :sorted(Sorting { ..sorting_by("ida"), failure: 2 }) },
+    Tray { ..out, recounts: [] },
+    Tray { ..out, bookings: [booking], cancellations: [Cancellation { ..idas, bookings_kept: 1 }] },
+    Tray { ..out, cancellations: [idas, idas] },
+    Tray { ..out, cancellations: [Cancellation { ..idas, stay: ended }] },
+    Tray { ..out, cancellations: [Cancellation { ..idas, checks_before: 2 }] },
+    Tray { ..out, cancellations: [Cancellation { ..idas, bookings_kept: 1 }] },
+    Tray {
+      ..out,
+      cancellations: [Cancellation { ..idas, booking: Booking { ..booking, made: by("ann") } }],
+    },
+  ] {
+    expect broken_rule_from(before, "ida", :inspector, db => db.trays.put(("m", 2), untrue)) == rule
+  }
+
+  // Not even its own sorter can do it while the tray is claimed.
+  claimed = Tray { ..back, status: :claimed(Sorting { ..sorting_by("ida"), failure: 2 }) }
+  own = Booking {
+    ..booking,
+    ended: Stay { ..ended, status: :sorted(Sorting { ..sorting_by("ida"), failure: 2 }) },
+  }
+
+  before.trays.put(("m", 2), Tray { ..claimed, bookings: [own] })
+  taken = Tray {
+    ..out,
+    status: own.ended.status,
+    cancellations: [Cancellation { ..idas, booking: own, stay: claimed.latest_stay() }],
+  }
+
+  expect broken_rule_from(before, "ida", :inspector, db => db.trays.put(("m", 2), taken)) == rule
+
+  // Nor can it be dropped or altered later.
+  before.trays.put(("m", 2), out)
+  altered = Tray { ..out, cancellations: each([], [Cancellation { ..idas, checks_before: 4 }]) }
+  expect broken_rule_from(before, "ida", :inspector, db => db.trays.put(("m", 2), altered)) == rule
 }

@@ -7,7 +7,7 @@ import ./people { invited }
 import ./records { Contents, Count, Counts, Reason, Setup }
 import ./floor { Standing }
 import ./trays
-import ./bookings { Arrival }
+import ./bookings { Arrival, Booked }
 import ./checks
 import ./corrections
 import ./jobs
@@ -120,6 +120,15 @@ pub fn booking(person: TestClient, machine_id: Str, numbers: [Int]) -> ExportCal
 pub fn book_trays(shop: Shop, numbers: [Int]) {
   shop.ann.send(booking(shop.ann, shop.lathe, numbers))
 }
+
+// The call that cancels a tray's booking as Ida's screen now shows it, or else its first.
+pub fn cancelling(shop: Shop, number: Int, note: Reason = "Wrong tray ticked") -> ExportCall<()> {
+  booked = shop.ida.send(Server.story.of_tray(shop.lathe, number)).booked
+    else Booked { machine_id: shop.lathe, number, times_booked: 1 }
+  Server.bookings.cancel(Seen.of(booked), note)
+}
+
+pub fn cancel_booking(shop: Shop, number: Int) { shop.ida.send(cancelling(shop, number)) }
 
 pub fn recount_tray(shop: Shop, tray: Int, parts: Contents, note: Reason = "Weighed it") {
   subject = shop.ida.send(Server.story.of_tray(shop.lathe, tray)).subject

@@ -220,6 +220,12 @@ pub State is saved_state.Stored {
     )
     proved require kept_bookings
 
+    kept_cancellations = tx.keeps_rule(
+      "only an inspector cancels a booking, which is kept, and leaves its tray as it was released",
+      rules.cancellations_restore_releases(before, after, tx),
+    )
+    proved require kept_cancellations
+
     kept_contents = tx.keeps_rule(
       "a tray's contents only change by a signed correction, and never by its sorter",
       rules.corrections_are_signed(before, after, tx),

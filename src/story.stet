@@ -4,7 +4,7 @@ import ./access
 import ./access { Correction }
 import ./account { signature, Signature }
 import ./bookings
-import ./bookings { Arrival }
+import ./bookings { Arrival, Booked }
 import ./corrections { Subject }
 import ./fetching
 import ./floor { Failure, Finding, Stage }
@@ -29,6 +29,7 @@ pub data Event { what: Happening, made: Signature }
 
 // `listed_by` has each failure that lists the tray to be fetched back, oldest first. `corrections`
 // are those that the user may make, and `arrival` is there to be booked in if the tray is out.
+// `booked` is there if the user may cancel its booking.
 pub data Story {
   subject: Subject,
   stage: Stage,
@@ -38,6 +39,7 @@ pub data Story {
   listed_by: List<Failure>,
   corrections: List<Correction>,
   arrival: Arrival?,
+  booked: Booked?,
 }
 
 export query of_tray(user: User, db: State, machine_id: Text, number: Int) -> Story {
@@ -49,6 +51,7 @@ export query of_tray(user: User, db: State, machine_id: Text, number: Int) -> St
   machine = access.machine(db, machine_id)
   tray = access.tray(db, machine_id, number)
   out = fetching.among(db, machine_id, [number]).get(number)
+  booked = Booked { machine_id, number, times_booked: tray.times_booked() }
   Story {
     subject: corrections.subject(machine_id, number, tray),
     stage: floor.stage_now(tray.status, out),
@@ -58,6 +61,7 @@ export query of_tray(user: User, db: State, machine_id: Text, number: Int) -> St
     listed_by: failures_listing(db, (machine_id, number), tray),
     corrections: access.corrections(user, tray, db.was_measured((machine_id, number))),
     arrival: out.map(it => bookings.arrival(number, it)),
+    booked: if access.may_cancel_booking(user, tray) { booked } else { none },
   }
 }
 
