@@ -11,7 +11,7 @@ import ./floor { Failure, Finding, Stage }
 import ./invariants { is_valid, stays_name_checks }
 import ./passes
 import ./passes { is_listed, listed_after_its_check }
-import ./records { Check, CheckKey, Counts, Recount, Status, Tray, TrayKey }
+import ./records { Booking, Check, CheckKey, Counts, Recount, Remark, Status, Stay, Tray, TrayKey }
 import ./state { State }
 
 pub type Happening =
@@ -21,6 +21,7 @@ pub type Happening =
   | held(Finding)
   | failed_again(Finding)  // This tray was measured after a check had released it or held it.
   | booked_in(parts: Int, cause: Finding)
+  | cancelled(note: Text)
   | claimed
   | sorted(Counts)
   | struck_out(note: Text)
@@ -101,9 +102,31 @@ fn events_of(db: State, key: TrayKey, tray: Tray) -> List<Event> {
     if is_valid(db) { stays_name_checks(db, key) }
   }
 
+  chapters = chapters_of(tray)
   var events = List<Event>()
-  for stay in 0..=tray.bookings.size { events.append(events_in(db, key.0, tray, stay, failures)) }
+  for i, chapter in chapters {
+    events.append(events_in(db, key.0, tray, chapter, chapters.get(i + 1)?.began, failures))
+  }
+
   events
+}
+
+// A stay, with the booking that began it unless it's the first, and any cancellation that ended it.
+data Chapter { began: Booking?, stay: Stay, cancelled: Remark? = none }
+
+// Each of the tray's stays, oldest first, whether or not its booking stands.
+fn chapters_of(tray: Tray) -> List<Chapter> {
+  var chapters = List<Chapter>()
+  for kept in 0..=tray.bookings.size {
+    chapters.push(Chapter { began: tray.bookings.get(kept - 1), stay: tray.stay(kept) })
+    for it in tray.cancellations {
+      if it.bookings_kept == kept {
+        chapters.push(Chapter { began: it.booking, stay: it.stay, cancelled: it.remark })
+      }
+    }
+  }
+
+  chapters
 }
 
 // What happened from the tray's logging, or from one of its bookings, until its next booking.
@@ -111,16 +134,16 @@ fn events_in(
   db: State,
   id: Text,
   tray: Tray,
-  bookings: Size,
+  chapter: Chapter,
+  ended: Booking?,
   failures: [(CheckKey, Check)],
 ) -> List<Event> {
-  claim if tray.stay(bookings).status.check_number() is not some(number)
+  claim if chapter.stay.status.check_number() is not some(number)
       or db.checks.row((id, number)) is not none {
     succeeds
   }
 
-  (began, ended) = (tray.bookings.get(bookings - 1), tray.bookings.get(bookings))
-  stay = tray.stay(bookings)
+  Chapter { began, stay, cancelled } = chapter
   last_recount = ended?.recounts_before else tray.recounts.size
   recounts = tray.recounts[(began?.recounts_before else 0)..last_recount]
   parts: Int = recounts.first()?.was else stay.parts
@@ -144,6 +167,10 @@ fn events_in(
   // A tray that's logged on a stopped machine is held by a failure that's older than it is.
   during.append(failing(db, found, false) + closing(db, stay.status))
   during.sort_by(event => max(event.made.at, opening.made.at))
+  if cancelled is some(remark) {
+    during.push(Event { what: :cancelled(remark.note), made: signature(db, remark.made) })
+  }
+
   [opening] + during + failing(db, found, true)
 }
 

@@ -2,8 +2,8 @@ import test_tabs { css }
 import server/scenarios { wait }
 import ./main { play }
 import ./shop {
-  book_trays, fail_tray, log_trays, open_shop, pass_tray, recount_tray, releasing, sort_tray,
-  stages, the_recall,
+  book_trays, cancel_booking, fail_tray, log_trays, open_shop, pass_tray, recount_tray, releasing,
+  sort_tray, stages, the_recall,
 }
 import ./sorting
 
@@ -112,6 +112,65 @@ test "a tray's screen has each release, booking, correction and sorting, in orde
       "Released when tray 6 passed",
       "Measured, and failed: Bore",
       "Booked in with 100 parts, and held because tray 5 failed: Bore",
+    ]
+  })
+}
+
+test "a tray's screen keeps a cancelled booking and its corrections" with test_tabs {
+  play(() => {
+    shop = the_recall()
+    book_trays(shop, [5])
+    recount_tray(shop, 5, 60)
+    wait(1h)
+    cancel_booking(shop, 5)
+    book_trays(shop, [5])
+    sort_tray(shop, 5, 97, 3)
+
+    tab = shop.ann.open_tab("/machines/{shop.lathe}/trays/5")
+    expect tab.texts(css(".story p"))[3..] == [
+      "Booked in with 100 parts, and held because tray 5 failed: Bore",
+      "Corrected from 100 to 60 parts: Weighed it",
+      "Booking cancelled: Wrong tray ticked",
+      "Booked in with 100 parts, and held because tray 5 failed: Bore",
+      "Sorted and released: 97 good and 3 rejected",
+    ]
+    signatures = tab.texts(css(".story small"))
+    expect signatures[4].starts_with("ida · Mar 1, 2027, 9:")
+    expect signatures[5].starts_with("ida · Mar 1, 2027, 10:")
+  })
+}
+
+test "cancellations keep their places among a tray's sortings and failures" with test_tabs {
+  play(() => {
+    shop = the_recall()
+    book_trays(shop, [3])
+    cancel_booking(shop, 3)
+    book_trays(shop, [3])
+    sort_tray(shop, 3, 85, 5)
+    fail_tray(shop, 3, fault: "Crack")
+    book_trays(shop, [3])
+    fail_tray(shop, 3, fault: "Length")
+    cancel_booking(shop, 3)
+    fail_tray(shop, 3, fault: "Thread")
+    book_trays(shop, [3])
+    recount_tray(shop, 3, 1)
+    cancel_booking(shop, 3)
+
+    tab = shop.ann.open_tab("/machines/{shop.lathe}/trays/3")
+    expect tab.texts(css(".story p"))[2..] == [
+      "Sorted and released: 90 good and 10 rejected",
+      "Booked in with 90 parts, and held because tray 5 failed: Bore",
+      "Booking cancelled: Wrong tray ticked",
+      "Booked in with 90 parts, and held because tray 5 failed: Bore",
+      "Sorted and released: 85 good and 5 rejected",
+      "Measured, and failed: Crack",
+      "Booked in with 85 parts, and held because tray 3 failed: Crack",
+      "Measured, and failed: Length",
+      "Booking cancelled: Wrong tray ticked",
+      "Measured, and failed: Thread",
+      "Booked in with 85 parts, and held because tray 3 failed: Crack",
+      "Corrected from 85 to 1 part: Weighed it",
+      "Booking cancelled: Wrong tray ticked",
     ]
   })
 }

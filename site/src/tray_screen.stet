@@ -69,6 +69,7 @@ fn describe(what: Happening) -> Text {
     :failed_again(found) => "Measured, and failed: {found.note}"
     :booked_in(parts, cause) =>
       "Booked in with {words.parts(parts)}, and held because tray {cause.tray} failed: {cause.note}"
+    :cancelled(note) => "Booking cancelled: {note}"
     :claimed => "Claimed for sorting"
     :sorted(counts) => "Sorted and released: {words.counts(counts)}"
     :struck_out(note) => "Struck out: {note}"
