@@ -171,7 +171,7 @@ test "an operator books in a tray from its screen, even after the sign-off, and 
     expect tab.texts(css("h1")) == ["Tray 3 {badge}"] and tab.is_visible("L20 · Pin · 90 parts")
     tab.click("Book in 1 tray")
     expect tab.is_visible("Book in tray 3 of L20?")
-      and tab.is_visible("90 parts will be held for sorting. It can't be undone.")
+      and tab.is_visible("90 parts will be held for sorting.")
     tab.click("Cancel")
     expect job_lines(shop).size == 2
     tab.click("Book in 1 tray")

@@ -3,7 +3,7 @@ import calls { Seen }
 import tasks
 import test_tabs { css }
 import extra/data_table { Query }
-import server/scenarios { kill, start }
+import server/scenarios { becomes_true, kill, start }
 import ./history
 import ./jobs
 import ./machines
@@ -213,5 +213,70 @@ test "a failure during a cancelled booking keeps its list, and a later one lists
     expect job_lines(shop) == ["5: 100 for Burr and Bore and Crack and Length"]
     expect report(shop, 6).failure.fetch_back == [3, 4, 6]
     expect report(shop, 7).failure.fetch_back == [3, 4, 5, 6]
+  })
+}
+
+// ## The screens
+
+test "an inspector cancels a booking from the tray's screen, with a reason" {
+  play(() => {
+    shop = the_recall()
+    book_trays(shop, [3, 5])
+    shop.bo.send(Server.sorting.claim_tray(shop.lathe, 5))
+    trays: Text = "/machines/{shop.lathe}/trays"
+    expect not shop.ann.open_tab("{trays}/3").is_visible("Cancel booking")
+    for tray in [2, 4, 5, 7] {
+      expect not shop.ida.open_tab("{trays}/{tray}").is_visible("Cancel booking")
+    }
+
+    tab = shop.ida.open_tab("{trays}/3")
+    tab.click("Cancel booking")
+    tab.click("Keep it")
+    tab.click("Cancel booking")
+    tab.type("Reason", " ")
+    tab.click("Cancel the booking")
+    expect tab.is_visible("Write a few words, up to 300 characters.")
+    expect tab.texts(css("h1")) == ["Tray 3 Held"]
+
+    tab.type("Reason", "Wrong tray ticked")
+    tab.click("Cancel the booking")
+    expect tab.texts(css("h1")) == ["Tray 3 To fetch back"]
+      and tab.is_visible("L20 · Pin · 90 parts")
+    expect tab.is_visible("Booking cancelled: Wrong tray ticked")
+    expect tab.texts(css("main button")) == ["Book in 1 tray"]
+  })
+}
+
+test "the dialog warns of a failure since the booking, and not of a pass" {
+  play(() => {
+    shop = the_recall()
+    book_trays(shop, [3])
+    fix_lathe(shop)
+    log_trays(shop, [100, 100])
+    pass_tray(shop, 9)
+    tab = shop.ida.open_tab("/machines/{shop.lathe}/trays/3")
+    tab.click("Cancel booking")
+    warning = "A check has failed since it was booked in. That failure won't ask for this tray."
+    expect not tab.is_visible(warning)
+    fail_tray(shop, 10, fault: "Crack")
+    expect becomes_true(15s, () => tab.is_visible(warning))
+  })
+}
+
+test "a dialog that was opened for one booking doesn't cancel the next" {
+  play(() => {
+    shop = the_recall()
+    book_trays(shop, [5])
+    tab = shop.supervisor.open_tab("/machines/{shop.lathe}/trays/5")
+    tab.click("Cancel booking")
+    tab.type("Reason", "Not here")
+    cancel_booking(shop, 5)
+    book_trays(shop, [5])
+    expect becomes_true(15s, () => tab.count(css(".story li")) == 6)
+    tab.click("Cancel the booking")
+    expect tab.is_visible(
+      "Tray 5 has been booked in again since you looked, so nothing was cancelled."
+    )
+    expect lathe_now(shop).latest[4].stage is :held
   })
 }

@@ -41,6 +41,7 @@ pub data Story {
   corrections: List<Correction>,
   arrival: Arrival?,
   booked: Booked?,
+  has_failed_since_booking: Bool,
 }
 
 export query of_tray(user: User, db: State, machine_id: Text, number: Int) -> Story {
@@ -63,7 +64,15 @@ export query of_tray(user: User, db: State, machine_id: Text, number: Int) -> St
     corrections: access.corrections(user, tray, db.was_measured((machine_id, number))),
     arrival: out.map(it => bookings.arrival(number, it)),
     booked: if access.may_cancel_booking(user, tray) { booked } else { none },
+    has_failed_since_booking: has_failed_since_booking(db, machine_id, tray),
   }
+}
+
+// Such a failure passed over the tray for being back, and won't list it if that's cancelled.
+fn has_failed_since_booking(db: State, id: Text, tray: Tray) -> Bool {
+  (some(booking), true) = (tray.bookings.last(), tray.status.is_held()) else return false
+  since = db.checks.all().under(id).after((id, booking.checks_before))
+  since.values().any(check => check.verdict is :failed)
 }
 
 // Only a failure that's later than the check which released or held the tray can have listed it.

@@ -14,7 +14,7 @@ pub view BookInButton(machine_id: Str, machine: Str, arrivals: [Arrival], ...but
     parts = words.parts(arrivals.sum(it => it.parts))
     if await dialog.confirm(
       "Book in {trays}?",
-      detail: "{parts} will be held for sorting. It can't be undone.",
+      detail: "{parts} will be held for sorting.",
       accept: "Book in",
     ) {
       await Server.bookings.book_in(machine_id, seen)

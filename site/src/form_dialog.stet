@@ -10,9 +10,9 @@ pub view FormDialog(title: Str, on.close, children: view()) {
 }
 
 // Goes inside the form, so that Cancel can't be pressed while a save is on its way.
-pub view FormButtons(on.cancel, children: view()) {
+pub view FormButtons(on.cancel, children: view(), cancel_label: Str = "Cancel") {
   <footer>
-    <button type="button" on.click={on.cancel()}>"Cancel"</button>
+    <button type="button" on.click={on.cancel()}>{cancel_label}</button>
     children()
   </footer>
 }

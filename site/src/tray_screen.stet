@@ -1,8 +1,11 @@
-// One tray: where it stands, how it got there, and the buttons that correct it or book it in.
+// One tray: where it stands, how it got there, and the buttons that correct it, book it in or
+// cancel its booking.
 import icons { Icon }
 import ../../src/access { Correction }
+import ../../src/bookings { Booked }
 import ../../src/story { Event, Happening }
 import ./book_in { BookInButton }
+import ./cancel_booking { CancelBookingDialog }
 import ./correct_tray { CorrectionDialog }
 import ./shell { Shell }
 import ./standing { FailureRecord }
@@ -12,6 +15,7 @@ import ./words
 view TrayScreen(id: Text, number: Int) at "/machines/{id}/trays/{number}" in Shell {
   live tray = await Server.story.of_tray(id, number)
   var correcting: Correction? = none
+  var cancelling: Booked? = none  // It stays as it was seen, even if the tray is booked in again.
 
   <title>"Tray {number} of {@tray.machine}"</title>
   <header>
@@ -25,6 +29,11 @@ view TrayScreen(id: Text, number: Int) at "/machines/{id}/trays/{number}" in She
     if @tray.corrections.has(:strike_out) {
       <button class="ghost" on.click={@correcting = :strike_out}>
         <Icon name={icons.x}/>"Strike out"
+      </button>
+    }
+    if @tray.booked is some(booked) {
+      <button class="ghost" on.click={@cancelling = booked}>
+        <Icon name={icons.undo_2}/>"Cancel booking"
       </button>
     }
     if @tray.corrections.has(:recount) {
@@ -48,6 +57,13 @@ view TrayScreen(id: Text, number: Int) at "/machines/{id}/trays/{number}" in She
       subject={@tray.subject}
       correction={correction}
       on.close={@correcting = none}
+    />
+  }
+  if @cancelling is some(booked) {
+    <CancelBookingDialog
+      booked={booked}
+      has_failed_since={@tray.has_failed_since_booking}
+      on.close={@cancelling = none}
     />
   }
 }

@@ -1,0 +1,32 @@
+// The dialog that cancels a tray's booking.
+import calls { Seen }
+import ../../src/bookings { Booked }
+import ./form_dialog { FormButtons, FormDialog }
+import ./layout { Field }
+
+pub view CancelBookingDialog(booked: Booked, has_failed_since: Bool, on.close) {
+  <FormDialog title="Cancel the booking of tray {booked.number}" on.close={on.close()}>
+    <p>
+      "This is for a tray that hasn't come back, or came back empty. "
+      "It will be out again with the parts that left, and its sorting job will go."
+    </p>
+    if has_failed_since {
+      <p class="alert warning">
+        "A check has failed since it was booked in. That failure won't ask for this tray."
+      </p>
+    }
+    <form
+      data-never-store=""
+      on.submit={
+        // allow(unchecked-edit): this is the booking that the dialog was opened for, and the server checks it.
+        await Server.bookings.cancel(Seen.of(booked), form)
+        await on.close()
+      }
+    >
+      <Field label="Reason" name="note" autocomplete="off" required autofocus/>
+      <FormButtons cancel_label="Keep it" on.cancel={on.close()}>
+        <button class="danger">"Cancel the booking"</button>
+      </FormButtons>
+    </form>
+  </FormDialog>
+}
