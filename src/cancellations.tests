@@ -280,3 +280,18 @@ test "a dialog that was opened for one booking doesn't cancel the next" {
     expect lathe_now(shop).latest[4].stage is :held
   })
 }
+
+test "a report that's still open doesn't tick a tray again when its booking is cancelled" {
+  play(() => {
+    shop = the_recall()
+    tab = shop.ann.open_tab("/machines/{shop.lathe}/failures/4")
+    (tick, button) =
+      each(("Tray 3 is back", "Book in 1 tray"), ("Tick all that are out", "Book in 4 trays"))
+    tab.click(tick)
+    tab.click(button)
+    tab.click("Book in")
+    cancel_booking(shop, 3)
+    expect becomes_true(15s, () => tab.is_visible("Tray 3 is back"))
+    expect not tab.is_checked("Tray 3 is back") and tab.is_disabled("Book in trays")
+  })
+}

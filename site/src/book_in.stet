@@ -6,7 +6,7 @@ import widgets/toasts
 import ../../src/bookings { Arrival }
 import ./words
 
-pub view BookInButton(machine_id: Str, machine: Str, arrivals: [Arrival], ...button) {
+pub view BookInButton(machine_id: Str, machine: Str, arrivals: [Arrival], on.book, ...button) {
   fn book_in() {
     // allow(unchecked-edit): the question is made from this same copy, and the server checks it.
     seen: Seen<List<Arrival>> = Seen.of(arrivals)
@@ -19,6 +19,7 @@ pub view BookInButton(machine_id: Str, machine: Str, arrivals: [Arrival], ...but
     ) {
       await Server.bookings.book_in(machine_id, seen)
       toasts.show("Booked in {trays}.", kind: :success)
+      await on.book()
     }
   }
 

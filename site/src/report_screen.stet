@@ -50,6 +50,7 @@ view ReportScreen(id: Text, number: Int) at "/machines/{id}/failures/{number}" i
         machine_id={id}
         machine={@report.machine}
         arrivals={@out.filter(it => @ticked.has(it.number))}
+        on.book={@ticked = Set()}
       />
     </div>
   }
