@@ -6,6 +6,7 @@ import test_tabs { css, BrowserTab }
 import extra/data_table { Query }
 import server/scenarios { TestClient, kill, start }
 import ./account { Signature }
+import ./bookings { Booked }
 import ./checks
 import ./corrections
 import ./floor { Condition, Stage }
@@ -37,6 +38,7 @@ type Move =
   | bring_back
   | sign_off
   | book_in
+  | cancel
 
 // `person` is a position in the crew, and `miscount` is how far a sorter's total is out. `choice`
 // picks the fault that's found, the new part, the contents on a recount or the parts counted.
@@ -120,7 +122,7 @@ data PlainReport {
 }
 
 // `good` has each tray whose own pass still stands, and `unfixed` each fault since the last fix.
-// `rows` are by failure and tray.
+// `rows` are by failure and tray. `before_booking` has each tray as its latest booking found it.
 data PlainMachine {
   part: Text = "Pin",
   is_retired: Bool = false,
@@ -132,6 +134,7 @@ data PlainMachine {
   reports: List<PlainReport> = [],
   signed_off: List<Int> = [],
   rows: Map<(Int, Int), PlainRow> = Map(),
+  before_booking: Map<Int, PlainTray> = Map(),
 }
 
 fn PlainMachine.is_stopped(self) -> Bool { not @unfixed.is_empty() }
@@ -155,6 +158,10 @@ fn PlainMachine.asked_for(self, report: PlainReport) -> List<Int> {
 
 fn PlainMachine.out_trays(self) -> List<Int> {
   List.filled_by(@trays.size, i => i + 1).filter(it => @trays[it - 1].is_out())
+}
+
+fn PlainMachine.back_and_unclaimed(self) -> List<Int> {
+  @numbers_in(:held).filter(it => @trays[it - 1].has_come_back)
 }
 
 // The setup has a check due after every third tray.
@@ -245,6 +252,7 @@ fn PlainMachine.take_step(edit self, step: Step) -> Bool {
     ) {
       @book_in(number)
     }
+    :cancel if may_inspect and @back_and_unclaimed().has(step.tray) => @cancel(step.tray)
     :strike_out if @reports.any(report => report.tray == step.tray) => return false
     :take_tray | :count_some | :count_up | :hand_back | :recount | :strike_out
       if stage is not none => return @trays[step.tray - 1].apply(step)
@@ -320,6 +328,16 @@ fn PlainMachine.book_in(edit self, number: Int) {
     lists: [],
     shown_on: was.lists,
   }
+
+  @before_booking[number] = was
+}
+
+// It's out again as it was, on each list that the booking answered. Only its correctors are kept.
+fn PlainMachine.cancel(edit self, number: Int) {
+  was = copy @before_booking[number]
+  left = was.parts_that_left()
+  for failure in was.lists { @rows[(failure, number)] = PlainRow { parts: left, left } }
+  @trays[number - 1] = PlainTray { ..was, correctors: @trays[number - 1].correctors }
 }
 
 fn PlainMachine.write_report(edit self, tray: Int, fault: Str) {
@@ -421,6 +439,12 @@ fn send_step(person: TestClient, id: Str, step: Step) {
     :retire | :bring_back => person.send(Server.machines.set_retired(id, step.move is :retire))
     :sign_off => person.send(Server.sign_offs.sign_off(id, step.check, "Scrapped"))
     :book_in => person.send(booking(person, id, step.others + [step.tray]))
+    :cancel => {
+      events = person.send(Server.story.of_tray(id, step.tray)).events
+      times_booked = events.count(event => event.what is :booked_in(_, _))
+      seen = Seen.of(Booked { machine_id: id, number: step.tray, times_booked })
+      person.send(Server.bookings.cancel(seen, "Wrong tray ticked"))
+    }
   }
 }
 
@@ -530,7 +554,7 @@ const moves: List<Move> = [
   :log, :log, :log, :log, :pass, :pass, :reject, :reject, :fix, :fix, :take_tray, :take_tray,
   :take_tray, :count_some, :count_some, :count_up, :count_up, :count_up, :hand_back, :recount,
   :recount, :strike_out, :change_part, :change_part, :retire, :retire, :bring_back, :sign_off,
-  :book_in,
+  :book_in, :book_in, :cancel, :take_tray, :hand_back,
 ]
 
 // The stages at which a tray might take this move.
@@ -538,6 +562,7 @@ table ready_for(move: Move) -> List<Stage> {
   :take_tray                             => [:held]
   :count_some or :count_up or :hand_back => [:claimed]
   :recount or :strike_out                => [:waiting, :held, :claimed]
+  :cancel                                => [:held, :claimed]
   else                                   => [:waiting]
 }
 
@@ -573,6 +598,13 @@ fn random_step(edit rng: random.Rng, model: PlainMachine) -> Step {
     if rng.below(3) > 0 { step.tray = out[rng.below(out.size)] }
   }
 
+  // Few trays come back, so someone has to try cancelling before they've all been claimed.
+  back = model.back_and_unclaimed()
+  if not back.is_empty() and rng.below(8) == 0 {
+    step.move = :cancel
+    step.tray = back[rng.below(back.size)]
+  }
+
   step
 }
 
@@ -585,8 +617,8 @@ test "a muddled shift on two machines agrees with a plain model" with scenarios 
     var rng = random.new(each(1, 2, 3, 4))
     var models = [PlainMachine {}, PlainMachine {}]
     var allowed = Set<Move>(), refused = Set<Move>()
-    for turn in 0..500 {
-      if turn == 250 {
+    for turn in 0..800 {
+      if turn == 400 {
         kill()
         start([])
       }
@@ -616,7 +648,7 @@ test "a muddled shift on two machines agrees with a plain model" with scenarios 
 // Returns the steps of one job that the inspector does properly, except that they may try to fail
 // any tray at all.
 fn second_thoughts(edit rng: random.Rng, model: PlainMachine) -> List<Step> {
-  (job, trays): (List<Move>, List<Int>) = match rng.below(18) {
+  (job, trays): (List<Move>, List<Int>) = match rng.below(21) {
     0 => ([:reject], List.filled_by(model.trays.size, i => i + 1))
     1 => ([:reject], model.numbers_in(:passed))
     2 => ([:reject], model.numbers_in(:sorted))
@@ -630,6 +662,9 @@ fn second_thoughts(edit rng: random.Rng, model: PlainMachine) -> List<Step> {
     14 | 15 => ([:book_in, :take_tray, :count_up], model.out_trays())
     16 => ([:reject], model.numbers_in(:held).filter(it => model.trays[it - 1].was_passed))
     17 => ([:recount, :take_tray, :count_up], model.numbers_in(:held))
+    18 => ([:cancel], model.back_and_unclaimed())
+    19 => ([:recount, :cancel], model.back_and_unclaimed())
+    20 => ([:book_in, :reject, :cancel], model.out_trays())
     else => ([:log], [0])
   }
 
@@ -665,7 +700,7 @@ fn play_second_thoughts(
 ) -> PlainMachine {
   ida = shop.ida
   var rng = random.new(seed), model = PlainMachine {}
-  for _ in 0..64 {
+  for _ in 0..72 {
     for step in second_thoughts(edit rng, model) {
       outlook = ida.send(Server.recalls.if_failed(id, step.tray))
       is_allowed = model.apply(step)
@@ -703,6 +738,7 @@ test "the last good tray and each report agree with the model, whichever trays f
     }
 
     // The shifts have to reach each kind of report, or they'd have tested little.
+    expect trays_seen.any(it => it.stage is :passed and not it.correctors.is_empty())
     expect reports_seen.any(it => it.fetch_back.is_empty() and it.last_good is not none)
     expect reports_seen.any(it => it.fetch_back.size > 1 and it.last_good is none)
     expect reports_seen.any(it => it.fetch_back.size > 5 and it.last_good is not none)
