@@ -5,9 +5,11 @@ import server/backend { Tx }
 import ./access
 import ./fetching
 import ./fetching { is_out_on, Out }
-import ./invariants { booking_keeps_rows_valid, is_valid }
-import ./passes { has_no_pass, listed_after_its_check, listed_has_no_pass }
+import ./invariants { booking_keeps_rows_valid, cancelling_keeps_rows_valid, is_valid }
+import ./passes
+import ./passes { has_no_pass, is_listed, listed_after_its_check, listed_has_no_pass }
 import ./records { Booking, Cancellation, Reason, Remark, Stamp, Tray, TrayKey }
+import ./roles { Role }
 import ./state { stamp, State, Trays }
 import ./verdicts { has_same_counts }
 
@@ -117,6 +119,39 @@ pub data Booked { machine_id: Text, number: Int, times_booked: Int }
 
 // Which trays are out is worked out from the bookings that stand, so the lists need no change.
 export mutation cancel(edit db: State, edit tx: Tx, seen: Seen<Booked>, note: Reason) {
+  spec key = (seen.value.machine_id, seen.value.number)
+  spec held = (old db).trays.row(key)
+  claim succeeds
+    == (old tx.role >= Role.inspector.rank()
+      and held is some(was)
+      and was.status is :held(_)
+      and was.bookings.size > 0
+      and was.bookings.size + was.cancellations.size == seen.value.times_booked)
+  claim if succeeds { db.trays.row(key)?.cancellations.last()?.remark.note == note }
+
+  // It's out with the parts that left, on each list that has named it since that release.
+  claim if succeeds and is_valid(old db) and held is some(was) {
+    left = was.bookings[was.bookings.size - 1].ended.parts_released()
+    db.trays.row(key)?.parts_released() == left and every failure: Int {
+      is_out_on(db, key.0, failure, key.1)
+        == (is_listed(old db, key.0, failure, key.1)
+          and left > 0
+          and every i in 0..was.bookings.size - 1 { was.bookings[i].checks_before < failure })
+    }
+  }
+
+  // No release is lost, altered or made up.
+  claim if succeeds and held is some(was) {
+    db.trays.row(key) is some(tray)
+      and tray.bookings.size + 1 == was.bookings.size
+      and every i in 0..was.bookings.size { tray.stay(i) == was.stay(i) }
+  }
+
+  // It touches no other tray and no sign-off, and neither stops nor restarts a machine.
+  claim db.trays.differs_only_at((old db).trays, key)
+  claim identical(db, State { ..old db, trays: db.trays })
+  claim if is_valid(old db) { is_valid(db) }
+
   Booked { machine_id, number, times_booked } = seen.value
   access.permit(tx, :cancel_booking)
   tray = access.tray(db, machine_id, number)
@@ -148,6 +183,13 @@ export mutation cancel(edit db: State, edit tx: Tx, seen: Seen<Booked>, note: Re
     bookings: tray.bookings[..bookings_kept],
     cancellations: tray.cancellations + [cancellation],
   })
+
+  proof {
+    if is_valid(old db) {
+      cancelling_keeps_rows_valid(old db, db, key)
+      passes.lists_and_passes_stay(old db, db)
+    }
+  }
 }
 
 // ## What's proved
@@ -182,6 +224,20 @@ spec fn is_booked(before: Tray?, after: Tray?, out: Out, made: Stamp, checks_bef
     and booking.ended == was.latest_stay()
     and (booking.made, booking.checks_before) == (made, checks_before)
     and booking.recounts_before == was.recounts.size
+}
+
+pub spec fn is_cancelled(before: Tray?, after: Tray?, checks_before: Int) -> Bool {
+  (some(was), some(tray)) = (before, after) else return false
+  was.bookings.last() is some(booking)
+    and tray.latest_stay() == booking.ended
+    and tray.part == was.part
+    and tray.bookings == was.bookings[..was.bookings.size - 1]
+    and tray.cancellations.size == was.cancellations.size + 1
+    and tray.cancellations[..was.cancellations.size] == was.cancellations
+    and tray.cancellations.last() is some(it)
+    and (it.booking, it.stay) == (booking, was.latest_stay())
+    and it.checks_before == checks_before
+    and it.bookings_kept == tray.bookings.size
 }
 
 // The tray is out with these parts, and no earlier list has it out.

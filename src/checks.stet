@@ -3,9 +3,13 @@ import calls
 import server/backend { Tx }
 import ../share/refusals
 import ./access
-import ./invariants { failure_keeps_rows_valid, is_valid, pass_keeps_rows_valid }
+import ./invariants {
+  failure_keeps_rows_valid, is_valid, pass_keeps_rows_valid, standing_bookings_count,
+}
 import ./passes
-import ./passes { failure_undoes_passes, is_good, is_listed, stays_good, was_let_through }
+import ./passes {
+  failure_undoes_passes, is_good, is_in_doubt, is_listed, stays_good, was_let_through,
+}
 import ./recalls
 import ./records { Check, Machine, Note, Reason, Status, TrayKey, Verdict }
 import ./roles { Role }
@@ -87,6 +91,16 @@ export mutation record_failure(
     }
   }
 
+  // A cancelled booking never hides a tray from a later failure.
+  claim if succeeds and is_valid(old db) {
+    every other: Int {
+      if (old db).trays.row((machine_id, other))?.status is some(:passed(_))
+          and is_in_doubt(db, machine_id, result, tray, other) {
+        is_listed(db, machine_id, result, other)
+      }
+    }
+  }
+
   // Which sorted trays come back is decided beforehand, by the passes that will still stand.
   claim if succeeds and is_valid(old db) {
     every other: Int {
@@ -123,6 +137,7 @@ export mutation record_failure(
     if is_valid(old db) {
       failure_keeps_rows_valid(old db, db, (machine_id, number), tray)
       failure_undoes_passes(old db, db, machine_id, number, tray)
+      standing_bookings_count(old db, machine_id)
     }
   }
 

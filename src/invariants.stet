@@ -2,10 +2,10 @@
 // the server tests it before it starts on rows that another build saved. So a claim about what the
 // screens are sent may take it as given.
 import server/store { Indexes, InMemory, Table }
-import ./bookings { are_booked }
+import ./bookings { are_booked, is_cancelled }
 import ./fetching { may_book, Out }
-import ./passes { casts_doubt, doubt_undoes_pass, has_no_pass, is_in_doubt }
-import ./records { Check, CheckKey, Machine, Stamp, Status, TrayKey, Verdict }
+import ./passes { casts_doubt, doubt_undoes_pass, had_come_back, has_no_pass, is_in_doubt }
+import ./records { Check, CheckKey, Machine, Stamp, Status, Tray, TrayKey, Verdict }
 import ./state { State, Trays }
 import ./verdicts { has_same_counts, moved_if }
 
@@ -146,14 +146,24 @@ fn may_recall(db: State, key: CheckKey, check: Check, number: Int) -> Bool {
   }
 }
 
-// A tray that has come back is held by a failure, and each of its bookings names real checks.
+// A tray that has come back is held by a failure, and was sorted for one before each later booking.
+// Its bookings and cancellations name real checks.
 fn booking_agrees(db: State, key: TrayKey) -> Bool {
   tray = db.trays.get(key) else return true
+  if not tray.cancellations.all(it => {
+    names_a_check(db, key.0, it.stay.status) and db.checks.has((key.0, it.checks_before))
+  }) {
+    return false
+  }
+
   first = tray.bookings.first() else return true
   tray.status.check_number() is some(failure)
     and is_failure(db, (key.0, failure))
     and db.checks.has((key.0, first.checks_before))
     and tray.bookings.all(booking => names_a_check(db, key.0, booking.ended.status))
+    and every i in 1..tray.bookings.size {
+      tray.bookings[i].ended.status is :sorted(sorting) and is_failure(db, (key.0, sorting.failure))
+    }
 }
 
 fn names_a_check(db: State, id: Text, status: Status) -> Bool {

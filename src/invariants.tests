@@ -1,5 +1,5 @@
 // No mutation can save these rows, so the tests put them in by hand, as a faulty build might have.
-import ./records { Booking, Counts, Remark, Setup, Sorting, Stamp, Stay, Tray }
+import ./records { Booking, Cancellation, Counts, Remark, Setup, Sorting, Stamp, Stay, Tray }
 
 const stamp = Stamp { by: "ida", at: Moment.epoch() }
 
@@ -114,6 +114,29 @@ test "a tray that has come back is held by a failure, and its own pass had been 
   (checks_before, held) = (each(3, 4, 5), each(2, 4))
   expect is_accepted(db => db.trays.put(("m", 4), booked_in(2, checks_before, held)))
     == (checks_before == 4 and held == 4)
+}
+
+test "a tray that came back twice was sorted for a failure in between" {
+  (between, is_right): (Status, Bool) =
+    each((:sorted(sorting_for(4)), true), (:sorted(sorting_for(2)), false), (:passed(2), false))
+  var tray = booked_in(2, 4, 4)
+  tray.bookings.push(Booking { ..tray.bookings[0], ended: Stay { status: between, parts: 100 } })
+  expect is_accepted(db => db.trays.put(("m", 4), tray)) == is_right
+}
+
+test "a cancellation names real checks" {
+  (checks_before, held) = (each(4, 5), each(4, 5))
+  back = booked_in(2, 4, held)
+  cancellation = Cancellation {
+    booking: back.bookings[0],
+    stay: back.latest_stay(),
+    remark,
+    checks_before,
+    bookings_kept: 0,
+  }
+
+  out = Tray { ..tray_that_is(:passed(2)), cancellations: [cancellation] }
+  expect is_accepted(db => db.trays.put(("m", 4), out)) == (checks_before == 4 and held == 4)
 }
 
 test "a failure on a tray that's back and held calls back no tray whose pass stands" {

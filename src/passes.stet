@@ -276,10 +276,15 @@ pub spec fn is_listed(db: State, id: Text, failure: Int, tray: Int) -> Bool {
 
 pub spec fn was_let_through(db: State, id: Text, failure: Int, measured: Int, tray: Int) -> Bool {
   is_in_doubt(db, id, failure, measured, tray)
-    and db.trays.row((id, tray)) is some(row)
-    and not (row.bookings.size > 0 and row.bookings[0].checks_before < failure)
-    and every it in row.cancellations {
-      it.bookings_kept != 0 or failure <= it.booking.checks_before or it.checks_before < failure
+    and not had_come_back(db.trays.row((id, tray)), failure)
+}
+
+// Whether a first booking stood when this check was recorded, even if it has been cancelled since.
+pub spec fn had_come_back(row: Tray?, check: Int) -> Bool {
+  tray = row else return false
+  (tray.bookings.size > 0 and tray.bookings[0].checks_before < check)
+    or any it in tray.cancellations {
+      it.bookings_kept == 0 and it.booking.checks_before < check and check <= it.checks_before
     }
 }
 

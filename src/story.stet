@@ -125,10 +125,16 @@ data Chapter { began: Booking?, stay: Stay, cancelled: Remark? = none }
 
 // Each of the tray's stays, oldest first, whether or not its booking stands.
 fn chapters_of(tray: Tray) -> List<Chapter> {
+  claim every chapter in result { is_stay_of(tray, chapter.stay) }
+
   var chapters = List<Chapter>()
   for kept in 0..=tray.bookings.size {
+    invariant every chapter in chapters { is_stay_of(tray, chapter.stay) }
+
     chapters.push(Chapter { began: tray.bookings.get(kept - 1), stay: tray.stay(kept) })
     for it in tray.cancellations {
+      invariant every chapter in chapters { is_stay_of(tray, chapter.stay) }
+
       if it.bookings_kept == kept {
         chapters.push(Chapter { began: it.booking, stay: it.stay, cancelled: it.remark })
       }
@@ -212,6 +218,12 @@ fn closing(db: State, status: Status) -> List<Event> {
     ]
     :waiting | :passed(_) | :held(_) => []
   }
+}
+
+spec fn is_stay_of(tray: Tray, stay: Stay) -> Bool {
+  stay.status == tray.status
+    or tray.bookings.any(it => it.ended.status == stay.status)
+    or tray.cancellations.any(it => it.stay.status == stay.status)
 }
 
 // The warnings are those of the failures that list the tray, and each has its whole list.

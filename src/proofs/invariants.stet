@@ -7,7 +7,7 @@ pub proof fn logging_keeps_rows_valid(before: State, after: State, key: TrayKey)
   require key.1 == before.trays.count_in(:under(key.0)) + 1
   require after.trays.differs_only_at(before.trays, key) and has_no_gaps(after.trays)
   require after.trays.row(key) is some(tray)
-    and tray.bookings.is_empty()
+    and tray.times_booked() == 0
     and tray.status is :waiting | :held(_)
     and tray_agrees(after, key)
   require is_valid(before)
@@ -197,7 +197,47 @@ pub proof fn booking_keeps_rows_valid(
   prove are_released_in_order(after.trays)
 }
 
-// No check changes, and nor does a tray's first release or its first booking.
+pub proof fn cancelling_keeps_rows_valid(before: State, after: State, key: TrayKey) {
+  require key.0.size <= Size.max_items() and Int.min_value() <= key.1 <= Int.max_value()
+  require identical(after, State { ..before, trays: after.trays })
+  require after.trays.differs_only_at(before.trays, key)
+    and has_same_counts(after.trays, before.trays)
+  require is_cancelled(
+    before.trays.row(key),
+    after.trays.row(key),
+    before.checks.count_in(:under(key.0)),
+  )
+  require is_valid(before)
+  claim is_valid(after) and keeps_first_releases(before, after)
+
+  prove booking_agrees(before, key)
+  prove every tray: TrayKey {
+    after.trays.row(tray)?.first_status() == before.trays.row(tray)?.first_status()
+  }
+
+  prove keeps_first_releases(before, after)
+
+  old_suspects_stay(before, after)
+  prove has_no_gaps(after.trays) and has_no_gaps(after.checks)
+  prove every id: Text { machine_agrees(after, id) } by { prove machine_agrees(before, id) }
+  prove every tray: TrayKey { tray_agrees(after, tray) } by { prove tray_agrees(before, tray) }
+  prove every check: CheckKey { check_agrees(after, check) } by {
+    prove check_agrees(before, check)
+  }
+
+  prove every check: CheckKey { recall_agrees(after, check) } by {
+    prove recall_agrees(before, check)
+  }
+
+  prove every tray: TrayKey { booking_agrees(after, tray) } by {
+    prove booking_agrees(before, tray)
+  }
+
+  prove suspects_have_no_pass(after)
+  prove are_released_in_order(after.trays)
+}
+
+// No check changes, and nor does a tray's first release, or its first booking while that stands.
 pub spec fn keeps_first_releases(before: State, after: State) -> Bool {
   (every key: CheckKey {
     before.checks.row(key) is none or after.checks.row(key) == before.checks.row(key)
@@ -207,6 +247,7 @@ pub spec fn keeps_first_releases(before: State, after: State) -> Bool {
         after.trays.row(key) is some(tray)
           and tray.first_status() == was.first_status()
           and (was.bookings.is_empty()
+            or (tray.bookings.is_empty() and tray.cancellations.size > was.cancellations.size)
             or (tray.bookings.size > 0
               and tray.bookings[0].checks_before == was.bookings[0].checks_before))
       }
@@ -276,6 +317,7 @@ spec fn books_nothing(before: State, after: State) -> Bool {
     if after.trays.row(key) is some(tray) {
       match before.trays.row(key) {
         some(was) => tray.bookings.size == was.bookings.size
+          and tray.cancellations == was.cancellations
           and (tray.first_status() is not :passed(_) | :waiting
             or tray.first_status() == was.first_status())
         none => tray.bookings.is_empty()
@@ -311,6 +353,18 @@ spec fn adds_check(
     }
 }
 
+// For a machine's next check, a booking counts just if it still stands.
+pub proof fn standing_bookings_count(db: State, id: Text) {
+  require is_valid(db) and id.size <= Size.max_items()
+  claim every number: Int {
+    if db.trays.row((id, number)) is some(tray) {
+      had_come_back(tray, db.checks.count_in(:under(id)) + 1) == (tray.bookings.size > 0)
+    }
+  } by {
+    if db.trays.row((id, number)) is not none { prove booking_agrees(db, (id, number)) }
+  }
+}
+
 pub proof fn stays_name_checks(db: State, key: TrayKey) {
   require is_valid(db)
     and key.0.size <= Size.max_items()
@@ -320,6 +374,9 @@ pub proof fn stays_name_checks(db: State, key: TrayKey) {
       and every booking in tray.bookings {
         booking.ended.status.check_number() is some(earlier)
           and db.checks.row((key.0, earlier)) is not none
+      }
+      and every it in tray.cancellations {
+        it.stay.status.check_number() is some(cause) and db.checks.row((key.0, cause)) is not none
       }
   }
 

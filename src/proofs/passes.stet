@@ -149,7 +149,7 @@ pub proof fn doubt_undoes_pass(db: State, id: Text, failure: Int, measured: Int,
 }
 
 // The lists and the good trays are worked out from the checks, from which pass released each tray,
-// and from the first bookings that came before a check.
+// and from which trays had come back by each check.
 pub proof fn lists_and_passes_stay(before: State, after: State) {
   require is_valid(before)
   claim if identical(after.checks, before.checks) and has_same_passes(before, after) {
@@ -178,19 +178,14 @@ pub proof fn lists_and_passes_stay(before: State, after: State) {
 
 spec fn has_same_passes(before: State, after: State) -> Bool {
   every key: TrayKey {
-    pass_of(after.trays.row(key)) == pass_of(before.trays.row(key))
-      and first_booking(after, key) == first_booking(before, key)
+    pass_of(after.trays.row(key)) == pass_of(before.trays.row(key)) and every check: Int {
+      if before.checks.row((key.0, check)) is not none {
+        had_come_back(after.trays.row(key), check) == had_come_back(before.trays.row(key), check)
+      }
+    }
   }
 }
 
 spec fn pass_of(row: Tray?) -> Int? {
   if row?.first_status() is some(:passed(pass)) { pass } else { none }
-}
-
-spec fn first_booking(db: State, key: TrayKey) -> Int {
-  if db.trays.row(key) is some(tray) and tray.bookings.size > 0 {
-    tray.bookings[0].checks_before
-  } else {
-    db.checks.count_in(:under(key.0))
-  }
 }
