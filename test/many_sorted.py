@@ -1,7 +1,7 @@
 #!/usr/bin/env python3
 """Has the built server sort 2,000 trays under 200 faults with no pass between them. One new fault
 has to call them all back, and the floor has to ask for them, across a kill, until the sign-off.
-Then one booking has to hold them all."""
+Then one booking has to hold them all, and cancelling each has to put them all back out."""
 import sys
 import tempfile
 
@@ -53,6 +53,22 @@ def check_all_held(supervisor, machine, failure):
     assert tally["listed"] == tally["to_sort"] == len(TRAYS) and tally["out"] == 0
 
 
+def cancel_all(supervisor, machine):
+    for number in TRAYS:
+        seen = {"machine_id": machine, "number": number, "times_booked": 1}
+        status, refusal = supervisor.send("bookings/cancel", seen=seen, note=" ")
+        assert refusal["kind"] == "invalid", (status, refusal)
+        supervisor.call("bookings/cancel", seen=seen, note=FAULTS[0])
+
+
+def check_all_out(supervisor, machine, failure):
+    # The last batch is only on the list that was signed off.
+    [shown] = supervisor.call("floor/machines")
+    assert shown["held"] == [] and [tile["number"] for tile in shown["to_fetch"]] == TRAYS[:-BATCH_SIZE]
+    tally = supervisor.call("reports/of_failure", machine_id=machine, number=failure)["tally"]
+    assert tally["listed"] == tally["out"] == len(TRAYS)
+
+
 if __name__ == "__main__":
     with tempfile.TemporaryDirectory() as folder:
         with running(f"{folder}/data") as supervisor:
@@ -71,4 +87,9 @@ if __name__ == "__main__":
 
         with running(f"{folder}/data") as supervisor:
             check_all_held(supervisor, machine, last)
+            assert lists_on_floor(supervisor) == lists[:-1]
+            cancel_all(supervisor, machine)
+
+        with running(f"{folder}/data") as supervisor:
+            check_all_out(supervisor, machine, last)
             assert lists_on_floor(supervisor) == lists[:-1]
