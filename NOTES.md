@@ -64,7 +64,8 @@ Trays that come back:
 - A report's listed parts plus the extra always equal those out, missing, still to sort, good and
   rejected.
 - A booked-in tray is released only by its one sorter, who has been shown every fault that listed it,
-  with counts that equal its contents. It can't be struck out.
+  with counts that equal its contents. It can't be struck out. Cancelling its booking is no new
+  release, but puts back the one before.
 - Booking in and sorting again change no record of an earlier release, no failure's list and no last
   good tray. They neither stop nor restart a machine.
 - No failure lists a tray while it's back and held.
