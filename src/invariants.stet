@@ -5,7 +5,7 @@ import server/store { Indexes, InMemory, Table }
 import ./bookings { are_booked, is_cancelled }
 import ./fetching { may_book, Out }
 import ./passes { casts_doubt, doubt_undoes_pass, had_come_back, has_no_pass, is_in_doubt }
-import ./records { Check, CheckKey, Machine, Stamp, Status, Tray, TrayKey, Verdict }
+import ./records { Check, CheckKey, Machine, Stamp, Status, TrayKey, Verdict }
 import ./state { State, Trays }
 import ./verdicts { has_same_counts, moved_if }
 
