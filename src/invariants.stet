@@ -70,6 +70,8 @@ spec fn recalls_agree(db: State) -> Bool {
 }
 
 spec fn bookings_agree(db: State) -> Bool {
+  opaque
+
   every key: TrayKey { booking_agrees(db, key) }
 }
 

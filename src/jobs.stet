@@ -5,7 +5,7 @@ import ./account
 import ./faults
 import ./faults { tells_of_every_fault }
 import ./floor { Finding }
-import ./invariants { is_valid }
+import ./invariants { is_valid, stays_name_checks }
 import ./records { Tray, TrayKey }
 import ./sorting { Claim, Entry, entry_of }
 import ./state { State }
@@ -128,6 +128,10 @@ fn jobs_by_failure(user: User, db: State, machine_id: Str) -> Map<Int, List<Job>
     }
 
     failure = tray.status.check_number() else panic("a held tray has a failure")
+    proof {
+      if is_valid(db) { stays_name_checks(db, key) }
+    }
+
     jobs.get_or_insert(failure, []).push(job(user, db, key, tray))
   }
 
