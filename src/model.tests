@@ -78,7 +78,8 @@ const no_counts = Counts { good: 0, rejected: 0 }
 // `held_by` is a failure's number, and `faults` is what its sorter has to be told. `correctors`
 // are those who have corrected it while it was held. `sorted_for` and `rejects` are from all its
 // sortings, and `lists` are the failures that have named it since its last release. `shown_on` are
-// those whose reports follow what's happening to it now.
+// those whose reports follow what's happening to it now. `found_while_back` has the faults since
+// its latest booking, and `overlooked` those that cancelled bookings have left it to answer for.
 data PlainTray {
   stage: Stage,
   part: Text,
@@ -95,6 +96,8 @@ data PlainTray {
   rejects: Int? = none,
   lists: List<Int> = [],
   shown_on: List<Int> = [],
+  found_while_back: List<Text> = [],
+  overlooked: List<Text> = [],
 }
 
 fn PlainTray.is_held(self) -> Bool { @stage is :held | :claimed }
@@ -147,7 +150,13 @@ fn PlainMachine.open_lists(self) -> List<PlainReport> {
 fn PlainMachine.shown_stage(self, tray: Int) -> Stage {
   found = @trays[tray - 1]
   if not found.is_out() { return found.stage }
+  if not found.overlooked.is_empty() { return :to_fetch }
   if found.lists.all(list => @signed_off.has(list)) { :signed_off } else { :to_fetch }
+}
+
+// The trays that have a warning of their own.
+fn PlainMachine.overlooked_trays(self) -> List<Int> {
+  List.filled_by(@trays.size, i => i + 1).filter(it => not @trays[it - 1].overlooked.is_empty())
 }
 
 fn PlainMachine.asked_for(self, report: PlainReport) -> List<Int> {
@@ -230,6 +239,7 @@ fn PlainMachine.take_step(edit self, step: Step) -> Bool {
       for edit report in @reports { report.faults.push(step.fault()) }
       for edit tray in @trays {
         if tray.is_held() { tray.faults.push(step.fault()) }
+        if tray.is_held() and tray.has_come_back { tray.found_while_back.push(step.fault()) }
       }
 
       @hold_waiting_trays()
@@ -327,17 +337,25 @@ fn PlainMachine.book_in(edit self, number: Int) {
     has_come_back: true,
     lists: [],
     shown_on: was.lists,
+    found_while_back: [],
+    overlooked: [],
   }
 
   @before_booking[number] = was
 }
 
-// It's out again as it was, on each list that the booking answered. Only its correctors are kept.
+// It's out again as it was, on each list that the booking answered. Only its correctors are kept,
+// and the faults that were found meanwhile.
 fn PlainMachine.cancel(edit self, number: Int) {
   was = copy @before_booking[number]
   left = was.parts_that_left()
   for failure in was.lists { @rows[(failure, number)] = PlainRow { parts: left, left } }
-  @trays[number - 1] = PlainTray { ..was, correctors: @trays[number - 1].correctors }
+  back = copy @trays[number - 1]
+  @trays[number - 1] = PlainTray {
+    ..was,
+    correctors: back.correctors,
+    overlooked: was.overlooked + back.found_while_back,
+  }
 }
 
 fn PlainMachine.write_report(edit self, tray: Int, fault: Str) {
@@ -739,6 +757,8 @@ test "the last good tray and each report agree with the model, whichever trays f
 
     // The shifts have to reach each kind of report, or they'd have tested little.
     expect trays_seen.any(it => it.stage is :passed and not it.correctors.is_empty())
+    expect trays_seen.any(it => it.stage is :passed and it.overlooked.size > 1)
+      and trays_seen.any(it => it.stage is :sorted and not it.overlooked.is_empty())
     expect reports_seen.any(it => it.fetch_back.is_empty() and it.last_good is not none)
     expect reports_seen.any(it => it.fetch_back.size > 1 and it.last_good is none)
     expect reports_seen.any(it => it.fetch_back.size > 5 and it.last_good is not none)
@@ -783,6 +803,8 @@ fn requests_of(model: PlainMachine, reports: [PlainReport]) -> List<List<Int>> {
   reports.map(report => model.asked_for(report)).filter(trays => not trays.is_empty())
 }
 
+fn own_requests(trays: [Int]) -> List<List<Int>> { trays.map(tray => [tray]) }
+
 test "every screen names the same trays to fetch back, whichever trays fail"
     with scenarios, test_tabs {
   set_time_limit(4m)
@@ -793,7 +815,8 @@ test "every screen names the same trays to fetch back, whichever trays fail"
     model = play_second_thoughts(shop, shop.lathe, each(0, 1, 2, 3, 4, 5), so_far => {
       for address in [Text("/"), lathe] {
         tab.visit(address)
-        expect warnings(tab) == requests_of(so_far, so_far.open_lists())
+        expect warnings(tab)
+          == requests_of(so_far, so_far.open_lists()) + own_requests(so_far.overlooked_trays())
       }
 
       tab.click("Record a fix on L20")
@@ -811,6 +834,7 @@ test "every screen names the same trays to fetch back, whichever trays fail"
       tab.visit("{lathe}/trays/{tray}")
       expect warnings(tab)
         == requests_of(model, listing.filter(it => not model.signed_off.has(it.number)))
+          + own_requests(model.overlooked_trays().filter(it => it == tray))
       for report in listing {
         expect tab.count(css(".alert a[href='{lathe}/failures/{report.number}']")) == 1
       }
