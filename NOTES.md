@@ -2,11 +2,7 @@
 
 ## Open questions for the owner
 
-1. **Should a failure that was recorded during a mistaken booking list the tray, once that's
-   cancelled?** Today it doesn't, since the tray was held then and a list never changes. The tray is out
-   on its earlier lists, and its next sorter is told of the new fault too. But if those lists are signed
-   off, the floor doesn't ask for it, even if the new fault was found in that very tray. The dialog for
-   cancelling warns of this, and a new failure on the tray lists it.
+None.
 
 ## Rules that always hold
 
@@ -73,6 +69,7 @@ Trays that come back:
   sorter or has been released since.
 - Cancelling changes no other tray, no record of a release, no failure's list and no last good tray. It
   neither stops nor restarts a machine.
+- A tray whose machine failed during its cancelled booking is asked for until it's booked in again.
 
 ## Other rules
 
@@ -106,11 +103,13 @@ Trays that come back:
   latest good count, or its contents if it was never sorted. One with no good parts stays listed, but is
   never out.
 - An out tray is marked "To fetch back", or "Signed off" once all the lists that have named it since its
-  last release are. A list that an earlier booking answered makes no difference to that.
+  last release are, and it has no warning of its own. A list that an earlier booking answered makes no
+  difference to that.
 - A failure's warning asks for those of its list's trays that are out and haven't been booked in since.
   If there are none, it says that the list needs signing off. A listed tray's own screen has the warning
   of each failure that lists it, with a link to the report, and keeps it after the fix.
-- The floor totals the parts that the unsigned lists ask for, and counts each tray once.
+- The floor totals the parts that the unsigned lists and the trays' own warnings ask for, and counts each
+  tray once.
 - Out trays are booked in from their own screens, or several at once from a report, after confirming.
   That works before or after the fix or the sign-off, and on a retired machine. If any of them isn't
   out, or has come back and left again since it was shown, none is booked.
@@ -122,6 +121,11 @@ Trays that come back:
 - The tray is then out again on each list that the booking answered, with the parts that left, and any
   sign-off stands. From then on, the other rules here treat that booking as never made, so later
   failures list the tray as usual, and any screen that shows it as out can book it in.
+- If its machine had any failure while that booking stood, even of another part or a repeated fault, the
+  tray gets a warning of its own, whichever lists are signed off. That names each of those faults once,
+  on the floor, its machine's screen and its own, and goes for cancellations that an earlier build saved.
+  It joins no list, and changes no report's totals. The dialog for cancelling names the same faults.
+- Booking the tray in ends its warning, and cancelling that booking brings it back.
 - Corrections made under a cancelled booking count as neither missing nor extra, but whoever made them
   still can't claim the tray. Its screen keeps the booking and those corrections, and then the
   cancellation with its reason, signer and time.
@@ -156,4 +160,5 @@ Trays that come back:
   and anything else is looked for in the part and the operator's name.
 - A machine can't be retired while it has trays waiting. A retired machine takes no trays, but its
   held trays can still be sorted, and it can be brought back. It has a card on the floor only while
-  it has a list that isn't signed off, but its held trays always count in the floor's total.
+  it has a list that isn't signed off or a tray with its own warning, but its held trays always count in
+  the floor's total.

@@ -256,10 +256,18 @@ test "the dialog warns of a failure since the booking, and not of a pass" {
     pass_tray(shop, 9)
     tab = shop.ida.open_tab("/machines/{shop.lathe}/trays/3")
     tab.click("Cancel booking")
-    warning = "A check has failed since it was booked in. That failure won't ask for this tray."
-    expect not tab.is_visible(warning)
+    expect tab.count(css("dialog .alert")) == 0
     fail_tray(shop, 10, fault: "Crack")
-    expect becomes_true(15s, () => tab.is_visible(warning))
+    warning: Text = "Found while it was booked in: Crack. "
+      + "The floor will ask for this tray until it's booked in again, or is itself signed off."
+    expect becomes_true(15s, () => tab.texts(css("dialog .alert")) == [warning])
+
+    // Cancelling the next booking brings that warning back, with no new failure.
+    cancel_booking(shop, 3)
+    book_trays(shop, [3])
+    tab.reload()
+    tab.click("Cancel booking")
+    expect tab.texts(css("dialog .alert")) == [warning]
   })
 }
 

@@ -2,9 +2,12 @@
 import ./fetching
 import ./floor
 import ./invariants { has_valid_rows }
+import ./overlooked { Overlooked }
 import ./passes
 import ./recalls
-import ./records { Check, Counts, Machine, Remark, Setup, Sorting, Stamp, Status, Tray }
+import ./records {
+  Booking, Cancellation, Check, Counts, Machine, Remark, Setup, Sorting, Stamp, Status, Stay, Tray,
+}
 import ./state { State }
 
 const stamp = Stamp { by: "ida", at: Moment.epoch() }
@@ -64,4 +67,24 @@ test "the trays on a list that was saved before there were bookings are out" {
   expect has_valid_rows(db)
   out = fetching.among(db, "m", [1, 2, 3, 4, 5, 6, 7, 8])
   expect out.keys() == [3, 4, 5, 6] and out.values().map(it => it.parts) == [90, 90, 100, 100]
+}
+
+test "a cancellation that an earlier build saved has its tray asked for too" {
+  pass = Check { tray: 1, verdict: :passed, note: "", made: stamp }
+  bore = Check { ..failure(2, "Bore"), was_released: true }
+  var db =
+    saved([:passed(1), :passed(2)], [pass, Check { ..pass, tray: 2 }, bore, failure(2, "Crack")])
+  db.fixes.put(("m", 3), remark)
+  db.sign_offs.put(("m", 3), remark)
+  ended = Stay { status: :passed(2), parts: 100 }
+  booking = Booking { ended, made: stamp, checks_before: 3, recounts_before: 0 }
+  stay = Stay { status: :held(3), parts: 100 }
+  _ = db.trays.update(("m", 2), tray => {
+    tray.cancellations = [
+      Cancellation { booking, stay, remark, checks_before: 4, bookings_kept: 0 },
+    ]
+  })
+
+  expect has_valid_rows(db)
+  expect overlooked.on_machine(db, "m") == [Overlooked { number: 2, faults: ["Crack"] }]
 }

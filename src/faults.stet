@@ -80,6 +80,53 @@ pub fn failures_for(db: State, id: Str, fault: Str) -> List<Int> {
   numbers
 }
 
+// The numbers of the machine's failures that are later than one check, and no later than another.
+pub fn failures_between(db: State, id: Str, after: Int, through: Int) -> List<Int> {
+  claim every number: Int {
+    result.has(number)
+      == (after < number <= through and db.checks.row((id, number))?.verdict == :failed)
+  }
+
+  var numbers = List<Int>()
+  for number in after + 1..=through {
+    invariant every other: Int {
+      numbers.has(other)
+        == (after < other < number and db.checks.row((id, other))?.verdict == :failed)
+    }
+
+    if db.checks.get((id, number))?.verdict == :failed { numbers.push(number) }
+  }
+
+  numbers
+}
+
+// What these failures found. A fault that's found again keeps its first wording.
+pub fn found_by(db: State, id: Str, failures: [Int]) -> List<Text> {
+  claim every number in failures {
+    db.checks.row((id, number)) is not some(check)
+      or result.any(note => names.key(note) == names.key(check.note))
+  }
+
+  claim every note in result {
+    failures.any(number => db.checks.row((id, number))?.note == note)
+  }
+
+  var notes = List<Text>(), keys = Set<Text>()
+  for done, number in failures {
+    invariant every earlier in failures[..done] {
+      db.checks.row((id, earlier)) is not some(found) or keys.has(names.key(found.note))
+    }
+
+    invariant every key in keys { notes.any(note => names.key(note) == key) }
+    invariant every note in notes { failures.any(it => db.checks.row((id, it))?.note == note) }
+
+    check = db.checks.get((id, number)) else panic("a failure's number is a check's")
+    if keys.add(names.key(check.note)) { notes.push(check.note) }
+  }
+
+  notes
+}
+
 // The numbers of the failures that the machine's next fix will end, oldest first.
 pub fn awaiting_fix(db: State, id: Str, machine: Machine) -> List<Int> {
   claim if is_valid(db) and db.machines.row(id) == machine {

@@ -1,14 +1,17 @@
 // Which listed trays are out. That's worked out from the lists, so it needs no row of its own, and
 // holds for the lists that an earlier build saved.
 import ./invariants { is_valid }
+import ./overlooked
+import ./overlooked { is_asked_for }
 import ./passes
 import ./passes { is_listed, listed_after_its_check }
 import ./records { Tray }
 import ./state { State }
 
 // The parts that have left in a tray, which is none while it's in the shop. Only a failure that's
-// later than check number `since` can have it out.
-pub data Departure { parts: Int, since: Int }
+// later than check number `since` can have it out. One that `is_overlooked` has a warning of its
+// own.
+pub data Departure { parts: Int, since: Int, is_overlooked: Bool }
 
 // Many lists can name one tray, so this reads each of them once.
 pub fn departures(db: State, id: Text, numbers: [Int]) -> Map<Int, Departure> {
@@ -19,19 +22,20 @@ pub fn departures(db: State, id: Text, numbers: [Int]) -> Map<Int, Departure> {
     invariant has_departures(db, id, numbers[..done], found)
 
     if not found.has(number) and db.trays.get((id, number)) is some(tray) {
-      found[number] = departure(tray)
+      found[number] = departure(db, id, tray)
     }
   }
 
   found
 }
 
-fn departure(tray: Tray) -> Departure {
-  claim is_departure(tray, result)
+fn departure(db: State, id: Text, tray: Tray) -> Departure {
+  claim is_departure(db, id, tray, result)
 
   last_booked = tray.bookings.map(booking => booking.checks_before).max()
   since = last_booked else tray.status.check_number() else 0
-  Departure { parts: tray.parts_released(), since }
+  is_overlooked = not overlooked.failures(db, id, tray).is_empty()
+  Departure { parts: tray.parts_released(), since, is_overlooked }
 }
 
 // The trays of a failure's list that it still has out, in order.
@@ -44,7 +48,7 @@ pub fn still_out(failure: Int, listed: [Int], left: Map<Int, Departure>) -> List
 }
 
 // `parts` are those that left. `first_list` is the earliest failure that has it out, and
-// `is_signed_off` says that all such lists are.
+// `is_signed_off` says that all such lists are, and that it has no warning of its own.
 pub data Out { parts: Int, first_list: Int, is_signed_off: Bool }
 
 // Those of these trays that are out, by number.
@@ -124,7 +128,7 @@ fn add_list(
   claim every number: Int {
     out.get(number)
       == if trays.has(number) {
-        some(with_list((old out).get(number), left[number].parts, failure, is_signed_off))
+        some(with_list((old out).get(number), left[number], failure, is_signed_off))
       } else {
         (old out).get(number)
       }
@@ -134,18 +138,19 @@ fn add_list(
     invariant every other: Int {
       out.get(other)
         == if trays[..done].has(other) {
-          some(with_list((old out).get(other), left[other].parts, failure, is_signed_off))
+          some(with_list((old out).get(other), left[other], failure, is_signed_off))
         } else {
           (old out).get(other)
         }
     }
 
-    out[number] = with_list(out.get(number), left[number].parts, failure, is_signed_off)
+    out[number] = with_list(out.get(number), left[number], failure, is_signed_off)
   }
 }
 
-fn with_list(so_far: Out?, parts: Int, failure: Int, is_signed_off: Bool) -> Out {
-  out = so_far else return Out { parts, first_list: failure, is_signed_off }
+fn with_list(so_far: Out?, left: Departure, failure: Int, is_signed_off: Bool) -> Out {
+  out = so_far
+    else Out { parts: left.parts, first_list: failure, is_signed_off: not left.is_overlooked }
   Out { ..out, is_signed_off: out.is_signed_off and is_signed_off }
 }
 
@@ -169,11 +174,12 @@ pub spec fn is_true_to_lists(db: State, id: Text, number: Int, found: Out?, thro
     and (every failure: Int {
       failure >= out.first_list or not is_out_on(db, id, failure, number)
     })
-    and out.is_signed_off == every failure: Int {
-      if failure <= through and is_out_on(db, id, failure, number) {
-        db.sign_offs.row((id, failure)) is not none
-      }
-    }
+    and out.is_signed_off
+      == (not is_asked_for(db, id, number) and every failure: Int {
+        if failure <= through and is_out_on(db, id, failure, number) {
+          db.sign_offs.row((id, failure)) is not none
+        }
+      })
 }
 
 pub spec fn may_book(db: State, id: Text, number: Int, out: Out) -> Bool {
@@ -185,15 +191,17 @@ pub spec fn may_book(db: State, id: Text, number: Int, out: Out) -> Bool {
 pub spec fn has_departures(db: State, id: Text, numbers: [Int], left: Map<Int, Departure>) -> Bool {
   every number: Int {
     match left.get(number) {
-      some(it) =>
-        numbers.has(number) and db.trays.row((id, number)) is some(tray) and is_departure(tray, it)
+      some(it) => numbers.has(number)
+        and db.trays.row((id, number)) is some(tray)
+        and is_departure(db, id, tray, it)
       none => not numbers.has(number) or db.trays.row((id, number)) is none
     }
   }
 }
 
-spec fn is_departure(tray: Tray, it: Departure) -> Bool {
+spec fn is_departure(db: State, id: Text, tray: Tray, it: Departure) -> Bool {
   it.parts == tray.parts_released()
+    and it.is_overlooked == (any failure: Int { overlooked.overlooks(db, id, failure, tray) })
     and if tray.bookings.is_empty() {
       it.since == (tray.status.check_number() else 0)
     } else {

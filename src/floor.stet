@@ -7,6 +7,8 @@ import ./faults { awaits_fix }
 import ./fetching
 import ./fetching { is_away, is_out_on, Out, out_if_away }
 import ./invariants { is_valid }
+import ./overlooked
+import ./overlooked { has_every_tray, is_asked_for, Overlooked }
 import ./passes
 import ./passes { is_last_good, is_listed, listed_after_its_check }
 import ./records { Check, Machine, Setup, Status, Tray, TrayKey }
@@ -16,7 +18,7 @@ import ./trays { NextTray }
 part proofs/floor
 
 // A tray's status, without its details. One that's out is `to_fetch` until its lists are signed
-// off.
+// off, and any warning of its own.
 pub type Stage = waiting | passed | held | claimed | sorted | to_fetch | signed_off | struck_out
 
 // A tray, as it's drawn in a row of them. If it's out, its parts are those that left.
@@ -41,8 +43,8 @@ pub data Failure {
 
 // `waiting` is the machine's unchecked work, and `latest` is its last few trays. Each list has the
 // oldest first. `unfixed` has each failure since the last fix, and the next fix ends them all.
-// `unsigned` has each earlier failure whose list hasn't been signed off. `to_fetch` has the trays
-// that are out on a list which hasn't been, each once.
+// `unsigned` has each earlier failure whose list hasn't been signed off, and `overlooked` the
+// trays with warnings of their own. `to_fetch` has each tray that any of those asks for, once.
 pub data Standing {
   key id: Text,
   setup: Setup,
@@ -55,6 +57,7 @@ pub data Standing {
   last_good: Finding?,
   unfixed: List<Failure>,
   unsigned: List<Failure>,
+  overlooked: List<Overlooked>,
 }
 
 const latest_count = 24
@@ -95,6 +98,7 @@ fn standing(db: State, id: Str, machine: Machine) -> Standing {
   awaiting_fix = faults.awaiting_fix(db, id, machine)
   unfixed = failures(db, id, awaiting_fix)
   unsigned = failures(db, id, open_lists(db, id, awaiting_fix))
+  warnings = overlooked.on_machine(db, id)
   Standing {
     id,
     setup: machine.setup,
@@ -102,11 +106,12 @@ fn standing(db: State, id: Str, machine: Machine) -> Standing {
     next,
     waiting,
     held: held_tiles(db, id),
-    to_fetch: tiles_to_fetch(db, id, unsigned + unfixed),
+    to_fetch: tiles_to_fetch(db, id, unsigned + unfixed, warnings),
     latest: marked_tiles(db, id, newest_first.reversed()),
     last_good: last_good_before(db, id, db.checks.count_under(id) + 1, next.number),
     unfixed,
     unsigned,
+    overlooked: warnings,
   }
 }
 
@@ -226,8 +231,9 @@ fn held_tiles(db: State, id: Text) -> List<Tile> {
   tiles(rows)
 }
 
-fn tiles_to_fetch(db: State, id: Text, shown: [Failure]) -> List<Tile> {
+fn tiles_to_fetch(db: State, id: Text, shown: [Failure], warnings: [Overlooked]) -> List<Tile> {
   claim if is_valid(db)
+      and has_every_tray(db, id, warnings)
       and (every it in shown { has_whole_list(db, id, it) })
       and (every number: Int {
         not is_open(db, id, number) or shown.any(it => it.number == number)
@@ -239,21 +245,24 @@ fn tiles_to_fetch(db: State, id: Text, shown: [Failure]) -> List<Tile> {
     if is_valid(db) { listed_after_its_check(db, id) }
   }
 
-  asked_for(shown).map(number => {
+  asked_for(shown, warnings).map(number => {
     tray = access.tray(db, id, number)
     Tile { number, parts: tray.parts_released(), stage: :to_fetch, logged_at: tray.logged.at }
   })
 }
 
-// The trays that the unsigned lists have out, in order.
-fn asked_for(shown: [Failure]) -> List<Int> {
+// The trays that the unsigned lists have out, and those with warnings of their own, in order.
+fn asked_for(shown: [Failure], warnings: [Overlooked]) -> List<Int> {
   claim every number: Int {
-    result.has(number) == shown.any(it => it.sign_off is none and it.out.has(number))
+    result.has(number)
+      == (shown.any(it => it.sign_off is none and it.out.has(number))
+        or warnings.any(it => it.number == number))
   }
 
   claim every i in 1..result.size { result[i - 1] < result[i] }
 
   var numbers = shown.filter(it => it.sign_off is none).flat_map(it => it.out)
+  numbers.append(warnings.map(it => it.number))
   numbers.sort()
   numbers.dedup()
   numbers
@@ -316,15 +325,18 @@ spec fn is_true_to_rows(db: State, shown: Standing) -> Bool {
         == (is_open(db, id, number) and not awaits_fix(db, id, number))
     })
     and (every list in shown.unsigned { has_whole_list(db, id, list) })
+    and has_every_tray(db, id, shown.overlooked)
     and has_all_to_fetch(db, id, shown.to_fetch)
 }
 
-// The tiles are the trays that are out on an unsigned list, each once and with the parts that left.
+// The tiles are the trays that are out on an unsigned list or asked for on their own, each once and
+// with the parts that left.
 spec fn has_all_to_fetch(db: State, id: Text, shown: [Tile]) -> Bool {
   (every number: Int {
-    shown.any(tile => tile.number == number) == any failure: Int {
-      is_out_on(db, id, failure, number) and db.sign_offs.row((id, failure)) is none
-    }
+    shown.any(tile => tile.number == number)
+      == (is_asked_for(db, id, number) or any failure: Int {
+        is_out_on(db, id, failure, number) and db.sign_offs.row((id, failure)) is none
+      })
   })
     and (every tile in shown {
       db.trays.row((id, tile.number))?.parts_released() == tile.parts

@@ -492,6 +492,8 @@ fn expect_agreement(person: TestClient, id: Str, model: PlainMachine) {
     == model.out_trays()
       .filter(it => model.shown_stage(it) is :to_fetch)
       .map(it => (it, model.trays[it - 1].parts_that_left()))
+  expect shown.overlooked.map(it => (it.number, it.faults))
+    == model.overlooked_trays().map(it => (it, without_repeats(model.trays[it - 1].overlooked)))
   expect shown.latest.all(tile => tile.stage == model.shown_stage(tile.number))
 
   listed = person.send(Server.history.trays(id, Query { page_size: 100 })).rows.reversed()
@@ -721,7 +723,17 @@ fn play_second_thoughts(
   for _ in 0..72 {
     for step in second_thoughts(edit rng, model) {
       outlook = ida.send(Server.recalls.if_failed(id, step.tray))
+      foretold = if step.move is :cancel {
+        ida.send(Server.story.of_tray(id, step.tray)).if_cancelled
+      } else {
+        []
+      }
+
       is_allowed = model.apply(step)
+      if step.move is :cancel {
+        expect foretold == without_repeats(model.trays[step.tray - 1].overlooked)
+      }
+
       expect is_allowed or model.trays[step.tray - 1].stage is :struck_out or step.move is :recount
       if step.move is :reject { expect outlook.is_struck_out == not is_allowed }
       person = if step.person == supervisor { shop.supervisor } else { ida }

@@ -150,6 +150,12 @@ pub fn Tray.sortings(self) -> List<Sorting> {
 // This never goes down, so it tells one booking from the next.
 pub fn Tray.times_booked(self) -> Int { Int(@bookings.size) + @cancellations.size }
 
+// The bookings that were cancelled while it had this many others. A later one that stands answers
+// for the faults that were found during them, since its sorter is told of those too.
+pub fn Tray.unanswered(self, bookings: Int) -> List<Cancellation> {
+  @cancellations.filter(it => it.bookings_kept == bookings)
+}
+
 // Whether it had been booked in by the time of this check. A first booking that was cancelled still
 // counts for the checks that were recorded while it stood, or their lists would change.
 pub fn Tray.came_back_before(self, check: Int) -> Bool {

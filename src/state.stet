@@ -33,6 +33,7 @@ pub data TrayIndexes {
   held: store.Index<Text>,        // by machine
   check: store.Index<CheckKey>,   // by the check that first released or held it
   struck: store.Index<CheckKey>,  // by the failure that was holding it when it was struck out
+  cancelled: store.Index<Text>,   // by machine, if a failure may have overlooked it
 }
 
 pub TrayIndexes is store.Indexes<TrayKey, Tray> {
@@ -41,6 +42,9 @@ pub TrayIndexes is store.Indexes<TrayKey, Tray> {
     if tray.status.is_held() { @held.add(key.0) }
     if tray.first_status().check_number() is some(number) { @check.add((key.0, number)) }
     if tray.struck_from is some(failure) { @struck.add((key.0, failure)) }
+    if tray.unanswered(tray.bookings.size).any(it => it.booking.checks_before < it.checks_before) {
+      @cancelled.add(key.0)
+    }
   }
 }
 

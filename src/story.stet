@@ -9,6 +9,8 @@ import ./corrections { Subject }
 import ./fetching
 import ./floor { Failure, Finding, Stage }
 import ./invariants { is_valid, stays_name_checks }
+import ./overlooked
+import ./overlooked { is_asked_for, is_true_to_checks, Overlooked }
 import ./passes
 import ./passes { is_listed, listed_after_its_check }
 import ./records { Booking, Check, CheckKey, Counts, Recount, Remark, Status, Stay, Tray, TrayKey }
@@ -30,7 +32,8 @@ pub data Event { what: Happening, made: Signature }
 
 // `listed_by` has each failure that lists the tray to be fetched back, oldest first. `corrections`
 // are those that the user may make, and `arrival` is there to be booked in if the tray is out.
-// `booked` is there if the user may cancel its booking.
+// `booked` is there if the user may cancel its booking, and `if_cancelled` has the faults that it
+// would then be `overlooked` for.
 pub data Story {
   subject: Subject,
   stage: Stage,
@@ -38,16 +41,24 @@ pub data Story {
   part: Text,
   events: List<Event>,
   listed_by: List<Failure>,
+  overlooked: Overlooked?,
   corrections: List<Correction>,
   arrival: Arrival?,
   booked: Booked?,
-  has_failed_since_booking: Bool,
+  if_cancelled: List<Text>,
 }
 
 export query of_tray(user: User, db: State, machine_id: Text, number: Int) -> Story {
   claim if is_valid(db) { succeeds == (db.trays.row((machine_id, number)) is not none) }
   claim if succeeds and is_valid(db) {
     has_every_warning(db, (machine_id, number), result.listed_by)
+  }
+
+  claim if succeeds {
+    match result.overlooked {
+      some(it) => it.number == number and is_true_to_checks(db, machine_id, it)
+      none => not is_asked_for(db, machine_id, number)
+    }
   }
 
   machine = access.machine(db, machine_id)
@@ -61,18 +72,12 @@ export query of_tray(user: User, db: State, machine_id: Text, number: Int) -> St
     part: tray.part,
     events: events_of(db, (machine_id, number), tray),
     listed_by: failures_listing(db, (machine_id, number), tray),
+    overlooked: overlooked.warning(db, (machine_id, number), tray),
     corrections: access.corrections(user, tray, db.was_measured((machine_id, number))),
     arrival: out.map(it => bookings.arrival(number, it)),
     booked: if access.may_cancel_booking(user, tray) { booked } else { none },
-    has_failed_since_booking: has_failed_since_booking(db, machine_id, tray),
+    if_cancelled: overlooked.if_cancelled(db, machine_id, tray),
   }
-}
-
-// Such a failure passed over the tray for being back, and won't list it if that's cancelled.
-fn has_failed_since_booking(db: State, id: Text, tray: Tray) -> Bool {
-  (some(booking), true) = (tray.bookings.last(), tray.status.is_held()) else return false
-  since = db.checks.all().under(id).after((id, booking.checks_before))
-  since.values().any(check => check.verdict is :failed)
 }
 
 // Only a failure that's later than the check which released or held the tray can have listed it.

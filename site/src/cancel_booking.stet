@@ -4,15 +4,17 @@ import ../../src/bookings { Booked }
 import ./form_dialog { FormButtons, FormDialog }
 import ./layout { Field }
 
-pub view CancelBookingDialog(booked: Booked, has_failed_since: Bool, on.close) {
+// `faults` are those that the tray will then be asked for over.
+pub view CancelBookingDialog(booked: Booked, faults: [Text], on.close) {
   <FormDialog title="Cancel the booking of tray {booked.number}" on.close={on.close()}>
     <p>
       "This is for a tray that hasn't come back, or came back empty. "
       "It will be out again with the parts that left, and its sorting job will go."
     </p>
-    if has_failed_since {
+    if not faults.is_empty() {
       <p class="alert warning">
-        "A check has failed since it was booked in. That failure won't ask for this tray."
+        "Found while it was booked in: {faults.join("; ")}. "
+        "The floor will ask for this tray until it's booked in again, or is itself signed off."
       </p>
     }
     <form

@@ -5,7 +5,7 @@ import ../../src/floor { Standing }
 import ./machine_card { MachineCard }
 import ./setup_dialogs { AddMachineDialog }
 import ./shell { Shell }
-import ./standing { has_open_list, is_due }
+import ./standing { is_due, needs_sign_off }
 import ./words
 
 view FloorScreen() at "/" in Shell {
@@ -46,9 +46,9 @@ view FloorScreen() at "/" in Shell {
   if @is_adding { <AddMachineDialog on.close={@is_adding = false}/> }
 }
 
-// A retired machine keeps its card until its lists are signed off.
+// A retired machine keeps its card while it has anything to sign off.
 fn has_card(machine: Standing) -> Bool {
-  machine.condition is not :retired or has_open_list(machine)
+  machine.condition is not :retired or needs_sign_off(machine)
 }
 
 view Totals(machines: [Standing]) {

@@ -12,7 +12,7 @@ import ./record_check { CheckButton, CheckDialog }
 import ./record_fix { FixButton }
 import ./setup_dialogs { SetupDialog }
 import ./shell { Shell }
-import ./standing { ConditionBadge, has_open_list, HeldLink, LastGood, Unchecked, Warnings }
+import ./standing { ConditionBadge, HeldLink, LastGood, needs_sign_off, Unchecked, Warnings }
 import ./tray_row { Legend, TrayRow }
 import ./words
 
@@ -93,8 +93,8 @@ view MachineButtons(machine: Standing, duties: [Duty]) {
 view RetireButton(machine: Standing) {
   fn retire() {
     name = machine.setup.name
-    detail = if has_open_list(machine) {
-      "It will take no more trays, and stays on the floor until its lists are signed off."
+    detail = if needs_sign_off(machine) {
+      "It will take no more trays, and stays on the floor until its warnings are signed off."
     } else {
       "It will leave the floor and take no more trays. Its history stays."
     }

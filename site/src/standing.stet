@@ -1,6 +1,7 @@
 // The pieces that show where a machine stands, which several screens use.
 import widgets/relative_time { RelativeTime }
 import ../../src/floor { Condition, Failure, Finding, Standing, Tile }
+import ../../src/overlooked { Overlooked }
 import ./words
 
 pub view ConditionBadge(condition: Condition) {
@@ -61,15 +62,29 @@ pub fn is_open(failure: Failure) -> Bool {
   not failure.fetch_back.is_empty() and failure.sign_off is none
 }
 
-pub fn has_open_list(machine: Standing) -> Bool {
-  (machine.unsigned + machine.unfixed).any(is_open)
+pub fn needs_sign_off(machine: Standing) -> Bool {
+  (machine.unsigned + machine.unfixed).any(is_open) or not machine.overlooked.is_empty()
 }
 
-// Each failure that still needs its fix, or its list signed off, oldest first.
+// Each failure that still needs its fix, or its list signed off, oldest first. Then come the trays
+// that have warnings of their own.
 pub view Warnings(machine: Standing) {
   for failure in machine.unsigned + machine.unfixed {
     <FailureAlert failure={failure} report="/machines/{machine.id}/failures/{failure.number}"/>
   }
+  for tray in machine.overlooked {
+    <OverlookedAlert tray={tray} screen="/machines/{machine.id}/trays/{tray.number}"/>
+  }
+}
+
+pub view OverlookedAlert(tray: Overlooked, screen: Href? = none) {
+  <div class="alert danger">
+    <div>
+      <p>"Found during tray {tray.number}'s cancelled booking: {tray.faults.join("; ")}"</p>
+      <p><strong>"Fetch back tray {tray.number}."</strong></p>
+      if screen is some(address) { <a href={address}>"See tray {tray.number}"</a> }
+    </div>
+  </div>
 }
 
 pub view FailureAlert(failure: Failure, report: Href? = none) {

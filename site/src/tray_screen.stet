@@ -8,7 +8,7 @@ import ./book_in { BookInButton }
 import ./cancel_booking { CancelBookingDialog }
 import ./correct_tray { CorrectionDialog }
 import ./shell { Shell }
-import ./standing { FailureRecord }
+import ./standing { FailureRecord, OverlookedAlert }
 import ./tray_row { StageBadge }
 import ./words
 
@@ -49,6 +49,7 @@ view TrayScreen(id: Text, number: Int) at "/machines/{id}/trays/{number}" in She
   for failure in @tray.listed_by {
     <FailureRecord failure={failure} report="/machines/{id}/failures/{failure.number}"/>
   }
+  if @tray.overlooked is some(warning) { <OverlookedAlert tray={warning}/> }
   <ol class="story">
     for i, happened in @tray.events key i { <EventRow happened={happened}/> }
   </ol>
@@ -60,11 +61,7 @@ view TrayScreen(id: Text, number: Int) at "/machines/{id}/trays/{number}" in She
     />
   }
   if @cancelling is some(booked) {
-    <CancelBookingDialog
-      booked={booked}
-      has_failed_since={@tray.has_failed_since_booking}
-      on.close={@cancelling = none}
-    />
+    <CancelBookingDialog booked={booked} faults={@tray.if_cancelled} on.close={@cancelling = none}/>
   }
 }
 
