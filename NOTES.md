@@ -15,7 +15,7 @@ Who may see and do what:
   has been fixed. They can correct or strike out a tray that they logged, while it's waiting.
 - An **inspector** can also record checks, change a machine's setup, correct or strike out anyone's
   unreleased tray, hand back a tray that someone else has claimed, cancel a booking, and sign off a list
-  to fetch back.
+  or a tray to fetch back.
 - A **supervisor** can also add and retire machines, and manage people.
 - Nobody acts in someone else's name. Anyone may change their own.
 
@@ -69,7 +69,8 @@ Trays that come back:
   sorter or has been released since.
 - Cancelling changes no other tray, no record of a release, no failure's list and no last good tray. It
   neither stops nor restarts a machine.
-- A tray whose machine failed during its cancelled booking is asked for until it's booked in again.
+- A tray whose machine failed during its cancelled booking is asked for until it's booked in again, or is
+  itself signed off.
 
 ## Other rules
 
@@ -126,6 +127,10 @@ Trays that come back:
   on the floor, its machine's screen and its own, and goes for cancellations that an earlier build saved.
   It joins no list, and changes no report's totals. The dialog for cancelling names the same faults.
 - Booking the tray in ends its warning, and cancelling that booking brings it back.
+- A tray with a warning of its own is signed off from its screen, with a note, which its story then has
+  with the signer and time. That's refused if it has been booked in since it was shown. It ends just that
+  warning, so a list that isn't signed off still asks for the tray, and it can still be booked in. A
+  failure during a later cancelled booking gives it a new warning, which needs its own sign-off.
 - Corrections made under a cancelled booking count as neither missing nor extra, but whoever made them
   still can't claim the tray. Its screen keeps the booking and those corrections, and then the
   cancellation with its reason, signer and time.

@@ -12,6 +12,7 @@ pub table Duty   | least: Role | refusal: Str {
   change_setup   | :inspector  | "Only an inspector or a supervisor can change a machine's setup."
   oversee_trays  | :inspector  | "Only an inspector or a supervisor can change someone else's work."
   sign_off_lists | :inspector  | "Only an inspector or a supervisor can sign off a list of trays."
+  sign_off_trays | :inspector  | "Only an inspector or a supervisor can sign off a tray."
   cancel_booking | :inspector  | "Only an inspector or a supervisor can cancel a booking."
   manage_shop    | :supervisor | "Only a supervisor can add or retire a machine."
 }
@@ -79,6 +80,11 @@ pub fn sorting_to_hand_back(tx: Tx, held: Tray) -> Sorting {
 // Whether the page offers it.
 pub fn may_cancel_booking(user: User, saved: Tray) -> Bool {
   duties(user).has(:cancel_booking) and saved.status is :held(_) and not saved.bookings.is_empty()
+}
+
+// The same, for a tray that has a warning of its own or hasn't.
+pub fn may_sign_off_tray(user: User, is_overlooked: Bool) -> Bool {
+  duties(user).has(:sign_off_trays) and is_overlooked
 }
 
 // ## Corrections

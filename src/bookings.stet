@@ -115,7 +115,7 @@ fn hold_again(edit trays: Trays, id: Text, out: Map<Int, Out>, made: Stamp, chec
   }
 }
 
-// A tray's latest booking, as someone saw it when they chose to cancel it.
+// A tray's latest booking, as someone saw it when they chose to cancel it or sign the tray off.
 pub data Booked { machine_id: Text, number: Int, times_booked: Int }
 
 // Which trays are out is worked out from the bookings that stand, so the lists need no change.
@@ -229,6 +229,7 @@ spec fn is_booked(before: Tray?, after: Tray?, out: Out, made: Stamp, checks_bef
     and (tray.part, tray.logged, tray.struck_from) == (was.part, was.logged, was.struck_from)
     and tray.recounts == was.recounts
     and tray.cancellations == was.cancellations
+    and tray.sign_offs == was.sign_offs
     and tray.bookings.size == was.bookings.size + 1
     and tray.bookings[..was.bookings.size] == was.bookings
     and tray.bookings.last() is some(booking)

@@ -17,7 +17,7 @@ import ./main { play }
 import ./recalls { Outlook }
 import ./records { Counts, Setup }
 import ./reports { Tally }
-import ./shop { booking, logging, open_shop, releasing, setup_of, Shop }
+import ./shop { booking, logging, open_shop, releasing, setup_of, Shop, signing_off }
 import ./sign_offs
 import ./sorting { Claim, Entry, entry_of }
 import ./story
@@ -39,6 +39,7 @@ type Move =
   | sign_off
   | book_in
   | cancel
+  | sign_off_tray
 
 // `person` is a position in the crew, and `miscount` is how far a sorter's total is out. `choice`
 // picks the fault that's found, the new part, the contents on a recount or the parts counted.
@@ -263,6 +264,8 @@ fn PlainMachine.take_step(edit self, step: Step) -> Bool {
       @book_in(number)
     }
     :cancel if may_inspect and @back_and_unclaimed().has(step.tray) => @cancel(step.tray)
+    :sign_off_tray if may_inspect and @overlooked_trays().has(step.tray) =>
+      @trays[step.tray - 1].overlooked.clear()
     :strike_out if @reports.any(report => report.tray == step.tray) => return false
     :take_tray | :count_some | :count_up | :hand_back | :recount | :strike_out
       if stage is not none => return @trays[step.tray - 1].apply(step)
@@ -456,6 +459,7 @@ fn send_step(person: TestClient, id: Str, step: Step) {
     }
     :retire | :bring_back => person.send(Server.machines.set_retired(id, step.move is :retire))
     :sign_off => person.send(Server.sign_offs.sign_off(id, step.check, "Scrapped"))
+    :sign_off_tray => person.send(signing_off(person, id, step.tray))
     :book_in => person.send(booking(person, id, step.others + [step.tray]))
     :cancel => {
       events = person.send(Server.story.of_tray(id, step.tray)).events
@@ -574,7 +578,7 @@ const moves: List<Move> = [
   :log, :log, :log, :log, :pass, :pass, :reject, :reject, :fix, :fix, :take_tray, :take_tray,
   :take_tray, :count_some, :count_some, :count_up, :count_up, :count_up, :hand_back, :recount,
   :recount, :strike_out, :change_part, :change_part, :retire, :retire, :bring_back, :sign_off,
-  :book_in, :book_in, :cancel, :take_tray, :hand_back,
+  :book_in, :book_in, :cancel, :take_tray, :hand_back, :sign_off, :sign_off_tray,
 ]
 
 // The stages at which a tray might take this move.
@@ -618,11 +622,19 @@ fn random_step(edit rng: random.Rng, model: PlainMachine) -> Step {
     if rng.below(3) > 0 { step.tray = out[rng.below(out.size)] }
   }
 
-  // Few trays come back, so someone has to try cancelling before they've all been claimed.
+  // Few trays come back, so someone has to try failing or cancelling before they've all been
+  // claimed.
   back = model.back_and_unclaimed()
-  if not back.is_empty() and rng.below(8) == 0 {
-    step.move = :cancel
+  if not back.is_empty() and rng.below(6) == 0 {
+    step.move = if rng.below(3) == 0 { :reject } else { :cancel }
     step.tray = back[rng.below(back.size)]
+  }
+
+  // Fewer still have warnings of their own.
+  warned_of = model.overlooked_trays()
+  if not warned_of.is_empty() and rng.below(8) == 0 {
+    step.move = :sign_off_tray
+    step.tray = warned_of[rng.below(warned_of.size)]
   }
 
   step
@@ -678,6 +690,7 @@ fn second_thoughts(edit rng: random.Rng, model: PlainMachine) -> List<Step> {
     8 => ([:strike_out], model.numbers_in(:waiting))
     9 if model.numbers_in(:waiting).is_empty() => ([:change_part, :change_part], [0])
     10 if not model.open_lists().is_empty() => ([:sign_off, :log], [0])
+    11 if not model.overlooked_trays().is_empty() => ([:sign_off_tray], model.overlooked_trays())
     12 | 13 => ([:book_in], model.out_trays())
     14 | 15 => ([:book_in, :take_tray, :count_up], model.out_trays())
     16 => ([:reject], model.numbers_in(:held).filter(it => model.trays[it - 1].was_passed))

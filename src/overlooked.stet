@@ -58,14 +58,16 @@ fn failures_during(db: State, id: Text, cancelled: [Cancellation]) -> List<Int> 
 
 // ## What's proved
 
-// The rule in NOTES.md: this check failed during a booking that was cancelled, and no booking has
-// been made since that still stands.
+// The rule in NOTES.md: this check failed during a booking that was cancelled. The tray hasn't been
+// signed off since, and no booking has been made since that still stands.
 pub spec fn overlooks(db: State, id: Text, failure: Int, row: Tray?) -> Bool {
   tray = row else return false
-  db.checks.row((id, failure))?.verdict == :failed and any it in tray.cancellations {
+  db.checks.row((id, failure))?.verdict == :failed and any i in 0..tray.cancellations.size {
+    it = tray.cancellations[i]
     it.booking.checks_before < failure
       and failure <= it.checks_before
       and it.bookings_kept == tray.bookings.size
+      and i >= (tray.sign_offs.last()?.cancellations_before else 0)
   }
 }
 

@@ -1,13 +1,16 @@
 // A failure overlooks a tray that's booked in. If that booking is cancelled, the floor asks for it.
+import tasks
 import test_tabs { css }
-import server/scenarios { kill, start }
+import server/scenarios { becomes_true, kill, start, wait }
 import ./machines
 import ./main { play }
 import ./reports
 import ./shop {
-  book_trays, cancel_booking, fail_tray, fix_lathe, floor_says, job_lines, lathe_now, log_trays,
-  open_shop, pass_tray, Shop, sign_off_list, stages, the_recall,
+  book_trays, booking, cancel_booking, fail_tray, fix_lathe, floor_says, job_lines, lathe_now,
+  log_trays, open_shop, pass_tray, refusal, Shop, sign_off_list, signing_off, sort_tray, stages,
+  the_recall, two_lists,
 }
+import ./story
 
 with scenarios, test_tabs
 
@@ -111,5 +114,117 @@ test "such a tray counts once, and one that was cancelled before the failure goe
     for failure in [4, 5] { sign_off_list(shop, failure) }
     expect lathe_now(shop).to_fetch.map(tile => (tile.number, tile.parts))
       == if is_cancelled_first { List<(Int, Int)>() } else { [(5, 100)] }
+  })
+}
+
+// ## Signing one off
+
+fn try_signing_off(shop: Shop, tray: Int) -> Text {
+  refusal(() => shop.ida.send(signing_off(shop.ida, shop.lathe, tray)))
+}
+
+test "an inspector signs the tray off from its screen, and it can still be booked in" {
+  play(() => {
+    shop = a_forgotten_tray()
+    address: Text = "/machines/{shop.lathe}/trays/2"
+    expect not shop.ann.open_tab(address).is_visible("Sign off tray")
+    expect refusal(() => shop.ann.send(signing_off(shop.ann, shop.lathe, 2)))
+      == "Only an inspector or a supervisor can sign off a tray."
+    expect try_signing_off(shop, 1) == "Tray 1 has no warning of its own to sign off."
+
+    wait(1h)
+    tab = shop.ida.open_tab("/")
+    tab.click("See tray 2")
+    tab.click("Sign off tray")
+    tab.type("What became of the tray?", " ")
+    tab.click("Sign off")
+    expect tab.is_visible("Write a few words, up to 300 characters.")
+    expect tab.texts(css("h1")) == ["Tray 2 To fetch back"]
+    tab.type("What became of the tray?", "Scrapped by the customer")
+    tab.click("Sign off")
+    expect tab.texts(css("main button")) == ["Book in 1 tray"]
+
+    kill()
+    start([])
+    expect floor_says(shop) == ["To fetch back: 0 parts", "Held for sorting: 0 parts"]
+    tab.visit(address)
+    expect tab.texts(css("h1")) == ["Tray 2 Signed off"] and tab.count(css(".danger")) == 0
+    expect tab.texts(css(".story p")).last() == "Signed off: Scrapped by the customer"
+    expect tab.texts(css(".story small")).last() is some(signer)
+      and signer.starts_with("ida · Mar 1, 2027, 10:")
+
+    book_trays(shop, [2])
+    expect job_lines(shop) == ["2: 100 for Bore and Crack"]
+  })
+}
+
+test "a tray's sign-off outlasts a cancelled booking, but doesn't answer a failure during that" {
+  play(() => {
+    shop = a_forgotten_tray()
+    expect try_signing_off(shop, 2) == ""
+    book_trays(shop, [2])
+    cancel_booking(shop, 2)
+    expect stages(shop) == "passed signed_off"
+
+    book_trays(shop, [2])
+    for fault in [Text("Length"), "LENGTH", "Thread"] { fail_tray(shop, 2, fault: fault) }
+    cancel_booking(shop, 2)
+    expect lathe_now(shop).overlooked == [Overlooked { number: 2, faults: ["Length", "Thread"] }]
+  })
+}
+
+test "signing off a tray leaves its lists asking for it, and takes its place in its story" {
+  play(() => {
+    shop = two_lists()
+    book_trays(shop, [5])
+    fail_tray(shop, 4, fault: "Crack")
+    cancel_booking(shop, 5)
+    fail_tray(shop, 5, fault: "Length")
+    wait(1m)
+    expect try_signing_off(shop, 5) == ""
+    wait(1m)
+    fail_tray(shop, 5, fault: "Thread")
+    expect lathe_now(shop).overlooked.is_empty() and floor_says(shop)[2] == "Fetch back trays 5–6."
+    tab = shop.ann.open_tab("/machines/{shop.lathe}/trays/5")
+    expect tab.texts(css("h1")) == ["Tray 5 To fetch back"]
+    expect tab.texts(css(".story p"))[3..] == [
+      "Booking cancelled: Wrong tray ticked",
+      "Measured, and failed: Length",
+      "Signed off: Scrapped",
+      "Measured, and failed: Thread",
+    ]
+  })
+}
+
+test "a dialog that was opened before another fault doesn't sign that off" {
+  play(() => {
+    shop = a_forgotten_tray()
+    tab = shop.supervisor.open_tab("/machines/{shop.lathe}/trays/2")
+    tab.click("Sign off tray")
+    tab.type("What became of the tray?", "Customer checked for cracks")
+    book_trays(shop, [2])
+    fail_tray(shop, 2, fault: "Length")
+    cancel_booking(shop, 2)
+    both = "Found during tray 2's cancelled booking: Crack; Length"
+    expect becomes_true(15s, () => tab.screen().contains(both))
+    tab.click("Sign off")
+    expect tab.is_visible("Tray 2 has been booked in since you looked, so nothing was signed off.")
+    expect stages(shop) == "passed to_fetch"
+  })
+}
+
+test "of two sign-offs that race a booking, at most one is kept, and only if it came first" {
+  play(() => {
+    shop = a_forgotten_tray()
+    signing = signing_off(shop.ida, shop.lathe, 2)
+    racing = [copy signing, signing, booking(shop.ann, shop.lathe, [2])]
+    simulate(only: [], () => {
+      crew = [copy shop.ida, copy shop.supervisor, copy shop.ann]
+      answers = tasks.map_index(3, i => refusal(() => crew[i].send(racing[i])))
+      events = shop.ann.send(Server.story.of_tray(shop.lathe, 2)).events
+      kept = events.count(event => event.what is :signed_off(_))
+      expect answers[2].is_empty() and events.last()?.what is some(:booked_in(_, _))
+      expect kept == answers[..2].count(answer => answer.is_empty()) and kept <= 1
+    })
   })
 }

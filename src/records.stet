@@ -103,6 +103,9 @@ pub data Cancellation {
   bookings_kept: Int,
 }
 
+// It ends the warning that a tray's cancellations had given it, when it had had this many.
+pub data TraySignOff { remark: Remark, cancellations_before: Size }
+
 // `parts` and `status` are those of its latest stay, and `bookings` has the earlier ones, oldest
 // first. A cancelled booking moves to `cancellations`, which leaves the tray as it was released.
 // No tray can be saved as sorted unless every part in it is accounted for, and one that has come
@@ -117,9 +120,11 @@ pub data Tray {
   struck_from: Int? = none,
   bookings: List<Booking> = [],
   cancellations: List<Cancellation> = [],
+  sign_offs: List<TraySignOff> = [],
 }
   where (status is not :sorted(sorting) or sorting.counts.good + sorting.counts.rejected == parts)
     and (bookings.is_empty() or status is :held(_) | :claimed(_) | :sorted(_))
+    and (sign_offs.last()?.cancellations_before else 0) <= cancellations.size
 
 pub fn Tray.latest_stay(self) -> Stay { Stay { status: @status, parts: @parts } }
 
@@ -150,10 +155,12 @@ pub fn Tray.sortings(self) -> List<Sorting> {
 // This never goes down, so it tells one booking from the next.
 pub fn Tray.times_booked(self) -> Int { Int(@bookings.size) + @cancellations.size }
 
-// The bookings that were cancelled while it had this many others. A later one that stands answers
-// for the faults that were found during them, since its sorter is told of those too.
+// The bookings that were cancelled since its latest sign-off, while it had this many others. A
+// later one that stands answers for the faults that were found during them, since its sorter is
+// told too.
 pub fn Tray.unanswered(self, bookings: Int) -> List<Cancellation> {
-  @cancellations.filter(it => it.bookings_kept == bookings)
+  signed_off = @sign_offs.last()?.cancellations_before else 0
+  @cancellations[signed_off..].filter(it => it.bookings_kept == bookings)
 }
 
 // Whether it had been booked in by the time of this check. A first booking that was cancelled still

@@ -334,6 +334,20 @@ pub fn sign_offs_are_signed_and_final(before: State, after: State, tx: Tx) -> Bo
   })
 }
 
+// A sign-off is only for the cancellations that came before it.
+pub fn tray_sign_offs_are_signed_and_final(before: State, after: State, tx: Tx) -> Bool {
+  after.trays.all_changes(before.trays, (_, old_tray, new_tray) => {
+    tray = new_tray else return true
+    was = old_tray else return tray.sign_offs.is_empty()
+    if tray.sign_offs == was.sign_offs { return true }
+    sign_off = tray.sign_offs.last() else return false
+    is_at_least(tx, :inspector)
+      and sign_off.remark.made.by == tx.user_id
+      and sign_off.cancellations_before == was.cancellations.size
+      and tray.sign_offs[..tray.sign_offs.size - 1] == was.sign_offs
+  })
+}
+
 fn has_list(db: State, key: CheckKey) -> Bool {
   db.checks.get(key) is some(failure) and (failure.was_released or failure.recalled.size > 0)
 }

@@ -3,7 +3,7 @@
 import server/saved_state
 import ./records {
   Booking, Cancellation, Check, Counts, Machine, Recount, Remark, Setup, Sorting, Stamp, Status,
-  Stay, Tray, Verdict,
+  Stay, Tray, TraySignOff, Verdict,
 }
 
 const setup = Setup { name: "L20", part: "Pin", tray_size: 100, check_every: 3 }
@@ -596,5 +596,39 @@ test "only an inspector cancels a booking, which is kept, and leaves its tray as
   // Nor can it be dropped or altered later.
   before.trays.put(("m", 2), out)
   altered = Tray { ..out, cancellations: each([], [Cancellation { ..idas, checks_before: 4 }]) }
+  expect broken_rule_from(before, "ida", :inspector, db => db.trays.put(("m", 2), altered)) == rule
+}
+
+test "only an inspector signs off a tray, and that never changes" {
+  rule = "only an inspector signs off a tray, and that never changes"
+  var before = after_a_stop(sorted_after_stop())
+  ended = Stay { status: sorted_after_stop(), parts: 100 }
+  remark = Remark { note: "Scrapped", made: by("ida") }
+  cancellation = Cancellation {
+    booking: Booking { ended, made: by("bo"), checks_before: 1, recounts_before: 0 },
+    stay: Stay { status: :held(2), parts: 90 },
+    remark,
+    checks_before: 2,
+    bookings_kept: 0,
+  }
+
+  out = Tray { ..anns_tray(ended.status), cancellations: [cancellation] }
+  before.trays.put(("m", 2), out)
+  idas = TraySignOff { remark, cancellations_before: 1 }
+  signed = Tray { ..out, sign_offs: [idas] }
+  expect broken_rule_from(before, "ida", :inspector, db => db.trays.put(("m", 2), signed)) == ""
+  expect broken_rule_from(before, "ida", :operator, db => db.trays.put(("m", 2), signed)) == rule
+  expect broken_rule_from(before, "bo", :supervisor, db => db.trays.put(("m", 2), signed)) == rule
+  untrue = Tray {
+    ..out,
+    sign_offs: each([idas, idas], [TraySignOff { remark, cancellations_before: 0 }]),
+  }
+
+  expect broken_rule_from(before, "ida", :inspector, db => db.trays.put(("m", 2), untrue)) == rule
+
+  // Nor can it be dropped or altered later.
+  before.trays.put(("m", 2), signed)
+  reworded = TraySignOff { ..idas, remark: Remark { ..remark, note: "Shipped" } }
+  altered = Tray { ..out, sign_offs: each([], [reworded]) }
   expect broken_rule_from(before, "ida", :inspector, db => db.trays.put(("m", 2), altered)) == rule
 }

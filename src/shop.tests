@@ -130,6 +130,18 @@ pub fn cancelling(shop: Shop, number: Int, note: Reason = "Wrong tray ticked") -
 
 pub fn cancel_booking(shop: Shop, number: Int) { shop.ida.send(cancelling(shop, number)) }
 
+// The call that signs a tray off as its screen now shows it, even if it has no warning of its own.
+pub fn signing_off(
+  person: TestClient,
+  machine_id: Str,
+  number: Int,
+  note: Reason = "Scrapped",
+) -> ExportCall<()> {
+  events = person.send(Server.story.of_tray(machine_id, number)).events
+  times_booked = events.count(event => event.what is :booked_in(_, _))
+  Server.sign_offs.sign_off_tray(Seen.of(Booked { machine_id, number, times_booked }), note)
+}
+
 pub fn recount_tray(shop: Shop, tray: Int, parts: Contents, note: Reason = "Weighed it") {
   subject = shop.ida.send(Server.story.of_tray(shop.lathe, tray)).subject
   shop.ida.send(Server.corrections.recount(Seen.of(subject), parts, note))

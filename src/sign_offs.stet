@@ -1,9 +1,13 @@
-// Signing off a failure's list of trays to fetch back, which is what takes it off the floor.
-import calls
+// Signing off a failure's list of trays to fetch back, or a tray's own warning, which is what takes
+// it off the floor.
+import calls { Seen }
 import server/backend { Tx }
 import ./access
 import ./account
-import ./records { Reason, Remark }
+import ./bookings { Booked }
+import ./overlooked
+import ./overlooked { is_asked_for }
+import ./records { Reason, Remark, Tray, TraySignOff }
 import ./roles { Role }
 import ./state { stamp, State }
 
@@ -35,4 +39,43 @@ export mutation sign_off(
   }
 
   db.sign_offs.insert((machine_id, failure), Remark { note, made: stamp(tx) })
+}
+
+// Only another booking can add a fault to a tray's warning, so its signer has seen them all.
+export mutation sign_off_tray(edit db: State, edit tx: Tx, seen: Seen<Booked>, note: Reason) {
+  spec key = (seen.value.machine_id, seen.value.number)
+  claim succeeds
+    == (old tx.role >= Role.inspector.rank()
+      and is_asked_for(old db, key.0, key.1)
+      and (old db).trays.row(key)?.times_booked() == seen.value.times_booked)
+  claim if succeeds { not is_asked_for(db, key.0, key.1) }
+  claim if succeeds { db.trays.row(key)?.sign_offs.last()?.remark.note == note }
+
+  // It changes nothing else of that tray's, no other tray, no list's sign-off and no machine.
+  claim if (old db).trays.row(key) is some(was) {
+    db.trays.row(key) is some(now) and now == Tray { ..was, sign_offs: now.sign_offs }
+  }
+
+  claim db.trays.differs_only_at((old db).trays, key)
+  claim identical(db, State { ..old db, trays: db.trays })
+
+  Booked { machine_id, number, times_booked } = seen.value
+  access.permit(tx, :sign_off_trays)
+  tray = access.tray(db, machine_id, number)
+  if times_booked != tray.times_booked() {
+    fail calls.invalid(
+      "Tray {number} has been booked in since you looked, so nothing was signed off."
+    )
+  }
+
+  if overlooked.failures(db, machine_id, tray).is_empty() {
+    fail calls.invalid("Tray {number} has no warning of its own to sign off.")
+  }
+
+  signed = TraySignOff {
+    remark: Remark { note, made: stamp(tx) },
+    cancellations_before: tray.cancellations.size,
+  }
+
+  db.trays.put((machine_id, number), Tray { ..tray, sign_offs: tray.sign_offs + [signed] })
 }

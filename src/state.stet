@@ -300,6 +300,12 @@ pub State is saved_state.Stored {
     )
     proved require kept_sign_offs
 
+    kept_tray_sign_offs = tx.keeps_rule(
+      "only an inspector signs off a tray, and that never changes",
+      rules.tray_sign_offs_are_signed_and_final(before, after, tx),
+    )
+    proved require kept_tray_sign_offs
+
     if not tx.skips_proof {
       proved require if is_valid(before) { invariants.keeps_first_releases(before, after) }
       proof {

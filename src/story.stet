@@ -24,6 +24,7 @@ pub type Happening =
   | failed_again(Finding)  // This tray was measured after a check had released it or held it.
   | booked_in(parts: Int, cause: Finding)
   | cancelled(note: Text)
+  | signed_off(note: Text)
   | claimed
   | sorted(Counts)
   | struck_out(note: Text)
@@ -33,7 +34,7 @@ pub data Event { what: Happening, made: Signature }
 // `listed_by` has each failure that lists the tray to be fetched back, oldest first. `corrections`
 // are those that the user may make, and `arrival` is there to be booked in if the tray is out.
 // `booked` is there if the user may cancel its booking, and `if_cancelled` has the faults that it
-// would then be `overlooked` for.
+// would then be `overlooked` for. `to_sign_off` is there if the user may sign that warning off.
 pub data Story {
   subject: Subject,
   stage: Stage,
@@ -46,6 +47,7 @@ pub data Story {
   arrival: Arrival?,
   booked: Booked?,
   if_cancelled: List<Text>,
+  to_sign_off: Booked?,
 }
 
 export query of_tray(user: User, db: State, machine_id: Text, number: Int) -> Story {
@@ -65,6 +67,7 @@ export query of_tray(user: User, db: State, machine_id: Text, number: Int) -> St
   tray = access.tray(db, machine_id, number)
   out = fetching.among(db, machine_id, [number]).get(number)
   booked = Booked { machine_id, number, times_booked: tray.times_booked() }
+  warning = overlooked.warning(db, (machine_id, number), tray)
   Story {
     subject: corrections.subject(machine_id, number, tray),
     stage: floor.stage_now(tray.status, out),
@@ -72,11 +75,12 @@ export query of_tray(user: User, db: State, machine_id: Text, number: Int) -> St
     part: tray.part,
     events: events_of(db, (machine_id, number), tray),
     listed_by: failures_listing(db, (machine_id, number), tray),
-    overlooked: overlooked.warning(db, (machine_id, number), tray),
+    overlooked: warning,
     corrections: access.corrections(user, tray, db.was_measured((machine_id, number))),
     arrival: out.map(it => bookings.arrival(number, it)),
     booked: if access.may_cancel_booking(user, tray) { booked } else { none },
     if_cancelled: overlooked.if_cancelled(db, machine_id, tray),
+    to_sign_off: if access.may_sign_off_tray(user, warning is not none) { booked } else { none },
   }
 }
 
@@ -125,8 +129,9 @@ fn events_of(db: State, key: TrayKey, tray: Tray) -> List<Event> {
   events
 }
 
-// A stay, with the booking that began it unless it's the first, and any cancellation that ended it.
-data Chapter { began: Booking?, stay: Stay, cancelled: Remark? = none }
+// A stay, with the booking that began it unless it's the first. If a cancellation ended it, the
+// tray may have been signed off after that.
+data Chapter { began: Booking?, stay: Stay, cancelled: Remark? = none, signed_off: Remark? = none }
 
 // Each of the tray's stays, oldest first, whether or not its booking stands.
 fn chapters_of(tray: Tray) -> List<Chapter> {
@@ -137,11 +142,18 @@ fn chapters_of(tray: Tray) -> List<Chapter> {
     invariant every chapter in chapters { is_stay_of(tray, chapter.stay) }
 
     chapters.push(Chapter { began: tray.bookings.get(kept - 1), stay: tray.stay(kept) })
-    for it in tray.cancellations {
+    for i, it in tray.cancellations {
       invariant every chapter in chapters { is_stay_of(tray, chapter.stay) }
 
       if it.bookings_kept == kept {
-        chapters.push(Chapter { began: it.booking, stay: it.stay, cancelled: it.remark })
+        signed_off =
+          tray.sign_offs.first_where(signed => signed.cancellations_before == i + 1)?.remark
+        chapters.push(Chapter {
+          began: it.booking,
+          stay: it.stay,
+          cancelled: it.remark,
+          signed_off,
+        })
       }
     }
   }
@@ -163,7 +175,7 @@ fn events_in(
     succeeds
   }
 
-  Chapter { began, stay, cancelled } = chapter
+  Chapter { began, stay, cancelled, signed_off } = chapter
   last_recount = ended?.recounts_before else tray.recounts.size
   recounts = tray.recounts[(began?.recounts_before else 0)..last_recount]
   parts: Int = recounts.first()?.was else stay.parts
@@ -191,7 +203,13 @@ fn events_in(
     during.push(Event { what: :cancelled(remark.note), made: signature(db, remark.made) })
   }
 
-  [opening] + during + failing(db, found, true)
+  var afterward = failing(db, found, true)
+  if signed_off is some(remark) {
+    afterward.push(Event { what: :signed_off(remark.note), made: signature(db, remark.made) })
+    afterward.sort_by(event => event.made.at)
+  }
+
+  [opening] + during + afterward
 }
 
 fn correcting(db: State, recount: Recount) -> Event {

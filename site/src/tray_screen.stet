@@ -1,5 +1,5 @@
-// One tray: where it stands, how it got there, and the buttons that correct it, book it in or
-// cancel its booking.
+// One tray: where it stands, how it got there, and the buttons that correct it, book it in, cancel
+// its booking or sign it off.
 import icons { Icon }
 import ../../src/access { Correction }
 import ../../src/bookings { Booked }
@@ -8,6 +8,7 @@ import ./book_in { BookInButton }
 import ./cancel_booking { CancelBookingDialog }
 import ./correct_tray { CorrectionDialog }
 import ./shell { Shell }
+import ./sign_off_tray { SignOffTrayDialog }
 import ./standing { FailureRecord, OverlookedAlert }
 import ./tray_row { StageBadge }
 import ./words
@@ -16,6 +17,7 @@ view TrayScreen(id: Text, number: Int) at "/machines/{id}/trays/{number}" in She
   live tray = await Server.story.of_tray(id, number)
   var correcting: Correction? = none
   var cancelling: Booked? = none  // It stays as it was seen, even if the tray is booked in again.
+  var signing: Booked? = none     // So does this.
 
   <title>"Tray {number} of {@tray.machine}"</title>
   <header>
@@ -35,6 +37,9 @@ view TrayScreen(id: Text, number: Int) at "/machines/{id}/trays/{number}" in She
       <button class="ghost" on.click={@cancelling = booked}>
         <Icon name={icons.undo_2}/>"Cancel booking"
       </button>
+    }
+    if @tray.to_sign_off is some(booked) {
+      <button on.click={@signing = booked}><Icon name={icons.signature}/>"Sign off tray"</button>
     }
     if @tray.corrections.has(:recount) {
       <button on.click={@correcting = :recount}>
@@ -63,6 +68,9 @@ view TrayScreen(id: Text, number: Int) at "/machines/{id}/trays/{number}" in She
   if @cancelling is some(booked) {
     <CancelBookingDialog booked={booked} faults={@tray.if_cancelled} on.close={@cancelling = none}/>
   }
+  if @signing is some(booked) {
+    <SignOffTrayDialog booked={booked} on.close={@signing = none}/>
+  }
 }
 
 view EventRow(happened: Event) {
@@ -83,6 +91,7 @@ fn describe(what: Happening) -> Text {
     :booked_in(parts, cause) =>
       "Booked in with {words.parts(parts)}, and held because tray {cause.tray} failed: {cause.note}"
     :cancelled(note) => "Booking cancelled: {note}"
+    :signed_off(note) => "Signed off: {note}"
     :claimed => "Claimed for sorting"
     :sorted(counts) => "Sorted and released: {words.counts(counts)}"
     :struck_out(note) => "Struck out: {note}"
