@@ -13,7 +13,22 @@ pub fn on_machine(db: State, id: Text) -> List<Overlooked> {
   claim has_every_tray(db, id, result)
 
   rows = db.trays.all_with_key(it => it.cancelled, id).to_list()
-  rows.filter_map(((key, tray)) => warning(db, key, tray))
+  prove every row in rows { row.0.0 == id and db.trays.row(row.0) == row.1 }
+  prove every number: Int {
+    not is_asked_for(db, id, number) or rows.map(row => row.0).has((id, number))
+  }
+
+  var warnings = List<Overlooked>()
+  for done, (key, tray) in rows {
+    invariant every it in warnings { is_true_to_checks(db, id, it) }
+    invariant every i in 0..done {
+      not is_asked_for(db, id, rows[i].0.1) or warnings.any(it => it.number == rows[i].0.1)
+    }
+
+    if warning(db, key, tray) is some(found) { warnings.push(found) }
+  }
+
+  warnings
 }
 
 pub fn warning(db: State, key: TrayKey, tray: Tray) -> Overlooked? {
@@ -73,6 +88,20 @@ pub spec fn overlooks(db: State, id: Text, failure: Int, row: Tray?) -> Bool {
 
 pub spec fn is_asked_for(db: State, id: Text, number: Int) -> Bool {
   any failure: Int { overlooks(db, id, failure, db.trays.row((id, number))) }
+}
+
+// Only a booking or a sign-off of that very tray ends the asking for one that has left.
+pub spec fn forgets_no_tray(before: State, after: State) -> Bool {
+  every key: TrayKey, failure: Int {
+    if before.trays.row(key) is some(was)
+        and was.status.is_released()
+        and overlooks(before, key.0, failure, was) {
+      after.trays.row(key) is some(tray)
+        and (overlooks(after, key.0, failure, tray)
+          or tray.bookings.size > was.bookings.size
+          or tray.sign_offs.size > was.sign_offs.size)
+    }
+  }
 }
 
 pub spec fn has_every_tray(db: State, id: Text, shown: [Overlooked]) -> Bool {

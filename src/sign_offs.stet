@@ -47,7 +47,9 @@ export mutation sign_off_tray(edit db: State, edit tx: Tx, seen: Seen<Booked>, n
   claim succeeds
     == (old tx.role >= Role.inspector.rank()
       and is_asked_for(old db, key.0, key.1)
-      and (old db).trays.row(key)?.times_booked() == seen.value.times_booked)
+      and (old db).trays.row(key) is some(shown)
+      and shown.status.is_released()
+      and shown.times_booked() == seen.value.times_booked)
   claim if succeeds { not is_asked_for(db, key.0, key.1) }
   claim if succeeds { db.trays.row(key)?.sign_offs.last()?.remark.note == note }
 
@@ -68,7 +70,7 @@ export mutation sign_off_tray(edit db: State, edit tx: Tx, seen: Seen<Booked>, n
     )
   }
 
-  if overlooked.failures(db, machine_id, tray).is_empty() {
+  if not tray.status.is_released() or overlooked.failures(db, machine_id, tray).is_empty() {
     fail calls.invalid("Tray {number} has no warning of its own to sign off.")
   }
 

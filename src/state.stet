@@ -5,6 +5,7 @@ import server/saved_state
 import server/store
 import ./invariants
 import ./invariants { is_valid }
+import ./overlooked
 import ./passes
 import ./records { Check, CheckKey, Machine, Remark, Stamp, Tray, TrayKey }
 import ./roles { Role }
@@ -321,6 +322,8 @@ pub State is saved_state.Stored {
       proved require if is_valid(before) and identical(after.checks, before.checks) {
         passes.has_same_lists_and_good_trays(before, after)
       }
+
+      proved require overlooked.forgets_no_tray(before, after)
     }
   }
 
