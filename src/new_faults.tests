@@ -1,0 +1,95 @@
+// Nobody has looked for a new fault in the parts that a sorter has already counted as good.
+import test_tabs { BrowserTab, css }
+import server/scenarios { kill, start }
+import ../share/refusals { another_fault }
+import ./checks
+import ./jobs
+import ./machines
+import ./main { play }
+import ./shop { fail_tray, log_trays, logging, open_shop, setup_of, Shop, stages }
+
+with scenarios, test_tabs
+
+// Ann has claimed tray 1, which is held for "Burr", and has saved 90 good and 5 rejected.
+fn part_way_through() -> (Shop, BrowserTab) {
+  shop = open_shop()
+  log_trays(shop, [100, 100, 100])
+  fail_tray(shop, 3, fault: "Burr")
+  tab = shop.ann.open_tab("/sorting")
+  tab.click("Claim tray 1 of L20")
+  enter(tab, "90", "5")
+  tab.click("Save counts")
+  (shop, tab)
+}
+
+fn enter(tab: BrowserTab, good: Str, rejected: Str) {
+  tab.type("Good", good)
+  tab.type("Rejected", rejected)
+}
+
+// The card's counts, what's left to count, and its notices.
+fn card(tab: BrowserTab) -> List<Text> {
+  [Text("{tab.value("Good")}/{tab.value("Rejected")}")]
+    + tab.texts(css(".count-card output"))
+    + tab.texts(css(".count-card .alert"))
+}
+
+// The counts that are saved for each claimed tray, as in "L20 1: 90/5".
+fn saved_counts(shop: Shop) -> List<Text> {
+  shop.ann.send(Server.jobs.open()).flat_map(hold => {
+    hold.jobs.filter(job => job.claim is not none).map(job => {
+      Text("{hold.machine} {job.number}: {job.entry.good else 0}/{job.entry.rejected else 0}")
+    })
+  })
+}
+
+test "a new fault takes a claimed tray's good count back to 0, and a repeat doesn't" {
+  play(() => {
+    (shop, tab) = part_way_through()
+    tab.click("Floor")
+    other = shop.supervisor.send(Server.machines.add(setup_of("L32")))
+    shop.bo.send(logging(shop.bo, other, 100))
+    _ = shop.ida.send(Server.checks.record_failure(other, 1, "Burr"))
+    bos = shop.bo.open_tab("/sorting")
+    bos.click("Claim tray 1 of L32")
+    enter(bos, "60", "1")
+    bos.click("Save counts")
+
+    fail_tray(shop, 3, fault: "burr")
+    tab.visit("/sorting")
+    expect card(tab) == ["90/5", "5 parts still to count", "Look for: Burr"]
+
+    tab.click("Floor")
+    fail_tray(shop, 3, fault: "Crack")
+    if each(false, true) {
+      kill()
+      start([])
+    }
+
+    tab.visit("/sorting")
+    expect card(tab) == ["/5", "95 parts still to count", "Look for: Burr; Crack", another_fault]
+
+    enter(tab, "40", "7")
+    tab.click("Save counts")
+    fail_tray(shop, 3, fault: "crack")
+    tab.reload()
+    expect card(tab) == ["40/7", "53 parts still to count", "Look for: Burr; Crack"]
+
+    enter(tab, "92", "8")
+    tab.click("Release tray")
+    tab.click("Release")
+    expect stages(shop) == "sorted held held" and saved_counts(shop) == ["L32 1: 60/1"]
+  })
+}
+
+test "a save from a card that hasn't shown the new fault is stopped, and changes nothing" {
+  play(() => {
+    (shop, tab) = part_way_through()
+    tab.type("Good", "92")
+    fail_tray(shop, 3, fault: "Crack")
+    expect tab.is_visible("Look for: Burr")
+    tab.click("Save counts")
+    expect saved_counts(shop) == ["L20 1: 0/5"]
+    expect tab.texts(css(".form-error")) == [another_fault]
+  })
+}
