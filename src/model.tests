@@ -174,6 +174,11 @@ fn PlainMachine.back_and_unclaimed(self) -> List<Int> {
   @numbers_in(:held).filter(it => @trays[it - 1].has_come_back)
 }
 
+// How many claimed trays have good parts saved.
+fn PlainMachine.counted_trays(self) -> Int {
+  @trays.count(it => it.stage is :claimed and it.counts.good > 0)
+}
+
 // The setup has a check due after every third tray.
 fn PlainMachine.condition(self) -> Condition {
   waiting = @numbers_in(:waiting).size
@@ -239,6 +244,10 @@ fn PlainMachine.take_step(edit self, step: Step) -> Bool {
       @unfixed.push(step.fault())
       for edit report in @reports { report.faults.push(step.fault()) }
       for edit tray in @trays {
+        if tray.stage is :claimed and not tray.faults.any(it => is_same_fault(it, step.fault())) {
+          tray.counts.good = 0
+        }
+
         if tray.is_held() { tray.faults.push(step.fault()) }
         if tray.is_held() and tray.has_come_back { tray.found_while_back.push(step.fault()) }
       }
@@ -648,7 +657,7 @@ test "a muddled shift on two machines agrees with a plain model" with scenarios 
     ids = [copy shop.lathe, shop.supervisor.send(Server.machines.add(setup_of("L32")))]
     var rng = random.new(each(1, 2, 3, 4))
     var models = [PlainMachine {}, PlainMachine {}]
-    var allowed = Set<Move>(), refused = Set<Move>()
+    var allowed = Set<Move>(), refused = Set<Move>(), counts_lost = 0, counts_kept = 0
     for turn in 0..800 {
       if turn == 400 {
         kill()
@@ -657,7 +666,13 @@ test "a muddled shift on two machines agrees with a plain model" with scenarios 
 
       at = rng.below(2)
       step = random_step(edit rng, models[at])
+      counted = models[at].counted_trays()
       is_allowed = models[at].apply(step)
+      if step.move is :reject and is_allowed {
+        counts_lost += counted - models[at].counted_trays()
+        counts_kept += models[at].counted_trays()
+      }
+
       expect is_accepted(crew[step.person], ids[at], step) == is_allowed
       for i, id in ids {
         expect_agreement(crew[step.person], id, models[i])
@@ -671,6 +686,7 @@ test "a muddled shift on two machines agrees with a plain model" with scenarios 
 
     // A shift in which some kind of step never worked, or never failed, would have tested little.
     expect Move.all.filter(move => not (allowed.has(move) and refused.has(move))) == []
+    expect counts_lost > 0 and counts_kept > 0
   })
 }
 
