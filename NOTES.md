@@ -35,6 +35,7 @@ Trays and checks:
 - A held tray is released only when its good and rejected counts add up to its contents.
 - Nor is it released unless its sorter has been shown every fault that it may have. One that's found
   while they're sorting stops the release, until they've seen it.
+- A fault that's new to a claimed tray leaves it with no saved good count.
 - An inspector who isn't sorting a held tray may correct its contents, with a reason. A sorter can't
   change the contents of the tray that they're sorting.
 - Whoever corrects a held tray's contents can never claim it after that, even once it has left and
@@ -153,6 +154,12 @@ Trays that come back:
   wording, and a repeat doesn't stop their release.
 - A sorter can save counts that don't add up yet. Handing a tray back drops them, since whoever
   releases a tray answers for all of it.
+- A fault is new to a claimed tray if it isn't among those that its sorter is told of, even if an earlier
+  sorting covered it. The rejects and the sorter stay, and the card says that another fault has been
+  found until they next save or release. Counts that an earlier build saved stay until the next new fault.
+- A save is stopped, as a release is, if its card hasn't shown every fault. One that reaches an open card
+  stops the next save or release once. It clears the Good field there if a good count had been saved, and
+  if the card had unsaved typing, the next save also asks whether to keep the count that's typed now.
 - A tray that was logged by mistake is struck out, with a reason. It keeps its number, and counts for
   nothing. One that's being sorted has to be handed back first.
 - A tray that a failure measured can't be struck out. Any other held tray that's struck out stays on the

@@ -6,6 +6,7 @@ import ./access
 import ./invariants {
   failure_keeps_rows_valid, is_valid, pass_keeps_rows_valid, standing_bookings_count,
 }
+import ./new_faults
 import ./passes
 import ./passes {
   failure_undoes_passes, is_good, is_in_doubt, is_listed, stays_good, was_let_through,
@@ -122,6 +123,8 @@ export mutation record_failure(
     recalled.append(passes.let_through(db, machine_id, number, tray))
   }
 
+  restarted = new_faults.trays_for(db, machine_id, note)
+  new_faults.mark(edit db.new_faults, machine_id, restarted, number)
   verdicts.hold_all(edit db.trays, machine_id, number)
   db.checks.insert((machine_id, number), Check {
     tray,

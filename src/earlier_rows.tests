@@ -2,6 +2,7 @@
 import ./fetching
 import ./floor
 import ./invariants { has_valid_rows }
+import ./new_faults
 import ./overlooked { Overlooked }
 import ./passes
 import ./recalls
@@ -87,4 +88,12 @@ test "a cancellation that an earlier build saved has its tray asked for too" {
 
   expect has_valid_rows(db)
   expect overlooked.on_machine(db, "m") == [Overlooked { number: 2, faults: ["Crack"] }]
+}
+
+test "counts that an earlier build kept through a new fault stay until the next one" {
+  sorting = Sorting { failure: 1, sorter: stamp, counts: Counts { good: 90, rejected: 5 } }
+  db = saved([:claimed(sorting)], [failure(1, "Burr"), failure(1, "Crack")])
+  expect has_valid_rows(db) and new_faults.counts_so_far(db, ("m", 1), sorting) == sorting.counts
+  expect new_faults.trays_for(db, "m", "Crack").is_empty()
+  expect new_faults.trays_for(db, "m", "Bore") == [1]
 }

@@ -44,6 +44,18 @@ pub fn were_all_shown(faults: [Text], shown: [Text]) -> Bool {
   faults.all(fault => keys.has(names.key(fault)))
 }
 
+// Whether the trays that this failure holds are to be sorted for what any of the others found.
+pub fn covers_any(db: State, id: Str, failure: Int, others: [Int]) -> Bool {
+  claim if is_valid(db)
+      and db.checks.row((id, failure)) is not none
+      and others.all(it => db.checks.row((id, it))?.verdict == :failed) {
+    result == others.any(it => is_unfixed_at(db, id, it, failure))
+  }
+
+  first = first_unfixed(db, id, failure)
+  others.any(it => it >= first)
+}
+
 // The first and last of the checks whose faults a tray's sorter was told to look for. If an earlier
 // build released it, that's only known of the faults that had been found when it was held.
 pub fn told_of(db: State, id: Str, sorting: Sorting) -> (Int, Int) {
@@ -212,6 +224,13 @@ pub spec fn found_fault(db: State, id: Text, number: Int, fault: Text) -> Bool {
   db.checks.row((id, number)) is some(check)
     and check.verdict is :failed
     and names.key(check.note) == names.key(fault)
+}
+
+// Whether the trays that this failure holds aren't yet to be sorted for this fault.
+pub spec fn is_new_to(db: State, id: Text, failure: Int, fault: Text) -> Bool {
+  every number: Int {
+    not (found_fault(db, id, number, fault) and is_unfixed_at(db, id, number, failure))
+  }
 }
 
 spec fn is_unfixed_fault(db: State, id: Text, failure: Int, note: Text) -> Bool {

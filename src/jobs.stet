@@ -6,11 +6,13 @@ import ./faults
 import ./faults { tells_of_every_fault }
 import ./floor { Finding }
 import ./invariants { is_valid, stays_name_checks }
+import ./new_faults
 import ./records { Tray, TrayKey }
 import ./sorting { Claim, Entry, entry_of }
 import ./state { State }
 
-// A held tray. `entry` has the counts that its sorter has saved so far.
+// A held tray. `entry` has the counts that its sorter has saved so far, and `has_new_fault` says
+// that they have to count its good parts again.
 pub data Job {
   key number: Int,
   part: Text,
@@ -18,6 +20,7 @@ pub data Job {
   is_fetched_back: Bool,
   claim: Claim? = none,
   entry: Entry = Entry {},
+  has_new_fault: Bool = false,
   is_mine: Bool = false,
 }
 
@@ -154,7 +157,8 @@ fn job(user: User, db: State, key: TrayKey, tray: Tray) -> Job {
       number: key.1,
       sorter: account.signature(db, sorting.sorter),
     },
-    entry: entry_of(sorting.counts),
+    entry: entry_of(new_faults.counts_so_far(db, key, sorting)),
+    has_new_fault: db.new_faults.has(key),
     is_mine: sorting.sorter.by == user.id,
   }
 }

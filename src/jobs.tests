@@ -147,7 +147,8 @@ test "a fault that's found while a sorter is confirming stops the release" with 
     wait(each(0s, 15s))
     tab.click("Release")
     expect stages(shop) == "claimed"
-    expect tab.is_visible("Another fault has been found. Sort the tray for that too.")
+    expect tab.texts(css(".form-error"))
+      == ["Another fault has been found. Sort the tray for that too."]
     expect tab.is_visible("Look for: Bore oversize; Crack") and tab.value("Good") == "100"
 
     tab.type("Good", "99")

@@ -17,7 +17,7 @@ import ./main { play }
 import ./recalls { Outlook }
 import ./records { Counts, Setup }
 import ./reports { Tally }
-import ./shop { booking, logging, open_shop, releasing, setup_of, Shop, signing_off }
+import ./shop { booking, faults_shown, logging, open_shop, releasing, setup_of, Shop, signing_off }
 import ./sign_offs
 import ./sorting { Claim, Entry, entry_of }
 import ./story
@@ -88,6 +88,7 @@ data PlainTray {
   logger: Int,
   sorter: Int? = none,
   counts: Counts = no_counts,
+  has_new_fault: Bool = false,
   held_by: Int? = none,
   faults: List<Text> = [],
   correctors: List<Int> = [],
@@ -246,6 +247,7 @@ fn PlainMachine.take_step(edit self, step: Step) -> Bool {
       for edit tray in @trays {
         if tray.stage is :claimed and not tray.faults.any(it => is_same_fault(it, step.fault())) {
           tray.counts.good = 0
+          tray.has_new_fault = true
         }
 
         if tray.is_held() { tray.faults.push(step.fault()) }
@@ -321,6 +323,7 @@ fn PlainTray.apply(edit self, step: Step) -> Bool {
     else => return false
   }
 
+  if step.move is :count_some | :count_up | :hand_back { @has_new_fault = false }
   true
 }
 
@@ -437,7 +440,9 @@ fn send_step(person: TestClient, id: Str, step: Step) {
     :count_some => {
       saved = job_for(person, id, step.tray)?.entry else Entry {}
       change = Edit.of(saved, entry_of(step.counts_so_far()))
-      _ = person.send(Server.sorting.save_counts(id, step.tray, change))
+      _ = person.send(
+        Server.sorting.save_counts(id, step.tray, faults_shown(person, id, step.tray), change)
+      )
     }
     :count_up => {
       parts = person.send(Server.story.of_tray(id, step.tray)).subject.parts
@@ -531,7 +536,7 @@ fn expect_same_jobs(person: TestClient, position: Int, id: Str, model: PlainMach
       expect job.is_fetched_back == tray.has_come_back
       expect hold.look_for == without_repeats(tray.faults)
       expect job.claim?.sorter.by == tray.sorter.map(sorter => crew_names[sorter])
-      expect job.is_mine == (tray.sorter == position)
+      expect job.is_mine == (tray.sorter == position) and job.has_new_fault == tray.has_new_fault
       expect Counts { good: job.entry.good else 0, rejected: job.entry.rejected else 0 }
         == tray.counts
     }
@@ -639,7 +644,10 @@ fn random_step(edit rng: random.Rng, model: PlainMachine) -> Step {
     step.tray = back[rng.below(back.size)]
   }
 
-  // Fewer still have warnings of their own.
+  // Nor does a count stay saved for long, so a stopped machine has to fail again while it is.
+  if model.is_stopped() and model.counted_trays() > 0 and rng.below(8) == 0 { step.move = :reject }
+
+  // Very few trays have warnings of their own.
   warned_of = model.overlooked_trays()
   if not warned_of.is_empty() and rng.below(8) == 0 {
     step.move = :sign_off_tray

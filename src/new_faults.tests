@@ -1,12 +1,17 @@
 // Nobody has looked for a new fault in the parts that a sorter has already counted as good.
+import calls { Edit }
+import tasks
 import test_tabs { BrowserTab, css }
-import server/scenarios { kill, start }
+import server/scenarios { becomes_true, kill, start }
 import ../share/refusals { another_fault }
 import ./checks
 import ./jobs
 import ./machines
 import ./main { play }
-import ./shop { fail_tray, log_trays, logging, open_shop, setup_of, Shop, stages }
+import ./shop {
+  fail_tray, faults_shown, log_trays, logging, open_shop, refusal, setup_of, Shop, stages,
+}
+import ./sorting { Entry }
 
 with scenarios, test_tabs
 
@@ -91,5 +96,62 @@ test "a save from a card that hasn't shown the new fault is stopped, and changes
     tab.click("Save counts")
     expect saved_counts(shop) == ["L20 1: 0/5"]
     expect tab.texts(css(".form-error")) == [another_fault]
+    expect card(tab) == ["/5", "95 parts still to count", "Look for: Burr; Crack", another_fault]
+
+    enter(tab, "40", "7")
+    tab.click("Save counts")
+    expect saved_counts(shop) == ["L20 1: 40/7"] and not tab.screen().contains(another_fault)
+  })
+}
+
+test "a fault that reaches an open card stops its next save once, as it does a release" {
+  play(() => {
+    (shop, tab) = part_way_through()
+    fail_tray(shop, 3, fault: "Crack")
+    expect becomes_true(15s, () => tab.is_visible(another_fault)) and tab.value("Good") == ""
+
+    enter(tab, "40", "7")
+    tab.click("Save counts")
+    expect saved_counts(shop) == ["L20 1: 0/5"] and tab.texts(css(".form-error")) == [another_fault]
+    tab.click("Save counts")
+    expect saved_counts(shop) == ["L20 1: 40/7"] and not tab.screen().contains(another_fault)
+  })
+}
+
+test "a count that was typed over the saved one goes with it, and unsaved rejects stay" {
+  play(() => {
+    (shop, tab) = part_way_through()
+    enter(tab, "92", "6")
+    fail_tray(shop, 3, fault: "Crack")
+    expect becomes_true(15s, () => tab.is_visible(another_fault))
+    expect card(tab)[..2] == ["/6", "94 parts still to count"]
+
+    enter(tab, "92", "8")
+    for _ in 0..2 {
+      expect stages(shop) == "claimed held held"
+      tab.click("Release tray")
+      tab.click("Release")
+    }
+
+    expect stages(shop) == "sorted held held"
+  })
+}
+
+test "a save that races a new fault leaves no good count, whichever comes first" {
+  play(() => {
+    (shop, tab) = part_way_through()
+    tab.close()
+    change = Edit.of(Entry { good: 90, rejected: 5 }, Entry { good: 92, rejected: 6 })
+    saving =
+      Server.sorting.save_counts(shop.lathe, 1, faults_shown(shop.ann, shop.lathe, 1), change)
+    simulate(only: [], () => {
+      answers = tasks.map_index(2, i => refusal(() => match i {
+        0 => _ = shop.ann.send(saving)
+        else => fail_tray(shop, 3, fault: "Crack")
+      }))
+
+      expect saved_counts(shop) == [Text("L20 1: 0/{if answers[0].is_empty() { 6 } else { 5 }}")]
+      expect answers[0].is_empty() or answers[0] == another_fault
+    })
   })
 }

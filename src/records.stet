@@ -54,6 +54,7 @@ pub data Counts { good: Count, rejected: Count }
 // The sorter's stamp has the time of their claim, and then that of the release.
 // `checks_at_release` is how many checks the machine had had by then, which shows what the sorter
 // was told to look for. It's 0 until the release, and on a tray that an earlier build released.
+// Until then, read its counts with `new_faults.counts_so_far`.
 pub data Sorting { failure: Int, sorter: Stamp, counts: Counts, checks_at_release: Int = 0 }
 
 // A `check` or a `failure` is the number of one of the machine's checks.

@@ -120,6 +120,21 @@ pub fn releases_note_their_checks(before: State, after: State) -> Bool {
   })
 }
 
+// Otherwise someone else could clear a sorter's good count or bring it back.
+pub fn new_faults_stay_until_counted(before: State, after: State, tx: Tx) -> Bool {
+  end_with_claims = after.trays.all_changes(before.trays, (key, old_tray, new_tray) => {
+    old_tray?.status is not some(:claimed(_))
+      or new_tray?.status is some(:claimed(_))
+      or not after.new_faults.has(key)
+  })
+
+  end_with_claims and after.new_faults.all_changes(before.new_faults, (key, _, mark) => {
+    some(:claimed(sorting)) = after.trays.get(key)?.status else return mark is none
+    failure = mark else return sorting.sorter.by == tx.user_id
+    new_check(before, after, (key.0, failure))?.verdict == :failed
+  })
+}
+
 pub fn bookings_keep_their_releases(before: State, after: State, tx: Tx) -> Bool {
   after.trays.all_changes(before.trays, ((machine_id, _), old_tray, new_tray) => {
     tray = new_tray else return true

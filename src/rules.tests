@@ -3,7 +3,7 @@
 import server/saved_state
 import ./records {
   Booking, Cancellation, Check, Counts, Machine, Recount, Remark, Setup, Sorting, Stamp, Status,
-  Stay, Tray, TraySignOff, Verdict,
+  Stay, Tray, TrayKey, TraySignOff, Verdict,
 }
 
 const setup = Setup { name: "L20", part: "Pin", tray_size: 100, check_every: 3 }
@@ -171,6 +171,29 @@ test "a sorted tray notes which checks came before its release" {
   sorted = anns_tray(:sorted(Sorting { ..sorting_by("ann"), checks_at_release }))
   expect broken_rule_from(before, "ann", :operator, db => db.trays.put(("stopped", 1), sorted))
     == if checks_at_release == 1 { "" } else { rule }
+}
+
+test "a new fault stays on a claimed tray until its sorter counts again, or the claim ends" {
+  rule = "a new fault stays on a claimed tray until its sorter counts again, or the claim ends"
+  (key, status): (TrayKey, Status) = (("stopped", 1), each(:held(1), :claimed(sorting_by("ann"))))
+  var before = sample_state()
+  before.trays.put(key, anns_tray(status))
+  expect broken_rule_from(before, "ida", :inspector, db => db.new_faults.put(key, 1)) == rule
+  expect broken_rule_from(before, "ida", :inspector, db => {
+    db.checks.put(("stopped", 2), idas_check(1, :failed))
+    _ = db.machines.update("stopped", machine => { machine.stopped_by = 2 })
+    db.new_faults.put(key, 2)
+  }) == if status is :claimed(_) { "" } else { rule }
+
+  before.trays.put(key, anns_tray(:claimed(sorting_by("ann"))))
+  before.new_faults.put(key, 1)
+  expect broken_rule_from(before, "ann", :operator, db => db.new_faults.remove(key)) == ""
+  expect broken_rule_from(before, "bo", :supervisor, db => db.new_faults.remove(key)) == rule
+  is_removed = each(false, true)
+  expect broken_rule_from(before, "ida", :inspector, db => {
+    db.trays.put(key, anns_tray(:held(1)))
+    if is_removed { db.new_faults.remove(key) }
+  }) == if is_removed { "" } else { rule }
 }
 
 // Whether someone may give a tray of the stopped machine this status, when it has that one.

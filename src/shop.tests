@@ -51,11 +51,16 @@ pub fn log_trays(shop: Shop, sizes: [Contents]) {
   for parts in sizes { shop.ann.send(logging(shop.ann, shop.lathe, parts)) }
 }
 
-// The call that releases a tray, sorted for the faults that the sorting list now gives it.
-pub fn releasing(person: TestClient, machine_id: Str, tray: Int, counts: Counts) -> ExportCall<()> {
+// The faults that the sorting list now gives a tray.
+pub fn faults_shown(person: TestClient, machine_id: Str, tray: Int) -> Seen<List<Text>> {
   hold = person.send(Server.jobs.open())
     .first_where(it => it.machine_id == machine_id and it.jobs.any(job => job.number == tray))
-  Server.sorting.release(machine_id, tray, Seen.of(hold?.look_for else []), counts)
+  Seen.of(hold?.look_for else [])
+}
+
+// The call that releases a tray, sorted for those faults.
+pub fn releasing(person: TestClient, machine_id: Str, tray: Int, counts: Counts) -> ExportCall<()> {
+  Server.sorting.release(machine_id, tray, faults_shown(person, machine_id, tray), counts)
 }
 
 pub fn pass_tray(shop: Shop, tray: Int) {

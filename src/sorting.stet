@@ -8,6 +8,7 @@ import ./account { Signature }
 import ./faults
 import ./faults { tells_of_every_fault }
 import ./invariants { is_valid }
+import ./new_faults
 import ./records { Count, Counts, Sorting, Tray }
 import ./state { stamp, State }
 
@@ -50,11 +51,13 @@ export mutation save_counts(
   edit tx: Tx,
   machine_id: Text,
   number: Int,
+  looked_for: Seen<List<Text>>,
   change: Edit<Entry>,
 ) -> Entry {
   tray = access.tray(db, machine_id, number)
   sorting = access.own_sorting(tx, tray)
-  entry = change.over(entry_of(sorting.counts))
+  check_all_shown(db, machine_id, sorting.failure, looked_for.value)
+  entry = change.over(entry_of(new_faults.counts_so_far(db, (machine_id, number), sorting)))
   counts = Counts { good: entry.good else 0, rejected: entry.rejected else 0 }
   if counts.good + counts.rejected > tray.parts { check_adds_up(counts, tray.parts) }
   db.trays.put((machine_id, number), Tray {
@@ -62,6 +65,7 @@ export mutation save_counts(
     status: :claimed(Sorting { ..sorting, counts }),
   })
 
+  db.new_faults.remove((machine_id, number))
   entry_of(counts)
 }
 
@@ -93,15 +97,23 @@ export mutation release(
 
   tray = access.tray(db, machine_id, number)
   failure = access.own_sorting(tx, tray).failure
-  if not faults.were_all_shown(faults.to_look_for(db, machine_id, failure), looked_for.value) {
-    // The code tells the page that they've been warned, so that it doesn't stop them again.
-    fail calls.invalid(another_fault).with_code("changed_elsewhere")
-  }
-
+  check_all_shown(db, machine_id, failure, looked_for.value)
   check_adds_up(counts, tray.parts)
   checks_at_release = db.checks.count_under(machine_id)
   sorting = Sorting { failure, sorter: stamp(tx), counts, checks_at_release }
   db.trays.put((machine_id, number), Tray { ..tray, status: :sorted(sorting) })
+  db.new_faults.remove((machine_id, number))
+}
+
+fn check_all_shown(db: State, id: Str, failure: Int, shown: [Text]) {
+  claim if is_valid(db) and db.checks.row((id, failure)) is not none {
+    succeeds == tells_of_every_fault(db, id, failure, shown)
+  }
+
+  if not faults.were_all_shown(faults.to_look_for(db, id, failure), shown) {
+    // The code tells the page that they've been warned, so that it doesn't stop them again.
+    fail calls.invalid(another_fault).with_code("changed_elsewhere")
+  }
 }
 
 spec fn is_sorter(user_id: Str, tray: Tray?) -> Bool {
@@ -128,4 +140,5 @@ export mutation hand_back(edit db: State, edit tx: Tx, seen: Seen<Claim>) {
   sorting = access.sorting_to_hand_back(tx, tray)
   seen.check_unchanged(Claim { machine_id, number, sorter: account.signature(db, sorting.sorter) })
   db.trays.put((machine_id, number), Tray { ..tray, status: :held(sorting.failure) })
+  db.new_faults.remove((machine_id, number))
 }

@@ -16,6 +16,8 @@ fn shop_with_jobs() -> Shop {
   shop
 }
 
+fn shown() -> Seen<List<Text>> { Seen.of(["Bore oversize"]) }
+
 fn try_claim(shop: Shop, person: TestClient, number: Int) -> Text {
   refusal(() => person.send(Server.sorting.claim_tray(shop.lathe, number)))
 }
@@ -56,8 +58,9 @@ test "nobody but its sorter can count a tray, not even a supervisor" {
       expect try_claim(shop, other, 1) == "ann is already sorting tray 1."
       expect try_release(shop, other, 1, all_good) == refused
       change = Edit.of(Entry {}, entry_of(all_good))
-      expect refusal(() => _ = other.send(Server.sorting.save_counts(shop.lathe, 1, change)))
-        == refused
+      expect refusal(
+        () => _ = other.send(Server.sorting.save_counts(shop.lathe, 1, shown(), change))
+      ) == refused
     }
   })
 }
@@ -82,16 +85,22 @@ test "saving counts never releases a tray, and they can't be more than it has" {
     shop = shop_with_jobs()
     expect try_claim(shop, shop.ann, 2) == ""
     nothing_yet = Entry {}
-    too_many = Server.sorting.save_counts(shop.lathe, 2, Edit.of(nothing_yet, Entry {
-      good: 60,
-      rejected: 1,
-    }))
+    too_many = Server.sorting.save_counts(
+      shop.lathe,
+      2,
+      shown(),
+      Edit.of(nothing_yet, Entry { good: 60, rejected: 1 }),
+    )
 
     expect refusal(() => _ = shop.ann.send(too_many)).starts_with("That makes 61")
-    _ = shop.ann.send(Server.sorting.save_counts(shop.lathe, 2, Edit.of(nothing_yet, Entry {
-      good: 59,
-      rejected: 1,
-    })))
+    _ = shop.ann.send(
+      Server.sorting.save_counts(
+        shop.lathe,
+        2,
+        shown(),
+        Edit.of(nothing_yet, Entry { good: 59, rejected: 1 }),
+      )
+    )
 
     expect stages(shop) == "held claimed"
   })

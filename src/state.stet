@@ -22,6 +22,9 @@ pub type State {
   pub checks: store.Table<CheckKey, Check, store.InMemory, CheckIndexes> = store.Table(),
   pub fixes: store.Table<CheckKey, Remark> = store.Table(),  // by the failure that each one ends
   pub sign_offs: store.Table<CheckKey, Remark> = store.Table(),  // by the list's failure
+
+  // Each claimed tray that a fault has been new to since its counts were saved, and that failure.
+  pub new_faults: store.Table<TrayKey, Int> = store.Table(),
 }
 
 pub State is store.Tables
@@ -32,6 +35,7 @@ pub type Trays = store.Table<TrayKey, Tray, store.InMemory, TrayIndexes>
 pub data TrayIndexes {
   waiting: store.Index<Text>,     // by machine
   held: store.Index<Text>,        // by machine
+  claimed: store.Index<Text>,     // by machine
   check: store.Index<CheckKey>,   // by the check that first released or held it
   struck: store.Index<CheckKey>,  // by the failure that was holding it when it was struck out
   cancelled: store.Index<Text>,   // by machine, if a failure may have overlooked it
@@ -41,6 +45,7 @@ pub TrayIndexes is store.Indexes<TrayKey, Tray> {
   fn add_keys(edit self, key: TrayKey, tray: Tray) {
     if tray.status is :waiting { @waiting.add(key.0) }
     if tray.status.is_held() { @held.add(key.0) }
+    if tray.status is :claimed(_) { @claimed.add(key.0) }
     if tray.first_status().check_number() is some(number) { @check.add((key.0, number)) }
     if tray.struck_from is some(failure) { @struck.add((key.0, failure)) }
     if tray.unanswered(tray.bookings.size).any(it => it.booking.checks_before < it.checks_before) {
@@ -163,7 +168,8 @@ pub State is saved_state.Stored {
   // nothing is saved. Each `proved require` has `stet prove` show that no mutation breaks one.
   fn rules(before: State, after: State, edit tx: saved_state.Tx) {
     // A new table won't compile until it's listed here, as a reminder to give it a rule.
-    State { names: _, machines: _, trays: _, checks: _, fixes: _, sign_offs: _ } = after
+    State { names: _, machines: _, trays: _, checks: _, fixes: _, sign_offs: _, new_faults: _ } =
+      after
 
     kept_names = tx.keeps_rule(
       "only a supervisor can set someone else's name",
@@ -218,6 +224,12 @@ pub State is saved_state.Stored {
       rules.releases_note_their_checks(before, after),
     )
     proved require kept_releases
+
+    kept_marks = tx.keeps_rule(
+      "a new fault stays on a claimed tray until its sorter counts again, or the claim ends",
+      rules.new_faults_stay_until_counted(before, after, tx),
+    )
+    proved require kept_marks
 
     kept_bookings = tx.keeps_rule(
       "a booking is signed, holds the parts that left, and keeps the record of their release",

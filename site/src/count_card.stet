@@ -1,7 +1,8 @@
 // Where a sorter enters a tray's counts. Neither count is ever filled in from the other, since it's
 // their adding up that shows that no part was missed.
-import calls
+import calls { CallError }
 import editing { Draft }
+import form_state
 import widgets/dialog
 import widgets/toasts
 import ../../share/refusals { another_fault }
@@ -20,6 +21,16 @@ pub view CountCard(hold: Hold, job: Job) {
   live name = "tray {job.number} of {hold.machine}"
   live decision = calls.deciding_on(hold.look_for)
 
+  // When a new fault clears the saved good count, what was typed over it goes too. Otherwise the
+  // form would offer to keep that, as if someone else had been counting.
+  task clear_good {
+    restart on job.entry.good
+
+    if job.has_new_fault and form_state.is_dirty("counts-{hold.machine_id}-{job.number}") {
+      @draft.good.set(none)
+    }
+  }
+
   fn release(entry: Entry) {
     counts = Counts { good: entry.good else 0, rejected: entry.rejected else 0 }
     summary = words.counts(counts)
@@ -32,8 +43,7 @@ pub view CountCard(hold: Hold, job: Job) {
       await Server.sorting.release(
         hold.machine_id, job.number, @decision.seen, counts,
       ) catch error {
-        if error.code == "changed_elsewhere" { fail calls.invalid(another_fault) }
-        fail error
+        fail reworded(error)
       }
 
       toasts.show("Released {tray}: {summary}.", kind: :success)
@@ -42,6 +52,7 @@ pub view CountCard(hold: Hold, job: Job) {
 
   // allow(unchecked-edit): a release replaces only the sorter's own counts, with ones they've confirmed.
   <form
+    id="counts-{hold.machine_id}-{job.number}"
     class="card count-card"
     aria-label="Counts for {@name}"
     edits={edit @draft}
@@ -50,7 +61,12 @@ pub view CountCard(hold: Hold, job: Job) {
       if @left == 0 {
         await release(form)
       } else {
-        await Server.sorting.save_counts(hold.machine_id, job.number, form)
+        _ = await Server.sorting.save_counts(
+          hold.machine_id, job.number, @decision.seen, form,
+        ) catch error {
+          fail if job.has_new_fault { reworded(error) } else { error }
+        }
+
         toasts.show("Counts saved. The tray stays held until they add up.")
       }
     }
@@ -60,6 +76,7 @@ pub view CountCard(hold: Hold, job: Job) {
       <p>{words.job(job)}</p>
     </hgroup>
     <p class="alert danger">"Look for: {hold.look_for.join("; ")}"</p>
+    if job.has_new_fault { <p class="alert warning" role="status">{another_fault}</p> }
     <div class="pair">
       <Field
         label="Good"
@@ -88,6 +105,10 @@ pub view CountCard(hold: Hold, job: Job) {
       }
     </footer>
   </form>
+}
+
+fn reworded(error: CallError) -> CallError {
+  if error.code == "changed_elsewhere" { calls.invalid(another_fault) } else { error }
 }
 
 fn balance(left: Int) -> Text {
