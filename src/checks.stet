@@ -109,6 +109,23 @@ export mutation record_failure(
     }
   }
 
+  // It marks just the claimed trays that its fault is new to, and changes no sorter or reject.
+  claim if succeeds and is_valid(old db) {
+    every key: TrayKey {
+      db.new_faults.row(key)
+        == if key.0 == machine_id and new_faults.must_start_again(old db, key, note) {
+          result
+        } else {
+          (old db).new_faults.row(key)
+        }
+    }
+  }
+
+  claim every key: TrayKey {
+    (old db).trays.row(key)?.status is not some(:claimed(_))
+      or db.trays.row(key) == (old db).trays.row(key)
+  }
+
   access.permit(tx, :record_checks)
   machine = access.machine(db, machine_id)
   status = access.tray(db, machine_id, tray).status

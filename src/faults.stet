@@ -44,18 +44,6 @@ pub fn were_all_shown(faults: [Text], shown: [Text]) -> Bool {
   faults.all(fault => keys.has(names.key(fault)))
 }
 
-// Whether the trays that this failure holds are to be sorted for what any of the others found.
-pub fn covers_any(db: State, id: Str, failure: Int, others: [Int]) -> Bool {
-  claim if is_valid(db)
-      and db.checks.row((id, failure)) is not none
-      and others.all(it => db.checks.row((id, it))?.verdict == :failed) {
-    result == others.any(it => is_unfixed_at(db, id, it, failure))
-  }
-
-  first = first_unfixed(db, id, failure)
-  others.any(it => it >= first)
-}
-
 // The first and last of the checks whose faults a tray's sorter was told to look for. If an earlier
 // build released it, that's only known of the faults that had been found when it was held.
 pub fn told_of(db: State, id: Str, sorting: Sorting) -> (Int, Int) {
@@ -167,7 +155,7 @@ pub fn awaiting_fix(db: State, id: Str, machine: Machine) -> List<Int> {
 }
 
 // The failure that first stopped the machine, if it was already stopped when it had this one.
-fn first_unfixed(db: State, id: Str, failure: Int) -> Int {
+pub fn first_unfixed(db: State, id: Str, failure: Int) -> Int {
   claim result <= failure
   claim every number in result..failure { is_unfixed_failure(db, (id, number)) }
   claim if is_valid(db) and db.checks.row((id, failure)) is not none {
@@ -226,13 +214,6 @@ pub spec fn found_fault(db: State, id: Text, number: Int, fault: Text) -> Bool {
     and names.key(check.note) == names.key(fault)
 }
 
-// Whether the trays that this failure holds aren't yet to be sorted for this fault.
-pub spec fn is_new_to(db: State, id: Text, failure: Int, fault: Text) -> Bool {
-  every number: Int {
-    not (found_fault(db, id, number, fault) and is_unfixed_at(db, id, number, failure))
-  }
-}
-
 spec fn is_unfixed_fault(db: State, id: Text, failure: Int, note: Text) -> Bool {
   any number: Int {
     db.checks.row((id, number))?.note == note and is_unfixed_at(db, id, number, failure)
@@ -247,7 +228,7 @@ pub spec fn awaits_fix(db: State, id: Text, number: Int) -> Bool {
 
 // Whether check `number` is a failure that hadn't been fixed by check `then`, as a later one
 // hadn't. A fix ends the failure that it's saved under, and all of those before it.
-spec fn is_unfixed_at(db: State, id: Text, number: Int, then: Int) -> Bool {
+pub spec fn is_unfixed_at(db: State, id: Text, number: Int, then: Int) -> Bool {
   db.checks.row((id, number))?.verdict == :failed and every fixed: Int {
     not (number <= fixed < then) or db.fixes.row((id, fixed)) is none
   }

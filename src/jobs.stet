@@ -126,7 +126,7 @@ fn jobs_by_failure(user: User, db: State, machine_id: Str) -> Map<Int, List<Job>
     invariant every cause, listed in jobs {
       every it in listed {
         holder(db.trays.row((machine_id, it.number))) == cause
-          and db.trays.row((machine_id, it.number))?.parts == it.parts
+          and is_true_to_tray(db, machine_id, it)
       }
     }
 
@@ -177,11 +177,22 @@ spec fn has_every_hold(db: State, id: Text, holds: [Hold]) -> Bool {
   }
 }
 
-// The hold's jobs are the trays that its failure is holding, each with its contents.
+// The hold's jobs are the trays that its failure is holding, each with its contents and counts.
 spec fn has_just_its_trays(db: State, id: Text, failure: Int, jobs: [Job]) -> Bool {
   (every number: Int {
     jobs.any(job => job.number == number) == (holder(db.trays.row((id, number))) == failure)
-  }) and every job in jobs { db.trays.row((id, job.number))?.parts == job.parts }
+  }) and every job in jobs { is_true_to_tray(db, id, job) }
+}
+
+// A claimed tray that a new fault has marked has no good count, and keeps its rejects.
+spec fn is_true_to_tray(db: State, id: Text, job: Job) -> Bool {
+  tray = db.trays.row((id, job.number)) else return false
+  tray.parts == job.parts
+    and if tray.status is :claimed(sorting) {
+      job.has_new_fault == (db.new_faults.row((id, job.number)) is not none)
+        and (job.entry.good else 0) == (if job.has_new_fault { 0 } else { sorting.counts.good })
+        and (job.entry.rejected else 0) == sorting.counts.rejected
+    }
 }
 
 spec fn holder(tray: Tray?) -> Int? {

@@ -4,7 +4,7 @@
 // any number of corrections, and a failure has to fit in one save.
 import server/store
 import ./faults
-import ./faults { is_new_to }
+import ./faults { found_fault, is_unfixed_at }
 import ./invariants { is_valid, stays_name_checks }
 import ./records { Counts, Sorting, TrayKey }
 import ./state { State }
@@ -21,32 +21,39 @@ pub fn trays_for(db: State, id: Text, fault: Str) -> List<Int> {
     }
   }
 
-  claimed = db.trays.all_with_key(it => it.claimed, id).to_list()
-  if claimed.is_empty() { return [] }
-  repeats = faults.failures_for(db, id, fault)
-  var numbers = List<Int>()
-  for done, (key, tray) in claimed {
-    invariant if is_valid(db) {
-      every number in numbers { must_start_again(db, (id, number), fault) }
-    }
+  claim every number in result { db.trays.row((id, number))?.status is some(:claimed(_)) }
 
-    invariant if is_valid(db) {
-      every i in 0..done {
-        numbers.has(claimed[i].0.1) or not must_start_again(db, claimed[i].0, fault)
-      }
-    }
-
-    proof {
-      if is_valid(db) { stays_name_checks(db, key) }
-    }
-
-    if tray.status is :claimed(sorting)
-        and not faults.covers_any(db, id, sorting.failure, repeats) {
-      numbers.push(key.1)
-    }
+  keys = db.trays.all_with_key(it => it.claimed, id).keys()
+  prove every key in keys {
+    key.0 == id and db.trays.row(key)?.status is some(:claimed(_))
   }
 
-  numbers
+  prove every number: Int {
+    keys.has((id, number)) == (db.trays.row((id, number))?.status is some(:claimed(_)))
+  }
+
+  claimed = keys.map(key => key.1)
+  prove every number: Int { claimed.has(number) == keys.has((id, number)) }
+  if claimed.is_empty() { return [] }
+  repeats = faults.failures_for(db, id, fault)
+  claimed.filter(number => is_untold(db, (id, number), repeats))
+}
+
+// Whether the tray's sorter has been told of none of these failures.
+fn is_untold(db: State, key: TrayKey, failures: [Int]) -> Bool {
+  claim if is_valid(db) and failures.all(it => db.checks.row((key.0, it))?.verdict == :failed) {
+    result
+      == (db.trays.row(key)?.status is some(:claimed(so_far))
+        and every it in failures { not is_unfixed_at(db, key.0, it, so_far.failure) })
+  }
+
+  some(:claimed(sorting)) = db.trays.get(key)?.status else return false
+  proof {
+    if is_valid(db) { stays_name_checks(db, key) }
+  }
+
+  first = faults.first_unfixed(db, key.0, sorting.failure)
+  failures.all(it => it < first)
 }
 
 pub fn mark(edit marks: store.Table<TrayKey, Int>, id: Text, numbers: [Int], failure: Int) {
@@ -69,6 +76,8 @@ pub fn mark(edit marks: store.Table<TrayKey, Int>, id: Text, numbers: [Int], fai
 
 // The rule in NOTES.md: the tray is claimed, and this isn't among the faults to look for in it.
 pub spec fn must_start_again(db: State, key: TrayKey, fault: Text) -> Bool {
-  db.trays.row(key)?.status is some(:claimed(sorting))
-    and is_new_to(db, key.0, sorting.failure, fault)
+  db.trays.row(key)?.status is some(:claimed(sorting)) and every number: Int {
+    not (found_fault(db, key.0, number, fault)
+      and is_unfixed_at(db, key.0, number, sorting.failure))
+  }
 }

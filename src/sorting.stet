@@ -7,7 +7,7 @@ import ./account
 import ./account { Signature }
 import ./faults
 import ./faults { tells_of_every_fault }
-import ./invariants { is_valid }
+import ./invariants { is_valid, stays_name_checks }
 import ./new_faults
 import ./records { Count, Counts, Sorting, Tray }
 import ./state { stamp, State }
@@ -54,8 +54,19 @@ export mutation save_counts(
   looked_for: Seen<List<Text>>,
   change: Edit<Entry>,
 ) -> Entry {
+  claim if succeeds and is_valid(old db) {
+    (old db).trays.row((machine_id, number))?.status is some(:claimed(so_far))
+      and tells_of_every_fault(old db, machine_id, so_far.failure, looked_for.value)
+  }
+
+  claim if succeeds { db.new_faults.row((machine_id, number)) is none }
+
   tray = access.tray(db, machine_id, number)
   sorting = access.own_sorting(tx, tray)
+  proof {
+    if is_valid(db) { stays_name_checks(db, (machine_id, number)) }
+  }
+
   check_all_shown(db, machine_id, sorting.failure, looked_for.value)
   entry = change.over(entry_of(new_faults.counts_so_far(db, (machine_id, number), sorting)))
   counts = Counts { good: entry.good else 0, rejected: entry.rejected else 0 }

@@ -1,6 +1,7 @@
 #!/usr/bin/env python3
 """Gives a machine of the built server as many waiting trays as it will take, each with as many of
-the longest corrections. A failure has to hold them all, though one save can write only 64 MiB."""
+the longest corrections. A failure has to hold them all, though one save can write only 64 MiB. It
+also has to clear the good counts of 4,000 more such trays, which are being sorted for another fault."""
 import sys
 import tempfile
 from concurrent.futures import ThreadPoolExecutor
@@ -20,12 +21,12 @@ def is_accepted(supervisor, export, **arguments):
     return status == 200
 
 
-def log_all(supervisor, machine):
-    for number in range(1, TRAYS + 1):
+def log_all(supervisor, machine, first):
+    for number in range(first, first + TRAYS):
         seen = {"machine_id": machine, "number": number, "part": PART, "is_held": False}
         if not is_accepted(supervisor, "trays/log", seen=seen, parts=1):
-            return range(1, number)
-    return range(1, TRAYS + 1)
+            return range(first, number)
+    return range(first, first + TRAYS)
 
 
 def correct_all(machine, numbers):
@@ -37,14 +38,33 @@ def correct_all(machine, numbers):
                 break
 
 
-with tempfile.TemporaryDirectory() as folder, running(f"{folder}/data") as supervisor:
-    setup = {"name": "L20", "part": PART, "tray_size": 1, "check_every": 100}
-    machine = supervisor.call("machines/add", setup=setup)
-    logged = log_all(supervisor, machine)
+def hold_batch(machine, first, fault):
+    logged = log_all(Supervisor(), machine, first)
     with ThreadPoolExecutor(CALLERS) as pool:
         list(pool.map(lambda i: correct_all(machine, logged[i::CALLERS]), range(CALLERS)))
 
-    supervisor = Supervisor()  # The first one's connection may have been idle for too long.
-    supervisor.call("checks/record_failure", machine_id=machine, tray=1, note="Crack")
-    held = supervisor.call("floor/one", id=machine)["held"]
+    supervisor = Supervisor()  # An earlier one's connection may have been idle for too long.
+    failure = supervisor.call("checks/record_failure", machine_id=machine, tray=first, note=fault)
+    held = supervisor.call("floor/one", id=machine)["held"][first - 1:]
     assert len(held) == len(logged) == 2_000 and all(tile["parts"] == 11 for tile in held)
+    supervisor.call("machines/record_fix", id=machine, seen_failure=failure, note="Done")
+    return logged
+
+
+def count_some(machine, numbers, fault):
+    supervisor = Supervisor()
+    for number in numbers:
+        tray = {"machine_id": machine, "number": number}
+        supervisor.call("sorting/claim_tray", **tray)
+        change = {"was": {}, "now": {"good": 9, "rejected": 1}}
+        supervisor.call("sorting/save_counts", **tray, looked_for=[fault], change=change)
+
+
+with tempfile.TemporaryDirectory() as folder, running(f"{folder}/data") as supervisor:
+    setup = {"name": "L20", "part": PART, "tray_size": 1, "check_every": 100}
+    machine = supervisor.call("machines/add", setup=setup)
+    for first in [1, 2_001]:
+        count_some(machine, hold_batch(machine, first, "Burr"), "Burr")
+    hold_batch(machine, 4_001, "Crack")
+    claimed = [job for hold in Supervisor().call("jobs/open") for job in hold["jobs"] if "claim" in job]
+    assert len(claimed) == 4_000 and all(job["entry"] == {"rejected": 1} for job in claimed)
