@@ -85,3 +85,12 @@ test "nobody can take a name that reads the same as someone else's" with scenari
     }
   })
 }
+
+test "Turkish capitals don't make a name different" with scenarios {
+  play(() => {
+    ((ida, _), (ann, _)) = (invited("ida", :inspector), invited("ann"))
+    _ = ida.send(Server.account.rename(calls.Edit.of("ida", "Işık")))
+    expect ann.send(Server.account.rename(calls.Edit.of("ann", "IŞIK"))) fails e
+      and e.message.starts_with("Someone else has that name.")
+  })
+}

@@ -109,6 +109,28 @@ test "a failure on a waiting tray calls back the sorted trays of its own part" {
 
 // ## Trays that have come back
 
+test "Turkish capitals make neither a part nor a fault different" {
+  play(() => {
+    shop = open_shop()
+    change_part(shop, "PİM")
+    log_trays(shop, [100])
+    fail_tray(shop, 1, fault: "Burr")
+    fix_lathe(shop)
+    sort_trays(shop, [1])
+    change_part(shop, "Pim")
+    log_trays(shop, [100])
+    fail_tray(shop, 2, fault: "Crack")
+    expect listed_by(shop, 2) == [1]
+
+    other = Shop { ..shop, lathe: shop.supervisor.send(Server.machines.add(setup_of("L32"))) }
+    log_trays(other, [100, 100])
+    fail_tray(other, 2, fault: "ÇİZİK")
+    sort_trays(other, [1])
+    fail_tray(other, 2, fault: "çizik")
+    expect listed_by(other, 2).is_empty()
+  })
+}
+
 test "a tray that's sorted again counts as sorted for the faults of both sortings" {
   play(() => {
     shop = the_recall()
