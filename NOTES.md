@@ -166,8 +166,9 @@ Trays that come back:
   report of the failure that held it, with the reason, signer and time, and counts in none of its
   totals. Those that an earlier build struck out stay off.
 - No machine can be given another's name, and nobody can take or be invited under another person's.
-  Capitals, extra spaces and characters that can't be seen don't make a name different. If
-  "Supervisor" is taken, one whom ADMIN_EMAIL adds is "Supervisor 2", and so on.
+  Capitals, extra spaces and characters that can't be seen don't make a name different, and I, İ, ı and i
+  are one letter. Names that an earlier build saved stay, even if they're now the same. If "Supervisor"
+  is taken, one whom ADMIN_EMAIL adds is "Supervisor 2", and so on.
 - A search of a machine's trays can have up to 200 characters. A tray's number finds just that tray,
   and anything else is looked for in the part and the operator's name.
 - A machine can't be retired while it has trays waiting. A retired machine takes no trays, but its

@@ -40,14 +40,16 @@ export query me(user: User, db: State) -> Me {
 
 export mutation rename(user: User, edit db: State, change: Edit<UserName>) -> UserName {
   name = change.over(own_name(db, user))
-  check_name_is_free(db, user.id, name)
-  db.names.put(user.id, name)
+  set_name(edit db, user.id, name)
   name
 }
 
-// The screens say who did what by name alone, so nobody may go by another's.
-pub fn check_name_is_free(db: State, user_id: Str, name: Str) {
+// The screens say who did what by name alone, so nobody may go by another's. But they keep one
+// that an earlier build allowed.
+pub fn set_name(edit db: State, user_id: Str, name: UserName) {
+  if db.names.get(user_id) == name { return }
   if is_name_taken(db, user_id, name) { fail calls.invalid(name_is_taken) }
+  db.names.put(user_id, name)
 }
 
 const name_is_taken = "Someone else has that name. Add an initial, to tell them apart."

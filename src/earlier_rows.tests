@@ -1,4 +1,5 @@
 // Rows as an earlier build saved them, which no mutation would save today.
+import ./account
 import ./fetching
 import ./floor
 import ./invariants { has_valid_rows }
@@ -96,4 +97,14 @@ test "counts that an earlier build kept through a new fault stay until the next 
   expect has_valid_rows(db) and new_faults.counts_so_far(db, ("m", 1), sorting) == sorting.counts
   expect new_faults.trays_for(db, "m", "Crack").is_empty()
   expect new_faults.trays_for(db, "m", "Bore") == [1]
+}
+
+test "two people keep names that an earlier build took to be different" {
+  var db = State {}
+  db.names.put("first", "Işık")
+  db.names.put("second", "IŞIK")
+  expect has_valid_rows(db)
+  account.set_name(edit db, "second", "IŞIK")
+  expect account.set_name(edit db, "second", "ışık") fails _
+  expect db.names.all().values() == ["Işık", "IŞIK"]
 }

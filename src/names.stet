@@ -9,5 +9,23 @@ pub fn key(name: Str) -> Text {
     if not unicode.is_default_ignorable(character) { visible.push_char(character) }
   }
 
-  unicode.name_key(unicode.words(visible).join(" "))
+  with_one_i(unicode.name_key(unicode.words(visible).join(" ")))
+}
+
+const dot_above = '\u{307}'
+
+// Turkish pairs I with ı and İ with i, where other languages pair I with i. So all four count as
+// one letter. In lower case, İ is an i with a second dot, which may follow another accent.
+fn with_one_i(lower_case: Str) -> Text {
+  var text = "", is_on_i = false
+  for character in unicode.nfd(lower_case).chars {
+    if unicode.mark_category(character) is none { is_on_i = character is 'i' | 'ı' }
+    if character == 'ı' {
+      text.push('i')
+    } else if not (is_on_i and character == dot_above) {
+      text.push_char(character)
+    }
+  }
+
+  text
 }
