@@ -4,8 +4,9 @@ import ./machines
 import ./main { play }
 import ./records { Counts }
 import ./shop {
-  book_trays, fail_tray, fix_lathe, floor_says, log_trays, open_shop, pass_tray, recount_tray,
-  releasing, Shop, sign_off_list, sort_tray, stages, the_recall, two_lists,
+  book_trays, cancel_booking, fail_tray, fix_lathe, floor_says, log_trays, open_shop, pass_tray,
+  recount_tray, releasing, Shop, sign_off_list, sort_tray, stages, strike_tray, the_recall,
+  two_lists,
 }
 import ./sorting
 
@@ -196,5 +197,68 @@ test "a listed tray with no good parts has a row, and adds nothing" with test_ta
     tab = open_report(shop, 2)
     expect listed_totals(tab) == "100 0 100 0 0 0 0"
     expect outcomes(tab) == ["It had no good parts, so there's nothing to fetch", "Not booked in"]
+  })
+}
+
+// ## The trays that were already held
+
+fn already_held(tab: BrowserTab) -> List<Text> { tab.texts(css(".already-held :is(strong, a)")) }
+
+fn held_totals(tab: BrowserTab) -> List<Text> {
+  tab.texts(css("[aria-label='Held parts'] dd:first-of-type"))
+}
+
+test "a second failure's report names the trays that the first had held" with test_tabs {
+  play(() => {
+    shop = open_shop()
+    log_trays(shop, [100, 100, 100, 100])
+    pass_tray(shop, 2)
+    fail_tray(shop, 4, fault: "Burr")
+    fail_tray(shop, 3, fault: "Crack")
+    tab = open_report(shop, 3)
+    expect already_held(tab)
+      == ["Already held: trays 3–4, with 200 parts still to sort.", "Tray 4 failed: Burr"]
+    expect tab.is_visible("Go to sorting")
+
+    log_trays(shop, [100])
+    sort_tray(shop, 3, 90, 10)
+    tab.reload()
+    expect already_held(tab)[0] == "Already held: trays 3–4, with 100 parts still to sort."
+    expect held_totals(tab) == ["100 parts", "100 parts", "0", "0"] and tab.is_visible("in tray 5")
+
+    tab.click("Tray 4 failed: Burr")
+    expect held_totals(tab) == ["200 parts", "100 parts", "90", "10"]
+    expect already_held(tab).is_empty()
+  })
+}
+
+test "that includes a booked-in tray, but not once it's cancelled, nor one that's struck out"
+    with test_tabs {
+  play(() => {
+    shop = the_recall()
+    book_trays(shop, [5])
+    fail_tray(shop, 7, fault: "Crack")
+    expect already_held(open_report(shop, 5))
+      == ["Already held: trays 5 and 7–8, with 300 parts still to sort.", "Tray 5 failed: Bore"]
+
+    strike_tray(shop, 8)
+    cancel_booking(shop, 5)
+    if each(false, true) { book_trays(shop, [5]) }
+    expect already_held(open_report(shop, 5))
+      == ["Already held: tray 7, with 100 parts still to sort.", "Tray 5 failed: Bore"]
+  })
+}
+
+test "it links to the report of each list that a tray's booking answered" with test_tabs {
+  play(() => {
+    shop = two_lists()
+    book_trays(shop, [5])
+    recount_tray(shop, 5, 60)
+    fail_tray(shop, 5, fault: "Crack")
+    expect already_held(open_report(shop, 6)) == [
+      "Already held: tray 5, with 60 parts still to sort.",
+      "Tray 6 failed: Burr",
+      "Tray 4 failed: Bore",
+    ]
   })
 }
