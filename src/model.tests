@@ -81,6 +81,7 @@ const no_counts = Counts { good: 0, rejected: 0 }
 // sortings, and `lists` are the failures that have named it since its last release. `shown_on` are
 // those whose reports follow what's happening to it now. `found_while_back` has the faults since
 // its latest booking, and `overlooked` those that cancelled bookings have left it to answer for.
+// `held_during` are the failures that have found it held, since it was logged or booked in.
 data PlainTray {
   stage: Stage,
   part: Text,
@@ -100,6 +101,7 @@ data PlainTray {
   shown_on: List<Int> = [],
   found_while_back: List<Text> = [],
   overlooked: List<Text> = [],
+  held_during: List<Int> = [],
 }
 
 fn PlainTray.is_held(self) -> Bool { @stage is :held | :claimed }
@@ -114,6 +116,9 @@ fn PlainTray.is_out(self) -> Bool { not @lists.is_empty() and @parts_that_left()
 // has been booked in.
 data PlainRow { parts: Int, stage: Stage? = none, counts: Counts? = none, left: Int? = none }
 
+// A tray that a failure found already held, and the reports that count it.
+data PlainHeld { to_sort: Int, counted_on: List<Int> }
+
 // What a failure's report says, which is settled when the failure is recorded. `sorted_near` has
 // the sorted trays of its part with no good tray in between, whatever they were sorted for.
 // `faults` grows, and has what the sorter of a tray that this failure holds has to be told.
@@ -127,7 +132,8 @@ data PlainReport {
 }
 
 // `good` has each tray whose own pass still stands, and `unfixed` each fault since the last fix.
-// `rows` are by failure and tray. `before_booking` has each tray as its latest booking found it.
+// `rows` and `already_held` are by failure and tray. `before_booking` has each tray as its latest
+// booking found it.
 data PlainMachine {
   part: Text = "Pin",
   is_retired: Bool = false,
@@ -139,6 +145,7 @@ data PlainMachine {
   reports: List<PlainReport> = [],
   signed_off: List<Int> = [],
   rows: Map<(Int, Int), PlainRow> = Map(),
+  already_held: Map<(Int, Int), PlainHeld> = Map(),
   before_booking: Map<Int, PlainTray> = Map(),
 }
 
@@ -207,6 +214,12 @@ fn PlainMachine.apply(edit self, step: Step) -> Bool {
       row.stage = tray.stage
       if tray.stage is :sorted { row.counts = tray.counts }
     }
+
+    for failure in tray.held_during {
+      to_sort = if tray.is_held() { tray.parts } else { 0 }
+      @already_held[(failure, i + 1)] = PlainHeld { to_sort, counted_on: tray.shown_on }
+      if tray.stage is :struck_out { _ = @already_held.swap_remove((failure, i + 1)) }
+    }
   }
 
   is_allowed
@@ -251,6 +264,7 @@ fn PlainMachine.take_step(edit self, step: Step) -> Bool {
         }
 
         if tray.is_held() { tray.faults.push(step.fault()) }
+        if tray.is_held() { tray.held_during.push(@check_count) }
         if tray.is_held() and tray.has_come_back { tray.found_while_back.push(step.fault()) }
       }
 
@@ -354,6 +368,7 @@ fn PlainMachine.book_in(edit self, number: Int) {
     shown_on: was.lists,
     found_while_back: [],
     overlooked: [],
+    held_during: [],
   }
 
   @before_booking[number] = was
@@ -366,6 +381,7 @@ fn PlainMachine.cancel(edit self, number: Int) {
   left = was.parts_that_left()
   for failure in was.lists { @rows[(failure, number)] = PlainRow { parts: left, left } }
   back = copy @trays[number - 1]
+  for failure in back.held_during { _ = @already_held.swap_remove((failure, number)) }
   @trays[number - 1] = PlainTray {
     ..was,
     correctors: back.correctors,
@@ -407,6 +423,15 @@ fn PlainMachine.write_report(edit self, tray: Int, fault: Str) {
     sorted_near,
     faults: @unfixed,
   })
+}
+
+// The trays that a failure found held, their parts still to sort, and the reports that count them.
+fn PlainMachine.held_before(self, failure: Int) -> (List<Int>, Int, List<Int>) {
+  trays = @already_held.keys().filter(key => key.0 == failure).map(key => key.1).sorted()
+  found = trays.map(tray => copy @already_held[(failure, tray)])
+  counted_on =
+    @reports.map(it => it.number).filter(it => found.any(held => held.counted_on.has(it)))
+  (trays, found.sum(it => it.to_sort), counted_on)
 }
 
 fn PlainMachine.numbers_in(self, stage: Stage) -> List<Int> {
@@ -832,16 +857,28 @@ test "the last good tray and each report agree with the model, whichever trays f
 fn warnings(tab: BrowserTab) -> List<List<Int>> {
   tab.texts(css("main p:not(.legend)"))
     .filter(line => line.lower_ascii().contains("fetch"))
-    .map(warning => {
-      var trays = List<Int>()
-      for word in warning.replace(",", "").replace(".", "").words() {
-        (first, last) = word.cut_text("–")
-        from = first.to_int() else continue
-        for tray in from..=(last?.to_int() else from) { trays.push(tray) }
-      }
+    .map(warning => numbers_from(warning))
+}
 
-      trays
-    })
+fn numbers_from(line: Str) -> List<Int> {
+  var numbers = List<Int>()
+  for word in line.replace(",", "").replace(".", "").words() {
+    (first, last) = word.cut_text("–")
+    from = first.to_int() else continue
+    for number in from..=(last?.to_int() else from) { numbers.push(number) }
+  }
+
+  numbers
+}
+
+fn expect_already_held(tab: BrowserTab, lathe: Str, model: PlainMachine, failure: Int) {
+  (trays, to_sort, counted_on) = model.held_before(failure)
+  expect tab.texts(css(".already-held strong")).flat_map(line => numbers_from(line))
+    == if trays.is_empty() { trays } else { trays + [to_sort] }
+  expect tab.count(css(".already-held a")) == counted_on.size
+  for other in counted_on {
+    expect tab.count(css(".already-held a[href='{lathe}/failures/{other}']")) == 1
+  }
 }
 
 fn lists_of(reports: [PlainReport]) -> List<List<Int>> {
@@ -876,6 +913,7 @@ test "every screen names the same trays to fetch back, whichever trays fail"
       latest = so_far.reports[so_far.reports.size - 1]
       tab.visit("{lathe}/failures/{latest.number}")
       expect warnings(tab) == requests_of(so_far, [latest])
+      expect_already_held(tab, lathe, so_far, latest.number)
     })
 
     for tray in 1..=model.trays.size {
