@@ -136,6 +136,11 @@ Trays that come back:
   still can't claim the tray. Its screen keeps the booking and those corrections, and then the
   cancellation with its reason, signer and time.
 - A report heads the totals of the trays that its failure held "Held parts", and the others "Listed parts".
+- Above its totals, a report names the trays that were already held when its failure was recorded, booked-in
+  ones included, and says how many of their parts are still to sort. They stay named once they're sorted,
+  but not if they're struck out or that booking is cancelled, and they're in none of its totals. It links
+  to the report of the failure that held each, or of each list that its booking answered. If an earlier
+  build didn't note which checks came before a release, the clock says whether the tray was still held.
 - A report has a row for each listed tray, with what came of the booking that answered its list. What
   corrections have taken off that tray's contents, all told, is missing, and what they've added is extra.
   A tray that was signed off and never booked in still counts as out there.

@@ -1,5 +1,6 @@
 // Rows as an earlier build saved them, which no mutation would save today.
 import ./account
+import ./already_held
 import ./fetching
 import ./floor
 import ./invariants { has_valid_rows }
@@ -107,4 +108,14 @@ test "two people keep names that an earlier build took to be different" {
   account.set_name(edit db, "second", "IŞIK")
   expect account.set_name(edit db, "second", "ışık") fails _
   expect db.names.all().values() == ["Işık", "IŞIK"]
+}
+
+test "the clock says whether an old sorted tray was still held at a later failure" {
+  (counts, recorded) = (Counts { good: 100, rejected: 0 }, stamp.at + 2h)
+  statuses: List<Status> = [1h, 3h].map(after => {
+    :sorted(Sorting { failure: 1, sorter: Stamp { ..stamp, at: stamp.at + after }, counts })
+  })
+
+  db = saved(statuses, [failure(2, "Burr"), failure(2, "Crack")])
+  expect already_held.at(db, "m", 2, recorded).trays == [2]
 }

@@ -598,6 +598,9 @@ fn expect_same_reports(person: TestClient, id: Str, model: PlainMachine) {
       })
 
     expect report.tally == tally_of(listed.map(it => it.1))
+    found = report.already_held
+    expect (found.trays, found.to_sort, found.counted_on.map(it => it.number))
+      == model.held_before(expected.number)
   }
 }
 

@@ -3,6 +3,8 @@ import calls
 import server/backend { User }
 import ./access
 import ./account { signed_note, SignedNote }
+import ./already_held
+import ./already_held { AlreadyHeld, is_held_since_before }
 import ./bookings
 import ./bookings { Arrival }
 import ./fetching
@@ -43,6 +45,7 @@ pub data Report {
   failure: Failure,
   last_good: Finding?,
   fix: SignedNote?,
+  already_held: AlreadyHeld,
   trays: List<Line>,
   listed: List<Line>,
   tally: Tally,
@@ -63,6 +66,13 @@ export query of_failure(_: User, db: State, machine_id: Text, number: Int) -> Re
   claim if succeeds {
     every tray: Int {
       result.trays.any(line => line.number == tray) == db.was_held_by((machine_id, number), tray)
+    }
+  }
+
+  // It leaves out no tray that has been waiting since then to be sorted for its fault.
+  claim if succeeds {
+    every tray: Int {
+      if is_held_since_before(db, machine_id, number, tray) { result.already_held.trays.has(tray) }
     }
   }
 
@@ -91,6 +101,7 @@ export query of_failure(_: User, db: State, machine_id: Text, number: Int) -> Re
     failure,
     last_good: floor.last_good_before(db, machine_id, number, check.tray),
     fix: fixes.first().map(fix => signed_note(db, fix)),
+    already_held: already_held.at(db, machine_id, number, check.made.at),
     trays: db.trays_held_by((machine_id, number)).map(it => held_line(db, machine_id, it)),
     listed,
     tally,

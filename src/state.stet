@@ -36,6 +36,7 @@ pub data TrayIndexes {
   waiting: store.Index<Text>,     // by machine
   held: store.Index<Text>,        // by machine
   claimed: store.Index<Text>,     // by machine
+  sorting: store.Index<Text>,     // by machine, if it's held or has been sorted
   check: store.Index<CheckKey>,   // by the check that first released or held it
   struck: store.Index<CheckKey>,  // by the failure that was holding it when it was struck out
   cancelled: store.Index<Text>,   // by machine, if a failure may have overlooked it
@@ -46,6 +47,7 @@ pub TrayIndexes is store.Indexes<TrayKey, Tray> {
     if tray.status is :waiting { @waiting.add(key.0) }
     if tray.status.is_held() { @held.add(key.0) }
     if tray.status is :claimed(_) { @claimed.add(key.0) }
+    if tray.status is :held(_) | :claimed(_) | :sorted(_) { @sorting.add(key.0) }
     if tray.first_status().check_number() is some(number) { @check.add((key.0, number)) }
     if tray.struck_from is some(failure) { @struck.add((key.0, failure)) }
     if tray.unanswered(tray.bookings.size).any(it => it.booking.checks_before < it.checks_before) {

@@ -2,6 +2,7 @@
 // rejects show where the fault began.
 import icons { Icon }
 import ../../src/account
+import ../../src/already_held { AlreadyHeld }
 import ../../src/reports { Line, Report, Tally }
 import ./book_in { BookInButton }
 import ./count_card { CountsGauge }
@@ -29,11 +30,14 @@ view ReportScreen(id: Text, number: Int) at "/machines/{id}/failures/{number}" i
     if is_open(@report.failure) and @me.duties.has(:sign_off_lists) {
       <button on.click={@is_signing = true}><Icon name={icons.signature}/>"Sign off list"</button>
     }
-    if @lines.any(tray => tray.stage is :held) {
+    if @lines.any(tray => tray.stage is :held) or @report.already_held.to_sort > 0 {
       <a class="button primary" href="/sorting">"Go to sorting"</a>
     }
   </header>
   <FailureRecord failure={@report.failure}/>
+  if not @report.already_held.trays.is_empty() {
+    <AlreadyHeldNote machine_id={id} held={@report.already_held}/>
+  }
   <HeldTotals trays={@report.trays.filter(tray => tray.stage is not :struck_out)}/>
   if not @report.listed.is_empty() { <ListedTotals tally={@report.tally}/> }
   if not @out.is_empty() {
@@ -80,6 +84,26 @@ view ReportScreen(id: Text, number: Int) at "/machines/{id}/failures/{number}" i
   if @is_signing {
     <SignOffDialog machine_id={id} failure={@report.failure} on.close={@is_signing = false}/>
   }
+}
+
+view AlreadyHeldNote(machine_id: Str, held: AlreadyHeld) {
+  <div class="alert already-held" class.warning={held.to_sort > 0}>
+    <div>
+      <p>
+        <strong>
+          "Already held: {words.numbered(held.trays)}, with {words.parts(held.to_sort)} still to sort."
+        </strong>
+      </p>
+      <p>"Those parts aren't in the totals below. They're counted on:"</p>
+      for failure in held.counted_on key failure.number {
+        <p>
+          <a href="/machines/{machine_id}/failures/{failure.number}">
+            "Tray {failure.tray} failed: {failure.note}"
+          </a>
+        </p>
+      }
+    </div>
+  </div>
 }
 
 view HeldTotals(trays: [Line]) {
