@@ -33,6 +33,17 @@ test "no two machines have names that read the same" {
   })
 }
 
+test "no machine is given a name that's drawn as another's" {
+  play(() => {
+    shop = open_shop()
+    other = shop.supervisor.send(Server.machines.add(setup_of("דנה")))
+    alike = setup_of(each("L20\u{2800}", "\u{202e}02L\u{202c}"))
+    expect shop.supervisor.send(Server.machines.add(alike)) fails e and e.kind is :invalid
+    expect shop.ida.send(Server.machines.set_up(other, Edit.of(setup_of("דנה"), alike))) fails e
+      and e.kind is :invalid
+  })
+}
+
 test "a supervisor adds a machine, retires it and brings it back" with test_tabs {
   play(() => {
     tab = open_shop().supervisor.open_tab("/")

@@ -94,3 +94,19 @@ test "Turkish capitals don't make a name different" with scenarios {
       and e.message.starts_with("Someone else has that name.")
   })
 }
+
+test "an operator can't be given a name that's drawn as the inspector's" with scenarios {
+  play(() => {
+    (_, (ann, _), admin) = (invited("ida", :inspector), invited("ann"), signed_in("admin"))
+    name: Text = each("ida\u{2800}", "\u{202e}adi\u{202c}")
+    expect ann.send(Server.account.rename(calls.Edit.of("ann", name))) fails e
+      and e.kind is :invalid
+    expect admin.send(Server.people.invite(name, "cy@example.com", :operator)) fails e
+      and e.kind is :invalid
+
+    _ = ann.send(Server.account.rename(calls.Edit.of("ann", "Ida K")))
+    admin.send(Server.people.invite("דנה", "cy@example.com", :operator))
+    expect admin.send(Server.people.list()).map(it => it.name).sorted()
+      == ["Ida K", "Supervisor", "ida", "דנה"]
+  })
+}
