@@ -1,5 +1,6 @@
 // Scenes get their users from `joined`, `signed_in` and `join_by_form`, and from people.tests.
 import test_tabs { BrowserTab, open_tab }
+import unicode
 import server/scenarios {
   Checkpoint, Reply, TestClient, anonymous, as_user, becomes_true, checkpoint, last_as_reply,
 }
@@ -93,4 +94,43 @@ test "someone changes the name that the shop knows them by, but not to another's
     tab.click("Save name")
     expect ann.send(Server.account.me()).name == "Ann Keller"
   })
+}
+
+// ## Names that could be taken for another's
+
+fn characters_with(property: Str) -> List<Char> {
+  ranges = unicode.property_ranges(property) else panic("that's a Unicode property")
+  ranges.chunks(2).list().flat_map(range => {
+    List.filled_by(range[1] - range[0] + 1, i => range[0] + i).filter_map(code => Char.of(code))
+  })
+}
+
+// Returns those of these names that Ann may take, when someone else is called "Ida Brandt".
+fn accepted(wanted: [Text]) -> List<Text> {
+  wanted.filter(name => {
+    var db = State {}
+    db.names.put("ida", "Ida Brandt")
+    set_name(edit db, "ann", name) catch _ { return false }
+    true
+  })
+}
+
+// A font draws each of these as a gap, or as so little that it could be missed. Chromium was asked
+// for the characters that leave no ink, and the Korean fillers were added to those.
+const blanks = "\u{115f}\u{1160}\u{2006}\u{2009}\u{200a}\u{202f}\u{2800}\u{3164}\u{ffa0}\u{1d159}"
+
+test "no character that leaves no ink makes a name different" {
+  unseen = characters_with("Default_Ignorable_Code_Point")
+    + characters_with("Cc").filter(it => not it.is_space())
+    + "\u{fff9}\u{fffa}\u{fffb}\u{fffc}{blanks}".chars.list()
+  expect accepted(unseen.flat_map(it => [Text("Ida Brandt{it}"), "Id{it}a Brandt"])) == []
+
+  gaps = characters_with("White_Space") + blanks.chars.list()
+  expect accepted(gaps.flat_map(it => [Text("{it}Ida Brandt"), "Ida{it}Brandt"])) == []
+  expect accepted(gaps.map(it => Text("Ida{it}K"))).size == gaps.size
+}
+
+test "no character that turns text around is allowed in a new name" {
+  controls = characters_with("Bidi_Control")
+  expect accepted(controls.flat_map(it => [Text("{it}tdnarB adI"), "{it}Brandt{it} Ida"])) == []
 }
