@@ -174,6 +174,9 @@ Trays that come back:
   Capitals, extra spaces and characters that can't be seen don't make a name different, and I, İ, ı and i
   are one letter. Names that an earlier build saved stay, even if they're now the same. If "Supervisor"
   is taken, one whom ADMIN_EMAIL adds is "Supervisor 2", and so on.
+- If a person's or a machine's name has a thin space or a blank filler, which may look like a space or like
+  nothing, no spacing tells it from another. A new name is refused if it has a character that sets the
+  direction of text. Hebrew and Arabic letters are fine.
 - A search of a machine's trays can have up to 200 characters. A tray's number finds just that tray,
   and anything else is looked for in the part and the operator's name.
 - A machine can't be retired while it has trays waiting. A retired machine takes no trays, but its

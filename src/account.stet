@@ -48,15 +48,17 @@ export mutation rename(user: User, edit db: State, change: Edit<UserName>) -> Us
 // that an earlier build allowed.
 pub fn set_name(edit db: State, user_id: Str, name: UserName) {
   if db.names.get(user_id) == name { return }
-  if is_name_taken(db, user_id, name) { fail calls.invalid(name_is_taken) }
+  if name_refusal(db, user_id, name) is some(reason) { fail calls.invalid(reason.text()) }
   db.names.put(user_id, name)
 }
 
-const name_is_taken = "Someone else has that name. Add an initial, to tell them apart."
+// Returns why someone may not be given this name, or none if they may.
+pub fn name_refusal(db: State, user_id: Str, name: Str) -> error.Sentence? {
+  if db.names.all().to_list().any(((id, other)) => id != user_id and names.are_alike(other, name)) {
+    return "Someone else has that name. Add an initial, to tell them apart."
+  }
 
-pub fn is_name_taken(db: State, user_id: Str, name: Str) -> Bool {
-  wanted = names.key(name)
-  db.names.all().to_list().any(((id, other)) => id != user_id and names.key(other) == wanted)
+  if names.sets_direction(name) { names.direction_refusal } else { none }
 }
 
 // The page calls this twice: the first call mails a code, and the second brings it. Without that, a
@@ -75,7 +77,7 @@ export mutation join(
   if not anyone_may_join { fail calls.forbidden("You need an invitation to join.") }
   account_mail.check_can_send()
   backend.sign_up_with_code(edit session, email, password, code, database, (draft, user) => {
-    if is_name_taken(draft.state, user.id, name) { fail error.conflict(name_is_taken) }
+    if name_refusal(draft.state, user.id, name) is some(reason) { fail error.conflict(reason) }
     draft.state.names.insert(user.id, name)
   })
 }

@@ -58,11 +58,12 @@ fn check_nothing_waits(db: State, id: Str, machine: Machine, step: Str) {
 }
 
 fn check_name_is_free(db: State, id: Str, name: Str) {
-  wanted = names.key(name)
   owner = db.machines.all()
     .to_list()
-    .first_where(((other_id, other)) => other_id != id and names.key(other.setup.name) == wanted)
+    .first_where(((other_id, other)) => other_id != id and names.are_alike(other.setup.name, name))
   if owner is some((_, other)) {
     fail calls.invalid("There's already a machine called {other.setup.name}.", field: "name")
   }
+
+  if names.sets_direction(name) { fail calls.invalid(names.direction_refusal, field: "name") }
 }

@@ -1,7 +1,7 @@
 // The rules and the mutations both go by `key`, so no proof would notice a mistake in it.
 import random
 
-const gaps: List<Text> = [" ", "  ", "\t", "\n", "\u{a0}", "\u{2009}", "\u{3000}"]
+const gaps: List<Text> = [" ", "  ", "\t", "\n", "\u{a0}", "\u{2009}", "\u{3000}", "\u{2800}"]
 
 const unseen: List<Text> = [
   "",
@@ -11,6 +11,8 @@ const unseen: List<Text> = [
   "\u{200e}",
   "\u{2060}",
   "\u{feff}",
+  "\u{7f}",
+  "\u{fffc}",
 ]
 
 const words: List<Text> = [

@@ -30,10 +30,10 @@ pub fn add_first_supervisor() {
 
 // An earlier one may still be called "Supervisor", and what they did has to stay theirs.
 fn supervisor_name(db: State, id: Str) -> UserName {
-  claim not account.is_name_taken(db, id, result)
+  claim account.name_refusal(db, id, result) is none
 
   var name: UserName = "Supervisor", count = 1
-  while account.is_name_taken(db, id, name) {
+  while account.name_refusal(db, id, name) is not none {
     count += 1
     name = UserName("Supervisor {count}")
   }

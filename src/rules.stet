@@ -1,5 +1,5 @@
 // The rules that every change has to keep, whichever mutation made it. `State.rules` names each
-// one. So that one slip can't change both, they share only `names.key` and two limits with the
+// one. So that one slip can't change both, they share only `names` and two limits with the
 // mutations, and those have tests of their own.
 import server/saved_state { Tx }
 import ./names
@@ -16,13 +16,14 @@ pub fn names_are_own(before: State, after: State, tx: Tx) -> Bool {
     or after.names.all_changes(before.names, (user_id, _, _) => user_id == tx.user_id)
 }
 
-// The screens say who did what by name alone.
+// The screens say who did what by name alone. One that sets its direction could read as any other.
 pub fn new_names_are_free(before: State, after: State) -> Bool {
   after.names.all_changes(before.names, (user_id, _, new_name) => {
     name = new_name else return true
-    after.names.all()
-      .to_list()
-      .all(((id, other)) => id == user_id or names.key(other) != names.key(name))
+    not names.sets_direction(name)
+      and after.names.all()
+        .to_list()
+        .all(((id, other)) => id == user_id or not names.are_alike(other, name))
   })
 }
 
@@ -40,10 +41,11 @@ pub fn machines_change_by_role(before: State, after: State, tx: Tx) -> Bool {
 pub fn new_machine_names_are_free(before: State, after: State) -> Bool {
   after.machines.all_changes(before.machines, (machine_id, old_machine, new_machine) => {
     name = new_machine?.setup.name else return true
-    old_machine?.setup.name == name
-      or after.machines.all()
+    if old_machine?.setup.name == name { return true }
+    not names.sets_direction(name)
+      and after.machines.all()
         .to_list()
-        .all(((id, other)) => id == machine_id or names.key(other.setup.name) != names.key(name))
+        .all(((id, other)) => id == machine_id or not names.are_alike(other.setup.name, name))
   })
 }
 

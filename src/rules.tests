@@ -59,6 +59,7 @@ test "nobody is given a name that someone else has" {
   expect broken_rule_from(before, "bo", :operator, db => db.names.put("bo", "Ann B")) == ""
   expect broken_rule_from(before, "bo", :supervisor, db => db.names.put("bo", "ANN")) == rule
   expect broken_rule_from(before, "bo", :operator, db => db.names.put("bo", "An\u{200b}n")) == rule
+  expect broken_rule_from(before, "bo", :operator, db => db.names.put("bo", "\u{202e}nnA")) == rule
 }
 
 test "a machine is changed only by those whose job it is, and is never deleted" {
@@ -74,7 +75,8 @@ test "a machine is changed only by those whose job it is, and is never deleted" 
 }
 
 test "no machine is given a name that another has" {
-  (name, is_free): (Text, Bool) = each(("Id\u{ad}le", false), ("Idle 2", true))
+  (name, is_free): (Text, Bool) =
+    each(("Id\u{ad}le", false), ("\u{202e}eldI", false), ("Idle 2", true))
   named = Machine { setup: Setup { ..setup, name } }
   expect broken_rule("bo", :supervisor, db => db.machines.put(each("m", "new"), named))
     == if is_free { "" } else { "no machine is given a name that another has" }
