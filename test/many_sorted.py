@@ -1,7 +1,8 @@
 #!/usr/bin/env python3
 """Has the built server sort 2,000 trays under 200 faults with no pass between them. One new fault
 has to call them all back, and the floor has to ask for them, across a kill, until the sign-off.
-Then one booking has to hold them all, and cancelling each has to put them all back out."""
+Then one booking has to hold them all, and cancelling each has to put them all back out. If
+the machine fails during the next booking, each has to be asked for until it's itself signed off."""
 import sys
 import tempfile
 
@@ -53,9 +54,9 @@ def check_all_held(supervisor, machine, failure):
     assert tally["listed"] == tally["to_sort"] == len(TRAYS) and tally["out"] == 0
 
 
-def cancel_all(supervisor, machine):
+def cancel_all(supervisor, machine, times_booked=1):
     for number in TRAYS:
-        seen = {"machine_id": machine, "number": number, "times_booked": 1}
+        seen = {"machine_id": machine, "number": number, "times_booked": times_booked}
         status, refusal = supervisor.send("bookings/cancel", seen=seen, note=" ")
         assert refusal["kind"] == "invalid", (status, refusal)
         supervisor.call("bookings/cancel", seen=seen, note=FAULTS[0])
@@ -67,6 +68,23 @@ def check_all_out(supervisor, machine, failure):
     assert shown["held"] == [] and [tile["number"] for tile in shown["to_fetch"]] == TRAYS[:-BATCH_SIZE]
     tally = supervisor.call("reports/of_failure", machine_id=machine, number=failure)["tally"]
     assert tally["listed"] == tally["out"] == len(TRAYS)
+
+
+def fail_while_all_are_back(supervisor, machine):
+    for fault in FAULTS[:3]:
+        failure = fail_and_fix(supervisor, machine, 1, fault)
+    held = supervisor.call("reports/of_failure", machine_id=machine, number=failure)["already_held"]
+    assert held["trays"] == TRAYS and held["to_sort"] == len(TRAYS)
+    assert [it["number"] for it in held["counted_on"]] == list(range(2, BATCHES + 2))
+
+
+def sign_each_off(supervisor, machine):
+    [shown] = supervisor.call("floor/machines")
+    assert shown["overlooked"] == [{"number": number, "faults": FAULTS[:3]} for number in TRAYS]
+    assert [tile["number"] for tile in shown["to_fetch"]] == TRAYS
+    for number in TRAYS:
+        seen = {"machine_id": machine, "number": number, "times_booked": 2}
+        supervisor.call("sign_offs/sign_off_tray", seen=seen, note=FAULTS[0])
 
 
 if __name__ == "__main__":
@@ -93,3 +111,10 @@ if __name__ == "__main__":
         with running(f"{folder}/data") as supervisor:
             check_all_out(supervisor, machine, last)
             assert lists_on_floor(supervisor) == lists[:-1]
+            book_all_in(supervisor, machine, last)
+            fail_while_all_are_back(supervisor, machine)
+            cancel_all(supervisor, machine, times_booked=2)
+
+        with running(f"{folder}/data") as supervisor:
+            sign_each_off(supervisor, machine)
+            check_all_out(supervisor, machine, last)
