@@ -135,12 +135,14 @@ Trays that come back:
 - Corrections made under a cancelled booking count as neither missing nor extra, but whoever made them
   still can't claim the tray. Its screen keeps the booking and those corrections, and then the
   cancellation with its reason, signer and time.
-- A report heads the totals of the trays that its failure held "Held parts", and the others "Listed parts".
-- Above its totals, a report names the trays that were already held when its failure was recorded, booked-in
-  ones included, and says how many of their parts are still to sort. They stay named once they're sorted,
-  but not if they're struck out or that booking is cancelled, and they're in none of its totals. It links
-  to the report of the failure that held each, or of each list that its booking answered. If an earlier
-  build didn't note which checks came before a release, the clock says whether the tray was still held.
+- A report heads the totals of the trays that its failure held "Held parts", and the others "Listed
+  parts".
+- Above its totals, a report names the trays that were already held when its failure was recorded,
+  booked-in ones included, and says how many of their parts are still to sort. They stay named once
+  they're sorted, but not if they're struck out or that booking is cancelled, and they're in none of its
+  totals. It links to the report of the failure that held each, or of each list that its booking
+  answered. If an earlier build didn't note which checks came before a release, the clock says whether
+  the tray was still held.
 - A report has a row for each listed tray, with what came of the booking that answered its list. What
   corrections have taken off that tray's contents, all told, is missing, and what they've added is extra.
   A tray that was signed off and never booked in still counts as out there.
@@ -174,9 +176,9 @@ Trays that come back:
   Capitals, extra spaces and characters that can't be seen don't make a name different, and I, İ, ı and i
   are one letter. Names that an earlier build saved stay, even if they're now the same. If "Supervisor"
   is taken, one whom ADMIN_EMAIL adds is "Supervisor 2", and so on.
-- If a person's or a machine's name has a thin space or a blank filler, which may look like a space or like
-  nothing, no spacing tells it from another. A new name is refused if it has a character that sets the
-  direction of text. Hebrew and Arabic letters are fine.
+- If a person's or a machine's name has a thin space or a blank filler, which may look like a space or
+  like nothing, no spacing tells it from another. A new name is refused if it has a character that sets
+  the direction of text. Hebrew and Arabic letters are fine.
 - A search of a machine's trays can have up to 200 characters. A tray's number finds just that tray,
   and anything else is looked for in the part and the operator's name.
 - A machine can't be retired while it has trays waiting. A retired machine takes no trays, but its
