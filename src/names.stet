@@ -30,7 +30,9 @@ const dot_above = '\u{307}'
 
 // Turkish pairs I with ı and İ with i, where other languages pair I with i. So all four count as
 // one letter. In lower case, İ is an i with a second dot, which may follow another accent.
-fn with_one_i(lower_case: Str) -> Text {
+fn with_one_i(take lower_case: Text) -> Text {
+  if not lower_case.contains("ı") and not lower_case.contains("{dot_above}") { return lower_case }
+
   var text = "", is_on_i = false
   for character in unicode.nfd(lower_case).chars {
     if unicode.mark_category(character) is none { is_on_i = character is 'i' | 'ı' }
@@ -41,7 +43,7 @@ fn with_one_i(lower_case: Str) -> Text {
     }
   }
 
-  text
+  unicode.nfc(text)
 }
 
 // Whether two people, or two machines, could be taken for each other on a screen.
