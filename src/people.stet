@@ -23,7 +23,7 @@ pub fn add_first_supervisor() {
     Role.supervisor.rank(),
     (draft, supervisor) => {
       name = supervisor_name(draft.state, supervisor.id)
-      draft.state.names.insert(supervisor.id, name)
+      account.set_name(edit draft.state, supervisor.id, name) catch _ { panic("that name is free") }
     },
   )
 }

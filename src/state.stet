@@ -344,11 +344,13 @@ pub State is saved_state.Stored {
   // A server won't start on rows that aren't valid. `before` is empty then. After a change there's
   // no need to read every row, since it's proved above that none makes them invalid.
   fn invariants(before: State, after: State, edit checks: saved_state.Checks) {
-    checks.guard_rule(
-      "each machine's trays, checks and fixes agree with one another",
-      before.machines.size() > 0 or invariants.has_valid_rows(after),
-    )
+    if before.machines.size() == 0 and not invariants.has_valid_rows(after) {
+      checks.guard_rule("each machine's trays, checks and fixes agree with one another", false)
+    }
 
-    proved require if is_valid(before) and checks.have_passed() { is_valid(after) }
+    // The proof for a start is only found if both of these tests are branches of the code.
+    if checks.have_passed() {
+      proved require if is_valid(before) { is_valid(after) }
+    }
   }
 }
