@@ -1,8 +1,8 @@
 // Scenes get their users from `joined`, `signed_in` and `join_by_form`, and from people.tests.
-import test_tabs { BrowserTab, open_tab }
+import test_tabs { BrowserTab, css, open_tab }
 import unicode
 import server/scenarios {
-  Checkpoint, Reply, TestClient, anonymous, as_user, becomes_true, checkpoint, last_as_reply,
+  Checkpoint, Reply, TestClient, anonymous, as_user, becomes_true, checkpoint, last_as_reply, wait,
 }
 import ./main { play }
 import ./people { invited }
@@ -71,13 +71,20 @@ test "signing in takes the right password, which its owner can change" with scen
   })
 }
 
-test "nobody joins without the code that was mailed to their address" with scenarios {
+test "nobody joins without an invitation, even with a code, and no mail is sent"
+    with scenarios, test_tabs {
   play(() => {
-    since = checkpoint()
-    _ = post_join("ann", none)
-    code = if anyone_may_join { mailed_code("ann", since) } else { "" }
-    refusal = if anyone_may_join { "That code is wrong" } else { "You need an invitation" }
-    expect post_join("bo", code).contains(refusal)
+    (tab, since) = (open_tab("/"), checkpoint())
+    expect tab.is_visible("If you're new here, ask your supervisor for an invitation.")
+    expect tab.texts(css("button")) == ["Sign in"]
+
+    code: Text? = each(none, "k7qm-2x9d-ht4b")
+    joining = Server.account.join("bo", "bo@example.com", "a-password", code)
+    expect anonymous().send(joining) fails e
+      and e.kind is :forbidden
+      and e.message == "You need an invitation to join."
+    wait(1m)
+    expect since.outgoing_calls("MAIL bo@example.com").is_empty()
     expect anonymous().send(Server.account.sign_in("bo@example.com", "a-password")) fails _
   })
 }

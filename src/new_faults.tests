@@ -8,8 +8,10 @@ import ./checks
 import ./jobs
 import ./machines
 import ./main { play }
+import ./reports
 import ./shop {
-  fail_tray, faults_shown, log_trays, logging, open_shop, refusal, setup_of, Shop, stages,
+  book_trays, the_recall, fail_tray, faults_shown, log_trays, logging, open_shop, refusal, setup_of,
+  Shop, stages,
 }
 import ./sorting { Entry }
 
@@ -134,6 +136,51 @@ test "a count that was typed over the saved one goes with it, and unsaved reject
     }
 
     expect stages(shop) == "sorted held held"
+  })
+}
+
+test "a fault from an earlier sorting is new too, and its notice lasts until the claim ends" {
+  play(() => {
+    shop = the_recall()
+    book_trays(shop, [3])
+    tab = shop.ann.open_tab("/sorting")
+    tab.click("Claim tray 3 of L20")
+    enter(tab, "50", "2")
+    tab.click("Save counts")
+    fail_tray(shop, 7, fault: "Burr")
+    expect shop.ann.send(Server.reports.of_failure(shop.lathe, 5)).listed.is_empty()
+    tab.reload()
+    expect card(tab) == ["/2", "88 parts still to count", "Look for: Bore; Burr", another_fault]
+
+    enter(tab, "89", "2")
+    tab.click("Save counts")
+    expect tab.texts(css(".form-error")) == [
+      "That makes 91, but the tray has 90. Count again, or ask an inspector to correct its contents.",
+    ]
+    expect card(tab).last() == another_fault and saved_counts(shop) == ["L20 3: 0/2"]
+
+    idas = shop.ida.open_tab("/sorting")
+    idas.click("Hand back tray 3 of L20")
+    idas.click("Hand it back")
+    bos = shop.bo.open_tab("/sorting")
+    bos.click("Claim tray 3 of L20")
+    expect card(bos) == ["/", "90 parts still to count", "Look for: Bore; Burr"]
+  })
+}
+
+test "a save that's stopped by counts from another device doesn't blame a fault" {
+  play(() => {
+    (shop, tab) = part_way_through()
+    tab.type("Good", "92")
+    change = Edit.of(Entry { good: 90, rejected: 5 }, Entry { good: 91, rejected: 5 })
+    shown = faults_shown(shop.ann, shop.lathe, 1)
+    _ = shop.ann.send(Server.sorting.save_counts(shop.lathe, 1, shown, change))
+    stale = Server.sorting.save_counts(shop.lathe, 1, shown, Edit.of(Entry {}, Entry { good: 1 }))
+    expect shop.ann.send(stale) fails e and e.code == "changed_elsewhere"
+
+    tab.click("Save counts")
+    expect saved_counts(shop) == ["L20 1: 91/5"] and not tab.screen().contains(another_fault)
+    expect tab.is_visible("Keep mine")
   })
 }
 

@@ -1,14 +1,16 @@
 // A failure overlooks a tray that's booked in. If that booking is cancelled, the floor asks for it.
 import tasks
 import test_tabs { css }
+import extra/data_table { Query }
 import server/scenarios { becomes_true, kill, start, wait }
+import ./history
 import ./machines
 import ./main { play }
 import ./reports
 import ./shop {
-  book_trays, booking, cancel_booking, fail_tray, fix_lathe, floor_says, job_lines, lathe_now,
-  log_trays, open_shop, pass_tray, refusal, Shop, sign_off_list, signing_off, sort_tray, stages,
-  the_recall, two_lists,
+  book_trays, booking, cancel_booking, change_part, fail_tray, fix_lathe, floor_says, job_lines,
+  lathe_now, log_trays, open_shop, pass_tray, refusal, Shop, sign_off_list, signing_off, sort_tray,
+  stages, the_recall, two_lists,
 }
 import ./story
 
@@ -193,6 +195,64 @@ test "signing off a tray leaves its lists asking for it, and takes its place in 
       "Signed off: Scrapped",
       "Measured, and failed: Thread",
     ]
+  })
+}
+
+// The trays that the machine's history finds at this stage.
+fn found_under(shop: Shop, stage: Str) -> List<Int> {
+  query = Query { filter: "stage:{stage}" }
+  shop.ann.send(Server.history.trays(shop.lathe, query)).rows.map(line => line.number)
+}
+
+test "a repeated fault in another part gives a warning too, which the history follows" {
+  play(() => {
+    shop = open_shop()
+    log_trays(shop, [100, 100])
+    for tray in [1, 2] { pass_tray(shop, tray) }
+    fail_tray(shop, 2, fault: "Bore")
+    fix_lathe(shop)
+    book_trays(shop, [2])
+    sign_off_list(shop, 3)
+    change_part(shop, "Bush")
+    log_trays(shop, [100])
+    fail_tray(shop, 3, fault: "BORE")
+    cancel_booking(shop, 2)
+    expect warnings_at(shop, "/machines/{shop.lathe}/trays/2")
+      == ["Found during tray 2's cancelled booking: BORE", "Fetch back tray 2."]
+    expect found_under(shop, "to_fetch") == [2] and found_under(shop, "signed_off").is_empty()
+
+    expect try_signing_off(shop, 2) == ""
+    expect found_under(shop, "to_fetch").is_empty() and found_under(shop, "signed_off") == [2]
+    expect shop.ann.send(Server.reports.of_failure(shop.lathe, 3)).tally
+      == reports.Tally { listed: 100, out: 100 }
+  })
+}
+
+test "Cancel closes the dialog for a list or for a tray, and signs nothing off" {
+  play(() => {
+    shop = the_recall()
+    book_trays(shop, [3, 5])
+    fail_tray(shop, 7, fault: "Crack")
+    cancel_booking(shop, 3)
+    before = floor_says(shop)
+    expect before == [
+      "To fetch back: 280 parts",
+      "Held for sorting: 300 parts",
+      "Fetch back trays 3–4 and 6.",
+      "Fetch back tray 4.",
+      "Fetch back tray 3.",
+    ]
+
+    for (screen, button, field) in [
+      ("failures/5", "Sign off list", "What became of the trays?"),
+      ("trays/3", "Sign off tray", "What became of the tray?"),
+    ] {
+      tab = shop.ida.open_tab("/machines/{shop.lathe}/{screen}")
+      tab.click(button)
+      tab.type(field, "Scrapped")
+      tab.click("Cancel")
+      expect tab.count(css("dialog")) == 0 and floor_says(shop) == before
+    }
   })
 }
 

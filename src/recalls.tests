@@ -8,9 +8,9 @@ import ./main { play }
 import ./records { Counts, Setup }
 import ./reports
 import ./shop {
-  book_trays, fail_tray, fix_lathe, floor_says, job_lines, lathe_now, log_trays, open_shop,
-  pass_tray, refusal, releasing, setup_of, Shop, sign_off_list, sort_tray, sort_trays, stages,
-  the_recall,
+  book_trays, change_part, fail_tray, fix_lathe, floor_says, job_lines, lathe_now, log_trays,
+  open_shop, pass_tray, refusal, releasing, setup_of, Shop, sign_off_list, sort_tray, sort_trays,
+  stages, the_recall,
 }
 import ./sorting
 
@@ -30,11 +30,6 @@ fn after_first_batch() -> Shop {
 
 fn listed_by(shop: Shop, failure: Int) -> List<Int> {
   shop.ann.send(Server.reports.of_failure(shop.lathe, failure)).failure.fetch_back
-}
-
-fn change_part(shop: Shop, part: Str) {
-  change = Edit.of(lathe_now(shop).setup, Setup { ..setup_of("L20"), part })
-  _ = shop.ida.send(Server.machines.set_up(shop.lathe, change))
 }
 
 test "a new fault calls back a sorted tray, and the same one in other capitals doesn't" {
@@ -293,5 +288,27 @@ test "an open dialog warns of a tray that's sorted meanwhile" with test_tabs {
     expect not tab.has_text(css("dialog"), "fetched back")
     sort_trays(shop, [1])
     expect becomes_true(15s, () => tab.is_visible("Sorted tray 1 may have to be fetched back"))
+  })
+}
+
+test "a job and the dialog each name a fault once, in the first wording that they cover"
+    with test_tabs {
+  play(() => {
+    shop = open_shop()
+    log_trays(shop, [100])
+    fail_tray(shop, 1, fault: "Burr")
+    sort_trays(shop, [1])
+    fix_lathe(shop)
+    log_trays(shop, [100])
+    for fault in [Text("BURR"), "Crack", "burr"] { fail_tray(shop, 2, fault: fault) }
+    expect listed_by(shop, 2).is_empty() and job_lines(shop) == ["2: 100 for BURR and Crack"]
+
+    sort_trays(shop, [2])
+    tab = shop.ida.open_tab("/machines/{shop.lathe}")
+    tab.click("Check L20")
+    tab.type("Tray measured", "2")
+    tab.click("Fail")
+    expect tab.is_visible("Sorted trays 1–2 may have to be fetched back")
+    expect tab.texts(css(".faults button")) == ["Burr", "Crack"]
   })
 }

@@ -262,3 +262,26 @@ test "it links to the report of each list that a tray's booking answered" with t
     ]
   })
 }
+
+test "a report follows the booking that its failure met, and not the tray's next" with test_tabs {
+  play(() => {
+    shop = open_shop()
+    log_trays(shop, [100])
+    fail_tray(shop, 1, fault: "Burr")
+    sort_tray(shop, 1, 90, 10)
+    fail_tray(shop, 1, fault: "Crack")
+    book_trays(shop, [1])
+    fail_tray(shop, 1, fault: "Bore")
+    expect already_held(open_report(shop, 3))
+      == ["Already held: tray 1, with 90 parts still to sort.", "Tray 1 failed: Crack"]
+
+    sort_tray(shop, 1, 80, 10)
+    fail_tray(shop, 1, fault: "Length")
+    book_trays(shop, [1])
+    expect already_held(open_report(shop, 3))
+      == ["Already held: tray 1, with 0 parts still to sort.", "Tray 1 failed: Crack"]
+    expect already_held(open_report(shop, 4)).is_empty()
+    expect listed_totals(open_report(shop, 2)) == "90 0 0 0 0 80 10"
+    expect listed_totals(open_report(shop, 4)) == "80 0 0 0 80 0 0"
+  })
+}

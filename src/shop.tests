@@ -1,5 +1,5 @@
 // The people and the shortcuts that the scenes share.
-import calls { CallError, ExportCall, Seen }
+import calls { CallError, Edit, ExportCall, Seen }
 import test_tabs { css }
 import server/scenarios { TestClient }
 import ./account { signed_in }
@@ -174,6 +174,11 @@ pub fn floor_says(shop: Shop) -> List<Text> {
 pub fn strike_tray(shop: Shop, tray: Int) {
   subject = shop.ida.send(Server.story.of_tray(shop.lathe, tray)).subject
   shop.ida.send(Server.corrections.strike_out(Seen.of(subject), "Logged twice"))
+}
+
+pub fn change_part(shop: Shop, part: Str) {
+  change = Edit.of(lathe_now(shop).setup, Setup { ..setup_of("L20"), part })
+  _ = shop.ida.send(Server.machines.set_up(shop.lathe, change))
 }
 
 pub fn fix_lathe(shop: Shop) {
