@@ -5,14 +5,16 @@ import ./floor { Finding }
 import ./passes
 import ./records { Stay, Tray }
 import ./state { State }
+import ./stays
+import ./stays { Met }
 
 // `to_sort` is how many of their parts are still to sort, and `counted_on` has the failures whose
 // reports count them. Each list has the oldest first.
 pub data AlreadyHeld { trays: List<Int>, to_sort: Int, counted_on: List<Finding> }
 
 // A tray's stay, which the failure `cause` is holding or held. If it began with a booking, that
-// answered the tray's lists from `cause` through check number `booked_after`, which is otherwise 0.
-data Holding { number: Int, stay: Stay, cause: Int, booked_after: Int }
+// answered the tray's lists from `cause` through check number `booked_after`.
+data Holding { number: Int, stay: Stay, cause: Int, booked_after: Int? }
 
 pub fn at(db: State, id: Text, failure: Int, recorded: Moment) -> AlreadyHeld {
   claim every number: Int {
@@ -42,29 +44,33 @@ pub fn at(db: State, id: Text, failure: Int, recorded: Moment) -> AlreadyHeld {
   }
 }
 
-// A cancelled booking is no longer among a tray's stays, and a struck-out tray has no cause.
+// A tray that has been struck out since has no cause, so it's left out.
 fn holding(number: Int, tray: Tray, failure: Int, recorded: Moment) -> Holding? {
-  booked = tray.bookings.find_where(it => it.checks_before >= failure) else tray.bookings.size
-  stay = tray.stay(booked)
+  Met { stay, booked_after, .. } = stays.met_by(failure, tray)
   cause = try stay.status.check_number()
-  had_left = match stay.status {
-    // An earlier build didn't note which checks came before a release.
-    :sorted(sorting) if sorting.checks_at_release == 0 => sorting.sorter.at <= recorded
-    :sorted(sorting) => sorting.checks_at_release < failure
-    else => not stay.status.is_held()
-  }
+  if cause >= failure or had_left(stay, failure, recorded) { return none }
+  Holding { number, stay, cause, booked_after }
+}
 
-  if had_left or cause >= failure { return none }
-  Holding { number, stay, cause, booked_after: tray.bookings.get(booked - 1)?.checks_before else 0 }
+// Where an earlier build didn't note which checks came before a release, the clock decides.
+fn had_left(stay: Stay, failure: Int, recorded: Moment) -> Bool {
+  :sorted(sorting) = stay.status else return not stay.status.is_held()
+  match sorting.checks_before_release() {
+    some(checks) => checks < failure
+    none => sorting.sorter.at <= recorded
+  }
 }
 
 // A booked-in tray is counted on each list that its booking answered.
 fn reports_counting(db: State, id: Text, held: [Holding]) -> List<Finding> {
-  booked = Map.of(held.filter(it => it.booked_after > it.cause), it => (it.number, it))
+  booked = Map.of(
+    held.filter(it => it.booked_after is some(last) and last > it.cause),
+    it => (it.number, it),
+  )
   first = booked.values().map(it => it.cause).min() else Int.max_value()
   answered = db.lists_after(id, first).filter(list => {
     passes.to_fetch_back(db, id, list).any(number => {
-      booked.get(number) is some(it) and it.cause < list <= it.booked_after
+      booked.get(number) is some(it) and it.booked_after is some(last) and it.cause < list <= last
     })
   })
 

@@ -54,7 +54,12 @@ pub fn told_of(db: State, id: Str, sorting: Sorting) -> (Int, Int) {
     }
   }
 
-  (first_unfixed(db, id, sorting.failure), max(sorting.failure, sorting.checks_at_release))
+  last = match sorting.checks_before_release() {
+    some(checks) => max(checks, sorting.failure)
+    none => sorting.failure
+  }
+
+  (first_unfixed(db, id, sorting.failure), last)
 }
 
 // The numbers of the machine's failures that found this same fault.

@@ -52,10 +52,15 @@ pub type TrayKey = (Text, Int)
 pub data Counts { good: Count, rejected: Count }
 
 // The sorter's stamp has the time of their claim, and then that of the release.
-// `checks_at_release` is how many checks the machine had had by then, which shows what the sorter
-// was told to look for. It's 0 until the release, and on a tray that an earlier build released.
-// Until then, read its counts with `new_faults.counts_so_far`.
+// Until the release, read its counts with `new_faults.counts_so_far`. Read `checks_at_release` with
+// `checks_before_release`.
 pub data Sorting { failure: Int, sorter: Stamp, counts: Counts, checks_at_release: Int = 0 }
+
+// How many checks the machine had had at the release, which shows what the sorter was told to look
+// for. It's none until then, and on a tray that an earlier build released.
+pub fn Sorting.checks_before_release(self) -> Int? {
+  if @checks_at_release == 0 { none } else { @checks_at_release }
+}
 
 // A `check` or a `failure` is the number of one of the machine's checks.
 pub type Status =

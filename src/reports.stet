@@ -13,6 +13,7 @@ import ./invariants { is_valid }
 import ./passes { is_last_good, listed_after_its_check }
 import ./records { Counts, Stay, Tray }
 import ./state { State }
+import ./stays
 
 // What came of a tray over this failure, whatever has happened to it over a later one. `counts` are
 // there once it has been sorted. If it was listed, `left` is how many parts had left in it, and
@@ -142,9 +143,10 @@ fn listed_lines(db: State, id: Text, failure: Failure) -> (List<Line>, Tally) {
     invariant tally.listed == lines.sum(line => line.left else 0) and adds_up(tally)
 
     tray = access.tray(db, id, number)
-    (left, back) = answer_to(failure.number, tray)
-    tally.add(left, back)
-    line = if back is some(stay) {
+    met = stays.met_by(failure.number, tray)
+    left = met.stay.parts_released()
+    tally.add(left, met.next)
+    line = if met.next is some(stay) {
       line_for(number, stay)
     } else {
       found = out.get(number)
@@ -158,14 +160,7 @@ fn listed_lines(db: State, id: Text, failure: Failure) -> (List<Line>, Tally) {
   (lines, tally)
 }
 
-// The parts that had left in a tray when this failure listed it, and the stay that began with its
-// next booking.
-fn answer_to(failure: Int, tray: Tray) -> (Int, Stay?) {
-  at = tray.bookings.find_where(booking => booking.checks_before >= failure)
-    else return (tray.parts_released(), none)
-  (tray.bookings[at].ended.parts_released(), tray.stay(at + 1))
-}
-
+// `back` is the stay that began when those parts were booked in.
 fn Tally.add(edit self, left: Int, back: Stay?) {
   @listed += left
   stay = back else {

@@ -15,6 +15,8 @@ import ./passes
 import ./passes { is_listed, listed_after_its_check }
 import ./records { Booking, Check, CheckKey, Counts, Recount, Remark, Status, Stay, Tray, TrayKey }
 import ./state { State }
+import ./stays
+import ./stays { Chapter }
 
 pub type Happening =
   | logged(parts: Int)
@@ -92,12 +94,12 @@ fn failures_listing(db: State, key: TrayKey, tray: Tray) -> List<Failure> {
   }
 
   (machine_id, number) = key
-  deciding = tray.first_status().check_number() else return []
+  first_check = tray.first_status().check_number() else return []
   proof {
     if is_valid(db) { listed_after_its_check(db, machine_id) }
   }
 
-  listing = db.lists_after(machine_id, deciding)
+  listing = db.lists_after(machine_id, first_check)
     .filter(failure => passes.to_fetch_back(db, machine_id, failure).has(number))
   prove if is_valid(db) and db.trays.row(key) == tray {
     every failure: Int {
@@ -120,54 +122,24 @@ fn events_of(db: State, key: TrayKey, tray: Tray) -> List<Event> {
     if is_valid(db) { stays_name_checks(db, key) }
   }
 
-  chapters = chapters_of(tray)
   var events = List<Event>()
-  for i, chapter in chapters {
-    events.append(events_in(db, key.0, tray, chapter, chapters.get(i + 1)?.began, failures))
+  for chapter in stays.chapters_of(tray) {
+    found = failures.filter(row => chapter.has_check(row.0.1))
+    events.append(
+      in_the_shop(db, key.0, tray, chapter, found.filter(row => not row.1.was_released))
+    )
+    events.append(after_leaving(db, chapter, found.filter(row => row.1.was_released)))
   }
 
   events
 }
 
-// A stay, with the booking that began it unless it's the first. If a cancellation ended it, the
-// tray may have been signed off after that.
-data Chapter { began: Booking?, stay: Stay, cancelled: Remark? = none, signed_off: Remark? = none }
-
-// Each of the tray's stays, oldest first, whether or not its booking stands.
-fn chapters_of(tray: Tray) -> List<Chapter> {
-  claim every chapter in result { is_stay_of(tray, chapter.stay) }
-
-  var chapters = List<Chapter>()
-  for kept in 0..=tray.bookings.size {
-    invariant every chapter in chapters { is_stay_of(tray, chapter.stay) }
-
-    chapters.push(Chapter { began: tray.bookings.get(kept - 1), stay: tray.stay(kept) })
-    for i, it in tray.cancellations {
-      invariant every chapter in chapters { is_stay_of(tray, chapter.stay) }
-
-      if it.bookings_kept == kept {
-        signed_off =
-          tray.sign_offs.first_where(signed => signed.cancellations_before == i + 1)?.remark
-        chapters.push(Chapter {
-          began: it.booking,
-          stay: it.stay,
-          cancelled: it.remark,
-          signed_off,
-        })
-      }
-    }
-  }
-
-  chapters
-}
-
-// What happened from the tray's logging, or from one of its bookings, until its next booking.
-fn events_in(
+// From the tray's logging or booking, until its release or the booking's cancellation.
+fn in_the_shop(
   db: State,
   id: Text,
   tray: Tray,
   chapter: Chapter,
-  ended: Booking?,
   failures: [(CheckKey, Check)],
 ) -> List<Event> {
   claim if chapter.stay.status.check_number() is not some(number)
@@ -175,41 +147,48 @@ fn events_in(
     succeeds
   }
 
-  Chapter { began, stay, cancelled, signed_off } = chapter
-  last_recount = ended?.recounts_before else tray.recounts.size
-  recounts = tray.recounts[(began?.recounts_before else 0)..last_recount]
-  parts: Int = recounts.first()?.was else stay.parts
-  cause = deciding_check(db, id, stay.status)
-
-  var opening = Event { what: :logged(parts), made: signature(db, tray.logged) }
-  var during = recounts.map(recount => correcting(db, recount))
-  if cause is some(check) {
-    if began is some(booking) {
-      opening = Event { what: :booked_in(parts, check), made: signature(db, booking.made) }
-    } else {
-      what: Happening = if stay.status is :passed(_) { :passed(check) } else { :held(check) }
-      during.push(Event { what, made: check.made })
-    }
-  }
-
-  found = failures.filter(row => {
-    (began?.checks_before else 0) < row.0.1 <= (ended?.checks_before else row.0.1)
-  })
+  cause = deciding_check(db, id, chapter.stay.status)
+  opened = opening(db, tray, chapter, cause)
+  var during = stays.recounts_in(chapter, tray).map(recount => correcting(db, recount))
+  during.append(deciding(chapter, cause))
+  during.append(failing(db, failures))
+  during.append(closing(db, chapter.stay.status))
 
   // A tray that's logged on a stopped machine is held by a failure that's older than it is.
-  during.append(failing(db, found, false) + closing(db, stay.status))
-  during.sort_by(event => max(event.made.at, opening.made.at))
-  if cancelled is some(remark) {
-    during.push(Event { what: :cancelled(remark.note), made: signature(db, remark.made) })
-  }
+  during.sort_by(event => max(event.made.at, opened.made.at))
+  [opened] + during + cancelling(db, chapter)
+}
 
-  var afterward = failing(db, found, true)
-  if signed_off is some(remark) {
-    afterward.push(Event { what: :signed_off(remark.note), made: signature(db, remark.made) })
-    afterward.sort_by(event => event.made.at)
-  }
+// The failures that came too late to hold it, with any sign-off in its place among them.
+fn after_leaving(db: State, chapter: Chapter, failures: [(CheckKey, Check)]) -> List<Event> {
+  var events = failing(db, failures)
+  remark = chapter.signed_off else return events
+  events.push(Event { what: :signed_off(remark.note), made: signature(db, remark.made) })
+  events.sort_by(event => event.made.at)
+  events
+}
 
-  [opening] + during + afterward
+// It has the tray's contents as they were before any correction.
+fn opening(db: State, tray: Tray, chapter: Chapter, cause: Finding?) -> Event {
+  parts: Int = stays.recounts_in(chapter, tray).first()?.was else chapter.stay.parts
+  if chapter.began is some(booking) and cause is some(check) {
+    Event { what: :booked_in(parts, check), made: signature(db, booking.made) }
+  } else {
+    Event { what: :logged(parts), made: signature(db, tray.logged) }
+  }
+}
+
+// The check that released the tray or held it. A booking's own event already names that.
+fn deciding(chapter: Chapter, cause: Finding?) -> List<Event> {
+  if chapter.began is not none { return [] }
+  check = cause else return []
+  what: Happening = if chapter.stay.status is :passed(_) { :passed(check) } else { :held(check) }
+  [Event { what, made: check.made }]
+}
+
+fn cancelling(db: State, chapter: Chapter) -> List<Event> {
+  remark = chapter.cancelled else return []
+  [Event { what: :cancelled(remark.note), made: signature(db, remark.made) }]
 }
 
 fn correcting(db: State, recount: Recount) -> Event {
@@ -222,9 +201,8 @@ fn deciding_check(db: State, id: Str, status: Status) -> Finding? {
   floor.finding(db, number, access.check(db, id, number))
 }
 
-// Those of these failures that came after a release, or else those that came before one.
-fn failing(db: State, failures: [(CheckKey, Check)], was_released: Bool) -> List<Event> {
-  failures.filter(row => row.1.was_released == was_released).map((((_, number), check)) => {
+fn failing(db: State, failures: [(CheckKey, Check)]) -> List<Event> {
+  failures.map((((_, number), check)) => {
     found = floor.finding(db, number, check)
     Event { what: :failed_again(found), made: found.made }
   })
@@ -241,12 +219,6 @@ fn closing(db: State, status: Status) -> List<Event> {
     ]
     :waiting | :passed(_) | :held(_) => []
   }
-}
-
-spec fn is_stay_of(tray: Tray, stay: Stay) -> Bool {
-  stay.status == tray.status
-    or tray.bookings.any(it => it.ended.status == stay.status)
-    or tray.cancellations.any(it => it.stay.status == stay.status)
 }
 
 // The warnings are those of the failures that list the tray, and each has its whole list.
