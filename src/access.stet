@@ -83,8 +83,8 @@ pub fn may_cancel_booking(user: User, saved: Tray) -> Bool {
 }
 
 // The same, for a tray that has a warning of its own or hasn't.
-pub fn may_sign_off_tray(user: User, is_overlooked: Bool) -> Bool {
-  duties(user).has(:sign_off_trays) and is_overlooked
+pub fn may_sign_off_tray(user: User, has_own_warning: Bool) -> Bool {
+  duties(user).has(:sign_off_trays) and has_own_warning
 }
 
 // ## Corrections

@@ -6,7 +6,7 @@ import ./access
 import ./fetching
 import ./fetching { is_out_on, Out }
 import ./invariants { booking_keeps_rows_valid, cancelling_keeps_rows_valid, is_valid }
-import ./overlooked { overlooks }
+import ./own_warnings { is_warned_for }
 import ./passes
 import ./passes { has_no_pass, is_listed, listed_after_its_check, listed_has_no_pass }
 import ./records { Booking, Cancellation, Reason, Remark, Stamp, Tray, TrayKey }
@@ -141,12 +141,13 @@ export mutation cancel(edit db: State, edit tx: Tx, seen: Seen<Booked>, note: Re
     }
   }
 
-  // It's asked for over every failure since that booking, whichever lists have been signed off.
+  // It has its own warning for every failure since that booking, whichever lists have been signed
+  // off.
   claim if succeeds and is_valid(old db) and held is some(was) {
     every failure: Int {
       if failure > was.bookings[was.bookings.size - 1].checks_before
           and db.checks.row((key.0, failure))?.verdict == :failed {
-        overlooks(db, key.0, failure, db.trays.row(key))
+        is_warned_for(db, key.0, failure, db.trays.row(key))
       }
     }
   }

@@ -5,7 +5,7 @@ import ./fetching
 import ./floor
 import ./invariants { has_valid_rows }
 import ./new_faults
-import ./overlooked { Overlooked }
+import ./own_warnings { OwnWarning }
 import ./passes
 import ./recalls
 import ./records {
@@ -72,7 +72,7 @@ test "the trays on a list that was saved before there were bookings are out" {
   expect out.keys() == [3, 4, 5, 6] and out.values().map(it => it.parts) == [90, 90, 100, 100]
 }
 
-test "a cancellation that an earlier build saved has its tray asked for too" {
+test "a cancellation that an earlier build saved gives its tray its own warning too" {
   pass = Check { tray: 1, verdict: :passed, note: "", made: stamp }
   bore = Check { ..failure(2, "Bore"), was_released: true }
   var db =
@@ -89,7 +89,7 @@ test "a cancellation that an earlier build saved has its tray asked for too" {
   })
 
   expect has_valid_rows(db)
-  expect overlooked.on_machine(db, "m") == [Overlooked { number: 2, faults: ["Crack"] }]
+  expect own_warnings.on_machine(db, "m") == [OwnWarning { number: 2, faults: ["Crack"] }]
 }
 
 test "counts that an earlier build kept through a new fault stay until the next one" {

@@ -1,8 +1,8 @@
 // Which listed trays are out. That's worked out from the lists, so it needs no row of its own, and
 // holds for the lists that an earlier build saved.
 import ./invariants { is_valid }
-import ./overlooked
-import ./overlooked { is_asked_for }
+import ./own_warnings
+import ./own_warnings { has_own_warning }
 import ./passes
 import ./passes { is_listed, listed_after_its_check }
 import ./records { Tray }
@@ -34,7 +34,7 @@ fn departure(db: State, id: Text, tray: Tray) -> Departure {
 
   last_booked = tray.bookings.map(booking => booking.checks_before).max()
   since = last_booked else tray.status.check_number() else 0
-  is_overlooked = not overlooked.failures(db, id, tray).is_empty()
+  is_overlooked = not own_warnings.failures_behind(db, id, tray).is_empty()
   Departure { parts: tray.parts_released(), since, is_overlooked }
 }
 
@@ -175,7 +175,7 @@ pub spec fn is_true_to_lists(db: State, id: Text, number: Int, found: Out?, thro
       failure >= out.first_list or not is_out_on(db, id, failure, number)
     })
     and out.is_signed_off
-      == (not is_asked_for(db, id, number) and every failure: Int {
+      == (not has_own_warning(db, id, number) and every failure: Int {
         if failure <= through and is_out_on(db, id, failure, number) {
           db.sign_offs.row((id, failure)) is not none
         }
@@ -201,7 +201,7 @@ pub spec fn has_departures(db: State, id: Text, numbers: [Int], left: Map<Int, D
 
 spec fn is_departure(db: State, id: Text, tray: Tray, it: Departure) -> Bool {
   it.parts == tray.parts_released()
-    and it.is_overlooked == (any failure: Int { overlooked.overlooks(db, id, failure, tray) })
+    and it.is_overlooked == (any failure: Int { own_warnings.is_warned_for(db, id, failure, tray) })
     and if tray.bookings.is_empty() {
       it.since == (tray.status.check_number() else 0)
     } else {

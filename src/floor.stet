@@ -1,4 +1,5 @@
 // Where each machine stands right now.
+import json { Json }
 import server/backend { User }
 import ./access
 import ./account { Signature, SignedNote }
@@ -7,8 +8,8 @@ import ./faults { awaits_fix }
 import ./fetching
 import ./fetching { is_away, is_out_on, Out, out_if_away }
 import ./invariants { is_valid }
-import ./overlooked
-import ./overlooked { has_every_tray, is_asked_for, Overlooked }
+import ./own_warnings
+import ./own_warnings { has_every_tray, has_own_warning, OwnWarning }
 import ./passes
 import ./passes { is_last_good, is_listed, listed_after_its_check }
 import ./records { Check, Machine, Setup, Status, Tray, TrayKey }
@@ -43,8 +44,8 @@ pub data Failure {
 
 // `waiting` is the machine's unchecked work, and `latest` is its last few trays. Each list has the
 // oldest first. `unfixed` has each failure since the last fix, and the next fix ends them all.
-// `unsigned` has each earlier failure whose list hasn't been signed off, and `overlooked` the
-// trays with warnings of their own. `to_fetch` has each tray that any of those asks for, once.
+// `unsigned` has each earlier failure whose list hasn't been signed off, and `own_warnings` the
+// trays that have those. `to_fetch` has each tray that any of those asks for, once.
 pub data Standing {
   key id: Text,
   setup: Setup,
@@ -57,8 +58,11 @@ pub data Standing {
   last_good: Finding?,
   unfixed: List<Failure>,
   unsigned: List<Failure>,
-  overlooked: List<Overlooked>,
+  own_warnings: List<OwnWarning>,
 }
+
+// A page that was opened before an upgrade still reads this name.
+pub Standing is Json { own_warnings as "overlooked" }
 
 const latest_count = 24
 
@@ -98,7 +102,7 @@ fn standing(db: State, id: Str, machine: Machine) -> Standing {
   awaiting_fix = faults.awaiting_fix(db, id, machine)
   unfixed = failures(db, id, awaiting_fix)
   unsigned = failures(db, id, open_lists(db, id, awaiting_fix))
-  warnings = overlooked.on_machine(db, id)
+  warnings = own_warnings.on_machine(db, id)
   Standing {
     id,
     setup: machine.setup,
@@ -111,7 +115,7 @@ fn standing(db: State, id: Str, machine: Machine) -> Standing {
     last_good: last_good_before(db, id, db.checks.count_under(id) + 1, next.number),
     unfixed,
     unsigned,
-    overlooked: warnings,
+    own_warnings: warnings,
   }
 }
 
@@ -231,7 +235,7 @@ fn held_tiles(db: State, id: Text) -> List<Tile> {
   tiles(rows)
 }
 
-fn tiles_to_fetch(db: State, id: Text, shown: [Failure], warnings: [Overlooked]) -> List<Tile> {
+fn tiles_to_fetch(db: State, id: Text, shown: [Failure], warnings: [OwnWarning]) -> List<Tile> {
   claim if is_valid(db)
       and has_every_tray(db, id, warnings)
       and (every it in shown { has_whole_list(db, id, it) })
@@ -245,14 +249,14 @@ fn tiles_to_fetch(db: State, id: Text, shown: [Failure], warnings: [Overlooked])
     if is_valid(db) { listed_after_its_check(db, id) }
   }
 
-  asked_for(shown, warnings).map(number => {
+  numbers_to_fetch(shown, warnings).map(number => {
     tray = access.tray(db, id, number)
     Tile { number, parts: tray.parts_released(), stage: :to_fetch, logged_at: tray.logged.at }
   })
 }
 
 // The trays that the unsigned lists have out, and those with warnings of their own, in order.
-fn asked_for(shown: [Failure], warnings: [Overlooked]) -> List<Int> {
+fn numbers_to_fetch(shown: [Failure], warnings: [OwnWarning]) -> List<Int> {
   claim every number: Int {
     result.has(number)
       == (shown.any(it => it.sign_off is none and it.out.has(number))
@@ -325,16 +329,16 @@ spec fn is_true_to_rows(db: State, shown: Standing) -> Bool {
         == (is_open(db, id, number) and not awaits_fix(db, id, number))
     })
     and (every list in shown.unsigned { has_whole_list(db, id, list) })
-    and has_every_tray(db, id, shown.overlooked)
+    and has_every_tray(db, id, shown.own_warnings)
     and has_all_to_fetch(db, id, shown.to_fetch)
 }
 
-// The tiles are the trays that are out on an unsigned list or asked for on their own, each once and
-// with the parts that left.
+// The tiles are the trays that are out on an unsigned list or have their own warnings, each once
+// and with the parts that left.
 spec fn has_all_to_fetch(db: State, id: Text, shown: [Tile]) -> Bool {
   (every number: Int {
     shown.any(tile => tile.number == number)
-      == (is_asked_for(db, id, number) or any failure: Int {
+      == (has_own_warning(db, id, number) or any failure: Int {
         is_out_on(db, id, failure, number) and db.sign_offs.row((id, failure)) is none
       })
   })

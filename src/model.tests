@@ -80,7 +80,7 @@ const no_counts = Counts { good: 0, rejected: 0 }
 // are those who have corrected it while it was held. `sorted_for` and `rejects` are from all its
 // sortings, and `lists` are the failures that have named it since its last release. `shown_on` are
 // those whose reports follow what's happening to it now. `found_while_back` has the faults since
-// its latest booking, and `overlooked` those that cancelled bookings have left it to answer for.
+// its latest booking, and `own_warning` those that cancelled bookings have left it to answer for.
 // `held_during` are the failures that have found it held, since it was logged or booked in.
 data PlainTray {
   stage: Stage,
@@ -100,7 +100,7 @@ data PlainTray {
   lists: List<Int> = [],
   shown_on: List<Int> = [],
   found_while_back: List<Text> = [],
-  overlooked: List<Text> = [],
+  own_warning: List<Text> = [],
   held_during: List<Int> = [],
 }
 
@@ -159,16 +159,16 @@ fn PlainMachine.open_lists(self) -> List<PlainReport> {
 fn PlainMachine.shown_stage(self, tray: Int) -> Stage {
   found = @trays[tray - 1]
   if not found.is_out() { return found.stage }
-  if not found.overlooked.is_empty() { return :to_fetch }
+  if not found.own_warning.is_empty() { return :to_fetch }
   if found.lists.all(list => @signed_off.has(list)) { :signed_off } else { :to_fetch }
 }
 
 // The trays that have a warning of their own.
-fn PlainMachine.overlooked_trays(self) -> List<Int> {
-  List.filled_by(@trays.size, i => i + 1).filter(it => not @trays[it - 1].overlooked.is_empty())
+fn PlainMachine.warned_trays(self) -> List<Int> {
+  List.filled_by(@trays.size, i => i + 1).filter(it => not @trays[it - 1].own_warning.is_empty())
 }
 
-fn PlainMachine.asked_for(self, report: PlainReport) -> List<Int> {
+fn PlainMachine.out_on(self, report: PlainReport) -> List<Int> {
   report.fetch_back.filter(
     it => @trays[it - 1].is_out() and @trays[it - 1].lists.has(report.number)
   )
@@ -289,8 +289,8 @@ fn PlainMachine.take_step(edit self, step: Step) -> Bool {
       @book_in(number)
     }
     :cancel if may_inspect and @back_and_unclaimed().has(step.tray) => @cancel(step.tray)
-    :sign_off_tray if may_inspect and @overlooked_trays().has(step.tray) =>
-      @trays[step.tray - 1].overlooked.clear()
+    :sign_off_tray if may_inspect and @warned_trays().has(step.tray) =>
+      @trays[step.tray - 1].own_warning.clear()
     :strike_out if @reports.any(report => report.tray == step.tray) => return false
     :take_tray | :count_some | :count_up | :hand_back | :recount | :strike_out
       if stage is not none => return @trays[step.tray - 1].apply(step)
@@ -367,7 +367,7 @@ fn PlainMachine.book_in(edit self, number: Int) {
     lists: [],
     shown_on: was.lists,
     found_while_back: [],
-    overlooked: [],
+    own_warning: [],
     held_during: [],
   }
 
@@ -385,7 +385,7 @@ fn PlainMachine.cancel(edit self, number: Int) {
   @trays[number - 1] = PlainTray {
     ..was,
     correctors: back.correctors,
-    overlooked: was.overlooked + back.found_while_back,
+    own_warning: was.own_warning + back.found_while_back,
   }
 }
 
@@ -526,17 +526,17 @@ fn expect_agreement(person: TestClient, id: Str, model: PlainMachine) {
   expect shown.last_good?.tray == model.good.max()
   expect shown.condition == model.condition() and shown.setup.part == model.part
   expect shown.unfixed.map(failure => failure.note) == model.unfixed
-  asked_for = (shown.unsigned + shown.unfixed.filter(it => not it.fetch_back.is_empty())).filter(
+  open_lists = (shown.unsigned + shown.unfixed.filter(it => not it.fetch_back.is_empty())).filter(
     it => it.sign_off is none
   )
-  expect asked_for.map(it => it.fetch_back) == lists_of(model.open_lists())
-  expect asked_for.map(it => it.out) == model.open_lists().map(it => model.asked_for(it))
+  expect open_lists.map(it => it.fetch_back) == lists_of(model.open_lists())
+  expect open_lists.map(it => it.out) == model.open_lists().map(it => model.out_on(it))
   expect shown.to_fetch.map(tile => (tile.number, tile.parts))
     == model.out_trays()
       .filter(it => model.shown_stage(it) is :to_fetch)
       .map(it => (it, model.trays[it - 1].parts_that_left()))
-  expect shown.overlooked.map(it => (it.number, it.faults))
-    == model.overlooked_trays().map(it => (it, without_repeats(model.trays[it - 1].overlooked)))
+  expect shown.own_warnings.map(it => (it.number, it.faults))
+    == model.warned_trays().map(it => (it, without_repeats(model.trays[it - 1].own_warning)))
   expect shown.latest.all(tile => tile.stage == model.shown_stage(tile.number))
 
   listed = person.send(Server.history.trays(id, Query { page_size: 100 })).rows.reversed()
@@ -676,7 +676,7 @@ fn random_step(edit rng: random.Rng, model: PlainMachine) -> Step {
   if model.is_stopped() and model.counted_trays() > 0 and rng.below(8) == 0 { step.move = :reject }
 
   // Very few trays have warnings of their own.
-  warned_of = model.overlooked_trays()
+  warned_of = model.warned_trays()
   if not warned_of.is_empty() and rng.below(8) == 0 {
     step.move = :sign_off_tray
     step.tray = warned_of[rng.below(warned_of.size)]
@@ -742,7 +742,7 @@ fn second_thoughts(edit rng: random.Rng, model: PlainMachine) -> List<Step> {
     8 => ([:strike_out], model.numbers_in(:waiting))
     9 if model.numbers_in(:waiting).is_empty() => ([:change_part, :change_part], [0])
     10 if not model.open_lists().is_empty() => ([:sign_off, :log], [0])
-    11 if not model.overlooked_trays().is_empty() => ([:sign_off_tray], model.overlooked_trays())
+    11 if not model.warned_trays().is_empty() => ([:sign_off_tray], model.warned_trays())
     12 | 13 => ([:book_in], model.out_trays())
     14 | 15 => ([:book_in, :take_tray, :count_up], model.out_trays())
     16 => ([:reject], model.numbers_in(:held).filter(it => model.trays[it - 1].was_passed))
@@ -796,7 +796,7 @@ fn play_second_thoughts(
 
       is_allowed = model.apply(step)
       if step.move is :cancel {
-        expect foretold == without_repeats(model.trays[step.tray - 1].overlooked)
+        expect foretold == without_repeats(model.trays[step.tray - 1].own_warning)
       }
 
       expect is_allowed or model.trays[step.tray - 1].stage is :struck_out or step.move is :recount
@@ -834,8 +834,8 @@ test "the last good tray and each report agree with the model, whichever trays f
 
     // The shifts have to reach each kind of report, or they'd have tested little.
     expect trays_seen.any(it => it.stage is :passed and not it.correctors.is_empty())
-    expect trays_seen.any(it => it.stage is :passed and it.overlooked.size > 1)
-      and trays_seen.any(it => it.stage is :sorted and not it.overlooked.is_empty())
+    expect trays_seen.any(it => it.stage is :passed and it.own_warning.size > 1)
+      and trays_seen.any(it => it.stage is :sorted and not it.own_warning.is_empty())
     expect reports_seen.any(it => it.fetch_back.is_empty() and it.last_good is not none)
     expect reports_seen.any(it => it.fetch_back.size > 1 and it.last_good is none)
     expect reports_seen.any(it => it.fetch_back.size > 5 and it.last_good is not none)
@@ -889,7 +889,7 @@ fn lists_of(reports: [PlainReport]) -> List<List<Int>> {
 }
 
 fn requests_of(model: PlainMachine, reports: [PlainReport]) -> List<List<Int>> {
-  reports.map(report => model.asked_for(report)).filter(trays => not trays.is_empty())
+  reports.map(report => model.out_on(report)).filter(trays => not trays.is_empty())
 }
 
 fn own_requests(trays: [Int]) -> List<List<Int>> { trays.map(tray => [tray]) }
@@ -905,7 +905,7 @@ test "every screen names the same trays to fetch back, whichever trays fail"
       for address in [Text("/"), lathe] {
         tab.visit(address)
         expect warnings(tab)
-          == requests_of(so_far, so_far.open_lists()) + own_requests(so_far.overlooked_trays())
+          == requests_of(so_far, so_far.open_lists()) + own_requests(so_far.warned_trays())
       }
 
       tab.click("Record a fix on L20")
@@ -924,7 +924,7 @@ test "every screen names the same trays to fetch back, whichever trays fail"
       tab.visit("{lathe}/trays/{tray}")
       expect warnings(tab)
         == requests_of(model, listing.filter(it => not model.signed_off.has(it.number)))
-          + own_requests(model.overlooked_trays().filter(it => it == tray))
+          + own_requests(model.warned_trays().filter(it => it == tray))
       for report in listing {
         expect tab.count(css(".alert a[href='{lathe}/failures/{report.number}']")) == 1
       }

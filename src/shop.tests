@@ -128,7 +128,7 @@ pub fn book_trays(shop: Shop, numbers: [Int]) {
 
 // The call that cancels a tray's booking as Ida's screen now shows it, or else its first.
 pub fn cancelling(shop: Shop, number: Int, note: Reason = "Wrong tray ticked") -> ExportCall<()> {
-  booked = shop.ida.send(Server.story.of_tray(shop.lathe, number)).booked
+  booked = shop.ida.send(Server.story.of_tray(shop.lathe, number)).to_cancel
     else Booked { machine_id: shop.lathe, number, times_booked: 1 }
   Server.bookings.cancel(Seen.of(booked), note)
 }

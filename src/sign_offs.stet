@@ -5,8 +5,8 @@ import server/backend { Tx }
 import ./access
 import ./account
 import ./bookings { Booked }
-import ./overlooked
-import ./overlooked { is_asked_for }
+import ./own_warnings
+import ./own_warnings { has_own_warning }
 import ./records { Reason, Remark, Tray, TraySignOff }
 import ./roles { Role }
 import ./state { stamp, State }
@@ -46,11 +46,11 @@ export mutation sign_off_tray(edit db: State, edit tx: Tx, seen: Seen<Booked>, n
   spec key = (seen.value.machine_id, seen.value.number)
   claim succeeds
     == (old tx.role >= Role.inspector.rank()
-      and is_asked_for(old db, key.0, key.1)
+      and has_own_warning(old db, key.0, key.1)
       and (old db).trays.row(key) is some(shown)
       and shown.status.is_released()
       and shown.times_booked() == seen.value.times_booked)
-  claim if succeeds { not is_asked_for(db, key.0, key.1) }
+  claim if succeeds { not has_own_warning(db, key.0, key.1) }
   claim if succeeds { db.trays.row(key)?.sign_offs.last()?.remark.note == note }
 
   // It changes nothing else of that tray's, no other tray, no list's sign-off and no machine.
@@ -70,7 +70,8 @@ export mutation sign_off_tray(edit db: State, edit tx: Tx, seen: Seen<Booked>, n
     )
   }
 
-  if not tray.status.is_released() or overlooked.failures(db, machine_id, tray).is_empty() {
+  if not tray.status.is_released()
+      or own_warnings.failures_behind(db, machine_id, tray).is_empty() {
     fail calls.invalid("Tray {number} has no warning of its own to sign off.")
   }
 

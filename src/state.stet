@@ -5,7 +5,7 @@ import server/saved_state
 import server/store
 import ./invariants
 import ./invariants { is_valid }
-import ./overlooked
+import ./own_warnings
 import ./passes
 import ./records { Check, CheckKey, Machine, Remark, Stamp, Tray, TrayKey }
 import ./roles { Role }
@@ -39,7 +39,7 @@ pub data TrayIndexes {
   sorting: store.Index<Text>,     // by machine, if it's held or has been sorted
   check: store.Index<CheckKey>,   // by the check that first released or held it
   struck: store.Index<CheckKey>,  // by the failure that was holding it when it was struck out
-  cancelled: store.Index<Text>,   // by machine, if a failure may have overlooked it
+  cancelled: store.Index<Text>,   // by machine, if it may have a warning of its own
 }
 
 pub TrayIndexes is store.Indexes<TrayKey, Tray> {
@@ -337,7 +337,7 @@ pub State is saved_state.Stored {
         passes.has_same_lists_and_good_trays(before, after)
       }
 
-      proved require overlooked.forgets_no_tray(before, after)
+      proved require own_warnings.forgets_no_tray(before, after)
     }
   }
 

@@ -1,4 +1,5 @@
 // All that has happened to one tray.
+import json { Json }
 import server/backend { User }
 import ./access
 import ./access { Correction }
@@ -9,8 +10,8 @@ import ./corrections { Subject }
 import ./fetching
 import ./floor { Failure, Finding, Stage }
 import ./invariants { is_valid, stays_name_checks }
-import ./overlooked
-import ./overlooked { is_asked_for, is_true_to_checks, Overlooked }
+import ./own_warnings
+import ./own_warnings { has_own_warning, is_true_to_checks, OwnWarning }
 import ./passes
 import ./passes { is_listed, listed_after_its_check }
 import ./records { Booking, Check, CheckKey, Counts, Recount, Remark, Status, Stay, Tray, TrayKey }
@@ -35,8 +36,8 @@ pub data Event { what: Happening, made: Signature }
 
 // `listed_by` has each failure that lists the tray to be fetched back, oldest first. `corrections`
 // are those that the user may make, and `arrival` is there to be booked in if the tray is out.
-// `booked` is there if the user may cancel its booking, and `if_cancelled` has the faults that it
-// would then be `overlooked` for. `to_sign_off` is there if the user may sign that warning off.
+// `to_cancel` is there if the user may cancel its booking, and `if_cancelled` has the faults that
+// its own warning would then name. `to_sign_off` is there if the user may sign that warning off.
 pub data Story {
   subject: Subject,
   stage: Stage,
@@ -44,12 +45,18 @@ pub data Story {
   part: Text,
   events: List<Event>,
   listed_by: List<Failure>,
-  overlooked: Overlooked?,
+  own_warning: OwnWarning?,
   corrections: List<Correction>,
   arrival: Arrival?,
-  booked: Booked?,
+  to_cancel: Booked?,
   if_cancelled: List<Text>,
   to_sign_off: Booked?,
+}
+
+// A page that was opened before an upgrade still reads these names.
+pub Story is Json {
+  own_warning as "overlooked"
+  to_cancel as "booked"
 }
 
 export query of_tray(user: User, db: State, machine_id: Text, number: Int) -> Story {
@@ -59,9 +66,9 @@ export query of_tray(user: User, db: State, machine_id: Text, number: Int) -> St
   }
 
   claim if succeeds {
-    match result.overlooked {
+    match result.own_warning {
       some(it) => it.number == number and is_true_to_checks(db, machine_id, it)
-      none => not is_asked_for(db, machine_id, number)
+      none => not has_own_warning(db, machine_id, number)
     }
   }
 
@@ -69,7 +76,7 @@ export query of_tray(user: User, db: State, machine_id: Text, number: Int) -> St
   tray = access.tray(db, machine_id, number)
   out = fetching.among(db, machine_id, [number]).get(number)
   booked = Booked { machine_id, number, times_booked: tray.times_booked() }
-  warning = overlooked.warning(db, (machine_id, number), tray)
+  warning = own_warnings.of_tray(db, (machine_id, number), tray)
   Story {
     subject: corrections.subject(machine_id, number, tray),
     stage: floor.stage_now(tray.status, out),
@@ -77,11 +84,11 @@ export query of_tray(user: User, db: State, machine_id: Text, number: Int) -> St
     part: tray.part,
     events: events_of(db, (machine_id, number), tray),
     listed_by: failures_listing(db, (machine_id, number), tray),
-    overlooked: warning,
+    own_warning: warning,
     corrections: access.corrections(user, tray, db.was_measured((machine_id, number))),
     arrival: out.map(it => bookings.arrival(number, it)),
-    booked: if access.may_cancel_booking(user, tray) { booked } else { none },
-    if_cancelled: overlooked.if_cancelled(db, machine_id, tray),
+    to_cancel: if access.may_cancel_booking(user, tray) { booked } else { none },
+    if_cancelled: own_warnings.if_cancelled(db, machine_id, tray),
     to_sign_off: if access.may_sign_off_tray(user, warning is not none) { booked } else { none },
   }
 }

@@ -2,7 +2,7 @@
 """Has the built server sort 2,000 trays under 200 faults with no pass between them. One new fault
 has to call them all back, and the floor has to ask for them, across a kill, until the sign-off.
 Then one booking has to hold them all, and cancelling each has to put them all back out. If
-the machine fails during the next booking, each has to be asked for until it's itself signed off."""
+the machine fails during the next booking, each has to have its own warning until that's signed off."""
 import sys
 import tempfile
 

@@ -4,7 +4,7 @@ import ../../src/bookings { Booked }
 import ./form_dialog { FormButtons, FormDialog }
 import ./layout { Field }
 
-// `faults` are those that the tray will then be asked for over.
+// `faults` are those that the tray's own warning will then name.
 pub view CancelBookingDialog(booked: Booked, faults: [Text], on.close) {
   <FormDialog title="Cancel the booking of tray {booked.number}" on.close={on.close()}>
     <p>

@@ -1,7 +1,7 @@
 // The pieces that show where a machine stands, which several screens use.
 import widgets/relative_time { RelativeTime }
 import ../../src/floor { Condition, Failure, Finding, Standing, Tile }
-import ../../src/overlooked { Overlooked }
+import ../../src/own_warnings { OwnWarning }
 import ./words
 
 pub view ConditionBadge(condition: Condition) {
@@ -63,7 +63,7 @@ pub fn is_open(failure: Failure) -> Bool {
 }
 
 pub fn needs_sign_off(machine: Standing) -> Bool {
-  (machine.unsigned + machine.unfixed).any(is_open) or not machine.overlooked.is_empty()
+  (machine.unsigned + machine.unfixed).any(is_open) or not machine.own_warnings.is_empty()
 }
 
 // Each failure that still needs its fix, or its list signed off, oldest first. Then come the trays
@@ -72,12 +72,12 @@ pub view Warnings(machine: Standing) {
   for failure in machine.unsigned + machine.unfixed {
     <FailureAlert failure={failure} report="/machines/{machine.id}/failures/{failure.number}"/>
   }
-  for tray in machine.overlooked {
-    <OverlookedAlert tray={tray} screen="/machines/{machine.id}/trays/{tray.number}"/>
+  for tray in machine.own_warnings {
+    <OwnWarningAlert tray={tray} screen="/machines/{machine.id}/trays/{tray.number}"/>
   }
 }
 
-pub view OverlookedAlert(tray: Overlooked, screen: Href? = none) {
+pub view OwnWarningAlert(tray: OwnWarning, screen: Href? = none) {
   <div class="alert danger">
     <div>
       <p>"Found during tray {tray.number}'s cancelled booking: {tray.faults.join("; ")}"</p>

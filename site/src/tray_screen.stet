@@ -9,7 +9,7 @@ import ./cancel_booking { CancelBookingDialog }
 import ./correct_tray { CorrectionDialog }
 import ./shell { Shell }
 import ./sign_off_tray { SignOffTrayDialog }
-import ./standing { FailureRecord, OverlookedAlert }
+import ./standing { FailureRecord, OwnWarningAlert }
 import ./tray_row { StageBadge }
 import ./words
 
@@ -33,7 +33,7 @@ view TrayScreen(id: Text, number: Int) at "/machines/{id}/trays/{number}" in She
         <Icon name={icons.x}/>"Strike out"
       </button>
     }
-    if @tray.booked is some(booked) {
+    if @tray.to_cancel is some(booked) {
       <button class="ghost" on.click={@cancelling = booked}>
         <Icon name={icons.undo_2}/>"Cancel booking"
       </button>
@@ -54,7 +54,7 @@ view TrayScreen(id: Text, number: Int) at "/machines/{id}/trays/{number}" in She
   for failure in @tray.listed_by {
     <FailureRecord failure={failure} report="/machines/{id}/failures/{failure.number}"/>
   }
-  if @tray.overlooked is some(warning) { <OverlookedAlert tray={warning}/> }
+  if @tray.own_warning is some(warning) { <OwnWarningAlert tray={warning}/> }
   <ol class="story">
     for i, happened in @tray.events key i { <EventRow happened={happened}/> }
   </ol>

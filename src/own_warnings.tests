@@ -1,4 +1,4 @@
-// A failure overlooks a tray that's booked in. If that booking is cancelled, the floor asks for it.
+// No failure lists a tray that's booked in. If that booking is cancelled, it gets its own warning.
 import tasks
 import test_tabs { css }
 import extra/data_table { Query }
@@ -36,7 +36,7 @@ fn warnings_at(shop: Shop, address: Str) -> List<Text> {
   shop.ann.open_tab(address).texts(css(".alert.danger p"))
 }
 
-test "a tray is asked for if its machine failed during its cancelled booking" {
+test "a tray gets its own warning if its machine failed during its cancelled booking" {
   play(() => {
     shop = a_forgotten_tray()
     asking: List<Text> = [
@@ -171,7 +171,7 @@ test "a tray's sign-off outlasts a cancelled booking, but doesn't answer a failu
     book_trays(shop, [2])
     for fault in [Text("Length"), "LENGTH", "Thread"] { fail_tray(shop, 2, fault: fault) }
     cancel_booking(shop, 2)
-    expect lathe_now(shop).overlooked == [Overlooked { number: 2, faults: ["Length", "Thread"] }]
+    expect lathe_now(shop).own_warnings == [OwnWarning { number: 2, faults: ["Length", "Thread"] }]
   })
 }
 
@@ -186,7 +186,8 @@ test "signing off a tray leaves its lists asking for it, and takes its place in 
     expect try_signing_off(shop, 5) == ""
     wait(1m)
     fail_tray(shop, 5, fault: "Thread")
-    expect lathe_now(shop).overlooked.is_empty() and floor_says(shop)[2] == "Fetch back trays 5–6."
+    expect lathe_now(shop).own_warnings.is_empty()
+      and floor_says(shop)[2] == "Fetch back trays 5–6."
     tab = shop.ann.open_tab("/machines/{shop.lathe}/trays/5")
     expect tab.texts(css("h1")) == ["Tray 5 To fetch back"]
     expect tab.texts(css(".story p"))[3..] == [
