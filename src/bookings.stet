@@ -4,7 +4,7 @@ import calls { Seen }
 import server/backend { Tx }
 import ./access
 import ./fetching
-import ./fetching { is_out_on, Out }
+import ./fetching { is_out_on_list, OutTray }
 import ./invariants { booking_keeps_rows_valid, cancelling_keeps_rows_valid, is_valid }
 import ./own_warnings { is_warned_for }
 import ./passes
@@ -18,7 +18,7 @@ import ./verdicts { has_same_counts }
 // since then, it has another `first_list`.
 pub data Arrival { key number: Int, parts: Int, first_list: Int }
 
-pub fn arrival(number: Int, out: Out) -> Arrival {
+pub fn arrival(number: Int, out: OutTray) -> Arrival {
   Arrival { number, parts: out.parts, first_list: out.first_list }
 }
 
@@ -53,7 +53,7 @@ export mutation book_in(edit db: State, edit tx: Tx, machine_id: Text, seen: See
     if is_valid(db) { listed_after_its_check(db, machine_id) }
   }
 
-  out = fetching.among(db, machine_id, seen.value.map(it => it.number))
+  out = fetching.out_trays(db, machine_id, seen.value.map(it => it.number))
   for done, it in seen.value {
     invariant every earlier in seen.value[..done] {
       out.get(earlier.number) is some(its) and earlier == arrival(earlier.number, its)
@@ -84,7 +84,13 @@ export mutation book_in(edit db: State, edit tx: Tx, machine_id: Text, seen: See
 }
 
 // Being held by the earliest failure, a tray's sorter is told of the later ones' faults too.
-fn hold_again(edit trays: Trays, id: Text, out: Map<Int, Out>, made: Stamp, checks_before: Int) {
+fn hold_again(
+  edit trays: Trays,
+  id: Text,
+  out: Map<Int, OutTray>,
+  made: Stamp,
+  checks_before: Int,
+) {
   claim are_booked(old trays, trays, id, out, made, checks_before)
   claim has_same_counts(trays, old trays)
 
@@ -134,7 +140,7 @@ export mutation cancel(edit db: State, edit tx: Tx, seen: Seen<Booked>, note: Re
   claim if succeeds and is_valid(old db) and held is some(was) {
     left = was.bookings[was.bookings.size - 1].ended.parts_released()
     db.trays.row(key)?.parts_released() == left and every failure: Int {
-      is_out_on(db, key.0, failure, key.1)
+      is_out_on_list(db, key.0, failure, key.1)
         == (is_listed(old db, key.0, failure, key.1)
           and left > 0
           and every i in 0..was.bookings.size - 1 { was.bookings[i].checks_before < failure })
@@ -210,7 +216,7 @@ pub spec fn are_booked(
   before: Trays,
   after: Trays,
   id: Text,
-  out: Map<Int, Out>,
+  out: Map<Int, OutTray>,
   made: Stamp,
   checks_before: Int,
 ) -> Bool {
@@ -223,7 +229,13 @@ pub spec fn are_booked(
   }
 }
 
-spec fn is_booked(before: Tray?, after: Tray?, out: Out, made: Stamp, checks_before: Int) -> Bool {
+spec fn is_booked(
+  before: Tray?,
+  after: Tray?,
+  out: OutTray,
+  made: Stamp,
+  checks_before: Int,
+) -> Bool {
   (some(was), some(tray)) = (before, after) else return false
   tray.status == :held(out.first_list)
     and tray.parts == out.parts
@@ -255,9 +267,9 @@ pub spec fn is_cancelled(before: Tray?, after: Tray?, checks_before: Int) -> Boo
 
 // The tray is out with these parts, and no earlier list has it out.
 spec fn is_out_as(db: State, id: Text, seen: Arrival) -> Bool {
-  is_out_on(db, id, seen.first_list, seen.number)
+  is_out_on_list(db, id, seen.first_list, seen.number)
     and db.trays.row((id, seen.number))?.parts_released() == seen.parts
     and every failure: Int {
-      failure >= seen.first_list or not is_out_on(db, id, failure, seen.number)
+      failure >= seen.first_list or not is_out_on_list(db, id, failure, seen.number)
     }
 }

@@ -135,12 +135,12 @@ export mutation record_failure(
 
   was_released = status.is_released()
   number = db.checks.count_under(machine_id) + 1
-  var recalled = recalls.trays_for(db, machine_id, tray, note)
+  var recalled = recalls.sorted_trays_to_list(db, machine_id, tray, note)
   if not was_released {
     recalled.append(passes.let_through(db, machine_id, number, tray))
   }
 
-  restarted = new_faults.trays_for(db, machine_id, note)
+  restarted = new_faults.claimed_trays_to_mark(db, machine_id, note)
   new_faults.mark(edit db.new_faults, machine_id, restarted, number)
   verdicts.hold_all(edit db.trays, machine_id, number)
   db.checks.insert((machine_id, number), Check {

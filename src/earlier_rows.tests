@@ -41,8 +41,8 @@ test "an old sorted tray counts as sorted for the faults that were known when it
   )
 
   expect has_valid_rows(db)
-  expect recalls.trays_for(db, "m", 1, each("Bore", "Burr")).is_empty()
-  expect recalls.trays_for(db, "m", 1, "Crack") == [2]
+  expect recalls.sorted_trays_to_list(db, "m", 1, each("Bore", "Burr")).is_empty()
+  expect recalls.sorted_trays_to_list(db, "m", 1, "Crack") == [2]
 
   // The failure that first found the crack keeps its list.
   expect passes.to_fetch_back(db, "m", 3).is_empty()
@@ -68,7 +68,7 @@ test "the trays on a list that was saved before there were bookings are out" {
 
   db.fixes.put(("m", 2), remark)
   expect has_valid_rows(db)
-  out = fetching.among(db, "m", [1, 2, 3, 4, 5, 6, 7, 8])
+  out = fetching.out_trays(db, "m", [1, 2, 3, 4, 5, 6, 7, 8])
   expect out.keys() == [3, 4, 5, 6] and out.values().map(it => it.parts) == [90, 90, 100, 100]
 }
 
@@ -96,8 +96,8 @@ test "counts that an earlier build kept through a new fault stay until the next 
   sorting = Sorting { failure: 1, sorter: stamp, counts: Counts { good: 90, rejected: 5 } }
   db = saved([:claimed(sorting)], [failure(1, "Burr"), failure(1, "Crack")])
   expect has_valid_rows(db) and new_faults.counts_so_far(db, ("m", 1), sorting) == sorting.counts
-  expect new_faults.trays_for(db, "m", "Crack").is_empty()
-  expect new_faults.trays_for(db, "m", "Bore") == [1]
+  expect new_faults.claimed_trays_to_mark(db, "m", "Crack").is_empty()
+  expect new_faults.claimed_trays_to_mark(db, "m", "Bore") == [1]
 }
 
 test "two people keep names that an earlier build took to be different" {

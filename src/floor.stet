@@ -6,7 +6,7 @@ import ./account { Signature, SignedNote }
 import ./faults
 import ./faults { awaits_fix }
 import ./fetching
-import ./fetching { is_away, is_out_on, Out, out_if_away }
+import ./fetching { is_out_if_listed, is_out_on_list, OutTray, lists_and_whereabouts_decide }
 import ./invariants { is_valid }
 import ./own_warnings
 import ./own_warnings { has_every_tray, has_own_warning, OwnWarning }
@@ -181,18 +181,19 @@ pub fn failures(db: State, id: Str, numbers: [Int]) -> List<Failure> {
   }
 
   lists = numbers.map(number => (number, passes.to_fetch_back(db, id, number)))
-  left = fetching.departures(db, id, lists.flat_map(list => list.1))
+  left = fetching.whereabouts_by_number(db, id, lists.flat_map(list => list.1))
   proof {
     if is_valid(db) {
       listed = lists.flat_map(list => list.1)
-      out_if_away(db, id, listed, left)
+      lists_and_whereabouts_decide(db, id, listed, left)
       prove every list in lists {
         every tray in list.1 { listed.has(tray) }
       }
 
       prove every list in lists {
         every tray: Int {
-          is_out_on(db, id, list.0, tray) == (list.1.has(tray) and is_away(left.get(tray), list.0))
+          is_out_on_list(db, id, list.0, tray)
+            == (list.1.has(tray) and is_out_if_listed(left.get(tray), list.0))
         }
       }
     }
@@ -273,7 +274,7 @@ fn numbers_to_fetch(shown: [Failure], warnings: [OwnWarning]) -> List<Int> {
 }
 
 fn marked_tiles(db: State, id: Text, rows: [(TrayKey, Tray)]) -> List<Tile> {
-  out = fetching.among(db, id, rows.map(row => row.0.1))
+  out = fetching.out_trays(db, id, rows.map(row => row.0.1))
   tiles(rows).map(tile => match out.get(tile.number) {
     some(found) => Tile { ..tile, parts: found.parts, stage: stage_while(found) }
     none => tile
@@ -289,11 +290,11 @@ fn tiles(rows: [(TrayKey, Tray)]) -> List<Tile> {
   })
 }
 
-pub fn stage_now(status: Status, out: Out?) -> Stage {
+pub fn stage_now(status: Status, out: OutTray?) -> Stage {
   if out is some(found) { stage_while(found) } else { stage_of(status) }
 }
 
-fn stage_while(out: Out) -> Stage {
+fn stage_while(out: OutTray) -> Stage {
   if out.is_signed_off { :signed_off } else { :to_fetch }
 }
 
@@ -339,7 +340,7 @@ spec fn has_all_to_fetch(db: State, id: Text, shown: [Tile]) -> Bool {
   (every number: Int {
     shown.any(tile => tile.number == number)
       == (has_own_warning(db, id, number) or any failure: Int {
-        is_out_on(db, id, failure, number) and db.sign_offs.row((id, failure)) is none
+        is_out_on_list(db, id, failure, number) and db.sign_offs.row((id, failure)) is none
       })
   })
     and (every tile in shown {
@@ -378,7 +379,7 @@ spec fn has_just(db: State, id: Text, shown: [Tile], stages: [Stage]) -> Bool {
 pub spec fn has_whole_list(db: State, id: Text, shown: Failure) -> Bool {
   shown.sign_off?.note == db.sign_offs.row((id, shown.number))?.note and every tray: Int {
     shown.fetch_back.has(tray) == is_listed(db, id, shown.number, tray)
-      and shown.out.has(tray) == is_out_on(db, id, shown.number, tray)
+      and shown.out.has(tray) == is_out_on_list(db, id, shown.number, tray)
   }
 }
 

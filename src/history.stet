@@ -8,7 +8,7 @@ import server/backend { User }
 import ./access
 import ./account { signature, Signature }
 import ./fetching
-import ./fetching { Out }
+import ./fetching { OutTray }
 import ./floor { Stage }
 import ./records { CheckKey, Verdict }
 import ./state { State }
@@ -35,12 +35,12 @@ export query trays(_: User, db: State, machine_id: Text, query: Query) -> Server
 
     // Which trays are out only matters here if some stages are left out.
     all_out =
-      fetching.among(db, machine_id, if wanted.stages == Stage.all { [] } else { numbers[..] })
+      fetching.out_trays(db, machine_id, if wanted.stages == Stage.all { [] } else { numbers[..] })
     numbers.retain(it => wanted.matches(tray_line(db, machine_id, it, all_out.get(it))))
   }
 
   page = query.page_of(numbers)
-  out = fetching.among(db, machine_id, page.rows)
+  out = fetching.out_trays(db, machine_id, page.rows)
   ServerPage {
     rows: page.rows.map(it => tray_line(db, machine_id, it, out.get(it))),
     total: page.total,
@@ -75,7 +75,7 @@ fn Wanted.matches(self, line: TrayLine) -> Bool {
   @words.all(word => text_search.contains("{line.part} {line.logged.by}", word))
 }
 
-fn tray_line(db: State, machine_id: Str, number: Int, out: Out?) -> TrayLine {
+fn tray_line(db: State, machine_id: Str, number: Int, out: OutTray?) -> TrayLine {
   tray = access.tray(db, machine_id, number)
   sortings = tray.sortings()
   TrayLine {

@@ -3,7 +3,7 @@
 // screens are sent may take it as given.
 import server/store { Indexes, InMemory, Table }
 import ./bookings { are_booked, is_cancelled }
-import ./fetching { may_book, Out }
+import ./fetching { may_book, OutTray }
 import ./passes { casts_doubt, doubt_undoes_pass, had_come_back, has_no_pass, is_in_doubt }
 import ./records { Check, CheckKey, Machine, Stamp, Status, TrayKey, Verdict }
 import ./state { State, Trays }

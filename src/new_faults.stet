@@ -14,7 +14,7 @@ pub fn counts_so_far(db: State, key: TrayKey, sorting: Sorting) -> Counts {
 }
 
 // The claimed trays that this fault would be new to, if it were found now.
-pub fn trays_for(db: State, id: Text, fault: Str) -> List<Int> {
+pub fn claimed_trays_to_mark(db: State, id: Text, fault: Str) -> List<Int> {
   claim if is_valid(db) {
     every number: Int {
       result.has(number) == must_start_again(db, (id, number), fault)

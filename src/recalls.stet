@@ -19,7 +19,7 @@ fn SortedTray.was_sorted_for(self, failure: Int) -> Bool {
 }
 
 // The sorted trays to call back if this fault is found in the measured tray now, in order.
-pub fn trays_for(db: State, id: Text, measured: Int, fault: Str) -> List<Int> {
+pub fn sorted_trays_to_list(db: State, id: Text, measured: Int, fault: Str) -> List<Int> {
   claim if is_valid(db) and db.trays.row((id, measured)) is not none {
     every tray: Int {
       result.has(tray) == must_come_back(db, id, measured, fault, tray)

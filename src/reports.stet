@@ -136,7 +136,7 @@ fn listed_lines(db: State, id: Text, failure: Failure) -> (List<Line>, Tally) {
       and adds_up(result.1)
   }
 
-  out = fetching.among(db, id, failure.out)
+  out = fetching.out_trays(db, id, failure.out)
   var lines = List<Line>(), tally = Tally {}
   for done, number in failure.fetch_back {
     invariant lines.map(line => line.number) == failure.fetch_back[..done]

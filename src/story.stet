@@ -74,7 +74,7 @@ export query of_tray(user: User, db: State, machine_id: Text, number: Int) -> St
 
   machine = access.machine(db, machine_id)
   tray = access.tray(db, machine_id, number)
-  out = fetching.among(db, machine_id, [number]).get(number)
+  out = fetching.out_trays(db, machine_id, [number]).get(number)
   booked = Booked { machine_id, number, times_booked: tray.times_booked() }
   warning = own_warnings.of_tray(db, (machine_id, number), tray)
   Story {

@@ -135,7 +135,7 @@ pub proof fn booking_keeps_rows_valid(
   before: State,
   after: State,
   id: Text,
-  out: Map<Int, Out>,
+  out: Map<Int, OutTray>,
   made: Stamp,
 ) {
   require id.size <= Size.max_items() and identical(after, State { ..before, trays: after.trays })
