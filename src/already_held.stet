@@ -1,7 +1,7 @@
 // The trays that were already held when a failure was recorded. They're sorted for its fault too,
 // but it's other reports that count them.
-import ./floor
-import ./floor { Finding }
+import ./findings
+import ./findings { Finding }
 import ./passes
 import ./records { Stay, Tray }
 import ./state { State }
@@ -80,7 +80,7 @@ fn reports_counting(db: State, id: Text, held: [Holding]) -> List<Finding> {
   numbers.map(number => {
     check =
       db.checks.get((id, number)) else panic("a tray is held or listed by a check that exists")
-    floor.finding(db, number, check)
+    findings.finding(db, number, check)
   })
 }
 

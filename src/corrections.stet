@@ -2,15 +2,15 @@
 import calls { Seen }
 import server/backend { Tx }
 import ./access
-import ./floor { Stage }
 import ./records { Contents, most_recounts_while_waiting, Reason, Recount, Remark, Tray }
+import ./stages { Stage, stage_of }
 import ./state { stamp, State }
 
 // A tray as someone saw it when they chose to correct it.
 pub data Subject { machine_id: Text, number: Int, parts: Int, stage: Stage }
 
 pub fn subject(machine_id: Str, number: Int, tray: Tray) -> Subject {
-  Subject { machine_id, number, parts: tray.parts, stage: floor.stage_of(tray.status) }
+  Subject { machine_id, number, parts: tray.parts, stage: stage_of(tray.status) }
 }
 
 export mutation recount(

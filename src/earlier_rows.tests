@@ -2,7 +2,7 @@
 import ./account
 import ./already_held
 import ./fetching
-import ./floor
+import ./findings
 import ./invariants { has_valid_rows }
 import ./new_faults
 import ./own_warnings { OwnWarning }
@@ -52,8 +52,8 @@ test "an old failure on a struck-out tray stays, lists nothing and undoes no pas
   pass = Check { tray: 3, verdict: :passed, note: "", made: stamp }
   db = saved([:passed(1), :struck_out(remark), :passed(1)], [pass, failure(2, "Bore")])
   expect has_valid_rows(db)
-  expect floor.failure(db, "m", 2).fetch_back.is_empty()
-  expect floor.last_good_before(db, "m", 3, 4)?.tray == 3
+  expect findings.failure(db, "m", 2).fetch_back.is_empty()
+  expect findings.last_good_before(db, "m", 3, 4)?.tray == 3
 }
 
 test "the trays on a list that was saved before there were bookings are out" {

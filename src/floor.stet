@@ -2,45 +2,27 @@
 import json { Json }
 import server/backend { User }
 import ./access
-import ./account { Signature, SignedNote }
 import ./faults
 import ./faults { awaits_fix }
 import ./fetching
-import ./fetching { is_out_if_listed, is_out_on_list, OutTray, lists_and_whereabouts_decide }
+import ./fetching { is_out_on_list }
+import ./findings
+import ./findings { Failure, Finding, has_whole_list }
 import ./invariants { is_valid }
 import ./own_warnings
 import ./own_warnings { has_every_tray, has_own_warning, OwnWarning }
-import ./passes
 import ./passes { is_last_good, is_listed, listed_after_its_check }
-import ./records { Check, Machine, Setup, Status, Tray, TrayKey }
+import ./records { Machine, Setup, Tray, TrayKey }
+import ./stages { Stage, stage_of, stage_while }
 import ./state { State }
 import ./trays { NextTray }
 
 part proofs/floor
 
-// A tray's status, without its details. One that's out is `to_fetch` until its lists are signed
-// off, and any warning of its own.
-pub type Stage = waiting | passed | held | claimed | sorted | to_fetch | signed_off | struck_out
-
 // A tray, as it's drawn in a row of them. If it's out, its parts are those that left.
 pub data Tile { key number: Int, parts: Int, stage: Stage, logged_at: Moment }
 
 pub type Condition = stopped | first_check_due | check_due | running | retired
-
-// One of a machine's checks, and the tray that it measured.
-pub data Finding { number: Int, tray: Int, note: Text, made: Signature }
-
-// A failure as every screen warns of it. `fetch_back` has the released trays that it lists, and
-// `out` those of them that it still has out.
-pub data Failure {
-  key number: Int,
-  tray: Int,
-  note: Text,
-  made: Signature,
-  fetch_back: List<Int>,
-  out: List<Int>,
-  sign_off: SignedNote?,
-}
 
 // `waiting` is the machine's unchecked work, and `latest` is its last few trays. Each list has the
 // oldest first. `unfixed` has each failure since the last fix, and the next fix ends them all.
@@ -96,12 +78,12 @@ fn standing(db: State, id: Str, machine: Machine) -> Standing {
     succeeds and is_true_to_rows(db, result)
   }
 
-  waiting = waiting_tiles(db, id)
+  waiting = work_tiles(db, id, :unchecked)
   newest_first = db.trays.all().under(id).reversed().limit(latest_count).to_list()
   next = trays.next_tray(db, id, machine)
   awaiting_fix = faults.awaiting_fix(db, id, machine)
-  unfixed = failures(db, id, awaiting_fix)
-  unsigned = failures(db, id, open_lists(db, id, awaiting_fix))
+  unfixed = findings.failures(db, id, awaiting_fix)
+  unsigned = findings.failures(db, id, open_lists(db, id, awaiting_fix))
   warnings = own_warnings.on_machine(db, id)
   Standing {
     id,
@@ -109,10 +91,10 @@ fn standing(db: State, id: Str, machine: Machine) -> Standing {
     condition: condition(machine, waiting.size, is_proven(db, id, machine)),
     next,
     waiting,
-    held: held_tiles(db, id),
+    held: work_tiles(db, id, :to_sort),
     to_fetch: tiles_to_fetch(db, id, unsigned + unfixed, warnings),
     latest: marked_tiles(db, id, newest_first.reversed()),
-    last_good: last_good_before(db, id, db.checks.count_under(id) + 1, next.number),
+    last_good: findings.last_good_before(db, id, db.checks.count_under(id) + 1, next.number),
     unfixed,
     unsigned,
     own_warnings: warnings,
@@ -147,88 +129,23 @@ fn is_proven(db: State, id: Str, machine: Machine) -> Bool {
     and db.trays.get((id, latest.tray))?.part == machine.setup.part
 }
 
-// The highest tray below `tray` whose pass still stood when check number `check` was recorded.
-pub fn last_good_before(db: State, id: Str, check: Int, tray: Int) -> Finding? {
-  claim succeeds and (not is_valid(db) or is_last_good(db, id, check, tray, result?.tray))
-
-  number = try passes.last_good(db, id, check, tray)
-  finding(db, number, access.check(db, id, number))
+// A machine's unreleased trays are of two kinds, and each has an index.
+table Work  | stages: List<Stage> {
+  unchecked | [:waiting]
+  to_sort   | [:held, :claimed]
 }
 
-pub fn finding(db: State, number: Int, check: Check) -> Finding {
-  Finding { number, tray: check.tray, note: check.note, made: account.signature(db, check.made) }
-}
+fn work_tiles(db: State, id: Text, work: Work) -> List<Tile> {
+  claim has_just(db, id, result, work.stages)
 
-pub fn failure(db: State, id: Str, number: Int) -> Failure {
-  claim succeeds == (db.checks.row((id, number)) is not none)
-  claim if succeeds {
-    result.number == number and (not is_valid(db) or has_whole_list(db, id, result))
+  rows = match work {
+    :unchecked => db.trays.all_with_key(it => it.waiting, id).to_list()
+    :to_sort => db.trays.all_with_key(it => it.held, id).to_list()
   }
 
-  _ = access.check(db, id, number)
-  failures(db, id, [number])[0]
-}
-
-pub fn failures(db: State, id: Str, numbers: [Int]) -> List<Failure> {
-  claim if every number in numbers { db.checks.row((id, number)) is not none } { succeeds }
-  claim if succeeds { result.last()?.number == numbers.last() }
-  claim if succeeds {
-    every number: Int { result.any(it => it.number == number) == numbers.has(number) }
-  }
-
-  claim if succeeds and is_valid(db) {
-    every it in result { has_whole_list(db, id, it) }
-  }
-
-  lists = numbers.map(number => (number, passes.to_fetch_back(db, id, number)))
-  left = fetching.whereabouts_by_number(db, id, lists.flat_map(list => list.1))
-  proof {
-    if is_valid(db) {
-      listed = lists.flat_map(list => list.1)
-      lists_and_whereabouts_decide(db, id, listed, left)
-      prove every list in lists {
-        every tray in list.1 { listed.has(tray) }
-      }
-
-      prove every list in lists {
-        every tray: Int {
-          is_out_on_list(db, id, list.0, tray)
-            == (list.1.has(tray) and is_out_if_listed(left.get(tray), list.0))
-        }
-      }
-    }
-  }
-
-  lists.map(((number, fetch_back)) => {
-    Finding { tray, note, made, .. } = finding(db, number, access.check(db, id, number))
-    out = fetching.still_out(number, fetch_back, left)
-    sign_off = db.sign_offs.get((id, number)).map(remark => account.signed_note(db, remark))
-    Failure { number, tray, note, made, fetch_back, out, sign_off }
-  })
-}
-
-fn waiting_tiles(db: State, id: Text) -> List<Tile> {
-  claim has_just(db, id, result, [Stage.waiting])
-
-  rows = db.trays.all_with_key(it => it.waiting, id).to_list()
   prove every number: Int {
     rows.map(row => row.0).has((id, number))
-      == (db.trays.row((id, number)) is some(tray) and [Stage.waiting].has(stage_of(tray.status)))
-  }
-
-  prove every row in rows { row.0.0 == id and db.trays.row(row.0) == row.1 }
-  prove every i in 1..rows.size { rows[i - 1].0.1 < rows[i].0.1 }
-  tiles(rows)
-}
-
-fn held_tiles(db: State, id: Text) -> List<Tile> {
-  claim has_just(db, id, result, [Stage.held, :claimed])
-
-  rows = db.trays.all_with_key(it => it.held, id).to_list()
-  prove every number: Int {
-    rows.map(row => row.0).has((id, number))
-      == (db.trays.row((id, number)) is some(tray)
-        and [Stage.held, :claimed].has(stage_of(tray.status)))
+      == (db.trays.row((id, number)) is some(tray) and work.stages.has(stage_of(tray.status)))
   }
 
   prove every row in rows { row.0.0 == id and db.trays.row(row.0) == row.1 }
@@ -288,23 +205,6 @@ fn tiles(rows: [(TrayKey, Tray)]) -> List<Tile> {
     stage: stage_of(tray.status),
     logged_at: tray.logged.at,
   })
-}
-
-pub fn stage_now(status: Status, out: OutTray?) -> Stage {
-  if out is some(found) { stage_while(found) } else { stage_of(status) }
-}
-
-fn stage_while(out: OutTray) -> Stage {
-  if out.is_signed_off { :signed_off } else { :to_fetch }
-}
-
-pub table stage_of(status: Status) -> Stage {
-  :waiting       => :waiting
-  :passed(_)     => :passed
-  :held(_)       => :held
-  :claimed(_)    => :claimed
-  :sorted(_)     => :sorted
-  :struck_out(_) => :struck_out
 }
 
 // ## What's proved
@@ -373,14 +273,6 @@ spec fn has_just(db: State, id: Text, shown: [Tile], stages: [Stage]) -> Bool {
   })
     and (every tile in shown { db.trays.row((id, tile.number))?.parts == tile.parts })
     and every i in 1..shown.size { shown[i - 1].number < shown[i].number }
-}
-
-// It has the whole list and those of its trays that are out, and a sign-off just if that has one.
-pub spec fn has_whole_list(db: State, id: Text, shown: Failure) -> Bool {
-  shown.sign_off?.note == db.sign_offs.row((id, shown.number))?.note and every tray: Int {
-    shown.fetch_back.has(tray) == is_listed(db, id, shown.number, tray)
-      and shown.out.has(tray) == is_out_on_list(db, id, shown.number, tray)
-  }
 }
 
 // So the parts on those tiles add up to all that the machine has at those stages.

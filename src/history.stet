@@ -9,8 +9,8 @@ import ./access
 import ./account { signature, Signature }
 import ./fetching
 import ./fetching { OutTray }
-import ./floor { Stage }
 import ./records { CheckKey, Verdict }
+import ./stages { Stage, stage_now }
 import ./state { State }
 
 // A tray as it is now. `rejected` adds up all its sortings, once it has had one.
@@ -80,7 +80,7 @@ fn tray_line(db: State, machine_id: Str, number: Int, out: OutTray?) -> TrayLine
   sortings = tray.sortings()
   TrayLine {
     number,
-    stage: floor.stage_now(tray.status, out),
+    stage: stage_now(tray.status, out),
     part: tray.part,
     parts: tray.parts,
     rejected: if sortings.is_empty() { none } else { sortings.sum(it => Int(it.counts.rejected)) },

@@ -4,7 +4,8 @@ import ./access
 import ./account
 import ./faults
 import ./faults { tells_of_every_fault }
-import ./floor { Finding }
+import ./findings
+import ./findings { Finding }
 import ./invariants { is_valid, stays_name_checks }
 import ./new_faults
 import ./records { Tray, TrayKey }
@@ -68,7 +69,7 @@ export query open(user: User, db: State) -> List<Hold> {
           or holds.any(hold => hold.machine_id == machine_id and hold.failure.number == other)
       }
 
-      failure = floor.finding(db, number, access.check(db, machine_id, number))
+      failure = findings.finding(db, number, access.check(db, machine_id, number))
       look_for = faults.to_look_for(db, machine_id, number)
       holds.push(Hold { machine_id, machine: machine.setup.name, failure, look_for, jobs })
     }

@@ -9,7 +9,7 @@ import ./account { Signature }
 import ./bookings { Booked }
 import ./checks
 import ./corrections
-import ./floor { Condition, Stage }
+import ./floor { Condition }
 import ./history
 import ./jobs { Hold, Job }
 import ./machines
@@ -20,6 +20,7 @@ import ./reports { Tally }
 import ./shop { booking, faults_shown, logging, open_shop, releasing, setup_of, Shop, signing_off }
 import ./sign_offs
 import ./sorting { Claim, Entry, entry_of }
+import ./stages { Stage }
 import ./story
 
 type Move =

@@ -9,8 +9,8 @@ import ./main { play }
 import ./reports
 import ./shop {
   book_trays, booking, cancel_booking, change_part, fail_tray, fix_lathe, floor_says, job_lines,
-  lathe_now, log_trays, open_shop, pass_tray, refusal, Shop, sign_off_list, signing_off, sort_tray,
-  stages, the_recall, two_lists,
+  lathe_now, log_trays, open_shop, pass_tray, refusal, Shop, sign_off_list, signing_off, stages,
+  the_recall, two_lists,
 }
 import ./story
 

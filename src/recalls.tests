@@ -1,11 +1,10 @@
 // A failure calls back the sorted trays around it, unless they were sorted for its fault.
-import calls { Edit }
 import test_tabs { css }
 import server/scenarios { becomes_true, kill, start }
 import ../share/refusals { another_fault }
 import ./machines
 import ./main { play }
-import ./records { Counts, Setup }
+import ./records { Counts }
 import ./reports
 import ./shop {
   book_trays, change_part, fail_tray, fix_lathe, floor_says, job_lines, lathe_now, log_trays,

@@ -8,10 +8,12 @@ import ./already_held { AlreadyHeld, is_held_since_before }
 import ./bookings
 import ./bookings { Arrival }
 import ./fetching
-import ./floor { Failure, Finding, Stage }
+import ./findings
+import ./findings { Failure, Finding, has_whole_list }
 import ./invariants { is_valid }
 import ./passes { is_last_good, listed_after_its_check }
 import ./records { Counts, Stay, Tray }
+import ./stages { Stage, stage_now, stage_of }
 import ./state { State }
 import ./stays
 
@@ -59,7 +61,7 @@ export query of_failure(_: User, db: State, machine_id: Text, number: Int) -> Re
 
   claim if succeeds and is_valid(db) {
     result.failure.number == number
-      and floor.has_whole_list(db, machine_id, result.failure)
+      and has_whole_list(db, machine_id, result.failure)
       and db.checks.row((machine_id, number)) is some(saved)
       and is_last_good(db, machine_id, number, saved.tray, result.last_good?.tray)
   }
@@ -91,7 +93,7 @@ export query of_failure(_: User, db: State, machine_id: Text, number: Int) -> Re
 
   // If the machine failed again before it was fixed, the fix is saved under the later failure.
   fixes = db.fixes.all().under(machine_id).from((machine_id, number)).limit(1).values()
-  failure = floor.failure(db, machine_id, number)
+  failure = findings.failure(db, machine_id, number)
   proof {
     if is_valid(db) { listed_after_its_check(db, machine_id) }
   }
@@ -100,7 +102,7 @@ export query of_failure(_: User, db: State, machine_id: Text, number: Int) -> Re
   Report {
     machine: machine.setup.name,
     failure,
-    last_good: floor.last_good_before(db, machine_id, number, check.tray),
+    last_good: findings.last_good_before(db, machine_id, number, check.tray),
     fix: fixes.first().map(fix => signed_note(db, fix)),
     already_held: already_held.at(db, machine_id, number, check.made.at),
     trays: db.trays_held_by((machine_id, number)).map(it => held_line(db, machine_id, it)),
@@ -122,7 +124,7 @@ fn held_line(db: State, id: Text, number: Int) -> Line {
 
 fn line_for(number: Int, stay: Stay) -> Line {
   counts = if stay.status is :sorted(sorting) { some(sorting.counts) } else { none }
-  Line { number, stage: floor.stage_of(stay.status), parts: stay.parts, counts }
+  Line { number, stage: stage_of(stay.status), parts: stay.parts, counts }
 }
 
 fn listed_lines(db: State, id: Text, failure: Failure) -> (List<Line>, Tally) {
@@ -151,7 +153,7 @@ fn listed_lines(db: State, id: Text, failure: Failure) -> (List<Line>, Tally) {
     } else {
       found = out.get(number)
       arrival = found.map(it => bookings.arrival(number, it))
-      Line { number, stage: floor.stage_now(tray.status, found), parts: left, arrival }
+      Line { number, stage: stage_now(tray.status, found), parts: left, arrival }
     }
 
     lines.push(Line { ..line, left })

@@ -8,13 +8,15 @@ import ./bookings
 import ./bookings { Arrival, Booked }
 import ./corrections { Subject }
 import ./fetching
-import ./floor { Failure, Finding, Stage }
+import ./findings
+import ./findings { Failure, Finding, has_whole_list }
 import ./invariants { is_valid, stays_name_checks }
 import ./own_warnings
 import ./own_warnings { has_own_warning, is_true_to_checks, OwnWarning }
 import ./passes
 import ./passes { is_listed, listed_after_its_check }
-import ./records { Booking, Check, CheckKey, Counts, Recount, Remark, Status, Stay, Tray, TrayKey }
+import ./records { Booking, Check, CheckKey, Counts, Recount, Status, Tray, TrayKey }
+import ./stages { Stage, stage_now }
 import ./state { State }
 import ./stays
 import ./stays { Chapter }
@@ -24,7 +26,8 @@ pub type Happening =
   | recounted(was: Int, became: Int, note: Text)
   | passed(Finding)
   | held(Finding)
-  | failed_again(Finding)  // This tray was measured after a check had released it or held it.
+  // This tray was measured after a check had released it or held it.
+  | failed_again(Finding)
   | booked_in(parts: Int, cause: Finding)
   | cancelled(note: Text)
   | signed_off(note: Text)
@@ -79,7 +82,7 @@ export query of_tray(user: User, db: State, machine_id: Text, number: Int) -> St
   warning = own_warnings.of_tray(db, (machine_id, number), tray)
   Story {
     subject: corrections.subject(machine_id, number, tray),
-    stage: floor.stage_now(tray.status, out),
+    stage: stage_now(tray.status, out),
     machine: machine.setup.name,
     part: tray.part,
     events: events_of(db, (machine_id, number), tray),
@@ -114,7 +117,7 @@ fn failures_listing(db: State, key: TrayKey, tray: Tray) -> List<Failure> {
     }
   }
 
-  floor.failures(db, machine_id, listing)
+  findings.failures(db, machine_id, listing)
 }
 
 // The rows say which stay each thing belongs to, so only the order within one goes by the clock.
@@ -205,12 +208,12 @@ fn correcting(db: State, recount: Recount) -> Event {
 
 fn deciding_check(db: State, id: Str, status: Status) -> Finding? {
   number = try status.check_number()
-  floor.finding(db, number, access.check(db, id, number))
+  findings.finding(db, number, access.check(db, id, number))
 }
 
 fn failing(db: State, failures: [(CheckKey, Check)]) -> List<Event> {
   failures.map((((_, number), check)) => {
-    found = floor.finding(db, number, check)
+    found = findings.finding(db, number, check)
     Event { what: :failed_again(found), made: found.made }
   })
 }
@@ -232,5 +235,5 @@ fn closing(db: State, status: Status) -> List<Event> {
 spec fn has_every_warning(db: State, key: TrayKey, shown: [Failure]) -> Bool {
   (every number: Int {
     shown.any(failure => failure.number == number) == is_listed(db, key.0, number, key.1)
-  }) and every failure in shown { floor.has_whole_list(db, key.0, failure) }
+  }) and every failure in shown { has_whole_list(db, key.0, failure) }
 }

@@ -1,8 +1,8 @@
 // The tables of past trays and checks. The server sends each a page at a time, newest first.
 import locale
 import extra/data_table { Column, DataTable, FilterOption, Query }
-import ../../src/floor { Stage }
 import ../../src/history { CheckLine, TrayLine }
+import ../../src/stages { Stage }
 import ./tray_row { StageBadge }
 import ./words
 

@@ -2,7 +2,8 @@
 import calls
 import icons { Icon }
 import widgets/toasts
-import ../../src/floor { Failure, Standing }
+import ../../src/findings { Failure }
+import ../../src/floor { Standing }
 import ../../src/machines
 import ./form_dialog { FormButtons, FormDialog }
 import ./layout { Field }

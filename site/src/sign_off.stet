@@ -1,5 +1,5 @@
 // The dialog that signs off a failure's list of trays to fetch back.
-import ../../src/floor { Failure }
+import ../../src/findings { Failure }
 import ../../src/sign_offs
 import ./form_dialog { FormButtons, FormDialog }
 import ./layout { Field }

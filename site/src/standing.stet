@@ -1,6 +1,7 @@
 // The pieces that show where a machine stands, which several screens use.
 import widgets/relative_time { RelativeTime }
-import ../../src/floor { Condition, Failure, Finding, Standing, Tile }
+import ../../src/findings { Failure, Finding }
+import ../../src/floor { Condition, Standing, Tile }
 import ../../src/own_warnings { OwnWarning }
 import ./words
 

@@ -1,6 +1,7 @@
 // A machine's trays, drawn in the order that they were filled.
 import icons { Icon }
-import ../../src/floor { Stage, Tile }
+import ../../src/floor { Tile }
+import ../../src/stages { Stage }
 import ./words
 
 pub view TrayRow(machine_id: Str, tiles: [Tile], last_good: Int?) {

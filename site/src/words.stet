@@ -1,9 +1,10 @@
 // How the screens word amounts and states.
 import locale
 import ../../src/account { Signature }
-import ../../src/floor { Stage, Tile }
+import ../../src/floor { Tile }
 import ../../src/jobs { Job }
 import ../../src/records { Counts }
+import ../../src/stages { Stage }
 
 pub fn trays(count: Int) -> Text { counted(count, "tray", "trays") }
 pub fn parts(count: Int) -> Text { counted(count, "part", "parts") }
