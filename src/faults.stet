@@ -1,12 +1,11 @@
 // Which faults a held tray may have, and which of a machine's are still to be fixed.
-import ./access
 import ./invariants { is_valid }
 import ./names
 import ./records { CheckKey, Machine, Sorting }
 import ./state { State }
 
 // What this failure found, with any earlier one that hadn't been fixed by then, and any later one,
-// since that holds the same trays too. A fault that's found again keeps its first wording.
+// since that holds the same trays too.
 pub fn to_look_for(db: State, machine_id: Str, failure: Int) -> List<Text> {
   claim if is_valid(db) and db.checks.row((machine_id, failure)) is not none { succeeds }
   claim if succeeds and is_valid(db) and db.checks.row((machine_id, failure)) is not none {
@@ -18,22 +17,7 @@ pub fn to_look_for(db: State, machine_id: Str, failure: Int) -> List<Text> {
   }
 
   first = first_unfixed(db, machine_id, failure)
-  var notes = List<Text>(), keys = Set<Text>()
-  for number in first..db.checks.count_under(machine_id) + 1 {
-    invariant every earlier in first..number {
-      if db.checks.row((machine_id, earlier)) is some(found) and found.verdict is :failed {
-        keys.has(names.key(found.note))
-      }
-    }
-
-    invariant every key in keys { notes.any(note => names.key(note) == key) }
-    invariant every note in notes { is_unfixed_fault(db, machine_id, failure, note) }
-
-    check = access.check(db, machine_id, number)
-    if check.verdict is :failed and keys.add(names.key(check.note)) { notes.push(check.note) }
-  }
-
-  notes
+  found_by(db, machine_id, numbers_from(first, db.checks.count_under(machine_id)))
 }
 
 // Whether each of these faults is among those that were shown, however it's typed there.
@@ -105,28 +89,28 @@ pub fn failures_between(db: State, id: Str, after: Int, through: Int) -> List<In
   numbers
 }
 
-// What these failures found. A fault that's found again keeps its first wording.
-pub fn found_by(db: State, id: Str, failures: [Int]) -> List<Text> {
-  claim every number in failures {
-    db.checks.row((id, number)) is not some(check)
-      or result.any(note => names.key(note) == names.key(check.note))
+// What the failures among these checks found. Each fault is named once, in its first wording.
+pub fn found_by(db: State, id: Str, checks: [Int]) -> List<Text> {
+  claim every number in checks {
+    db.checks.row((id, number))?.verdict != :failed
+      or result.any(note => found_fault(db, id, number, note))
   }
 
-  claim every note in result {
-    failures.any(number => db.checks.row((id, number))?.note == note)
-  }
+  claim every note in result { checks.any(number => failed_with(db, id, number, note)) }
 
   var notes = List<Text>(), keys = Set<Text>()
-  for done, number in failures {
-    invariant every earlier in failures[..done] {
-      db.checks.row((id, earlier)) is not some(found) or keys.has(names.key(found.note))
+  for done, number in checks {
+    invariant every earlier in checks[..done] {
+      if db.checks.row((id, earlier)) is some(found) and found.verdict is :failed {
+        keys.has(names.key(found.note))
+      }
     }
 
     invariant every key in keys { notes.any(note => names.key(note) == key) }
-    invariant every note in notes { failures.any(it => db.checks.row((id, it))?.note == note) }
+    invariant every note in notes { checks.any(it => failed_with(db, id, it, note)) }
 
-    check = db.checks.get((id, number)) else panic("a failure's number is a check's")
-    if keys.add(names.key(check.note)) { notes.push(check.note) }
+    check = db.checks.get((id, number)) else panic("a machine's checks are numbered without gaps")
+    if check.verdict is :failed and keys.add(names.key(check.note)) { notes.push(check.note) }
   }
 
   notes
@@ -152,10 +136,15 @@ pub fn awaiting_fix(db: State, id: Str, machine: Machine) -> List<Int> {
   }
 
   if machine.stopped_by is none { return [] }
-  first = first_unfixed(db, id, latest)
-  numbers = List.filled_by(latest - first + 1, i => first + i)
-  prove every number in first..=latest { numbers[number - first] == number }
-  prove every number: Int { numbers.has(number) == (first <= number <= latest) }
+  numbers_from(first_unfixed(db, id, latest), latest)
+}
+
+fn numbers_from(first: Int, last: Int) -> List<Int> {
+  claim every number: Int { result.has(number) == (first <= number <= last) }
+  claim first > last or result.last() == last
+
+  numbers = List.filled_by(last - first + 1, i => first + i)
+  prove every number in first..=last { numbers[number - first] == number }
   numbers
 }
 
@@ -217,6 +206,11 @@ pub spec fn found_fault(db: State, id: Text, number: Int, fault: Text) -> Bool {
   db.checks.row((id, number)) is some(check)
     and check.verdict is :failed
     and names.key(check.note) == names.key(fault)
+}
+
+// The same, in these very words.
+spec fn failed_with(db: State, id: Text, number: Int, note: Text) -> Bool {
+  db.checks.row((id, number)) is some(check) and check.verdict is :failed and check.note == note
 }
 
 spec fn is_unfixed_fault(db: State, id: Text, failure: Int, note: Text) -> Bool {

@@ -84,17 +84,8 @@ export query if_failed(_: User, db: State, machine_id: Text, measured: Int) -> O
 
 fn faults_of(db: State, id: Text, trays: [SortedTray]) -> List<Text> {
   first = trays.flat_map(tray => tray.told.map(it => it.0)).min() else return []
-  var notes = List<Text>(), keys = Set<Text>()
-  for number in first..=db.checks.count_under(id) {
-    if db.checks.get((id, number)) is some(check)
-        and check.verdict is :failed
-        and trays.any(tray => tray.was_sorted_for(number))
-        and keys.add(names.key(check.note)) {
-      notes.push(check.note)
-    }
-  }
-
-  notes
+  since = faults.failures_between(db, id, first - 1, db.checks.count_under(id))
+  faults.found_by(db, id, since.filter(failure => trays.any(tray => tray.was_sorted_for(failure))))
 }
 
 // The sorted trays of the measured one's part that no good tray would separate from it. A part's

@@ -1,5 +1,5 @@
 // Claiming a held tray, counting it, and releasing it or handing it back.
-import calls { Edit, Seen }
+import calls { CallError, Edit, Seen }
 import server/backend { Tx }
 import ../share/refusals { another_fault }
 import ./access
@@ -70,7 +70,7 @@ export mutation save_counts(
   check_all_shown(db, machine_id, sorting.failure, looked_for.value)
   entry = change.over(entry_of(new_faults.counts_so_far(db, (machine_id, number), sorting)))
   counts = Counts { good: entry.good else 0, rejected: entry.rejected else 0 }
-  if counts.good + counts.rejected > tray.parts { check_adds_up(counts, tray.parts) }
+  if counts.good + counts.rejected > tray.parts { fail miscounted(counts, tray.parts) }
   db.trays.put((machine_id, number), Tray {
     ..tray,
     status: :claimed(Sorting { ..sorting, counts }),
@@ -134,11 +134,13 @@ spec fn is_sorter(user_id: Str, tray: Tray?) -> Bool {
 fn check_adds_up(counts: Counts, contents: Int) {
   claim succeeds == (counts.good + counts.rejected == contents)
 
+  if counts.good + counts.rejected != contents { fail miscounted(counts, contents) }
+}
+
+fn miscounted(counts: Counts, contents: Int) -> CallError {
   counted = counts.good + counts.rejected
-  if counted != contents {
-    mismatch = "That makes {counted.with_commas()}, but the tray has {contents.with_commas()}."
-    fail calls.invalid("{mismatch} Count again, or ask an inspector to correct its contents.")
-  }
+  mismatch = "That makes {counted.with_commas()}, but the tray has {contents.with_commas()}."
+  calls.invalid("{mismatch} Count again, or ask an inspector to correct its contents.")
 }
 
 // Whom someone saw sorting a tray, when they chose to hand it back.

@@ -43,7 +43,8 @@ pub view CountCard(hold: Hold, job: Job) {
       await Server.sorting.release(
         hold.machine_id, job.number, @decision.seen, counts,
       ) catch error {
-        fail reworded(error)
+        // Only a change in the faults stops a release, since it replaces any saved counts.
+        fail as_new_fault(error)
       }
 
       toasts.show("Released {tray}: {summary}.", kind: :success)
@@ -64,7 +65,8 @@ pub view CountCard(hold: Hold, job: Job) {
         _ = await Server.sorting.save_counts(
           hold.machine_id, job.number, @decision.seen, form,
         ) catch error {
-          fail if job.has_new_fault { reworded(error) } else { error }
+          // A save is also stopped if its sorter has saved other counts from another device.
+          fail if job.has_new_fault { as_new_fault(error) } else { error }
         }
 
         toasts.show("Counts saved. The tray stays held until they add up.")
@@ -107,7 +109,9 @@ pub view CountCard(hold: Hold, job: Job) {
   </form>
 }
 
-fn reworded(error: CallError) -> CallError {
+// The page stops a press, in general words, if what it was deciding on has changed. A sorter needs
+// to be told what to do about that.
+fn as_new_fault(error: CallError) -> CallError {
   if error.code == "changed_elsewhere" { calls.invalid(another_fault) } else { error }
 }
 
