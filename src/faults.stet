@@ -7,17 +7,21 @@ import ./state { State }
 // What this failure found, with any earlier one that hadn't been fixed by then, and any later one,
 // since that holds the same trays too.
 pub fn to_look_for(db: State, machine_id: Str, failure: Int) -> List<Text> {
-  claim if is_valid(db) and db.checks.row((machine_id, failure)) is not none { succeeds }
-  claim if succeeds and is_valid(db) and db.checks.row((machine_id, failure)) is not none {
+  claim if is_valid(db) and db.checks.row((machine_id, failure)) is not none {
     tells_of_every_fault(db, machine_id, failure, result)
   }
 
-  claim if succeeds {
-    every note in result { is_unfixed_fault(db, machine_id, failure, note) }
-  }
+  claim every note in result { is_unfixed_fault(db, machine_id, failure, note) }
 
   first = first_unfixed(db, machine_id, failure)
-  found_by(db, machine_id, numbers_from(first, db.checks.count_under(machine_id)))
+  checks = numbers_from(first, db.checks.count_under(machine_id))
+
+  // So `found_by` doesn't panic.
+  prove if is_valid(db) and db.checks.row((machine_id, failure)) is not none {
+    every number in checks { db.checks.row((machine_id, number)) is not none }
+  }
+
+  found_by(db, machine_id, checks)
 }
 
 // Whether each of these faults is among those that were shown, however it's typed there.
