@@ -1,8 +1,7 @@
 // The dialog that signs off a failure's list of trays to fetch back.
 import ../../src/findings { Failure }
 import ../../src/sign_offs
-import ./form_dialog { FormButtons, FormDialog }
-import ./layout { Field }
+import ./form_dialog { NoteDialog }
 import ./words
 
 pub view SignOffDialog(machine_id: Str, failure: Failure, on.close) {
@@ -12,19 +11,13 @@ pub view SignOffDialog(machine_id: Str, failure: Failure, on.close) {
     "The floor will stop asking for {words.numbered(failure.out)} over this failure."
   }
 
-  <FormDialog title="Sign off the list" on.close={on.close()}>
+  <NoteDialog
+    title="Sign off the list"
+    question="What became of the trays?"
+    save_label="Sign off"
+    on.save={await Server.sign_offs.sign_off(machine_id, failure.number, value)}
+    on.close={on.close()}
+  >
     <p>"{@effect} It can't be undone."</p>
-    <form
-      data-never-store=""
-      on.submit={
-        await Server.sign_offs.sign_off(machine_id, failure.number, form)
-        await on.close()
-      }
-    >
-      <Field label="What became of the trays?" name="note" autocomplete="off" required autofocus/>
-      <FormButtons on.cancel={on.close()}>
-        <button class="primary">"Sign off"</button>
-      </FormButtons>
-    </form>
-  </FormDialog>
+  </NoteDialog>
 }
