@@ -1,7 +1,7 @@
 import server/access_test { Customer }
 import server/scenarios { anonymous }
 import server/two_worlds
-import ./account { joined, signed_in }
+import ./account { signed_in }
 import ./main { play }
 import ./people { invited }
 
@@ -45,7 +45,8 @@ const not_for_inspectors = not_for_operators
 
 // This is called twice, on one server.
 fn set_up_users(name: Str) -> Customer {
-  (operator, signed_out, supervisor) = (joined(name), joined("old-{name}"), signed_in("admin"))
+  (operator, signed_out, supervisor) =
+    (invited(name).0, invited("old-{name}").0, signed_in("admin"))
   expect signed_out.post("/_calls/sign_out", "").status() == 204
   ((inspector, _), (leaver, leaver_id)) =
     (invited("inspector-{name}", :inspector), invited("left-{name}", :supervisor))

@@ -1,10 +1,8 @@
-// Joining, signing in, and a user's own account.
+// Signing in, and a user's own account.
 import calls { Edit }
 import error
 import server/backend { Password, Session, User }
-import ../share/joining { anyone_may_join }
 import ./access { Duty }
-import ./account_mail
 import ./names
 import ./records { Remark, Stamp }
 import ./roles { Role }
@@ -61,10 +59,9 @@ pub fn name_refusal(db: State, user_id: Str, name: Str) -> error.Sentence? {
   if names.sets_direction(name) { names.direction_refusal } else { none }
 }
 
-// The page calls this twice: the first call mails a code, and the second brings it. Without that, a
-// stranger could take someone's address, and be given their records by staff who go by it. The
-// function that's passed last runs in the transaction that adds the user. It can refuse them or
-// save rows.
+// A stranger mustn't be able to log or release trays, so a supervisor invites everyone. This only
+// tells a caller so. Without `session`, one whose session has ended would be told to sign in.
+// allow(unread): a request that names these fields has to be read before it can be refused.
 export mutation join(
   edit session: Session,
   name: UserName,
@@ -74,12 +71,7 @@ export mutation join(
 ) by anyone {
   safe to repeat
 
-  if not anyone_may_join { fail calls.forbidden("You need an invitation to join.") }
-  account_mail.check_can_send()
-  backend.sign_up_with_code(edit session, email, password, code, database, (draft, user) => {
-    if name_refusal(draft.state, user.id, name) is some(reason) { fail error.conflict(reason) }
-    draft.state.names.insert(user.id, name)
-  })
+  fail calls.forbidden("You need an invitation to join.")
 }
 
 export mutation sign_in(edit session: Session, email: Text, password: Password) by anyone {

@@ -1,54 +1,27 @@
-// Scenes get their users from `joined`, `signed_in` and `join_by_form`, and from people.tests.
+// Scenes get their users from `signed_in`, and from `invited` in people.tests.
 import test_tabs { BrowserTab, css, open_tab }
 import unicode
 import server/scenarios {
-  Checkpoint, Reply, TestClient, anonymous, as_user, becomes_true, checkpoint, last_as_reply, wait,
+  Checkpoint, TestClient, anonymous, as_user, becomes_true, checkpoint, last_as_reply, wait,
 }
 import ./main { play }
 import ./people { invited }
 
-// `Server.FILE.NAME(…)` makes the call that the page would. A client's `send` sends it and returns
-// the result, or fails as it would on the page. `post_call` returns the whole reply.
-pub fn joined(name: Str) -> TestClient {
-  if not anyone_may_join { return invited(name).0 }
-  since = checkpoint()
-  _ = post_join(name, none)
-  as_user(name).with_login(post_join(name, mailed_code(name, since)))
-}
-
-fn post_join(name: Str, code: Text?) -> Reply {
-  anonymous().post_call(Server.account.join(name, "{name}@example.com", "a-password", code))
-}
-
-// Returns the code in the newest mail to them, which starts with that or with a link that ends in
-// it.
+// Returns the code from the link that starts the newest mail to them.
 pub fn mailed_code(name: Str, since: Checkpoint) -> Text {
   to_them: Text = "MAIL {name.lower_ascii()}@example.com"
   expect becomes_true(20s, () => not since.outgoing_calls(to_them).is_empty())
   line = copy last_as_reply(since.outgoing_calls(to_them)).body.lines()[0]
-  Text(line.cut('#').1 else line)
+  Text(line.cut('#').1 else panic("the mail has no link"))
 }
 
+// `Server.FILE.NAME(…)` makes the call that the page would. A client's `send` sends it and returns
+// the result, or fails as it would on the page. `post_call` returns the whole reply.
+//
 // The settings in `play` add a supervisor, who is `signed_in("admin")`.
 pub fn signed_in(name: Str) -> TestClient {
   signing_in = Server.account.sign_in("{name}@example.com", "a-password")
   as_user(name).with_login(anonymous().post_call(signing_in))
-}
-
-pub fn join_by_form(tab: BrowserTab, name: Str) {
-  if not anyone_may_join {
-    _ = invited(name)
-    return sign_in_by_form(tab, name, "a-password")
-  }
-
-  tab.click("Create an account")
-  tab.type("Email", "{name}@example.com")
-  tab.type("Name", name)
-  tab.type("Password", "a-password")
-  since = checkpoint()
-  tab.click("Join")
-  tab.type("Code", mailed_code(name, since))
-  tab.click("Join")
 }
 
 pub fn sign_in_by_form(tab: BrowserTab, name: Str, password: Str) {
@@ -59,7 +32,7 @@ pub fn sign_in_by_form(tab: BrowserTab, name: Str, password: Str) {
 
 test "signing in takes the right password, which its owner can change" with scenarios, test_tabs {
   play(() => {
-    (_, tab) = (joined("ann"), open_tab("/"))
+    (_, tab) = (invited("ann"), open_tab("/"))
     sign_in_by_form(tab, "ann", "a-wrong-one")
     expect tab.is_visible("Those details don't match an account.")
     sign_in_by_form(tab, "ann", "a-password")
@@ -74,15 +47,17 @@ test "signing in takes the right password, which its owner can change" with scen
 test "nobody joins without an invitation, even with a code, and no mail is sent"
     with scenarios, test_tabs {
   play(() => {
+    signed_out = signed_in("admin")
+    expect signed_out.post("/_calls/sign_out", "").status() == 204
     (tab, since) = (open_tab("/"), checkpoint())
     expect tab.is_visible("If you're new here, ask your supervisor for an invitation.")
     expect tab.texts(css("button")) == ["Sign in"]
 
-    code: Text? = each(none, "k7qm-2x9d-ht4b")
-    joining = Server.account.join("bo", "bo@example.com", "a-password", code)
-    expect anonymous().send(joining) fails e
-      and e.kind is :forbidden
-      and e.message == "You need an invitation to join."
+    // It's written out, since a caller's names for the fields mustn't change with the export's.
+    fields = `"name": "bo", "email": "bo@example.com", "password": "a-password"`
+    code = each("", `, "code": "k7qm-2x9d-ht4b"`)
+    reply = each(anonymous(), signed_out).post("/_calls/account/join", "\{{fields}{code}}")
+    expect reply.status() == 403 and reply.contains("You need an invitation to join.")
     wait(1m)
     expect since.outgoing_calls("MAIL bo@example.com").is_empty()
     expect anonymous().send(Server.account.sign_in("bo@example.com", "a-password")) fails _
@@ -92,7 +67,7 @@ test "nobody joins without an invitation, even with a code, and no mail is sent"
 test "someone changes the name that the shop knows them by, but not to another's"
     with scenarios, test_tabs {
   play(() => {
-    ann = joined("ann")
+    ann = invited("ann").0
     tab = ann.open_tab("/account")
     tab.type("Your name", "supervisor ")
     tab.click("Save name")

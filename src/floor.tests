@@ -1,9 +1,9 @@
 import calls { Edit }
 import test_tabs { css }
 import server/scenarios { anonymous, becomes_true, wait }
-import ./account { joined }
 import ./machines
 import ./main { play }
+import ./people { invited }
 import ./records { Setup }
 import ./shop { fail_tray, log_trays, logging, open_shop, pass_tray, setup_of, lathe_now }
 
@@ -11,7 +11,7 @@ with scenarios
 
 test "a new shop has no machines, and a visitor can't ask" with test_tabs {
   play(() => {
-    expect joined("ann").open_tab("/").is_visible("No machines yet")
+    expect invited("ann").0.open_tab("/").is_visible("No machines yet")
     expect anonymous().send(Server.floor.machines()) fails e and e.kind is :signed_out
   })
 }

@@ -46,7 +46,6 @@ pub fn add(edit router: backend.Router) {
   story.add_routes(edit router)
   trays.add_routes(edit router)
   backend.add_sign_out(edit router, database)
-  router.background(() => account_mail.send_codes(database))
   router.background(() => account_mail.send_links(database))
 }
 

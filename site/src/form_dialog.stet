@@ -40,7 +40,9 @@ pub view NoteDialog(
     <form data-never-store="" on.submit={await save(form)}>
       <Field label={question} name="note" autocomplete="off" required autofocus/>
       <FormButtons cancel_label={cancel_label} on.cancel={on.close()}>
-        <button class={if is_destructive { "danger" } else { "primary" }}>{save_label}</button>
+        <button class={if is_destructive { "danger" } else { "primary" }}>
+          {save_label}
+        </button>
       </FormButtons>
     </form>
   </FormDialog>
