@@ -5,8 +5,9 @@ import server/scenarios { becomes_true, kill, start }
 import ./corrections
 import ./main { play }
 import ./records { Counts }
+import ./screens { floor_says }
 import ./shop {
-  book_trays, booking, fail_tray, fix_lathe, floor_says, job_lines, lathe_now, log_trays, open_shop,
+  book_trays, booking, fail_tray, fix_lathe, job_lines, lathe_now, log_trays, open_shop,
   recount_tray, refusal, releasing, Shop, sign_off_list, sort_tray, stages, strike_tray, the_recall,
   two_lists,
 }

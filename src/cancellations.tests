@@ -10,10 +10,11 @@ import ./machines
 import ./main { play }
 import ./records { Counts }
 import ./reports { Tally }
+import ./screens { floor_says, held_totals, open_report }
 import ./shop {
-  book_trays, cancel_booking, cancelling, fail_tray, fix_lathe, floor_says, job_lines, lathe_now,
-  log_trays, open_shop, pass_tray, recount_tray, refusal, releasing, Shop, sign_off_list, sort_tray,
-  stages, the_recall, two_lists,
+  book_trays, cancel_booking, cancelling, fail_tray, fix_lathe, job_lines, lathe_now, log_trays,
+  open_shop, pass_tray, recount_tray, refusal, releasing, Shop, sign_off_list, sort_tray, stages,
+  the_recall, two_lists,
 }
 import ./sorting
 import ./story
@@ -26,11 +27,6 @@ fn report(shop: Shop, failure: Int) -> reports.Report {
   shop.ann.send(Server.reports.of_failure(shop.lathe, failure))
 }
 
-fn held_totals(shop: Shop, failure: Int) -> List<Text> {
-  tab = shop.ann.open_tab("/machines/{shop.lathe}/failures/{failure}")
-  tab.texts(css("[aria-label='Held parts'] dd:first-of-type"))
-}
-
 test "a tray whose booking is cancelled is out again, and nothing else changes" {
   play(() => {
     shop = the_recall()
@@ -40,8 +36,8 @@ test "a tray whose booking is cancelled is out again, and nothing else changes" 
       == ["To fetch back: 280 parts", "Held for sorting: 300 parts", "Fetch back trays 3–4 and 6."]
     expect job_lines(shop) == ["5: 100 for Bore", "7: 100 for Bore", "8: 100 for Bore"]
     expect report(shop, 4).tally == Tally { listed: 380, out: 280, to_sort: 100 }
-    expect held_totals(shop, 4) == ["200 parts", "200 parts", "0", "0"]
-    expect held_totals(shop, 2) == ["200 parts", "0 parts", "180", "20"]
+    expect held_totals(open_report(shop, 4)) == ["200 parts", "200 parts", "0", "0"]
+    expect held_totals(open_report(shop, 2)) == ["200 parts", "0 parts", "180", "20"]
     expect lathe_now(shop).condition is :stopped and lathe_now(shop).last_good?.tray == 2
   })
 }

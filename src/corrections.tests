@@ -6,6 +6,7 @@ import ./main { play }
 import ./records { Counts }
 import ./shop {
   fail_tray, lathe_now, log_trays, open_shop, pass_tray, refusal, releasing, Shop, stages,
+  try_claim,
 }
 import ./sorting
 
@@ -102,10 +103,6 @@ test "a waiting tray takes ten corrections, and can still be put right once it's
 }
 
 // ## Getting round the count
-
-fn try_claim(shop: Shop, person: TestClient, number: Int) -> Text {
-  refusal(() => person.send(Server.sorting.claim_tray(shop.lathe, number)))
-}
 
 fn hand_back(shop: Shop, person: TestClient, number: Int) {
   job = person.send(Server.jobs.open())[0].jobs.first_where(it => it.number == number)

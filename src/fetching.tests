@@ -2,9 +2,9 @@
 import test_tabs { css }
 import server/scenarios
 import ./main { play }
+import ./screens { floor_says }
 import ./shop {
-  fail_tray, floor_says, log_trays, open_shop, sign_off_list, sort_tray, stages, the_recall,
-  two_lists,
+  fail_tray, log_trays, open_shop, sign_off_list, sort_tray, stages, the_recall, two_lists,
 }
 
 with scenarios, test_tabs

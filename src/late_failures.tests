@@ -3,6 +3,7 @@ import test_tabs { css }
 import server/scenarios { kill, start }
 import ./main { play }
 import ./records { Counts }
+import ./screens { open_tray, tray_warnings, warnings_on }
 import ./shop {
   fail_tray, fix_lathe, log_trays, open_shop, pass_tray, releasing, Shop, stages, strike_tray,
 }
@@ -138,25 +139,17 @@ test "a fault that a sorter missed lists only that tray, and undoes no pass" {
 
 // ## The trays to fetch back
 
-fn tray_warnings(shop: Shop, tray: Int) -> List<Text> {
-  tab = shop.ann.open_tab("/machines/{shop.lathe}/trays/{tray}")
-  warnings = tab.texts(css(".alert strong"))
-  expect tab.is_visible("This tray has to be fetched back") == not warnings.is_empty()
-  tab.close()
-  warnings
-}
-
 test "the floor, the machine's screen, the fix's dialog and the report name the whole list, once" {
   play(() => {
     shop = shop_after(6, [2, 4], 4)
     tab = shop.ann.open_tab("/")
-    expect tab.texts(css(".alert strong")) == ["Fetch back trays 3–4."]
+    expect warnings_on(tab).requests == ["Fetch back trays 3–4."]
     tab.click("Record a fix on L20")
     expect tab.texts(css("dialog .alert strong")) == ["Fetch back trays 3–4."]
     tab.visit("/machines/{shop.lathe}")
-    expect tab.texts(css(".alert strong")) == ["Fetch back trays 3–4."]
+    expect warnings_on(tab).requests == ["Fetch back trays 3–4."]
     tab.click("See the report")
-    expect tab.texts(css(".alert p")) == ["Tray 4 failed: Bore oversize", "Fetch back trays 3–4."]
+    expect warnings_on(tab).lines == ["Tray 4 failed: Bore oversize", "Fetch back trays 3–4."]
     expect tab.count(css(".alert")) == 1
   })
 }
@@ -170,10 +163,10 @@ test "each listed tray's screen has the warning and leads to the report, also af
       fail_tray(shop, 7)
     }
 
-    for tray in [1, 2, 5, 6] { expect tray_warnings(shop, tray).is_empty() }
+    for tray in [1, 2, 5, 6] { expect tray_warnings(shop, tray).requests.is_empty() }
     for tray in [3, 4] {
-      expect tray_warnings(shop, tray) == ["Fetch back trays 3–4."]
-      tab = shop.ann.open_tab("/machines/{shop.lathe}/trays/{tray}")
+      expect tray_warnings(shop, tray).requests == ["Fetch back trays 3–4."]
+      tab = open_tray(shop, tray)
       tab.click("See the report")
       expect tab.address() == "/machines/{shop.lathe}/failures/3"
     }
@@ -186,12 +179,13 @@ test "a tray that two failures list has both warnings" {
     fix_lathe(shop)
     log_trays(shop, [100])
     pass_tray(shop, 7)
-    expect tray_warnings(shop, 7).is_empty()
+    expect tray_warnings(shop, 7).requests.is_empty()
     fail_tray(shop, 7)
-    expect shop.ann.open_tab("/").texts(css(".alert strong"))
+    expect warnings_on(shop.ann.open_tab("/")).requests
       == ["Fetch back trays 3–4.", "Fetch back trays 3–4 and 7."]
-    expect tray_warnings(shop, 3) == ["Fetch back trays 3–4.", "Fetch back trays 3–4 and 7."]
-    expect tray_warnings(shop, 7) == ["Fetch back trays 3–4 and 7."]
+    expect tray_warnings(shop, 3).requests
+      == ["Fetch back trays 3–4.", "Fetch back trays 3–4 and 7."]
+    expect tray_warnings(shop, 7).requests == ["Fetch back trays 3–4 and 7."]
   })
 }
 
@@ -202,7 +196,7 @@ test "a struck-out tray is never listed" {
     strike_tray(shop, 2)
     pass_tray(shop, 3)
     fail_tray(shop, 3)
-    expect tray_warnings(shop, 1) == ["Fetch back trays 1 and 3."]
-    expect tray_warnings(shop, 2).is_empty()
+    expect tray_warnings(shop, 1).requests == ["Fetch back trays 1 and 3."]
+    expect tray_warnings(shop, 2).requests.is_empty()
   })
 }

@@ -7,10 +7,11 @@ import ./history
 import ./machines
 import ./main { play }
 import ./reports
+import ./screens { floor_says, lathe_warnings, tray_warnings }
 import ./shop {
-  book_trays, booking, cancel_booking, change_part, fail_tray, fix_lathe, floor_says, job_lines,
-  lathe_now, log_trays, open_shop, pass_tray, refusal, Shop, sign_off_list, signing_off, stages,
-  the_recall, two_lists,
+  book_trays, booking, cancel_booking, change_part, fail_tray, fix_lathe, job_lines, lathe_now,
+  log_trays, open_shop, pass_tray, refusal, Shop, sign_off_list, signing_off, stages, the_recall,
+  two_lists,
 }
 import ./story
 
@@ -32,10 +33,6 @@ fn a_forgotten_tray() -> Shop {
   shop
 }
 
-fn warnings_at(shop: Shop, address: Str) -> List<Text> {
-  shop.ann.open_tab(address).texts(css(".alert.danger p"))
-}
-
 test "a tray gets its own warning if its machine failed during its cancelled booking" {
   play(() => {
     shop = a_forgotten_tray()
@@ -47,10 +44,9 @@ test "a tray gets its own warning if its machine failed during its cancelled boo
 
     expect floor_says(shop) == asking and stages(shop) == "passed to_fetch"
     expect lathe_now(shop).condition is :running and lathe_now(shop).last_good?.tray == 1
-    for address in [Text("/"), "/machines/{shop.lathe}", "/machines/{shop.lathe}/trays/2"] {
-      expect warnings_at(shop, address)
-        == ["Found during tray 2's cancelled booking: Crack", "Fetch back tray 2."]
-    }
+    warning: List<Text> = ["Found during tray 2's cancelled booking: Crack", "Fetch back tray 2."]
+    expect lathe_warnings(shop).lines == warning
+    expect tray_warnings(shop, 2, signed_off: 1).lines == warning
 
     book_trays(shop, [2])
     expect floor_says(shop) == ["To fetch back: 0 parts", "Held for sorting: 100 parts"]
@@ -218,7 +214,7 @@ test "a repeated fault in another part gives a warning too, which the history fo
     log_trays(shop, [100])
     fail_tray(shop, 3, fault: "BORE")
     cancel_booking(shop, 2)
-    expect warnings_at(shop, "/machines/{shop.lathe}/trays/2")
+    expect tray_warnings(shop, 2, signed_off: 1).lines
       == ["Found during tray 2's cancelled booking: BORE", "Fetch back tray 2."]
     expect found_under(shop, "to_fetch") == [2] and found_under(shop, "signed_off").is_empty()
 

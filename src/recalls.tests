@@ -6,26 +6,15 @@ import ./machines
 import ./main { play }
 import ./records { Counts }
 import ./reports
+import ./screens { floor_says }
 import ./shop {
-  book_trays, change_part, fail_tray, fix_lathe, floor_says, job_lines, lathe_now, log_trays,
+  after_first_batch, book_trays, change_part, fail_tray, fix_lathe, job_lines, lathe_now, log_trays,
   open_shop, pass_tray, refusal, releasing, setup_of, Shop, sign_off_list, sort_tray, sort_trays,
   stages, the_recall,
 }
 import ./sorting
 
 with scenarios
-
-// Trays 1–2 have passed, 3–4 have been sorted for "Burr", and the machine is fixed. The next check
-// is number 3.
-fn after_first_batch() -> Shop {
-  shop = open_shop()
-  log_trays(shop, [100, 100, 100, 100])
-  pass_tray(shop, 2)
-  fail_tray(shop, 4, fault: "Burr")
-  sort_trays(shop, [3, 4])
-  fix_lathe(shop)
-  shop
-}
 
 fn listed_by(shop: Shop, failure: Int) -> List<Int> {
   shop.ann.send(Server.reports.of_failure(shop.lathe, failure)).failure.fetch_back

@@ -3,10 +3,10 @@ import server/scenarios { kill, start }
 import ./machines
 import ./main { play }
 import ./records { Counts }
+import ./screens { floor_says, held_totals, open_report }
 import ./shop {
-  book_trays, cancel_booking, fail_tray, fix_lathe, floor_says, log_trays, open_shop, pass_tray,
-  recount_tray, releasing, Shop, sign_off_list, sort_tray, stages, strike_tray, the_recall,
-  two_lists,
+  book_trays, cancel_booking, fail_tray, fix_lathe, log_trays, open_shop, pass_tray, recount_tray,
+  releasing, sign_off_list, sort_tray, stages, strike_tray, the_recall, two_lists,
 }
 import ./sorting
 
@@ -90,10 +90,6 @@ test "a failure that comes too late lists the released trays since the last good
 
 // ## The listed trays
 
-fn open_report(shop: Shop, failure: Int) -> BrowserTab {
-  shop.ann.open_tab("/machines/{shop.lathe}/failures/{failure}")
-}
-
 // The listed parts in all, and those that are extra, out, missing, still to sort, good and
 // rejected.
 fn listed_totals(tab: BrowserTab) -> Text { tab.texts(css(".listed dd")).join(" ") }
@@ -117,8 +113,7 @@ test "a report has a row for each listed tray, and totals their parts apart" wit
       == ["In all", "Extra", "Out", "Missing", "Still to sort", "Good", "Rejected"]
     expect listed_totals(tab) == "380 2 90 40 102 133 17"
     expect tab.texts(css("section h2")) == ["Held parts", "Listed parts"]
-    expect tab.texts(css("[aria-label='Held parts'] dd:first-of-type"))
-      == ["200 parts", "200 parts", "0", "0"]
+    expect held_totals(tab) == ["200 parts", "200 parts", "0", "0"]
     expect tab.texts(css(".report .badge"))
       == ["Last good", "Sorted", "To fetch back", "Sorted", "Held", "Held", "Held"]
     expect outcomes(tab)[..4]
@@ -203,10 +198,6 @@ test "a listed tray with no good parts has a row, and adds nothing" with test_ta
 // ## The trays that were already held
 
 fn already_held(tab: BrowserTab) -> List<Text> { tab.texts(css(".already-held :is(strong, a)")) }
-
-fn held_totals(tab: BrowserTab) -> List<Text> {
-  tab.texts(css("[aria-label='Held parts'] dd:first-of-type"))
-}
 
 test "a second failure's report names the trays that the first had held" with test_tabs {
   play(() => {

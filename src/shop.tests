@@ -1,6 +1,5 @@
 // The people and the shortcuts that the scenes share.
 import calls { CallError, Edit, ExportCall, Seen }
-import test_tabs { css }
 import server/scenarios { TestClient }
 import ./account { signed_in }
 import ./people { invited }
@@ -82,15 +81,21 @@ pub fn sort_trays(shop: Shop, numbers: [Int]) {
   for tray in numbers { sort_tray(shop, tray, 90, 10) }
 }
 
-// Check 2 found "Burr", and trays 3–4 were sorted for it, at 90 good and 10 rejected. Check 4 found
-// "Bore" in tray 5, which lists trays 3–6 and holds 7–8.
-pub fn the_recall() -> Shop {
+// Trays 1–2 have passed. Check 2 found "Burr", trays 3–4 were sorted for it at 90 good and 10
+// rejected, and the machine is fixed.
+pub fn after_first_batch() -> Shop {
   shop = open_shop()
   log_trays(shop, [100, 100, 100, 100])
   pass_tray(shop, 2)
   fail_tray(shop, 4, fault: "Burr")
   sort_trays(shop, [3, 4])
   fix_lathe(shop)
+  shop
+}
+
+// After that, check 4 found "Bore" in tray 5, which lists trays 3–6 and holds 7–8.
+pub fn the_recall() -> Shop {
+  shop = after_first_batch()
   log_trays(shop, [100, 100, 100, 100])
   pass_tray(shop, 6)
   fail_tray(shop, 5, fault: "Bore")
@@ -159,18 +164,6 @@ pub fn job_lines(shop: Shop) -> List<Text> {
   })
 }
 
-// The floor's totals of the parts to fetch back and of those held, and then each list's warning.
-pub fn floor_says(shop: Shop) -> List<Text> {
-  tab = shop.ann.open_tab("/")
-  (titles, totals) = (tab.texts(css(".stats dt")), tab.texts(css(".stats dd:first-of-type")))
-  lines = [Text("To fetch back"), "Held for sorting"].filter_map(
-    title => titles.find(title).map(at => Text("{title}: {totals[at]}"))
-  )
-  warnings = tab.texts(css(".alert strong"))
-  tab.close()
-  lines + warnings
-}
-
 pub fn strike_tray(shop: Shop, tray: Int) {
   subject = shop.ida.send(Server.story.of_tray(shop.lathe, tray)).subject
   shop.ida.send(Server.corrections.strike_out(Seen.of(subject), "Logged twice"))
@@ -195,4 +188,8 @@ pub fn stages(shop: Shop) -> Text {
 pub fn refusal(call: fn() fails CallError) -> Text {
   call() catch e { return e.message }
   ""
+}
+
+pub fn try_claim(shop: Shop, person: TestClient, number: Int) -> Text {
+  refusal(() => person.send(Server.sorting.claim_tray(shop.lathe, number)))
 }

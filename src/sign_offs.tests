@@ -4,6 +4,7 @@ import test_tabs { css }
 import server/scenarios { becomes_true, kill, start, TestClient }
 import ./machines
 import ./main { play }
+import ./screens { lathe_warnings }
 import ./shop {
   fail_tray, fix_lathe, lathe_now, log_trays, open_shop, pass_tray, refusal, Shop, sort_trays,
   stages,
@@ -20,26 +21,17 @@ fn shop_with_a_list() -> Shop {
   shop
 }
 
-// The floor, under the machine's name, and the machine's screen both have to have just these lines.
-fn expect_warnings(shop: Shop, lines: [Text]) {
-  tab = shop.ann.open_tab("/")
-  expect tab.texts(css("[aria-label=L20] .alert p")) == lines
-  tab.visit("/machines/{shop.lathe}")
-  expect tab.texts(css(".alert p")) == lines
-  tab.close()
-}
-
 test "the floor asks for the trays after the fix, the machine's retirement and a restart" {
   play(() => {
     shop = shop_with_a_list()
     warning: List<Text> = ["Tray 4 failed: Burr", "Fetch back trays 3–4."]
     fix_lathe(shop)
-    expect_warnings(shop, warning)
+    expect lathe_warnings(shop).lines == warning
     shop.supervisor.send(Server.machines.set_retired(shop.lathe, true))
-    expect_warnings(shop, warning)
+    expect lathe_warnings(shop).lines == warning
     kill()
     start([])
-    expect_warnings(shop, warning)
+    expect lathe_warnings(shop).lines == warning
 
     tab = shop.ann.open_tab("/")
     expect tab.texts(css(".machine .badge")) == ["Retired"] and tab.count(css("main button")) == 0
@@ -74,7 +66,7 @@ test "an inspector signs off a list, and its report and trays then say what beca
 
     kill()
     start([])
-    expect_warnings(shop, [])
+    expect lathe_warnings(shop).lines.is_empty()
     for address in [report, "/machines/{shop.lathe}/trays/3", "/machines/{shop.lathe}/trays/4"] {
       tab.visit(address)
       expect tab.texts(css(".alert strong")) == ["Signed off trays 3–4: Both scrapped at packing"]
@@ -98,7 +90,8 @@ test "signing off one list leaves another that has the same trays, and ends no s
     expect lathe_now(shop).unfixed.map(failure => failure.fetch_back) == [[5, 6], [3, 4, 5, 6]]
 
     expect try_sign_off(shop, shop.ida, 4) == ""
-    expect_warnings(shop, ["Tray 6 failed: Burr", "Tray 4 failed: Bore", "Fetch back trays 3–6."])
+    expect lathe_warnings(shop).lines
+      == ["Tray 6 failed: Burr", "Tray 4 failed: Bore", "Fetch back trays 3–6."]
     expect lathe_now(shop).condition is :stopped
     tab = shop.ann.open_tab("/machines/{shop.lathe}/trays/5")
     expect tab.is_visible("This tray has to be fetched back")
@@ -122,9 +115,9 @@ test "a list of sorted trays stays until it's signed off, and an empty one can't
     }
 
     expect try_sign_off(shop, shop.ida, 4) == "There's no such check."
-    expect_warnings(shop, ["Tray 3 failed: Crack", "Fetch back tray 2."])
+    expect lathe_warnings(shop).lines == ["Tray 3 failed: Crack", "Fetch back tray 2."]
     expect try_sign_off(shop, shop.supervisor, 3) == ""
-    expect_warnings(shop, [])
+    expect lathe_warnings(shop).lines.is_empty()
   })
 }
 

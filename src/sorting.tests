@@ -4,7 +4,7 @@ import ./checks
 import ./jobs
 import ./main { play }
 import ./reports
-import ./shop { fail_tray, log_trays, open_shop, refusal, releasing, Shop, stages }
+import ./shop { fail_tray, log_trays, open_shop, refusal, releasing, Shop, stages, try_claim }
 
 with scenarios
 
@@ -17,10 +17,6 @@ fn shop_with_jobs() -> Shop {
 }
 
 fn shown() -> Seen<List<Text>> { Seen.of(["Bore oversize"]) }
-
-fn try_claim(shop: Shop, person: TestClient, number: Int) -> Text {
-  refusal(() => person.send(Server.sorting.claim_tray(shop.lathe, number)))
-}
 
 fn try_release(shop: Shop, person: TestClient, number: Int, counts: Counts) -> Text {
   refusal(() => person.send(releasing(person, shop.lathe, number, counts)))
