@@ -8,35 +8,15 @@ import ./new_faults
 import ./own_warnings { OwnWarning }
 import ./passes
 import ./recalls
-import ./records {
-  Booking, Cancellation, Check, Counts, Machine, Remark, Setup, Sorting, Stamp, Status, Stay, Tray,
-}
+import ./records { Booking, Cancellation, Check, Counts, Sorting, Stamp, Status, Stay }
+import ./sample_rows { by, idas_check, idas_remark, late, machine_with, sorting_by }
 import ./state { State }
 
-const stamp = Stamp { by: "ida", at: Moment.epoch() }
-const remark = Remark { note: "Done", made: stamp }
-
-fn failure(tray: Int, note: Str) -> Check { Check { tray, verdict: :failed, note, made: stamp } }
-
-// A machine that has been fixed since the last of these checks.
-fn saved(statuses: [Status], checks: [Check]) -> State {
-  var db = State {}
-  setup = Setup { name: "L20", part: "Pin", tray_size: 100, check_every: 3 }
-  db.names.put("ida", "Ida")
-  db.machines.put("m", Machine { setup })
-  for i, status in statuses {
-    db.trays.put(("m", i + 1), Tray { part: "Pin", parts: 100, logged: stamp, status })
-  }
-
-  for i, check in checks { db.checks.put(("m", i + 1), check) }
-  db.fixes.put(("m", checks.size), remark)
-  db
-}
+fn failure(tray: Int, note: Str) -> Check { idas_check(tray, :failed, note: note) }
 
 test "an old sorted tray counts as sorted for the faults that were known when it was held" {
-  counts = Counts { good: 100, rejected: 0 }
-  db = saved(
-    [:held(1), :sorted(Sorting { failure: 2, sorter: stamp, counts })],
+  db = machine_with(
+    [:held(1), :sorted(sorting_by("ann", failure: 2))],
     [failure(1, "Bore"), failure(1, "Burr"), failure(1, "Crack")],
   )
 
@@ -49,42 +29,41 @@ test "an old sorted tray counts as sorted for the faults that were known when it
 }
 
 test "an old failure on a struck-out tray stays, lists nothing and undoes no pass" {
-  pass = Check { tray: 3, verdict: :passed, note: "", made: stamp }
-  db = saved([:passed(1), :struck_out(remark), :passed(1)], [pass, failure(2, "Bore")])
+  db = machine_with(
+    [:passed(1), :struck_out(idas_remark), :passed(1)],
+    [idas_check(3, :passed), failure(2, "Bore")],
+  )
   expect has_valid_rows(db)
   expect findings.failure(db, "m", 2).fetch_back.is_empty()
   expect findings.last_good_before(db, "m", 3, 4)?.tray == 3
 }
 
 test "the trays on a list that was saved before there were bookings are out" {
-  sorted: Status =
-    :sorted(Sorting { failure: 2, sorter: stamp, counts: Counts { good: 90, rejected: 10 } })
-  pass = Check { tray: 2, verdict: :passed, note: "", made: stamp }
-  bore = Check { ..failure(5, "Bore"), was_released: true, recalled: [3, 4] }
-  var db = saved(
+  sorted: Status = :sorted(sorting_by("ann", failure: 2))
+  bore = Check { ..late(failure(5, "Bore")), recalled: [3, 4] }
+  var db = machine_with(
     [:passed(1), :passed(1), sorted, sorted, :passed(3), :passed(3), :held(4), :held(4)],
-    [pass, failure(4, "Burr"), Check { ..pass, tray: 6 }, bore],
+    [idas_check(2, :passed), failure(4, "Burr"), idas_check(6, :passed), bore],
   )
 
-  db.fixes.put(("m", 2), remark)
+  db.fixes.put(("m", 2), idas_remark)
   expect has_valid_rows(db)
   out = fetching.out_trays(db, "m", [1, 2, 3, 4, 5, 6, 7, 8])
   expect out.keys() == [3, 4, 5, 6] and out.values().map(it => it.parts) == [90, 90, 100, 100]
 }
 
 test "a cancellation that an earlier build saved gives its tray its own warning too" {
-  pass = Check { tray: 1, verdict: :passed, note: "", made: stamp }
-  bore = Check { ..failure(2, "Bore"), was_released: true }
+  passes = [idas_check(1, :passed), idas_check(2, :passed)]
   var db =
-    saved([:passed(1), :passed(2)], [pass, Check { ..pass, tray: 2 }, bore, failure(2, "Crack")])
-  db.fixes.put(("m", 3), remark)
-  db.sign_offs.put(("m", 3), remark)
+    machine_with([:passed(1), :passed(2)], passes + [late(failure(2, "Bore")), failure(2, "Crack")])
+  db.fixes.put(("m", 3), idas_remark)
+  db.sign_offs.put(("m", 3), idas_remark)
   ended = Stay { status: :passed(2), parts: 100 }
-  booking = Booking { ended, made: stamp, checks_before: 3, recounts_before: 0 }
+  booking = Booking { ended, made: by("bo"), checks_before: 3, recounts_before: 0 }
   stay = Stay { status: :held(3), parts: 100 }
   _ = db.trays.update(("m", 2), tray => {
     tray.cancellations = [
-      Cancellation { booking, stay, remark, checks_before: 4, bookings_kept: 0 },
+      Cancellation { booking, stay, remark: idas_remark, checks_before: 4, bookings_kept: 0 },
     ]
   })
 
@@ -93,8 +72,8 @@ test "a cancellation that an earlier build saved gives its tray its own warning 
 }
 
 test "counts that an earlier build kept through a new fault stay until the next one" {
-  sorting = Sorting { failure: 1, sorter: stamp, counts: Counts { good: 90, rejected: 5 } }
-  db = saved([:claimed(sorting)], [failure(1, "Burr"), failure(1, "Crack")])
+  sorting = Sorting { ..sorting_by("ann"), counts: Counts { good: 90, rejected: 5 } }
+  db = machine_with([:claimed(sorting)], [failure(1, "Burr"), failure(1, "Crack")])
   expect has_valid_rows(db) and new_faults.counts_so_far(db, ("m", 1), sorting) == sorting.counts
   expect new_faults.claimed_trays_to_mark(db, "m", "Crack").is_empty()
   expect new_faults.claimed_trays_to_mark(db, "m", "Bore") == [1]
@@ -111,11 +90,14 @@ test "two people keep names that an earlier build took to be different" {
 }
 
 test "the clock says whether an old sorted tray was still held at a later failure" {
-  (counts, recorded) = (Counts { good: 100, rejected: 0 }, stamp.at + 2h)
+  recorded = Moment.epoch() + 2h
   statuses: List<Status> = [1h, 3h].map(after => {
-    :sorted(Sorting { failure: 1, sorter: Stamp { ..stamp, at: stamp.at + after }, counts })
+    :sorted(Sorting {
+      ..sorting_by("ann"),
+      sorter: Stamp { by: "ann", at: Moment.epoch() + after },
+    })
   })
 
-  db = saved(statuses, [failure(2, "Burr"), failure(2, "Crack")])
+  db = machine_with(statuses, [failure(2, "Burr"), failure(2, "Crack")])
   expect already_held.at(db, "m", 2, recorded).trays == [2]
 }

@@ -2,26 +2,15 @@
 // rule were weakened or removed.
 import server/saved_state
 import ./records {
-  Booking, Cancellation, Check, Counts, Machine, Recount, Remark, Setup, Sorting, Stamp, Status,
-  Stay, Tray, TrayKey, TraySignOff, Verdict,
+  Booking, Cancellation, Check, Machine, Recount, Remark, Setup, Sorting, Status, Stay, Tray,
+  TrayKey, TraySignOff, Verdict,
 }
-
-const setup = Setup { name: "L20", part: "Pin", tray_size: 100, check_every: 3 }
-
-fn by(user_id: Str) -> Stamp { Stamp { by: user_id, at: Moment.epoch() } }
-
-fn anns_tray(status: Status) -> Tray { Tray { part: "Pin", parts: 100, logged: by("ann"), status } }
-
-fn idas_check(tray: Int, verdict: Verdict) -> Check {
-  Check { tray, verdict, note: "", made: by("ida") }
-}
+import ./sample_rows { anns_tray, by, idas_check, late, machine_with, setup, sorting_by }
 
 // The machine "m" has trays 1 and 2 waiting, "idle" has none, and "stopped" has tray 1 held.
 fn sample_state() -> State {
-  var sample = State {}
-  sample.machines.insert("m", Machine { setup })
+  var sample = machine_with([:waiting, :waiting], [])
   sample.machines.insert("idle", Machine { setup: Setup { ..setup, name: "Idle" } })
-  for number in 1..=2 { sample.trays.insert(("m", number), anns_tray(:waiting)) }
   sample.machines.insert("stopped", Machine {
     setup: Setup { ..setup, name: "Stopped" },
     stopped_by: 1,
@@ -161,10 +150,6 @@ test "a pass never releases a held tray, and a stopped machine's new tray is hel
     == step_rule
 }
 
-fn sorting_by(user_id: Str) -> Sorting {
-  Sorting { failure: 1, sorter: by(user_id), counts: Counts { good: 90, rejected: 10 } }
-}
-
 test "a sorted tray notes which checks came before its release" {
   rule = "a sorted tray notes which checks came before its release"
   var before = sample_state()
@@ -234,7 +219,7 @@ test "a held tray has one sorter, and only they can release it" {
 }
 
 test "a held tray stays with the failure that held it" {
-  (anns, moved) = (sorting_by("ann"), Sorting { ..sorting_by("ann"), failure: 2 })
+  (anns, moved) = (sorting_by("ann"), sorting_by("ann", failure: 2))
   expect not may_step("ann", :operator, :held(1), :claimed(moved))
   expect not may_step(
     "ann",
@@ -403,7 +388,7 @@ fn after_a_stop(second: Status) -> State {
   sample
 }
 
-fn sorted_after_stop() -> Status { :sorted(Sorting { ..sorting_by("ann"), failure: 2 }) }
+fn sorted_after_stop() -> Status { :sorted(sorting_by("ann", failure: 2)) }
 fn struck_by(user_id: Str) -> Status { :struck_out(Remark { note: "Twice", made: by(user_id) }) }
 
 test "a pass releases the tray that it measured, which has to have been waiting" {
@@ -416,7 +401,7 @@ test "a pass releases the tray that it measured, which has to have been waiting"
 }
 
 test "a check says that its tray had been released if it had, and only then" {
-  claimed: Status = :claimed(Sorting { ..sorting_by("ann"), failure: 2 })
+  claimed: Status = :claimed(sorting_by("ann", failure: 2))
   (tray, second, is_released): (Int, Status, Bool) = each(
     (1, :held(2), true),
     (2, sorted_after_stop(), true),
@@ -587,7 +572,7 @@ test "only an inspector cancels a booking, which is kept, and leaves its tray as
 
   for untrue in [
     Tray { ..out, status: :passed(1) },
-    Tray { ..out, status: :sorted(Sorting { ..sorting_by("ida"), failure: 2 }) },
+    Tray { ..out, status: :sorted(sorting_by("ida", failure: 2)) },
     Tray { ..out, recounts: [] },
     Tray { ..out, bookings: [booking], cancellations: [Cancellation { ..idas, bookings_kept: 1 }] },
     Tray { ..out, cancellations: [idas, idas] },
@@ -603,10 +588,10 @@ test "only an inspector cancels a booking, which is kept, and leaves its tray as
   }
 
   // Not even its own sorter can do it while the tray is claimed.
-  claimed = Tray { ..back, status: :claimed(Sorting { ..sorting_by("ida"), failure: 2 }) }
+  claimed = Tray { ..back, status: :claimed(sorting_by("ida", failure: 2)) }
   own = Booking {
     ..booking,
-    ended: Stay { ..ended, status: :sorted(Sorting { ..sorting_by("ida"), failure: 2 }) },
+    ended: Stay { ..ended, status: :sorted(sorting_by("ida", failure: 2)) },
   }
 
   before.trays.put(("m", 2), Tray { ..claimed, bookings: [own] })
