@@ -7,7 +7,7 @@ import tempfile
 from concurrent.futures import ThreadPoolExecutor
 
 sys.dont_write_bytecode = True
-from long_run import Supervisor, running
+from built_server import Supervisor, next_tray, running
 
 # This many would be too much for one save, so there's no need to go on.
 TRAYS, CORRECTIONS = 2_100, 30
@@ -23,8 +23,7 @@ def is_accepted(supervisor, export, **arguments):
 
 def log_all(supervisor, machine, first):
     for number in range(first, first + TRAYS):
-        seen = {"machine_id": machine, "number": number, "part": PART, "is_held": False}
-        if not is_accepted(supervisor, "trays/log", seen=seen, parts=1):
+        if not is_accepted(supervisor, "trays/log", seen=next_tray(machine, number, PART), parts=1):
             return range(first, number)
     return range(first, first + TRAYS)
 
@@ -61,8 +60,7 @@ def count_some(machine, numbers, fault):
 
 
 with tempfile.TemporaryDirectory() as folder, running(f"{folder}/data") as supervisor:
-    setup = {"name": "L20", "part": PART, "tray_size": 1, "check_every": 100}
-    machine = supervisor.call("machines/add", setup=setup)
+    machine = supervisor.add_machine(PART, tray_size=1)
     for first in [1, 2_001]:
         count_some(machine, hold_batch(machine, first, "Burr"), "Burr")
     hold_batch(machine, 4_001, "Crack")

@@ -2,70 +2,22 @@
 """Gives the built server a machine with thousands of trays, has one failure hold a thousand of
 them at once, kills the server, and checks that it comes back with the same figures. Then a late
 failure on the first tray lists all the released ones to be fetched back."""
-import contextlib
-import http.client
 import itertools
-import json
-import os
-import subprocess
+import sys
 import tempfile
 import time
 
-PORT = int(os.environ["PORT"])
+sys.dont_write_bytecode = True
+from built_server import next_tray, running
+
 CHECKED, UNCHECKED, PARTS = 2_000, 1_000, 1_000_000
 FIRST_PAGE = {"search": "", "filter": "", "sort": "", "page": 1, "page_size": 10}
 
 
-@contextlib.contextmanager
-def running(data):
-    """Starts the server on this folder, gives a signed-in supervisor, and then kills it."""
-    settings = {"DATA": data, "ADMIN_EMAIL": "admin@example.com", "ADMIN_PASSWORD": "a-password"}
-    server = subprocess.Popen(
-        [os.environ["PROGRAM"]], env=os.environ | settings, stderr=subprocess.DEVNULL,
-        stdout=subprocess.DEVNULL,
-    )
-    try:
-        yield first_sign_in()
-    finally:
-        server.kill()
-        server.wait()
-
-
-def first_sign_in():
-    for _ in range(300):
-        try:
-            return Supervisor()
-        except ConnectionError:
-            time.sleep(0.1)
-    raise SystemExit("The server didn't start.")
-
-
-class Supervisor:
-    def __init__(self):
-        self.connection = http.client.HTTPConnection("127.0.0.1", PORT, timeout=30)
-        self.headers = {"content-type": "application/json", "origin": f"http://127.0.0.1:{PORT}"}
-        self.call("account/sign_in", email="admin@example.com", password="a-password")
-
-    def send(self, export, **arguments):
-        self.connection.request("POST", f"/_calls/{export}", json.dumps(arguments), self.headers)
-        reply = self.connection.getresponse()
-        body = json.loads(reply.read())
-        if cookie := reply.getheader("set-cookie"):
-            self.headers["cookie"] = cookie.split(";")[0]
-        return reply.status, body
-
-    def call(self, export, **arguments):
-        status, body = self.send(export, **arguments)
-        assert status == 200, (export, status, body)
-        return body
-
-
 def make_trays(supervisor):
-    setup = {"name": "L20", "part": "Pin", "tray_size": PARTS, "check_every": 100}
-    machine = supervisor.call("machines/add", setup=setup)
+    machine = supervisor.add_machine("Pin", tray_size=PARTS)
     for number in range(1, CHECKED + UNCHECKED + 1):
-        seen = {"machine_id": machine, "number": number, "part": "Pin", "is_held": False}
-        supervisor.call("trays/log", seen=seen, parts=PARTS)
+        supervisor.call("trays/log", seen=next_tray(machine, number, "Pin"), parts=PARTS)
         if number <= CHECKED and number % 100 == 0:
             supervisor.call("checks/record_pass", machine_id=machine, tray=number, note="")
     supervisor.call("checks/record_failure", machine_id=machine, tray=CHECKED + 1, note="Burr")
@@ -111,13 +63,12 @@ def check_fetch_back(supervisor):
     assert report["failure"] == failure and story["listed_by"] == [failure]
 
 
-if __name__ == "__main__":
-    with tempfile.TemporaryDirectory() as folder:
-        for steps in [
-            [make_trays, check_figures, check_padded_queries],
-            [check_figures, fail_first_tray, check_fetch_back],
-            [check_fetch_back],
-        ]:
-            with running(f"{folder}/data") as supervisor:
-                for step in steps:
-                    step(supervisor)
+with tempfile.TemporaryDirectory() as folder:
+    for steps in [
+        [make_trays, check_figures, check_padded_queries],
+        [check_figures, fail_first_tray, check_fetch_back],
+        [check_fetch_back],
+    ]:
+        with running(f"{folder}/data") as supervisor:
+            for step in steps:
+                step(supervisor)

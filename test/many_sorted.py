@@ -7,7 +7,7 @@ import sys
 import tempfile
 
 sys.dont_write_bytecode = True
-from long_run import running
+from built_server import next_tray, running
 
 BATCHES, BATCH_SIZE = 200, 10
 TRAYS = list(range(1, BATCHES * BATCH_SIZE + 1))
@@ -21,13 +21,11 @@ def fail_and_fix(supervisor, machine, tray, fault):
 
 
 def sort_batches(supervisor):
-    setup = {"name": "L20", "part": "Pin", "tray_size": 1, "check_every": 100}
-    machine = supervisor.call("machines/add", setup=setup)
+    machine = supervisor.add_machine("Pin", tray_size=1)
     for batch, fault in enumerate(FAULTS):
         trays = TRAYS[batch * BATCH_SIZE:][:BATCH_SIZE]
         for number in trays:
-            seen = {"machine_id": machine, "number": number, "part": "Pin", "is_held": False}
-            supervisor.call("trays/log", seen=seen, parts=1)
+            supervisor.call("trays/log", seen=next_tray(machine, number, "Pin"), parts=1)
         fail_and_fix(supervisor, machine, trays[-1], fault)
         for number in trays:
             tray = {"machine_id": machine, "number": number}
@@ -87,34 +85,33 @@ def sign_each_off(supervisor, machine):
         supervisor.call("sign_offs/sign_off_tray", seen=seen, note=FAULTS[0])
 
 
-if __name__ == "__main__":
-    with tempfile.TemporaryDirectory() as folder:
-        with running(f"{folder}/data") as supervisor:
-            machine = sort_batches(supervisor)
-            outlook = supervisor.call("recalls/if_failed", machine_id=machine, measured=1)
-            assert outlook["sorted"] == TRAYS and outlook["sorted_for"] == FAULTS
-            last = fail_and_fix(supervisor, machine, 1, "Crack")
+with tempfile.TemporaryDirectory() as folder:
+    with running(f"{folder}/data") as supervisor:
+        machine = sort_batches(supervisor)
+        outlook = supervisor.call("recalls/if_failed", machine_id=machine, measured=1)
+        assert outlook["sorted"] == TRAYS and outlook["sorted_for"] == FAULTS
+        last = fail_and_fix(supervisor, machine, 1, "Crack")
 
-        with running(f"{folder}/data") as supervisor:
-            # Each batch's fault called back all of the earlier batches.
-            lists = [TRAYS[:batch * BATCH_SIZE] for batch in range(1, BATCHES + 1)]
-            assert lists_on_floor(supervisor) == lists
-            supervisor.call("sign_offs/sign_off", machine_id=machine, failure=last, note="Scrapped")
-            assert lists_on_floor(supervisor) == lists[:-1]
-            book_all_in(supervisor, machine, last)
+    with running(f"{folder}/data") as supervisor:
+        # Each batch's fault called back all of the earlier batches.
+        lists = [TRAYS[:batch * BATCH_SIZE] for batch in range(1, BATCHES + 1)]
+        assert lists_on_floor(supervisor) == lists
+        supervisor.call("sign_offs/sign_off", machine_id=machine, failure=last, note="Scrapped")
+        assert lists_on_floor(supervisor) == lists[:-1]
+        book_all_in(supervisor, machine, last)
 
-        with running(f"{folder}/data") as supervisor:
-            check_all_held(supervisor, machine, last)
-            assert lists_on_floor(supervisor) == lists[:-1]
-            cancel_all(supervisor, machine)
+    with running(f"{folder}/data") as supervisor:
+        check_all_held(supervisor, machine, last)
+        assert lists_on_floor(supervisor) == lists[:-1]
+        cancel_all(supervisor, machine)
 
-        with running(f"{folder}/data") as supervisor:
-            check_all_out(supervisor, machine, last)
-            assert lists_on_floor(supervisor) == lists[:-1]
-            book_all_in(supervisor, machine, last)
-            fail_while_all_are_back(supervisor, machine)
-            cancel_all(supervisor, machine, times_booked=2)
+    with running(f"{folder}/data") as supervisor:
+        check_all_out(supervisor, machine, last)
+        assert lists_on_floor(supervisor) == lists[:-1]
+        book_all_in(supervisor, machine, last)
+        fail_while_all_are_back(supervisor, machine)
+        cancel_all(supervisor, machine, times_booked=2)
 
-        with running(f"{folder}/data") as supervisor:
-            sign_each_off(supervisor, machine)
-            check_all_out(supervisor, machine, last)
+    with running(f"{folder}/data") as supervisor:
+        sign_each_off(supervisor, machine)
+        check_all_out(supervisor, machine, last)
