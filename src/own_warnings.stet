@@ -75,7 +75,7 @@ fn failures_during(db: State, id: Text, cancelled: [Cancellation]) -> List<Int> 
 
 // ## What's proved
 
-// The rule in NOTES.md: this check failed during a booking that was cancelled. The tray hasn't been
+// This check failed during a booking that was cancelled. The tray hasn't been
 // signed off since, and no booking has been made since that still stands.
 pub spec fn is_warned_for(db: State, id: Text, failure: Int, row: Tray?) -> Bool {
   tray = row else return false

@@ -2,8 +2,8 @@
 import test_tabs { BrowserTab, css }
 import ./plain { PlainMachine, PlainReport }
 
-// Reads each line such as "Fetch back trays 1, 3–5 and 9." as a list of trays. It looks at the whole
-// screen, so that a request which is drawn outside a warning is compared too.
+// Reads each line such as "Fetch back trays 1, 3–5 and 9." as a list of trays. It looks at the
+// whole screen, so that a request which is drawn outside a warning is compared too.
 pub fn requests_shown(tab: BrowserTab) -> List<List<Int>> {
   tab.texts(css("main p:not(.legend)"))
     .filter(line => line.lower_ascii().contains("fetch"))
