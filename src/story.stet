@@ -15,7 +15,7 @@ import ./own_warnings
 import ./own_warnings { has_own_warning, is_true_to_checks, OwnWarning }
 import ./passes
 import ./passes { is_listed, listed_after_its_check }
-import ./records { Booking, Check, CheckKey, Counts, Recount, Status, Tray, TrayKey }
+import ./records { Check, CheckKey, Counts, Recount, Status, Tray, TrayKey }
 import ./stages { Stage, stage_now }
 import ./state { State }
 import ./stays

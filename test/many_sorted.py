@@ -50,6 +50,7 @@ def check_all_held(supervisor, machine, failure):
     assert shown["to_fetch"] == [] and [tile["number"] for tile in shown["held"]] == TRAYS
     tally = supervisor.call("reports/of_failure", machine_id=machine, number=failure)["tally"]
     assert tally["listed"] == tally["to_sort"] == len(TRAYS) and tally["out"] == 0
+    assert supervisor.call("story/of_tray", machine_id=machine, number=1)["booked"]["times_booked"] == 1
 
 
 def cancel_all(supervisor, machine, times_booked=1):
@@ -79,6 +80,7 @@ def fail_while_all_are_back(supervisor, machine):
 def sign_each_off(supervisor, machine):
     [shown] = supervisor.call("floor/machines")
     assert shown["overlooked"] == [{"number": number, "faults": FAULTS[:3]} for number in TRAYS]
+    assert supervisor.call("story/of_tray", machine_id=machine, number=1)["overlooked"] == shown["overlooked"][0]
     assert [tile["number"] for tile in shown["to_fetch"]] == TRAYS
     for number in TRAYS:
         seen = {"machine_id": machine, "number": number, "times_booked": 2}

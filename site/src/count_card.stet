@@ -43,7 +43,7 @@ pub view CountCard(hold: Hold, job: Job) {
       await Server.sorting.release(
         hold.machine_id, job.number, @decision.seen, counts,
       ) catch error {
-        // Only a change in the faults stops a release, since it replaces any saved counts.
+        // A release replaces any saved counts, so the only change that stops it is a new fault.
         fail as_new_fault(error)
       }
 
